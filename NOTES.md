@@ -1,0 +1,36 @@
+# Notes
+
+## Open questions about the spec
+Each has the answer that the app gives today.
+
+- **Whose is "its volunteer"?** The loan's, and not the waiting request's. A loan's volunteer is the one who looks after the household that has the item.
+- **Does a new guaranteed period change the loans that are already out?** No, whether it's longer or shorter. A household keeps the date that it was told, and gets the new length the next time that its period starts.
+- **Is the period the household's or the loan's?** The loan's, since each kind has its own. A household can be asked about its walker while its bed is still guaranteed.
+- **Which loan is "the oldest"?** The one that was lent first. A continuing need starts the period again, but doesn't make the loan any younger. Among spare items, the oldest loan comes first too.
+- **Can a continuing need be recorded when no request points to the loan?** Yes, if the household could have been asked. A suggestion can move while the volunteer is at the door, and the household's answer should still count.
+
+## Rules that must always hold
+
+### Asking
+1. A household is never asked for an item within its guaranteed period, unless it offered that item.
+2. Each waiting request points to at most one loan, and two never point to the same one.
+3. Households that offered are asked first, and then those that have had the item longest.
+4. Nobody is asked for a request that an item on the shelf can meet.
+5. A continuing need starts the period again from that day, and takes back any offer.
+6. A household's guarantee is never cut short.
+
+### Lending
+7. An item is with one household at a time.
+8. A new loan is guaranteed for the whole period of its kind.
+9. Those who have waited longest are lent to first, unless the coordinator chooses otherwise.
+
+### Who may see and do what
+10. A visitor sees nothing. Only the coordinator can let someone in, by inviting them.
+11. A volunteer sees the equipment, the waiting list and the order of asking, with each household's volunteer. They see the name, address, phone number and notes of their own households only.
+12. Only a household's own volunteer or the coordinator records anything about it: a request, a loan, an offer, a return or a continuing need.
+13. The coordinator sees and may record everything. Only they set the periods, keep the list of equipment, and give a household to another volunteer.
+14. What's written in a household's diary is never changed.
+
+## Other rules that a user would notice
+- A day is a day in Thailand, wherever the phone or the server is.
+- A period of 90 days covers the day that it starts and the 90 after that. The household can be asked on the next.
