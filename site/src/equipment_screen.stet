@@ -1,0 +1,64 @@
+// Everything that the village has to lend, by kind.
+import icons { Icon }
+import locale
+import messages
+import ../../src/account
+import ../../src/book { Kind }
+import ../../src/equipment { ListedItem }
+import ./equipment_forms { NewItemDialog }
+import ./kinds { Tile }
+import ./layout { Shell }
+
+view EquipmentScreen() at "/" in Shell {
+  live me = await Server.account.me()
+  live items = await Server.equipment.list()
+
+  <title>{say(:title)}</title>
+  <header><hgroup><h1>{say(:title)}</h1><p>{say(:introduction)}</p></hgroup></header>
+  for kind in Kind.all {
+    <KindSection kind={kind} items={of_kind(@items, kind)} may_edit={@me.is_coordinator}/>
+  }
+}
+
+fn of_kind(items: [ListedItem], kind: Kind) -> List<ListedItem> {
+  var found = items.filter(item => item.kind == kind)
+  locale.sort_by(edit found, item => item.details.label)
+  found
+}
+
+view KindSection(kind: Kind, items: [ListedItem], may_edit: Bool) {
+  var is_adding = false
+
+  <section id={kind.name} class="stack">
+    <header class="titled">
+      <Tile kind={kind}/>
+      <hgroup><h2>{kinds.plural(kind)}</h2></hgroup>
+      if may_edit {
+        <button on.click={@is_adding = true}><Icon name={icons.plus}/>{say(:add(kind))}</button>
+      }
+    </header>
+    if items.is_empty() { <p class="empty">{say(:no_items)}</p> }
+    <ul class="cards">
+      for item in items { <ItemCard item={item}/> }
+    </ul>
+    if @is_adding {
+      <NewItemDialog kind={kind} on.close={@is_adding = false}/>
+    }
+  </section>
+}
+
+view ItemCard(item: ListedItem) {
+  <li class="item card">
+    <h3>{item.details.label}</h3>
+    if not item.details.note.is_blank() { <p class="muted">{item.details.note}</p> }
+  </li>
+}
+
+table Say         | text: Literal? {
+  title           | `Equipment`
+  introduction    | `What the village has to lend, and where each thing is.`
+  add(kind: Kind) | `{kind, select, wheelchair {Add a wheelchair} walker {Add a walker} other {Add a folding bed}}`
+  no_items        | `The coordinator hasn't added any yet.`
+}
+
+Say is translated

@@ -1,0 +1,24 @@
+// The rows of the lending book. A form shows the message that follows each `where`.
+import unicode
+import server/store
+
+pub type UserName = Text
+  where not it.is_blank() and it.char_count() <= 100, "Enter a name of up to 100 characters."
+
+pub type Note = Text where it.char_count() <= 500, "Keep this to 500 characters."
+
+// ## Equipment
+
+pub type Kind = wheelchair | walker | bed
+
+// What's painted or stuck on an item, such as "WC-3".
+pub type Label = Text
+  where not it.is_blank() and it.char_count() <= 20, "Enter a label of up to 20 characters."
+
+pub data Item { kind: Kind, label: Label, note: Note }
+
+pub data ItemIndexes { label: store.Index<Text> }
+
+pub ItemIndexes is store.Indexes<Text, Item> {
+  fn add_keys(edit self, _id: Text, item: Item) { @label.add_unique(unicode.name_key(item.label)) }
+}
