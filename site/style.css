@@ -49,6 +49,8 @@
 .cards:empty { display: none }
 .cards > li { display: flex; flex-direction: column; gap: .75rem; margin: 0; overflow-wrap: anywhere }
 
+.period { display: flex; flex-wrap: wrap; align-items: baseline; gap: 0 .75rem }
+
 .me { margin-inline-start: auto; color: inherit; text-decoration: none }
 
 .sign-in { width: 100%; max-width: 24rem; margin-inline: auto }

@@ -22,3 +22,30 @@ pub data ItemIndexes { label: store.Index<Text> }
 pub ItemIndexes is store.Indexes<Text, Item> {
   fn add_keys(edit self, _id: Text, item: Item) { @label.add_unique(unicode.name_key(item.label)) }
 }
+
+// ## Guaranteed periods
+
+pub type Days = Int where 1 <= it <= 3_650, "Enter a number of days from 1 to 3,650."
+
+pub data Periods { wheelchair: Days = 90, walker: Days = 60, bed: Days = 120 }
+
+pub fn Periods.for_kind(self, kind: Kind) -> Days {
+  match kind {
+    :wheelchair => @wheelchair
+    :walker => @walker
+    :bed => @bed
+  }
+}
+
+pub fn Periods.set(edit self, kind: Kind, days: Days) {
+  claim @for_kind(kind) == days
+  claim every other: Kind {
+    other == kind or @for_kind(other) == (old self).for_kind(other)
+  }
+
+  match kind {
+    :wheelchair => @wheelchair = days
+    :walker => @walker = days
+    :bed => @bed = days
+  }
+}

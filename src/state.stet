@@ -3,11 +3,12 @@
 import server/members
 import server/saved_state
 import server/store
-import ./book { Item, ItemIndexes, UserName }
+import ./book { Item, ItemIndexes, Periods, UserName }
 import ./roles { Role }
 
 pub type State {
   pub names: store.Table<Text, UserName> = store.Table(),  // by user id
+  pub periods: Periods = Periods {},
   pub items: store.Table<Text, Item, store.InMemory, ItemIndexes> = store.Table(),
 }
 
@@ -33,11 +34,16 @@ pub State is saved_state.Stored {
   // This runs after every change, and nothing is saved if a rule is broken. Each `proved require`
   // also has `stet prove` show that no mutation can break its rule.
   fn rules(before: State, after: State, edit tx: saved_state.Tx) {
-    State { names, items } = after
+    State { names, periods, items } = after
     is_coordinator = roles.is_coordinator(tx.role)
 
     only_own_name = names.all_changes(before.names, (id, _, _) => id == tx.user_id)
     tx.guard_rule("only the coordinator sets someone else's name", is_coordinator or only_own_name)
+
+    same_periods = periods == before.periods
+    kept_periods =
+      tx.keeps_rule("only the coordinator sets the periods", is_coordinator or same_periods)
+    proved require kept_periods
 
     same_items = items.all_changes(before.items, (_, _, _) => false)
     kept_items = tx.keeps_rule(

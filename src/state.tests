@@ -28,3 +28,8 @@ test "only the coordinator keeps the list of equipment" {
   expect not is_allowed("ann", db => db.items.put("walker", walker))
   expect not is_allowed("ann", db => db.items.remove("chair"))
 }
+
+test "only the coordinator sets the periods" {
+  expect is_allowed("admin", db => db.periods.set(:bed, 7))
+  expect not is_allowed("ann", db => db.periods.set(:bed, 7))
+}

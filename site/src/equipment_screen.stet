@@ -5,7 +5,8 @@ import messages
 import ../../src/account
 import ../../src/book { Kind }
 import ../../src/equipment { ListedItem }
-import ./equipment_forms { NewItemDialog }
+import ../../src/periods
+import ./equipment_forms { NewItemDialog, PeriodDialog }
 import ./kinds { Tile }
 import ./layout { Shell }
 
@@ -27,12 +28,30 @@ fn of_kind(items: [ListedItem], kind: Kind) -> List<ListedItem> {
 }
 
 view KindSection(kind: Kind, items: [ListedItem], may_edit: Bool) {
+  live period = Server.periods.days(kind)
   var is_adding = false
+  var is_setting_period = false
 
   <section id={kind.name} class="stack">
     <header class="titled">
       <Tile kind={kind}/>
-      <hgroup><h2>{kinds.plural(kind)}</h2></hgroup>
+      <hgroup>
+        <h2>{kinds.plural(kind)}</h2>
+        if @period is some(days) {
+          <p class="period">
+            <span>{say(:period(days))}</span>
+            if may_edit {
+              <button
+                class="link"
+                aria-label={say(:change_period(kind))}
+                on.click={@is_setting_period = true}
+              >
+                {say(:change)}
+              </button>
+            }
+          </p>
+        }
+      </hgroup>
       if may_edit {
         <button on.click={@is_adding = true}><Icon name={icons.plus}/>{say(:add(kind))}</button>
       }
@@ -44,6 +63,9 @@ view KindSection(kind: Kind, items: [ListedItem], may_edit: Bool) {
     if @is_adding {
       <NewItemDialog kind={kind} on.close={@is_adding = false}/>
     }
+    if @is_setting_period and @period is some(days) {
+      <PeriodDialog kind={kind} days={days} on.close={@is_setting_period = false}/>
+    }
   </section>
 }
 
@@ -54,11 +76,14 @@ view ItemCard(item: ListedItem) {
   </li>
 }
 
-table Say         | text: Literal? {
-  title           | `Equipment`
-  introduction    | `What the village has to lend, and where each thing is.`
-  add(kind: Kind) | `{kind, select, wheelchair {Add a wheelchair} walker {Add a walker} other {Add a folding bed}}`
-  no_items        | `The coordinator hasn't added any yet.`
+table Say                   | text: Literal? {
+  title                     | `Equipment`
+  introduction              | `What the village has to lend, and where each thing is.`
+  add(kind: Kind)           | `{kind, select, wheelchair {Add a wheelchair} walker {Add a walker} other {Add a folding bed}}`
+  period(days: Int)         | `Guaranteed for {days, plural, one {# day} other {# days}}`
+  change                    | `Change`
+  change_period(kind: Kind) | `Change the period for {kind, select, wheelchair {wheelchairs} walker {walkers} other {folding beds}}`
+  no_items                  | `The coordinator hasn't added any yet.`
 }
 
 Say is translated
