@@ -51,6 +51,11 @@
 
 .period { display: flex; flex-wrap: wrap; align-items: baseline; gap: 0 .75rem }
 
+.tight { --gap: .375rem }
+
+.contact { display: flex; flex-wrap: wrap; gap: .25rem 1.25rem; padding: 0; color: var(--muted-foreground) }
+.contact > li { display: flex; align-items: center; gap: .375rem; margin: 0; overflow-wrap: anywhere }
+
 .me { margin-inline-start: auto; color: inherit; text-decoration: none }
 
 .sign-in { width: 100%; max-width: 24rem; margin-inline: auto }

@@ -49,3 +49,16 @@ pub fn Periods.set(edit self, kind: Kind, days: Days) {
     :bed => @bed = days
   }
 }
+
+// ## Households
+
+pub type HouseholdName = Text
+  where not it.is_blank() and it.char_count() <= 100, "Enter a name of up to 100 characters."
+
+pub type Address = Text where it.char_count() <= 200, "Keep the address to 200 characters."
+pub type Phone = Text where it.char_count() <= 30, "Keep the number to 30 characters."
+
+// This is all shown to, and set by, whoever may see the household.
+pub data Contact { name: HouseholdName, address: Address = "", phone: Phone = "" }
+
+pub data Household { contact: Contact }

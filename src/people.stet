@@ -3,6 +3,7 @@
 //
 // Nothing here sets a password or an address, since whoever can do that can sign in as anyone, and
 // read what's private to them. People choose their own passwords, by a link that's mailed to them.
+import calls
 import server/backend { After, Staff, Tx }
 import server/members
 import server/password_reset
@@ -44,6 +45,13 @@ export query list(staff: Staff) -> List<Person> {
     is_disabled: member.disabled,
     may_change: member.id != staff.id,
   })
+}
+
+// A household can only be given to someone who will be able to sign in and see it.
+pub fn check_is_active(tx: Tx, id: Str) {
+  if tx.members.get(id)?.disabled != false {
+    fail calls.invalid("That volunteer has left. Choose another.", field: "volunteer_id")
+  }
 }
 
 // Adds a member, and mails them a link. Until they've used it, inviting them again sends a new one.

@@ -1,15 +1,19 @@
 // What the server saves. Rows are held in memory, and each change is synced to a log on disk before
 // the reply is sent.
 import server/members
+import server/private_rows { Private }
 import server/saved_state
 import server/store
-import ./book { Item, ItemIndexes, Periods, UserName }
+import ./book { Household, Item, ItemIndexes, Periods, UserName }
 import ./roles { Role }
 
 pub type State {
   pub names: store.Table<Text, UserName> = store.Table(),  // by user id
   pub periods: Periods = Periods {},
   pub items: store.Table<Text, Item, store.InMemory, ItemIndexes> = store.Table(),
+
+  // A household's owner is the volunteer who looks after it.
+  pub households: store.Table<Text, Private<Household>> = store.Table(),
 }
 
 pub State is store.Tables
@@ -34,7 +38,7 @@ pub State is saved_state.Stored {
   // This runs after every change, and nothing is saved if a rule is broken. Each `proved require`
   // also has `stet prove` show that no mutation can break its rule.
   fn rules(before: State, after: State, edit tx: saved_state.Tx) {
-    State { names, periods, items } = after
+    State { names, periods, items, households } = after
     is_coordinator = roles.is_coordinator(tx.role)
 
     only_own_name = names.all_changes(before.names, (id, _, _) => id == tx.user_id)
@@ -51,5 +55,13 @@ pub State is saved_state.Stored {
       is_coordinator or same_items,
     )
     proved require kept_items
+
+    only_own_households = households.all_old_rows(before.households, row => row.owner == tx.user_id)
+      and households.all_new_values(before.households, row => row.owner, id => id == tx.user_id)
+    kept_households = tx.keeps_rule(
+      "a volunteer changes only their own households, and can't give one away",
+      is_coordinator or only_own_households,
+    )
+    proved require kept_households
   }
 }

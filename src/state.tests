@@ -1,10 +1,16 @@
 // These tests break each rule in `State.rules` on purpose. The mutations never do, so nothing else
 // would notice if a rule were weakened or removed.
 
+// Ann looks after the Som household.
 fn sample_state() -> State {
   var sample = State {}
   sample.items.insert("chair", Item { kind: :wheelchair, label: "WC-1", note: "" })
+  sample.households.insert("som", household_of("ann"))
   sample
+}
+
+fn household_of(volunteer_id: Str) -> Private<Household> {
+  Private(volunteer_id, Household { contact: book.Contact { name: "Grandmother Som" } })
 }
 
 // Returns whether the rules let `user_id` make this edit. "admin" is the coordinator.
@@ -32,4 +38,12 @@ test "only the coordinator keeps the list of equipment" {
 test "only the coordinator sets the periods" {
   expect is_allowed("admin", db => db.periods.set(:bed, 7))
   expect not is_allowed("ann", db => db.periods.set(:bed, 7))
+}
+
+test "a volunteer changes only their own households, and can't give one away" {
+  expect is_allowed(each("bo", "admin"), db => db.households.put("new", household_of("bo")))
+  expect not is_allowed("ann", db => db.households.put("new", household_of("bo")))
+  expect is_allowed("admin", db => db.households.put("som", household_of("bo")))
+  expect not is_allowed(each("ann", "bo"), db => db.households.put("som", household_of("bo")))
+  expect not is_allowed("bo", db => db.households.remove("som"))
 }

@@ -5,6 +5,8 @@ import site
 import ./layout { Layout }
 import ./account_screen
 import ./equipment_screen
+import ./household_screen
+import ./households_screen
 import ./people_screen
 import ./reset_screens
 import ./sign_in { SignInForm }

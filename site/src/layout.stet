@@ -39,6 +39,7 @@ pub view Shell(children: view()) in Layout {
     <header>
       <a class="brand" href="/"><Picture kind={:wheelchair}/>{say(:app_name)}</a>
       <nav>
+        <NavLink section="households" icon={icons.house} label={say(:households)}/>
         <NavLink section="" icon={icons.warehouse} label={say(:equipment)}/>
         if @me.is_coordinator {
           <NavLink section="people" icon={icons.users} label={say(:volunteers)}/>
@@ -85,6 +86,7 @@ pub view FormButtons(action: Str = "", on.cancel) {
 
 table Say    | text: Literal? {
   app_name   | `The lending book`
+  households | `Households`
   equipment  | `Equipment`
   volunteers | `Volunteers`
   account    | `Your account`

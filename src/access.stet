@@ -1,0 +1,46 @@
+// Who may see and do what. Queries and mutations get a household's rows from these functions, and
+// don't test the user themselves. What's only for the coordinator takes `Staff` instead.
+import calls
+import server/backend { User }
+import server/private_rows { Private }
+import ./book { Contact, Household }
+import ./roles
+import ./state { State }
+
+// Whether the user may see, and record things for, the households that this volunteer looks after.
+pub fn may_act_for(user: User, volunteer_id: Str) -> Bool {
+  user.id == volunteer_id or roles.is_coordinator(user.role)
+}
+
+// Returns none if it's another volunteer's household.
+pub fn read_contact(user: User, stored: Private<Household>) -> Contact? {
+  claim (result is not none)
+    == (user.id == stored.owner or user.role >= roles.Role.coordinator.rank())
+
+  if not may_act_for(user, stored.owner) { return none }
+  stored.read(private_rows.read_as(stored.owner))?.contact
+}
+
+// A household that the user may see and record things for.
+pub data OwnHousehold { id: Text, volunteer_id: Text, contact: Contact }
+
+pub fn find_household(db: State, user: User, id: Str) -> OwnHousehold? {
+  stored = try db.households.get(id)
+  OwnHousehold { id, volunteer_id: stored.owner, contact: try read_contact(user, stored) }
+}
+
+pub fn household(db: State, user: User, id: Str) -> OwnHousehold {
+  if not db.households.has(id) { fail calls.not_found("That household isn't in the book.") }
+  find_household(db, user, id)
+    else fail calls.forbidden("That's only for the household's own volunteer or the coordinator.")
+}
+
+pub fn households(db: State, user: User) -> List<OwnHousehold> {
+  db.households.all().keys().filter_map(id => find_household(db, user, id))
+}
+
+pub fn check_may_add_for(user: User, volunteer_id: Str) {
+  if not may_act_for(user, volunteer_id) {
+    fail calls.forbidden("Only the coordinator can add a household for another volunteer.")
+  }
+}

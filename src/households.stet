@@ -1,0 +1,59 @@
+// The households that borrow, each of which has a volunteer who looks after it.
+import calls { Edit }
+import fields
+import server/backend { Tx, User }
+import server/private_rows { Private }
+import ./access
+import ./account
+import ./book { Contact, Household }
+import ./people
+import ./state { State }
+
+pub data ListedHousehold { id: Text, name: Text, address: Text, phone: Text, volunteer: Text }
+
+pub ListedHousehold is fields.Fields
+
+export query list(user: User, db: State) -> List<ListedHousehold> {
+  access.households(db, user).map(household => ListedHousehold {
+    id: household.id,
+    name: household.contact.name,
+    address: household.contact.address,
+    phone: household.contact.phone,
+    volunteer: account.name_of(db, household.volunteer_id),
+  })
+}
+
+pub data HouseholdPage { id: Text, contact: Contact, volunteer_id: Text, volunteer: Text }
+
+export query page(user: User, db: State, id: Text) -> HouseholdPage {
+  household = access.household(db, user, id)
+  HouseholdPage {
+    id,
+    contact: household.contact,
+    volunteer_id: household.volunteer_id,
+    volunteer: account.name_of(db, household.volunteer_id),
+  }
+}
+
+// With no `volunteer_id`, the household is the user's own.
+export mutation add(
+  user: User,
+  edit db: State,
+  edit tx: Tx,
+  contact: Contact,
+  volunteer_id: Text? = none,
+) -> Text {
+  owner = volunteer_id else user.id
+  access.check_may_add_for(user, owner)
+  people.check_is_active(tx, owner)
+  id = tx.new_id()
+  db.households.insert(id, Private(owner, Household { contact }))
+  id
+}
+
+export mutation update(user: User, edit db: State, id: Text, change: Edit<Contact>) -> Contact {
+  household = access.household(db, user, id)
+  contact = change.over(household.contact)
+  db.households.put(id, Private(household.volunteer_id, Household { contact }))
+  contact
+}
