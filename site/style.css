@@ -56,6 +56,18 @@
 .contact { display: flex; flex-wrap: wrap; gap: .25rem 1.25rem; padding: 0; color: var(--muted-foreground) }
 .contact > li { display: flex; align-items: center; gap: .375rem; margin: 0; overflow-wrap: anywhere }
 
+.note-form { display: grid; grid-template-columns: 1fr auto; align-items: start; gap: .5rem }
+.note-form textarea { min-height: 0 }
+
+.diary { padding: 0; list-style: none }
+.diary > li { position: relative; margin: 0 0 0 .375rem; padding: 0 0 1.125rem 1.25rem; border-inline-start: 2px solid var(--border); overflow-wrap: anywhere }
+.diary > li:last-child { border-color: transparent }
+.diary > li::before { content: ""; position: absolute; top: .375rem; left: -7px; width: 12px; height: 12px; border-radius: 50%; background: var(--kind, var(--muted-foreground)) }
+.diary small { display: block; color: var(--muted-foreground) }
+
+/* Words that a volunteer wrote. */
+.written { white-space: pre-line; overflow-wrap: anywhere }
+
 .me { margin-inline-start: auto; color: inherit; text-decoration: none }
 
 .sign-in { width: 100%; max-width: 24rem; margin-inline: auto }

@@ -3,7 +3,7 @@
 import calls
 import server/backend { User }
 import server/private_rows { Private }
-import ./book { Contact, Household }
+import ./book { Contact, Entry, Household }
 import ./roles
 import ./state { State }
 
@@ -19,6 +19,16 @@ pub fn read_contact(user: User, stored: Private<Household>) -> Contact? {
 
   if not may_act_for(user, stored.owner) { return none }
   stored.read(private_rows.read_as(stored.owner))?.contact
+}
+
+// Returns none if it's from the diary of another volunteer's household.
+pub fn read_entry(db: State, user: User, stored: Private<Entry>) -> Entry? {
+  claim (result is not none)
+    == (db.households.row(stored.owner) is some(row)
+      and (user.id == row.owner or user.role >= roles.Role.coordinator.rank()))
+
+  if not may_act_for(user, (try db.households.get(stored.owner)).owner) { return none }
+  stored.read(private_rows.read_as(stored.owner))
 }
 
 // A household that the user may see and record things for.

@@ -39,7 +39,10 @@ fn set_up_users(name: Str) -> Customer {
   Customer {
     people: [user],
     staff: [copy admin],
-    staff_only: ["/_calls/people/*", "/_calls/equipment/add", "/_calls/periods/set"],
+    staff_only: [
+      "/_calls/people/*", "/_calls/equipment/add", "/_calls/periods/set",
+      "/_calls/households/reassign",
+    ],
     refused: [(signed_out, "/_calls/account/me")],
     leavers: [(leaver, admin.new_call(Server.people.set_disabled(leaver_id, true)))],
   }

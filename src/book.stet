@@ -1,4 +1,5 @@
 // The rows of the lending book. A form shows the message that follows each `where`.
+import time { Date }
 import unicode
 import server/store
 
@@ -62,3 +63,10 @@ pub type Phone = Text where it.char_count() <= 30, "Keep the number to 30 charac
 pub data Contact { name: HouseholdName, address: Address = "", phone: Phone = "" }
 
 pub data Household { contact: Contact }
+
+// ## Diaries
+
+pub type Event = noted | reassigned(volunteer: Text)
+
+// One line of a household's diary.
+pub data Entry { day: Date, author_id: Text, event: Event, note: Note }

@@ -1,11 +1,12 @@
 // The households that borrow, each of which has a volunteer who looks after it.
 import calls { Edit }
 import fields
-import server/backend { Tx, User }
+import server/backend { Staff, Tx, User }
 import server/private_rows { Private }
 import ./access
 import ./account
 import ./book { Contact, Household }
+import ./diary
 import ./people
 import ./state { State }
 
@@ -56,4 +57,22 @@ export mutation update(user: User, edit db: State, id: Text, change: Edit<Contac
   contact = change.over(household.contact)
   db.households.put(id, Private(household.volunteer_id, Household { contact }))
   contact
+}
+
+// The household's loans, requests and diary all go with it.
+export mutation reassign(
+  staff: Staff,
+  edit db: State,
+  edit tx: Tx,
+  id: Text,
+  change: Edit<Text>,
+) -> Text {
+  household = access.household(db, User.of_staff(staff), id)
+  volunteer_id = change.over(household.volunteer_id)
+  if volunteer_id == household.volunteer_id { return volunteer_id }
+
+  people.check_is_active(tx, volunteer_id)
+  db.households.put(id, Private(volunteer_id, Household { contact: household.contact }))
+  diary.write(edit db, edit tx, id, :reassigned(account.name_of(db, volunteer_id)))
+  volunteer_id
 }

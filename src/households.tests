@@ -69,3 +69,22 @@ test "a household isn't given to a volunteer who has left" {
     ) fails e and e.message == "That volunteer has left. Choose another."
   })
 }
+
+test "a household that's given to another volunteer goes with its diary" with test_tabs {
+  play(() => {
+    ((ann, ann_id), (bo, bo_id)) = (invited("ann"), invited("bo"))
+    som = household(ann, "Som")
+    ann.send(Server.diary.add_note(som, "Her knee is better."))
+    expect not ann.open_tab("/households/{som}").is_visible("Change volunteer")
+    expect ann.send(Server.households.reassign(som, Edit.of(ann_id, bo_id))) fails e
+      and e.kind is :forbidden
+
+    office = signed_in("admin").open_tab("/households/{som}")
+    office.click("Change volunteer")
+    office.type("Volunteer", "bo")
+    office.click("Save")
+    expect bo.open_tab("/households/{som}").texts(css(".diary p"))
+      == ["Now looked after by bo.", "Her knee is better."]
+    expect ann.send(Server.diary.entries(som)) fails e and e.kind is :forbidden
+  })
+}

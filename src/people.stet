@@ -50,7 +50,7 @@ export query list(staff: Staff) -> List<Person> {
 // A household can only be given to someone who will be able to sign in and see it.
 pub fn check_is_active(tx: Tx, id: Str) {
   if tx.members.get(id)?.disabled != false {
-    fail calls.invalid("That volunteer has left. Choose another.", field: "volunteer_id")
+    fail calls.invalid("That volunteer has left. Choose another.")
   }
 }
 

@@ -4,7 +4,7 @@ import server/members
 import server/private_rows { Private }
 import server/saved_state
 import server/store
-import ./book { Household, Item, ItemIndexes, Periods, UserName }
+import ./book { Entry, Household, Item, ItemIndexes, Periods, UserName }
 import ./roles { Role }
 
 pub type State {
@@ -14,9 +14,16 @@ pub type State {
 
   // A household's owner is the volunteer who looks after it.
   pub households: store.Table<Text, Private<Household>> = store.Table(),
+
+  // The key is the household's id and the entry's, and the owner is the household.
+  pub diary: store.Table<(Text, Text), Private<Entry>> = store.Table(),
 }
 
 pub State is store.Tables
+
+pub fn State.looks_after(self, user_id: Str, household_id: Str) -> Bool {
+  @households.get(household_id) is some(household) and household.owner == user_id
+}
 
 pub const database = saved_state.Database<State>.new()
 
@@ -38,7 +45,7 @@ pub State is saved_state.Stored {
   // This runs after every change, and nothing is saved if a rule is broken. Each `proved require`
   // also has `stet prove` show that no mutation can break its rule.
   fn rules(before: State, after: State, edit tx: saved_state.Tx) {
-    State { names, periods, items, households } = after
+    State { names, periods, items, households, diary } = after
     is_coordinator = roles.is_coordinator(tx.role)
 
     only_own_name = names.all_changes(before.names, (id, _, _) => id == tx.user_id)
@@ -63,5 +70,21 @@ pub State is saved_state.Stored {
       is_coordinator or only_own_households,
     )
     proved require kept_households
+
+    only_own_diaries = diary.all_changes(before.diary, (key, _, entry) => {
+      entry?.owner == key.0 and (is_coordinator or before.looks_after(tx.user_id, key.0))
+    })
+
+    kept_diaries = tx.keeps_rule(
+      "only its volunteer or the coordinator writes in a household's diary",
+      only_own_diaries,
+    )
+    proved require kept_diaries
+
+    kept_entries = tx.keeps_rule(
+      "a diary's entries are never changed",
+      diary.all_old_rows(before.diary, _ => false),
+    )
+    proved require kept_entries
   }
 }

@@ -1,12 +1,24 @@
 // These tests break each rule in `State.rules` on purpose. The mutations never do, so nothing else
 // would notice if a rule were weakened or removed.
 
+import time
+
 // Ann looks after the Som household.
 fn sample_state() -> State {
   var sample = State {}
   sample.items.insert("chair", Item { kind: :wheelchair, label: "WC-1", note: "" })
   sample.households.insert("som", household_of("ann"))
+  sample.diary.insert(("som", "1"), entry_for("som", "At home"))
   sample
+}
+
+fn entry_for(household_id: Str, note: Str) -> Private<Entry> {
+  Private(household_id, Entry {
+    day: time.date(Moment.epoch()),
+    author_id: "ann",
+    event: :noted,
+    note,
+  })
 }
 
 fn household_of(volunteer_id: Str) -> Private<Household> {
@@ -46,4 +58,16 @@ test "a volunteer changes only their own households, and can't give one away" {
   expect is_allowed("admin", db => db.households.put("som", household_of("bo")))
   expect not is_allowed(each("ann", "bo"), db => db.households.put("som", household_of("bo")))
   expect not is_allowed("bo", db => db.households.remove("som"))
+}
+
+test "only its volunteer or the coordinator writes in a household's diary" {
+  expect is_allowed(each("ann", "admin"), db => db.diary.put(("som", "2"), entry_for("som", "Hi")))
+  expect not is_allowed("bo", db => db.diary.put(("som", "2"), entry_for("som", "Hi")))
+  expect not is_allowed("ann", db => db.diary.put(("som", "2"), entry_for("another", "Hi")))
+}
+
+test "a diary's entries are never changed" {
+  user_id = each("ann", "admin")
+  expect not is_allowed(user_id, db => db.diary.put(("som", "1"), entry_for("som", "Away")))
+  expect not is_allowed(user_id, db => db.diary.remove(("som", "1")))
 }

@@ -1,4 +1,4 @@
-// The forms that add a household and edit one.
+// The forms that add a household, edit it and give it to another volunteer.
 import editing { Draft }
 import messages
 import router
@@ -36,6 +36,21 @@ pub view NewHouseholdDialog(me: Me, on.close) {
   </FormDialog>
 }
 
+view VolunteerField(first: Str) {
+  live everyone = Server.people.list()
+
+  if @everyone is some(everyone) {
+    <label>
+      {say(:volunteer)}
+      <select name="volunteer_id" value={first} required>
+        for person in everyone if not person.is_disabled {
+          <option value={person.id}>{person.name}</option>
+        }
+      </select>
+    </label>
+  }
+}
+
 pub view ContactDialog(household: HouseholdPage, on.close) {
   var draft = Draft.of(household.contact)
 
@@ -56,20 +71,34 @@ pub view ContactDialog(household: HouseholdPage, on.close) {
   </FormDialog>
 }
 
-// The coordinator's choice among the volunteers who haven't left.
-view VolunteerField(first: Str) {
+pub view ReassignDialog(household: HouseholdPage, on.close) {
   live everyone = Server.people.list()
+  var draft = Draft.of(household.volunteer_id)
 
-  if @everyone is some(everyone) {
-    <label>
-      {say(:volunteer)}
-      <select name="volunteer_id" value={first} required>
-        for person in everyone if not person.is_disabled {
-          <option value={person.id}>{person.name}</option>
-        }
-      </select>
-    </label>
-  }
+  <FormDialog title={say(:reassign)} on.close={on.close()}>
+    <form
+      edits={edit @draft}
+      key={household.id}
+      on.submit={
+        await Server.households.reassign(household.id, form)
+        await on.close()
+      }
+    >
+      if @everyone is some(everyone) {
+        <label>
+          {say(:volunteer)}
+          <select value={edit @draft}>
+            for person in everyone
+                if not person.is_disabled or person.id == household.volunteer_id {
+              <option value={person.id}>{person.name}</option>
+            }
+          </select>
+        </label>
+      }
+      <p class="muted">{say(:reassign_hint)}</p>
+      <FormButtons on.cancel={on.close()}/>
+    </form>
+  </FormDialog>
 }
 
 table Say       | text: Literal? {
@@ -81,6 +110,8 @@ table Say       | text: Literal? {
   address_hint  | `House number, moo and a landmark`
   phone         | `Phone`
   volunteer     | `Volunteer`
+  reassign      | `Who looks after them?`
+  reassign_hint | `Their loans, requests and diary go to this volunteer too.`
 }
 
 Say is translated

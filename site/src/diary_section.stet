@@ -1,0 +1,52 @@
+// A household's diary, with a field for adding a note.
+import messages
+import ../../src/book { Event }
+import ../../src/diary { ShownEntry }
+import ./dates { day_text }
+
+pub view DiarySection(household_id: Str, entries: [ShownEntry]) {
+  <section class="stack">
+    <h2>{say(:diary)}</h2>
+    <form
+      class="note-form"
+      on.submit={
+        await Server.diary.add_note(household_id, form)
+        form.reset()
+      }
+    >
+      <div>
+        <textarea name="note" rows="1" aria-label={say(:note)} placeholder={say(:note)}></textarea>
+      </div>
+      <button>{say(:add_note)}</button>
+    </form>
+    if entries.is_empty() { <p class="muted">{say(:no_entries)}</p> }
+    <ol class="diary">
+      for entry in entries { <DiaryLine entry={entry}/> }
+    </ol>
+  </section>
+}
+
+view DiaryLine(entry: ShownEntry) {
+  <li>
+    <small>"{day_text(entry.day)} · {entry.author}"</small>
+    if describe(entry.event) is some(sentence) { <p><b>{sentence}</b></p> }
+    if not entry.note.is_blank() { <p class="written">{entry.note}</p> }
+  </li>
+}
+
+fn describe(event: Event) -> Text? {
+  match event {
+    :noted => none
+    :reassigned(volunteer) => say(:reassigned(volunteer))
+  }
+}
+
+table Say                     | text: Literal? {
+  diary                       | `Diary`
+  note                        | `A note for the diary`
+  add_note                    | `Add note`
+  no_entries                  | `Nothing has been recorded yet.`
+  reassigned(volunteer: Text) | `Now looked after by {volunteer}.`
+}
+
+Say is translated

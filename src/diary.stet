@@ -1,0 +1,41 @@
+// Each household's diary has all that was recorded about it, with the volunteers' own notes.
+import calls
+import time { Date }
+import server/backend { Tx, User }
+import server/private_rows { Private }
+import ../share/days { village_date }
+import ./access
+import ./account
+import ./book { Entry, Event, Note }
+import ./state { State }
+
+pub fn write(edit db: State, edit tx: Tx, household_id: Str, event: Event, note: Note = "") {
+  entry = Entry { day: village_date(tx.now), author_id: tx.user_id, event, note }
+  db.diary.insert((household_id, tx.new_id()), Private(household_id, entry))
+}
+
+pub data ShownEntry { key id: Text, day: Date, author: Text, event: Event, note: Text }
+
+// The newest comes first.
+export query entries(user: User, db: State, household_id: Text) -> List<ShownEntry> {
+  household = access.household(db, user, household_id)
+  var shown = List<ShownEntry>()
+  for row in db.diary.all().under(household.id).reversed() {
+    Entry { day, author_id, event, note } = access.read_entry(db, user, row.value()) else continue
+    shown.push(ShownEntry {
+      id: row.key().1,
+      day,
+      author: account.name_of(db, author_id),
+      event,
+      note,
+    })
+  }
+
+  shown
+}
+
+export mutation add_note(user: User, edit db: State, edit tx: Tx, household_id: Text, note: Note) {
+  household = access.household(db, user, household_id)
+  if note.is_blank() { fail calls.invalid("Write the note first.", field: "note") }
+  write(edit db, edit tx, household.id, :noted, note: note)
+}
