@@ -3,7 +3,7 @@
 import calls
 import server/backend { User }
 import server/private_rows { Private }
-import ./book { Contact, Entry, Household }
+import ./book { Contact, Entry, Household, Loan }
 import ./roles
 import ./state { State }
 
@@ -53,4 +53,11 @@ pub fn check_may_add_for(user: User, volunteer_id: Str) {
   if not may_act_for(user, volunteer_id) {
     fail calls.forbidden("Only the coordinator can add a household for another volunteer.")
   }
+}
+
+// Returns a loan that the user may record an offer, a return or a continuing need for.
+pub fn loan(db: State, user: User, id: Str) -> Loan {
+  saved = db.loans.get(id) else fail calls.not_found("That loan isn't in the book.")
+  _ = household(db, user, saved.household_id)
+  saved
 }

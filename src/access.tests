@@ -2,6 +2,9 @@ import server/access_test { Customer }
 import server/scenarios { anonymous }
 import server/two_worlds
 import ./account { signed_in }
+import ./equipment { add_item }
+import ./households { add_household }
+import ./lending { lend_to }
 import ./main { play }
 import ./people { invited }
 
@@ -13,6 +16,7 @@ test "each route keeps users apart" with scenarios {
     :shared("/_calls/reset/*"),
     :shared("/_calls/equipment/list"),
     :shared("/_calls/periods/days"),
+    :shared_input("POST /_calls/lending/lend", "item_id"),  // The shelf is the whole village's.
   ])
 }
 
@@ -36,6 +40,8 @@ fn set_up_users(name: Str) -> Customer {
   ((user, _), (signed_out, _), admin) = (invited(name), invited("old-{name}"), signed_in("admin"))
   expect signed_out.post("/_calls/sign_out", "").status() == 204
   (leaver, leaver_id) = invited("left-{name}", :coordinator)
+  their_household = add_household(user, "Grandmother {name}")
+  lend_to(user, their_household, add_item(admin, "WC-{name.size}"), on: "2026-01-01")
   Customer {
     people: [user],
     staff: [copy admin],

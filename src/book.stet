@@ -64,9 +64,41 @@ pub data Contact { name: HouseholdName, address: Address = "", phone: Phone = ""
 
 pub data Household { contact: Contact }
 
+// ## Loans
+
+// A loan has no end date. `guaranteed_until` is the last day on which the household isn't to be
+// asked, and `offered_on` is when it said that it could spare the item.
+pub data Loan {
+  household_id: Text,
+  item_id: Text,
+  kind: Kind,
+  lent_on: Date,
+  period_began: Date,
+  guaranteed_until: Date,
+  offered_on: Date? = none,
+  returned_on: Date? = none,
+  revision: Int = 1,  // This goes up with each change, so that a screen that's behind is noticed.
+}
+
+pub data LoanIndexes { household: store.Index<Text>, item_out: store.Index<Text> }
+
+pub LoanIndexes is store.Indexes<Text, Loan> {
+  fn add_keys(edit self, _id: Text, loan: Loan) {
+    @household.add(loan.household_id)
+    if loan.returned_on is none { @item_out.add(loan.item_id) }
+  }
+}
+
 // ## Diaries
 
-pub type Event = noted | reassigned(volunteer: Text)
+// An item as it was called at the time.
+pub data Thing { kind: Kind, label: Text }
+
+pub type Event =
+  | noted
+  | reassigned(volunteer: Text)
+  | lent(thing: Thing, lent_on: Date, guaranteed_until: Date)
+  | returned(thing: Thing)
 
 // One line of a household's diary.
 pub data Entry { day: Date, author_id: Text, event: Event, note: Note }

@@ -1,7 +1,7 @@
 import test_tabs { css }
 import server/scenarios { wait }
 import ./account { signed_in }
-import ./households { household }
+import ./households { add_household }
 import ./main { play }
 import ./people { invited }
 
@@ -10,7 +10,7 @@ with scenarios
 test "notes are listed newest first, with their author and the day in Thailand" with test_tabs {
   play(() => {
     (ann, _) = invited("ann")
-    som = household(ann, "Som")
+    som = add_household(ann, "Som")
     tab = ann.open_tab("/households/{som}")
     tab.type("A note for the diary", " ")
     tab.click("Add note")
@@ -29,7 +29,7 @@ test "notes are listed newest first, with their author and the day in Thailand" 
 
 test "a volunteer can't read or write the diary of another's household" {
   play(() => {
-    (som, (bo, _)) = (household(invited("ann").0, "Som"), invited("bo"))
+    (som, (bo, _)) = (add_household(invited("ann").0, "Som"), invited("bo"))
     expect bo.send(Server.diary.entries(som)) fails e and e.kind is :forbidden
     expect bo.send(Server.diary.add_note(som, "Hello")) fails e and e.kind is :forbidden
   })

@@ -2,7 +2,7 @@
 import calls
 import unicode
 import server/backend { Staff, Tx, User }
-import ./book { Item, Kind, Label, Note }
+import ./book { Item, Kind, Label, Note, Thing }
 import ./state { State }
 
 pub data ItemDetails { label: Label, note: Note }
@@ -33,4 +33,13 @@ fn check_label_is_free(db: State, id: Str, label: Str) {
   if db.items.find(it => it.label, unicode.name_key(label)) is some((other, _)) and other != id {
     fail calls.invalid("Another item already has that label.", field: "label")
   }
+}
+
+pub fn is_on_shelf(db: State, item_id: Str) -> Bool {
+  db.loans.count_by(it => it.item_out, item_id) == 0
+}
+
+pub fn thing(db: State, item_id: Str) -> Thing {
+  item = db.items.get(item_id) else panic("an item is never removed")
+  Thing { kind: item.kind, label: item.label }
 }

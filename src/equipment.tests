@@ -1,10 +1,15 @@
 import test_tabs { css }
-import server/scenarios { anonymous }
+import server/scenarios { TestClient, anonymous }
 import ./account { signed_in }
 import ./main { play }
 import ./people { invited }
 
 with scenarios
+
+// Has the coordinator add an item, and returns its id.
+pub fn add_item(admin: TestClient, label: Str, kind: Kind = :wheelchair) -> Text {
+  admin.send(Server.equipment.add(kind, ItemDetails { label, note: "" }))
+}
 
 test "the coordinator adds equipment, which is listed by kind and label" with test_tabs {
   play(() => {

@@ -7,7 +7,7 @@ import ./people { invited }
 with scenarios
 
 // Adds a household that this volunteer looks after, and returns its id.
-pub fn household(volunteer: TestClient, name: Str) -> Text {
+pub fn add_household(volunteer: TestClient, name: Str) -> Text {
   volunteer.send(Server.households.add(Contact { name }, none))
 }
 
@@ -33,7 +33,7 @@ test "a volunteer's list has their own households, and the coordinator's has eve
     with test_tabs {
   play(() => {
     ((ann, _), (bo, _)) = (invited("ann"), invited("bo"))
-    _ = (household(ann, "Som"), household(bo, "Dam"), household(ann, "Noi"))
+    _ = (add_household(ann, "Som"), add_household(bo, "Dam"), add_household(ann, "Noi"))
     expect ann.open_tab("/households").texts(css(".row-link")) == ["Noi", "Som"]
 
     office = signed_in("admin").open_tab("/households")
@@ -50,7 +50,7 @@ test "a volunteer's list has their own households, and the coordinator's has eve
 test "a volunteer can't open, edit or add another's household" {
   play(() => {
     ((ann, ann_id), (bo, _)) = (invited("ann"), invited("bo"))
-    (som, contact) = (household(ann, "Som"), Contact { name: "Som" })
+    (som, contact) = (add_household(ann, "Som"), Contact { name: "Som" })
     expect bo.send(Server.households.page(som)) fails e and e.kind is :forbidden
     expect bo.send(Server.households.update(som, Edit.of(contact, Contact {
       name: "Mine",
@@ -73,7 +73,7 @@ test "a household isn't given to a volunteer who has left" {
 test "a household that's given to another volunteer goes with its diary" with test_tabs {
   play(() => {
     ((ann, ann_id), (bo, bo_id)) = (invited("ann"), invited("bo"))
-    som = household(ann, "Som")
+    som = add_household(ann, "Som")
     ann.send(Server.diary.add_note(som, "Her knee is better."))
     expect not ann.open_tab("/households/{som}").is_visible("Change volunteer")
     expect ann.send(Server.households.reassign(som, Edit.of(ann_id, bo_id))) fails e

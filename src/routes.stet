@@ -6,6 +6,8 @@ import ./account_mail
 import ./diary
 import ./equipment
 import ./households
+import ./lending
+import ./loans
 import ./people
 import ./periods
 import ./reset
@@ -23,6 +25,8 @@ pub fn add(edit router: backend.Router) {
   diary.add_routes(edit router)
   equipment.add_routes(edit router)
   households.add_routes(edit router)
+  lending.add_routes(edit router)
+  loans.add_routes(edit router)
   people.add_routes(edit router)
   periods.add_routes(edit router)
   reset.add_routes(edit router)

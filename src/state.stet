@@ -4,13 +4,15 @@ import server/members
 import server/private_rows { Private }
 import server/saved_state
 import server/store
-import ./book { Entry, Household, Item, ItemIndexes, Periods, UserName }
+import ./book { Entry, Household, Item, ItemIndexes, Loan, LoanIndexes, Periods, UserName }
 import ./roles { Role }
+import ./rules
 
 pub type State {
   pub names: store.Table<Text, UserName> = store.Table(),  // by user id
   pub periods: Periods = Periods {},
   pub items: store.Table<Text, Item, store.InMemory, ItemIndexes> = store.Table(),
+  pub loans: store.Table<Text, Loan, store.InMemory, LoanIndexes> = store.Table(),
 
   // A household's owner is the volunteer who looks after it.
   pub households: store.Table<Text, Private<Household>> = store.Table(),
@@ -20,10 +22,6 @@ pub type State {
 }
 
 pub State is store.Tables
-
-pub fn State.looks_after(self, user_id: Str, household_id: Str) -> Bool {
-  @households.get(household_id) is some(household) and household.owner == user_id
-}
 
 pub const database = saved_state.Database<State>.new()
 
@@ -43,48 +41,59 @@ pub State is saved_state.Stored {
   staff_role = Role.coordinator.rank()
 
   // This runs after every change, and nothing is saved if a rule is broken. Each `proved require`
-  // also has `stet prove` show that no mutation can break its rule.
+  // also has `stet prove` show that no mutation can break its rule. rules.stet spells them out.
   fn rules(before: State, after: State, edit tx: saved_state.Tx) {
-    State { names, periods, items, households, diary } = after
-    is_coordinator = roles.is_coordinator(tx.role)
+    // A new table won't compile until it's listed here, which is a reminder to give it a rule.
+    State { names: _, periods: _, items: _, loans: _, households: _, diary: _ } = after
+    author = rules.Author { id: tx.user_id, is_coordinator: roles.is_coordinator(tx.role) }
 
-    only_own_name = names.all_changes(before.names, (id, _, _) => id == tx.user_id)
-    tx.guard_rule("only the coordinator sets someone else's name", is_coordinator or only_own_name)
+    tx.guard_rule(
+      "only the coordinator sets someone else's name",
+      rules.may_set_names(before, after, author),
+    )
 
-    same_periods = periods == before.periods
-    kept_periods =
-      tx.keeps_rule("only the coordinator sets the periods", is_coordinator or same_periods)
+    kept_periods = tx.keeps_rule(
+      "only the coordinator sets the periods",
+      rules.may_set_periods(before, after, author),
+    )
     proved require kept_periods
 
-    same_items = items.all_changes(before.items, (_, _, _) => false)
     kept_items = tx.keeps_rule(
       "only the coordinator keeps the list of equipment",
-      is_coordinator or same_items,
+      rules.may_change_items(before, after, author),
     )
     proved require kept_items
 
-    only_own_households = households.all_old_rows(before.households, row => row.owner == tx.user_id)
-      and households.all_new_values(before.households, row => row.owner, id => id == tx.user_id)
     kept_households = tx.keeps_rule(
       "a volunteer changes only their own households, and can't give one away",
-      is_coordinator or only_own_households,
+      rules.may_change_households(before, after, author),
     )
     proved require kept_households
 
-    only_own_diaries = diary.all_changes(before.diary, (key, _, entry) => {
-      entry?.owner == key.0 and (is_coordinator or before.looks_after(tx.user_id, key.0))
-    })
-
-    kept_diaries = tx.keeps_rule(
-      "only its volunteer or the coordinator writes in a household's diary",
-      only_own_diaries,
+    kept_records = tx.keeps_rule(
+      "only its volunteer or the coordinator records anything about a household",
+      rules.may_record(before, after, author),
     )
+    proved require kept_records
+
+    kept_diaries =
+      tx.keeps_rule("a diary's entries are never changed", rules.diaries_only_grow(before, after))
     proved require kept_diaries
 
-    kept_entries = tx.keeps_rule(
-      "a diary's entries are never changed",
-      diary.all_old_rows(before.diary, _ => false),
+    kept_one_borrower = tx.keeps_rule(
+      "an item is with one household at a time",
+      rules.items_have_one_borrower(before, after),
     )
-    proved require kept_entries
+    proved require kept_one_borrower
+
+    kept_whole_periods = tx.keeps_rule(
+      "a new loan is guaranteed for the whole period",
+      rules.new_loans_get_whole_period(before, after),
+    )
+    proved require kept_whole_periods
+
+    kept_guarantees =
+      tx.keeps_rule("a guarantee is never cut short", rules.guarantees_stand(before, after))
+    proved require kept_guarantees
   }
 }

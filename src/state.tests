@@ -1,35 +1,46 @@
 // These tests break each rule in `State.rules` on purpose. The mutations never do, so nothing else
 // would notice if a rule were weakened or removed.
 
-import time
+import time { Date }
 
-// Ann looks after the Som household.
+// Ann looks after the Som household, which has had the wheelchair since day 0.
 fn sample_state() -> State {
   var sample = State {}
   sample.items.insert("chair", Item { kind: :wheelchair, label: "WC-1", note: "" })
   sample.households.insert("som", household_of("ann"))
   sample.diary.insert(("som", "1"), entry_for("som", "At home"))
+  sample.loans.insert("loan", loan_of("chair", until: 90))
   sample
 }
 
+fn day(number: Int) -> Date { Date.from_day_number(number) }
+
+fn loan_of(item_id: Str, until: Int) -> Loan {
+  Loan {
+    household_id: "som",
+    item_id,
+    kind: :wheelchair,
+    lent_on: day(0),
+    period_began: day(0),
+    guaranteed_until: day(until),
+  }
+}
+
+fn change_loan(edit db: State, change: fn(edit Loan)) { _ = db.loans.update("loan", change) }
+
 fn entry_for(household_id: Str, note: Str) -> Private<Entry> {
-  Private(household_id, Entry {
-    day: time.date(Moment.epoch()),
-    author_id: "ann",
-    event: :noted,
-    note,
-  })
+  Private(household_id, Entry { day: day(0), author_id: "ann", event: :noted, note })
 }
 
 fn household_of(volunteer_id: Str) -> Private<Household> {
   Private(volunteer_id, Household { contact: book.Contact { name: "Grandmother Som" } })
 }
 
-// Returns whether the rules let `user_id` make this edit. "admin" is the coordinator.
+// Returns whether the rules let `user_id` make this edit on day 100. "admin" is the coordinator.
 fn is_allowed(user_id: Str, make_edit: fn(edit State)) -> Bool {
   before = sample_state()
   role: Role = if user_id == "admin" { :coordinator } else { :volunteer }
-  var after = copy before, tx = saved_state.fake_tx(user_id, Moment.epoch(), role.rank())
+  var after = copy before, tx = saved_state.fake_tx(user_id, day(100).start_of_day(), role.rank())
   make_edit(edit after)
   saved_state.run_rules(before, after, edit tx)
   tx.broken_rule is none
@@ -70,4 +81,32 @@ test "a diary's entries are never changed" {
   user_id = each("ann", "admin")
   expect not is_allowed(user_id, db => db.diary.put(("som", "1"), entry_for("som", "Away")))
   expect not is_allowed(user_id, db => db.diary.remove(("som", "1")))
+}
+
+test "only its volunteer or the coordinator records a household's loan" {
+  user_id = each("ann", "admin", "bo")
+  expect is_allowed(user_id, db => db.loans.put("new", loan_of("other", until: 90)))
+    == (user_id != "bo")
+  expect is_allowed(user_id, db => change_loan(edit db, loan => { loan.returned_on = day(100) }))
+    == (user_id != "bo")
+}
+
+test "an item is with one household at a time" {
+  expect not is_allowed("admin", db => db.loans.put("new", loan_of("chair", until: 90)))
+}
+
+test "a new loan is guaranteed for the whole period" {
+  expect not is_allowed("admin", db => db.loans.put("new", loan_of("other", until: 89)))
+}
+
+test "a guarantee is never cut short" {
+  expect not is_allowed("admin", db => change_loan(edit db, loan => {
+    loan.guaranteed_until = day(89)
+  }))
+
+  expect not is_allowed("admin", db => change_loan(edit db, loan => {
+    loan.household_id = "another"
+  }))
+
+  expect not is_allowed("admin", db => db.loans.remove("loan"))
 }

@@ -3,6 +3,7 @@ import messages
 import ../../src/book { Event }
 import ../../src/diary { ShownEntry }
 import ./dates { day_text }
+import ./kinds { name_of }
 
 pub view DiarySection(household_id: Str, entries: [ShownEntry]) {
   <section class="stack">
@@ -38,15 +39,19 @@ fn describe(event: Event) -> Text? {
   match event {
     :noted => none
     :reassigned(volunteer) => say(:reassigned(volunteer))
+    :lent(thing, lent_on, until) => say(:lent(name_of(thing), day_text(lent_on), day_text(until)))
+    :returned(thing) => say(:returned(name_of(thing)))
   }
 }
 
-table Say                     | text: Literal? {
-  diary                       | `Diary`
-  note                        | `A note for the diary`
-  add_note                    | `Add note`
-  no_entries                  | `Nothing has been recorded yet.`
-  reassigned(volunteer: Text) | `Now looked after by {volunteer}.`
+table Say                                   | text: Literal? {
+  diary                                     | `Diary`
+  note                                      | `A note for the diary`
+  add_note                                  | `Add note`
+  no_entries                                | `Nothing has been recorded yet.`
+  reassigned(volunteer: Text)               | `Now looked after by {volunteer}.`
+  lent(thing: Text, day: Text, until: Text) | `{thing} was lent on {day}, and guaranteed until {until}.`
+  returned(thing: Text)                     | `{thing} came back.`
 }
 
 Say is translated

@@ -1,9 +1,10 @@
 // The name and the picture of each kind of equipment.
 import messages
-import ../../src/book { Kind }
+import ../../src/book { Kind, Thing }
 
 pub fn singular(kind: Kind) -> Text { say(:singular(kind)) }
 pub fn plural(kind: Kind) -> Text { say(:plural(kind)) }
+pub fn name_of(thing: Thing) -> Text { "{singular(thing.kind)} {thing.label}" }
 
 // These are drawn to match Lucide's icons, which have no walker.
 pub view Picture(kind: Kind) {

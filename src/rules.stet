@@ -1,0 +1,80 @@
+// The rules that every change has to follow, whichever mutation made it. Each compares the State
+// before the change with the State after it. `State.rules` names them and enforces them.
+import ../share/days { period_end }
+import ./state { State }
+
+// Whoever is making the change.
+pub data Author { id: Text, is_coordinator: Bool }
+
+// ## Who may change what
+
+pub fn may_set_names(before: State, after: State, author: Author) -> Bool {
+  author.is_coordinator or after.names.all_changes(before.names, (id, _, _) => id == author.id)
+}
+
+pub fn may_set_periods(before: State, after: State, author: Author) -> Bool {
+  author.is_coordinator or after.periods == before.periods
+}
+
+pub fn may_change_items(before: State, after: State, author: Author) -> Bool {
+  author.is_coordinator or after.items.all_changes(before.items, (_, _, _) => false)
+}
+
+pub fn may_change_households(before: State, after: State, author: Author) -> Bool {
+  author.is_coordinator
+    or after.households.all_changes(before.households, (_, old_row, new_row) => {
+      (old_row?.owner else author.id) == author.id and (new_row?.owner else author.id) == author.id
+    })
+}
+
+pub fn may_record(before: State, after: State, author: Author) -> Bool {
+  own_loans = after.loans.all_changes(before.loans, (_, old_loan, new_loan) => {
+    acts_for(before, author, old_loan?.household_id)
+      and acts_for(before, author, new_loan?.household_id)
+  })
+
+  own_diaries = after.diary.all_changes(before.diary, (key, _, entry) => {
+    entry?.owner == key.0 and acts_for(before, author, key.0)
+  })
+
+  own_loans and own_diaries
+}
+
+// The id is none for a row before it's added and after it's removed.
+fn acts_for(db: State, author: Author, household_id: Text?) -> Bool {
+  id = household_id else return true
+  author.is_coordinator or db.households.get(id)?.owner == author.id
+}
+
+// ## What holds whoever makes the change
+
+pub fn diaries_only_grow(before: State, after: State) -> Bool {
+  after.diary.all_old_rows(before.diary, _ => false)
+}
+
+pub fn items_have_one_borrower(before: State, after: State) -> Bool {
+  after.loans.all_new_values(
+    before.loans,
+    loan => (loan.item_id, loan.returned_on is none),
+    ((item_id, is_out)) => not is_out or after.loans.count_by(it => it.item_out, item_id) <= 1,
+  )
+}
+
+pub fn new_loans_get_whole_period(before: State, after: State) -> Bool {
+  after.loans.all_changes(before.loans, (_, old_loan, new_loan) => {
+    (none, some(loan)) = (old_loan, new_loan) else return true
+    loan.guaranteed_until == period_end(loan.lent_on, before.periods.for_kind(loan.kind))
+      and loan.offered_on is none
+  })
+}
+
+// Removing a loan, or making it another household's or another item's, would also end a guarantee.
+pub fn guarantees_stand(before: State, after: State) -> Bool {
+  after.loans.all_changes(before.loans, (_, old_loan, new_loan) => {
+    was = old_loan else return true
+    loan = new_loan else return false
+    loan.guaranteed_until >= was.guaranteed_until
+      and (loan.household_id, loan.item_id, loan.lent_on)
+        == (was.household_id, was.item_id, was.lent_on)
+  })
+}
