@@ -1,0 +1,139 @@
+// Whom to ask first. This is worked out afresh whenever it's shown, for one kind of item, so it's
+// right as soon as a guarantee ends or an item comes back.
+import time { Date }
+
+// An item that's out, with all that the choice depends on.
+pub data Candidate {
+  loan_id: Text,
+  household_id: Text,
+  lent_on: Date,
+  guaranteed_until: Date,
+  is_offered: Bool,
+}
+
+// What's to be done for one waiting request.
+pub type Step = take_from_shelf | ask(Candidate) | wait
+
+// Whether a household may be asked for an item, and why. One that's `also_waiting` has asked for a
+// second of the same kind, so it plainly needs the first.
+pub type Standing = offered | unguaranteed | also_waiting | guaranteed
+
+// `waiting` has the household of each request, with the one that has waited longest first.
+pub fn standing(loan: Candidate, waiting: [Text], today: Date) -> Standing {
+  if loan.is_offered { return :offered }
+  if today <= loan.guaranteed_until { return :guaranteed }
+  if waiting.has(loan.household_id) { :also_waiting } else { :unguaranteed }
+}
+
+pub fn Standing.may_be_asked(self) -> Bool { self is :offered | :unguaranteed }
+
+// Returns a step for each request in `waiting`, in the same order.
+pub fn plan(waiting: [Text], on_shelf: Size, loans: [Candidate], today: Date) -> List<Step> {
+  claim result.size == waiting.size
+
+  // A household is never asked within its guaranteed period, unless it offered.
+  claim every step in result {
+    if step is :ask(loan) {
+      loans.has(loan) and (loan.is_offered or loan.guaranteed_until < today)
+    }
+  }
+
+  // Two requests never point to the same loan.
+  claim every i in 0..result.size {
+    every j in 0..i {
+      if result[i] is :ask(later) and result[j] is :ask(earlier) {
+        later.loan_id != earlier.loan_id
+      }
+    }
+  }
+
+  // The shelf goes to those who have waited longest, and nobody is asked on their behalf.
+  claim every i in 0..result.size { (result[i] is :take_from_shelf) == (i < on_shelf) }
+
+  // Each of the others gets the loan that comes first among those left, and waits only if none is.
+  claim every i in on_shelf..result.size {
+    is_first_choice(result[i], result[..i], waiting[i], waiting, loans, today)
+  }
+
+  var steps = List<Step>()
+  for position, household_id in waiting {
+    invariant steps.size == position
+    invariant every i in 0..position { (steps[i] is :take_from_shelf) == (i < on_shelf) }
+    invariant every i in on_shelf..position {
+      is_first_choice(steps[i], steps[..i], waiting[i], waiting, loans, today)
+    }
+
+    steps.push(
+      if position < on_shelf {
+        :take_from_shelf
+      } else {
+        choose(steps, household_id, waiting, loans, today)
+      }
+    )
+  }
+
+  steps
+}
+
+// Chooses among the loans that no `earlier` step has. Nobody is asked for an item so that it can be
+// lent back to them.
+fn choose(
+  earlier: [Step],
+  household_id: Text,
+  waiting: [Text],
+  loans: [Candidate],
+  today: Date,
+) -> Step {
+  claim is_first_choice(result, earlier, household_id, waiting, loans, today)
+
+  left = loans.filter(loan => {
+    standing(loan, waiting, today).may_be_asked()
+      and loan.household_id != household_id
+      and not earlier.any(step => step is :ask(taken) and taken.loan_id == loan.loan_id)
+  })
+
+  :ask(left.min_by(loan => (not loan.is_offered, loan.lent_on)) else return :wait)
+}
+
+// ## The order, as the claims state it
+
+spec fn is_first_choice(
+  step: Step,
+  earlier: [Step],
+  household_id: Text,
+  waiting: [Text],
+  loans: [Candidate],
+  today: Date,
+) -> Bool {
+  match step {
+    :take_from_shelf => false
+    :wait => every other in loans {
+      not could_ask(other, household_id, waiting, today) or is_taken(other, earlier)
+    }
+    :ask(chosen) => loans.has(chosen)
+      and could_ask(chosen, household_id, waiting, today)
+      and not is_taken(chosen, earlier)
+      and every other in loans {
+        not could_ask(other, household_id, waiting, today)
+          or is_taken(other, earlier)
+          or not comes_before(other, chosen)
+      }
+  }
+}
+
+spec fn could_ask(loan: Candidate, household_id: Text, waiting: [Text], today: Date) -> Bool {
+  loan.household_id != household_id
+    and (loan.is_offered or (loan.guaranteed_until < today and not waiting.has(loan.household_id)))
+}
+
+spec fn is_taken(loan: Candidate, steps: [Step]) -> Bool {
+  any step in steps { step is :ask(chosen) and chosen.loan_id == loan.loan_id }
+}
+
+spec fn comes_before(first: Candidate, second: Candidate) -> Bool {
+  if first.is_offered == second.is_offered {
+    first.lent_on < second.lent_on
+  } else {
+    first.is_offered
+  }
+}
