@@ -46,6 +46,7 @@
   padding: 0;
   list-style: none;
 }
+.cards.single { grid-template-columns: minmax(0, 1fr) }
 .cards:empty { display: none }
 .cards > li { display: flex; flex-direction: column; gap: .75rem; margin: 0; overflow-wrap: anywhere }
 
@@ -55,6 +56,16 @@
 
 .contact { display: flex; flex-wrap: wrap; gap: .25rem 1.25rem; padding: 0; color: var(--muted-foreground) }
 .contact > li { display: flex; align-items: center; gap: .375rem; margin: 0; overflow-wrap: anywhere }
+
+/* The bar fills as the guaranteed period goes by. */
+.guarantee { display: grid; gap: .375rem; font-size: .9375rem }
+.guarantee .bar { height: .5rem; border-radius: 1rem; overflow: hidden; background: color-mix(in srgb, var(--kind) 16%, transparent) }
+.guarantee .bar > div { height: 100%; background: var(--kind) }
+.guarantee.over .bar > div { background: var(--border) }
+.guarantee p { display: flex; flex-wrap: wrap; justify-content: space-between; gap: 0 1rem }
+
+.actions { display: flex; flex-wrap: wrap; gap: .5rem; margin-top: auto }
+.actions > button { flex: 1 1 8rem }
 
 .note-form { display: grid; grid-template-columns: 1fr auto; align-items: start; gap: .5rem }
 .note-form textarea { min-height: 0 }

@@ -3,6 +3,7 @@
 import calls
 import server/backend { User }
 import server/private_rows { Private }
+import ./account
 import ./book { Contact, Entry, Household, Loan }
 import ./roles
 import ./state { State }
@@ -47,6 +48,15 @@ pub fn household(db: State, user: User, id: Str) -> OwnHousehold {
 
 pub fn households(db: State, user: User) -> List<OwnHousehold> {
   db.households.all().keys().filter_map(id => find_household(db, user, id))
+}
+
+// A household as any volunteer may see it. `own` is none if it's someone else's, which leaves only
+// the name of its volunteer.
+pub data ShownHousehold { volunteer: Text, own: OwnHousehold? }
+
+pub fn shown_household(db: State, user: User, id: Str) -> ShownHousehold {
+  stored = db.households.get(id) else panic("a household is never removed")
+  ShownHousehold { volunteer: account.name_of(db, stored.owner), own: find_household(db, user, id) }
 }
 
 pub fn check_may_add_for(user: User, volunteer_id: Str) {

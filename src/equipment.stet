@@ -1,19 +1,32 @@
 // The village's wheelchairs, walkers and beds.
 import calls
 import unicode
-import server/backend { Staff, Tx, User }
+import server/backend { Now, Staff, Tx, User }
+import ../share/days { village_date }
+import ./access { ShownHousehold }
 import ./book { Item, Kind, Label, Note, Thing }
+import ./loans { ShownLoan }
 import ./state { State }
 
 pub data ItemDetails { label: Label, note: Note }
-pub data ListedItem { key id: Text, kind: Kind, details: ItemDetails }
+pub type Whereabouts = on_shelf | lent(household: ShownHousehold, loan: ShownLoan)
+pub data ListedItem { key id: Text, kind: Kind, details: ItemDetails, whereabouts: Whereabouts }
 
-export query list(_: User, db: State) -> List<ListedItem> {
-  db.items.all().map(row => listed(row.key(), row.value()))
+export query list(user: User, db: State, now: Now) -> List<ListedItem> {
+  db.items.all().to_list().map(((id, item)) => ListedItem {
+    id,
+    kind: item.kind,
+    details: ItemDetails { label: item.label, note: item.note },
+    whereabouts: whereabouts(db, user, id, now),
+  })
 }
 
-fn listed(id: Str, item: Item) -> ListedItem {
-  ListedItem { id, kind: item.kind, details: ItemDetails { label: item.label, note: item.note } }
+fn whereabouts(db: State, user: User, item_id: Str, now: Moment) -> Whereabouts {
+  [(id, loan)] = db.loans.all_with_key(it => it.item_out, item_id).to_list() else return :on_shelf
+  :lent(
+    access.shown_household(db, user, loan.household_id),
+    loans.shown(db, id, loan, village_date(now)),
+  )
 }
 
 export mutation add(

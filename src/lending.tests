@@ -1,3 +1,4 @@
+import test_tabs { css }
 import server/scenarios { TestClient }
 import ./account { signed_in }
 import ./equipment { add_item }
@@ -56,5 +57,42 @@ test "a volunteer can't lend to another's household, or lend an item that's out"
     expect lend_to(bo, som, chair) fails e and e.kind is :forbidden
     lend_to(ann, som, chair)
     expect lend_to(bo, dam, chair) fails e and e.message == "That item is no longer on the shelf."
+  })
+}
+
+test "a volunteer copies a loan from the paper book, and sees its guarantee first" with test_tabs {
+  play(() => {
+    (admin, (ann, _), (bo, _)) = (signed_in("admin"), invited("ann"), invited("bo"))
+    lend_to(bo, add_household(bo, "Dam"), add_item(admin, "WC-1"))
+    _ = (add_item(admin, "WC-2"), add_item(admin, "WK-1", :walker))
+    tab = ann.open_tab("/households/{add_household(ann, "Som")}")
+    tab.click("Lend an item")
+    expect tab.texts(css("option")) == ["Wheelchair WC-2", "Walker WK-1"]
+    expect tab.is_visible("They won't be asked for it until after May 30, 2027.")
+    tab.type("Item", "Walker WK-1")
+    tab.type("Lent on", "2027-02-14")
+    expect tab.is_visible("They won't be asked for it until after Apr 15, 2027.")
+    tab.click("Record the loan")
+
+    expect tab.texts(css(".loan h3")) == ["Walker WK-1"]
+    expect tab.texts(css(".guarantee span"))
+      == ["Guaranteed until Apr 15, 2027", "45 days left", "Lent on Feb 14, 2027"]
+    expect tab.attribute(css(".bar > div"), "style") == "width: 25%;"
+    expect tab.texts(css(".diary p"))
+      == ["Walker WK-1 was lent on Feb 14, 2027, and guaranteed until Apr 15, 2027."]
+
+    tab.click("Equipment")
+    expect tab.texts(css(".item .badge")) == ["Lent", "On the shelf", "Lent"]
+    expect tab.texts(css(".borrower")) == ["One of bo’s households", "Som"]
+  })
+}
+
+test "with nothing on the shelf, there's nothing to lend" with test_tabs {
+  play(() => {
+    admin = signed_in("admin")
+    tab = admin.open_tab("/households/{add_household(admin, "Som")}")
+    tab.click("Lend an item")
+    expect tab.has_text(css("dialog"), "There's nothing on the shelf")
+      and not tab.is_visible("Record the loan")
   })
 }

@@ -1,7 +1,7 @@
 // A household's loans, and what its volunteer records about each.
 import calls { Seen }
 import time { Date }
-import server/backend { Tx, User }
+import server/backend { Now, Tx, User }
 import ../share/days { village_date }
 import ./access
 import ./book { Loan, Note, Thing }
@@ -19,27 +19,29 @@ pub data ShownLoan {
   lent_on: Date,
   period_began: Date,
   guaranteed_until: Date,
-  returned_on: Date?,
+  days_left: Int,  // This is 0 on the last guaranteed day, and negative after it.
 }
 
-pub fn shown(db: State, id: Str, loan: Loan) -> ShownLoan {
+pub fn shown(db: State, id: Str, loan: Loan, today: Date) -> ShownLoan {
   ShownLoan {
     version: Version { id, revision: loan.revision },
     thing: equipment.thing(db, loan.item_id),
     lent_on: loan.lent_on,
     period_began: loan.period_began,
     guaranteed_until: loan.guaranteed_until,
-    returned_on: loan.returned_on,
+    days_left: time.days_between(today, loan.guaranteed_until),
   }
 }
 
 // What the household has now.
-export query of_household(user: User, db: State, household_id: Text) -> List<ShownLoan> {
+export query of_household(user: User, db: State, now: Now, household_id: Text) -> List<ShownLoan> {
   household = access.household(db, user, household_id)
-  db.loans
-    .all_with_key(it => it.household, household.id)
-    .map(row => shown(db, row.key(), row.value()))
-    .filter(loan => loan.returned_on is none)
+  out_with(db, household.id).map(((id, loan)) => shown(db, id, loan, village_date(now)))
+}
+
+pub fn out_with(db: State, household_id: Str) -> List<(Text, Loan)> {
+  all_loans = db.loans.all_with_key(it => it.household, household_id).to_list()
+  all_loans.filter(((_, loan)) => loan.returned_on is none)
 }
 
 // A household may give an item back at any time, whether or not it was asked.

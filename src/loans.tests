@@ -1,3 +1,4 @@
+import test_tabs { css }
 import server/scenarios { TestClient }
 import ./account { signed_in }
 import ./equipment { add_item }
@@ -24,5 +25,19 @@ test "a return is recorded once, by the loan's volunteer, and frees the item" {
     expect admin.send(returning) fails e and e.message == "That item has already come back."
     expect ann.send(Server.loans.of_household(som)).is_empty()
     lend_to(bo, add_household(bo, "Dam"), chair)
+  })
+}
+
+test "a household gives an item back without being asked" with test_tabs {
+  play(() => {
+    admin = signed_in("admin")
+    som = add_household(admin, "Som")
+    lend_to(admin, som, add_item(admin, "WC-1"))
+    tab = admin.open_tab("/households/{som}")
+    tab.click("It came back")
+    tab.type("Note (optional)", "She's walking again.")
+    tab.click("Record the return")
+    expect tab.is_visible("They have nothing on loan.")
+    expect tab.texts(css(".diary p"))[..2] == ["Wheelchair WC-1 came back.", "She's walking again."]
   })
 }

@@ -1,5 +1,7 @@
-// Where a household lives, how to ring it, and who looks after it.
+// How the screens name a household, and say where it lives and who looks after it.
 import icons { Icon }
+import messages
+import ../../src/access { ShownHousehold }
 import ../../src/book { Contact }
 
 pub view ContactLines(contact: Contact, volunteer: Str) {
@@ -13,3 +15,17 @@ pub view ContactLines(contact: Contact, volunteer: Str) {
     <li><Icon name={icons.heart_handshake}/>{volunteer}</li>
   </ul>
 }
+
+// A link to the household, if the person may see it.
+pub view HouseholdName(household: ShownHousehold) {
+  match household.own {
+    some(own) => <a href="/households/{own.id}">{own.contact.name}</a>
+    none => <span>{say(:unnamed(household.volunteer))}</span>
+  }
+}
+
+table Say                  | text: Literal? {
+  unnamed(volunteer: Text) | `One of {volunteer}’s households`
+}
+
+Say is translated

@@ -6,6 +6,8 @@ import ../../src/account
 import ../../src/book { Kind }
 import ../../src/equipment { ListedItem }
 import ../../src/periods
+import ./contact { HouseholdName }
+import ./guarantee { Guarantee }
 import ./equipment_forms { NewItemDialog, PeriodDialog }
 import ./kinds { Tile }
 import ./layout { Shell }
@@ -70,9 +72,21 @@ view KindSection(kind: Kind, items: [ListedItem], may_edit: Bool) {
 }
 
 view ItemCard(item: ListedItem) {
-  <li class="item card">
-    <h3>{item.details.label}</h3>
-    if not item.details.note.is_blank() { <p class="muted">{item.details.note}</p> }
+  <li class="item card kind-{item.kind.name}">
+    <header class="titled">
+      <hgroup>
+        <h3>{item.details.label}</h3>
+        if not item.details.note.is_blank() { <p>{item.details.note}</p> }
+      </hgroup>
+      match item.whereabouts {
+        :on_shelf => <span class="badge success">{say(:on_shelf)}</span>
+        :lent(_, _) => <span class="badge">{say(:lent)}</span>
+      }
+    </header>
+    if item.whereabouts is :lent(household, loan) {
+      <p class="borrower"><HouseholdName household={household}/></p>
+      <Guarantee loan={loan}/>
+    }
   </li>
 }
 
@@ -84,6 +98,8 @@ table Say                   | text: Literal? {
   change                    | `Change`
   change_period(kind: Kind) | `Change the period for {kind, select, wheelchair {wheelchairs} walker {walkers} other {folding beds}}`
   no_items                  | `The coordinator hasn't added any yet.`
+  on_shelf                  | `On the shelf`
+  lent                      | `Lent`
 }
 
 Say is translated

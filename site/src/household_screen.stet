@@ -4,16 +4,22 @@ import messages
 import ../../src/account
 import ../../src/diary
 import ../../src/households
+import ../../src/loans { ShownLoan }
 import ./contact { ContactLines }
 import ./diary_section { DiarySection }
 import ./household_forms { ContactDialog, ReassignDialog }
+import ./guarantee { Guarantee }
+import ./kinds { Tile }
 import ./layout { Shell }
+import ./lend_dialog { LendDialog }
+import ./loan_actions { LoanActions }
 
-type OpenDialog = contact | reassign
+type OpenDialog = contact | reassign | lend
 
 view HouseholdScreen(id: Text) at "/households/{id}" in Shell {
   live me = await Server.account.me()
   live household = await Server.households.page(id)
+  live borrowed = await Server.loans.of_household(id)
   live entries = await Server.diary.entries(id)
   var open: OpenDialog? = none
 
@@ -34,17 +40,44 @@ view HouseholdScreen(id: Text) at "/households/{id}" in Shell {
       }
     </div>
   </header>
-  <DiarySection household_id={id} entries={@entries}/>
+  <div class="columns">
+    <section class="stack">
+      <header>
+        <h2>{say(:borrowing)}</h2>
+        <button on.click={@open = :lend}>{say(:lend)}</button>
+      </header>
+      if @borrowed.is_empty() { <p class="empty">{say(:nothing_out)}</p> }
+      <ul class="cards single">
+        for loan in @borrowed key loan.version.id { <LoanCard loan={loan}/> }
+      </ul>
+    </section>
+    <DiarySection household_id={id} entries={@entries}/>
+  </div>
   match @open {
     some(:contact) => <ContactDialog household={@household} on.close={@open = none}/>
     some(:reassign) => <ReassignDialog household={@household} on.close={@open = none}/>
+    some(:lend) => <LendDialog household_id={id} on.close={@open = none}/>
     none => {}
   }
+}
+
+view LoanCard(loan: ShownLoan) {
+  <li class="loan card kind-{loan.thing.kind.name}">
+    <header class="titled">
+      <Tile kind={loan.thing.kind}/>
+      <hgroup><h3>{kinds.name_of(loan.thing)}</h3></hgroup>
+    </header>
+    <Guarantee loan={loan}/>
+    <LoanActions loan={loan}/>
+  </li>
 }
 
 table Say      | text: Literal? {
   edit_details | `Edit details`
   reassign     | `Change volunteer`
+  borrowing    | `Borrowing`
+  lend         | `Lend an item`
+  nothing_out  | `They have nothing on loan.`
 }
 
 Say is translated

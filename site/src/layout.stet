@@ -56,8 +56,9 @@ pub view Shell(children: view()) in Layout {
 
 view NavLink(section: Str, icon: icons.Drawing, label: Str) {
   live is_current = (router.segments().first() else "") == section
+  live address: Href = if section.is_empty() { "/" } else { "/{section}" }
 
-  <a href="/{section}" aria-current={if @is_current { "page" }}>
+  <a href={@address} aria-current={if @is_current { "page" }}>
     <Icon name={icon}/>{label}
   </a>
 }
@@ -65,6 +66,15 @@ view NavLink(section: Str, icon: icons.Drawing, label: Str) {
 // An input and its label. If what's typed is refused, Stet puts the reason after the label, inside
 // the div.
 pub view Field(label: Str, ...input) {<div><label>{label} <input .../></label></div>}
+
+// The optional note that goes in the diary with whatever a form records.
+pub view NoteField(label: Str = "") {
+  <div>
+    <label>
+      {if label.is_empty() { say(:note) } else { label }} <textarea name="note" rows="2"></textarea>
+    </label>
+  </div>
+}
 
 // A dialog with a heading, for one form.
 pub view FormDialog(title: Str, on.close, children: view()) {
@@ -90,6 +100,7 @@ table Say    | text: Literal? {
   equipment  | `Equipment`
   volunteers | `Volunteers`
   account    | `Your account`
+  note       | `Note (optional)`
   cancel     | `Cancel`
   save       | `Save`
 }
