@@ -5,6 +5,7 @@ import ./account { signed_in }
 import ./equipment { add_item }
 import ./households { add_household }
 import ./lending { lend_to }
+import ./loans { seen_loan }
 import ./main { play }
 import ./people { invited }
 
@@ -42,6 +43,8 @@ fn set_up_users(name: Str) -> Customer {
   (leaver, leaver_id) = invited("left-{name}", :coordinator)
   their_household = add_household(user, "Grandmother {name}")
   lend_to(user, their_household, add_item(admin, "WC-{name.size}"), on: "2026-01-01")
+  user.send(Server.loans.record_offer(seen_loan(user, their_household)))
+  _ = add_item(admin, "BED-{name.size}", :bed)
   Customer {
     people: [user],
     staff: [copy admin],

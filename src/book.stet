@@ -98,6 +98,9 @@ pub type Event =
   | noted
   | reassigned(volunteer: Text)
   | lent(thing: Thing, lent_on: Date, guaranteed_until: Date)
+  | offered(thing: Thing)
+  | offer_withdrawn(thing: Thing)
+  | still_needed(thing: Thing, guaranteed_until: Date)
   | returned(thing: Thing)
 
 // One line of a household's diary.

@@ -2,9 +2,9 @@
 import calls { Seen }
 import time { Date }
 import server/backend { Now, Tx, User }
-import ../share/days { village_date }
+import ../share/days { period_end, village_date }
 import ./access
-import ./book { Loan, Note, Thing }
+import ./book { Days, Event, Loan, Note, Thing }
 import ./diary
 import ./equipment
 import ./state { State }
@@ -19,6 +19,7 @@ pub data ShownLoan {
   lent_on: Date,
   period_began: Date,
   guaranteed_until: Date,
+  offered_on: Date?,
   days_left: Int,  // This is 0 on the last guaranteed day, and negative after it.
 }
 
@@ -29,6 +30,7 @@ pub fn shown(db: State, id: Str, loan: Loan, today: Date) -> ShownLoan {
     lent_on: loan.lent_on,
     period_began: loan.period_began,
     guaranteed_until: loan.guaranteed_until,
+    offered_on: loan.offered_on,
     days_left: time.days_between(today, loan.guaranteed_until),
   }
 }
@@ -42,6 +44,68 @@ export query of_household(user: User, db: State, now: Now, household_id: Text) -
 pub fn out_with(db: State, household_id: Str) -> List<(Text, Loan)> {
   all_loans = db.loans.all_with_key(it => it.household, household_id).to_list()
   all_loans.filter(((_, loan)) => loan.returned_on is none)
+}
+
+// The household could spare the item. It keeps it until someone needs it, but is then asked first.
+export mutation record_offer(
+  user: User,
+  edit db: State,
+  edit tx: Tx,
+  seen: Seen<Version>,
+  note: Note = "",
+) {
+  loan = open_loan(db, user, seen)
+  if loan.offered_on is not none { fail calls.invalid("That item is already marked as spare.") }
+  save(edit db, seen, Loan { ..loan, offered_on: village_date(tx.now) })
+  diary.write(
+    edit db,
+    edit tx,
+    loan.household_id,
+    :offered(equipment.thing(db, loan.item_id)),
+    note: note,
+  )
+}
+
+// The household has changed its mind, or the offer was a mistake. Its guarantee is as it was.
+export mutation withdraw_offer(user: User, edit db: State, edit tx: Tx, seen: Seen<Version>) {
+  loan = open_loan(db, user, seen)
+  if loan.offered_on is none { fail calls.invalid("That item isn't marked as spare.") }
+  save(edit db, seen, Loan { ..loan, offered_on: none })
+  diary.write(
+    edit db,
+    edit tx,
+    loan.household_id,
+    :offer_withdrawn(equipment.thing(db, loan.item_id)),
+  )
+}
+
+// The household was asked, and still needs the item. No request has to point to the loan any more,
+// since a suggestion can move while the volunteer is at the door. This returns the new last
+// guaranteed day.
+export mutation record_need(
+  user: User,
+  edit db: State,
+  edit tx: Tx,
+  seen: Seen<Version>,
+  note: Note = "",
+) -> Date {
+  (loan, today) = (open_loan(db, user, seen), village_date(tx.now))
+  if loan.offered_on is none and today <= loan.guaranteed_until {
+    fail calls.invalid("This loan is still guaranteed, so there's no need to ask about it.")
+  }
+
+  renewed = restart_period(loan, today, db.periods.for_kind(loan.kind))
+  save(edit db, seen, renewed)
+  event: Event = :still_needed(equipment.thing(db, loan.item_id), renewed.guaranteed_until)
+  diary.write(edit db, edit tx, loan.household_id, event, note: note)
+  renewed.guaranteed_until
+}
+
+// If the coordinator has shortened the period, a household that offered early may still have more
+// than a whole new one left. It keeps that.
+fn restart_period(loan: Loan, today: Date, length: Days) -> Loan {
+  guaranteed_until = max(loan.guaranteed_until, period_end(today, length))
+  Loan { ..loan, period_began: today, guaranteed_until, offered_on: none }
 }
 
 // A household may give an item back at any time, whether or not it was asked.

@@ -1,5 +1,6 @@
 // The rules that every change has to follow, whichever mutation made it. Each compares the State
 // before the change with the State after it. `State.rules` names them and enforces them.
+import time { Date }
 import ../share/days { period_end }
 import ./state { State }
 
@@ -64,6 +65,22 @@ pub fn new_loans_get_whole_period(before: State, after: State) -> Bool {
   after.loans.all_changes(before.loans, (_, old_loan, new_loan) => {
     (none, some(loan)) = (old_loan, new_loan) else return true
     loan.guaranteed_until == period_end(loan.lent_on, before.periods.for_kind(loan.kind))
+      and loan.offered_on is none
+  })
+}
+
+// A period only starts again for a household that could have been asked. It then runs in full from
+// today, and no offer is left to get round it.
+pub fn periods_restart_in_full(before: State, after: State, today: Date) -> Bool {
+  after.loans.all_changes(before.loans, (_, old_loan, new_loan) => {
+    (some(was), some(loan)) = (old_loan, new_loan) else return true
+    if (loan.period_began, loan.guaranteed_until) == (was.period_began, was.guaranteed_until) {
+      return true
+    }
+
+    (was.offered_on is not none or was.guaranteed_until < today)
+      and loan.period_began == today
+      and loan.guaranteed_until >= period_end(today, before.periods.for_kind(loan.kind))
       and loan.offered_on is none
   })
 }

@@ -4,6 +4,7 @@ import server/members
 import server/private_rows { Private }
 import server/saved_state
 import server/store
+import ../share/days { village_date }
 import ./book { Entry, Household, Item, ItemIndexes, Loan, LoanIndexes, Periods, UserName }
 import ./roles { Role }
 import ./rules
@@ -91,6 +92,12 @@ pub State is saved_state.Stored {
       rules.new_loans_get_whole_period(before, after),
     )
     proved require kept_whole_periods
+
+    kept_restarts = tx.keeps_rule(
+      "a period that starts again runs in full from today",
+      rules.periods_restart_in_full(before, after, village_date(tx.now)),
+    )
+    proved require kept_restarts
 
     kept_guarantees =
       tx.keeps_rule("a guarantee is never cut short", rules.guarantees_stand(before, after))

@@ -99,6 +99,15 @@ test "a new loan is guaranteed for the whole period" {
   expect not is_allowed("admin", db => db.loans.put("new", loan_of("other", until: 89)))
 }
 
+test "a period that starts again runs in full from today" {
+  (until, offered_on) = each((190, none), (189, none), (190, some(day(99))))
+  is_restarted = is_allowed("ann", db => change_loan(edit db, loan => {
+    loan = Loan { ..loan, period_began: day(100), guaranteed_until: day(until), offered_on }
+  }))
+
+  expect is_restarted == (until == 190 and offered_on is none)
+}
+
 test "a guarantee is never cut short" {
   expect not is_allowed("admin", db => change_loan(edit db, loan => {
     loan.guaranteed_until = day(89)

@@ -40,6 +40,9 @@ fn describe(event: Event) -> Text? {
     :noted => none
     :reassigned(volunteer) => say(:reassigned(volunteer))
     :lent(thing, lent_on, until) => say(:lent(name_of(thing), day_text(lent_on), day_text(until)))
+    :offered(thing) => say(:offered(name_of(thing)))
+    :offer_withdrawn(thing) => say(:offer_withdrawn(name_of(thing)))
+    :still_needed(thing, until) => say(:still_needed(name_of(thing), day_text(until)))
     :returned(thing) => say(:returned(name_of(thing)))
   }
 }
@@ -51,6 +54,9 @@ table Say                                   | text: Literal? {
   no_entries                                | `Nothing has been recorded yet.`
   reassigned(volunteer: Text)               | `Now looked after by {volunteer}.`
   lent(thing: Text, day: Text, until: Text) | `{thing} was lent on {day}, and guaranteed until {until}.`
+  offered(thing: Text)                      | `{thing} could be spared.`
+  offer_withdrawn(thing: Text)              | `{thing} is no longer marked as spare.`
+  still_needed(thing: Text, until: Text)    | `{thing} is still needed, and guaranteed until {until}.`
   returned(thing: Text)                     | `{thing} came back.`
 }
 

@@ -4,11 +4,11 @@ import messages
 import time { Date }
 import widgets/toasts
 import ../../share/days { village_date }
-import ../../src/book { Kind, Thing }
+import ../../src/book { Thing }
 import ../../src/equipment { ListedItem }
 import ../../src/lending
-import ../../src/periods
 import ./dates { day_text }
+import ./guarantee { Promise }
 import ./kinds { name_of }
 import ./layout { Field, FormButtons, FormDialog, NoteField }
 
@@ -67,22 +67,12 @@ view LendForm(household_id: Str, shelf: [ListedItem], first: ListedItem, on.clos
   </form>
 }
 
-// What the household will be guaranteed, which also shows up a mistyped date.
-pub view Promise(kind: Kind, began: Date) {
-  live period = Server.periods.days(kind)
-
-  if @period is some(length) and began.plus_days(length) is some(until) {
-    <p class="alert primary">{say(:promise(day_text(until)))}</p>
-  }
-}
-
 table Say               | text: Literal? {
   title                 | `Lend an item`
   empty_shelf           | `There's nothing on the shelf just now. Put them on the waiting list instead.`
   close                 | `Close`
   item                  | `Item`
   lent_on               | `Lent on`
-  promise(until: Text)  | `They won't be asked for it until after {until}.`
   record                | `Record the loan`
   recorded(until: Text) | `The loan is in the book, and guaranteed until {until}.`
 }

@@ -2,11 +2,14 @@
 import calls
 import messages
 import widgets/toasts
+import ../../share/days { village_date }
 import ../../src/loans { ShownLoan, Version }
+import ./dates { day_text }
+import ./guarantee { Promise }
 import ./kinds { name_of }
 import ./layout { FormButtons, FormDialog, NoteField }
 
-type Answer = returned
+type Answer = returned | still_needed | spare
 
 // If someone else changes the loan while this is on the screen, the next answer is stopped once.
 pub view LoanActions(loan: ShownLoan) {
@@ -15,9 +18,21 @@ pub view LoanActions(loan: ShownLoan) {
 
   <div class="actions">
     <button on.click={@answer = :returned}>{say(:came_back)}</button>
+    if loan.offered_on is not none or loan.days_left < 0 {
+      <button on.click={@answer = :still_needed}>{say(:still_needed)}</button>
+    }
+    if loan.offered_on is none {
+      <button on.click={@answer = :spare}>{say(:could_spare)}</button>
+    } else {
+      <button on.click={await Server.loans.withdraw_offer(@decision.seen)}>
+        {say(:not_spare)}
+      </button>
+    }
   </div>
   match @answer {
     some(:returned) => <ReturnDialog loan={loan} decision={@decision} on.close={@answer = none}/>
+    some(:still_needed) => <NeedDialog loan={loan} decision={@decision} on.close={@answer = none}/>
+    some(:spare) => <OfferDialog loan={loan} decision={@decision} on.close={@answer = none}/>
     none => {}
   }
 }
@@ -37,11 +52,53 @@ view ReturnDialog(loan: ShownLoan, decision: calls.deciding_on<Version>, on.clos
   </FormDialog>
 }
 
-table Say               | text: Literal? {
-  came_back             | `It came back`
-  returned(thing: Text) | `{thing} came back`
-  record_return         | `Record the return`
-  return_recorded       | `The return is in the book. Please thank them.`
+view NeedDialog(loan: ShownLoan, decision: calls.deciding_on<Version>, on.close) {
+  var today = village_date(Clock.now())
+
+  <FormDialog title={say(:needed(name_of(loan.thing)))} on.close={on.close()}>
+    <form
+      on.submit={
+        until = await Server.loans.record_need(decision.seen, form)
+        toasts.show(say(:need_recorded(day_text(until))), kind: :success)
+        await on.close()
+      }
+    >
+      <NoteField/>
+      <Promise kind={loan.thing.kind} began={@today} already={loan.guaranteed_until}/>
+      <FormButtons action={say(:record_need)} on.cancel={on.close()}/>
+    </form>
+  </FormDialog>
+}
+
+view OfferDialog(loan: ShownLoan, decision: calls.deciding_on<Version>, on.close) {
+  <FormDialog title={say(:spare(name_of(loan.thing)))} on.close={on.close()}>
+    <form
+      on.submit={
+        await Server.loans.record_offer(decision.seen, form)
+        await on.close()
+      }
+    >
+      <p>{say(:offer_hint)}</p>
+      <NoteField/>
+      <FormButtons action={say(:record_offer)} on.cancel={on.close()}/>
+    </form>
+  </FormDialog>
+}
+
+table Say                    | text: Literal? {
+  came_back                  | `It came back`
+  returned(thing: Text)      | `{thing} came back`
+  record_return              | `Record the return`
+  return_recorded            | `The return is in the book. Please thank them.`
+  still_needed               | `Still needed`
+  needed(thing: Text)        | `{thing} is still needed`
+  record_need                | `Record the need`
+  need_recorded(until: Text) | `They keep it, and it's guaranteed until {until}.`
+  could_spare                | `Could spare it`
+  not_spare                  | `Not spare after all`
+  spare(thing: Text)         | `{thing} could be spared`
+  offer_hint                 | `They keep it for now. When someone needs one, they'll be asked first, even within their guaranteed period.`
+  record_offer               | `Mark as spare`
 }
 
 Say is translated
