@@ -4,7 +4,7 @@ import calls
 import server/backend { User }
 import server/private_rows { Private }
 import ./account
-import ./book { Contact, Entry, Household, Loan }
+import ./book { Contact, Entry, Household, Loan, Request }
 import ./roles
 import ./state { State }
 
@@ -70,4 +70,21 @@ pub fn loan(db: State, user: User, id: Str) -> Loan {
   saved = db.loans.get(id) else fail calls.not_found("That loan isn't in the book.")
   _ = household(db, user, saved.household_id)
   saved
+}
+
+// Returns a request that the user may withdraw, or meet with a loan.
+pub fn request(db: State, user: User, id: Str) -> Request {
+  saved = db.requests.get(id)
+    else fail calls.invalid("That request is no longer waiting. It has been met or withdrawn.")
+  _ = household(db, user, saved.household_id)
+  saved
+}
+
+// `is_intended` keeps the coordinator from passing someone over on a screen that's out of date.
+pub fn check_may_lend_out_of_turn(user: User, is_intended: Bool) {
+  if not (is_intended and roles.is_coordinator(user.role)) {
+    fail calls.forbidden(
+      "That item is kept for someone who has waited longer. Only the coordinator can lend out of turn."
+    )
+  }
 }

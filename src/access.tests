@@ -8,6 +8,7 @@ import ./lending { lend_to }
 import ./loans { seen_loan }
 import ./main { play }
 import ./people { invited }
+import ./requests
 
 // This fails if a volunteer can see or change what's another's, or use what's only for the
 // coordinator. It finds each export by itself.
@@ -44,6 +45,7 @@ fn set_up_users(name: Str) -> Customer {
   their_household = add_household(user, "Grandmother {name}")
   lend_to(user, their_household, add_item(admin, "WC-{name.size}"), on: "2026-01-01")
   user.send(Server.loans.record_offer(seen_loan(user, their_household)))
+  _ = user.send(Server.requests.add(their_household, :walker, "{name} has had a fall"))
   _ = add_item(admin, "BED-{name.size}", :bed)
   Customer {
     people: [user],

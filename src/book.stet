@@ -89,6 +89,11 @@ pub LoanIndexes is store.Indexes<Text, Loan> {
   }
 }
 
+// ## The waiting list
+
+// A request is saved only while it waits, and is removed when it's met or withdrawn.
+pub data Request { household_id: Text, kind: Kind, made_on: Date }
+
 // ## Diaries
 
 // An item as it was called at the time.
@@ -97,6 +102,8 @@ pub data Thing { kind: Kind, label: Text }
 pub type Event =
   | noted
   | reassigned(volunteer: Text)
+  | requested(kind: Kind)
+  | request_withdrawn(kind: Kind)
   | lent(thing: Thing, lent_on: Date, guaranteed_until: Date)
   | offered(thing: Thing)
   | offer_withdrawn(thing: Thing)

@@ -9,9 +9,18 @@ import ./account
 import ./book { Entry, Event, Note }
 import ./state { State }
 
-pub fn write(edit db: State, edit tx: Tx, household_id: Str, event: Event, note: Note = "") {
+// Returns the entry's id.
+pub fn write(
+  edit db: State,
+  edit tx: Tx,
+  household_id: Str,
+  event: Event,
+  note: Note = "",
+) -> Text {
+  id = tx.new_id()
   entry = Entry { day: village_date(tx.now), author_id: tx.user_id, event, note }
-  db.diary.insert((household_id, tx.new_id()), Private(household_id, entry))
+  db.diary.insert((household_id, id), Private(household_id, entry))
+  id
 }
 
 pub data ShownEntry { key id: Text, day: Date, author: Text, event: Event, note: Text }
@@ -37,5 +46,5 @@ export query entries(user: User, db: State, household_id: Text) -> List<ShownEnt
 export mutation add_note(user: User, edit db: State, edit tx: Tx, household_id: Text, note: Note) {
   household = access.household(db, user, household_id)
   if note.is_blank() { fail calls.invalid("Write the note first.", field: "note") }
-  write(edit db, edit tx, household.id, :noted, note: note)
+  _ = write(edit db, edit tx, household.id, :noted, note: note)
 }

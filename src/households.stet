@@ -73,6 +73,6 @@ export mutation reassign(
 
   people.check_is_active(tx, volunteer_id)
   db.households.put(id, Private(volunteer_id, Household { contact: household.contact }))
-  diary.write(edit db, edit tx, id, :reassigned(account.name_of(db, volunteer_id)))
+  _ = diary.write(edit db, edit tx, id, :reassigned(account.name_of(db, volunteer_id)))
   volunteer_id
 }

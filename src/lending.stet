@@ -4,48 +4,54 @@ import time { Date }
 import server/backend { Tx, User }
 import ../share/days { period_end, village_date }
 import ./access
-import ./book { Loan, Note }
+import ./book { Event, Kind, Loan, Note }
 import ./diary
 import ./equipment
+import ./line
 import ./state { State }
 
-// `lent_on` may be in the past, for a loan that's copied from the paper book. This returns the last
-// guaranteed day, for the volunteer to tell the household.
-export mutation lend(
-  user: User,
-  edit db: State,
-  edit tx: Tx,
+// - `lent_on` may be in the past, for a loan that's copied from the paper book.
+// - `request_id` is the request that the volunteer means to meet, if any. Someone else may have
+//   just met it, and the household shouldn't then get two.
+pub data NewLoan {
   household_id: Text,
   item_id: Text,
   lent_on: Date,
   note: Note = "",
-) -> Date {
-  household = access.household(db, user, household_id)
-  check_date(lent_on, village_date(tx.now))
-  item = db.items.get(item_id) else fail calls.not_found("That item isn't in the book.")
-  if not equipment.is_on_shelf(db, item_id) {
+  request_id: Text? = none,
+  is_out_of_turn: Bool = false,
+}
+
+// Returns the last guaranteed day, for the volunteer to tell the household.
+export mutation lend(user: User, edit db: State, edit tx: Tx, wanted: NewLoan) -> Date {
+  NewLoan { household_id, item_id, lent_on, note, .. } = wanted
+  kind = check_loan(db, user, wanted, village_date(tx.now))
+  guaranteed_until = period_end(lent_on, db.periods.for_kind(kind))
+  loan = Loan { household_id, item_id, kind, lent_on, period_began: lent_on, guaranteed_until }
+  db.loans.insert(tx.new_id(), loan)
+  if line.request_of(db, kind, household_id) is some(id) { db.requests.remove(id) }
+
+  event: Event = :lent(equipment.thing(db, item_id), lent_on, guaranteed_until)
+  _ = diary.write(edit db, edit tx, household_id, event, note: note)
+  guaranteed_until
+}
+
+// Returns the item's kind, if the loan may be made.
+fn check_loan(db: State, user: User, wanted: NewLoan, today: Date) -> Kind {
+  household = access.household(db, user, wanted.household_id)
+  check_date(wanted.lent_on, today)
+  if wanted.request_id is some(id) { _ = access.request(db, user, id) }
+
+  item = db.items.get(wanted.item_id) else fail calls.not_found("That item isn't in the book.")
+  if not equipment.is_on_shelf(db, wanted.item_id) {
     fail calls.invalid("That item is no longer on the shelf.")
   }
 
-  guaranteed_until = period_end(lent_on, db.periods.for_kind(item.kind))
-  loan = Loan {
-    household_id: household.id,
-    item_id,
-    kind: item.kind,
-    lent_on,
-    period_began: lent_on,
-    guaranteed_until,
+  if not line.is_turn_of(db, item.kind, household.id) {
+    access.check_may_lend_out_of_turn(user, wanted.is_out_of_turn)
   }
 
-  db.loans.insert(tx.new_id(), loan)
-  diary.write(
-    edit db,
-    edit tx,
-    household.id,
-    :lent(equipment.thing(db, item_id), lent_on, guaranteed_until),
-    note: note,
-  )
-  guaranteed_until
+  item.kind
 }
 
 // Thai calendars count 543 years ahead, and people often write just two digits of the year. Either

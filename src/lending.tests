@@ -14,16 +14,23 @@ pub fn day(text: Str) -> Date { Date.parse(text) else panic("that isn't a date")
 
 // A scene begins on March 1, 2027.
 pub fn lend_to(volunteer: TestClient, household_id: Str, item_id: Str, on: Str = "2027-03-01") {
-  _ = volunteer.send(Server.lending.lend(household_id, item_id, day(on)))
+  _ = volunteer.send(loan_call(household_id, item_id, on))
+}
+
+pub fn loan_call(
+  household_id: Str,
+  item_id: Str,
+  on: Str = "2027-03-01",
+) -> calls.ExportCall<Date> {
+  Server.lending.lend(NewLoan { household_id, item_id, lent_on: day(on) })
 }
 
 test "a loan is guaranteed for its kind's period, from the day that it was lent" {
   play(() => {
     (admin, (ann, _)) = (signed_in("admin"), invited("ann"))
     som = add_household(ann, "Som")
-    expect ann.send(Server.lending.lend(som, add_item(admin, "WC-1"), day("2027-03-01")))
-      == day("2027-05-30")
-    expect ann.send(Server.lending.lend(som, add_item(admin, "WK-1", :walker), day("2026-12-01")))
+    expect ann.send(loan_call(som, add_item(admin, "WC-1"))) == day("2027-05-30")
+    expect ann.send(loan_call(som, add_item(admin, "WK-1", :walker), "2026-12-01"))
       == day("2027-01-30")
   })
 }

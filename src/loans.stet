@@ -57,7 +57,7 @@ export mutation record_offer(
   loan = open_loan(db, user, seen)
   if loan.offered_on is not none { fail calls.invalid("That item is already marked as spare.") }
   save(edit db, seen, Loan { ..loan, offered_on: village_date(tx.now) })
-  diary.write(
+  _ = diary.write(
     edit db,
     edit tx,
     loan.household_id,
@@ -71,7 +71,7 @@ export mutation withdraw_offer(user: User, edit db: State, edit tx: Tx, seen: Se
   loan = open_loan(db, user, seen)
   if loan.offered_on is none { fail calls.invalid("That item isn't marked as spare.") }
   save(edit db, seen, Loan { ..loan, offered_on: none })
-  diary.write(
+  _ = diary.write(
     edit db,
     edit tx,
     loan.household_id,
@@ -97,7 +97,7 @@ export mutation record_need(
   renewed = restart_period(loan, today, db.periods.for_kind(loan.kind))
   save(edit db, seen, renewed)
   event: Event = :still_needed(equipment.thing(db, loan.item_id), renewed.guaranteed_until)
-  diary.write(edit db, edit tx, loan.household_id, event, note: note)
+  _ = diary.write(edit db, edit tx, loan.household_id, event, note: note)
   renewed.guaranteed_until
 }
 
@@ -118,7 +118,7 @@ export mutation record_return(
 ) {
   loan = open_loan(db, user, seen)
   save(edit db, seen, Loan { ..loan, returned_on: village_date(tx.now) })
-  diary.write(
+  _ = diary.write(
     edit db,
     edit tx,
     loan.household_id,

@@ -10,6 +10,7 @@ import ./lending
 import ./loans
 import ./people
 import ./periods
+import ./requests
 import ./reset
 import ./state { database }
 
@@ -29,6 +30,7 @@ pub fn add(edit router: backend.Router) {
   loans.add_routes(edit router)
   people.add_routes(edit router)
   periods.add_routes(edit router)
+  requests.add_routes(edit router)
   reset.add_routes(edit router)
   backend.add_sign_out(edit router, database)
   router.background(() => account_mail.send_links(database))

@@ -2,6 +2,7 @@
 // before the change with the State after it. `State.rules` names them and enforces them.
 import time { Date }
 import ../share/days { period_end }
+import ./line
 import ./state { State }
 
 // Whoever is making the change.
@@ -34,11 +35,23 @@ pub fn may_record(before: State, after: State, author: Author) -> Bool {
       and acts_for(before, author, new_loan?.household_id)
   })
 
+  own_requests = after.requests.all_changes(before.requests, (_, old_request, new_request) => {
+    acts_for(before, author, old_request?.household_id)
+      and acts_for(before, author, new_request?.household_id)
+  })
+
   own_diaries = after.diary.all_changes(before.diary, (key, _, entry) => {
     entry?.owner == key.0 and acts_for(before, author, key.0)
   })
 
-  own_loans and own_diaries
+  own_loans and own_requests and own_diaries
+}
+
+pub fn may_lend(before: State, after: State, author: Author) -> Bool {
+  author.is_coordinator or after.loans.all_changes(before.loans, (_, old_loan, new_loan) => {
+    (none, some(loan)) = (old_loan, new_loan) else return true
+    line.is_turn_of(before, loan.kind, loan.household_id)
+  })
 }
 
 // The id is none for a row before it's added and after it's removed.

@@ -5,7 +5,7 @@ import server/private_rows { Private }
 import server/saved_state
 import server/store
 import ../share/days { village_date }
-import ./book { Entry, Household, Item, ItemIndexes, Loan, LoanIndexes, Periods, UserName }
+import ./book { Entry, Household, Item, ItemIndexes, Loan, LoanIndexes, Periods, Request, UserName }
 import ./roles { Role }
 import ./rules
 
@@ -14,6 +14,7 @@ pub type State {
   pub periods: Periods = Periods {},
   pub items: store.Table<Text, Item, store.InMemory, ItemIndexes> = store.Table(),
   pub loans: store.Table<Text, Loan, store.InMemory, LoanIndexes> = store.Table(),
+  pub requests: store.Table<Text, Request> = store.Table(),  // A later request has a later id.
 
   // A household's owner is the volunteer who looks after it.
   pub households: store.Table<Text, Private<Household>> = store.Table(),
@@ -45,7 +46,7 @@ pub State is saved_state.Stored {
   // also has `stet prove` show that no mutation can break its rule. rules.stet spells them out.
   fn rules(before: State, after: State, edit tx: saved_state.Tx) {
     // A new table won't compile until it's listed here, which is a reminder to give it a rule.
-    State { names: _, periods: _, items: _, loans: _, households: _, diary: _ } = after
+    State { names: _, periods: _, items: _, loans: _, requests: _, households: _, diary: _ } = after
     author = rules.Author { id: tx.user_id, is_coordinator: roles.is_coordinator(tx.role) }
 
     tx.guard_rule(
@@ -86,6 +87,10 @@ pub State is saved_state.Stored {
       rules.items_have_one_borrower(before, after),
     )
     proved require kept_one_borrower
+
+    kept_turns =
+      tx.keeps_rule("only the coordinator lends out of turn", rules.may_lend(before, after, author))
+    proved require kept_turns
 
     kept_whole_periods = tx.keeps_rule(
       "a new loan is guaranteed for the whole period",

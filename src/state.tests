@@ -9,6 +9,7 @@ fn sample_state() -> State {
   sample.items.insert("chair", Item { kind: :wheelchair, label: "WC-1", note: "" })
   sample.households.insert("som", household_of("ann"))
   sample.diary.insert(("som", "1"), entry_for("som", "At home"))
+  sample.items.insert("other", Item { kind: :wheelchair, label: "WC-2", note: "" })
   sample.loans.insert("loan", loan_of("chair", until: 90))
   sample
 }
@@ -37,8 +38,7 @@ fn household_of(volunteer_id: Str) -> Private<Household> {
 }
 
 // Returns whether the rules let `user_id` make this edit on day 100. "admin" is the coordinator.
-fn is_allowed(user_id: Str, make_edit: fn(edit State)) -> Bool {
-  before = sample_state()
+fn is_allowed(user_id: Str, before: State = sample_state(), make_edit: fn(edit State)) -> Bool {
   role: Role = if user_id == "admin" { :coordinator } else { :volunteer }
   var after = copy before, tx = saved_state.fake_tx(user_id, day(100).start_of_day(), role.rank())
   make_edit(edit after)
@@ -118,4 +118,17 @@ test "a guarantee is never cut short" {
   }))
 
   expect not is_allowed("admin", db => db.loans.remove("loan"))
+}
+
+test "only its volunteer or the coordinator records a household's request" {
+  request = Request { household_id: "som", kind: :bed, made_on: day(100) }
+  expect is_allowed(each("ann", "admin"), db => db.requests.put("1", request))
+  expect not is_allowed("bo", db => db.requests.put("1", request))
+}
+
+test "only the coordinator lends out of turn" {
+  var before = sample_state()
+  before.requests.insert("1", Request { household_id: "dam", kind: :wheelchair, made_on: day(99) })
+  expect is_allowed("admin", before, db => db.loans.put("new", loan_of("other", until: 90)))
+  expect not is_allowed("ann", before, db => db.loans.put("new", loan_of("other", until: 90)))
 }

@@ -1,6 +1,6 @@
 // A household's diary, with a field for adding a note.
 import messages
-import ../../src/book { Event }
+import ../../src/book { Event, Kind }
 import ../../src/diary { ShownEntry }
 import ./dates { day_text }
 import ./kinds { name_of }
@@ -39,6 +39,8 @@ fn describe(event: Event) -> Text? {
   match event {
     :noted => none
     :reassigned(volunteer) => say(:reassigned(volunteer))
+    :requested(kind) => say(:requested(kind))
+    :request_withdrawn(kind) => say(:request_withdrawn(kind))
     :lent(thing, lent_on, until) => say(:lent(name_of(thing), day_text(lent_on), day_text(until)))
     :offered(thing) => say(:offered(name_of(thing)))
     :offer_withdrawn(thing) => say(:offer_withdrawn(name_of(thing)))
@@ -53,6 +55,8 @@ table Say                                   | text: Literal? {
   add_note                                  | `Add note`
   no_entries                                | `Nothing has been recorded yet.`
   reassigned(volunteer: Text)               | `Now looked after by {volunteer}.`
+  requested(kind: Kind)                     | `Began waiting for {kind, select, wheelchair {a wheelchair} walker {a walker} other {a folding bed}}.`
+  request_withdrawn(kind: Kind)             | `Stopped waiting for {kind, select, wheelchair {a wheelchair} walker {a walker} other {a folding bed}}.`
   lent(thing: Text, day: Text, until: Text) | `{thing} was lent on {day}, and guaranteed until {until}.`
   offered(thing: Text)                      | `{thing} could be spared.`
   offer_withdrawn(thing: Text)              | `{thing} is no longer marked as spare.`

@@ -43,13 +43,15 @@ view LendForm(household_id: Str, shelf: [ListedItem], first: ListedItem, on.clos
   var lent_on: Date? = village_date(Clock.now())
   live chosen = shelf.first_where(item => item.id == @item_id)
 
+  // allow(unchecked-edit): It adds a loan, and only suggests an item and today's date.
   <form
     on.submit={
-      until = await Server.lending.lend(household_id, form)
+      until = await Server.lending.lend(form)
       toasts.show(say(:recorded(day_text(until))), kind: :success)
       await on.close()
     }
   >
+    <input type="hidden" name="household_id" value={household_id}/>
     <label>
       {say(:item)}
       <select name="item_id" value={edit @item_id} required>

@@ -1,0 +1,65 @@
+// The line for one kind of item: who is waiting, what's on the shelf, and what's out.
+import time { Date }
+import ./asking { Candidate, Step }
+import ./book { Kind, Request }
+import ./equipment
+import ./state { State }
+
+// These have their ids, and the one that has waited longest is first.
+pub fn requests(db: State, kind: Kind) -> List<(Text, Request)> {
+  db.requests.all().to_list().filter(((_, request)) => request.kind == kind)
+}
+
+pub fn waiting_households(db: State, kind: Kind) -> List<Text> {
+  requests(db, kind).map(((_, request)) => request.household_id)
+}
+
+// The id of this household's request, if it has one.
+pub fn request_of(db: State, kind: Kind, household_id: Str) -> Text? {
+  claim if result is some(id) { db.requests.row(id)?.household_id == household_id }
+
+  requests(db, kind).first_where(((_, request)) => request.household_id == household_id)?.0
+}
+
+// The ids of the items that could be lent now.
+pub fn shelf(db: State, kind: Kind) -> List<Text> {
+  db.items.all()
+    .keys()
+    .filter(id => db.items.get(id)?.kind == kind and equipment.is_on_shelf(db, id))
+}
+
+// Whether the shelf has an item for this household, after one for each that's ahead of it.
+pub fn is_turn_of(db: State, kind: Kind, household_id: Str) -> Bool {
+  waiting = waiting_households(db, kind)
+  ahead = waiting.find_where(id => id == household_id) else waiting.size
+  ahead < shelf(db, kind).size
+}
+
+pub fn candidates(db: State, kind: Kind) -> List<Candidate> {
+  out = db.loans.all()
+    .to_list()
+    .filter(((_, loan)) => loan.kind == kind and loan.returned_on is none)
+  out.map(((id, loan)) => Candidate {
+    loan_id: id,
+    household_id: loan.household_id,
+    lent_on: loan.lent_on,
+    guaranteed_until: loan.guaranteed_until,
+    is_offered: loan.offered_on is not none,
+  })
+}
+
+// A step for each of `requests`.
+pub fn steps(db: State, kind: Kind, today: Date) -> List<Step> {
+  // Going by the saved loan itself, nobody is asked for something that they've given back, for the
+  // wrong kind of thing, or within their guarantee unless they offered.
+  claim every step in result {
+    if step is :ask(chosen) {
+      db.loans.row(chosen.loan_id) is some(loan)
+        and loan.kind == kind
+        and loan.returned_on is none
+        and (loan.offered_on is not none or loan.guaranteed_until < today)
+    }
+  }
+
+  asking.plan(waiting_households(db, kind), shelf(db, kind).size, candidates(db, kind), today)
+}
