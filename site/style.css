@@ -64,6 +64,16 @@
 .guarantee.over .bar > div { background: var(--border) }
 .guarantee p { display: flex; flex-wrap: wrap; justify-content: space-between; gap: 0 1rem }
 
+.position { display: grid; flex: none; place-items: center; width: 3rem; height: 3rem; border: 2px solid var(--kind); border-radius: 50%; color: var(--kind); font-size: 1.25rem; font-weight: 600 }
+.step { display: flex; gap: .5rem }
+.step > svg { flex: none; margin-top: .2em }
+
+.kind-choice { display: grid; grid-template-columns: repeat(3, 1fr); gap: .5rem }
+.kind-choice label { display: grid; justify-items: center; align-content: start; gap: .25rem; padding: .75rem .25rem; border: 2px solid var(--border); border-radius: var(--radius); text-align: center; cursor: pointer }
+.kind-choice label:has(:checked) { border-color: var(--kind); background: color-mix(in srgb, var(--kind) 10%, transparent) }
+.kind-choice .picture { width: 2.25rem; height: 2.25rem; color: var(--kind) }
+.kind-choice .field-error { grid-column: 1 / -1 }
+
 .actions { display: flex; flex-wrap: wrap; gap: .5rem; margin-top: auto }
 .actions > button { flex: 1 1 8rem }
 

@@ -23,6 +23,12 @@ pub fn write(
   id
 }
 
+// This is blank if the user may not see the household.
+pub fn note_of(db: State, user: User, household_id: Str, id: Str) -> Text {
+  stored = db.diary.get((household_id, id)) else panic("an entry is never removed")
+  access.read_entry(db, user, stored)?.note else ""
+}
+
 pub data ShownEntry { key id: Text, day: Date, author: Text, event: Event, note: Text }
 
 // The newest comes first.

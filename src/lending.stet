@@ -4,11 +4,25 @@ import time { Date }
 import server/backend { Tx, User }
 import ../share/days { period_end, village_date }
 import ./access
-import ./book { Event, Kind, Loan, Note }
+import ./book { Event, Kind, Loan, Note, Thing }
 import ./diary
 import ./equipment
 import ./line
 import ./state { State }
+
+pub data Choice { key id: Text, thing: Thing, note: Text, is_their_turn: Bool }
+
+// Everything on the shelf, and whether this household may have it.
+export query choices(user: User, db: State, household_id: Text) -> List<Choice> {
+  household = access.household(db, user, household_id)
+  shelf = db.items.all().to_list().filter(((id, _)) => equipment.is_on_shelf(db, id))
+  shelf.map(((id, item)) => Choice {
+    id,
+    thing: Thing { kind: item.kind, label: item.label },
+    note: item.note,
+    is_their_turn: line.is_turn_of(db, item.kind, household.id),
+  })
+}
 
 // - `lent_on` may be in the past, for a loan that's copied from the paper book.
 // - `request_id` is the request that the volunteer means to meet, if any. Someone else may have

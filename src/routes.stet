@@ -13,6 +13,7 @@ import ./periods
 import ./requests
 import ./reset
 import ./state { database }
+import ./waiting
 
 pub fn config() -> http.Config {
   http.Config {
@@ -32,6 +33,7 @@ pub fn add(edit router: backend.Router) {
   periods.add_routes(edit router)
   requests.add_routes(edit router)
   reset.add_routes(edit router)
+  waiting.add_routes(edit router)
   backend.add_sign_out(edit router, database)
   router.background(() => account_mail.send_links(database))
 }

@@ -5,6 +5,7 @@ import ../../src/account
 import ../../src/diary
 import ../../src/households
 import ../../src/loans { ShownLoan }
+import ../../src/waiting
 import ./contact { ContactLines }
 import ./diary_section { DiarySection }
 import ./household_forms { ContactDialog, ReassignDialog }
@@ -13,13 +14,17 @@ import ./kinds { Tile }
 import ./layout { Shell }
 import ./lend_dialog { LendDialog }
 import ./loan_actions { LoanActions }
+import ./request_card { RequestCard }
+import ./request_dialog { RequestDialog }
 
-type OpenDialog = contact | reassign | lend
+type OpenDialog = contact | reassign | lend | request
 
 view HouseholdScreen(id: Text) at "/households/{id}" in Shell {
   live me = await Server.account.me()
   live household = await Server.households.page(id)
   live borrowed = await Server.loans.of_household(id)
+  live all_requests = await Server.waiting.requests()
+  live requests = @all_requests.filter(request => request.household.own?.id == id)
   live entries = await Server.diary.entries(id)
   var open: OpenDialog? = none
 
@@ -44,11 +49,17 @@ view HouseholdScreen(id: Text) at "/households/{id}" in Shell {
     <section class="stack">
       <header>
         <h2>{say(:borrowing)}</h2>
-        <button on.click={@open = :lend}>{say(:lend)}</button>
+        <div class="row">
+          <button on.click={@open = :lend}>{say(:lend)}</button>
+          <button on.click={@open = :request}>{say(:request)}</button>
+        </div>
       </header>
-      if @borrowed.is_empty() { <p class="empty">{say(:nothing_out)}</p> }
+      if @borrowed.is_empty() and @requests.is_empty() { <p class="empty">{say(:nothing_out)}</p> }
       <ul class="cards single">
         for loan in @borrowed key loan.version.id { <LoanCard loan={loan}/> }
+        for request in @requests {
+          <RequestCard request={request} is_titled_by_kind={true}/>
+        }
       </ul>
     </section>
     <DiarySection household_id={id} entries={@entries}/>
@@ -57,6 +68,7 @@ view HouseholdScreen(id: Text) at "/households/{id}" in Shell {
     some(:contact) => <ContactDialog household={@household} on.close={@open = none}/>
     some(:reassign) => <ReassignDialog household={@household} on.close={@open = none}/>
     some(:lend) => <LendDialog household_id={id} on.close={@open = none}/>
+    some(:request) => <RequestDialog household_id={id} on.close={@open = none}/>
     none => {}
   }
 }
@@ -78,6 +90,7 @@ table Say      | text: Literal? {
   borrowing    | `Borrowing`
   lend         | `Lend an item`
   nothing_out  | `They have nothing on loan.`
+  request      | `Add to the waiting list`
 }
 
 Say is translated

@@ -7,12 +7,11 @@ import ../../src/households
 import ./household_forms { NewHouseholdDialog }
 import ./layout { Shell }
 
-view HouseholdsScreen() at "/households" in Shell {
+view HouseholdsScreen(edit is_adding: Bool = false) at "/households" in Shell {
   live me = await Server.account.me()
   live rows = await Server.households.list()
   live columns = columns_for(@me.is_coordinator)
   live table = data_table.table(@rows, row => row.id, @columns, default_sort: "name")
-  var is_adding = false
 
   <title>{say(:title)}</title>
   <header>

@@ -39,6 +39,7 @@ pub view Shell(children: view()) in Layout {
     <header>
       <a class="brand" href="/"><Picture kind={:wheelchair}/>{say(:app_name)}</a>
       <nav>
+        <NavLink section="waiting" icon={icons.list_ordered} label={say(:waiting)}/>
         <NavLink section="households" icon={icons.house} label={say(:households)}/>
         <NavLink section="" icon={icons.warehouse} label={say(:equipment)}/>
         if @me.is_coordinator {
@@ -96,6 +97,7 @@ pub view FormButtons(action: Str = "", on.cancel) {
 
 table Say    | text: Literal? {
   app_name   | `The lending book`
+  waiting    | `Waiting`
   households | `Households`
   equipment  | `Equipment`
   volunteers | `Volunteers`

@@ -4,69 +4,96 @@ import messages
 import time { Date }
 import widgets/toasts
 import ../../share/days { village_date }
-import ../../src/book { Thing }
-import ../../src/equipment { ListedItem }
-import ../../src/lending
+import ../../src/account
+import ../../src/book { Note }
+import ../../src/lending { Choice, NewLoan }
+import ../../src/waiting { ShownRequest }
 import ./dates { day_text }
 import ./guarantee { Promise }
 import ./kinds { name_of }
 import ./layout { Field, FormButtons, FormDialog, NoteField }
 
-pub view LendDialog(household_id: Str, on.close) {
-  live items = Server.equipment.list()
-  live shelf = on_shelf(@items else [])
+// With a `request`, this offers only the kind that was asked for.
+pub view LendDialog(household_id: Str, request: ShownRequest? = none, on.close) {
+  live shelf = Server.lending.choices(household_id)
+  live choices =
+    in_order(@shelf else []).filter(it => it.thing.kind == (request?.kind else it.thing.kind))
 
   <FormDialog title={say(:title)} on.close={on.close()}>
-    if @shelf.first() is some(first) {
+    if @choices.first() is some(first) {
       <LendForm
-        household_id={household_id}
         key={household_id}
-        shelf={@shelf}
+        household_id={household_id}
+        request_id={request?.id}
+        choices={@choices}
         first={first}
         on.close={on.close()}
       />
-    } else if @items is not none {
+    } else if @shelf is not none {
       <p>{say(:empty_shelf)}</p>
       <footer><button on.click={on.close()}>{say(:close)}</button></footer>
     }
   </FormDialog>
 }
 
-fn on_shelf(items: [ListedItem]) -> List<ListedItem> {
-  var shelf = items.filter(item => item.whereabouts is :on_shelf)
-  locale.sort_by(edit shelf, item => item.details.label)
-  shelf.sorted_by(item => Int(item.kind))
+// Those that are kept for someone else go last.
+fn in_order(shelf: [Choice]) -> List<Choice> {
+  var choices: List<Choice> = shelf
+  locale.sort_by(edit choices, choice => choice.thing.label)
+  choices.sorted_by(choice => (not choice.is_their_turn, Int(choice.thing.kind)))
 }
 
-view LendForm(household_id: Str, shelf: [ListedItem], first: ListedItem, on.close) {
+view LendForm(household_id: Str, request_id: Text?, choices: [Choice], first: Choice, on.close) {
   var item_id = first.id
-  var lent_on: Date? = village_date(Clock.now())
-  live chosen = shelf.first_where(item => item.id == @item_id)
+  var day: Date? = village_date(Clock.now())
+  live chosen = choices.first_where(choice => choice.id == @item_id)
 
-  // allow(unchecked-edit): It adds a loan, and only suggests an item and today's date.
-  <form
-    on.submit={
-      until = await Server.lending.lend(form)
-      toasts.show(say(:recorded(day_text(until))), kind: :success)
-      await on.close()
-    }
-  >
-    <input type="hidden" name="household_id" value={household_id}/>
+  fn lend(lent_on: Date, note: Note, is_out_of_turn: Bool = false) {
+    until = await Server.lending.lend(NewLoan {
+      household_id,
+      item_id: @item_id,
+      lent_on,
+      note,
+      request_id,
+      is_out_of_turn,
+    })
+
+    toasts.show(say(:recorded(day_text(until))), kind: :success)
+    await on.close()
+  }
+
+  <form on.submit={await lend(form)}>
     <label>
       {say(:item)}
-      <select name="item_id" value={edit @item_id} required>
-        for item in shelf {
-          <option value={item.id}>
-            {name_of(Thing { kind: item.kind, label: item.details.label })}
-          </option>
-        }
+      <select value={edit @item_id} required>
+        for choice in choices { <option value={choice.id}>{describe(choice)}</option> }
       </select>
     </label>
-    <Field label={say(:lent_on)} name="lent_on" type="date" value={edit @lent_on} required/>
+    if @chosen?.is_their_turn == false { <OutOfTurn/> }
+    <Field label={say(:lent_on)} name="lent_on" type="date" value={edit @day} required/>
     <NoteField/>
-    if @chosen is some(item) and @lent_on is some(day) { <Promise kind={item.kind} began={day}/> }
+    if @chosen is some(choice) and @day is some(day) {
+      <Promise kind={choice.thing.kind} began={day}/>
+    }
     <FormButtons action={say(:record)} on.cancel={on.close()}/>
   </form>
+}
+
+fn describe(choice: Choice) -> Text {
+  if choice.note.is_blank() {
+    name_of(choice.thing)
+  } else {
+    "{name_of(choice.thing)} · {choice.note}"
+  }
+}
+
+view OutOfTurn() {
+  live me = Server.account.me()
+
+  <p class="alert warning">{say(:kept)}</p>
+  if @me?.is_coordinator == true {
+    <label><input type="checkbox" name="is_out_of_turn"/>{say(:out_of_turn)}</label>
+  }
 }
 
 table Say               | text: Literal? {
@@ -74,6 +101,8 @@ table Say               | text: Literal? {
   empty_shelf           | `There's nothing on the shelf just now. Put them on the waiting list instead.`
   close                 | `Close`
   item                  | `Item`
+  kept                  | `This is kept for someone who has waited longer.`
+  out_of_turn           | `Lend it out of turn`
   lent_on               | `Lent on`
   record                | `Record the loan`
   recorded(until: Text) | `The loan is in the book, and guaranteed until {until}.`

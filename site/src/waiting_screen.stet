@@ -1,0 +1,47 @@
+// The line for each kind of item.
+import icons { Icon }
+import messages
+import ../../src/book { Kind }
+import ../../src/waiting { ShownRequest }
+import ./kinds { Tile }
+import ./layout { Shell }
+import ./request_card { RequestCard }
+import ./request_dialog { RequestDialog }
+
+view WaitingScreen() at "/waiting" in Shell {
+  live requests = await Server.waiting.requests()
+  var is_adding = false
+
+  <title>{say(:title)}</title>
+  <header>
+    <hgroup><h1>{say(:title)}</h1><p>{say(:introduction)}</p></hgroup>
+    <button class="primary" on.click={@is_adding = true}>
+      <Icon name={icons.plus}/>{say(:add)}
+    </button>
+  </header>
+  for kind in Kind.all {
+    <Line kind={kind} requests={@requests.filter(request => request.kind == kind)}/>
+  }
+  if @is_adding { <RequestDialog on.close={@is_adding = false}/> }
+}
+
+view Line(kind: Kind, requests: [ShownRequest]) {
+  <section id={kind.name} class="stack">
+    <header class="titled">
+      <Tile kind={kind}/>
+      <hgroup><h2>{kinds.plural(kind)}</h2><p>{say(:waiting(requests.size))}</p></hgroup>
+    </header>
+    <ol class="cards single">
+      for request in requests { <RequestCard request={request}/> }
+    </ol>
+  </section>
+}
+
+table Say             | text: Literal? {
+  title               | `Waiting list`
+  introduction        | `Whatever comes back goes to the household that has waited longest.`
+  add                 | `Someone needs an item`
+  waiting(count: Int) | `{count, plural, =0 {Nobody is waiting} one {# household is waiting} other {# households are waiting}}`
+}
+
+Say is translated

@@ -1,0 +1,104 @@
+import test_tabs { css }
+import server/scenarios
+import ./account { signed_in }
+import ./equipment { add_item }
+import ./households { add_household }
+import ./lending { lend_to }
+import ./loans { seen_loan }
+import ./main { play }
+import ./people { invited }
+import ./requests { add_request }
+
+with scenarios, test_tabs
+
+test "each request shows its own step: the shelf, an offer, the oldest loan, and then waiting" {
+  play(() => {
+    (admin, (ann, _), (bo, _)) = (signed_in("admin"), invited("ann"), invited("bo"))
+    lend_to(ann, add_household(ann, "Newest"), add_item(admin, "WC-1"), on: "2027-02-20")
+    lend_to(ann, add_household(ann, "Newer"), add_item(admin, "WC-2"), on: "2027-01-10")
+    lend_to(bo, add_household(bo, "Oldest"), add_item(admin, "WC-3"), on: "2025-05-05")
+    lend_to(bo, add_household(bo, "Walking"), add_item(admin, "WK-1", :walker), on: "2024-01-01")
+    generous = add_household(ann, "Generous")
+    lend_to(ann, generous, add_item(admin, "WC-4"), on: "2027-01-01")
+    ann.send(Server.loans.record_offer(seen_loan(ann, generous)))
+    _ = add_item(admin, "WC-5")
+    for name in ["A", "B", "C"] { _ = add_request(ann, add_household(ann, name)) }
+    _ = bo.send(Server.requests.add(add_household(bo, "D"), :wheelchair, "He has had a stroke."))
+    _ = add_request(ann, add_household(ann, "E"), :bed)
+
+    tab = ann.open_tab("/waiting")
+    expect tab.texts(css("section > header p"))
+      == ["4 households are waiting", "Nobody is waiting", "1 household is waiting"]
+    expect tab.texts(css(".position")) == ["1", "2", "3", "4", "1"]
+    expect tab.texts(css(".request h3")) == ["A", "B", "C", "One of bo’s households", "E"]
+    expect tab.texts(css(".step")) == [
+      "There's one on the shelf for them.",
+      "ann is to ask about WC-4, which is spare.",
+      "bo is to ask about WC-3, whose guarantee has ended.",
+      "Nobody can be asked yet. The next guarantee ends on Apr 10, 2027.",
+      "There's nobody to ask just now.",
+    ]
+
+    expect tab.count(css("button", text: "No longer needed")) == 4
+    expect not tab.is_visible("He has had a stroke.")
+      and bo.open_tab("/waiting").is_visible("He has had a stroke.")
+  })
+}
+
+test "a volunteer adds a request, and hands over the item that then turns up" {
+  play(() => {
+    (admin, (ann, _)) = (signed_in("admin"), invited("ann"))
+    _ = (add_household(ann, "Som"), add_item(admin, "WC-1"))
+    tab = ann.open_tab("/waiting")
+    tab.click("Someone needs an item")
+    tab.type("Household", "Som")
+    tab.click("Walker")
+    tab.click("Add to the list")
+    expect tab.is_visible("Asked today") and not tab.is_visible("Hand it over")
+
+    scenarios.wait(48h)
+    _ = add_item(admin, "WK-1", :walker)
+    tab.reload()
+    expect tab.is_visible("Has waited 2 days")
+    tab.click("Hand it over")
+    expect tab.texts(css("option")) == ["Walker WK-1"]
+    tab.click("Record the loan")
+    expect tab.is_visible("The loan is in the book, and guaranteed until May 2, 2027.")
+    expect tab.count(css(".request")) == 0
+  })
+}
+
+test "a household's page has its own requests, which can be withdrawn there" {
+  play(() => {
+    admin = signed_in("admin")
+    _ = add_request(admin, add_household(admin, "Dam"), :bed)
+    tab = admin.open_tab("/households/{add_household(admin, "Som")}")
+    tab.click("Add to the waiting list")
+    tab.click("Folding bed")
+    tab.click("Add to the list")
+    expect tab.texts(css(".request h3")) == ["Waiting for a folding bed"]
+      and tab.texts(css(".position")) == ["2"]
+    tab.click("No longer needed")
+    tab.click("Take them off")
+    expect tab.texts(css(".diary p"))
+      == ["Stopped waiting for a folding bed.", "Began waiting for a folding bed."]
+  })
+}
+
+test "lending out of turn takes the coordinator's tick" {
+  play(() => {
+    (admin, (ann, _)) = (signed_in("admin"), invited("ann"))
+    _ = (add_request(ann, add_household(ann, "Som")), add_item(admin, "WC-1"))
+    address = "/households/{add_household(ann, "Dam")}"
+    (tab, office) = (ann.open_tab(address), admin.open_tab(address))
+    tab.click("Lend an item")
+    expect tab.is_visible("This is kept for someone who has waited longer.")
+      and not tab.is_visible("Lend it out of turn")
+    office.click("Lend an item")
+    office.click("Record the loan")
+    expect office.has_text(css("dialog"), "Only the coordinator can lend out of turn.")
+    office.click("Lend it out of turn")
+    office.click("Record the loan")
+    expect office.texts(css(".loan h3")) == ["Wheelchair WC-1"]
+  })
+}
