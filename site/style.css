@@ -47,6 +47,7 @@
   list-style: none;
 }
 .cards.single { grid-template-columns: minmax(0, 1fr) }
+.cards.roomy { --card-width: 24rem }
 .cards:empty { display: none }
 .cards > li { display: flex; flex-direction: column; gap: .75rem; margin: 0; overflow-wrap: anywhere }
 
@@ -63,6 +64,21 @@
 .guarantee .bar > div { height: 100%; background: var(--kind) }
 .guarantee.over .bar > div { background: var(--border) }
 .guarantee p { display: flex; flex-wrap: wrap; justify-content: space-between; gap: 0 1rem }
+
+.stocks { display: grid; grid-template-columns: repeat(auto-fit, minmax(min(100%, 18rem), 1fr)); gap: .5rem 1rem; padding: 0; list-style: none }
+.stock { position: relative; display: grid; grid-template-columns: auto 1fr; align-items: center; gap: 0 .875rem; margin: 0; padding: .75rem 1rem }
+.stock .tile { grid-row: span 2 }
+.stock h2 { font-size: 1rem }
+.stock a { color: inherit; text-decoration: none }
+.stock a::after { content: ""; position: absolute; inset: 0 }
+.stock dl { display: flex; flex-wrap: wrap; gap: 0 .875rem; font-size: .875rem; color: var(--muted-foreground) }
+.stock dl > div { display: flex; flex-direction: row-reverse; align-items: baseline; gap: .25rem }
+.stock dt { color: inherit }
+.stock dd { margin: 0; font-size: 1.125rem; font-weight: 600 }
+
+.visit { border-top: 4px solid var(--kind) }
+.visit blockquote { padding: .75rem 1rem; border: 0; border-radius: var(--radius); color: inherit; background: color-mix(in srgb, var(--kind) 8%, transparent) }
+.visit blockquote small { display: block; color: var(--kind); font-weight: 600 }
 
 .position { display: grid; flex: none; place-items: center; width: 3rem; height: 3rem; border: 2px solid var(--kind); border-radius: 50%; color: var(--kind); font-size: 1.25rem; font-weight: 600 }
 .step { display: flex; gap: .5rem }

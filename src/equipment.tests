@@ -13,7 +13,7 @@ pub fn add_item(admin: TestClient, label: Str, kind: Kind = :wheelchair) -> Text
 
 test "the coordinator adds equipment, which is listed by kind and label" with test_tabs {
   play(() => {
-    tab = signed_in("admin").open_tab("/")
+    tab = signed_in("admin").open_tab("/equipment")
     expect tab.count(css(".empty")) == 3
     for (button, label) in [
       ("Add a wheelchair", "WC-10"),
@@ -43,7 +43,7 @@ test "a volunteer sees the equipment but can't add to it, and a visitor can't se
     expect ann.send(adding) fails e and e.kind is :forbidden
     _ = signed_in("admin").send(adding)
 
-    tab = ann.open_tab("/")
+    tab = ann.open_tab("/equipment")
     expect tab.is_visible("WK-1") and not tab.is_visible("Add a walker")
     expect anonymous().send(Server.equipment.list()) fails e and e.kind is :signed_out
   })

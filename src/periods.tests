@@ -8,7 +8,7 @@ with scenarios
 
 test "the coordinator sets one kind's period, but not to nothing" with test_tabs {
   play(() => {
-    tab = signed_in("admin").open_tab("/")
+    tab = signed_in("admin").open_tab("/equipment")
     tab.click("Change the period for walkers")
     tab.type("Guaranteed period, in days", "0")
     tab.click("Save")
@@ -23,7 +23,7 @@ test "the coordinator sets one kind's period, but not to nothing" with test_tabs
 test "a volunteer can't set a period" with test_tabs {
   play(() => {
     (ann, _) = invited("ann")
-    expect not ann.open_tab("/").is_visible("Change the period for walkers")
+    expect not ann.open_tab("/equipment").is_visible("Change the period for walkers")
     expect ann.send(Server.periods.set(:walker, Edit.of(60, 1))) fails e and e.kind is :forbidden
   })
 }

@@ -10,6 +10,7 @@ import ./households_screen
 import ./people_screen
 import ./reset_screens
 import ./sign_in { SignInForm }
+import ./today_screen
 import ./waiting_screen
 
 const config = site.Config {}

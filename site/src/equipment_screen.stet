@@ -12,7 +12,7 @@ import ./equipment_forms { NewItemDialog, PeriodDialog }
 import ./kinds { Tile }
 import ./layout { Shell }
 
-view EquipmentScreen() at "/" in Shell {
+view EquipmentScreen() at "/equipment" in Shell {
   live me = await Server.account.me()
   live items = await Server.equipment.list()
 

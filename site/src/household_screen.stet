@@ -58,7 +58,7 @@ view HouseholdScreen(id: Text) at "/households/{id}" in Shell {
       <ul class="cards single">
         for loan in @borrowed key loan.version.id { <LoanCard loan={loan}/> }
         for request in @requests {
-          <RequestCard request={request} is_titled_by_kind={true}/>
+          <RequestCard request={request} title={:kind}/>
         }
       </ul>
     </section>

@@ -39,9 +39,10 @@ pub view Shell(children: view()) in Layout {
     <header>
       <a class="brand" href="/"><Picture kind={:wheelchair}/>{say(:app_name)}</a>
       <nav>
+        <NavLink section="" icon={icons.sun} label={say(:today)}/>
         <NavLink section="waiting" icon={icons.list_ordered} label={say(:waiting)}/>
         <NavLink section="households" icon={icons.house} label={say(:households)}/>
-        <NavLink section="" icon={icons.warehouse} label={say(:equipment)}/>
+        <NavLink section="equipment" icon={icons.warehouse} label={say(:equipment)}/>
         if @me.is_coordinator {
           <NavLink section="people" icon={icons.users} label={say(:volunteers)}/>
         }
@@ -97,6 +98,7 @@ pub view FormButtons(action: Str = "", on.cancel) {
 
 table Say    | text: Literal? {
   app_name   | `The lending book`
+  today      | `Today`
   waiting    | `Waiting`
   households | `Households`
   equipment  | `Equipment`

@@ -12,7 +12,8 @@ import ./layout { FormButtons, FormDialog, NoteField }
 type Answer = returned | still_needed | spare
 
 // If someone else changes the loan while this is on the screen, the next answer is stopped once.
-pub view LoanActions(loan: ShownLoan) {
+// A visit has just the two answers.
+pub view LoanActions(loan: ShownLoan, is_visit: Bool = false) {
   live decision = calls.deciding_on(loan.version)
   var answer: Answer? = none
 
@@ -21,9 +22,9 @@ pub view LoanActions(loan: ShownLoan) {
     if loan.offered_on is not none or loan.days_left < 0 {
       <button on.click={@answer = :still_needed}>{say(:still_needed)}</button>
     }
-    if loan.offered_on is none {
+    if not is_visit and loan.offered_on is none {
       <button on.click={@answer = :spare}>{say(:could_spare)}</button>
-    } else {
+    } else if not is_visit {
       <button on.click={await Server.loans.withdraw_offer(@decision.seen)}>
         {say(:not_spare)}
       </button>

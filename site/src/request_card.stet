@@ -7,10 +7,13 @@ import ../../src/requests
 import ../../src/waiting { Borrowing, ShownRequest, ShownStep }
 import ./contact { HouseholdName }
 import ./dates { day_text }
+import ./kinds
 import ./lend_dialog { LendDialog }
 
-// On a household's own page, the heading is the kind of item, and not the household.
-pub view RequestCard(request: ShownRequest, is_titled_by_kind: Bool = false) {
+// What a card's heading has to say, since the screen around it doesn't.
+pub type Title = household | kind | both
+
+pub view RequestCard(request: ShownRequest, title: Title = :household) {
   <li class="request card kind-{request.kind.name}">
     <header class="titled">
       <span class="position" aria-label={say(:position(request.position))}>
@@ -18,13 +21,16 @@ pub view RequestCard(request: ShownRequest, is_titled_by_kind: Bool = false) {
       </span>
       <hgroup>
         <h3>
-          if is_titled_by_kind {
+          if title is :kind {
             {say(:waiting_for(request.kind))}
           } else {
             <HouseholdName household={request.household}/>
           }
         </h3>
-        <p>{say(:waited(request.days_waited))}</p>
+        <p>
+          if title is :both { "{kinds.singular(request.kind)} · " }
+          {say(:waited(request.days_waited))}
+        </p>
       </hgroup>
     </header>
     if not request.note.is_blank() { <p class="written">{request.note}</p> }

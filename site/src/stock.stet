@@ -1,0 +1,29 @@
+// How many of one kind are lent, on the shelf and wanted.
+import messages
+import ../../src/book { Kind }
+import ../../src/equipment { ListedItem }
+import ./kinds { Tile }
+
+pub view Stock(kind: Kind, items: [ListedItem], waiting: Int) {
+  <li class="stock card">
+    <Tile kind={kind}/>
+    <h2><a href="/equipment#{kind.name}">{kinds.plural(kind)}</a></h2>
+    <dl>
+      <div>
+        <dt>{say(:lent)}</dt><dd>"{items.count(item => item.whereabouts is :lent(_, _))}"</dd>
+      </div>
+      <div>
+        <dt>{say(:on_shelf)}</dt><dd>"{items.count(item => item.whereabouts is :on_shelf)}"</dd>
+      </div>
+      <div class.warning={waiting > 0}><dt>{say(:waiting)}</dt><dd>"{waiting}"</dd></div>
+    </dl>
+  </li>
+}
+
+table Say  | text: Literal? {
+  lent     | `lent`
+  on_shelf | `on the shelf`
+  waiting  | `waiting`
+}
+
+Say is translated

@@ -1,0 +1,96 @@
+// The first screen: the visits that this volunteer has to make, and how the village is doing.
+import icons { Icon }
+import messages
+import ../../src/account
+import ../../src/book { Kind }
+import ../../src/equipment
+import ../../src/waiting { ShownRequest }
+import ./layout { Shell }
+import ./request_card { RequestCard }
+import ./request_dialog { RequestDialog }
+import ./stock { Stock }
+import ./visit_card { Visit, VisitCard }
+
+view TodayScreen() at "/" in Shell {
+  live me = await Server.account.me()
+  live items = await Server.equipment.list()
+  live requests = await Server.waiting.requests()
+  live visits = @requests.filter_map(own_visit)
+  live ready = @requests.filter(
+    request => request.step is :take_from_shelf and request.household.own is not none
+  )
+  var is_adding = false
+
+  <header>
+    <hgroup>
+      <h1>{say(:greeting(@me.name))}</h1>
+      <p class="summary">{say(:summary(@visits.size, @ready.size))}</p>
+    </hgroup>
+    <button class="primary" on.click={@is_adding = true}>
+      <Icon name={icons.plus}/>{say(:add)}
+    </button>
+  </header>
+  if @items.is_empty() and @me.is_coordinator { <FirstSteps/> }
+  <ul class="stocks">
+    for kind in Kind.all {
+      <Stock
+        kind={kind}
+        items={@items.filter(item => item.kind == kind)}
+        waiting={@requests.count(request => request.kind == kind)}
+      />
+    }
+  </ul>
+  if not @ready.is_empty() {
+    <section id="ready" class="stack">
+      <h2>{say(:ready)}</h2>
+      <ul class="cards roomy">
+        for request in @ready { <RequestCard request={request} title={:both}/> }
+      </ul>
+    </section>
+  }
+  <section id="visits" class="stack">
+    <h2>{say(:visits)}</h2>
+    if @visits.is_empty() { <p class="empty">{say(:no_visits)}</p> }
+    <ul class="cards roomy">
+      for visit in @visits key visit.loan.version.id { <VisitCard visit={visit}/> }
+    </ul>
+  </section>
+  if @is_adding { <RequestDialog on.close={@is_adding = false}/> }
+}
+
+// Returns none unless the request points to a household that the person may see.
+fn own_visit(request: ShownRequest) -> Visit? {
+  :ask(borrowing) = request.step else return none
+  Visit {
+    household: try borrowing.household.own,
+    volunteer: borrowing.household.volunteer,
+    loan: borrowing.loan,
+    days_waited: request.days_waited,
+  }
+}
+
+view FirstSteps() {
+  <div class="card stack">
+    <h2>{say(:first_steps)}</h2>
+    <ol>
+      <li><a href="/equipment">{say(:step_equipment)}</a></li>
+      <li><a href="/people">{say(:step_volunteers)}</a></li>
+      <li><a href="/households">{say(:step_households)}</a></li>
+    </ol>
+  </div>
+}
+
+table Say                          | text: Literal? {
+  greeting(name: Text)             | `Hello, {name}`
+  summary(visits: Int, ready: Int) | `{visits, plural, =0 {No visits} one {# visit} other {# visits}} to make, and {ready, plural, =0 {nothing} one {# item} other {# items}} to hand over.`
+  add                              | `Someone needs an item`
+  ready                            | `Ready to hand over`
+  visits                           | `Whom to ask`
+  no_visits                        | `There's nobody for you to ask today.`
+  first_steps                      | `Starting the book`
+  step_equipment                   | `Set the guaranteed periods, and add the equipment`
+  step_volunteers                  | `Invite the volunteers`
+  step_households                  | `Add each household that has something already, and the day that it was lent`
+}
+
+Say is translated

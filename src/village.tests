@@ -1,0 +1,116 @@
+// Whole days in the life of a village, through the page. `village` is also for screenshots.
+import test_tabs { css }
+import server/scenarios { TestClient, becomes_true }
+import ./account { signed_in }
+import ./book { Contact, Kind }
+import ./equipment { ItemDetails }
+import ./lending { lend_to }
+import ./loans { seen_loan }
+import ./main { play }
+import ./people { invited }
+import ./households
+import ./requests
+
+with scenarios, test_tabs
+
+pub data Village { admin: TestClient, malee: TestClient, somchai: TestClient }
+
+// On March 1, two households are waiting for a wheelchair, one for a walker and one for a bed.
+pub fn village() -> Village {
+  (admin, (malee, _), (somchai, _)) = (signed_in("admin"), invited("Malee"), invited("Somchai"))
+  lend_to(
+    malee,
+    home(malee, "Yai Kham", 12),
+    item(admin, :wheelchair, "WC-1", "Given by the temple"),
+    on: "2025-08-14",
+  )
+  lend_to(
+    somchai,
+    home(somchai, "Ta Boonmee", 47),
+    item(admin, :wheelchair, "WC-2", "Wide seat"),
+    on: "2026-06-02",
+  )
+  noi = home(malee, "Pa Noi", 8)
+  lend_to(malee, noi, item(admin, :wheelchair, "WC-3", "Blue, folds flat"), on: "2027-01-20")
+  malee.send(
+    Server.loans.record_offer(
+      seen_loan(malee, noi),
+      "The cast is off, and she walks to the market.",
+    )
+  )
+  lend_to(malee, noi, item(admin, :walker, "WK-1", "With wheels"), on: "2027-02-10")
+  lend_to(
+    somchai,
+    home(somchai, "Lung Daeng", 63),
+    item(admin, :bed, "BED-1", "Hand crank"),
+    on: "2026-12-20",
+  )
+  _ = item(admin, :walker, "WK-2", "Aluminum")
+
+  ask(somchai, home(somchai, "Yai Thongdee", 21), :wheelchair, "Home from hospital after a stroke.")
+  pranee = home(malee, "Mae Pranee", 35)
+  ask(malee, pranee, :wheelchair, "For her father, who goes to dialysis twice a week.")
+  ask(malee, pranee, :bed, "He can't get up from the mat any more.")
+  ask(malee, home(malee, "Ta Sawat", 5), :walker, "He fell by the well.")
+  Village { admin, malee, somchai }
+}
+
+fn item(admin: TestClient, kind: Kind, label: Str, note: Str) -> Text {
+  admin.send(Server.equipment.add(kind, ItemDetails { label, note }))
+}
+
+fn home(volunteer: TestClient, name: Str, number: Int) -> Text {
+  contact = Contact { name, address: "{number} Moo 4", phone: "081 555 01{number.zero_pad(2)}" }
+  volunteer.send(Server.households.add(contact, none))
+}
+
+fn ask(volunteer: TestClient, household_id: Str, kind: Kind, note: Str) {
+  _ = volunteer.send(Server.requests.add(household_id, kind, note))
+}
+
+test "each person's first screen has their own visits, and the village's figures" {
+  play(() => {
+    Village { admin, malee, somchai } = village()
+    tab = malee.open_tab("/")
+    expect tab.texts(css(".summary")) == ["2 visits to make, and 1 item to hand over."]
+    expect tab.texts(css(".stock dd")) == ["3", "0", "2", "1", "1", "1", "1", "0", "1"]
+    expect tab.texts(css("#ready h3")) == ["Ta Sawat"]
+    expect tab.texts(css(".visit h3")) == ["Pa Noi", "Yai Kham"]
+    expect tab.texts(css(".why")) == [
+      "They said on Mar 1, 2027 that they could spare it. Someone asked for one today.",
+      "They've had it since Aug 14, 2025, and their guarantee ended on Nov 12, 2025. Someone asked for one today.",
+    ]
+
+    other = somchai.open_tab("/")
+    expect other.texts(css(".summary")) == ["No visits to make, and nothing to hand over."]
+    expect other.is_visible("There's nobody for you to ask today.")
+    expect admin.open_tab("/").texts(css(".visit h3")) == ["Pa Noi", "Yai Kham"]
+  })
+}
+
+test "a continuing need moves the question on, and a return goes to whoever waited longest" {
+  play(() => {
+    Village { malee, somchai, .. } = village()
+    (hers, his) = (malee.open_tab("/"), somchai.open_tab("/"))
+    hers.click(css(".visit:last-child button", text: "Still needed"))
+    hers.click("Record the need")
+    expect hers.texts(css(".visit h3")) == ["Pa Noi"]
+    expect becomes_true(15s, () => his.texts(css(".visit h3")) == ["Ta Boonmee"])
+
+    his.click("It came back")
+    his.click("Record the return")
+    expect his.texts(css("#ready h3")) == ["Yai Thongdee"] and his.count(css(".visit")) == 0
+    his.click("Hand it over")
+    his.click("Record the loan")
+    expect his.texts(css(".stock dd"))[..3] == ["3", "0", "1"]
+    expect malee.open_tab("/").texts(css(".visit h3")) == ["Pa Noi"]
+  })
+}
+
+test "a new book tells the coordinator how to start" {
+  play(() => {
+    tab = signed_in("admin").open_tab("/")
+    expect tab.is_visible("Starting the book") and tab.texts(css(".stock dd")).all(it => it == "0")
+    expect not village().admin.open_tab("/").is_visible("Starting the book")
+  })
+}
