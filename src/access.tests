@@ -18,7 +18,7 @@ test "each route keeps users apart" with scenarios {
     :shared("/_calls/reset/*"),
     :shared("/_calls/equipment/list"),
     :shared("/_calls/periods/days"),
-    :shared("/_calls/waiting/requests"),
+    :shared("/_calls/waiting/*"),
     :shared_input("POST /_calls/lending/lend", "item_id"),  // The shelf is the whole village's.
   ])
 }

@@ -27,6 +27,15 @@ pub fn standing(loan: Candidate, waiting: [Text], today: Date) -> Standing {
 
 pub fn Standing.may_be_asked(self) -> Bool { self is :offered | :unguaranteed }
 
+// Every loan, with those that may be asked about first, in the order that `plan` takes them. The
+// guaranteed ones are last, in the order that their guarantees end.
+pub fn in_order(loans: [Candidate], waiting: [Text], today: Date) -> List<Candidate> {
+  loans.sorted_by(loan => {
+    place = standing(loan, waiting, today)
+    (Int(place), if place is :guaranteed { loan.guaranteed_until } else { loan.lent_on })
+  })
+}
+
 // Returns a step for each request in `waiting`, in the same order.
 pub fn plan(waiting: [Text], on_shelf: Size, loans: [Candidate], today: Date) -> List<Step> {
   claim result.size == waiting.size

@@ -58,3 +58,17 @@ test "with nobody waiting or nothing lent, nobody is asked" {
   expect outline([], [loan("som", lent_on: 0, until: 10)]).is_empty()
   expect outline(["a"], []) == ["wait"]
 }
+
+test "the order that's shown is the one in which a long line would have them asked" (
+  drawn: List<(u8, u8, Bool)>,
+) {
+  var loans = List<Candidate>(), waiting = List<Text>()
+  for i, (lent_on, until, is_offered) in drawn {
+    loans.push(loan("borrower {i}", Int(lent_on) % 8, Int(until), is_offered))
+    waiting.push("waiting {i}")
+  }
+
+  asked = outline(waiting, loans).filter(name => name != "wait")
+  shown = in_order(loans, waiting, Date.from_day_number(100)).map(it => it.household_id)
+  expect shown[..asked.size] == asked
+}

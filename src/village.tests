@@ -114,3 +114,22 @@ test "a new book tells the coordinator how to start" {
     expect not village().admin.open_tab("/").is_visible("Starting the book")
   })
 }
+
+test "the order of asking has every loan, and says why it stands where it does" {
+  play(() => {
+    tab = village().malee.open_tab("/waiting")
+    expect tab.texts(css("#wheelchair .order li > div")) == [
+      "Pa Noi WC-3 · Lent on Jan 20, 2027",
+      "Yai Kham WC-1 · Lent on Aug 14, 2025",
+      "One of Somchai’s households WC-2 · Lent on Jun 2, 2026",
+    ]
+
+    expect tab.texts(css(".order .badge")) == [
+      "Spare",
+      "May be asked",
+      "May be asked",
+      "Not until after Apr 11, 2027",
+      "Not until after Apr 19, 2027",
+    ]
+  })
+}

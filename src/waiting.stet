@@ -3,7 +3,7 @@ import time { Date }
 import server/backend { Now, User }
 import ../share/days { village_date }
 import ./access { ShownHousehold }
-import ./asking { Candidate, Step }
+import ./asking { Candidate, Standing, Step }
 import ./book { Kind }
 import ./diary
 import ./line
@@ -55,6 +55,20 @@ fn shown_step(db: State, user: User, kind: Kind, step: Step, today: Date) -> Sho
     :ask(chosen) => :ask(borrowing(db, user, chosen, today))
     :wait => :wait(next_guarantee_to_end(db, kind, today))
   }
+}
+
+pub data Place { borrowing: Borrowing, standing: Standing }
+
+// Everything that's lent, so that anyone can see who would be asked next, and why.
+export query order_of_asking(user: User, db: State, now: Now) -> List<Place> {
+  today = village_date(now)
+  Kind.all.flat_map(kind => {
+    households = line.waiting_households(db, kind)
+    asking.in_order(line.candidates(db, kind), households, today).map(loan => Place {
+      borrowing: borrowing(db, user, loan, today),
+      standing: asking.standing(loan, households, today),
+    })
+  })
 }
 
 fn borrowing(db: State, user: User, candidate: Candidate, today: Date) -> Borrowing {

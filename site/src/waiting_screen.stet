@@ -2,14 +2,16 @@
 import icons { Icon }
 import messages
 import ../../src/book { Kind }
-import ../../src/waiting { ShownRequest }
+import ../../src/waiting { Place, ShownRequest }
 import ./kinds { Tile }
 import ./layout { Shell }
+import ./order_of_asking { OrderOfAsking }
 import ./request_card { RequestCard }
 import ./request_dialog { RequestDialog }
 
 view WaitingScreen() at "/waiting" in Shell {
   live requests = await Server.waiting.requests()
+  live order = await Server.waiting.order_of_asking()
   var is_adding = false
 
   <title>{say(:title)}</title>
@@ -20,20 +22,29 @@ view WaitingScreen() at "/waiting" in Shell {
     </button>
   </header>
   for kind in Kind.all {
-    <Line kind={kind} requests={@requests.filter(request => request.kind == kind)}/>
+    <Line
+      kind={kind}
+      requests={@requests.filter(request => request.kind == kind)}
+      order={@order.filter(place => place.borrowing.loan.thing.kind == kind)}
+    />
   }
   if @is_adding { <RequestDialog on.close={@is_adding = false}/> }
 }
 
-view Line(kind: Kind, requests: [ShownRequest]) {
+view Line(kind: Kind, requests: [ShownRequest], order: [Place]) {
   <section id={kind.name} class="stack">
     <header class="titled">
       <Tile kind={kind}/>
       <hgroup><h2>{kinds.plural(kind)}</h2><p>{say(:waiting(requests.size))}</p></hgroup>
     </header>
-    <ol class="cards single">
-      for request in requests { <RequestCard request={request}/> }
-    </ol>
+    <div class="columns">
+      if not requests.is_empty() {
+        <ol class="cards single">
+          for request in requests { <RequestCard request={request}/> }
+        </ol>
+      }
+      if not order.is_empty() { <OrderOfAsking order={order}/> }
+    </div>
   </section>
 }
 
