@@ -34,3 +34,11 @@ Each has the answer that the app gives today.
 ## Other rules that a user would notice
 - A day is a day in Thailand, wherever the phone or the server is.
 - A period of 90 days covers the day that it starts and the 90 after that. The household can be asked on the next.
+- A household has one place in line for each kind. If it withdraws and asks again, it joins the end.
+- A household that's waiting for a second item of a kind isn't asked for its first, unless it offered that. Even then it isn't asked on its own behalf.
+- Of two loans from the same day, the one that was recorded first is the older.
+- A suggestion isn't fixed. It moves when an item is offered or returned, or a guarantee ends.
+- A loan can be dated in the past, back to 1980, and is then guaranteed from that day.
+- A household may return an item or take back an offer at any time.
+- A volunteer can say that a returned item needs repair. It's then off the shelf until the coordinator says that it's fit to lend.
+- No two items have the same label, whatever its capitals. An item that's lent can't be retired or set aside.

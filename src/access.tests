@@ -1,5 +1,5 @@
 import server/access_test { Customer }
-import server/scenarios { anonymous }
+import server/scenarios { TestClient, anonymous }
 import server/two_worlds
 import ./account { signed_in }
 import ./equipment { add_item }
@@ -47,15 +47,25 @@ fn set_up_users(name: Str) -> Customer {
   lend_to(user, their_household, add_item(admin, "WC-{name.size}"), on: "2026-01-01")
   user.send(Server.loans.record_offer(seen_loan(user, their_household)))
   _ = user.send(Server.requests.add(their_household, :walker, "{name} has had a fall"))
-  _ = add_item(admin, "BED-{name.size}", :bed)
+  add_spare_equipment(admin, name)
   Customer {
     people: [user],
     staff: [copy admin],
     staff_only: [
-      "/_calls/people/*", "/_calls/equipment/add", "/_calls/periods/set",
+      "/_calls/people/*", "/_calls/equipment/add",
+      "/_calls/equipment/update", "/_calls/periods/set",
       "/_calls/households/reassign",
     ],
     refused: [(signed_out, "/_calls/account/me")],
     leavers: [(leaver, admin.new_call(Server.people.set_disabled(leaver_id, true)))],
+  }
+}
+
+fn add_spare_equipment(admin: TestClient, name: Str) {
+  bed = add_item(admin, "BED-{name.size}", :bed)
+  var details = equipment.ItemDetails { label: "BED-{name.size}", note: "" }
+  for condition in [book.Condition.in_repair, :retired, :usable] {
+    change = calls.Edit.of(details, equipment.ItemDetails { ..details, condition })
+    details = admin.send(Server.equipment.update(bed, change))
   }
 }

@@ -16,7 +16,10 @@ pub type Kind = wheelchair | walker | bed
 pub type Label = Text
   where not it.is_blank() and it.char_count() <= 20, "Enter a label of up to 20 characters."
 
-pub data Item { kind: Kind, label: Label, note: Note }
+// An item that's worn out is retired and not removed, since old loans refer to it.
+pub type Condition = usable | in_repair | retired
+
+pub data Item { kind: Kind, label: Label, note: Note, condition: Condition = :usable }
 
 pub data ItemIndexes { label: store.Index<Text> }
 

@@ -1,28 +1,33 @@
 // The village's wheelchairs, walkers and beds.
-import calls
+import calls { Edit }
 import unicode
 import server/backend { Now, Staff, Tx, User }
 import ../share/days { village_date }
 import ./access { ShownHousehold }
-import ./book { Item, Kind, Label, Note, Thing }
+import ./book { Condition, Item, Kind, Label, Note, Thing }
 import ./loans { ShownLoan }
 import ./state { State }
 
-pub data ItemDetails { label: Label, note: Note }
-pub type Whereabouts = on_shelf | lent(household: ShownHousehold, loan: ShownLoan)
+pub data ItemDetails { label: Label, note: Note, condition: Condition = :usable }
+pub type Whereabouts = on_shelf | set_aside | lent(household: ShownHousehold, loan: ShownLoan)
 pub data ListedItem { key id: Text, kind: Kind, details: ItemDetails, whereabouts: Whereabouts }
 
 export query list(user: User, db: State, now: Now) -> List<ListedItem> {
   db.items.all().to_list().map(((id, item)) => ListedItem {
     id,
     kind: item.kind,
-    details: ItemDetails { label: item.label, note: item.note },
+    details: details_of(item),
     whereabouts: whereabouts(db, user, id, now),
   })
 }
 
+fn details_of(item: Item) -> ItemDetails {
+  ItemDetails { label: item.label, note: item.note, condition: item.condition }
+}
+
 fn whereabouts(db: State, user: User, item_id: Str, now: Moment) -> Whereabouts {
-  [(id, loan)] = db.loans.all_with_key(it => it.item_out, item_id).to_list() else return :on_shelf
+  if is_on_shelf(db, item_id) { return :on_shelf }
+  [(id, loan)] = db.loans.all_with_key(it => it.item_out, item_id).to_list() else return :set_aside
   :lent(
     access.shown_household(db, user, loan.household_id),
     loans.shown(db, id, loan, village_date(now)),
@@ -37,19 +42,39 @@ export mutation add(
   details: ItemDetails,
 ) -> Text {
   id = tx.new_id()
-  check_label_is_free(db, id, details.label)
-  db.items.insert(id, Item { kind, label: details.label, note: details.note })
+  save(edit db, id, kind, details)
   id
 }
 
-fn check_label_is_free(db: State, id: Str, label: Str) {
+export mutation update(
+  _: Staff,
+  edit db: State,
+  id: Text,
+  change: Edit<ItemDetails>,
+) -> ItemDetails {
+  item = db.items.get(id) else fail calls.not_found("That item isn't in the book.")
+  details = change.over(details_of(item))
+  if details.condition != :usable and is_lent(db, id) {
+    fail calls.invalid("This is with a household. Record its return first.")
+  }
+
+  save(edit db, id, item.kind, details)
+  details
+}
+
+fn save(edit db: State, id: Str, kind: Kind, details: ItemDetails) {
+  ItemDetails { label, note, condition } = details
   if db.items.find(it => it.label, unicode.name_key(label)) is some((other, _)) and other != id {
     fail calls.invalid("Another item already has that label.", field: "label")
   }
+
+  db.items.put(id, Item { kind, label, note, condition })
 }
 
+fn is_lent(db: State, item_id: Str) -> Bool { db.loans.count_by(it => it.item_out, item_id) > 0 }
+
 pub fn is_on_shelf(db: State, item_id: Str) -> Bool {
-  db.loans.count_by(it => it.item_out, item_id) == 0
+  db.items.get(item_id)?.condition == :usable and not is_lent(db, item_id)
 }
 
 pub fn thing(db: State, item_id: Str) -> Thing {

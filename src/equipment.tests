@@ -1,8 +1,11 @@
 import test_tabs { css }
 import server/scenarios { TestClient, anonymous }
 import ./account { signed_in }
+import ./households { add_household }
+import ./lending { lend_to }
 import ./main { play }
 import ./people { invited }
+import ./requests { add_request }
 
 with scenarios
 
@@ -46,5 +49,47 @@ test "a volunteer sees the equipment but can't add to it, and a visitor can't se
     tab = ann.open_tab("/equipment")
     expect tab.is_visible("WK-1") and not tab.is_visible("Add a walker")
     expect anonymous().send(Server.equipment.list()) fails e and e.kind is :signed_out
+  })
+}
+
+test "an item that comes back broken isn't lent until the coordinator says it's mended"
+    with test_tabs {
+  play(() => {
+    (admin, (ann, _)) = (signed_in("admin"), invited("ann"))
+    (chair, som, dam) =
+      (add_item(admin, "WC-1"), add_household(ann, "Som"), add_household(ann, "Dam"))
+    lend_to(ann, som, chair)
+    _ = add_request(ann, dam)
+    tab = ann.open_tab("/households/{som}")
+    tab.click("It came back")
+    tab.click("It needs repair before it's lent again")
+    tab.click("Record the return")
+    tab.click("Today")
+    expect tab.texts(css(".stock dd"))[..3] == ["0", "0", "1"]
+      and not tab.is_visible("Hand it over")
+    expect lend_to(ann, dam, chair) fails e and e.message == "That item is no longer on the shelf."
+
+    office = admin.open_tab("/equipment")
+    expect office.texts(css(".item .badge")) == ["Needs repair"]
+    office.click("Edit WC-1")
+    office.type("Condition", "Fit to lend")
+    office.click("Save")
+    tab.reload()
+    expect tab.is_visible("Hand it over")
+  })
+}
+
+test "an item that's lent can be relabeled but not retired, and only by the coordinator" {
+  play(() => {
+    (admin, (ann, _)) = (signed_in("admin"), invited("ann"))
+    (chair, was) = (add_item(admin, "WC-1"), ItemDetails { label: "WC-1", note: "" })
+    lend_to(ann, add_household(ann, "Som"), chair)
+    retiring =
+      Server.equipment.update(chair, Edit.of(was, ItemDetails { ..was, condition: :retired }))
+    expect admin.send(retiring) fails e and e.message.contains("Record its return first.")
+
+    relabeling = Server.equipment.update(chair, Edit.of(was, ItemDetails { ..was, label: "wc-1" }))
+    expect ann.send(relabeling) fails e and e.kind is :forbidden
+    expect admin.send(relabeling).label == "wc-1"
   })
 }

@@ -108,16 +108,22 @@ fn restart_period(loan: Loan, today: Date, length: Days) -> Loan {
   Loan { ..loan, period_began: today, guaranteed_until, offered_on: none }
 }
 
-// A household may give an item back at any time, whether or not it was asked.
+// A household may give an item back at any time, whether or not it was asked. One that
+// `needs_repair` isn't lent again until the coordinator says that it's mended.
 export mutation record_return(
   user: User,
   edit db: State,
   edit tx: Tx,
   seen: Seen<Version>,
   note: Note = "",
+  needs_repair: Bool = false,
 ) {
   loan = open_loan(db, user, seen)
   save(edit db, seen, Loan { ..loan, returned_on: village_date(tx.now) })
+  if needs_repair {
+    _ = db.items.update(loan.item_id, item => { item.condition = :in_repair })
+  }
+
   _ = diary.write(
     edit db,
     edit tx,

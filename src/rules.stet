@@ -2,6 +2,7 @@
 // before the change with the State after it. `State.rules` names them and enforces them.
 import time { Date }
 import ../share/days { period_end }
+import ./book { Item }
 import ./line
 import ./state { State }
 
@@ -18,8 +19,11 @@ pub fn may_set_periods(before: State, after: State, author: Author) -> Bool {
   author.is_coordinator or after.periods == before.periods
 }
 
+// All that a volunteer can do to an item is say that it needs repair.
 pub fn may_change_items(before: State, after: State, author: Author) -> Bool {
-  author.is_coordinator or after.items.all_changes(before.items, (_, _, _) => false)
+  author.is_coordinator or after.items.all_changes(before.items, (_, old_item, new_item) => {
+    old_item is some(was) and new_item == Item { ..was, condition: :in_repair }
+  })
 }
 
 pub fn may_change_households(before: State, after: State, author: Author) -> Bool {

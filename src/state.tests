@@ -56,6 +56,10 @@ test "only the coordinator keeps the list of equipment" {
   expect is_allowed("admin", db => db.items.put("walker", walker))
   expect not is_allowed("ann", db => db.items.put("walker", walker))
   expect not is_allowed("ann", db => db.items.remove("chair"))
+
+  condition: book.Condition = each(:in_repair, :retired)
+  changed = Item { kind: :wheelchair, label: "WC-2", note: "", condition }
+  expect is_allowed("ann", db => db.items.put("other", changed)) == (condition is :in_repair)
 }
 
 test "only the coordinator sets the periods" {

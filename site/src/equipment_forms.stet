@@ -1,8 +1,8 @@
 // The coordinator's forms for the equipment.
 import editing { Draft }
 import messages
-import ../../src/book { Days, Kind }
-import ../../src/equipment
+import ../../src/book { Condition, Days, Kind }
+import ../../src/equipment { ListedItem }
 import ../../src/periods
 import ./kinds
 import ./layout { Field, FormButtons, FormDialog }
@@ -28,6 +28,35 @@ pub view NewItemDialog(kind: Kind, on.close) {
   </FormDialog>
 }
 
+pub view ItemDialog(item: ListedItem, on.close) {
+  var draft = Draft.of(item.details)
+
+  <FormDialog title={kinds.singular(item.kind)} on.close={on.close()}>
+    <form
+      edits={edit @draft}
+      key={item.id}
+      on.submit={
+        await Server.equipment.update(item.id, form)
+        await on.close()
+      }
+    >
+      <Field label={say(:label)} value={edit @draft.label} required autocomplete="off"/>
+      <Field label={say(:note)} value={edit @draft.note} autocomplete="off"/>
+      <label>
+        {say(:condition)}
+        <select value={edit @draft.condition}>
+          for condition in Condition.all {
+            <option value={condition.name}>{condition_name(condition)}</option>
+          }
+        </select>
+      </label>
+      <FormButtons on.cancel={on.close()}/>
+    </form>
+  </FormDialog>
+}
+
+pub fn condition_name(condition: Condition) -> Text { say(:condition_name(condition)) }
+
 pub view PeriodDialog(kind: Kind, days: Days, on.close) {
   var draft = Draft.of(days)
 
@@ -47,13 +76,15 @@ pub view PeriodDialog(kind: Kind, days: Days, on.close) {
   </FormDialog>
 }
 
-table Say    | text: Literal? {
-  label      | `Label`
-  label_hint | `What's painted on it`
-  note       | `Description`
-  note_hint  | `Its size, its color or who gave it`
-  days       | `Guaranteed period, in days`
-  days_hint  | `This is for new loans, and for periods that start again. Each household keeps the date that it was told.`
+table Say                              | text: Literal? {
+  label                                | `Label`
+  label_hint                           | `What's painted on it`
+  note                                 | `Description`
+  note_hint                            | `Its size, its color or who gave it`
+  condition                            | `Condition`
+  condition_name(condition: Condition) | `{condition, select, usable {Fit to lend} in_repair {Needs repair} other {Retired}}`
+  days                                 | `Guaranteed period, in days`
+  days_hint                            | `This is for new loans, and for periods that start again. Each household keeps the date that it was told.`
 }
 
 Say is translated

@@ -8,7 +8,7 @@ import ../../src/equipment { ListedItem }
 import ../../src/periods
 import ./contact { HouseholdName }
 import ./guarantee { Guarantee }
-import ./equipment_forms { NewItemDialog, PeriodDialog }
+import ./equipment_forms { ItemDialog, NewItemDialog, PeriodDialog, condition_name }
 import ./kinds { Tile }
 import ./layout { Shell }
 
@@ -26,7 +26,7 @@ view EquipmentScreen() at "/equipment" in Shell {
 fn of_kind(items: [ListedItem], kind: Kind) -> List<ListedItem> {
   var found = items.filter(item => item.kind == kind)
   locale.sort_by(edit found, item => item.details.label)
-  found
+  found.sorted_by(item => item.details.condition is :retired)
 }
 
 view KindSection(kind: Kind, items: [ListedItem], may_edit: Bool) {
@@ -60,7 +60,7 @@ view KindSection(kind: Kind, items: [ListedItem], may_edit: Bool) {
     </header>
     if items.is_empty() { <p class="empty">{say(:no_items)}</p> }
     <ul class="cards">
-      for item in items { <ItemCard item={item}/> }
+      for item in items { <ItemCard item={item} may_edit={may_edit}/> }
     </ul>
     if @is_adding {
       <NewItemDialog kind={kind} on.close={@is_adding = false}/>
@@ -71,7 +71,9 @@ view KindSection(kind: Kind, items: [ListedItem], may_edit: Bool) {
   </section>
 }
 
-view ItemCard(item: ListedItem) {
+view ItemCard(item: ListedItem, may_edit: Bool) {
+  var is_editing = false
+
   <li class="item card kind-{item.kind.name}">
     <header class="titled">
       <hgroup>
@@ -80,13 +82,26 @@ view ItemCard(item: ListedItem) {
       </hgroup>
       match item.whereabouts {
         :on_shelf => <span class="badge success">{say(:on_shelf)}</span>
+        :set_aside => <span class="badge" class.warning={item.details.condition is :in_repair}>
+          {condition_name(item.details.condition)}
+        </span>
         :lent(_, _) => <span class="badge">{say(:lent)}</span>
+      }
+      if may_edit {
+        <button
+          class="ghost icon"
+          aria-label={say(:edit_item(item.details.label))}
+          on.click={@is_editing = true}
+        >
+          <Icon name={icons.pencil}/>
+        </button>
       }
     </header>
     if item.whereabouts is :lent(household, loan) {
       <p class="borrower"><HouseholdName household={household}/></p>
       <Guarantee loan={loan}/>
     }
+    if @is_editing { <ItemDialog item={item} on.close={@is_editing = false}/> }
   </li>
 }
 
@@ -100,6 +115,7 @@ table Say                   | text: Literal? {
   no_items                  | `The coordinator hasn't added any yet.`
   on_shelf                  | `On the shelf`
   lent                      | `Lent`
+  edit_item(label: Text)    | `Edit {label}`
 }
 
 Say is translated

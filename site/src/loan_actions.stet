@@ -48,6 +48,7 @@ view ReturnDialog(loan: ShownLoan, decision: calls.deciding_on<Version>, on.clos
       }
     >
       <NoteField/>
+      <label><input type="checkbox" name="needs_repair"/>{say(:needs_repair)}</label>
       <FormButtons action={say(:record_return)} on.cancel={on.close()}/>
     </form>
   </FormDialog>
@@ -89,6 +90,7 @@ view OfferDialog(loan: ShownLoan, decision: calls.deciding_on<Version>, on.close
 table Say                    | text: Literal? {
   came_back                  | `It came back`
   returned(thing: Text)      | `{thing} came back`
+  needs_repair               | `It needs repair before it's lent again`
   record_return              | `Record the return`
   return_recorded            | `The return is in the book. Please thank them.`
   still_needed               | `Still needed`
