@@ -42,3 +42,4 @@ Each has the answer that the app gives today.
 - A household may return an item or take back an offer at any time.
 - A volunteer can say that a returned item needs repair. It's then off the shelf until the coordinator says that it's fit to lend.
 - No two items have the same label, whatever its capitals. An item that's lent can't be retired or set aside.
+- A return can be undone on the same day, while the item is still on the shelf.

@@ -93,6 +93,8 @@
 .actions { display: flex; flex-wrap: wrap; gap: .5rem; margin-top: auto }
 .actions > button { flex: 1 1 8rem }
 
+.undo { display: flex; flex-wrap: wrap; justify-content: space-between; gap: .25rem 1rem; padding: .75rem 1rem; border-radius: var(--radius); background: var(--muted) }
+
 .note-form { display: grid; grid-template-columns: 1fr auto; align-items: start; gap: .5rem }
 .note-form textarea { min-height: 0 }
 

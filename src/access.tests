@@ -40,13 +40,12 @@ test "only the coordinator can tell what a volunteer's email address is" with sc
 
 // This is called for each of two volunteers, on one server.
 fn set_up_users(name: Str) -> Customer {
-  ((user, _), (signed_out, _), admin) = (invited(name), invited("old-{name}"), signed_in("admin"))
+  ((user, user_id), (signed_out, _), admin) =
+    (invited(name), invited("old-{name}"), signed_in("admin"))
   expect signed_out.post("/_calls/sign_out", "").status() == 204
   (leaver, leaver_id) = invited("left-{name}", :coordinator)
-  their_household = add_household(user, "Grandmother {name}")
-  lend_to(user, their_household, add_item(admin, "WC-{name.size}"), on: "2026-01-01")
-  user.send(Server.loans.record_offer(seen_loan(user, their_household)))
-  _ = user.send(Server.requests.add(their_household, :walker, "{name} has had a fall"))
+  _ = user.send(Server.households.add(Contact { name: "Uncle {name}" }, user_id))
+  keep_the_book(user, admin, name)
   add_spare_equipment(admin, name)
   Customer {
     people: [user],
@@ -59,6 +58,31 @@ fn set_up_users(name: Str) -> Customer {
     refused: [(signed_out, "/_calls/account/me")],
     leavers: [(leaver, admin.new_call(Server.people.set_disabled(leaver_id, true)))],
   }
+}
+
+// The test copies these requests, and has the other volunteer try them.
+fn keep_the_book(user: TestClient, admin: TestClient, name: Str) {
+  borrower = add_household(user, "Grandmother {name}")
+  lend_to(user, borrower, add_item(admin, "WC-{name.size}"), on: "2026-01-01")
+  user.send(Server.loans.record_offer(seen_loan(user, borrower)))
+  user.send(Server.loans.withdraw_offer(seen_loan(user, borrower)))
+  _ = user.send(Server.requests.add(borrower, :walker, "{name} has had a fall"))
+
+  neighbor = add_household(user, "Neighbor {name}")
+  contact = Contact { name: "Neighbor {name}" }
+  _ = user.send(Server.households.update(neighbor, calls.Edit.of(contact, Contact {
+    ..contact,
+    address: "By {name}'s well",
+  })))
+
+  _ = user.send(Server.lending.lend(lending.NewLoan {
+    household_id: neighbor,
+    item_id: add_item(admin, "OLD-{name.size}"),
+    lent_on: lending.day("2027-03-01"),
+    request_id: requests.add_request(user, neighbor),
+  }))
+
+  user.send(Server.loans.record_return(seen_loan(user, neighbor)))
 }
 
 fn add_spare_equipment(admin: TestClient, name: Str) {

@@ -112,6 +112,7 @@ pub type Event =
   | offer_withdrawn(thing: Thing)
   | still_needed(thing: Thing, guaranteed_until: Date)
   | returned(thing: Thing)
+  | return_undone(thing: Thing)
 
 // One line of a household's diary.
 pub data Entry { day: Date, author_id: Text, event: Event, note: Note }

@@ -133,6 +133,43 @@ export mutation record_return(
   )
 }
 
+// The household's returns that can still be undone.
+export query returned_today(
+  user: User,
+  db: State,
+  now: Now,
+  household_id: Text,
+) -> List<ShownLoan> {
+  (household, today) = (access.household(db, user, household_id), village_date(now))
+  all_loans = db.loans.all_with_key(it => it.household, household.id).to_list()
+  all_loans
+    .filter(((_, loan)) => can_undo_return(db, loan, today))
+    .map(((id, loan)) => shown(db, id, loan, today))
+}
+
+// This is for a slip of the thumb. The loan goes on as it was, with its age and its guarantee.
+export mutation undo_return(user: User, edit db: State, edit tx: Tx, seen: Seen<Version>) {
+  loan = access.loan(db, user, seen.value.id)
+  seen.check_unchanged(Version { id: seen.value.id, revision: loan.revision })
+  if not can_undo_return(db, loan, village_date(tx.now)) {
+    fail calls.invalid(
+      "A return can only be undone on the same day, while the item is still on the shelf."
+    )
+  }
+
+  save(edit db, seen, Loan { ..loan, returned_on: none })
+  _ = diary.write(
+    edit db,
+    edit tx,
+    loan.household_id,
+    :return_undone(equipment.thing(db, loan.item_id)),
+  )
+}
+
+fn can_undo_return(db: State, loan: Loan, today: Date) -> Bool {
+  loan.returned_on == today and equipment.is_on_shelf(db, loan.item_id)
+}
+
 // Returns the loan if the user may change it, it's still out, and it's as they saw it.
 fn open_loan(db: State, user: User, seen: Seen<Version>) -> Loan {
   loan = access.loan(db, user, seen.value.id)

@@ -124,3 +124,38 @@ test "another volunteer can't record an offer or a continuing need, or take an o
       and e.kind is :forbidden
   })
 }
+
+test "a return that was a mistake is undone, and the loan goes on as it was" with test_tabs {
+  play(() => {
+    admin = signed_in("admin")
+    som = add_household(admin, "Som")
+    lend_to(admin, som, add_item(admin, "WC-1"), on: "2027-02-01")
+    admin.send(Server.loans.record_return(seen_loan(admin, som)))
+    tab = admin.open_tab("/households/{som}")
+    tab.click("That was a mistake")
+    expect tab.texts(css(".guarantee span"))
+      == ["Guaranteed until May 2, 2027", "62 days left", "Lent on Feb 1, 2027"]
+    expect not tab.is_visible("That was a mistake")
+  })
+}
+
+test "a return isn't undone by another volunteer, on a later day, or once the item is lent again" {
+  play(() => {
+    (admin, (bo, _)) = (signed_in("admin"), invited("bo"))
+    (som, chair) = (add_household(admin, "Som"), add_item(admin, "WC-1"))
+    lend_to(admin, som, chair)
+    admin.send(Server.loans.record_return(seen_loan(admin, som)))
+    undoing =
+      Server.loans.undo_return(Seen.of(admin.send(Server.loans.returned_today(som))[0].version))
+    expect bo.send(undoing) fails e and e.kind is :forbidden
+
+    if each(true, false) {
+      scenarios.wait(9h)
+    } else {
+      lend_to(bo, add_household(bo, "Dam"), chair)
+    }
+
+    expect admin.send(Server.loans.returned_today(som)).is_empty()
+    expect admin.send(undoing) fails e and e.message.contains("only be undone on the same day")
+  })
+}

@@ -46,6 +46,7 @@ fn describe(event: Event) -> Text? {
     :offer_withdrawn(thing) => say(:offer_withdrawn(name_of(thing)))
     :still_needed(thing, until) => say(:still_needed(name_of(thing), day_text(until)))
     :returned(thing) => say(:returned(name_of(thing)))
+    :return_undone(thing) => say(:return_undone(name_of(thing)))
   }
 }
 
@@ -62,6 +63,7 @@ table Say                                   | text: Literal? {
   offer_withdrawn(thing: Text)              | `{thing} is no longer marked as spare.`
   still_needed(thing: Text, until: Text)    | `{thing} is still needed, and guaranteed until {until}.`
   returned(thing: Text)                     | `{thing} came back.`
+  return_undone(thing: Text)                | `{thing} hadn't come back after all.`
 }
 
 Say is translated

@@ -13,7 +13,7 @@ import ./guarantee { Guarantee }
 import ./kinds { Tile }
 import ./layout { Shell }
 import ./lend_dialog { LendDialog }
-import ./loan_actions { LoanActions }
+import ./loan_actions { LoanActions, UndoReturn }
 import ./request_card { RequestCard }
 import ./request_dialog { RequestDialog }
 
@@ -23,6 +23,7 @@ view HouseholdScreen(id: Text) at "/households/{id}" in Shell {
   live me = await Server.account.me()
   live household = await Server.households.page(id)
   live borrowed = await Server.loans.of_household(id)
+  live returned = await Server.loans.returned_today(id)
   live all_requests = await Server.waiting.requests()
   live requests = @all_requests.filter(request => request.household.own?.id == id)
   live entries = await Server.diary.entries(id)
@@ -55,6 +56,7 @@ view HouseholdScreen(id: Text) at "/households/{id}" in Shell {
         </div>
       </header>
       if @borrowed.is_empty() and @requests.is_empty() { <p class="empty">{say(:nothing_out)}</p> }
+      for loan in @returned key loan.version.id { <UndoReturn loan={loan}/> }
       <ul class="cards single">
         for loan in @borrowed key loan.version.id { <LoanCard loan={loan}/> }
         for request in @requests {

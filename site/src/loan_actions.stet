@@ -54,6 +54,17 @@ view ReturnDialog(loan: ShownLoan, decision: calls.deciding_on<Version>, on.clos
   </FormDialog>
 }
 
+pub view UndoReturn(loan: ShownLoan) {
+  live decision = calls.deciding_on(loan.version)
+
+  <div class="undo">
+    <p>{say(:returned_today(name_of(loan.thing)))}</p>
+    <button class="link" on.click={await Server.loans.undo_return(@decision.seen)}>
+      {say(:undo)}
+    </button>
+  </div>
+}
+
 view NeedDialog(loan: ShownLoan, decision: calls.deciding_on<Version>, on.close) {
   var today = village_date(Clock.now())
 
@@ -87,21 +98,23 @@ view OfferDialog(loan: ShownLoan, decision: calls.deciding_on<Version>, on.close
   </FormDialog>
 }
 
-table Say                    | text: Literal? {
-  came_back                  | `It came back`
-  returned(thing: Text)      | `{thing} came back`
-  needs_repair               | `It needs repair before it's lent again`
-  record_return              | `Record the return`
-  return_recorded            | `The return is in the book. Please thank them.`
-  still_needed               | `Still needed`
-  needed(thing: Text)        | `{thing} is still needed`
-  record_need                | `Record the need`
-  need_recorded(until: Text) | `They keep it, and it's guaranteed until {until}.`
-  could_spare                | `Could spare it`
-  not_spare                  | `Not spare after all`
-  spare(thing: Text)         | `{thing} could be spared`
-  offer_hint                 | `They keep it for now. When someone needs one, they'll be asked first, even within their guaranteed period.`
-  record_offer               | `Mark as spare`
+table Say                     | text: Literal? {
+  came_back                   | `It came back`
+  returned(thing: Text)       | `{thing} came back`
+  needs_repair                | `It needs repair before it's lent again`
+  record_return               | `Record the return`
+  return_recorded             | `The return is in the book. Please thank them.`
+  returned_today(thing: Text) | `{thing} came back today.`
+  undo                        | `That was a mistake`
+  still_needed                | `Still needed`
+  needed(thing: Text)         | `{thing} is still needed`
+  record_need                 | `Record the need`
+  need_recorded(until: Text)  | `They keep it, and it's guaranteed until {until}.`
+  could_spare                 | `Could spare it`
+  not_spare                   | `Not spare after all`
+  spare(thing: Text)          | `{thing} could be spared`
+  offer_hint                  | `They keep it for now. When someone needs one, they'll be asked first, even within their guaranteed period.`
+  record_offer                | `Mark as spare`
 }
 
 Say is translated
