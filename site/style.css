@@ -65,6 +65,9 @@
 .guarantee.over .bar > div { background: var(--border) }
 .guarantee p { display: flex; flex-wrap: wrap; justify-content: space-between; gap: 0 1rem }
 
+.kind-chip { display: inline-flex; align-items: center; gap: .25rem; margin-inline-end: .75rem; color: var(--kind); white-space: nowrap }
+.kind-chip .picture { width: 1.25rem; height: 1.25rem }
+
 .stocks { display: grid; grid-template-columns: repeat(auto-fit, minmax(min(100%, 18rem), 1fr)); gap: .5rem 1rem; padding: 0; list-style: none }
 .stock { position: relative; display: grid; grid-template-columns: auto 1fr; align-items: center; gap: 0 .875rem; margin: 0; padding: .75rem 1rem }
 .stock .tile { grid-row: span 2 }

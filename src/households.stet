@@ -5,12 +5,22 @@ import server/backend { Staff, Tx, User }
 import server/private_rows { Private }
 import ./access
 import ./account
-import ./book { Contact, Household }
+import ./book { Contact, Household, Kind }
 import ./diary
+import ./line
+import ./loans
 import ./people
 import ./state { State }
 
-pub data ListedHousehold { id: Text, name: Text, address: Text, phone: Text, volunteer: Text }
+pub data ListedHousehold {
+  id: Text,
+  name: Text,
+  address: Text,
+  phone: Text,
+  volunteer: Text,
+  borrowing: List<Kind>,
+  waiting_for: List<Kind>,
+}
 
 pub ListedHousehold is fields.Fields
 
@@ -21,6 +31,8 @@ export query list(user: User, db: State) -> List<ListedHousehold> {
     address: household.contact.address,
     phone: household.contact.phone,
     volunteer: account.name_of(db, household.volunteer_id),
+    borrowing: loans.out_with(db, household.id).map(((_, loan)) => loan.kind),
+    waiting_for: Kind.all.filter(kind => line.request_of(db, kind, household.id) is not none),
   })
 }
 

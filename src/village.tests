@@ -133,3 +133,16 @@ test "the order of asking has every loan, and says why it stands where it does" 
     ]
   })
 }
+
+test "the list of households says what each has and wants, and a page says what to ask about" {
+  play(() => {
+    tab = village().malee.open_tab("/households")
+    expect tab.texts(css(".row-link")) == ["Mae Pranee", "Pa Noi", "Ta Sawat", "Yai Kham"]
+    expect tab.texts(css("td:nth-child(4) .kind-chip")) == ["Wheelchair", "Walker", "Wheelchair"]
+    expect tab.texts(css("td:nth-child(5) .kind-chip")) == ["Wheelchair", "Folding bed", "Walker"]
+    tab.type("Search", "noi")
+    expect tab.texts(css(".row-link")) == ["Pa Noi"]
+    tab.click("Pa Noi")
+    expect tab.texts(css(".loan:has(.badge) h3")) == ["Wheelchair WC-3"]
+  })
+}

@@ -5,7 +5,7 @@ import ../../src/account
 import ../../src/diary
 import ../../src/households
 import ../../src/loans { ShownLoan }
-import ../../src/waiting
+import ../../src/waiting { ShownRequest }
 import ./contact { ContactLines }
 import ./diary_section { DiarySection }
 import ./household_forms { ContactDialog, ReassignDialog }
@@ -58,7 +58,9 @@ view HouseholdScreen(id: Text) at "/households/{id}" in Shell {
       if @borrowed.is_empty() and @requests.is_empty() { <p class="empty">{say(:nothing_out)}</p> }
       for loan in @returned key loan.version.id { <UndoReturn loan={loan}/> }
       <ul class="cards single">
-        for loan in @borrowed key loan.version.id { <LoanCard loan={loan}/> }
+        for loan in @borrowed key loan.version.id {
+          <LoanCard loan={loan} is_wanted={@all_requests.any(request => points_to(request, loan))}/>
+        }
         for request in @requests {
           <RequestCard request={request} title={:kind}/>
         }
@@ -75,11 +77,16 @@ view HouseholdScreen(id: Text) at "/households/{id}" in Shell {
   }
 }
 
-view LoanCard(loan: ShownLoan) {
+fn points_to(request: ShownRequest, loan: ShownLoan) -> Bool {
+  request.step is :ask(borrowing) and borrowing.loan.version.id == loan.version.id
+}
+
+view LoanCard(loan: ShownLoan, is_wanted: Bool) {
   <li class="loan card kind-{loan.thing.kind.name}">
     <header class="titled">
       <Tile kind={loan.thing.kind}/>
       <hgroup><h3>{kinds.name_of(loan.thing)}</h3></hgroup>
+      if is_wanted { <span class="badge primary">{say(:wanted)}</span> }
     </header>
     <Guarantee loan={loan}/>
     <LoanActions loan={loan}/>
@@ -93,6 +100,7 @@ table Say      | text: Literal? {
   lend         | `Lend an item`
   nothing_out  | `They have nothing on loan.`
   request      | `Add to the waiting list`
+  wanted       | `To be asked about`
 }
 
 Say is translated

@@ -3,8 +3,10 @@ import icons { Icon }
 import messages
 import extra/data_table
 import ../../src/account
+import ../../src/book { Kind }
 import ../../src/households
 import ./household_forms { NewHouseholdDialog }
+import ./kinds { Picture }
 import ./layout { Shell }
 
 view HouseholdsScreen(edit is_adding: Bool = false) at "/households" in Shell {
@@ -33,6 +35,8 @@ view HouseholdsScreen(edit is_adding: Bool = false) at "/households" in Shell {
     view cell(row, field) {
       match field {
         "name" => <a class="row-link" href="/households/{row.id}">{row.name}</a>
+        "borrowing" => <KindChips listed={row.borrowing}/>
+        "waiting_for" => <KindChips listed={row.waiting_for}/>
         else => "{@table.cell_text(row, field)}"
       }
     }
@@ -43,11 +47,19 @@ view HouseholdsScreen(edit is_adding: Bool = false) at "/households" in Shell {
   }
 }
 
+view KindChips(listed: [Kind]) {
+  for i, kind in listed key i {
+    <span class="kind-chip kind-{kind.name}"><Picture kind={kind}/>{kinds.singular(kind)}</span>
+  }
+}
+
 fn columns_for(is_coordinator: Bool) -> List<data_table.Column> {
   [
     data_table.column("name", say(:name), cell_class: "wrap"),
     data_table.column("address", say(:address), cell_class: "wrap"),
     data_table.column("phone", say(:phone), sortable: false),
+    data_table.column("borrowing", say(:borrowing), has_data: false),
+    data_table.column("waiting_for", say(:waiting_for), has_data: false),
     data_table.column("volunteer", say(:volunteer), filter: true, hidden: not is_coordinator),
   ]
 }
@@ -62,6 +74,8 @@ table Say         | text: Literal? {
   address         | `Address`
   phone           | `Phone`
   volunteer       | `Volunteer`
+  borrowing       | `Borrowing`
+  waiting_for     | `Waiting for`
 }
 
 Say is translated
