@@ -43,3 +43,4 @@ Each has the answer that the app gives today.
 - A volunteer can say that a returned item needs repair. It's then off the shelf until the coordinator says that it's fit to lend.
 - No two items have the same label, whatever its capitals. An item that's lent can't be retired or set aside.
 - A return can be undone on the same day, while the item is still on the shelf.
+- A volunteer whose account is closed keeps their households until the coordinator gives each to another. An invitation can't be withdrawn while it has any.

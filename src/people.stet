@@ -4,6 +4,7 @@
 // Nothing here sets a password or an address, since whoever can do that can sign in as anyone, and
 // read what's private to them. People choose their own passwords, by a link that's mailed to them.
 import calls
+import fields
 import server/backend { After, Staff, Tx }
 import server/members
 import server/password_reset
@@ -32,8 +33,11 @@ pub data Person {
   role: Role,
   is_invited: Bool,
   is_disabled: Bool,
+  household_count: Int,
   may_change: Bool,
 }
+
+pub Person is fields.Fields
 
 export query list(staff: Staff) -> List<Person> {
   database.members().list().items.map(member => Person {
@@ -43,8 +47,13 @@ export query list(staff: Staff) -> List<Person> {
     role: roles.with_rank(member.role),
     is_invited: member.invited,
     is_disabled: member.disabled,
+    household_count: household_count(database.state(), member.id),
     may_change: member.id != staff.id,
   })
+}
+
+fn household_count(db: State, volunteer_id: Str) -> Int {
+  db.households.all().values().count(household => household.owner == volunteer_id)
 }
 
 // A household can only be given to someone who will be able to sign in and see it.
@@ -74,6 +83,10 @@ Invitation is backend.Change {
 
 // Removes someone who hasn't accepted, which ends their link and frees their address.
 export mutation withdraw(staff: Staff, edit db: State, edit tx: Tx, id: Text) {
+  if household_count(db, id) > 0 {
+    fail calls.invalid("Give their households to another volunteer first.")
+  }
+
   members.withdraw_invitation(edit tx, id, members.as_staff(staff), database)
   db.names.remove(id)
 }

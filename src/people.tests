@@ -1,6 +1,8 @@
-import test_tabs { open_tab }
+import test_tabs { css, open_tab }
 import server/scenarios { TestClient, anonymous, checkpoint }
 import ./account { mailed_code, signed_in }
+import ./book { Contact }
+import ./households { add_household }
 import ./main { play }
 import ./people
 import ./reset
@@ -25,17 +27,20 @@ test "the coordinator invites a second one, demotes them, and disables them"
   play(() => {
     (office, since) = (signed_in("admin").open_tab("/account"), checkpoint())
     office.click("Volunteers")
+    office.click("Invite someone")
     office.type("Their name", "ann")
     office.type("Their email", "ann@example.com")
-    office.type("Their role", "coordinator")
+    office.type("Their role", "Coordinator")
     office.click("Invite")
     anonymous().send(Server.reset.set_password(mailed_code("ann", since), "a-password"))
 
     ann = signed_in("ann")
     expect ann.send(Server.people.list()).size == 2
-    office.click("Make ann@example.com volunteer")
+    office.click("Change ann’s account")
+    office.click("Make a volunteer")
     expect ann.send(Server.people.list()) fails e and e.kind is :forbidden
-    office.click("Disable ann@example.com")
+    office.click("Change ann’s account")
+    office.click("Close the account")
     expect ann.send(Server.people.list()) fails e and e.kind is :signed_out
   })
 }
@@ -59,5 +64,38 @@ test "a coordinator can disable another, even the first, but not themselves" wit
     ann.send(Server.people.set_disabled(id_of(ann, "admin"), true))
     expect first.send(Server.people.list()) fails e and e.kind is :signed_out
     expect ann.send(Server.people.set_disabled(ann_id, true)) fails e and e.kind is :forbidden
+  })
+}
+
+test "the coordinator is told of the households that a volunteer has left behind"
+    with scenarios, test_tabs {
+  play(() => {
+    ((ann, ann_id), (bo, _), admin) = (invited("ann"), invited("bo"), signed_in("admin"))
+    _ = (add_household(ann, "Som"), add_household(ann, "Noi"), add_household(bo, "Dam"))
+    admin.send(Server.people.set_disabled(ann_id, true))
+    office = admin.open_tab("/people")
+    expect office.texts(css(".alert"))
+      == ["ann has left. Choose another volunteer for their 2 households."]
+    expect office.texts(css("tbody td:nth-child(4)")) == ["2", "1", "0"]
+
+    office.click("Change bo’s account")
+    office.click("Make a coordinator")
+    office.click(css("dialog button", text: "Make a coordinator"))
+    expect bo.send(Server.households.list()).size == 3
+  })
+}
+
+test "an invitation isn't withdrawn while it has households" with scenarios {
+  play(() => {
+    admin = signed_in("admin")
+    for name in ["ann", "bo"] {
+      admin.send(Server.people.invite(name, "{name}@example.com", :volunteer))
+    }
+
+    _ = admin.send(Server.households.add(Contact { name: "Som" }, id_of(admin, "ann")))
+    expect admin.send(Server.people.withdraw(id_of(admin, "ann"))) fails e
+      and e.message.contains("households")
+    admin.send(Server.people.withdraw(id_of(admin, "bo")))
+    expect admin.send(Server.people.list()).size == 2
   })
 }

@@ -1,72 +1,110 @@
-// The coordinator's list of accounts. For anyone else the query is refused, and they get the error
+// The coordinator's list of accounts. For a volunteer the query is refused, and they get the error
 // page.
+import icons { Icon }
+import messages
+import extra/data_table
+import widgets/dialog
+import widgets/menus
 import ../../src/people { Person }
-import ../../src/roles { Role }
-import ./layout { Field, Shell }
+import ./invite_dialog { InviteDialog, role_name }
+import ./layout { Shell }
 
 view PeopleScreen() at "/people" in Shell {
   live everyone = await Server.people.list()
+  live columns = [
+    data_table.column("name", say(:name)),
+    data_table.column("email", say(:email)),
+    data_table.column("role", say(:role)),
+    data_table.column("household_count", say(:households)),
+    data_table.actions_column(say(:actions)),
+  ]
+  live table = data_table.table(@everyone, person => person.id, @columns, default_sort: "name")
+  var is_inviting = false
 
-  <title>"People"</title>
-  <h1>"People"</h1>
-  <ul class="list">
-    for person in @everyone { <PersonRow person={person}/> }
-  </ul>
-  <h2>"Invite someone"</h2>
-  <form
-    class="card"
-    on.submit={
-      await Server.people.invite(form)
-      form.reset()
-    }
-  >
-    <Field label="Their name" name="name" required autocomplete="off"/>
-    <Field label="Their email" name="email" type="email" required autocomplete="off"/>
-    <label>
-      "Their role"
-      <select name="role">
-        for role in Role.all key role {
-          <option value={role}>{role.name}</option>
-        }
-      </select>
-    </label>
-    <button class="primary">"Invite"</button>
-  </form>
-}
-
-view PersonRow(person: Person) {
-  <li tabindex="-1">
-    <div>
-      "{person.name} ({person.email})"
-      <small>
-        {person.role.name}
-        if person.is_invited { ", invited" }
-      </small>
-    </div>
-    if person.may_change {
-      for role in Role.all.filter(it => it != person.role) key role {
-        <button
-          aria-label="Make {person.email} {role.name}"
-          on.click={await Server.people.set_role(person.id, role)}
-        >
-          "Make {role.name}"
-        </button>
-      }
-      verb = if person.is_disabled { "Enable" } else { "Disable" }
-      <button
-        aria-label="{verb} {person.email}"
-        on.click={await Server.people.set_disabled(person.id, not person.is_disabled)}
-      >
-        {verb}
-      </button>
-      if person.is_invited {
-        <button
-          aria-label="Delete {person.email}"
-          on.click={await Server.people.withdraw(person.id)}
-        >
-          "Delete"
-        </button>
+  <title>{say(:title)}</title>
+  <header>
+    <hgroup><h1>{say(:title)}</h1><p>{say(:introduction)}</p></hgroup>
+    <button class="primary" on.click={@is_inviting = true}>
+      <Icon name={icons.plus}/>{say(:invite)}
+    </button>
+  </header>
+  for person in @everyone if person.is_disabled and person.household_count > 0 {
+    <p class="alert warning">
+      <a href="/households">{say(:left_behind(person.name, person.household_count))}</a>
+    </p>
+  }
+  <data_table.Table table={@table} label={say(:title)}>
+    view cell(person, field) {
+      match field {
+        "role" => <RoleBadges person={person}/>
+        "actions" => if person.may_change { <PersonMenu person={person}/> }
+        else => "{@table.cell_text(person, field)}"
       }
     }
-  </li>
+  </data_table.Table>
+  if @table.page_count > 1 { <data_table.Footer table={@table}/> }
+  if @is_inviting { <InviteDialog on.close={@is_inviting = false}/> }
 }
+
+view RoleBadges(person: Person) {
+  <span class="row">
+    <span class="badge" class.primary={person.role is :coordinator}>{role_name(person.role)}</span>
+    if person.is_invited { <span class="badge warning">{say(:invited)}</span> }
+    if person.is_disabled { <span class="badge danger">{say(:disabled)}</span> }
+  </span>
+}
+
+view PersonMenu(person: Person) {
+  fn promote() {
+    if await dialog.confirm(
+      say(:promote_question(person.name)),
+      detail: say(:promote_detail),
+      accept: say(:promote),
+    ) {
+      await Server.people.set_role(person.id, :coordinator)
+    }
+  }
+
+  <menus.Menu class="ghost icon" aria-label={say(:menu(person.name))}>
+    view label() { <Icon name={icons.ellipsis}/> }
+    if person.role is :volunteer {
+      <menus.MenuItem on.click={await promote()}>{say(:promote)}</menus.MenuItem>
+    } else {
+      <menus.MenuItem on.click={await Server.people.set_role(person.id, :volunteer)}>
+        {say(:demote)}
+      </menus.MenuItem>
+    }
+    <menus.MenuItem on.click={await Server.people.set_disabled(person.id, not person.is_disabled)}>
+      {if person.is_disabled { say(:enable) } else { say(:disable) }}
+    </menus.MenuItem>
+    if person.is_invited {
+      <menus.MenuItem on.click={await Server.people.withdraw(person.id)}>
+        {say(:withdraw)}
+      </menus.MenuItem>
+    }
+  </menus.Menu>
+}
+
+table Say                             | text: Literal? {
+  title                               | `Volunteers`
+  introduction                        | `Nobody can open the book without an invitation.`
+  invite                              | `Invite someone`
+  left_behind(name: Text, count: Int) | `{name} has left. Choose another volunteer for {count, plural, one {their household} other {their # households}}.`
+  name                                | `Name`
+  email                               | `Email`
+  role                                | `Role`
+  households                          | `Households`
+  actions                             | `Actions`
+  invited                             | `Invited`
+  disabled                            | `Has left`
+  menu(name: Text)                    | `Change {name}’s account`
+  promote                             | `Make a coordinator`
+  promote_question(name: Text)        | `Make {name} a coordinator?`
+  promote_detail                      | `They'll see every household, and can change anyone's account, including yours.`
+  demote                              | `Make a volunteer`
+  disable                             | `Close the account`
+  enable                              | `Open the account again`
+  withdraw                            | `Withdraw the invitation`
+}
+
+Say is translated
