@@ -1,15 +1,27 @@
 // Signing in, and a user's own account. Nobody joins by themselves, since the book says who in the
 // village is ill.
+import calls { Edit }
 import server/backend { Password, Session, User }
+import ./book { UserName }
 import ./roles
 import ./state { database, State }
 
-pub data Me { id: Text, name: Text, is_coordinator: Bool }
+pub data Me { id: Text, name: UserName, is_coordinator: Bool }
 
 pub fn name_of(db: State, user_id: Str) -> Text { db.names.get(user_id) else "" }
 
+fn own_name(db: State, user: User) -> UserName {
+  db.names.get(user.id) else panic("an account is given a name when it's made")
+}
+
 export query me(user: User, db: State) -> Me {
-  Me { id: user.id, name: name_of(db, user.id), is_coordinator: roles.is_coordinator(user.role) }
+  Me { id: user.id, name: own_name(db, user), is_coordinator: roles.is_coordinator(user.role) }
+}
+
+export mutation rename(user: User, edit db: State, change: Edit<UserName>) -> UserName {
+  name = change.over(own_name(db, user))
+  db.names.put(user.id, name)
+  name
 }
 
 export mutation sign_in(edit session: Session, email: Text, password: Password) by anyone {

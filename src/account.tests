@@ -38,3 +38,16 @@ test "signing in takes the right password, which its owner can change" with scen
     expect tab.is_visible("Your password has been changed.")
   })
 }
+
+test "the first coordinator gives their own name, and signs out" with scenarios, test_tabs {
+  play(() => {
+    tab = signed_in("admin").open_tab("/account")
+    tab.type("What the other volunteers call you", "Pa Wan")
+    tab.click("Change name")
+    tab.click("Today")
+    expect tab.is_visible("Hello, Pa Wan")
+    tab.click("Your account")
+    tab.click("Sign out")
+    expect tab.is_visible("Sign in") and not tab.is_visible("Hello, Pa Wan")
+  })
+}

@@ -1,42 +1,79 @@
 // A user's own account.
-import ../../src/account
+import editing { Draft }
+import messages
+import widgets/toasts
+import ../../src/account { Me }
 import ./layout { Field, Shell }
 
 view AccountScreen() at "/account" in Shell {
-  var is_changed = false
+  live me = await Server.account.me()
 
-  <title>"Your account"</title>
+  <title>{say(:title)}</title>
   <header>
-    <h1>"Your account"</h1>
+    <h1>{say(:title)}</h1>
     // This waits for unfinished saves itself, and holds even if the tab is closed meanwhile.
-    <button on.click={Server.sign_out("/")}>"Sign out"</button>
+    <button on.click={Server.sign_out("/")}>{say(:sign_out)}</button>
   </header>
+  <div class="columns">
+    <NameForm me={@me}/>
+    <PasswordForm/>
+  </div>
+}
+
+view NameForm(me: Me) {
+  var draft = Draft.of(me.name)
+
+  <form
+    class="card"
+    edits={edit @draft}
+    key={me.id}
+    on.submit={
+      await Server.account.rename(form)
+      toasts.show(say(:name_changed), kind: :success)
+    }
+  >
+    <Field label={say(:name)} value={edit @draft} required autocomplete="nickname"/>
+    <button>{say(:change_name)}</button>
+  </form>
+}
+
+view PasswordForm() {
   <form
     class="card"
     on.submit={
-      @is_changed = false
       await Server.account.change_password(form)
       form.reset()
-      @is_changed = true
+      toasts.show(say(:password_changed), kind: :success)
     }
   >
     <Field
-      label="Current password"
+      label={say(:old_password)}
       name="old_password"
       type="password"
       required
       autocomplete="current-password"
     />
     <Field
-      label="New password"
+      label={say(:new_password)}
       name="new_password"
       type="password"
       required
       autocomplete="new-password"
     />
-    <button class="primary">"Change password"</button>
-    <p role="status">
-      if @is_changed { "Your password has been changed." }
-    </p>
+    <button>{say(:change_password)}</button>
   </form>
 }
+
+table Say          | text: Literal? {
+  title            | `Your account`
+  sign_out         | `Sign out`
+  name             | `What the other volunteers call you`
+  change_name      | `Change name`
+  name_changed     | `Your name has been changed.`
+  old_password     | `Current password`
+  new_password     | `New password`
+  change_password  | `Change password`
+  password_changed | `Your password has been changed.`
+}
+
+Say is translated

@@ -1,34 +1,57 @@
 // Signing in, which loads the page afresh at the same address.
+import messages
 import ../../src/account
+import ../../src/book { Kind }
+import ./kinds { Tile }
 import ./layout { Field }
 
 pub view SignInForm() {
   <form class="card sign-in" on.submit={await Server.account.sign_in(form)}>
-    <h1>"Welcome"</h1>
-    <Field label="Email" name="email" type="email" required autocomplete="username"/>
+    <div class="row">
+      for kind in Kind.all { <Tile kind={kind}/> }
+    </div>
+    <hgroup>
+      <h1>{say(:title)}</h1>
+      <p>{say(:introduction)}</p>
+    </hgroup>
+    <Field label={say(:email)} name="email" type="email" required autocomplete="username"/>
     <Field
-      label="Password"
+      label={say(:password)}
       name="password"
       type="password"
       required
       autocomplete="current-password"
     />
-    <button class="primary">"Sign in"</button>
+    <button class="primary">{say(:sign_in)}</button>
     // This loads a new page, so that SignInAgain doesn't stay over it.
-    <a href="/forgot-password" rel="external">"Forgot your password?"</a>
+    <a href="/forgot-password" rel="external">{say(:forgot)}</a>
   </form>
 }
 
 // For a session that ends while a screen is open. The same member signs in with no reload.
 pub view SignInAgain() {
   // Escape does nothing, since there's no screen to go back to.
-  <dialog aria-label="Sign in again" class="sign-in-again" on.cancel={}>
+  <dialog aria-label={say(:again)} class="sign-in-again" on.cancel={}>
     <SignInForm/>
 
     // This follows the form so that it doesn't get the focus, where a typed space would press it.
     <div class="row">
-      <p>"Your session has ended."</p>
-      <button class="end" on.click={Nav.reload()}>"Continue as a visitor"</button>
+      <p>{say(:session_ended)}</p>
+      <button class="end" on.click={Nav.reload()}>{say(:leave)}</button>
     </div>
   </dialog>
 }
+
+table Say       | text: Literal? {
+  title         | `Asking for the Wheelchair Back`
+  introduction  | `The village health volunteers' lending book. The coordinator can invite you.`
+  email         | `Email`
+  password      | `Password`
+  sign_in       | `Sign in`
+  forgot        | `Forgot your password?`
+  again         | `Sign in again`
+  session_ended | `Your session has ended.`
+  leave         | `Continue as a visitor`
+}
+
+Say is translated
