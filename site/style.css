@@ -1,12 +1,14 @@
 @import "stet/look";
 
-/* The color is the indigo of a farmer's mo hom shirt. The type is large, for reading out of doors. */
+/* The color is the indigo of a farmer's mo hom shirt. */
 @palette { color: #2f4b8f; gray: warm }
 
+/* The type and the buttons are large, for a phone that's held at someone's door. */
 :root {
   --font-size: 16px;
-  --radius: 12px;
-  --font-sans: system-ui, "Noto Sans Thai", "Leelawadee UI", Thonburi, "Liberation Sans", sans-serif;
+  --spacing: 4.5px;
+  --radius: 10px;
+  --font-sans: system-ui, "Noto Sans Thai", "Leelawadee UI", Thonburi, sans-serif;
 }
 
 /* Each kind has a color, which is the same on every screen. */
@@ -14,7 +16,40 @@
 .kind-walker { --kind: light-dark(#1c6b52, #7fd6b4) }
 .kind-bed { --kind: light-dark(#9a4a16, #f0b584) }
 
+/* ## The frame */
+
+/* This band has the checks of a pha khao ma, the cloth that's in every village house. */
+.shell > header::after, .sign-in::before {
+  content: "";
+  position: absolute;
+  inset: auto 0 0;
+  height: 8px;
+  background:
+    linear-gradient(#ffffff59 50%, transparent 0),
+    repeating-linear-gradient(90deg, #2f4b8f 0 16px, #d9a02b 0 24px, #2f4b8f 0 40px, #b5432f 0 48px);
+}
+.shell > header { padding-block: .5rem calc(.5rem + 8px) }
+.brand .picture { color: var(--primary-text) }
+.me { margin-inline-start: auto; color: inherit; text-decoration: none }
+
+main section { border-top: 1px solid var(--border); padding-top: 1.25rem }
+main section > :where(:not(dialog)), .card > :where(:not(dialog)), .guarantee > *, .diary p { margin-block: 0 }
+main > header > .stack { flex: 1 1 16rem }
+main section > header { min-height: 2.25rem }
+.tight { --gap: .375rem }
+
+.sign-in { position: relative; overflow: hidden; width: 100%; max-width: 26rem; margin-inline: auto; padding: 2.25rem 1.5rem 1.5rem }
+.sign-in::before { inset: 0 0 auto }
+.signed-out { visibility: hidden }
+.sign-in-again { width: 28rem; border: 0; background: none; box-shadow: none }
+.sign-in-again[open] { display: grid; gap: 1rem }
+.sign-in-again > .row { order: -1 }
+.sign-in-again::backdrop { background: var(--background) }
+
+/* ## What the screens share */
+
 .picture {
+  flex: none;
   width: 1.75rem;
   height: 1.75rem;
   fill: none;
@@ -24,97 +59,108 @@
   stroke-linejoin: round;
 }
 
-.tile {
-  display: grid;
-  flex: none;
-  place-items: center;
-  width: 3rem;
-  height: 3rem;
-  border-radius: var(--radius);
-  color: var(--kind);
-  background: color-mix(in srgb, var(--kind) 13%, transparent);
-}
+.tile, .position { display: grid; flex: none; place-items: center; width: 3rem; height: 3rem; color: var(--kind) }
+.tile { border-radius: var(--radius); background: color-mix(in srgb, var(--kind) 13%, transparent) }
+.tile .picture { width: 2rem; height: 2rem }
 
-/* A heading between a picture and its buttons. */
-.titled { display: flex; flex-wrap: wrap; align-items: center; gap: .75rem }
-.titled > hgroup { flex: 1 1 9rem; min-width: 0 }
+/* This is a heading between a picture and its buttons. */
+.titled { display: flex; flex-wrap: wrap; align-items: center; gap: .5rem .75rem }
+.titled > hgroup { flex: 1 1 7rem; min-width: 0; gap: 0 }
+.titled h3 { font-size: 1.125rem }
 
 .cards {
   display: grid;
-  grid-template-columns: repeat(auto-fill, minmax(min(100%, var(--card-width, 16rem)), 1fr));
+  grid-template-columns: repeat(auto-fill, minmax(min(100%, var(--card-width, 21rem)), 1fr));
   gap: 1rem;
   padding: 0;
   list-style: none;
 }
-.cards.single { grid-template-columns: minmax(0, 1fr) }
+.cards.single { grid-template-columns: minmax(0, 1fr); align-content: start }
 .cards.roomy { --card-width: 24rem }
 .cards:empty { display: none }
 .cards > li { display: flex; flex-direction: column; gap: .75rem; margin: 0; overflow-wrap: anywhere }
 
-.period { display: flex; flex-wrap: wrap; align-items: baseline; gap: 0 .75rem }
-
-.tight { --gap: .375rem }
+.card > .actions { display: flex; flex-wrap: wrap; gap: .5rem; margin-top: auto }
+.actions > button { flex: 1 1 auto; min-height: 2.75rem }
 
 .contact { display: flex; flex-wrap: wrap; gap: .25rem 1.25rem; padding: 0; color: var(--muted-foreground) }
 .contact > li { display: flex; align-items: center; gap: .375rem; margin: 0; overflow-wrap: anywhere }
 
+/* These are words that a volunteer wrote. */
+.written { white-space: pre-line; overflow-wrap: anywhere }
+
 /* The bar fills as the guaranteed period goes by. */
 .guarantee { display: grid; gap: .375rem; font-size: .9375rem }
+.guarantee p { display: flex; flex-wrap: wrap; justify-content: space-between; gap: 0 1rem }
 .guarantee .bar { height: .5rem; border-radius: 1rem; overflow: hidden; background: color-mix(in srgb, var(--kind) 16%, transparent) }
 .guarantee .bar > div { height: 100%; background: var(--kind) }
 .guarantee.over .bar > div { background: var(--border) }
-.guarantee p { display: flex; flex-wrap: wrap; justify-content: space-between; gap: 0 1rem }
 
-.kind-chip { display: inline-flex; align-items: center; gap: .25rem; margin-inline-end: .75rem; color: var(--kind); white-space: nowrap }
-.kind-chip .picture { width: 1.25rem; height: 1.25rem }
+/* ## Today */
 
-.stocks { display: grid; grid-template-columns: repeat(auto-fit, minmax(min(100%, 18rem), 1fr)); gap: .5rem 1rem; padding: 0; list-style: none }
+.visit .actions > button { flex-basis: 0; color: var(--primary-text); border: 1.5px solid; background: none; font-weight: 600 }
+.visit .actions > button:hover { background: var(--muted) }
+.visit blockquote { padding: .75rem 1rem; border: 0; border-radius: var(--radius); color: inherit; background: color-mix(in srgb, var(--kind) 9%, transparent) }
+.visit blockquote small { display: block; color: var(--kind); font-weight: 600 }
+
+.stocks { display: grid; grid-template-columns: repeat(auto-fit, minmax(min(100%, 20rem), 1fr)); gap: .5rem 1rem; padding: 0; list-style: none }
 .stock { position: relative; display: grid; grid-template-columns: auto 1fr; align-items: center; gap: 0 .875rem; margin: 0; padding: .75rem 1rem }
 .stock .tile { grid-row: span 2 }
-.stock h2 { font-size: 1rem }
-.stock a { color: inherit; text-decoration: none }
-.stock a::after { content: ""; position: absolute; inset: 0 }
+.stock h3 a { color: inherit; text-decoration: none }
+.stock h3 a::after { content: ""; position: absolute; inset: 0 }
 .stock dl { display: flex; flex-wrap: wrap; gap: 0 .875rem; font-size: .875rem; color: var(--muted-foreground) }
 .stock dl > div { display: flex; flex-direction: row-reverse; align-items: baseline; gap: .25rem }
 .stock dt { color: inherit }
 .stock dd { margin: 0; font-size: 1.125rem; font-weight: 600 }
 
-.visit { border-top: 4px solid var(--kind) }
-.visit blockquote { padding: .75rem 1rem; border: 0; border-radius: var(--radius); color: inherit; background: color-mix(in srgb, var(--kind) 8%, transparent) }
-.visit blockquote small { display: block; color: var(--kind); font-weight: 600 }
+/* ## The waiting list */
 
-.position { display: grid; flex: none; place-items: center; width: 3rem; height: 3rem; border: 2px solid var(--kind); border-radius: 50%; color: var(--kind); font-size: 1.25rem; font-weight: 600 }
+.position { border: 2px solid; border-radius: 50%; font-size: 1.25rem; font-weight: 600 }
+.request .actions > button:only-child { flex-grow: 0; min-height: 0 }
 .step { display: flex; gap: .5rem }
 .step > svg { flex: none; margin-top: .2em }
+.line { display: grid; grid-template-columns: repeat(auto-fill, minmax(min(100%, 26rem), 1fr)); gap: 1rem 2.5rem }
+.line > * { margin: 0 }
+.order h3 { color: var(--muted-foreground); font-size: .9375rem }
+.order li { flex-wrap: wrap; overflow-wrap: anywhere }
+.order li > div { flex: 1 1 13rem }
 
 .kind-choice { display: grid; grid-template-columns: repeat(3, 1fr); gap: .5rem }
-.kind-choice label { display: grid; justify-items: center; align-content: start; gap: .25rem; padding: .75rem .25rem; border: 2px solid var(--border); border-radius: var(--radius); text-align: center; cursor: pointer }
+.kind-choice label {
+  display: grid;
+  grid-template-columns: 1fr;
+  place-items: center;
+  align-content: start;
+  gap: .25rem;
+  padding: .75rem .25rem;
+  border: 2px solid var(--border);
+  border-radius: var(--radius);
+  font-size: .875rem;
+  text-align: center;
+  cursor: pointer;
+}
 .kind-choice label:has(:checked) { border-color: var(--kind); background: color-mix(in srgb, var(--kind) 10%, transparent) }
 .kind-choice .picture { width: 2.25rem; height: 2.25rem; color: var(--kind) }
 .kind-choice .field-error { grid-column: 1 / -1 }
 
-.actions { display: flex; flex-wrap: wrap; gap: .5rem; margin-top: auto }
-.actions > button { flex: 1 1 8rem }
+/* ## Households */
+
+.kind-chip { display: inline-flex; align-items: center; gap: .25rem; margin-inline-end: .75rem; color: var(--kind); white-space: nowrap; vertical-align: middle }
+.kind-chip .picture { width: 1.25rem; height: 1.25rem }
 
 .undo { display: flex; flex-wrap: wrap; justify-content: space-between; gap: .25rem 1rem; padding: .75rem 1rem; border-radius: var(--radius); background: var(--muted) }
 
-.note-form { display: grid; grid-template-columns: 1fr auto; align-items: start; gap: .5rem }
+.note-form { display: grid; grid-template-columns: 1fr auto; align-items: start; gap: .5rem; max-width: none }
 .note-form textarea { min-height: 0 }
 
 .diary { padding: 0; list-style: none }
 .diary > li { position: relative; margin: 0 0 0 .375rem; padding: 0 0 1.125rem 1.25rem; border-inline-start: 2px solid var(--border); overflow-wrap: anywhere }
 .diary > li:last-child { border-color: transparent }
-.diary > li::before { content: ""; position: absolute; top: .375rem; left: -7px; width: 12px; height: 12px; border-radius: 50%; background: var(--kind, var(--muted-foreground)) }
+.diary > li::before { content: ""; position: absolute; top: .3rem; left: -7px; width: 12px; height: 12px; border-radius: 50%; background: var(--primary-text) }
 .diary small { display: block; color: var(--muted-foreground) }
+.diary .written { margin-top: .25rem; padding: .5rem .75rem; border-radius: var(--radius); background: var(--muted) }
 
-/* Words that a volunteer wrote. */
-.written { white-space: pre-line; overflow-wrap: anywhere }
+/* ## Equipment and volunteers */
 
-.me { margin-inline-start: auto; color: inherit; text-decoration: none }
-
-.sign-in { width: 100%; max-width: 24rem; margin-inline: auto }
-.signed-out { visibility: hidden }
-.sign-in-again { width: 26rem; border: 0; background: none; box-shadow: none }
-.sign-in-again[open] { display: grid; gap: 1rem }
-.sign-in-again > .row { order: -1 }
-.sign-in-again::backdrop { background: var(--background) }
+.email { display: block; font-weight: 400 }
+.period { display: flex; flex-wrap: wrap; align-items: baseline; gap: 0 .75rem }

@@ -76,7 +76,7 @@ test "the coordinator is told of the households that a volunteer has left behind
     office = admin.open_tab("/people")
     expect office.texts(css(".alert"))
       == ["ann has left. Choose another volunteer for their 2 households."]
-    expect office.texts(css("tbody td:nth-child(4)")) == ["2", "1", "0"]
+    expect office.texts(css("tbody td:nth-child(3)")) == ["2", "1", "0"]
 
     office.click("Change bo’s account")
     office.click("Make a coordinator")

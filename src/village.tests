@@ -146,3 +146,16 @@ test "the list of households says what each has and wants, and a page says what 
     expect tab.texts(css(".loan:has(.badge) h3")) == ["Wheelchair WC-3"]
   })
 }
+
+test "every screen fits a phone" {
+  play(() => {
+    tab = village().admin.open_tab("/households")
+    tab.resize(340, 700)
+    for link in [
+      "Pa Noi", "Today", "Waiting", "Households", "Equipment", "Volunteers", "Your account",
+    ] {
+      tab.click(link)
+      expect not tab.overflows_horizontally(css("html"))
+    }
+  })
+}

@@ -54,7 +54,7 @@ test "a volunteer adds a request, and hands over the item that then turns up" {
     tab.type("Household", "Som")
     tab.click("Walker")
     tab.click("Add to the list")
-    expect tab.is_visible("Asked today") and not tab.is_visible("Hand it over")
+    expect tab.is_visible("Waiting since today") and not tab.is_visible("Hand it over")
 
     scenarios.wait(48h)
     _ = add_item(admin, "WK-1", :walker)

@@ -30,7 +30,7 @@ pub view DiarySection(household_id: Str, entries: [ShownEntry]) {
 view DiaryLine(entry: ShownEntry) {
   <li>
     <small>"{day_text(entry.day)} · {entry.author}"</small>
-    if describe(entry.event) is some(sentence) { <p><b>{sentence}</b></p> }
+    if describe(entry.event) is some(sentence) { <p>{sentence}</p> }
     if not entry.note.is_blank() { <p class="written">{entry.note}</p> }
   </li>
 }

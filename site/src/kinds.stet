@@ -20,7 +20,7 @@ pub view Picture(kind: Kind) {
         <circle cx="26" cy="26.5" r="2.5"/>
       }
       :bed => {
-        <path d="M3 9l9 9h17M3 22h26v-7M7 22v5M25 22v5M16 18v-5h9v5M8 8l4 4"/>
+        <path d="M5 9l8 7h14a2 2 0 0 1 2 2v3H11L2.5 13ZM4 21h7M7 21v5M26 21v5M5 26h4M24 26h4"/>
       }
     }
   </svg>

@@ -13,7 +13,6 @@ view PeopleScreen() at "/people" in Shell {
   live everyone = await Server.people.list()
   live columns = [
     data_table.column("name", say(:name)),
-    data_table.column("email", say(:email)),
     data_table.column("role", say(:role)),
     data_table.column("household_count", say(:households)),
     data_table.actions_column(say(:actions)),
@@ -36,6 +35,7 @@ view PeopleScreen() at "/people" in Shell {
   <data_table.Table table={@table} label={say(:title)}>
     view cell(person, field) {
       match field {
+        "name" => <div>{person.name} <small class="email muted">{person.email}</small></div>
         "role" => <RoleBadges person={person}/>
         "actions" => if person.may_change { <PersonMenu person={person}/> }
         else => "{@table.cell_text(person, field)}"
@@ -91,7 +91,6 @@ table Say                             | text: Literal? {
   invite                              | `Invite someone`
   left_behind(name: Text, count: Int) | `{name} has left. Choose another volunteer for {count, plural, one {their household} other {their # households}}.`
   name                                | `Name`
-  email                               | `Email`
   role                                | `Role`
   households                          | `Households`
   actions                             | `Actions`

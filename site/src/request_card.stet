@@ -5,7 +5,7 @@ import widgets/dialog
 import ../../src/book { Kind }
 import ../../src/requests
 import ../../src/waiting { Borrowing, ShownRequest, ShownStep }
-import ./contact { HouseholdName }
+import ./contact { ContactLines, HouseholdName }
 import ./dates { day_text }
 import ./kinds
 import ./lend_dialog { LendDialog }
@@ -33,6 +33,9 @@ pub view RequestCard(request: ShownRequest, title: Title = :household) {
         </p>
       </hgroup>
     </header>
+    if title is :both and request.household.own is some(own) {
+      <ContactLines contact={own.contact} volunteer={request.household.volunteer}/>
+    }
     if not request.note.is_blank() { <p class="written">{request.note}</p> }
     <NextStep step={request.step}/>
     if request.household.own is some(own) {
@@ -80,7 +83,7 @@ view RequestActions(request: ShownRequest, household_id: Str, name: Str) {
     if request.step is :take_from_shelf {
       <button class="primary" on.click={@is_lending = true}>{say(:lend)}</button>
     }
-    <button class="ghost" on.click={await withdraw()}>{say(:withdraw)}</button>
+    <button on.click={await withdraw()}>{say(:withdraw)}</button>
   </div>
   if @is_lending {
     <LendDialog household_id={household_id} request={request} on.close={@is_lending = false}/>
@@ -90,7 +93,7 @@ view RequestActions(request: ShownRequest, household_id: Str, name: Str) {
 table Say                                  | text: Literal? {
   position(number: Int)                    | `Number {number} in line`
   waiting_for(kind: Kind)                  | `Waiting for {kind, select, wheelchair {a wheelchair} walker {a walker} other {a folding bed}}`
-  waited(days: Int)                        | `{days, plural, =0 {Asked today} one {Has waited # day} other {Has waited # days}}`
+  waited(days: Int)                        | `{days, plural, =0 {Waiting since today} one {Has waited # day} other {Has waited # days}}`
   ready                                    | `There's one on the shelf for them.`
   ask_spare(volunteer: Text, label: Text)  | `{volunteer} is to ask about {label}, which is spare.`
   ask_oldest(volunteer: Text, label: Text) | `{volunteer} is to ask about {label}, whose guarantee has ended.`

@@ -7,7 +7,7 @@ import ./kinds { Tile }
 pub view Stock(kind: Kind, items: [ListedItem], waiting: Int) {
   <li class="stock card">
     <Tile kind={kind}/>
-    <h2><a href="/equipment#{kind.name}">{kinds.plural(kind)}</a></h2>
+    <h3><a href="/equipment#{kind.name}">{kinds.plural(kind)}</a></h3>
     <dl>
       <div>
         <dt>{say(:lent)}</dt><dd>"{items.count(item => item.whereabouts is :lent(_, _))}"</dd>

@@ -31,15 +31,13 @@ view TodayScreen() at "/" in Shell {
     </button>
   </header>
   if @items.is_empty() and @me.is_coordinator { <FirstSteps/> }
-  <ul class="stocks">
-    for kind in Kind.all {
-      <Stock
-        kind={kind}
-        items={@items.filter(item => item.kind == kind)}
-        waiting={@requests.count(request => request.kind == kind)}
-      />
-    }
-  </ul>
+  <section id="visits" class="stack">
+    <h2>{say(:visits)}</h2>
+    if @visits.is_empty() { <p class="empty">{say(:no_visits)}</p> }
+    <ul class="cards roomy">
+      for visit in @visits key visit.loan.version.id { <VisitCard visit={visit}/> }
+    </ul>
+  </section>
   if not @ready.is_empty() {
     <section id="ready" class="stack">
       <h2>{say(:ready)}</h2>
@@ -48,11 +46,16 @@ view TodayScreen() at "/" in Shell {
       </ul>
     </section>
   }
-  <section id="visits" class="stack">
-    <h2>{say(:visits)}</h2>
-    if @visits.is_empty() { <p class="empty">{say(:no_visits)}</p> }
-    <ul class="cards roomy">
-      for visit in @visits key visit.loan.version.id { <VisitCard visit={visit}/> }
+  <section class="stack">
+    <h2>{say(:stock)}</h2>
+    <ul class="stocks">
+      for kind in Kind.all {
+        <Stock
+          kind={kind}
+          items={@items.filter(item => item.kind == kind)}
+          waiting={@requests.count(request => request.kind == kind)}
+        />
+      }
     </ul>
   </section>
   if @is_adding { <RequestDialog on.close={@is_adding = false}/> }
@@ -87,6 +90,7 @@ table Say                          | text: Literal? {
   ready                            | `Ready to hand over`
   visits                           | `Whom to ask`
   no_visits                        | `There's nobody for you to ask today.`
+  stock                            | `Across the village`
   first_steps                      | `Starting the book`
   step_equipment                   | `Set the guaranteed periods, and add the equipment`
   step_volunteers                  | `Invite the volunteers`

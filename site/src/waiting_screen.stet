@@ -37,7 +37,7 @@ view Line(kind: Kind, requests: [ShownRequest], order: [Place]) {
       <Tile kind={kind}/>
       <hgroup><h2>{kinds.plural(kind)}</h2><p>{say(:waiting(requests.size))}</p></hgroup>
     </header>
-    <div class="columns">
+    <div class="line">
       if not requests.is_empty() {
         <ol class="cards single">
           for request in requests { <RequestCard request={request}/> }
