@@ -1,4 +1,5 @@
 import server/access_test { Customer }
+import server/request_search
 import server/scenarios { TestClient, anonymous }
 import server/two_worlds
 import ./account { signed_in }
@@ -36,6 +37,44 @@ test "only the coordinator can tell what a volunteer's email address is" with sc
       () => admin.post_call(Server.people.invite("Ann", "amy@example.com", :volunteer)),
     )
   })
+}
+
+test "a volunteer can't tell who another's household is, or what's been noted about it"
+    with scenarios {
+  set_time_limit(5m)
+  secret_is_contact = each(true, false)
+  two_worlds.run(play, worlds => {
+    (admin, (ann, _), (bo, _)) = (signed_in("admin"), invited("ann"), invited("bo"))
+    (som, was) = (add_household(ann, "Som"), Contact { name: "Som" })
+    lend_to(ann, som, add_item(admin, "WC-1"), on: "2026-01-01")
+    _ = requests.add_request(bo, add_household(bo, "Dam"))
+    (first, second) = (
+      Contact { name: "Kham", address: "1 Moo 1", phone: "081" },
+      Contact { name: "Noi", address: "2 Moo 2", phone: "082" },
+    )
+    if secret_is_contact {
+      _ = worlds.secretly_either(
+        owner: ann,
+        outsiders: [bo, anonymous()],
+        () => ann.post_call(Server.households.update(som, calls.Edit.of(was, first))),
+        () => ann.post_call(Server.households.update(som, calls.Edit.of(was, second))),
+      )
+    } else {
+      _ = worlds.secretly_either(
+        owner: ann,
+        outsiders: [bo, anonymous()],
+        () => ann.post_call(Server.requests.add(som, :bed, "A stroke")),
+        () => ann.post_call(Server.requests.add(som, :bed, "A fall")),
+      )
+    }
+  })
+}
+
+// Each seed takes a quarter of a minute, so this has just two. To search further, make the seed a
+// parameter of the test.
+test "no request breaks a rule or makes the server panic" with scenarios {
+  set_time_limit(10m)
+  request_search.run(play, each(1, 2), set_up_users)
 }
 
 // This is called for each of two volunteers, on one server.

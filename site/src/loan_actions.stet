@@ -12,18 +12,23 @@ import ./layout { FormButtons, FormDialog, NoteField }
 type Answer = returned | still_needed | spare
 
 // If someone else changes the loan while this is on the screen, the next answer is stopped once.
-// A visit has just the two answers.
-pub view LoanActions(loan: ShownLoan, is_visit: Bool = false) {
+// A visit has just the two answers. `on.answering` says whether a dialog is open.
+pub view LoanActions(loan: ShownLoan, is_visit: Bool = false, on.answering: Bool) {
   live decision = calls.deciding_on(loan.version)
   var answer: Answer? = none
 
+  fn choose(chosen: Answer?) {
+    @answer = chosen
+    on.answering(chosen is not none)
+  }
+
   <div class="actions">
-    <button on.click={@answer = :returned}>{say(:came_back)}</button>
+    <button on.click={choose(:returned)}>{say(:came_back)}</button>
     if loan.offered_on is not none or loan.days_left < 0 {
-      <button on.click={@answer = :still_needed}>{say(:still_needed)}</button>
+      <button on.click={choose(:still_needed)}>{say(:still_needed)}</button>
     }
     if not is_visit and loan.offered_on is none {
-      <button on.click={@answer = :spare}>{say(:could_spare)}</button>
+      <button on.click={choose(:spare)}>{say(:could_spare)}</button>
     } else if not is_visit {
       <button on.click={await Server.loans.withdraw_offer(@decision.seen)}>
         {say(:not_spare)}
@@ -31,9 +36,9 @@ pub view LoanActions(loan: ShownLoan, is_visit: Bool = false) {
     }
   </div>
   match @answer {
-    some(:returned) => <ReturnDialog loan={loan} decision={@decision} on.close={@answer = none}/>
-    some(:still_needed) => <NeedDialog loan={loan} decision={@decision} on.close={@answer = none}/>
-    some(:spare) => <OfferDialog loan={loan} decision={@decision} on.close={@answer = none}/>
+    some(:returned) => <ReturnDialog loan={loan} decision={@decision} on.close={choose(none)}/>
+    some(:still_needed) => <NeedDialog loan={loan} decision={@decision} on.close={choose(none)}/>
+    some(:spare) => <OfferDialog loan={loan} decision={@decision} on.close={choose(none)}/>
     none => {}
   }
 }

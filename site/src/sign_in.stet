@@ -6,7 +6,7 @@ import ./kinds { Tile }
 import ./layout { Field }
 
 pub view SignInForm() {
-  <form class="card sign-in" on.submit={await Server.account.sign_in(form)}>
+  <div class="card stack sign-in">
     <div class="row">
       for kind in Kind.all { <Tile kind={kind}/> }
     </div>
@@ -14,18 +14,20 @@ pub view SignInForm() {
       <h1>{say(:title)}</h1>
       <p>{say(:introduction)}</p>
     </hgroup>
-    <Field label={say(:email)} name="email" type="email" required autocomplete="username"/>
-    <Field
-      label={say(:password)}
-      name="password"
-      type="password"
-      required
-      autocomplete="current-password"
-    />
-    <button class="primary">{say(:sign_in)}</button>
-    // This loads a new page, so that SignInAgain doesn't stay over it.
-    <a href="/forgot-password" rel="external">{say(:forgot)}</a>
-  </form>
+    <form on.submit={await Server.account.sign_in(form)}>
+      <Field label={say(:email)} name="email" type="email" required autocomplete="username"/>
+      <Field
+        label={say(:password)}
+        name="password"
+        type="password"
+        required
+        autocomplete="current-password"
+      />
+      <button class="primary">{say(:sign_in)}</button>
+      // This loads a new page, so that SignInAgain doesn't stay over it.
+      <a href="/forgot-password" rel="external">{say(:forgot)}</a>
+    </form>
+  </div>
 }
 
 // For a session that ends while a screen is open. The same member signs in with no reload.

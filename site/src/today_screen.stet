@@ -20,6 +20,7 @@ view TodayScreen() at "/" in Shell {
     request => request.step is :take_from_shelf and request.household.own is not none
   )
   var is_adding = false
+  var answering: Visit? = none
 
   <header>
     <hgroup>
@@ -35,7 +36,12 @@ view TodayScreen() at "/" in Shell {
     <h2>{say(:visits)}</h2>
     if @visits.is_empty() { <p class="empty">{say(:no_visits)}</p> }
     <ul class="cards roomy">
-      for visit in @visits key visit.loan.version.id { <VisitCard visit={visit}/> }
+      for visit in including(@answering, @visits) key visit.loan.version.id {
+        <VisitCard
+          visit={visit}
+          on.answering={@answering = if value { some(visit) } else { none }}
+        />
+      }
     </ul>
   </section>
   if not @ready.is_empty() {
@@ -70,6 +76,17 @@ fn own_visit(request: ShownRequest) -> Visit? {
     loan: borrowing.loan,
     days_waited: request.days_waited,
   }
+}
+
+// A visit stays on the screen while its answer is being typed, even if the suggestion has moved.
+fn including(answering: Visit?, visits: [Visit]) -> List<Visit> {
+  var shown: List<Visit> = visits
+  if answering is some(kept)
+      and not visits.any(visit => visit.loan.version.id == kept.loan.version.id) {
+    shown.push(kept)
+  }
+
+  shown
 }
 
 view FirstSteps() {

@@ -11,7 +11,7 @@ import ./loan_actions { LoanActions }
 // This doesn't name whoever is waiting, so that a household can say no without refusing a neighbor.
 pub data Visit { household: OwnHousehold, volunteer: Text, loan: ShownLoan, days_waited: Int }
 
-pub view VisitCard(visit: Visit) {
+pub view VisitCard(visit: Visit, on.answering: Bool) {
   live loan = visit.loan
   live kind = @loan.thing.kind
 
@@ -30,7 +30,7 @@ pub view VisitCard(visit: Visit) {
       <small>{say(:you_might_say)}</small>
       {if @loan.offered_on is none { say(:words(@kind)) } else { say(:words_for_offer(@kind)) }}
     </blockquote>
-    <LoanActions loan={@loan} is_visit={true}/>
+    <LoanActions loan={@loan} is_visit={true} on.answering={on.answering(value)}/>
   </li>
 }
 

@@ -1,0 +1,156 @@
+// What happens between people: screens that are behind, races, lost replies, midnight and crashes.
+import calls
+import tasks
+import test_tabs { css }
+import server/scenarios { TestClient, becomes_true, kill, start, wait }
+import ./account { signed_in }
+import ./diary
+import ./equipment { add_item }
+import ./households { add_household }
+import ./lending { lend_to, loan_call }
+import ./loans { seen_loan }
+import ./main { play }
+import ./people { invited }
+import ./requests { add_request }
+import ./waiting
+
+with scenarios
+
+data Scene { admin: TestClient, ann: TestClient, som: Text }
+
+// Ann looks after Som, who has the only wheelchair, and someone else is waiting for one.
+fn one_wheelchair(lent_on: Str = "2026-01-01") -> Scene {
+  (admin, (ann, _)) = (signed_in("admin"), invited("ann"))
+  som = add_household(ann, "Som")
+  lend_to(ann, som, add_item(admin, "WC-1"), on: lent_on)
+  _ = add_request(admin, add_household(admin, "Dam"))
+  Scene { admin, ann, som }
+}
+
+// The label of the item that each request points to, if any.
+fn asked_about(volunteer: TestClient) -> List<Text> {
+  volunteer.send(Server.waiting.requests()).filter_map(request => {
+    if request.step is :ask(borrowing) { borrowing.loan.thing.label } else { none }
+  })
+}
+
+test "of three volunteers who lend the same item at once, one succeeds" {
+  play(() => {
+    simulate(only: [], () => {
+      chair = add_item(signed_in("admin"), "WC-1")
+      volunteers = ["ann", "bo", "cy"].map(name => invited(name).0)
+      homes = volunteers.map(volunteer => add_household(volunteer, "Theirs"))
+      replies = tasks.map_index(3, i => volunteers[i].post_call(loan_call(homes[i], chair)))
+      expect replies.count(reply => reply.status() == 200) == 1
+      expect replies.count(reply => reply.contains("no longer on the shelf")) == 2
+    })
+  })
+}
+
+test "requests that are made at once point to different loans" {
+  play(() => {
+    simulate(only: [], () => {
+      Scene { admin, ann, .. } = one_wheelchair()
+      lend_to(
+        admin,
+        add_household(admin, "Noi"),
+        add_item(admin, "WK-1", :walker),
+        on: "2026-02-01",
+      )
+      homes = ["A", "B", "C"].map(name => add_household(ann, name))
+      _ = tasks.map_index(3, i => add_request(ann, homes[i], :walker))
+      expect asked_about(admin) == ["WC-1", "WK-1"]
+    })
+  })
+}
+
+test "of two different answers that are given at once, one is recorded" {
+  play(() => {
+    simulate(only: [], () => {
+      Scene { admin, ann, som } = one_wheelchair()
+      seen = seen_loan(ann, som)
+      replies = tasks.map_index(2, i => match i {
+        0 => ann.post_call(Server.loans.record_need(seen))
+        else => admin.post_call(Server.loans.record_return(seen))
+      })
+
+      expect replies.count(reply => reply.status() < 300) == 1
+      expect ann.send(Server.diary.entries(som)).size == 2
+      expect ann.send(Server.loans.of_household(som)).is_empty() == (replies[1].status() < 300)
+    })
+  })
+}
+
+test "a volunteer whose answer is overtaken is told what happened" with test_tabs {
+  play(() => {
+    Scene { admin, ann, som } = one_wheelchair()
+    tab = ann.open_tab("/")
+    tab.click("Still needed")
+    tab.set_network(:late_request(2s))
+    tab.click("Record the need")
+    admin.send(Server.loans.record_return(seen_loan(admin, som)))
+    expect becomes_true(10s, () => tab.has_text(css("body"), "That item has already come back."))
+  })
+}
+
+test "an answer still counts if the suggestion has moved meanwhile" with test_tabs {
+  play(() => {
+    Scene { admin, ann, som } = one_wheelchair()
+    tab = ann.open_tab("/")
+    tab.click("Still needed")
+    _ = add_item(admin, "WC-2")
+    wait(20s)
+    expect asked_about(admin).is_empty()
+    tab.click("Record the need")
+    expect ann.send(Server.loans.of_household(som))[0].days_left == 90
+  })
+}
+
+test "an answer is recorded once, whatever the network does" with test_tabs {
+  play(() => {
+    Scene { ann, som, .. } = one_wheelchair()
+    tab = ann.open_tab("/")
+    tab.click("Still needed")
+    tab.set_network(each(:lost_request(1), :lost_reply(1), :repeat(5s)))
+    tab.click("Record the need")
+    wait(45s)
+    expect ann.send(Server.diary.entries(som)).size == 2
+    expect tab.is_visible("There's nobody for you to ask today.") and tab.count(css("dialog")) == 0
+  })
+}
+
+test "a visit appears on an open screen when the guarantee ends, at midnight in Thailand"
+    with test_tabs {
+  play(() => {
+    tab = one_wheelchair(lent_on: "2026-12-01").ann.open_tab("/")
+    wait(7h + 55m)
+    expect tab.count(css(".visit")) == 0
+    wait(10m)
+    expect tab.texts(css(".visit h3")) == ["Som"]
+  })
+}
+
+test "a volunteer can't answer for a household that has been given to another" {
+  play(() => {
+    Scene { admin, ann, som } = one_wheelchair()
+    (seen, (bo, bo_id)) = (seen_loan(ann, som), invited("bo"))
+    ann_id = ann.send(Server.households.page(som)).volunteer_id
+    _ = admin.send(Server.households.reassign(som, calls.Edit.of(ann_id, bo_id)))
+    expect ann.send(Server.loans.record_need(seen)) fails e and e.kind is :forbidden
+    _ = bo.send(Server.loans.record_need(seen))
+  })
+}
+
+test "a continuing need is saved once and lasts, even if the server crashes or its disk fails" {
+  play(() => {
+    Scene { admin, ann, som } = one_wheelchair()
+    (same_call, answer) =
+      (ann.with_header("idempotency-key", "visit"), Server.loans.record_need(seen_loan(ann, som)))
+    _ = simulate(() => same_call.post_call(answer))
+    _ = same_call.send(answer)
+    kill()
+    start([])
+    expect ann.send(Server.diary.entries(som)).size == 2
+    expect asked_about(admin).is_empty()
+  })
+}
