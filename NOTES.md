@@ -44,3 +44,4 @@ Each has the answer that the app gives today.
 - No two items have the same label, whatever its capitals. An item that's lent can't be retired or set aside.
 - A return can be undone on the same day, while the item is still on the shelf.
 - A volunteer whose account is closed keeps their households until the coordinator gives each to another. An invitation can't be withdrawn while it has any.
+- The page is in Thai or English, as the browser prefers or the person chooses. Thai shows Buddhist years, but a date is typed with the Western one.

@@ -30,7 +30,9 @@
 }
 .shell > header { padding-block: .5rem calc(.5rem + 8px) }
 .brand .picture { color: var(--primary-text) }
-.me { margin-inline-start: auto; color: inherit; text-decoration: none }
+.me { margin-inline-start: auto; flex-wrap: nowrap; --gap: .875rem }
+.me > .row { --gap: .5rem; color: inherit; text-decoration: none }
+.language { font-size: .875rem }
 
 main section { border-top: 1px solid var(--border); padding-top: 1.25rem }
 main section > :where(:not(dialog)), .card > :where(:not(dialog)), .guarantee > *, .diary p { margin-block: 0 }

@@ -24,18 +24,28 @@ pub fn send_links<D: members.Database>(database: D) {
     password_reset.mail_codes(
       mailer.sender.as_str(),
       database,
-      code => link_text(site_url, code, "an hour"),
-      subject: "Reset your password",
-      invitation_text: code => link_text(site_url, code, "a week of being invited"),
-      invitation_subject: "You're invited",
+      code => link_text(site_url, code, "หนึ่งชั่วโมง", "an hour"),
+      subject: "ตั้งรหัสผ่านใหม่ / Reset your password",
+      invitation_text: code => link_text(
+        site_url,
+        code,
+        "หนึ่งสัปดาห์นับจากวันที่เชิญ",
+        "a week of being invited",
+      ),
+      invitation_subject: "คำเชิญใช้สมุดยืมอุปกรณ์ / You're invited to the lending book",
     )
   }
 }
 
 // A browser doesn't send what follows the # to any server, so the code stays out of access logs.
-fn link_text(site_url: Href, code: Str, limit: Str) -> Text {
+fn link_text(site_url: Href, code: Str, thai_limit: Str, english_limit: Str) -> Text {
   link: Href = "{site_url}/reset#{code}"
-  "{link}\n\nTo choose a password, open that link within {limit}. {closing}"
-}
+  """
+    {link}
 
-const closing = "If you didn't expect this email, ignore it.\n"
+    เปิดลิงก์นี้ภายใน{thai_limit}เพื่อตั้งรหัสผ่าน หากคุณไม่ได้รออีเมลนี้ ไม่ต้องทำอะไร
+
+    To choose a password, open that link within {english_limit}. If you didn't expect this email, ignore it.
+
+    """
+}

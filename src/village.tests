@@ -159,3 +159,14 @@ test "every screen fits a phone" {
     }
   })
 }
+
+test "the page can be read in Thai, with Buddhist years" {
+  play(() => {
+    tab = village().malee.open_tab("/")
+    tab.click("ไทย")
+    expect tab.texts(css(".summary")) == ["ต้องไปถาม 2 รายการ และมีอุปกรณ์รอส่งมอบ 1 ชิ้น"]
+    expect tab.texts(css(".why"))[1].contains(" 2568 ")
+    tab.click("English")
+    expect tab.is_visible("Hello, Malee")
+  })
+}

@@ -1,6 +1,7 @@
 // The frames that go around the screens.
 import avatar { Avatar }
 import icons { Icon }
+import locale
 import messages
 import router
 import widgets/dialog
@@ -47,10 +48,13 @@ pub view Shell(children: view()) in Layout {
           <NavLink section="people" icon={icons.users} label={say(:volunteers)}/>
         }
       </nav>
-      <a class="me row" href="/account" aria-label={say(:account)}>
-        <Avatar name={@me.name}/>
-        <span class="wide-only">{@me.name}</span>
-      </a>
+      <div class="me row">
+        <LanguageLink/>
+        <a class="row" href="/account" aria-label={say(:account)}>
+          <Avatar name={@me.name}/>
+          <span class="wide-only">{@me.name}</span>
+        </a>
+      </div>
     </header>
     <main class="flow">children()</main>
   </div>
@@ -63,6 +67,15 @@ view NavLink(section: Str, icon: icons.Drawing, label: Str) {
   <a href={@address} aria-current={if @is_current { "page" }}>
     <Icon name={icon}/>{label}
   </a>
+}
+
+// The other language is named in its own words, for someone who can't read this one.
+pub view LanguageLink() {
+  if locale.language() == "th" {
+    <a class="language" href="?lang=en" lang="en">"English"</a>
+  } else {
+    <a class="language" href="?lang=th" lang="th">"ไทย"</a>
+  }
 }
 
 // An input and its label. If what's typed is refused, Stet puts the reason after the label, inside

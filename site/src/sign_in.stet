@@ -3,12 +3,13 @@ import messages
 import ../../src/account
 import ../../src/book { Kind }
 import ./kinds { Tile }
-import ./layout { Field }
+import ./layout { Field, LanguageLink }
 
 pub view SignInForm() {
   <div class="card stack sign-in">
     <div class="row">
       for kind in Kind.all { <Tile kind={kind}/> }
+      <span class="end"><LanguageLink/></span>
     </div>
     <hgroup>
       <h1>{say(:title)}</h1>
