@@ -32,12 +32,22 @@
 .brand .picture { color: var(--primary-text) }
 .me { margin-inline-start: auto; flex-wrap: nowrap; --gap: .875rem }
 .me > .row { --gap: .5rem; color: inherit; text-decoration: none }
-.language { font-size: .875rem }
+.language { display: flex; align-items: center; gap: .25rem; font-size: .875rem; text-decoration: none }
 
 main section { border-top: 1px solid var(--border); padding-top: 1.25rem }
 main section > :where(:not(dialog)), .card > :where(:not(dialog)), .guarantee > *, .diary p { margin-block: 0 }
 main > header > .stack { flex: 1 1 16rem }
 main section > header { min-height: 2.25rem }
+main .empty { padding-block: 1.5rem }
+main form.card { align-content: start }
+dialog > h2 { outline: none; text-wrap: wrap }
+dialog form > p { margin: 0 }
+
+/* On a phone, a toast goes above the row of links. */
+@media (width < 48rem) {
+  .toasts { --toasts-inset: auto 1rem 5rem auto }
+}
+
 .tight { --gap: .375rem }
 
 .sign-in { position: relative; overflow: hidden; width: 100%; max-width: 26rem; margin-inline: auto; padding: 2.25rem 1.5rem 1.5rem }

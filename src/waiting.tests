@@ -54,6 +54,7 @@ test "a volunteer adds a request, and hands over the item that then turns up" {
     tab.type("Household", "Som")
     tab.click("Walker")
     tab.click("Add to the list")
+    expect tab.is_visible("They're on the waiting list.")
     expect tab.is_visible("Waiting since today") and not tab.is_visible("Hand it over")
 
     scenarios.wait(48h)

@@ -186,6 +186,7 @@
   "site/src/request_card.Say.withdraw_detail: If they ask again, they'll join the end of the line.": "หากขอยืมอีกจะต้องต่อท้ายคิว",
   "site/src/request_card.Say.withdraw_question: Take {name} off the list?": "นำ {name} ออกจากคิวหรือไม่",
   "site/src/request_dialog.Say.add: Add to the list": "เพิ่มเข้าคิว",
+  "site/src/request_dialog.Say.added: They're on the waiting list.": "เพิ่มเข้าคิวรอยืมแล้ว",
   "site/src/request_dialog.Say.choose: Choose one…": "เลือก…",
   "site/src/request_dialog.Say.household: Household": "ครัวเรือน",
   "site/src/request_dialog.Say.kind: What do they need?": "ต้องการอะไร",

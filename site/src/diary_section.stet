@@ -7,7 +7,7 @@ import ./kinds { name_of }
 
 pub view DiarySection(household_id: Str, entries: [ShownEntry]) {
   <section class="stack">
-    <h2>{say(:diary)}</h2>
+    <header><h2>{say(:diary)}</h2></header>
     <form
       class="note-form"
       on.submit={

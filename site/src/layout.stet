@@ -69,12 +69,16 @@ view NavLink(section: Str, icon: icons.Drawing, label: Str) {
   </a>
 }
 
-// The other language is named in its own words, for someone who can't read this one.
+// This switches to the other language.
 pub view LanguageLink() {
   if locale.language() == "th" {
-    <a class="language" href="?lang=en" lang="en">"English"</a>
+    <a class="language" href="?lang=en" lang="en" aria-label="English">
+      <Icon name={icons.globe}/>"EN"
+    </a>
   } else {
-    <a class="language" href="?lang=th" lang="th">"ไทย"</a>
+    <a class="language" href="?lang=th" lang="th" aria-label="ไทย">
+      <Icon name={icons.globe}/>"TH"
+    </a>
   }
 }
 
@@ -91,10 +95,11 @@ pub view NoteField(label: Str = "") {
   </div>
 }
 
-// A dialog with a heading, for one form.
+// A dialog for one form. The focus starts at its heading, so that a phone's keyboard doesn't cover
+// the buttons.
 pub view FormDialog(title: Str, on.close, children: view()) {
   <dialog.AlertDialog aria-label={title} on.close={on.close()}>
-    <h2>{title}</h2>
+    <h2 tabindex="-1" autofocus>{title}</h2>
     children()
   </dialog.AlertDialog>
 }

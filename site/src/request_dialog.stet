@@ -1,6 +1,7 @@
 // Putting a household on the waiting list.
 import locale
 import messages
+import widgets/toasts
 import ../../src/book { Kind }
 import ../../src/households { ListedHousehold }
 import ../../src/requests
@@ -14,6 +15,7 @@ pub view RequestDialog(household_id: Text? = none, on.close) {
     <form
       on.submit={
         _ = await Server.requests.add(form)
+        toasts.show(say(:added), kind: :success)
         await on.close()
       }
     >
@@ -77,6 +79,7 @@ table Say       | text: Literal? {
   kind          | `What do they need?`
   reason        | `Who is it for, and why? (optional)`
   add           | `Add to the list`
+  added         | `They're on the waiting list.`
 }
 
 Say is translated
