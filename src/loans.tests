@@ -73,6 +73,7 @@ test "a continuing need starts the period again from today, and takes back the o
     tab.click("Record the need")
     expect tab.texts(css(".guarantee span"))
       == ["Guaranteed until Apr 30, 2027", "60 days left", "Lent on Jun 1, 2026"]
+    expect tab.attribute(css(".bar > div"), "style") == "width: 0%;"
     expect tab.texts(css(".diary p"))[0]
       == "Walker WK-1 is still needed, and guaranteed until Apr 30, 2027."
   })
@@ -90,13 +91,17 @@ test "a continuing need isn't recorded until the last guaranteed day is over" {
   })
 }
 
-test "a continuing need under a shorter period doesn't take away days that were promised" {
+test "a continuing need under a shorter period doesn't take away days that were promised"
+    with test_tabs {
   play(() => {
     admin = signed_in("admin")
     som = add_household(admin, "Som")
     lend_to(admin, som, add_item(admin, "WC-1"))
     _ = admin.send(Server.periods.set(:wheelchair, calls.Edit.of(90, 7)))
     admin.send(Server.loans.record_offer(seen_loan(admin, som)))
+    tab = admin.open_tab("/households/{som}")
+    tab.click("Still needed")
+    expect tab.is_visible("They won't be asked for it until after May 30, 2027.")
     expect admin.send(Server.loans.record_need(seen_loan(admin, som))) == day("2027-05-30")
   })
 }

@@ -103,3 +103,38 @@ test "lending out of turn takes the coordinator's tick" {
     expect office.texts(css(".loan h3")) == ["Wheelchair WC-1"]
   })
 }
+
+test "on a guarantee's last day, every screen still treats the loan as guaranteed" {
+  play(() => {
+    admin = signed_in("admin")
+    som = add_household(admin, "Som")
+    lend_to(admin, som, add_item(admin, "WC-1"), on: "2026-12-01")
+    _ = add_request(admin, add_household(admin, "Dam"))
+    tab = admin.open_tab("/waiting")
+    expect tab.texts(css(".step"))
+      == ["Nobody can be asked yet. The next guarantee ends on Mar 1, 2027."]
+    tab.click("Som")
+    expect tab.texts(css(".guarantee span"))[..2] == ["Guaranteed until Mar 1, 2027", "Last day"]
+    expect not tab.is_visible("Still needed")
+
+    scenarios.wait(72h)
+    tab.visit("/")
+    expect tab.has_text(css(".why"), "Someone has waited 3 days for one.")
+  })
+}
+
+test "guaranteed loans are listed by when they end, after a household that wants a second" {
+  play(() => {
+    admin = signed_in("admin")
+    [renewed, recent, large] =
+      ["Renewed", "Recent", "Large"].map(name => add_household(admin, name)) else never
+    lend_to(admin, renewed, add_item(admin, "WC-1"), on: "2025-01-01")
+    lend_to(admin, recent, add_item(admin, "WC-2"), on: "2027-02-01")
+    lend_to(admin, large, add_item(admin, "WC-3"), on: "2026-01-01")
+    _ = (admin.send(Server.loans.record_need(seen_loan(admin, renewed))), add_request(admin, large))
+    tab = admin.open_tab("/waiting")
+    expect tab.texts(css(".order a")) == ["Large", "Recent", "Renewed"]
+    expect tab.texts(css(".order .badge"))
+      == ["Waiting for a second", "Not until after May 2, 2027", "Not until after May 30, 2027"]
+  })
+}
