@@ -56,27 +56,16 @@ export mutation record_offer(
 ) {
   loan = open_loan(db, user, seen)
   if loan.offered_on is not none { fail calls.invalid("That item is already marked as spare.") }
-  save(edit db, seen, Loan { ..loan, offered_on: village_date(tx.now) })
-  _ = diary.write(
-    edit db,
-    edit tx,
-    loan.household_id,
-    :offered(equipment.thing(db, loan.item_id)),
-    note: note,
-  )
+  event: Event = :offered(equipment.thing(db, loan.item_id))
+  save(edit db, edit tx, seen, Loan { ..loan, offered_on: village_date(tx.now) }, event, note: note)
 }
 
 // The household has changed its mind, or the offer was a mistake. Its guarantee is as it was.
 export mutation withdraw_offer(user: User, edit db: State, edit tx: Tx, seen: Seen<Version>) {
   loan = open_loan(db, user, seen)
   if loan.offered_on is none { fail calls.invalid("That item isn't marked as spare.") }
-  save(edit db, seen, Loan { ..loan, offered_on: none })
-  _ = diary.write(
-    edit db,
-    edit tx,
-    loan.household_id,
-    :offer_withdrawn(equipment.thing(db, loan.item_id)),
-  )
+  event: Event = :offer_withdrawn(equipment.thing(db, loan.item_id))
+  save(edit db, edit tx, seen, Loan { ..loan, offered_on: none }, event)
 }
 
 // The household was asked, and still needs the item. No request has to point to the loan any more,
@@ -95,9 +84,8 @@ export mutation record_need(
   }
 
   renewed = restart_period(loan, today, db.periods.for_kind(loan.kind))
-  save(edit db, seen, renewed)
   event: Event = :still_needed(equipment.thing(db, loan.item_id), renewed.guaranteed_until)
-  _ = diary.write(edit db, edit tx, loan.household_id, event, note: note)
+  save(edit db, edit tx, seen, renewed, event, note: note)
   renewed.guaranteed_until
 }
 
@@ -119,18 +107,18 @@ export mutation record_return(
   needs_repair: Bool = false,
 ) {
   loan = open_loan(db, user, seen)
-  save(edit db, seen, Loan { ..loan, returned_on: village_date(tx.now) })
+  event: Event = :returned(equipment.thing(db, loan.item_id))
+  save(
+    edit db,
+    edit tx,
+    seen,
+    Loan { ..loan, returned_on: village_date(tx.now) },
+    event,
+    note: note,
+  )
   if needs_repair {
     _ = db.items.update(loan.item_id, item => { item.condition = :in_repair })
   }
-
-  _ = diary.write(
-    edit db,
-    edit tx,
-    loan.household_id,
-    :returned(equipment.thing(db, loan.item_id)),
-    note: note,
-  )
 }
 
 // The household's returns that can still be undone.
@@ -157,13 +145,8 @@ export mutation undo_return(user: User, edit db: State, edit tx: Tx, seen: Seen<
     )
   }
 
-  save(edit db, seen, Loan { ..loan, returned_on: none })
-  _ = diary.write(
-    edit db,
-    edit tx,
-    loan.household_id,
-    :return_undone(equipment.thing(db, loan.item_id)),
-  )
+  event: Event = :return_undone(equipment.thing(db, loan.item_id))
+  save(edit db, edit tx, seen, Loan { ..loan, returned_on: none }, event)
 }
 
 fn can_undo_return(db: State, loan: Loan, today: Date) -> Bool {
@@ -178,6 +161,15 @@ fn open_loan(db: State, user: User, seen: Seen<Version>) -> Loan {
   loan
 }
 
-fn save(edit db: State, seen: Seen<Version>, loan: Loan) {
+// Every change to a loan goes in its household's diary.
+fn save(
+  edit db: State,
+  edit tx: Tx,
+  seen: Seen<Version>,
+  loan: Loan,
+  event: Event,
+  note: Note = "",
+) {
   db.loans.put(seen.value.id, Loan { ..loan, revision: loan.revision + 1 })
+  _ = diary.write(edit db, edit tx, loan.household_id, event, note: note)
 }
