@@ -81,7 +81,8 @@ pub fn items_have_one_borrower(before: State, after: State) -> Bool {
 pub fn new_loans_get_whole_period(before: State, after: State) -> Bool {
   after.loans.all_changes(before.loans, (_, old_loan, new_loan) => {
     (none, some(loan)) = (old_loan, new_loan) else return true
-    loan.guaranteed_until == period_end(loan.lent_on, before.periods.for_kind(loan.kind))
+    before.items.get(loan.item_id)?.kind == loan.kind
+      and loan.guaranteed_until == period_end(loan.lent_on, before.periods.for_kind(loan.kind))
       and loan.offered_on is none
   })
 }
@@ -108,7 +109,7 @@ pub fn guarantees_stand(before: State, after: State) -> Bool {
     was = old_loan else return true
     loan = new_loan else return false
     loan.guaranteed_until >= was.guaranteed_until
-      and (loan.household_id, loan.item_id, loan.lent_on)
-        == (was.household_id, was.item_id, was.lent_on)
+      and (loan.household_id, loan.item_id, loan.kind, loan.lent_on)
+        == (was.household_id, was.item_id, was.kind, was.lent_on)
   })
 }

@@ -101,6 +101,9 @@ test "an item is with one household at a time" {
 
 test "a new loan is guaranteed for the whole period" {
   expect not is_allowed("admin", db => db.loans.put("new", loan_of("other", until: 89)))
+
+  as_a_walker = Loan { ..loan_of("other", until: 60), kind: :walker }
+  expect not is_allowed("admin", db => db.loans.put("new", as_a_walker))
 }
 
 test "a period that starts again runs in full from today" {
