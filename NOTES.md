@@ -8,6 +8,7 @@ Each has the answer that the app gives today.
 - **Is the period the household's or the loan's?** The loan's, since each kind has its own. A household can be asked about its walker while its bed is still guaranteed.
 - **Which loan is "the oldest"?** The one that was lent first. A continuing need starts the period again, but doesn't make the loan any younger. Among spare items, the oldest loan comes first too.
 - **Can a continuing need be recorded when no request points to the loan?** Yes, if the household could have been asked. A suggestion can move while the volunteer is at the door, and the household's answer should still count.
+- **Should a household's records ever be erased?** The spec doesn't say, and the app keeps them. Its name, address and phone number can be overwritten, but its diary can't.
 
 ## Rules that must always hold
 
@@ -39,6 +40,8 @@ Each has the answer that the app gives today.
 - Of two loans from the same day, the one that was recorded first is the older.
 - A suggestion isn't fixed. It moves when an item is offered or returned, or a guarantee ends.
 - A loan can be dated in the past, back to 1980, and is then guaranteed from that day.
+- A loan's date can't be edited. To correct one, record a return and lend the item again.
+- The periods are 90 days for a wheelchair, 60 for a walker and 120 for a bed until the coordinator sets them, to anything from 1 to 3,650.
 - A household may return an item or take back an offer at any time.
 - A volunteer can say that a returned item needs repair. It's then off the shelf until the coordinator says that it's fit to lend.
 - No two items have the same label, whatever its capitals. An item that's lent can't be retired or set aside.
