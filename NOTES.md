@@ -6,6 +6,7 @@ Each has the answer that the app gives today.
 - **Whose is "its volunteer"?** The loan's, and not the waiting request's. A loan's volunteer is the one who looks after the household that has the item.
 - **Does a new guaranteed period change the loans that are already out?** No, whether it's longer or shorter. A household keeps the date that it was told, and gets the new length the next time that its period starts.
 - **Is the period the household's or the loan's?** The loan's, since each kind has its own. A household can be asked about its walker while its bed is still guaranteed.
+- **Does a guarantee end when the item comes back?** No. If the household is lent something of the same kind again, it keeps the day that it was told, unless the new loan's own period ends later. The book can't tell a real return from one that corrects a mistake. So a guarantee that's too long can't be corrected, though the household can still offer.
 - **Which loan is "the oldest"?** The one that was lent first. A continuing need starts the period again, but doesn't make the loan any younger. Among spare items, the oldest loan comes first too.
 - **Can a continuing need be recorded when no request points to the loan?** Yes, if the household could have been asked. A suggestion can move while the volunteer is at the door, and the household's answer should still count.
 - **Should a household's records ever be erased?** The spec doesn't say, and the app keeps them. Its name, address and phone number can be overwritten, but its diary can't.
@@ -18,7 +19,7 @@ Each has the answer that the app gives today.
 3. Households that offered are asked first, and then those that have had the item longest.
 4. Nobody is asked for a request that an item on the shelf can meet.
 5. A continuing need starts the period again from that day, and takes back any offer.
-6. A household's guarantee is never cut short.
+6. A household's guarantee is never cut short, even by recording a return and lending again.
 
 ### Lending
 7. An item is with one household at a time.
@@ -40,11 +41,11 @@ Each has the answer that the app gives today.
 - Of two loans from the same day, the one that was recorded first is the older.
 - A suggestion isn't fixed. It moves when an item is offered or returned, or a guarantee ends.
 - A loan can be dated in the past, back to 1980, and is then guaranteed from that day.
-- A loan's date can't be edited. To correct one, record a return and lend the item again.
+- A loan's date can't be edited. To correct one, record a return and lend the item again. That keeps the guarantee but not a spare mark, and takes the coordinator if the item is then kept for someone who is waiting.
 - The periods are 90 days for a wheelchair, 60 for a walker and 120 for a bed until the coordinator sets them, to anything from 1 to 3,650.
 - A household may return an item or take back an offer at any time.
 - A volunteer can say that a returned item needs repair. It's then off the shelf until the coordinator says that it's fit to lend.
 - No two items have the same label, whatever its capitals. An item that's lent can't be retired or set aside.
-- A return can be undone on the same day, while the item is still on the shelf.
+- A return can be undone on the same day, while the item is still on the shelf, unless the household has been lent it again since.
 - A volunteer whose account is closed keeps their households until the coordinator gives each to another. An invitation can't be withdrawn while it has any.
 - The page is in Thai or English, as the browser prefers or the person chooses. Thai shows Buddhist years, but a date is typed with the Western one.

@@ -10,7 +10,14 @@ import ./equipment
 import ./line
 import ./state { State }
 
-pub data Choice { key id: Text, thing: Thing, note: Text, is_their_turn: Bool }
+// `promised_until` is a guarantee that the household would keep from an earlier loan.
+pub data Choice {
+  key id: Text,
+  thing: Thing,
+  note: Text,
+  is_their_turn: Bool,
+  promised_until: Date?,
+}
 
 // Everything on the shelf, and whether this household may have it.
 export query choices(user: User, db: State, household_id: Text) -> List<Choice> {
@@ -21,7 +28,16 @@ export query choices(user: User, db: State, household_id: Text) -> List<Choice> 
     thing: Thing { kind: item.kind, label: item.label },
     note: item.note,
     is_their_turn: line.is_turn_of(db, item.kind, household.id),
+    promised_until: promised_until(db, household.id, item.kind),
   })
+}
+
+// A loan is corrected by returning it and lending again, so a guarantee outlasts a return. This is
+// the last day of any that the household was given for something of this kind that has come back.
+fn promised_until(db: State, household_id: Str, kind: Kind) -> Date? {
+  all_loans = db.loans.all_with_key(it => it.household, household_id).values()
+  returned = all_loans.filter(loan => loan.kind == kind and loan.returned_on is not none)
+  returned.map(loan => loan.guaranteed_until).max()
 }
 
 // - `lent_on` may be in the past, for a loan that's copied from the paper book.
@@ -40,7 +56,8 @@ pub data NewLoan {
 export mutation lend(user: User, edit db: State, edit tx: Tx, wanted: NewLoan) -> Date {
   NewLoan { household_id, item_id, lent_on, note, .. } = wanted
   kind = check_loan(db, user, wanted, village_date(tx.now))
-  guaranteed_until = period_end(lent_on, db.periods.for_kind(kind))
+  own_end = period_end(lent_on, db.periods.for_kind(kind))
+  guaranteed_until = max(own_end, promised_until(db, household_id, kind) else own_end)
   loan = Loan { household_id, item_id, kind, lent_on, period_began: lent_on, guaranteed_until }
   db.loans.insert(tx.new_id(), loan)
   if line.request_of(db, kind, household_id) is some(id) { db.requests.remove(id) }

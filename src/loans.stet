@@ -131,7 +131,7 @@ export query returned_today(
   (household, today) = (access.household(db, user, household_id), village_date(now))
   all_loans = db.loans.all_with_key(it => it.household, household.id).to_list()
   all_loans
-    .filter(((_, loan)) => can_undo_return(db, loan, today))
+    .filter(((id, loan)) => can_undo_return(db, loan, today) and not is_replaced(db, id, loan))
     .map(((id, loan)) => shown(db, id, loan, today))
 }
 
@@ -145,12 +145,26 @@ export mutation undo_return(user: User, edit db: State, edit tx: Tx, seen: Seen<
     )
   }
 
+  if is_replaced(db, seen.value.id, loan) {
+    fail calls.invalid("That item has been lent to them again since, so this can't be undone.")
+  }
+
   event: Event = :return_undone(equipment.thing(db, loan.item_id))
   save(edit db, edit tx, seen, Loan { ..loan, returned_on: none }, event)
 }
 
 fn can_undo_return(db: State, loan: Loan, today: Date) -> Bool {
   loan.returned_on == today and equipment.is_on_shelf(db, loan.item_id)
+}
+
+// Whether the household has had this item on a newer loan, or with a later guarantee. Bringing the
+// old loan back would lose what they were told, and could revive an offer that they took back.
+fn is_replaced(db: State, id: Str, loan: Loan) -> Bool {
+  all_loans = db.loans.all_with_key(it => it.household, loan.household_id).to_list()
+  all_loans.any(((other_id, other)) => {
+    other.item_id == loan.item_id
+      and (other_id > id or other.guaranteed_until > loan.guaranteed_until)
+  })
 }
 
 // Returns the loan if the user may change it, it's still out, and it's as they saw it.

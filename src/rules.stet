@@ -2,7 +2,7 @@
 // before the change with the State after it. `State.rules` names them and enforces them.
 import time { Date }
 import ../share/days { period_end }
-import ./book { Item }
+import ./book { Item, Kind, Loan }
 import ./line
 import ./state { State }
 
@@ -78,11 +78,18 @@ pub fn items_have_one_borrower(before: State, after: State) -> Bool {
   )
 }
 
+// It's only guaranteed for longer if it keeps the day that an earlier loan had.
 pub fn new_loans_get_whole_period(before: State, after: State) -> Bool {
   after.loans.all_changes(before.loans, (_, old_loan, new_loan) => {
     (none, some(loan)) = (old_loan, new_loan) else return true
+    own_end = period_end(loan.lent_on, before.periods.for_kind(loan.kind))
+    keeps_earlier_day = loans_of(before, loan.household_id).any(earlier => {
+      is_returned(earlier, loan.kind) and earlier.guaranteed_until == loan.guaranteed_until
+    })
+
     before.items.get(loan.item_id)?.kind == loan.kind
-      and loan.guaranteed_until == period_end(loan.lent_on, before.periods.for_kind(loan.kind))
+      and loan.guaranteed_until >= own_end
+      and (loan.guaranteed_until == own_end or keeps_earlier_day)
       and loan.offered_on is none
   })
 }
@@ -112,4 +119,33 @@ pub fn guarantees_stand(before: State, after: State) -> Bool {
       and (loan.household_id, loan.item_id, loan.kind, loan.lent_on)
         == (was.household_id, was.item_id, was.kind, was.lent_on)
   })
+}
+
+// Nor can a guarantee be shed by recording a return, and then lending again or undoing the return
+// of another loan.
+pub fn guarantees_outlast_returns(before: State, after: State) -> Bool {
+  after.loans.all_changes(before.loans, (_, old_loan, new_loan) => {
+    loan = new_loan else return true
+    if loan.returned_on is not none or (old_loan is some(was) and was.returned_on is none) {
+      return true
+    }
+
+    loans_of(before, loan.household_id).all(earlier => {
+      is_carried_over = if old_loan is none {
+        is_returned(earlier, loan.kind)
+      } else {
+        earlier.item_id == loan.item_id
+      }
+
+      not is_carried_over or earlier.guaranteed_until <= loan.guaranteed_until
+    })
+  })
+}
+
+fn loans_of(db: State, household_id: Str) -> List<Loan> {
+  db.loans.all_with_key(it => it.household, household_id).values()
+}
+
+fn is_returned(loan: Loan, kind: Kind) -> Bool {
+  loan.kind == kind and loan.returned_on is not none
 }

@@ -107,5 +107,11 @@ pub State is saved_state.Stored {
     kept_guarantees =
       tx.keeps_rule("a guarantee is never cut short", rules.guarantees_stand(before, after))
     proved require kept_guarantees
+
+    kept_after_returns = tx.keeps_rule(
+      "a guarantee outlasts a return",
+      rules.guarantees_outlast_returns(before, after),
+    )
+    proved require kept_after_returns
   }
 }

@@ -139,3 +139,23 @@ test "only the coordinator lends out of turn" {
   expect is_allowed("admin", before, db => db.loans.put("new", loan_of("other", until: 90)))
   expect not is_allowed("ann", before, db => db.loans.put("new", loan_of("other", until: 90)))
 }
+
+// The household has given back the wheelchair, which it was promised until day 150.
+fn after_a_return() -> State {
+  var sample = sample_state()
+  sample.loans.put("loan", Loan { ..loan_of("chair", until: 150), returned_on: day(100) })
+  sample
+}
+
+test "a new loan keeps the guarantee of one that came back, and gets no more than that" {
+  (item_id, until) = (each("chair", "other"), each(90, 149, 150, 151))
+  expect is_allowed("ann", after_a_return(), db => db.loans.put("new", loan_of(item_id, until)))
+    == (until == 150)
+}
+
+test "undoing a return doesn't bring back a shorter guarantee" {
+  var before = after_a_return(), until = each(149, 150)
+  before.loans.put("first", Loan { ..loan_of("chair", until), returned_on: day(100) })
+  expect is_allowed("ann", before, db => db.loans.put("first", loan_of("chair", until)))
+    == (until == 150)
+}

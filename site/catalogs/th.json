@@ -325,6 +325,7 @@
   "text: That isn't your current password.": "รหัสผ่านปัจจุบันไม่ถูกต้อง",
   "text: That isn't your password.": "รหัสผ่านไม่ถูกต้อง",
   "text: That item has already come back.": "อุปกรณ์ชิ้นนี้ได้คืนแล้ว",
+  "text: That item has been lent to them again since, so this can't be undone.": "ครัวเรือนนี้ยืมอุปกรณ์ชิ้นนี้ใหม่แล้ว จึงยกเลิกการคืนครั้งนี้ไม่ได้",
   "text: That item is already marked as spare.": "บันทึกไว้แล้วว่ายินดีคืนอุปกรณ์ชิ้นนี้",
   "text: That item is kept for someone who has waited longer. Only the coordinator can lend out of turn.": "ชิ้นนี้กันไว้ให้บ้านที่รอมานานกว่า เฉพาะผู้ประสานงานเท่านั้นที่ให้ยืมข้ามคิวได้",
   "text: That item is no longer on the shelf.": "อุปกรณ์ชิ้นนี้ไม่ว่างแล้ว",

@@ -1,0 +1,88 @@
+// A loan is corrected by recording a return and lending again. However that's done, the household
+// keeps the day that it was promised.
+import calls { Seen }
+import test_tabs { css }
+import server/scenarios { TestClient }
+import ./account { signed_in }
+import ./equipment { add_item }
+import ./households { add_household }
+import ./lending { day, lend_to, loan_call }
+import ./loans { seen_loan }
+import ./main { play }
+import ./requests { add_request }
+import ./waiting
+
+with scenarios
+
+data Scene { admin: TestClient, som: Text, chair: Text }
+
+// Som had the wheelchair for 400 days, and was promised it until May 30. It's back on the shelf.
+fn returned_after_a_need() -> Scene {
+  admin = signed_in("admin")
+  (som, chair) = (add_household(admin, "Som"), add_item(admin, "WC-1"))
+  lend_to(admin, som, chair, on: "2026-01-25")
+  expect admin.send(Server.loans.record_need(seen_loan(admin, som))) == day("2027-05-30")
+  admin.send(Server.loans.record_return(seen_loan(admin, som)))
+  Scene { admin, som, chair }
+}
+
+test "correcting a loan's date keeps the guarantee that a continuing need gave" {
+  play(() => {
+    Scene { admin, som, chair } = returned_after_a_need()
+    lend_to(admin, som, chair, on: "2025-12-26")
+    _ = add_request(admin, add_household(admin, "Dam"))
+    expect admin.send(Server.waiting.requests())[0].step == :wait(day("2027-05-30"))
+    expect admin.send(Server.loans.of_household(som))[0].lent_on == day("2025-12-26")
+  })
+}
+
+test "so does correcting which wheelchair it was" {
+  play(() => {
+    Scene { admin, som, .. } = returned_after_a_need()
+    expect admin.send(loan_call(som, add_item(admin, "WC-2"), "2026-01-25")) == day("2027-05-30")
+  })
+}
+
+test "the guarantee doesn't pass to another household, or to another kind" {
+  play(() => {
+    Scene { admin, som, chair } = returned_after_a_need()
+    expect admin.send(loan_call(add_household(admin, "Dam"), chair, "2026-01-01"))
+      == day("2026-04-01")
+    expect admin.send(loan_call(som, add_item(admin, "WK-1", :walker), "2026-01-01"))
+      == day("2026-03-02")
+  })
+}
+
+test "the volunteer is shown the day that's kept, before and after lending" with test_tabs {
+  play(() => {
+    Scene { admin, som, .. } = returned_after_a_need()
+    tab = admin.open_tab("/households/{som}")
+    tab.click("Lend an item")
+    tab.type("Lent on", "2025-12-26")
+    expect tab.is_visible("They won't be asked for it until after May 30, 2027.")
+    tab.click("Record the loan")
+    expect tab.texts(css(".diary p"))[0]
+      == "Wheelchair WC-1 was lent on Dec 26, 2025, and guaranteed until May 30, 2027."
+  })
+}
+
+test "undoing a return can't bring back a loan that has been replaced, or its old offer" {
+  play(() => {
+    admin = signed_in("admin")
+    (som, chair) = (add_household(admin, "Som"), add_item(admin, "WC-1"))
+    lend_to(admin, som, chair, on: each("2026-01-25", "2027-03-01"))
+    admin.send(Server.loans.record_offer(seen_loan(admin, som)))
+    admin.send(Server.loans.record_return(seen_loan(admin, som)))
+    replaced = admin.send(Server.loans.returned_today(som))[0].version
+
+    lend_to(admin, som, chair)
+    admin.send(Server.loans.record_return(seen_loan(admin, som)))
+    expect admin.send(Server.loans.undo_return(Seen.of(replaced))) fails e and e.kind is :invalid
+
+    [latest] = admin.send(Server.loans.returned_today(som)) else panic("only one can be undone")
+    admin.send(Server.loans.undo_return(Seen.of(latest.version)))
+    expect admin.send(Server.loans.of_household(som))
+        .map(it => (it.guaranteed_until, it.offered_on))
+      == [(day("2027-05-30"), none)]
+  })
+}
