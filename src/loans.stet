@@ -7,6 +7,7 @@ import ./access
 import ./book { Days, Event, Loan, Note, Thing }
 import ./diary
 import ./equipment
+import ./roles
 import ./state { State }
 
 // A loan as someone saw it. A mutation takes this in place of an id, and refuses if the loan has
@@ -78,6 +79,26 @@ export mutation record_need(
   seen: Seen<Version>,
   note: Note = "",
 ) -> Date {
+  // The household is promised a whole period from today, and that's what's saved.
+  claim if succeeds {
+    db.loans.row(seen.value.id) is some(saved)
+      and saved.period_began == village_date(tx.now)
+      and saved.guaranteed_until == result
+      and time.days_between(saved.period_began, result) >= db.periods.for_kind(saved.kind)
+      and saved.offered_on is none
+      and saved.returned_on is none
+  }
+
+  // The answer is never refused to someone who may give it, about a loan that could be asked for.
+  claim if (old db).loans.row(seen.value.id) is some(was)
+      and (old db).households.row(was.household_id) is some(household)
+      and (household.owner == user.id or roles.is_coordinator(user.role))
+      and was.revision == seen.value.revision
+      and was.returned_on is none
+      and (was.offered_on is not none or was.guaranteed_until < village_date((old tx).now)) {
+    succeeds
+  }
+
   (loan, today) = (open_loan(db, user, seen), village_date(tx.now))
   if loan.offered_on is none and today <= loan.guaranteed_until {
     fail calls.invalid("This loan is still guaranteed, so there's no need to ask about it.")
@@ -92,6 +113,8 @@ export mutation record_need(
 // If the coordinator has shortened the period, a household that offered early may still have more
 // than a whole new one left. It keeps that.
 fn restart_period(loan: Loan, today: Date, length: Days) -> Loan {
+  claim time.days_between(today, result.guaranteed_until) >= length
+
   guaranteed_until = max(loan.guaranteed_until, period_end(today, length))
   Loan { ..loan, period_began: today, guaranteed_until, offered_on: none }
 }
@@ -169,6 +192,10 @@ fn is_replaced(db: State, id: Str, loan: Loan) -> Bool {
 
 // Returns the loan if the user may change it, it's still out, and it's as they saw it.
 fn open_loan(db: State, user: User, seen: Seen<Version>) -> Loan {
+  claim if succeeds {
+    db.loans.row(seen.value.id) == result and result.returned_on is none
+  }
+
   loan = access.loan(db, user, seen.value.id)
   if loan.returned_on is not none { fail calls.invalid("That item has already come back.") }
   seen.check_unchanged(Version { id: seen.value.id, revision: loan.revision })

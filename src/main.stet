@@ -17,8 +17,13 @@ import ./people
 import ./routes
 import ./state { database }
 
-// Only these can look inside a private row, and each has a claim about whom it does that for.
-claim never uses private_rows.read_as except [access.read_contact, access.read_entry]
+// Only these can look inside a private row. The first two have a claim about whom they do that for,
+// and the rules send nothing to anyone.
+claim never uses private_rows.read_as except [
+  access.read_contact,
+  access.read_entry,
+  state.State.rules,
+]
 
 fn main() {
   system.private_file_modes()  // so that this machine's other users can't read what it saves

@@ -1,8 +1,9 @@
 // The rules that every change has to follow, whichever mutation made it. Each compares the State
 // before the change with the State after it. `State.rules` names them and enforces them.
 import time { Date }
+import server/private_rows { Private }
 import ../share/days { period_end }
-import ./book { Item, Kind, Loan }
+import ./book { Entry, Event, Item, Kind, Loan, Thing }
 import ./line
 import ./state { State }
 
@@ -148,4 +149,71 @@ fn loans_of(db: State, household_id: Str) -> List<Loan> {
 
 fn is_returned(loan: Loan, kind: Kind) -> Bool {
   loan.kind == kind and loan.returned_on is not none
+}
+
+// ## The loans say what the diary does
+
+// The rule about restarts only judges a loan whose dates have changed. This one starts from the
+// household's answer, so it notices if nothing was done about it.
+pub fn needs_restart_periods(before: State, after: State, today: Date) -> Bool {
+  after.diary.all_changes(before.diary, (key, _, entry) => {
+    some(:still_needed(thing, until)) = event_of(entry) else return true
+    is_loan_saved(before, after, key.0, thing, loan => {
+      (loan.period_began, loan.guaranteed_until) == (today, until)
+        and time.days_between(today, until) >= before.periods.for_kind(loan.kind)
+        and loan.offered_on is none
+    })
+  })
+}
+
+// The spare mark is all that lets a household be asked within its guarantee.
+pub fn spare_marks_follow_offers(before: State, after: State, today: Date) -> Bool {
+  marks_are_offers = after.loans.all_changes(before.loans, (_, old_loan, new_loan) => {
+    loan = new_loan else return true
+    if loan.offered_on is none or loan.offered_on == old_loan?.offered_on { return true }
+    household_id = loan.household_id
+    loan.offered_on == today
+      and after.diary.count_under(household_id) > before.diary.count_under(household_id)
+      and after.diary.all_changes(before.diary, (key, _, entry) => {
+        key.0 != household_id or (event_of(entry) is some(:offered(thing)) and is_out(after, loan, thing))
+      })
+  })
+
+  offers_are_marked = after.diary.all_changes(before.diary, (key, _, entry) => {
+    (thing, mark): (Thing, Date?) = match event_of(entry) {
+      some(:offered(thing)) => (thing, some(today))
+      some(:offer_withdrawn(thing)) => (thing, none)
+      else => return true
+    }
+
+    is_loan_saved(before, after, key.0, thing, loan => loan.offered_on == mark)
+  })
+
+  marks_are_offers and offers_are_marked
+}
+
+// Whether this change saves the household's loan of `thing`, in a way that passes the test.
+fn is_loan_saved(
+  before: State,
+  after: State,
+  household_id: Str,
+  thing: Thing,
+  is_right: fn(Loan) -> Bool,
+) -> Bool {
+  not after.loans.all_changes(before.loans, (_, _, new_loan) => {
+    loan = new_loan else return true
+    not (loan.household_id == household_id and is_out(after, loan, thing) and is_right(loan))
+  })
+}
+
+fn event_of(stored: Private<Entry>?) -> Event? {
+  entry = try stored
+  entry.read(private_rows.read_as(entry.owner))?.event
+}
+
+// Whether this loan is of the item that a diary calls `thing`, and hasn't come back.
+fn is_out(db: State, loan: Loan, thing: Thing) -> Bool {
+  loan.returned_on is none
+    and db.items.get(loan.item_id) is some(item)
+    and (item.kind, item.label) == (thing.kind, thing.label)
 }

@@ -113,5 +113,17 @@ pub State is saved_state.Stored {
       rules.guarantees_outlast_returns(before, after),
     )
     proved require kept_after_returns
+
+    kept_needs = tx.keeps_rule(
+      "a continuing need starts the period again",
+      rules.needs_restart_periods(before, after, village_date(tx.now)),
+    )
+    proved require kept_needs
+
+    kept_marks = tx.keeps_rule(
+      "a loan is marked spare when its household offers it, and only then",
+      rules.spare_marks_follow_offers(before, after, village_date(tx.now)),
+    )
+    proved require kept_marks
   }
 }

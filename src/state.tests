@@ -37,13 +37,18 @@ fn household_of(volunteer_id: Str) -> Private<Household> {
   Private(volunteer_id, Household { contact: book.Contact { name: "Grandmother Som" } })
 }
 
-// Returns whether the rules let `user_id` make this edit on day 100. "admin" is the coordinator.
 fn is_allowed(user_id: Str, before: State = sample_state(), make_edit: fn(edit State)) -> Bool {
+  broken_rule(user_id, before, make_edit) is none
+}
+
+// Returns the name of the first rule that `user_id` breaks by making this edit on day 100. "admin"
+// is the coordinator.
+fn broken_rule(user_id: Str, before: State = sample_state(), make_edit: fn(edit State)) -> Text? {
   role: Role = if user_id == "admin" { :coordinator } else { :volunteer }
   var after = copy before, tx = saved_state.fake_tx(user_id, day(100).start_of_day(), role.rank())
   make_edit(edit after)
   saved_state.run_rules(before, after, edit tx)
-  tx.broken_rule is none
+  tx.broken_rule.map(broken => "{broken.text()}")
 }
 
 test "only the coordinator sets someone else's name" {
@@ -108,11 +113,16 @@ test "a new loan is guaranteed for the whole period" {
 
 test "a period that starts again runs in full from today" {
   (until, offered_on) = each((190, none), (189, none), (190, some(day(99))))
-  is_restarted = is_allowed("ann", db => change_loan(edit db, loan => {
+  broken = broken_rule("ann", db => change_loan(edit db, loan => {
     loan = Loan { ..loan, period_began: day(100), guaranteed_until: day(until), offered_on }
   }))
 
-  expect is_restarted == (until == 190 and offered_on is none)
+  is_in_full = until == 190 and offered_on is none
+  expect if is_in_full {
+    broken is none
+  } else {
+    broken == "a period that starts again runs in full from today"
+  }
 }
 
 test "a guarantee is never cut short" {
@@ -158,4 +168,94 @@ test "undoing a return doesn't bring back a shorter guarantee" {
   before.loans.put("first", Loan { ..loan_of("chair", until), returned_on: day(100) })
   expect is_allowed("ann", before, db => db.loans.put("first", loan_of("chair", until)))
     == (until == 150)
+}
+
+const chair = book.Thing { kind: :wheelchair, label: "WC-1" }
+const other_chair = book.Thing { kind: :wheelchair, label: "WC-2" }
+
+fn write(edit db: State, event: book.Event, household_id: Str = "som") {
+  entry = Entry { day: day(100), author_id: "ann", event, note: "" }
+  db.diary.insert((household_id, "2"), Private(household_id, entry))
+}
+
+fn with_an_offer() -> State {
+  var sample = sample_state()
+  change_loan(edit sample, loan => { loan.offered_on = day(99) })
+  sample
+}
+
+test "a continuing need starts the period again" {
+  rule = "a continuing need starts the period again"
+  (thing, told) = each((chair, 190), (other_chair, 190), (chair, 191))
+  broken = broken_rule("ann", db => {
+    write(edit db, :still_needed(thing, day(told)))
+    change_loan(edit db, loan => {
+      loan = Loan { ..loan, period_began: day(100), guaranteed_until: day(190) }
+    })
+  })
+
+  expect if (thing, told) == (chair, 190) { broken is none } else { broken == rule }
+}
+
+test "a continuing need can't leave the dates as they were" {
+  told = day(each(90, 190))
+  expect broken_rule("ann", with_an_offer(), db => {
+    write(edit db, :still_needed(chair, told))
+    change_loan(edit db, loan => { loan.offered_on = none })
+  }) == "a continuing need starts the period again"
+}
+
+test "a second continuing need on one day still takes back the offer, and gets a whole period" {
+  var before = with_an_offer()
+  (until, is_taken_back) = each((190, true), (190, false), (189, true))
+  change_loan(edit before, loan => {
+    loan = Loan { ..loan, period_began: day(100), guaranteed_until: day(until) }
+  })
+
+  is_saved = is_allowed("ann", before, db => {
+    write(edit db, :still_needed(chair, day(until)))
+    change_loan(edit db, loan => {
+      loan.revision += 1
+      if is_taken_back { loan.offered_on = none }
+    })
+  })
+
+  expect is_saved == (until == 190 and is_taken_back)
+}
+
+const marks_rule = "a loan is marked spare when its household offers it, and only then"
+
+fn mark_spare(edit db: State, on: Int = 100) {
+  change_loan(edit db, loan => { loan.offered_on = day(on) })
+}
+
+test "a spare mark needs today's offer of that item, in that household's diary" {
+  expect is_allowed("ann", db => {
+    mark_spare(edit db)
+    write(edit db, :offered(chair))
+  })
+
+  expect broken_rule("admin", db => mark_spare(edit db)) == marks_rule
+
+  (event, household_id, on): (book.Event, Str, Int) = each(
+    (:noted, "som", 100),
+    (:offered(other_chair), "som", 100),
+    (:offered(chair), "dam", 100),
+    (:offered(chair), "som", 99),
+  )
+
+  expect broken_rule("admin", db => {
+    mark_spare(edit db, on)
+    write(edit db, event, household_id)
+  }) == marks_rule
+}
+
+test "an offer leaves a spare mark, and taking it back removes that" {
+  expect broken_rule("ann", db => write(edit db, :offered(chair))) == marks_rule
+  expect broken_rule("ann", with_an_offer(), db => write(edit db, :offer_withdrawn(chair)))
+    == marks_rule
+  expect is_allowed("ann", with_an_offer(), db => {
+    write(edit db, :offer_withdrawn(chair))
+    change_loan(edit db, loan => { loan.offered_on = none })
+  })
 }
