@@ -69,6 +69,12 @@ export mutation lend(user: User, edit db: State, edit tx: Tx, wanted: NewLoan) -
 
 // Returns the item's kind, if the loan may be made.
 fn check_loan(db: State, user: User, wanted: NewLoan, today: Date) -> Kind {
+  claim if succeeds {
+    db.items.row(wanted.item_id) is some(found)
+      and (found.kind, found.condition) == (result, :usable)
+      and db.loans.count_by(it => it.item_out, wanted.item_id) == 0
+  }
+
   household = access.household(db, user, wanted.household_id)
   check_date(wanted.lent_on, today)
   if wanted.request_id is some(id) { _ = access.request(db, user, id) }

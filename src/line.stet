@@ -3,6 +3,7 @@ import time { Date }
 import ./asking { Candidate, Step }
 import ./book { Kind, Request }
 import ./equipment
+import ./rules
 import ./state { State }
 
 // These have their ids, and the one that has waited longest is first.
@@ -21,18 +22,22 @@ pub fn request_of(db: State, kind: Kind, household_id: Str) -> Text? {
   requests(db, kind).first_where(((_, request)) => request.household_id == household_id)?.0
 }
 
-// The ids of the items that could be lent now.
-pub fn shelf(db: State, kind: Kind) -> List<Text> {
+// How many items could be lent now.
+fn shelf_size(db: State, kind: Kind) -> Size {
+  claim result == rules.count_on_shelf(db, kind)
+
   db.items.all()
-    .keys()
-    .filter(id => db.items.get(id)?.kind == kind and equipment.is_on_shelf(db, id))
+    .to_list()
+    .count(((id, item)) => item.kind == kind and equipment.is_on_shelf(db, id))
 }
 
 // Whether the shelf has an item for this household, after one for each that's ahead of it.
 pub fn is_turn_of(db: State, kind: Kind, household_id: Str) -> Bool {
+  claim result == rules.may_have_one(db, kind, household_id)
+
   waiting = waiting_households(db, kind)
   ahead = waiting.find_where(id => id == household_id) else waiting.size
-  ahead < shelf(db, kind).size
+  ahead < shelf_size(db, kind)
 }
 
 pub fn candidates(db: State, kind: Kind) -> List<Candidate> {
@@ -61,5 +66,5 @@ pub fn steps(db: State, kind: Kind, today: Date) -> List<Step> {
     }
   }
 
-  asking.plan(waiting_households(db, kind), shelf(db, kind).size, candidates(db, kind), today)
+  asking.plan(waiting_households(db, kind), shelf_size(db, kind), candidates(db, kind), today)
 }

@@ -4,7 +4,6 @@ import time { Date }
 import server/private_rows { Private }
 import ../share/days { period_end }
 import ./book { Entry, Event, Item, Kind, Loan, Thing }
-import ./line
 import ./state { State }
 
 // Whoever is making the change.
@@ -55,7 +54,25 @@ pub fn may_record(before: State, after: State, author: Author) -> Bool {
 pub fn may_lend(before: State, after: State, author: Author) -> Bool {
   author.is_coordinator or after.loans.all_changes(before.loans, (_, old_loan, new_loan) => {
     (none, some(loan)) = (old_loan, new_loan) else return true
-    line.is_turn_of(before, loan.kind, loan.household_id)
+    may_have_one(before, loan.kind, loan.household_id)
+  })
+}
+
+// The shelf is kept for the front of the line, and anyone may have what's left over. This and
+// `count_on_shelf` read the rows themselves, so that a mistake in line.stet can't change the rule
+// too.
+pub fn may_have_one(db: State, kind: Kind, household_id: Str) -> Bool {
+  waiting = db.requests.all().to_list().filter(((_, request)) => request.kind == kind)
+  on_shelf = count_on_shelf(db, kind)
+  on_shelf > waiting.size
+    or waiting[..on_shelf].any(((_, request)) => request.household_id == household_id)
+}
+
+pub fn count_on_shelf(db: State, kind: Kind) -> Size {
+  db.items.all().to_list().count(((id, item)) => {
+    item.kind == kind
+      and item.condition is :usable
+      and db.loans.count_by(it => it.item_out, id) == 0
   })
 }
 
@@ -175,7 +192,8 @@ pub fn spare_marks_follow_offers(before: State, after: State, today: Date) -> Bo
     loan.offered_on == today
       and after.diary.count_under(household_id) > before.diary.count_under(household_id)
       and after.diary.all_changes(before.diary, (key, _, entry) => {
-        key.0 != household_id or (event_of(entry) is some(:offered(thing)) and is_out(after, loan, thing))
+        key.0 != household_id
+          or (event_of(entry) is some(:offered(thing)) and is_out(after, loan, thing))
       })
   })
 

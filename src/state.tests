@@ -259,3 +259,41 @@ test "an offer leaves a spare mark, and taking it back removes that" {
     change_loan(edit db, loan => { loan.offered_on = none })
   })
 }
+
+fn request_for(household_id: Str, kind: book.Kind = :wheelchair) -> Request {
+  Request { household_id, kind, made_on: day(99) }
+}
+
+// One wheelchair is out, and one is on the shelf.
+test "it's a household's turn if there's one for it after those ahead of it in that kind's line" {
+  var before = sample_state()
+  (first, second, third_item, is_their_turn): (Request, Request, book.Condition, Bool) = each(
+    (request_for("som"), request_for("dam"), :retired, true),
+    (request_for("dam"), request_for("som"), :retired, false),
+    (request_for("dam"), request_for("som"), :in_repair, false),
+    (request_for("dam"), request_for("som"), :usable, true),
+    (request_for("dam"), request_for("noi"), :usable, false),
+    (request_for("dam", :bed), request_for("som"), :retired, true),
+    (request_for("som", :bed), request_for("dam"), :retired, false),
+  )
+
+  before.requests.insert("1", first)
+  before.requests.insert("2", second)
+  before.items.insert("third", Item {
+    kind: :wheelchair,
+    label: "WC-3",
+    note: "",
+    condition: third_item,
+  })
+
+  before.items.insert("bed", Item { kind: :bed, label: "BED-1", note: "" })
+  expect is_allowed("ann", before, db => lend_other(edit db)) == is_their_turn
+}
+
+// Lends Som the second wheelchair, which meets their request for one.
+fn lend_other(edit db: State) {
+  db.loans.put("new", loan_of("other", until: 90))
+  for (id, request) in db.requests.all().to_list() {
+    if request == request_for("som") { db.requests.remove(id) }
+  }
+}
