@@ -42,7 +42,8 @@ export mutation add(
   details: ItemDetails,
 ) -> Text {
   id = tx.new_id()
-  save(edit db, id, kind, details)
+  item = checked_item(db, id, kind, details)
+  db.items.insert(id, item)
   id
 }
 
@@ -58,17 +59,18 @@ export mutation update(
     fail calls.invalid("This is with a household. Record its return first.")
   }
 
-  save(edit db, id, item.kind, details)
+  edited = checked_item(db, id, item.kind, details)
+  db.items.put(id, edited)
   details
 }
 
-fn save(edit db: State, id: Str, kind: Kind, details: ItemDetails) {
+fn checked_item(db: State, id: Str, kind: Kind, details: ItemDetails) -> Item {
   ItemDetails { label, note, condition } = details
   if db.items.find(it => it.label, unicode.name_key(label)) is some((other, _)) and other != id {
     fail calls.invalid("Another item already has that label.", field: "label")
   }
 
-  db.items.put(id, Item { kind, label, note, condition })
+  Item { kind, label, note, condition }
 }
 
 fn is_lent(db: State, item_id: Str) -> Bool { db.loans.count_by(it => it.item_out, item_id) > 0 }

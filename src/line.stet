@@ -17,7 +17,15 @@ pub fn waiting_households(db: State, kind: Kind) -> List<Text> {
 
 // The id of this household's request, if it has one.
 pub fn request_of(db: State, kind: Kind, household_id: Str) -> Text? {
-  claim if result is some(id) { db.requests.row(id)?.household_id == household_id }
+  claim if result is some(id) {
+    db.requests.row(id) is some(found) and (found.household_id, found.kind) == (household_id, kind)
+  } else {
+    every id: Text {
+      if db.requests.row(id) is some(other) {
+        other.household_id != household_id or other.kind != kind
+      }
+    }
+  }
 
   requests(db, kind).first_where(((_, request)) => request.household_id == household_id)?.0
 }

@@ -3,7 +3,7 @@
 import time { Date }
 import server/private_rows { Private }
 import ../share/days { period_end }
-import ./book { Entry, Event, Item, Kind, Loan, Thing }
+import ./book { Entry, Event, Item, Kind, Loan, Request, Thing }
 import ./state { State }
 
 // Whoever is making the change.
@@ -86,14 +86,6 @@ fn acts_for(db: State, author: Author, household_id: Text?) -> Bool {
 
 pub fn diaries_only_grow(before: State, after: State) -> Bool {
   after.diary.all_old_rows(before.diary, _ => false)
-}
-
-pub fn items_have_one_borrower(before: State, after: State) -> Bool {
-  after.loans.all_new_values(
-    before.loans,
-    loan => (loan.item_id, loan.returned_on is none),
-    ((item_id, is_out)) => not is_out or after.loans.count_by(it => it.item_out, item_id) <= 1,
-  )
 }
 
 // It's only guaranteed for longer if it keeps the day that an earlier loan had.
@@ -234,4 +226,86 @@ fn is_out(db: State, loan: Loan, thing: Thing) -> Bool {
   loan.returned_on is none
     and db.items.get(loan.item_id) is some(item)
     and (item.kind, item.label) == (thing.kind, thing.label)
+}
+
+// ## The line
+
+// The order of the ids is the order of the line.
+pub fn requests_join_the_end(before: State, after: State) -> Bool {
+  after.requests.all_changes(before.requests, (id, old_request, _) => {
+    old_request is not none or before.requests.all().after(id).count() == 0
+  })
+}
+
+// Otherwise a request could be handed on, or moved to another line, with its place.
+pub fn requests_are_fixed(before: State, after: State) -> Bool {
+  after.requests.all_changes(before.requests, (_, old_request, new_request) => {
+    old_request is none or new_request is none
+  })
+}
+
+// If the request stayed, someone would be asked for an item that's no longer needed.
+pub fn loans_meet_requests(before: State, after: State) -> Bool {
+  after.loans.all_changes(before.loans, (_, old_loan, new_loan) => {
+    (none, some(loan)) = (old_loan, new_loan) else return true
+    was_waiting = before.requests.all().keys().any(id => is_met_by(before.requests.get(id), loan))
+    none_is_removed = after.requests.all_changes(before.requests, (_, old_request, new_request) => {
+      new_request is not none or not is_met_by(old_request, loan)
+    })
+
+    not (was_waiting and none_is_removed)
+  })
+}
+
+fn is_met_by(request: Request?, loan: Loan) -> Bool {
+  request?.household_id == loan.household_id and request?.kind == loan.kind
+}
+
+// Undoing a return takes an item from the shelf whoever is waiting, so it's only for today's slip.
+pub fn returns_stand(before: State, after: State, today: Date) -> Bool {
+  after.loans.all_changes(before.loans, (_, old_loan, new_loan) => {
+    (some(was), some(loan)) = (old_loan, new_loan) else return true
+    loan.returned_on == was.returned_on
+      or (was.returned_on is none and loan.returned_on == today)
+      or (was.returned_on == today and loan.returned_on is none)
+  })
+}
+
+// ## What's true of all the rows, whenever they were saved
+
+pub fn items_have_one_borrower(before: State, after: State) -> Bool {
+  after.loans.all_new_values(
+    before.loans,
+    loan => (loan.item_id, loan.returned_on is none),
+    ((item_id, is_out)) => not is_out or after.loans.count_by(it => it.item_out, item_id) <= 1,
+  )
+}
+
+// This can be broken from either side, by lending an item or by setting it aside.
+pub fn lent_items_are_usable(before: State, after: State) -> Bool {
+  lends_usable_items = after.loans.all_new_values(
+    before.loans,
+    loan => (loan.item_id, loan.returned_on is none),
+    ((item_id, is_out)) => not is_out or after.items.get(item_id)?.condition == :usable,
+  )
+
+  sets_aside_free_items = after.items.all_changes(before.items, (id, old_item, item) => {
+    if old_item?.condition != :usable or item?.condition == :usable { return true }
+
+    // The rule above means that it can't have had two borrowers, but a proof starts from any rows.
+    after.loans.count_by(it => it.item_out, id) == 0
+      or before.loans.count_by(it => it.item_out, id) > 1
+  })
+
+  lends_usable_items and sets_aside_free_items
+}
+
+pub fn households_wait_once(before: State, after: State) -> Bool {
+  after.requests.all_changes(before.requests, (id, _, new_request) => {
+    request = new_request else return true
+    after.requests.all().keys().all(other_id => {
+      other = after.requests.get(other_id) else return true
+      other_id == id or other.household_id != request.household_id or other.kind != request.kind
+    })
+  })
 }

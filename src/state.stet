@@ -82,12 +82,6 @@ pub State is saved_state.Stored {
       tx.keeps_rule("a diary's entries are never changed", rules.diaries_only_grow(before, after))
     proved require kept_diaries
 
-    kept_one_borrower = tx.keeps_rule(
-      "an item is with one household at a time",
-      rules.items_have_one_borrower(before, after),
-    )
-    proved require kept_one_borrower
-
     kept_turns =
       tx.keeps_rule("only the coordinator lends out of turn", rules.may_lend(before, after, author))
     proved require kept_turns
@@ -125,5 +119,46 @@ pub State is saved_state.Stored {
       rules.spare_marks_follow_offers(before, after, village_date(tx.now)),
     )
     proved require kept_marks
+
+    // A proof doesn't know that new ids come in order, so this one is only checked.
+    tx.guard_rule("a request joins the end of the line", rules.requests_join_the_end(before, after))
+
+    kept_requests =
+      tx.keeps_rule("a request is never edited", rules.requests_are_fixed(before, after))
+    proved require kept_requests
+
+    kept_met_requests = tx.keeps_rule(
+      "a request that's met leaves the line",
+      rules.loans_meet_requests(before, after),
+    )
+    proved require kept_met_requests
+
+    kept_returns = tx.keeps_rule(
+      "a return is dated today, and can only be undone today",
+      rules.returns_stand(before, after, village_date(tx.now)),
+    )
+    proved require kept_returns
+  }
+
+  // These are enforced and proved in the same way. A new release also tests them on the rows that
+  // it starts with.
+  fn invariants(before: State, after: State, edit checks: saved_state.Checks) {
+    kept_one_borrower = checks.keeps_rule(
+      "an item is with one household at a time",
+      rules.items_have_one_borrower(before, after),
+    )
+    proved require kept_one_borrower
+
+    kept_usable = checks.keeps_rule(
+      "an item that's retired or in repair isn't lent",
+      rules.lent_items_are_usable(before, after),
+    )
+    proved require kept_usable
+
+    kept_one_place = checks.keeps_rule(
+      "a household has one place in each line",
+      rules.households_wait_once(before, after),
+    )
+    proved require kept_one_place
   }
 }

@@ -260,6 +260,63 @@ test "an offer leaves a spare mark, and taking it back removes that" {
   })
 }
 
+test "a request joins the end of the line, and is never edited" {
+  var before = sample_state()
+  before.requests.insert("2", request_for("som"))
+  expect is_allowed("admin", before, db => db.requests.put("3", request_for("dam")))
+  expect broken_rule("admin", before, db => db.requests.put("1", request_for("dam")))
+    == "a request joins the end of the line"
+  expect broken_rule("admin", before, db => db.requests.put("2", request_for("dam")))
+    == "a request is never edited"
+}
+
+test "a request that's met leaves the line" {
+  var before = sample_state()
+  before.requests.insert("1", request_for("som"))
+  before.requests.insert("2", request_for("som", :bed))
+  expect is_allowed("ann", before, db => lend_other(edit db))
+  expect broken_rule("ann", before, db => {
+    db.loans.put("new", loan_of("other", until: 90))
+    if each(true, false) { db.requests.remove("2") }
+  }) == "a request that's met leaves the line"
+}
+
+test "a household has one place in each line" {
+  var before = sample_state()
+  before.requests.insert("1", request_for("som"))
+  expect is_allowed("ann", before, db => db.requests.put("2", request_for("som", :bed)))
+  expect broken_rule("ann", before, db => db.requests.put("2", request_for("som")))
+    == "a household has one place in each line"
+}
+
+test "a return is dated today, and can only be undone today" {
+  var before = sample_state(), returned_on = day(each(99, 100))
+  expect is_allowed("ann", db => change_loan(edit db, loan => { loan.returned_on = returned_on }))
+    == (returned_on == day(100))
+
+  change_loan(edit before, loan => { loan.returned_on = returned_on })
+  expect is_allowed("ann", before, db => change_loan(edit db, loan => { loan.returned_on = none }))
+    == (returned_on == day(100))
+}
+
+fn set_condition(edit db: State, item_id: Str, condition: book.Condition) {
+  _ = db.items.update(item_id, item => { item.condition = condition })
+}
+
+test "an item that's retired or in repair isn't lent, however that would come about" {
+  rule = "an item that's retired or in repair isn't lent"
+  condition: book.Condition = each(:in_repair, :retired)
+  expect broken_rule("admin", db => set_condition(edit db, "chair", condition)) == rule
+  expect broken_rule("admin", db => db.items.remove("chair")) == rule
+
+  var before = after_a_return()
+  set_condition(edit before, "chair", condition)
+  expect broken_rule("admin", before, db => db.loans.put("new", loan_of("chair", until: 150)))
+    == rule
+  expect broken_rule("admin", before, db => db.loans.put("loan", loan_of("chair", until: 150)))
+    == rule
+}
+
 fn request_for(household_id: Str, kind: book.Kind = :wheelchair) -> Request {
   Request { household_id, kind, made_on: day(99) }
 }
