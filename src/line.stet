@@ -1,17 +1,22 @@
 // The line for one kind of item: who is waiting, what's on the shelf, and what's out.
 import time { Date }
 import ./asking { Candidate, Step }
-import ./book { Kind, Request }
+import ./book { Kind, Loan, Request }
 import ./equipment
+import ./promises { Target }
 import ./rules
 import ./state { State }
 
 // These have their ids, and the one that has waited longest is first.
 pub fn requests(db: State, kind: Kind) -> List<(Text, Request)> {
+  claim result == promises.line_for(db, kind)
+
   db.requests.all().to_list().filter(((_, request)) => request.kind == kind)
 }
 
 pub fn waiting_households(db: State, kind: Kind) -> List<Text> {
+  claim result == promises.line_for(db, kind).map(((_, request)) => request.household_id)
+
   requests(db, kind).map(((_, request)) => request.household_id)
 }
 
@@ -33,6 +38,7 @@ pub fn request_of(db: State, kind: Kind, household_id: Str) -> Text? {
 // How many items could be lent now.
 fn shelf_size(db: State, kind: Kind) -> Size {
   claim result == rules.count_on_shelf(db, kind)
+  claim result == promises.on_shelf(db, kind)
 
   db.items.all()
     .to_list()
@@ -49,6 +55,19 @@ pub fn is_turn_of(db: State, kind: Kind, household_id: Str) -> Bool {
 }
 
 pub fn candidates(db: State, kind: Kind) -> List<Candidate> {
+  claim every candidate in result {
+    db.loans.row(candidate.loan_id) is some(loan)
+      and loan.kind == kind
+      and loan.returned_on is none
+      and candidate == as_candidate(candidate.loan_id, loan)
+  }
+
+  claim every id: Text {
+    if db.loans.row(id) is some(loan) and loan.kind == kind and loan.returned_on is none {
+      result.has(as_candidate(id, loan))
+    }
+  }
+
   out = db.loans.all()
     .to_list()
     .filter(((_, loan)) => loan.kind == kind and loan.returned_on is none)
@@ -74,5 +93,25 @@ pub fn steps(db: State, kind: Kind, today: Date) -> List<Step> {
     }
   }
 
+  claim promises.is_fair(db, kind, today, result.map(target_of))
+
   asking.plan(waiting_households(db, kind), shelf_size(db, kind), candidates(db, kind), today)
+}
+
+pub spec fn target_of(step: Step) -> Target {
+  match step {
+    :take_from_shelf => :shelf
+    :ask(chosen) => :loan(chosen.loan_id)
+    :wait => :nothing
+  }
+}
+
+spec fn as_candidate(id: Text, loan: Loan) -> Candidate {
+  Candidate {
+    loan_id: id,
+    household_id: loan.household_id,
+    lent_on: loan.lent_on,
+    guaranteed_until: loan.guaranteed_until,
+    is_offered: loan.offered_on is not none,
+  }
 }

@@ -1,0 +1,92 @@
+// What the waiting list has to say, given the saved book. The claims in line.stet and waiting.stet
+// are stated in these terms. None of it is run, and it calls none of the code that it judges.
+import time { Date }
+import ./book { Kind, Loan, Request }
+import ./state { State }
+
+// What one request points to.
+pub type Target = shelf | loan(id: Text) | nothing
+
+// The requests for this kind, with their ids, and with the one that was made first at the front.
+pub spec fn line_for(db: State, kind: Kind) -> [(Text, Request)] {
+  db.requests.entries().filter(((_, request)) => request.kind == kind)
+}
+
+// How many items of this kind are fit to lend, and aren't out on any loan.
+pub spec fn on_shelf(db: State, kind: Kind) -> Int {
+  db.items.entries().count(((id, item)) => {
+    item.kind == kind
+      and item.condition is :usable
+      and db.loans.rows_with(it => it.item_out, id).size() == 0
+  })
+}
+
+// `targets` has one for each request in the line.
+pub spec fn is_fair(db: State, kind: Kind, today: Date, targets: [Target]) -> Bool {
+  targets.size == line_for(db, kind).size
+    and uses_shelf_first(db, kind, targets)
+    and asks_only_who_may_be_asked(db, kind, today, targets)
+    and asks_each_once(targets)
+    and passes_nobody_over(db, kind, today, targets)
+}
+
+pub spec fn uses_shelf_first(db: State, kind: Kind, targets: [Target]) -> Bool {
+  every i in 0..targets.size { (targets[i] is :shelf) == (i < on_shelf(db, kind)) }
+}
+
+pub spec fn asks_only_who_may_be_asked(
+  db: State,
+  kind: Kind,
+  today: Date,
+  targets: [Target],
+) -> Bool {
+  every i in 0..targets.size {
+    if targets[i] is :loan(id) {
+      db.loans.row(id) is some(loan) and may_ask(db, kind, today, loan, i)
+    }
+  }
+}
+
+pub spec fn asks_each_once(targets: [Target]) -> Bool {
+  every i in 0..targets.size {
+    every j in 0..i {
+      if targets[i] is :loan(_) { targets[j] != targets[i] }
+    }
+  }
+}
+
+// Any loan in the book that could be asked for on a request's behalf has gone to an earlier
+// request, or else this one points to a loan that's no later in the order.
+pub spec fn passes_nobody_over(db: State, kind: Kind, today: Date, targets: [Target]) -> Bool {
+  every i in 0..targets.size {
+    every other_id: Text {
+      if targets[i] is not :shelf
+          and db.loans.row(other_id) is some(other)
+          and may_ask(db, kind, today, other, i) {
+        (any j in 0..i { targets[j] == :loan(other_id) })
+          or (targets[i] is :loan(id)
+            and db.loans.row(id) is some(chosen)
+            and not comes_before(other, chosen))
+      }
+    }
+  }
+}
+
+// Whether this loan could be asked for, on behalf of the request at `place` in the line.
+pub spec fn may_ask(db: State, kind: Kind, today: Date, loan: Loan, place: Int) -> Bool {
+  line = line_for(db, kind)
+  wants_a_second = any (_, request) in line { request.household_id == loan.household_id }
+  loan.kind == kind
+    and loan.returned_on is none
+    and line.get(place)?.1.household_id != loan.household_id
+    and (loan.offered_on is not none or (loan.guaranteed_until < today and not wants_a_second))
+}
+
+// Offers come first, and then the oldest loans.
+pub spec fn comes_before(first: Loan, second: Loan) -> Bool {
+  if (first.offered_on is none) == (second.offered_on is none) {
+    first.lent_on < second.lent_on
+  } else {
+    first.offered_on is not none
+  }
+}
