@@ -8,6 +8,7 @@ import ./book { Kind }
 import ./diary
 import ./line
 import ./loans { ShownLoan }
+import ./promises { Target }
 import ./state { State }
 
 pub data Borrowing { household: ShownHousehold, loan: ShownLoan }
@@ -28,13 +29,34 @@ pub data ShownRequest {
 
 // Each kind's requests are in the order of its line.
 export query requests(user: User, db: State, now: Now) -> List<ShownRequest> {
-  Kind.all.flat_map(kind => requests_for(db, user, kind, village_date(now)))
+  claim succeeds
+    and every kind: Kind { is_line_of(db, kind, village_date(now), only(kind, result)) }
+  claim succeeds and does_no_harm(db, village_date(now), result)
+
+  today = village_date(now)
+  wheelchairs = requests_for(db, user, :wheelchair, today)
+  walkers = requests_for(db, user, :walker, today)
+  beds = requests_for(db, user, :bed, today)
+  proof lines_stay_apart(wheelchairs, walkers, beds)
+  wheelchairs + walkers + beds
 }
 
 fn requests_for(db: State, user: User, kind: Kind, today: Date) -> List<ShownRequest> {
+  claim is_line_of(db, kind, today, result)
+  claim does_no_harm(db, today, result)
+  claim every request in result {
+    request.kind == kind
+      and if request.step is :ask(asked) { db.loans.row(asked.loan.version.id)?.kind == kind }
+  }
+
   steps = line.steps(db, kind, today)
   var shown = List<ShownRequest>()
   for index, (id, request) in line.requests(db, kind) {
+    invariant shown.size == index
+    invariant every i in 0..index {
+      shows_request(db, kind, i, shown[i]) and target_of(shown[i]) == line.target_of(steps[i])
+    }
+
     shown.push(ShownRequest {
       id,
       kind,
@@ -46,6 +68,7 @@ fn requests_for(db: State, user: User, kind: Kind, today: Date) -> List<ShownReq
     })
   }
 
+  prove shown.map(target_of) == steps.map(line.target_of)
   shown
 }
 
@@ -72,6 +95,8 @@ export query order_of_asking(user: User, db: State, now: Now) -> List<Place> {
 }
 
 fn borrowing(db: State, user: User, candidate: Candidate, today: Date) -> Borrowing {
+  claim result.loan.version.id == candidate.loan_id and shows_loan(db, result)
+
   loan = db.loans.get(candidate.loan_id) else panic("a candidate is a saved loan")
   Borrowing {
     household: access.shown_household(db, user, loan.household_id),
@@ -83,4 +108,71 @@ fn next_guarantee_to_end(db: State, kind: Kind, today: Date) -> Date? {
   running =
     line.candidates(db, kind).filter(loan => not loan.is_offered and today <= loan.guaranteed_until)
   running.map(loan => loan.guaranteed_until).min()
+}
+
+// ## What's sent, as the claims state it
+
+// No household is asked twice about one loan, or within its guarantee without having offered. This
+// leaves out the order of asking, so that it still holds if that's wrong.
+spec fn does_no_harm(db: State, today: Date, shown: [ShownRequest]) -> Bool {
+  every i in 0..shown.size {
+    if target_of(shown[i]) is :loan(id) {
+      db.loans.row(id) is some(loan)
+        and (loan.offered_on is not none or loan.guaranteed_until < today)
+        and every j in 0..i { target_of(shown[j]) != :loan(id) }
+    }
+  }
+}
+
+spec fn is_line_of(db: State, kind: Kind, today: Date, shown: [ShownRequest]) -> Bool {
+  promises.is_fair(db, kind, today, shown.map(target_of))
+    and every i in 0..shown.size { shows_request(db, kind, i, shown[i]) }
+}
+
+spec fn target_of(request: ShownRequest) -> Target {
+  match request.step {
+    :take_from_shelf => :shelf
+    :ask(asked) => :loan(asked.loan.version.id)
+    :wait(_) => :nothing
+  }
+}
+
+spec fn shows_request(db: State, kind: Kind, place: Int, shown: ShownRequest) -> Bool {
+  promises.line_for(db, kind).get(place) is some((id, request))
+    and (shown.id, shown.kind, shown.position) == (id, kind, place + 1)
+    and shows_household(request.household_id, shown.household)
+    and if shown.step is :ask(asked) { shows_loan(db, asked) }
+}
+
+// The volunteer is sent to the household that has the item, with the dates that are in the book.
+spec fn shows_loan(db: State, shown: Borrowing) -> Bool {
+  db.loans.row(shown.loan.version.id) is some(loan)
+    and shows_household(loan.household_id, shown.household)
+    and (shown.loan.lent_on, shown.loan.guaranteed_until, shown.loan.offered_on)
+      == (loan.lent_on, loan.guaranteed_until, loan.offered_on)
+}
+
+spec fn shows_household(id: Text, shown: ShownHousehold) -> Bool {
+  if shown.own is some(own) { own.id == id }
+}
+
+spec fn only(kind: Kind, shown: [ShownRequest]) -> [ShownRequest] {
+  shown.filter(request => request.kind == kind)
+}
+
+proof fn lines_stay_apart(
+  wheelchairs: [ShownRequest],
+  walkers: [ShownRequest],
+  beds: [ShownRequest],
+) {
+  require every request in wheelchairs { request.kind is :wheelchair }
+  require every request in walkers { request.kind is :walker }
+  require every request in beds { request.kind is :bed }
+  claim identical(only(:wheelchair, wheelchairs + walkers + beds), wheelchairs)
+  claim identical(only(:walker, wheelchairs + walkers + beds), walkers)
+  claim identical(only(:bed, wheelchairs + walkers + beds), beds)
+
+  filter_none(wheelchairs, request => request.kind == :walker)
+  filter_all(walkers, request => request.kind == :walker)
+  filter_none(beds, request => request.kind == :walker)
 }
