@@ -30,6 +30,16 @@ pub fn Standing.may_be_asked(self) -> Bool { self is :offered | :unguaranteed }
 // Every loan, with those that may be asked about first, in the order that `plan` takes them. The
 // guaranteed ones are last, in the order that their guarantees end.
 pub fn in_order(loans: [Candidate], waiting: [Text], today: Date) -> List<Candidate> {
+  claim is_permutation(result, loans)
+  claim every i in 0..result.size {
+    every j in 0..i {
+      if standing(result[i], waiting, today).may_be_asked() {
+        standing(result[j], waiting, today).may_be_asked()
+          and not comes_before(result[i], result[j])
+      }
+    }
+  }
+
   loans.sorted_by(loan => {
     place = standing(loan, waiting, today)
     (Int(place), if place is :guaranteed { loan.guaranteed_until } else { loan.lent_on })

@@ -74,11 +74,17 @@ pub spec fn passes_nobody_over(db: State, kind: Kind, today: Date, targets: [Tar
 
 // Whether this loan could be asked for, on behalf of the request at `place` in the line.
 pub spec fn may_ask(db: State, kind: Kind, today: Date, loan: Loan, place: Int) -> Bool {
-  line = line_for(db, kind)
-  wants_a_second = any (_, request) in line { request.household_id == loan.household_id }
+  is_open_to_asking(db, kind, today, loan)
+    and line_for(db, kind).get(place)?.1.household_id != loan.household_id
+}
+
+pub spec fn is_open_to_asking(db: State, kind: Kind, today: Date, loan: Loan) -> Bool {
+  wants_a_second = any (_, request) in line_for(db, kind) {
+    request.household_id == loan.household_id
+  }
+
   loan.kind == kind
     and loan.returned_on is none
-    and line.get(place)?.1.household_id != loan.household_id
     and (loan.offered_on is not none or (loan.guaranteed_until < today and not wants_a_second))
 }
 

@@ -9,7 +9,13 @@ pub table Role.rank(self) -> Int {
   :coordinator => 5
 }
 
-pub fn is_coordinator(rank: Int) -> Bool { rank >= Role.coordinator.rank() }
+pub fn is_coordinator(rank: Int) -> Bool {
+  // The rules and the code both call this, so a mistake here would get past the rules.
+  claim if rank == Role.volunteer.rank() { not result }
+  claim if rank == Role.coordinator.rank() { result }
+
+  rank >= Role.coordinator.rank()
+}
 
 pub fn with_rank(rank: Int) -> Role {
   if is_coordinator(rank) { :coordinator } else { :volunteer }

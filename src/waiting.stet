@@ -85,12 +85,39 @@ pub data Place { borrowing: Borrowing, standing: Standing }
 // Everything that's lent, so that anyone can see who would be asked next, and why.
 export query order_of_asking(user: User, db: State, now: Now) -> List<Place> {
   today = village_date(now)
-  Kind.all.flat_map(kind => {
-    households = line.waiting_households(db, kind)
-    asking.in_order(line.candidates(db, kind), households, today).map(loan => Place {
-      borrowing: borrowing(db, user, loan, today),
-      standing: asking.standing(loan, households, today),
-    })
+  Kind.all.flat_map(kind => places_for(db, user, kind, today))
+}
+
+fn places_for(db: State, user: User, kind: Kind, today: Date) -> List<Place> {
+  // A loan is marked as one to ask about just when the book allows that.
+  claim every place in result {
+    shows_loan(db, place.borrowing)
+      and db.loans.row(place.borrowing.loan.version.id) is some(loan)
+      and place.standing.may_be_asked() == promises.is_open_to_asking(db, kind, today, loan)
+  }
+
+  // Those come before the rest, with offers first and then the oldest.
+  claim every i in 0..result.size {
+    every j in 0..i {
+      if result[i].standing.may_be_asked()
+          and db.loans.row(result[i].borrowing.loan.version.id) is some(later)
+          and db.loans.row(result[j].borrowing.loan.version.id) is some(earlier) {
+        result[j].standing.may_be_asked() and not promises.comes_before(later, earlier)
+      }
+    }
+  }
+
+  // No loan that's out is missing.
+  claim every id: Text {
+    if db.loans.row(id) is some(loan) and loan.kind == kind and loan.returned_on is none {
+      any place in result { place.borrowing.loan.version.id == id }
+    }
+  }
+
+  households = line.waiting_households(db, kind)
+  asking.in_order(line.candidates(db, kind), households, today).map(loan => Place {
+    borrowing: borrowing(db, user, loan, today),
+    standing: asking.standing(loan, households, today),
   })
 }
 
