@@ -1,53 +1,102 @@
-// This plays generated months in a village against both the server and a plain model of the rules,
+// This plays generated months in a village against both the server and a plain model of NOTES.md,
 // which shares no code with it. Days are counted from March 1, 2027.
-import calls { Edit }
+import calls { Edit, Seen }
 import time { Date }
 import server/scenarios { TestClient, wait }
+import ./access
 import ./account { signed_in }
-import ./equipment { add_item }
-import ./households { add_household }
+import ./book { Condition, Contact, Kind }
+import ./equipment { ItemDetails, add_item }
+import ./households
 import ./lending { NewLoan }
-import ./loans { seen_loan }
+import ./loans { Version }
 import ./main { play }
+import ./people { invited }
 import ./periods
 import ./requests { add_request }
 import ./waiting
 
-type Who = Int where 0 <= it <= 5
+type Who = Int where 0 <= it <= 4    // a household
+type Which = Int where 0 <= it <= 5  // an item
 type FewDays = Int where 1 <= it <= 6
 
-type Happening =
-  | borrows(Who, days_ago: FewDays)
-  | needs_one(Who)
-  | offers(Who)
-  | still_needs(Who)
-  | gives_back(Who)
-  | days_pass(FewDays)
-  | period_is_set(FewDays)
+// Who records it, from the side of the household that it's about.
+type By = own_volunteer | coordinator | other_volunteer
 
-data ModelLoan { who: Who, label: Text, lent_on: Int, last_safe_day: Int, is_spare: Bool = false }
+type Answer = offers | takes_back_offer | still_needs | gives_back | gives_back_broken
+
+type Happening =
+  | borrows(By, Who, Which, days_ago: FewDays, is_out_of_turn: Bool)
+  | needs_one(By, Who, like: Which)
+  | stops_waiting(By, place: Which)
+  | answers(By, Which, Answer)
+  | return_is_undone(By, latest_but: Which)
+  | date_is_corrected(Which, days_ago: FewDays)
+  | condition_is_set(Which, Condition)
+  | changes_volunteer(Who)
+  | days_pass(FewDays)
+  | period_is_set(like: Which, FewDays)
+
+const labels: List<Text> = ["WC-1", "WC-2", "WC-3", "WK-1", "WK-2", "BED-1"]
+const kinds: List<Kind> = [:wheelchair, :wheelchair, :wheelchair, :walker, :walker, :bed]
+
+// ## The model
+
+data ModelLoan {
+  who: Who,
+  item: Which,
+  lent_on: Int,
+  last_safe_day: Int,
+  is_spare: Bool = false,
+  returned_on: Int? = none,
+}
 
 data Model {
   today: Int = 0,
-  period: Int = 3,
-  shelf: List<Text> = ["A", "B", "C"],
-  loans: List<ModelLoan> = [],
-  line: List<Who> = [],
+  periods: List<Int> = [3, 2, 4],  // by kind
+  volunteers: List<Int> = [0, 1, 0, 1, 0],  // by household
+  conditions: List<Condition> = List.filled(6, Condition.usable),  // by item
+  loans: List<ModelLoan> = [],  // all that there have been, as they were recorded
+  line: List<(Who, Kind)> = [],
+}
+
+fn Model.loan_of(self, item: Which) -> Int? {
+  @loans.find_where(loan => loan.item == item and loan.returned_on is none)
+}
+
+fn Model.is_on_shelf(self, item: Which) -> Bool {
+  @conditions[item] is :usable and @loan_of(item) is none
+}
+
+fn Model.shelf_size(self, kind: Kind) -> Int {
+  var count = 0
+  for item in 0..6 {
+    if kinds[item] == kind and @is_on_shelf(item) { count += 1 }
+  }
+
+  count
+}
+
+fn Model.waiting_for(self, kind: Kind) -> List<Who> {
+  @line.filter(request => request.1 == kind).map(request => request.0)
+}
+
+fn Model.in_order_of_asking(self, kind: Kind) -> List<ModelLoan> {
+  out = @loans.filter(loan => kinds[loan.item] == kind and loan.returned_on is none)
+  oldest_first = out.sorted_by(loan => loan.lent_on)
+  oldest_first.filter(loan => loan.is_spare) + oldest_first.filter(
+    loan => not loan.is_spare and @today > loan.last_safe_day and not @line.has((loan.who, kind))
+  )
 }
 
 // What each request should point to: "shelf", an item's label, or "wait".
-fn Model.expected(self) -> List<Text> {
-  oldest_first = @loans.sorted_by(loan => loan.lent_on)
-  var left = oldest_first.filter(loan => loan.is_spare) + oldest_first.filter(
-    loan => not loan.is_spare and @today > loan.last_safe_day and not @line.has(loan.who)
-  )
-
-  var steps = List<Text>()
-  for i, who in @line {
-    if i < @shelf.size {
+fn Model.steps(self, kind: Kind) -> List<Text> {
+  var left = @in_order_of_asking(kind), steps = List<Text>()
+  for i, who in @waiting_for(kind) {
+    if i < @shelf_size(kind) {
       steps.push("shelf")
     } else if left.find_where(loan => loan.who != who) is some(at) {
-      steps.push(left.remove(at).label)
+      steps.push(labels[left.remove(at).item])
     } else {
       steps.push("wait")
     }
@@ -56,96 +105,312 @@ fn Model.expected(self) -> List<Text> {
   steps
 }
 
-data Real { admin: TestClient, homes: List<Text>, item_ids: Map<Text, Text> }
-
-fn Real.steps(self) -> List<Text> {
-  @admin.send(Server.waiting.requests()).map(request => match request.step {
-    :take_from_shelf => "shelf"
-    :ask(borrowing) => borrowing.loan.thing.label
-    :wait(_) => "wait"
-  })
+// A household's name, if this person may see it. The volunteers are 0 and 1, and the coordinator 2.
+fn Model.name_for(self, person: Int, who: Who) -> Text? {
+  if person == 2 or person == @volunteers[who] { "Household {who}" } else { none }
 }
 
-fn borrow(edit model: Model, real: Real, who: Who, days_ago: Int) {
-  label = copy (model.shelf.last() else return)
-  lent_on = model.today - days_ago
-  call = Server.lending.lend(NewLoan {
-    household_id: real.homes[who],
-    item_id: real.item_ids.get(label) else never,
-    lent_on: Date.of(2027, 3, 1)?.plus_days(lent_on) else never,
-  })
-
-  is_their_turn = (model.line.find(who) else model.line.size) < model.shelf.size
-  expect (real.admin.send(call) fails _) != is_their_turn
-  if not is_their_turn { return }
-  _ = model.shelf.pop()
-  model.line.retain(other => other != who)
-  model.loans.push(ModelLoan { who, label, lent_on, last_safe_day: lent_on + model.period })
-}
-
-// Each of these is about the household's first loan, and does nothing if it has none.
-fn answer(edit model: Model, real: Real, who: Who, happening: Happening) {
-  at = model.loans.find_where(loan => loan.who == who) else return
-  (loan, seen) = (copy model.loans[at], seen_loan(real.admin, real.homes[who]))
-  match happening {
-    :offers(_) => {
-      expect (real.admin.send(Server.loans.record_offer(seen)) fails _) == loan.is_spare
-      model.loans[at].is_spare = true
-    }
-    :still_needs(_) => {
-      could_be_asked = loan.is_spare or model.today > loan.last_safe_day
-      expect (real.admin.send(Server.loans.record_need(seen)) fails _) != could_be_asked
-      last_safe_day = max(loan.last_safe_day, model.today + model.period)
-      if could_be_asked {
-        model.loans[at] = ModelLoan { ..loan, last_safe_day, is_spare: false }
-      }
-    }
-    else => {
-      real.admin.send(Server.loans.record_return(seen))
-      model.shelf.push(model.loans.remove(at).label)
-    }
+fn Model.person(self, by: By, who: Who) -> Int {
+  match by {
+    :own_volunteer => @volunteers[who]
+    :other_volunteer => 1 - @volunteers[who]
+    :coordinator => 2
   }
 }
 
-fn happen(edit model: Model, real: Real, happening: Happening) {
-  match happening {
-    :borrows(who, days_ago) => borrow(edit model, real, who, days_ago - 1)
-    :needs_one(who) => {
-      expect (add_request(real.admin, real.homes[who]) fails _) == model.line.has(who)
-      if not model.line.has(who) { model.line.push(who) }
+// ## Doing the same to both
+
+data Real {
+  people: List<TestClient>,
+  volunteer_ids: List<Text>,
+  homes: List<Text>,
+  item_ids: List<Text>,
+  versions: List<Version> = [],  // one for each of the model's loans
+  request_ids: List<Text> = [],  // one for each in the model's line
+}
+
+fn Real.admin(self) -> read TestClient { @people[2] }
+
+fn date(day: Int) -> Date { Date.of(2027, 3, 1)?.plus_days(day) else never }
+
+fn borrow(
+  edit model: Model,
+  edit real: Real,
+  by: By,
+  who: Who,
+  item: Which,
+  lent_on: Int,
+  is_out_of_turn: Bool,
+) {
+  kind = kinds[item]
+  call = Server.lending.lend(NewLoan {
+    household_id: real.homes[who],
+    item_id: real.item_ids[item],
+    lent_on: date(lent_on),
+    is_out_of_turn,
+  })
+
+  (user, waiting) = (copy real.people[model.person(by, who)], model.waiting_for(kind))
+  is_their_turn = (waiting.find(who) else waiting.size) < model.shelf_size(kind)
+  if by is :other_volunteer
+      or not model.is_on_shelf(item)
+      or not (is_their_turn or (by is :coordinator and is_out_of_turn)) {
+    expect user.send(call) fails e and e.kind is :forbidden | :invalid
+    return
+  }
+
+  var last_safe_day = lent_on + model.periods[Int(kind)]
+  for loan in model.loans {
+    if loan.who == who and kinds[loan.item] == kind and loan.returned_on is not none {
+      last_safe_day = max(last_safe_day, loan.last_safe_day)
     }
-    :offers(who) | :still_needs(who) | :gives_back(who) => answer(edit model, real, who, happening)
+  }
+
+  expect user.send(call) == date(last_safe_day)
+  model.loans.push(ModelLoan { who, item, lent_on, last_safe_day })
+  real.versions.push(
+    (user.send(Server.loans.of_household(real.homes[who])).last() else never).version
+  )
+  if model.line.find((who, kind)) is some(at) { leave_line(edit model, edit real, at) }
+}
+
+fn leave_line(edit model: Model, edit real: Real, at: Int) {
+  _ = (model.line.remove(at), real.request_ids.remove(at))
+}
+
+fn join_line(edit model: Model, edit real: Real, by: By, who: Who, kind: Kind) {
+  user = copy real.people[model.person(by, who)]
+  if by is :other_volunteer or model.line.has((who, kind)) {
+    expect add_request(user, real.homes[who], kind) fails e and e.kind is :forbidden | :invalid
+    return
+  }
+
+  real.request_ids.push(add_request(user, real.homes[who], kind))
+  model.line.push((who, kind))
+}
+
+// Expects the call to succeed if it's allowed, and to be turned down otherwise. Returns
+// `is_allowed`.
+fn sends<T: Owned>(user: TestClient, call: calls.ExportCall<T>, is_allowed: Bool) -> Bool {
+  if is_allowed {
+    _ = user.send(call)
+  } else {
+    expect user.send(call) fails e and e.kind is :forbidden | :invalid
+  }
+
+  is_allowed
+}
+
+// This does nothing if the item isn't out.
+fn answer(edit model: Model, edit real: Real, by: By, item: Which, said: Answer) {
+  at = model.loan_of(item) else return
+  var loan = model.loans[at]
+  (user, seen) = (copy real.people[model.person(by, loan.who)], Seen.of(real.versions[at]))
+  is_theirs = by is not :other_volunteer
+  match said {
+    :offers => {
+      if not sends(user, Server.loans.record_offer(seen), is_theirs and not loan.is_spare) {
+        return
+      }
+
+      loan.is_spare = true
+    }
+    :takes_back_offer => {
+      if not sends(user, Server.loans.withdraw_offer(seen), is_theirs and loan.is_spare) { return }
+      loan.is_spare = false
+    }
+    :still_needs => {
+      could_be_asked = loan.is_spare or model.today > loan.last_safe_day
+      if not sends(user, Server.loans.record_need(seen), is_theirs and could_be_asked) { return }
+      loan.last_safe_day = max(loan.last_safe_day, model.today + model.periods[Int(kinds[item])])
+      loan.is_spare = false
+    }
+    :gives_back | :gives_back_broken => {
+      is_broken = said is :gives_back_broken
+      if not sends(user, Server.loans.record_return(seen, "", is_broken), is_theirs) { return }
+      loan.returned_on = model.today
+      if is_broken { model.conditions[item] = :in_repair }
+    }
+  }
+
+  model.loans[at] = loan
+  real.versions[at].revision += 1
+}
+
+fn undo_return(edit model: Model, edit real: Real, by: By, latest_but: Int) {
+  var returned = List<Int>()
+  for i, loan in reverse model.loans {
+    if loan.returned_on is not none { returned.push(i) }
+  }
+
+  if returned.is_empty() { return }
+
+  at = returned[latest_but % returned.size]
+  loan = copy model.loans[at]
+  is_allowed = by is not :other_volunteer
+    and loan.returned_on == model.today
+    and model.is_on_shelf(loan.item)
+    and not model.loans[at + 1..].any(later => (later.who, later.item) == (loan.who, loan.item))
+  call = Server.loans.undo_return(Seen.of(real.versions[at]))
+  if sends(real.people[model.person(by, loan.who)], call, is_allowed) {
+    model.loans[at].returned_on = none
+    real.versions[at].revision += 1
+  }
+}
+
+fn happen(edit model: Model, edit real: Real, happening: Happening) {
+  match happening {
+    :borrows(by, who, item, days_ago, is_out_of_turn) =>
+      borrow(edit model, edit real, by, who, item, model.today - days_ago + 1, is_out_of_turn)
+    :needs_one(by, who, like) => join_line(edit model, edit real, by, who, kinds[like])
+    :stops_waiting(by, place) => if model.line.get(place) is some((who, _)) {
+      call = Server.requests.withdraw(real.request_ids[place])
+      if sends(real.people[model.person(by, who)], call, by is not :other_volunteer) {
+        leave_line(edit model, edit real, place)
+      }
+    }
+    :answers(by, item, said) => answer(edit model, edit real, by, item, said)
+    :return_is_undone(by, latest_but) => undo_return(edit model, edit real, by, latest_but)
+    :date_is_corrected(item, days_ago) => if model.loan_of(item) is some(at) {
+      was = copy model.loans[at]
+      answer(edit model, edit real, :coordinator, item, :gives_back)
+      borrow(edit model, edit real, :coordinator, was.who, item, was.lent_on - days_ago, true)
+
+      // The harm that must never happen, as the server itself tells it.
+      corrected =
+        real.admin().send(Server.loans.of_household(real.homes[was.who])).last() else never
+      expect corrected.guaranteed_until >= date(was.last_safe_day)
+    }
+    :condition_is_set(item, condition) => {
+      was = ItemDetails { label: labels[item], note: "", condition: model.conditions[item] }
+      call =
+        Server.equipment.update(real.item_ids[item], Edit.of(was, ItemDetails { ..was, condition }))
+      if sends(real.admin(), call, condition is :usable or model.loan_of(item) is none) {
+        model.conditions[item] = condition
+      }
+    }
+    :changes_volunteer(who) => {
+      was = model.volunteers[who]
+      change = Edit.of(real.volunteer_ids[was], real.volunteer_ids[1 - was])
+      _ = real.admin().send(Server.households.reassign(real.homes[who], change))
+      model.volunteers[who] = 1 - was
+    }
     :days_pass(days) => {
       wait(24h * days, jumps: 1)
       model.today += days
+
+      // A session lasts only so long.
+      real.people = [signed_in("ann"), signed_in("bo"), signed_in("admin")]
     }
-    :period_is_set(days) => {
-      _ = real.admin.send(Server.periods.set(:wheelchair, Edit.of(model.period, days)))
-      model.period = days
+    :period_is_set(like, days) => {
+      kind = kinds[like]
+      _ = real.admin().send(Server.periods.set(kind, Edit.of(model.periods[Int(kind)], days)))
+      model.periods[Int(kind)] = days
     }
   }
 }
 
-// Each run starts with the shelf empty and two households waiting, since that's when anyone is
-// asked.
+// ## Comparing them
+
+fn compare(model: Model, user: TestClient, person: Int) {
+  (listed, order) =
+    (user.send(Server.waiting.requests()), user.send(Server.waiting.order_of_asking()))
+  for kind in Kind.all {
+    line = listed.filter(request => request.kind == kind)
+    expect line.map(request => name_in(request.household))
+      == model.waiting_for(kind).map(who => model.name_for(person, who))
+    expect line.map(request => outline(request.step)) == model.steps(kind)
+
+    to_ask = order.filter(
+      it => it.borrowing.loan.thing.kind == kind and it.standing is :offered | :unguaranteed
+    )
+    expect to_ask.map(it => it.borrowing.loan.thing.label)
+      == model.in_order_of_asking(kind).map(loan => labels[loan.item])
+  }
+
+  for item, shown in user.send(Server.equipment.list()) {
+    which = Which.of(item) else never
+    expect shown.details.condition == model.conditions[which]
+    expect (shown.whereabouts is :on_shelf) == model.is_on_shelf(which)
+    at = model.loan_of(which) else continue
+    expected = model.loans[at]
+    expect shown.whereabouts is :lent(household, loan)
+      and name_in(household) == model.name_for(person, expected.who)
+      and (loan.lent_on, loan.guaranteed_until, loan.offered_on is not none)
+        == (date(expected.lent_on), date(expected.last_safe_day), expected.is_spare)
+  }
+}
+
+fn name_in(household: access.ShownHousehold) -> Text? { household.own?.contact.name }
+
+fn outline(step: waiting.ShownStep) -> Text {
+  match step {
+    :take_from_shelf => "shelf"
+    :ask(borrowing) => borrowing.loan.thing.label
+    :wait(_) => "wait"
+  }
+}
+
+fn set_up(model: Model) -> Real {
+  (admin, (ann, ann_id), (bo, bo_id)) = (signed_in("admin"), invited("ann"), invited("bo"))
+  volunteer_ids: List<Text> = [ann_id, bo_id]
+  for kind in Kind.all {
+    change: Edit<book.Days> =
+      Edit.of(admin.send(Server.periods.days(kind)), model.periods[Int(kind)])
+    _ = admin.send(Server.periods.set(kind, change))
+  }
+
+  homes = List.filled_by(5, who => {
+    admin.send(
+      Server.households.add(
+        Contact { name: "Household {who}" },
+        volunteer_ids[model.volunteers[who]],
+      )
+    )
+  })
+
+  item_ids = List.filled_by(6, item => add_item(admin, labels[item], kinds[item]))
+  Real { people: [ann, bo, admin], volunteer_ids, homes, item_ids }
+}
+
+// Each run starts with the shelf empty and households waiting, since that's when anyone is asked.
 const opening: List<Happening> = [
-  :borrows(0, 6), :borrows(1, 4), :borrows(2, 1), :needs_one(4), :needs_one(5),
+  :borrows(:own_volunteer, 0, 0, 6, false),
+  :borrows(:own_volunteer, 1, 1, 4, false),
+  :borrows(:coordinator, 2, 2, 1, false),
+  :borrows(:own_volunteer, 0, 3, 2, false),
+  :borrows(:own_volunteer, 3, 4, 5, false),
+  :borrows(:own_volunteer, 1, 5, 6, false),
+  :needs_one(:own_volunteer, 3, 0),
+  :needs_one(:own_volunteer, 4, 0),
+  :needs_one(:coordinator, 4, 3),
 ]
 
-test "the server suggests what the model does, after every step" (happenings: [Happening; 30])
-    with scenarios {
-  set_time_limit(5m)
+fn play_out(happenings: [Happening]) {
   play(() => {
-    var model = Model {}, admin = signed_in("admin")
-    _ = admin.send(Server.periods.set(:wheelchair, Edit.of(90, model.period)))
-    homes = List.filled_by(6, who => add_household(admin, "Household {who}"))
-    item_ids = Map.of(model.shelf, label => (copy label, add_item(admin, label)))
-    for happening in opening + happenings {
-      // A session lasts only so long, so the coordinator signs in again after days have passed.
-      real = Real { admin, homes, item_ids }
-      happen(edit model, real, happening)
-      expect real.steps() == model.expected()
-      if happening is :days_pass(_) { admin = signed_in("admin") }
+    var model = Model {}, real = set_up(model)
+    for i, happening in opening + happenings {
+      happen(edit model, edit real, happening)
+      compare(model, real.people[i % 3], i % 3)
     }
   })
+}
+
+test "the server does what the model does, after every step" (happenings: [Happening; 60])
+    with scenarios {
+  set_time_limit(5m)
+  play_out(happenings)
+}
+
+// Generated months seldom have two returns of one item on the same day.
+test "they agree on a day of corrections, returns and second thoughts" with scenarios {
+  play_out([
+    :date_is_corrected(0, 3),
+    :answers(:own_volunteer, 0, :still_needs),
+    :date_is_corrected(0, 2),
+    :answers(:own_volunteer, 0, :gives_back),
+    :return_is_undone(:own_volunteer, 2),
+    :return_is_undone(:own_volunteer, 1),
+    :return_is_undone(:own_volunteer, 0),
+  ])
 }
