@@ -7,6 +7,7 @@ import ../share/days { village_date }
 import ./access
 import ./account
 import ./book { Entry, Event, Note }
+import ./promises
 import ./state { State }
 
 // Returns the entry's id.
@@ -25,7 +26,10 @@ pub fn write(
 
 // This is blank if the user may not see the household.
 pub fn note_of(db: State, user: User, household_id: Str, id: Str) -> Text {
+  claim result == "" or promises.may_see(db, user, household_id)
+
   stored = db.diary.get((household_id, id)) else panic("an entry is never removed")
+  if stored.owner != household_id { panic("an entry is filed under its own household") }
   access.read_entry(db, user, stored)?.note else ""
 }
 
@@ -33,6 +37,8 @@ pub data ShownEntry { key id: Text, day: Date, author: Text, event: Event, note:
 
 // The newest comes first.
 export query entries(user: User, db: State, household_id: Text) -> List<ShownEntry> {
+  claim succeeds == promises.may_see(db, user, household_id)
+
   household = access.household(db, user, household_id)
   var shown = List<ShownEntry>()
   for row in db.diary.all().under(household.id).reversed() {

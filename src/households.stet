@@ -10,6 +10,7 @@ import ./diary
 import ./line
 import ./loans
 import ./people
+import ./promises
 import ./state { State }
 
 pub data ListedHousehold {
@@ -25,6 +26,8 @@ pub data ListedHousehold {
 pub ListedHousehold is fields.Fields
 
 export query list(user: User, db: State) -> List<ListedHousehold> {
+  claim succeeds and every listed in result { promises.may_see(db, user, listed.id) }
+
   access.households(db, user).map(household => ListedHousehold {
     id: household.id,
     name: household.contact.name,

@@ -1,8 +1,16 @@
-// What the waiting list has to say, given the saved book. The claims in line.stet and waiting.stet
-// are stated in these terms. None of it is run, and it calls none of the code that it judges.
+// What a volunteer has to be told, given the saved book. The claims on the queries are stated in
+// these terms. None of it is run, and it calls none of the code that it judges.
 import time { Date }
+import server/backend { User }
 import ./book { Kind, Loan, Request }
+import ./roles { Role }
 import ./state { State }
+
+// Whether this is the household's own volunteer, or the coordinator.
+pub spec fn may_see(db: State, user: User, household_id: Str) -> Bool {
+  db.households.row(household_id) is some(row)
+    and (row.owner == user.id or user.role >= Role.coordinator.rank())
+}
 
 // What one request points to.
 pub type Target = shelf | loan(id: Text) | nothing

@@ -29,8 +29,10 @@ pub data ShownRequest {
 
 // Each kind's requests are in the order of its line.
 export query requests(user: User, db: State, now: Now) -> List<ShownRequest> {
-  claim succeeds
-    and every kind: Kind { is_line_of(db, kind, village_date(now), only(kind, result)) }
+  claim succeeds and every kind: Kind {
+    is_line_of(db, user, kind, village_date(now), only(kind, result))
+  }
+
   claim succeeds and does_no_harm(db, village_date(now), result)
 
   today = village_date(now)
@@ -42,7 +44,7 @@ export query requests(user: User, db: State, now: Now) -> List<ShownRequest> {
 }
 
 fn requests_for(db: State, user: User, kind: Kind, today: Date) -> List<ShownRequest> {
-  claim is_line_of(db, kind, today, result)
+  claim is_line_of(db, user, kind, today, result)
   claim does_no_harm(db, today, result)
   claim every request in result {
     request.kind == kind
@@ -54,7 +56,7 @@ fn requests_for(db: State, user: User, kind: Kind, today: Date) -> List<ShownReq
   for index, (id, request) in line.requests(db, kind) {
     invariant shown.size == index
     invariant every i in 0..index {
-      shows_request(db, kind, i, shown[i]) and target_of(shown[i]) == line.target_of(steps[i])
+      shows_request(db, user, kind, i, shown[i]) and target_of(shown[i]) == line.target_of(steps[i])
     }
 
     shown.push(ShownRequest {
@@ -91,7 +93,7 @@ export query order_of_asking(user: User, db: State, now: Now) -> List<Place> {
 fn places_for(db: State, user: User, kind: Kind, today: Date) -> List<Place> {
   // A loan is marked as one to ask about just when the book allows that.
   claim every place in result {
-    shows_loan(db, place.borrowing)
+    shows_loan(db, user, place.borrowing)
       and db.loans.row(place.borrowing.loan.version.id) is some(loan)
       and place.standing.may_be_asked() == promises.is_open_to_asking(db, kind, today, loan)
   }
@@ -122,7 +124,7 @@ fn places_for(db: State, user: User, kind: Kind, today: Date) -> List<Place> {
 }
 
 fn borrowing(db: State, user: User, candidate: Candidate, today: Date) -> Borrowing {
-  claim result.loan.version.id == candidate.loan_id and shows_loan(db, result)
+  claim result.loan.version.id == candidate.loan_id and shows_loan(db, user, result)
 
   loan = db.loans.get(candidate.loan_id) else panic("a candidate is a saved loan")
   Borrowing {
@@ -151,9 +153,9 @@ spec fn does_no_harm(db: State, today: Date, shown: [ShownRequest]) -> Bool {
   }
 }
 
-spec fn is_line_of(db: State, kind: Kind, today: Date, shown: [ShownRequest]) -> Bool {
+spec fn is_line_of(db: State, user: User, kind: Kind, today: Date, shown: [ShownRequest]) -> Bool {
   promises.is_fair(db, kind, today, shown.map(target_of))
-    and every i in 0..shown.size { shows_request(db, kind, i, shown[i]) }
+    and every i in 0..shown.size { shows_request(db, user, kind, i, shown[i]) }
 }
 
 spec fn target_of(request: ShownRequest) -> Target {
@@ -164,23 +166,25 @@ spec fn target_of(request: ShownRequest) -> Target {
   }
 }
 
-spec fn shows_request(db: State, kind: Kind, place: Int, shown: ShownRequest) -> Bool {
+spec fn shows_request(db: State, user: User, kind: Kind, place: Int, shown: ShownRequest) -> Bool {
   promises.line_for(db, kind).get(place) is some((id, request))
     and (shown.id, shown.kind, shown.position) == (id, kind, place + 1)
-    and shows_household(request.household_id, shown.household)
-    and if shown.step is :ask(asked) { shows_loan(db, asked) }
+    and shows_household(db, user, request.household_id, shown.household)
+    and (shown.note == "" or promises.may_see(db, user, request.household_id))
+    and if shown.step is :ask(asked) { shows_loan(db, user, asked) }
 }
 
 // The volunteer is sent to the household that has the item, with the dates that are in the book.
-spec fn shows_loan(db: State, shown: Borrowing) -> Bool {
+spec fn shows_loan(db: State, user: User, shown: Borrowing) -> Bool {
   db.loans.row(shown.loan.version.id) is some(loan)
-    and shows_household(loan.household_id, shown.household)
+    and shows_household(db, user, loan.household_id, shown.household)
     and (shown.loan.lent_on, shown.loan.guaranteed_until, shown.loan.offered_on)
       == (loan.lent_on, loan.guaranteed_until, loan.offered_on)
 }
 
-spec fn shows_household(id: Text, shown: ShownHousehold) -> Bool {
-  if shown.own is some(own) { own.id == id }
+// Its details are there if the user may see them, and not otherwise.
+spec fn shows_household(db: State, user: User, id: Text, shown: ShownHousehold) -> Bool {
+  if promises.may_see(db, user, id) { shown.own?.id == id } else { shown.own is none }
 }
 
 spec fn only(kind: Kind, shown: [ShownRequest]) -> [ShownRequest] {
