@@ -27,6 +27,11 @@ pub ListedHousehold is fields.Fields
 
 export query list(user: User, db: State) -> List<ListedHousehold> {
   claim succeeds and every listed in result { promises.may_see(db, user, listed.id) }
+  claim succeeds and every id: Text {
+    if promises.may_see(db, user, id) {
+      any listed in result { listed.id == id }
+    }
+  }
 
   access.households(db, user).map(household => ListedHousehold {
     id: household.id,

@@ -60,7 +60,8 @@ test "only the coordinator keeps the list of equipment" {
   walker = Item { kind: :walker, label: "WK-1", note: "" }
   expect is_allowed("admin", db => db.items.put("walker", walker))
   expect not is_allowed("ann", db => db.items.put("walker", walker))
-  expect not is_allowed("ann", db => db.items.remove("chair"))
+  expect broken_rule("ann", db => db.items.remove("chair"))
+    == "only the coordinator keeps the list of equipment"
 
   condition: book.Condition = each(:in_repair, :retired)
   changed = Item { kind: :wheelchair, label: "WC-2", note: "", condition }
