@@ -18,13 +18,13 @@ Each has the answer that the app gives today.
 2. Each waiting request points to at most one loan, and two never point to the same one.
 3. Households that offered are asked first, and then those that have had the item longest.
 4. Nobody is asked for a request that an item on the shelf can meet.
-5. A continuing need starts the period again from that day, and takes back any offer.
+5. A continuing need starts the period again from that day, and takes back any offer. A loan is marked spare only by an offer that's in its household's diary.
 6. A household's guarantee is never cut short, even by recording a return and lending again.
 
 ### Lending
-7. An item is with one household at a time.
+7. An item is with one household at a time, and isn't lent while it's retired or in repair.
 8. A new loan is guaranteed for the whole period of its kind.
-9. Those who have waited longest are lent to first, unless the coordinator chooses otherwise.
+9. Those who have waited longest are lent to first, unless the coordinator chooses otherwise. A household has one place in each line.
 
 ### Who may see and do what
 10. A visitor sees nothing. Only the coordinator can let someone in, by inviting them.
@@ -36,11 +36,11 @@ Each has the answer that the app gives today.
 ## Other rules that a user would notice
 - A day is a day in Thailand, wherever the phone or the server is.
 - A period of 90 days covers the day that it starts and the 90 after that. The household can be asked on the next.
-- A household has one place in line for each kind. If it withdraws and asks again, it joins the end.
+- A household that withdraws its request and asks again joins the end of the line.
 - A household that's waiting for a second item of a kind isn't asked for its first, unless it offered that. Even then it isn't asked on its own behalf.
 - Of two loans from the same day, the one that was recorded first is the older.
 - A suggestion isn't fixed. It moves when an item is offered or returned, or a guarantee ends.
-- A loan can be dated in the past, back to 1980, and is then guaranteed from that day.
+- A loan can be dated in the past, back to 1980, and its period then runs from that day.
 - A loan's date can't be edited. To correct one, record a return and lend the item again. That keeps the guarantee but not a spare mark, and takes the coordinator if the item is then kept for someone who is waiting.
 - The periods are 90 days for a wheelchair, 60 for a walker and 120 for a bed until the coordinator sets them, to anything from 1 to 3,650.
 - A household may return an item or take back an offer at any time.

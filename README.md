@@ -9,18 +9,32 @@ Then sign in at http://127.0.0.1:8081 as the coordinator, add the equipment and 
 NOTES.md has the rules, and the questions that the spec leaves open. Start reading the code at src/asking.stet, which decides whom to ask. src/book.stet has the rows, src/rules.stet says how they may change, and src/access.stet says who may see them. The page is in site/src/, and its Thai is in site/catalogs/.
 
 ## What's proved
-`stet prove` shows these, taking Stet's store and sign-in on trust.
+`stet prove` shows these for calls that return, taking Stet's store and sign-in on trust. They stop at what the server saves and sends, and take today's date in Thailand as given.
 
-- **The app never suggests asking for an item within its guaranteed period, unless the household offered it.** Nor does it suggest one that has come back, or is of the wrong kind.
-- **Given the line, the shelf and the loans of one kind,** two requests never point to the same loan, offers come first and then the oldest loans, and nobody is asked for a request that the shelf can meet. A request goes without only when nobody is left who may be asked, as NOTES.md defines that. Gathering those from the book, and showing the result, are only tested.
+**Of the waiting list that a volunteer is sent,** whatever is in the book (src/promises.stet and src/waiting.stet):
+- **It never suggests asking for an item within its guaranteed period, unless it's marked spare.** Nor does it suggest one that has come back, or is of the wrong kind.
+- **Two requests never point to the same loan.** Every request is listed once, in its line's order, and names the household that has the item if the volunteer may see that.
+- **Offers come first, and then the oldest loans.** Nobody is asked for a request that the shelf can meet, and a request goes without only when nobody is left who may be asked, as NOTES.md defines that. Which of two loans from the same day comes first is only tested.
+- **Each kind's order of asking** has every loan that's out, and starts with those that may be asked, in that same order. Joining the three into one reply, and the order of the rest, are only tested.
+
+**Of every change that the server can make** (src/rules.stet):
+- **A continuing need starts the period again,** in full from that day, and takes back any offer. It's never refused to the household's volunteer or the coordinator, if the loan is out, is as they saw it, and is spare or past its guarantee.
+- **A loan is marked spare only when an offer of that item goes in its household's diary.** An offer always leaves the mark, and taking it back removes it.
+- **A new loan is guaranteed for its kind's whole period, and a loan's last guaranteed day never moves earlier.**
+- **A guarantee outlasts a return.** A new loan runs at least as long as any of its kind that the household has given back, and undoing a return can't bring back an earlier day than they've had for that item. A second item that's lent while the first is still out has its own period. A guarantee that a correction lost before this rule was added isn't put back.
+- **An item is with one household at a time, and is never out while it's retired or in repair. A household has one place in each line.** A new release also checks these on the rows that it starts with.
+- **Only the coordinator makes a new loan out of turn.** The server's test of whose turn it is agrees with the rule both ways. A request is never edited, and leaves the line when it's met. Undoing a return ignores the line, but can only be done that day.
 - **Only a household's volunteer or the coordinator can change** its details, loans, requests or diary, and no entry in a diary is ever changed. Only the coordinator can set a period, give a household to another volunteer, or change the equipment, apart from marking it for repair.
-- **A new loan is guaranteed for its kind's whole period, and no guarantee is ever cut short.** A period that starts again runs in full from that day, with no offer left standing. That recording a continuing need does start it again is only tested.
-- **An item is with one household at a time.**
-- **Only the coordinator lends out of turn.** Working out whose turn it is is only tested.
-- **A household's saved details and diary are opened only for its volunteer or the coordinator.** That no reply gives them away by another route is only tested.
+
+**Of who sees what:**
+- **A household's saved details and diary are opened only for its volunteer or the coordinator,** and for the rules above, which send nothing.
+- **The waiting list, the list of households and a diary** give a household's details and notes only to them. **A household's page and the list of equipment** don't depend at all on the details of another volunteer's household, even in a refusal (src/privacy.stet). That nothing leaks in another way, such as by a list's order or a mutation's reply, is only tested.
+
+## What's checked as it runs
+Every change is checked against the rules in src/rules.stet, and isn't saved if it breaks one. Two of them aren't also proved: that a new request joins the end of its line, and that only the coordinator sets someone else's name.
 
 ## What's only tested
-Everything else, including the whole page, which day it is in Thailand, and that what's allowed does succeed. The tests read back each screen's figures, and compare the server with a plain model over generated months. They also try races, screens that are out of date, lost replies, crashes, and calls that the page wouldn't make.
+Everything else, including the whole page, which day it is in Thailand, that a visitor sees nothing, and that what's allowed does succeed, apart from a continuing need. The tests read back each screen's figures, and break each rule on purpose to see that it objects. They compare the server with a plain model over generated months, in which two volunteers and the coordinator lend all three kinds, change their minds and correct mistakes. They also try races, screens that are out of date, lost replies, crashes, and calls that the page wouldn't make.
 
 The Thai hasn't been read by a native speaker or seen on a screen, since the machine that this was built on has no Thai font.
 

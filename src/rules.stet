@@ -1,5 +1,5 @@
 // The rules that every change has to follow, whichever mutation made it. Each compares the State
-// before the change with the State after it. `State.rules` names them and enforces them.
+// before the change with the State after it. state.stet names them and enforces them.
 import time { Date }
 import server/private_rows { Private }
 import ../share/days { period_end }
