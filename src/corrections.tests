@@ -86,3 +86,32 @@ test "undoing a return can't bring back a loan that has been replaced, or its ol
       == [(day("2027-05-30"), none)]
   })
 }
+
+test "the guarantee is kept if the right wheelchair is recorded before the wrong one's return" {
+  play(() => {
+    admin = signed_in("admin")
+    som = add_household(admin, "Som")
+    lend_to(admin, som, add_item(admin, "WC-1"), on: "2026-01-25")
+    _ = admin.send(Server.loans.record_need(seen_loan(admin, som)))
+    lend_to(admin, som, add_item(admin, "WC-2"), on: "2026-01-25")
+    admin.send(Server.loans.record_return(seen_loan(admin, som)))
+    _ = ["Dam", "Noi"].map(name => add_request(admin, add_household(admin, name)))
+    expect admin.send(Server.waiting.requests())[1].step == :wait(day("2027-05-30"))
+  })
+}
+
+test "and if the correction was the mistake, and the first wheelchair's return is undone" {
+  play(() => {
+    admin = signed_in("admin")
+    som = add_household(admin, "Som")
+    lend_to(admin, som, add_item(admin, "WC-1"), on: "2026-01-25")
+    admin.send(Server.loans.record_return(seen_loan(admin, som)))
+    first = admin.send(Server.loans.returned_today(som))[0].version
+    lend_to(admin, som, add_item(admin, "WC-2"), on: "2026-01-25")
+    _ = admin.send(Server.loans.record_need(seen_loan(admin, som)))
+    admin.send(Server.loans.record_return(seen_loan(admin, som)))
+    admin.send(Server.loans.undo_return(Seen.of(first)))
+    _ = ["Dam", "Noi"].map(name => add_request(admin, add_household(admin, name)))
+    expect admin.send(Server.waiting.requests())[1].step == :wait(day("2027-05-30"))
+  })
+}
