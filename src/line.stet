@@ -89,7 +89,7 @@ pub fn steps(db: State, kind: Kind, today: Date) -> List<Step> {
       db.loans.row(chosen.loan_id) is some(loan)
         and loan.kind == kind
         and loan.returned_on is none
-        and (loan.offered_on is not none or loan.guaranteed_until < today)
+        and (loan.offered_on is not none or not promises.is_guaranteed(db, loan, today))
     }
   }
 

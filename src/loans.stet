@@ -89,6 +89,17 @@ export mutation record_need(
       and saved.returned_on is none
   }
 
+  // The day that it's told is the last that it has been promised on any loan of this kind.
+  claim if succeeds {
+    every id: Text {
+      if (old db).loans.row(id) is some(other)
+          and (old db).loans.row(seen.value.id) is some(was)
+          and (other.household_id, other.kind) == (was.household_id, was.kind) {
+        other.guaranteed_until <= result
+      }
+    }
+  }
+
   // The answer is never refused to someone who may give it, about a loan that could be asked for.
   claim if (old db).loans.row(seen.value.id) is some(was)
       and (old db).households.row(was.household_id) is some(household)

@@ -81,11 +81,23 @@ fn Model.waiting_for(self, kind: Kind) -> List<Who> {
   @line.filter(request => request.1 == kind).map(request => request.0)
 }
 
+// The latest day that the household has been told for this kind, or `own` if that's later.
+fn Model.last_safe_day(self, who: Who, kind: Kind, own: Int) -> Int {
+  var latest = own
+  for loan in @loans {
+    if loan.who == who and kinds[loan.item] == kind { latest = max(latest, loan.last_safe_day) }
+  }
+
+  latest
+}
+
 fn Model.in_order_of_asking(self, kind: Kind) -> List<ModelLoan> {
   out = @loans.filter(loan => kinds[loan.item] == kind and loan.returned_on is none)
   oldest_first = out.sorted_by(loan => loan.lent_on)
   oldest_first.filter(loan => loan.is_spare) + oldest_first.filter(
-    loan => not loan.is_spare and @today > loan.last_safe_day and not @line.has((loan.who, kind))
+    loan => not loan.is_spare
+      and @today > @last_safe_day(loan.who, kind, loan.last_safe_day)
+      and not @line.has((loan.who, kind))
   )
 }
 
@@ -159,13 +171,7 @@ fn borrow(
     return
   }
 
-  var last_safe_day = lent_on + model.periods[Int(kind)]
-  for loan in model.loans {
-    if loan.who == who and kinds[loan.item] == kind and loan.returned_on is not none {
-      last_safe_day = max(last_safe_day, loan.last_safe_day)
-    }
-  }
-
+  last_safe_day = model.last_safe_day(who, kind, lent_on + model.periods[Int(kind)])
   expect user.send(call) == date(last_safe_day)
   model.loans.push(ModelLoan { who, item, lent_on, last_safe_day })
   real.versions.push(
@@ -222,7 +228,8 @@ fn answer(edit model: Model, edit real: Real, by: By, item: Which, said: Answer)
     :still_needs => {
       could_be_asked = loan.is_spare or model.today > loan.last_safe_day
       if not sends(user, Server.loans.record_need(seen), is_theirs and could_be_asked) { return }
-      loan.last_safe_day = max(loan.last_safe_day, model.today + model.periods[Int(kinds[item])])
+      loan.last_safe_day =
+        model.last_safe_day(loan.who, kinds[item], model.today + model.periods[Int(kinds[item])])
       loan.is_spare = false
     }
     :gives_back | :gives_back_broken => {
@@ -334,10 +341,11 @@ fn compare(model: Model, user: TestClient, person: Int) {
     expect (shown.whereabouts is :on_shelf) == model.is_on_shelf(which)
     at = model.loan_of(which) else continue
     expected = model.loans[at]
+    last_safe_day = model.last_safe_day(expected.who, kinds[which], expected.last_safe_day)
     expect shown.whereabouts is :lent(household, loan)
       and name_in(household) == model.name_for(person, expected.who)
       and (loan.lent_on, loan.guaranteed_until, loan.offered_on is not none)
-        == (date(expected.lent_on), date(expected.last_safe_day), expected.is_spare)
+        == (date(expected.lent_on), date(last_safe_day), expected.is_spare)
   }
 }
 

@@ -93,7 +93,21 @@ pub spec fn is_open_to_asking(db: State, kind: Kind, today: Date, loan: Loan) ->
 
   loan.kind == kind
     and loan.returned_on is none
-    and (loan.offered_on is not none or (loan.guaranteed_until < today and not wants_a_second))
+    and (loan.offered_on is not none or not (is_guaranteed(db, loan, today) or wants_a_second))
+}
+
+// Whether this loan's household has been promised this day, on any loan of the same kind that it
+// has or has had.
+pub spec fn is_guaranteed(db: State, loan: Loan, day: Date) -> Bool {
+  any id: Text {
+    db.loans.row(id) is some(other)
+      and (other.household_id, other.kind) == (loan.household_id, loan.kind)
+      and day <= other.guaranteed_until
+  }
+}
+
+pub spec fn is_last_guaranteed_day(db: State, loan: Loan, last: Date) -> Bool {
+  every day: Date { is_guaranteed(db, loan, day) == (day <= last) }
 }
 
 // Offers come first, and then the oldest loans.

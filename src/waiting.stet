@@ -147,7 +147,7 @@ spec fn does_no_harm(db: State, today: Date, shown: [ShownRequest]) -> Bool {
   every i in 0..shown.size {
     if target_of(shown[i]) is :loan(id) {
       db.loans.row(id) is some(loan)
-        and (loan.offered_on is not none or loan.guaranteed_until < today)
+        and (loan.offered_on is not none or not promises.is_guaranteed(db, loan, today))
         and every j in 0..i { target_of(shown[j]) != :loan(id) }
     }
   }
@@ -178,8 +178,8 @@ spec fn shows_request(db: State, user: User, kind: Kind, place: Int, shown: Show
 spec fn shows_loan(db: State, user: User, shown: Borrowing) -> Bool {
   db.loans.row(shown.loan.version.id) is some(loan)
     and shows_household(db, user, loan.household_id, shown.household)
-    and (shown.loan.lent_on, shown.loan.guaranteed_until, shown.loan.offered_on)
-      == (loan.lent_on, loan.guaranteed_until, loan.offered_on)
+    and (shown.loan.lent_on, shown.loan.offered_on) == (loan.lent_on, loan.offered_on)
+    and promises.is_last_guaranteed_day(db, loan, shown.loan.guaranteed_until)
 }
 
 // Its details are there if the user may see them, and not otherwise.
