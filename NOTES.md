@@ -5,8 +5,8 @@ Each has the answer that the app gives today.
 
 - **Whose is "its volunteer"?** The loan's, and not the waiting request's. A loan's volunteer is the one who looks after the household that has the item.
 - **Does a new guaranteed period change the loans that are already out?** No, whether it's longer or shorter. A household keeps the date that it was told, and gets the new length the next time that its period starts.
-- **Is the period the household's or the loan's?** The loan's, since each kind has its own. A household can be asked about its walker while its bed is still guaranteed.
-- **Does a guarantee end when the item comes back?** No. If the household is lent something of the same kind again, it keeps the day that it was told, unless the new loan's own period ends later. The book can't tell a real return from one that corrects a mistake. So a guarantee that's too long can't be corrected, though the household can still offer.
+- **Is the period the household's or the loan's?** The household's, for each kind. With two wheelchairs it has one guarantee, which runs to the latest day that it was told for either, and one continuing need renews both. But it can be asked about its walker while its bed is still guaranteed. One period for everything that it has would protect it more, and free fewer items.
+- **Does a guarantee end when the item comes back?** No. The household keeps the day that it was told, for anything of that kind that it still has or is lent again. The book can't tell a real return from one that corrects a mistake. So a guarantee that's too long can't be corrected, though the household can still offer.
 - **Which loan is "the oldest"?** The one that was lent first. A continuing need starts the period again, but doesn't make the loan any younger. Among spare items, the oldest loan comes first too.
 - **Can a continuing need be recorded when no request points to the loan?** Yes, if the household could have been asked. A suggestion can move while the volunteer is at the door, and the household's answer should still count.
 - **Should a household's records ever be erased?** The spec doesn't say, and the app keeps them. Its name, address and phone number can be overwritten, but its diary can't.
@@ -14,12 +14,12 @@ Each has the answer that the app gives today.
 ## Rules that must always hold
 
 ### Asking
-1. A household is never asked for an item within its guaranteed period, unless it offered that item.
+1. A household is never asked for an item within its guaranteed period for that kind, unless it offered that item.
 2. Each waiting request points to at most one loan, and two never point to the same one.
 3. Households that offered are asked first, and then those that have had the item longest.
 4. Nobody is asked for a request that an item on the shelf can meet.
 5. A continuing need starts the period again from that day, and takes back any offer. A loan is marked spare only by an offer that's in its household's diary.
-6. A household's guarantee is never cut short, even by recording a return and lending again.
+6. A household's guarantee is never cut short, even by recording a return and lending again, in either order, or by undoing a return.
 
 ### Lending
 7. An item is with one household at a time, and isn't lent while it's retired or in repair.

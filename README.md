@@ -12,7 +12,7 @@ NOTES.md has the rules, and the questions that the spec leaves open. Start readi
 `stet prove` shows these for calls that return, taking Stet's store and sign-in on trust. They stop at what the server saves and sends, and take today's date in Thailand as given.
 
 **Of the waiting list that a volunteer is sent,** whatever is in the book (src/promises.stet and src/waiting.stet):
-- **It never suggests asking for an item within its guaranteed period, unless it's marked spare.** Nor does it suggest one that has come back, or is of the wrong kind.
+- **It never suggests asking a household for an item within its guaranteed period, unless that item is marked spare.** The period runs to the latest day on any loan of that kind that the household has or has had, and that's the day that the list shows. Nor does it suggest one that has come back, or is of the wrong kind.
 - **Two requests never point to the same loan.** Every request is listed once, in its line's order, and names the household that has the item if the volunteer may see that.
 - **Offers come first, and then the oldest loans.** Nobody is asked for a request that the shelf can meet, and a request goes without only when nobody is left who may be asked, as NOTES.md defines that. Which of two loans from the same day comes first is only tested.
 - **Each kind's order of asking** has every loan that's out, and starts with those that may be asked, in that same order. Joining the three into one reply, and the order of the rest, are only tested.
@@ -21,7 +21,7 @@ NOTES.md has the rules, and the questions that the spec leaves open. Start readi
 - **A continuing need starts the period again,** in full from that day, and takes back any offer. It's never refused to the household's volunteer or the coordinator, if the loan is out, is as they saw it, and is spare or past its guarantee.
 - **A loan is marked spare only when an offer of that item goes in its household's diary.** An offer always leaves the mark, and taking it back removes it.
 - **A new loan is guaranteed for its kind's whole period, and a loan's last guaranteed day never moves earlier.**
-- **A guarantee outlasts a return.** A new loan runs at least as long as any of its kind that the household has given back, and undoing a return can't bring back an earlier day than they've had for that item. A second item that's lent while the first is still out has its own period. A guarantee that a correction lost before this rule was added isn't put back.
+- **A guarantee outlasts a return.** No loan is ever removed, so the lists above go on counting it. A new loan and a continuing need are saved with a day that's no earlier than on any of the household's other loans of that kind.
 - **An item is with one household at a time, and is never out while it's retired or in repair. A household has one place in each line.** A new release also checks these on the rows that it starts with.
 - **Only the coordinator makes a new loan out of turn.** The server's test of whose turn it is agrees with the rule both ways. A request is never edited, and leaves the line when it's met. Undoing a return ignores the line, but can only be done that day.
 - **Only a household's volunteer or the coordinator can change** its details, loans, requests or diary, and no entry in a diary is ever changed. Only the coordinator can set a period, give a household to another volunteer, or change the equipment, apart from marking it for repair.

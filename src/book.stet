@@ -69,8 +69,9 @@ pub data Household { contact: Contact }
 
 // ## Loans
 
-// A loan has no end date. `guaranteed_until` is the last day on which the household isn't to be
-// asked, and `offered_on` is when it said that it could spare the item.
+// A loan has no end date. `guaranteed_until` is the day that the household was told when this
+// loan's period began. Another loan may have given it a later one, so ask `guarantees.last_day`.
+// `offered_on` is when it said that it could spare the item.
 pub data Loan {
   household_id: Text,
   item_id: Text,

@@ -45,6 +45,15 @@ test "after a continuing need, the household isn't asked for its other wheelchai
   })
 }
 
+test "a household that was asked about both can answer for both" {
+  play(() => {
+    (admin, som) = with_a_second_item(:wheelchair, "2026-02-01")
+    for loan in admin.send(Server.loans.of_household(som)) {
+      expect admin.send(Server.loans.record_need(calls.Seen.of(loan.version))) == day("2027-05-30")
+    }
+  })
+}
+
 test "a continuing need tells the household the later day that its other wheelchair gave it" {
   play(() => {
     (admin, som) = with_a_second_item(:wheelchair, "2027-03-01")

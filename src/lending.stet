@@ -7,6 +7,7 @@ import ./access
 import ./book { Event, Kind, Loan, Note, Thing }
 import ./diary
 import ./equipment
+import ./guarantees
 import ./line
 import ./state { State }
 
@@ -28,16 +29,8 @@ export query choices(user: User, db: State, household_id: Text) -> List<Choice> 
     thing: Thing { kind: item.kind, label: item.label },
     note: item.note,
     is_their_turn: line.is_turn_of(db, item.kind, household.id),
-    promised_until: promised_until(db, household.id, item.kind),
+    promised_until: guarantees.promised_until(db, household.id, item.kind),
   })
-}
-
-// A loan is corrected by returning it and lending again, so a guarantee outlasts a return. This is
-// the last day of any that the household was given for something of this kind that has come back.
-fn promised_until(db: State, household_id: Str, kind: Kind) -> Date? {
-  all_loans = db.loans.all_with_key(it => it.household, household_id).values()
-  returned = all_loans.filter(loan => loan.kind == kind and loan.returned_on is not none)
-  returned.map(loan => loan.guaranteed_until).max()
 }
 
 // - `lent_on` may be in the past, for a loan that's copied from the paper book.
@@ -57,7 +50,7 @@ export mutation lend(user: User, edit db: State, edit tx: Tx, wanted: NewLoan) -
   NewLoan { household_id, item_id, lent_on, note, .. } = wanted
   kind = check_loan(db, user, wanted, village_date(tx.now))
   own_end = period_end(lent_on, db.periods.for_kind(kind))
-  guaranteed_until = max(own_end, promised_until(db, household_id, kind) else own_end)
+  guaranteed_until = max(own_end, guarantees.promised_until(db, household_id, kind) else own_end)
   loan = Loan { household_id, item_id, kind, lent_on, period_began: lent_on, guaranteed_until }
   db.loans.insert(tx.new_id(), loan)
   if line.request_of(db, kind, household_id) is some(id) { db.requests.remove(id) }

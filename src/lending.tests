@@ -41,9 +41,11 @@ test "a new period leaves the guarantees that were already given" {
     som = add_household(admin, "Som")
     lend_to(admin, som, add_item(admin, "WC-1"))
     _ = admin.send(Server.periods.set(:wheelchair, calls.Edit.of(90, 10)))
-    lend_to(admin, som, add_item(admin, "WC-2"))
+    expect admin.send(loan_call(add_household(admin, "Dam"), add_item(admin, "WC-2")))
+      == day("2027-03-11")
+    expect admin.send(loan_call(som, add_item(admin, "WC-3"))) == day("2027-05-30")
     expect admin.send(Server.loans.of_household(som)).map(loan => "{loan.guaranteed_until}")
-      == ["2027-05-30", "2027-03-11"]
+      == ["2027-05-30", "2027-05-30"]
   })
 }
 

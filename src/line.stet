@@ -3,6 +3,7 @@ import time { Date }
 import ./asking { Candidate, Step }
 import ./book { Kind, Loan, Request }
 import ./equipment
+import ./guarantees
 import ./promises { Target }
 import ./rules
 import ./state { State }
@@ -59,12 +60,12 @@ pub fn candidates(db: State, kind: Kind) -> List<Candidate> {
     db.loans.row(candidate.loan_id) is some(loan)
       and loan.kind == kind
       and loan.returned_on is none
-      and candidate == as_candidate(candidate.loan_id, loan)
+      and candidate == as_candidate(db, candidate.loan_id, loan)
   }
 
   claim every id: Text {
     if db.loans.row(id) is some(loan) and loan.kind == kind and loan.returned_on is none {
-      result.has(as_candidate(id, loan))
+      result.has(as_candidate(db, id, loan))
     }
   }
 
@@ -75,15 +76,15 @@ pub fn candidates(db: State, kind: Kind) -> List<Candidate> {
     loan_id: id,
     household_id: loan.household_id,
     lent_on: loan.lent_on,
-    guaranteed_until: loan.guaranteed_until,
+    guaranteed_until: guarantees.last_day(db, loan),
     is_offered: loan.offered_on is not none,
   })
 }
 
 // A step for each of `requests`.
 pub fn steps(db: State, kind: Kind, today: Date) -> List<Step> {
-  // Going by the saved loan itself, nobody is asked for something that they've given back, for the
-  // wrong kind of thing, or within their guarantee unless they offered.
+  // Going by the saved loans themselves, nobody is asked for something that they've given back, for
+  // the wrong kind of thing, or within their guarantee unless they offered.
   claim every step in result {
     if step is :ask(chosen) {
       db.loans.row(chosen.loan_id) is some(loan)
@@ -95,7 +96,18 @@ pub fn steps(db: State, kind: Kind, today: Date) -> List<Step> {
 
   claim promises.is_fair(db, kind, today, result.map(target_of))
 
-  asking.plan(waiting_households(db, kind), shelf_size(db, kind), candidates(db, kind), today)
+  (waiting, out) = (waiting_households(db, kind), candidates(db, kind))
+
+  // A loan that the book leaves open to asking is also open to the plan.
+  prove every id: Text {
+    if db.loans.row(id) is some(loan) and promises.is_open_to_asking(db, kind, today, loan) {
+      out.has(as_candidate(db, id, loan))
+        and (loan.offered_on is not none
+          or (guarantees.last_day(db, loan) < today and not waiting.has(loan.household_id)))
+    }
+  }
+
+  asking.plan(waiting, shelf_size(db, kind), out, today)
 }
 
 pub spec fn target_of(step: Step) -> Target {
@@ -106,12 +118,12 @@ pub spec fn target_of(step: Step) -> Target {
   }
 }
 
-spec fn as_candidate(id: Text, loan: Loan) -> Candidate {
+spec fn as_candidate(db: State, id: Text, loan: Loan) -> Candidate {
   Candidate {
     loan_id: id,
     household_id: loan.household_id,
     lent_on: loan.lent_on,
-    guaranteed_until: loan.guaranteed_until,
+    guaranteed_until: guarantees.last_day(db, loan),
     is_offered: loan.offered_on is not none,
   }
 }

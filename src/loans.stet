@@ -4,9 +4,10 @@ import time { Date }
 import server/backend { Now, Tx, User }
 import ../share/days { period_end, village_date }
 import ./access
-import ./book { Days, Event, Loan, Note, Thing }
+import ./book { Event, Loan, Note, Thing }
 import ./diary
 import ./equipment
+import ./guarantees
 import ./roles
 import ./state { State }
 
@@ -25,14 +26,15 @@ pub data ShownLoan {
 }
 
 pub fn shown(db: State, id: Str, loan: Loan, today: Date) -> ShownLoan {
+  guaranteed_until = guarantees.last_day(db, loan)
   ShownLoan {
     version: Version { id, revision: loan.revision },
     thing: equipment.thing(db, loan.item_id),
     lent_on: loan.lent_on,
     period_began: loan.period_began,
-    guaranteed_until: loan.guaranteed_until,
+    guaranteed_until,
     offered_on: loan.offered_on,
-    days_left: time.days_between(today, loan.guaranteed_until),
+    days_left: time.days_between(today, guaranteed_until),
   }
 }
 
@@ -110,12 +112,14 @@ export mutation record_need(
     succeeds
   }
 
+  // This goes by the loan's own day, so that a household that was asked about two can answer for
+  // both.
   (loan, today) = (open_loan(db, user, seen), village_date(tx.now))
   if loan.offered_on is none and today <= loan.guaranteed_until {
     fail calls.invalid("This loan is still guaranteed, so there's no need to ask about it.")
   }
 
-  renewed = restart_period(loan, today, db.periods.for_kind(loan.kind))
+  renewed = restart_period(db, loan, today)
   event: Event = :still_needed(equipment.thing(db, loan.item_id), renewed.guaranteed_until)
   save(edit db, edit tx, seen, renewed, event, note: note)
   renewed.guaranteed_until
@@ -123,10 +127,11 @@ export mutation record_need(
 
 // If the coordinator has shortened the period, a household that offered early may still have more
 // than a whole new one left. It keeps that.
-fn restart_period(loan: Loan, today: Date, length: Days) -> Loan {
-  claim time.days_between(today, result.guaranteed_until) >= length
+fn restart_period(db: State, loan: Loan, today: Date) -> Loan {
+  claim time.days_between(today, result.guaranteed_until) >= db.periods.for_kind(loan.kind)
 
-  guaranteed_until = max(loan.guaranteed_until, period_end(today, length))
+  new_end = period_end(today, db.periods.for_kind(loan.kind))
+  guaranteed_until = max(guarantees.last_day(db, loan), new_end)
   Loan { ..loan, period_began: today, guaranteed_until, offered_on: none }
 }
 

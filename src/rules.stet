@@ -94,7 +94,7 @@ pub fn new_loans_get_whole_period(before: State, after: State) -> Bool {
     (none, some(loan)) = (old_loan, new_loan) else return true
     own_end = period_end(loan.lent_on, before.periods.for_kind(loan.kind))
     keeps_earlier_day = loans_of(before, loan.household_id).any(earlier => {
-      is_returned(earlier, loan.kind) and earlier.guaranteed_until == loan.guaranteed_until
+      earlier.kind == loan.kind and earlier.guaranteed_until == loan.guaranteed_until
     })
 
     before.items.get(loan.item_id)?.kind == loan.kind
@@ -142,7 +142,7 @@ pub fn guarantees_outlast_returns(before: State, after: State) -> Bool {
 
     loans_of(before, loan.household_id).all(earlier => {
       is_carried_over = if old_loan is none {
-        is_returned(earlier, loan.kind)
+        earlier.kind == loan.kind
       } else {
         earlier.item_id == loan.item_id
       }
@@ -153,11 +153,7 @@ pub fn guarantees_outlast_returns(before: State, after: State) -> Bool {
 }
 
 fn loans_of(db: State, household_id: Str) -> List<Loan> {
-  db.loans.all_with_key(it => it.household, household_id).values()
-}
-
-fn is_returned(loan: Loan, kind: Kind) -> Bool {
-  loan.kind == kind and loan.returned_on is not none
+  db.loans.all_with_key(it => it.household, household_id).to_list().map(((_, loan)) => loan)
 }
 
 // ## The loans say what the diary does

@@ -164,6 +164,13 @@ test "a new loan keeps the guarantee of one that came back, and gets no more tha
     == (until == 150)
 }
 
+test "so does a second item, while the first is still out" {
+  var before = sample_state(), until = each(90, 149, 150, 151)
+  change_loan(edit before, loan => { loan.guaranteed_until = day(150) })
+  expect is_allowed("ann", before, db => db.loans.put("new", loan_of("other", until)))
+    == (until == 150)
+}
+
 test "undoing a return doesn't bring back a shorter guarantee" {
   var before = after_a_return(), until = each(149, 150)
   before.loans.put("first", Loan { ..loan_of("chair", until), returned_on: day(100) })
