@@ -115,3 +115,49 @@ test "and if the correction was the mistake, and the first wheelchair's return i
     expect admin.send(Server.waiting.requests())[1].step == :wait(day("2027-05-30"))
   })
 }
+
+// Som has WC-1 and is first in line for a second, ahead of Dam. Then WC-1 is recorded as returned.
+fn returned_while_waiting() -> Scene {
+  admin = signed_in("admin")
+  (som, chair) = (add_household(admin, "Som"), add_item(admin, "WC-1"))
+  lend_to(admin, som, chair, on: "2026-01-25")
+  _ = (add_request(admin, som), add_request(admin, add_household(admin, "Dam")))
+  admin.send(Server.loans.record_return(seen_loan(admin, som)))
+  Scene { admin, som, chair }
+}
+
+fn names_in_line(admin: TestClient) -> List<Text> {
+  admin.send(Server.waiting.requests()).filter_map(request => request.household.own?.contact.name)
+}
+
+test "correcting a loan's date leaves the household's place in line for a second" {
+  play(() => {
+    Scene { admin, som, chair } = returned_while_waiting()
+    scenarios.wait(each(1m, 24h))
+    lend_to(admin, som, chair, on: each("2025-12-26", "2027-02-28"))
+    expect names_in_line(admin) == ["Som", "Dam"]
+  })
+}
+
+test "a request is still met by another item, or by the same one from the day that they asked" {
+  play(() => {
+    Scene { admin, som, chair } = returned_while_waiting()
+    if each(true, false) {
+      lend_to(admin, som, chair)
+    } else {
+      lend_to(admin, som, add_item(admin, "WC-2"), on: "2027-02-28")
+    }
+
+    expect names_in_line(admin) == ["Dam"]
+  })
+}
+
+test "and by an item that they had given back before they asked" {
+  play(() => {
+    Scene { admin, som, chair } = returned_after_a_need()
+    scenarios.wait(24h)
+    _ = add_request(admin, som)
+    lend_to(admin, som, chair, on: "2027-03-01")
+    expect names_in_line(admin).is_empty()
+  })
+}
