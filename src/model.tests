@@ -58,6 +58,7 @@ data Model {
   conditions: List<Condition> = List.filled(6, Condition.usable),  // by item
   loans: List<ModelLoan> = [],  // all that there have been, as they were recorded
   line: List<(Who, Kind)> = [],
+  asked_on: List<Int> = [],  // one for each in the line
 }
 
 fn Model.loan_of(self, item: Which) -> Int? {
@@ -177,11 +178,19 @@ fn borrow(
   real.versions.push(
     (user.send(Server.loans.of_household(real.homes[who])).last() else never).version
   )
-  if model.line.find((who, kind)) is some(at) { leave_line(edit model, edit real, at) }
+
+  at = model.line.find((who, kind)) else return
+  asked_on = model.asked_on[at]
+  had_it_until = model.loans
+    .filter(loan => (loan.who, loan.item) == (who, item))
+    .filter_map(loan => loan.returned_on)
+  if lent_on >= asked_on or had_it_until.all(day => day < asked_on) {
+    leave_line(edit model, edit real, at)
+  }
 }
 
 fn leave_line(edit model: Model, edit real: Real, at: Int) {
-  _ = (model.line.remove(at), real.request_ids.remove(at))
+  _ = (model.line.remove(at), model.asked_on.remove(at), real.request_ids.remove(at))
 }
 
 fn join_line(edit model: Model, edit real: Real, by: By, who: Who, kind: Kind) {
@@ -193,6 +202,7 @@ fn join_line(edit model: Model, edit real: Real, by: By, who: Who, kind: Kind) {
 
   real.request_ids.push(add_request(user, real.homes[who], kind))
   model.line.push((who, kind))
+  model.asked_on.push(model.today)
 }
 
 // Expects the call to succeed if it's allowed, and to be turned down otherwise. Returns
@@ -279,14 +289,15 @@ fn happen(edit model: Model, edit real: Real, happening: Happening) {
     :answers(by, item, said) => answer(edit model, edit real, by, item, said)
     :return_is_undone(by, latest_but) => undo_return(edit model, edit real, by, latest_but)
     :date_is_corrected(item, days_ago) => if model.loan_of(item) is some(at) {
-      was = copy model.loans[at]
+      (was, line_size) = (copy model.loans[at], model.line.size)
       answer(edit model, edit real, :coordinator, item, :gives_back)
       borrow(edit model, edit real, :coordinator, was.who, item, was.lent_on - days_ago, true)
 
-      // The harm that must never happen, as the server itself tells it.
+      // The harms that must never happen, as the server itself tells them.
       corrected =
         real.admin().send(Server.loans.of_household(real.homes[was.who])).last() else never
       expect corrected.guaranteed_until >= date(was.last_safe_day)
+      expect real.admin().send(Server.waiting.requests()).size == line_size
     }
     :condition_is_set(item, condition) => {
       was = ItemDetails { label: labels[item], note: "", condition: model.conditions[item] }
@@ -413,6 +424,7 @@ test "the server does what the model does, after every step" (happenings: [Happe
 // Generated months seldom have two returns of one item on the same day.
 test "they agree on a day of corrections, returns and second thoughts" with scenarios {
   play_out([
+    :needs_one(:own_volunteer, 0, 0),
     :date_is_corrected(0, 3),
     :answers(:own_volunteer, 0, :still_needs),
     :date_is_corrected(0, 2),

@@ -133,6 +133,12 @@ pub State is saved_state.Stored {
     )
     proved require kept_met_requests
 
+    kept_places = tx.keeps_rule(
+      "a request keeps its place until it's met or withdrawn",
+      rules.requests_keep_their_place(before, after),
+    )
+    proved require kept_places
+
     kept_returns = tx.keeps_rule(
       "a return is dated today, and can only be undone today",
       rules.returns_stand(before, after, village_date(tx.now)),

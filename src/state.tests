@@ -289,6 +289,35 @@ test "a request that's met leaves the line" {
   }) == "a request that's met leaves the line"
 }
 
+const places_rule = "a request keeps its place until it's met or withdrawn"
+
+test "a request is only removed with a loan that meets it, or with its withdrawal in the diary" {
+  var before = sample_state()
+  before.requests.insert("1", request_for("som", :bed))
+  expect broken_rule("admin", before, db => db.requests.remove("1")) == places_rule
+  expect broken_rule("admin", before, db => {
+    db.requests.remove("1")
+    db.loans.put("new", loan_of("other", until: 90))
+  }) == places_rule
+
+  (kind, household_id): (book.Kind, Str) = each((:bed, "som"), (:walker, "som"), (:bed, "dam"))
+  expect is_allowed("admin", before, db => {
+    db.requests.remove("1")
+    write(edit db, :request_withdrawn(kind), household_id)
+  }) == (kind is :bed and household_id == "som")
+}
+
+test "a loan that only corrects the one that they had when they asked doesn't meet a request" {
+  var before = after_a_return()
+  before.requests.insert("1", request_for("som"))
+  corrected = loan_of("chair", until: 150)
+  expect is_allowed("ann", before, db => db.loans.put("new", corrected))
+  expect broken_rule("ann", before, db => {
+    db.loans.put("new", corrected)
+    db.requests.remove("1")
+  }) == places_rule
+}
+
 test "a household has one place in each line" {
   var before = sample_state()
   before.requests.insert("1", request_for("som"))
