@@ -24,7 +24,7 @@ Each has the answer that the app gives today.
 ### Lending
 7. An item is with one household at a time, and isn't lent while it's retired or in repair.
 8. A new loan is guaranteed for the whole period of its kind.
-9. Those who have waited longest are lent to first, unless the coordinator chooses otherwise. A household has one place in each line.
+9. Those who have waited longest are lent to first, unless the coordinator chooses otherwise. A household has one place in each line, and keeps it until it's lent one or withdraws.
 
 ### Who may see and do what
 10. A visitor sees nothing. Only the coordinator can let someone in, by inviting them.
@@ -41,7 +41,7 @@ Each has the answer that the app gives today.
 - Of two loans from the same day, the one that was recorded first is the older.
 - A suggestion isn't fixed. It moves when an item is offered or returned, or a guarantee ends.
 - A loan can be dated in the past, back to 1980, and its period then runs from that day.
-- A loan's date can't be edited. To correct one, record a return and lend the item again. That keeps the guarantee but not a spare mark, and takes the coordinator if the item is then kept for someone who is waiting.
+- A loan's date can't be edited. To correct one, record a return and lend the item again. That keeps the guarantee, and any place in line if the new date is before they asked. It doesn't keep a spare mark, and takes the coordinator if the item is then kept for someone who is waiting.
 - The periods are 90 days for a wheelchair, 60 for a walker and 120 for a bed until the coordinator sets them, to anything from 1 to 3,650.
 - A household may return an item or take back an offer at any time.
 - A volunteer can say that a returned item needs repair. It's then off the shelf until the coordinator says that it's fit to lend.

@@ -9,6 +9,7 @@ import ./diary
 import ./equipment
 import ./guarantees
 import ./line
+import ./rules
 import ./state { State }
 
 // `promised_until` is a guarantee that the household would keep from an earlier loan.
@@ -52,12 +53,38 @@ export mutation lend(user: User, edit db: State, edit tx: Tx, wanted: NewLoan) -
   own_end = period_end(lent_on, db.periods.for_kind(kind))
   guaranteed_until = max(own_end, guarantees.promised_until(db, household_id, kind) else own_end)
   loan = Loan { household_id, item_id, kind, lent_on, period_began: lent_on, guaranteed_until }
+  if request_met_by(db, loan, had_until(db, loan)) is some(id) { db.requests.remove(id) }
   db.loans.insert(tx.new_id(), loan)
-  if line.request_of(db, kind, household_id) is some(id) { db.requests.remove(id) }
 
   event: Event = :lent(equipment.thing(db, item_id), lent_on, guaranteed_until)
   _ = diary.write(edit db, edit tx, household_id, event, note: note)
   guaranteed_until
+}
+
+// The id of the request that a new loan meets, if any. A household that's waiting for a second
+// stays in line when its first is corrected, which is by a loan that's dated before they asked, of
+// the very item that they had then.
+fn request_met_by(db: State, loan: Loan, returned_on: Date?) -> Text? {
+  claim if result is some(id) {
+    rules.is_met_by(db.requests.row(id), loan, returned_on)
+  } else {
+    every id: Text { not rules.is_met_by(db.requests.row(id), loan, returned_on) }
+  }
+
+  line.requests(db, loan.kind)
+    .first_where(((_, request)) => {
+      is_correction = returned_on is some(day) and loan.lent_on < request.made_on <= day
+      request.household_id == loan.household_id and not is_correction
+    })?.0
+}
+
+// The last day on which the household had this item before, if it ever did.
+fn had_until(db: State, loan: Loan) -> Date? {
+  claim result == rules.last_return(db, loan)
+
+  all_loans = db.loans.all_with_key(it => it.household, loan.household_id).to_list()
+  same_item = all_loans.filter(((_, earlier)) => earlier.item_id == loan.item_id)
+  same_item.filter_map(((_, earlier)) => earlier.returned_on).max()
 }
 
 // Returns the item's kind, if the loan may be made.
