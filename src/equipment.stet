@@ -73,7 +73,14 @@ fn checked_item(db: State, id: Str, kind: Kind, details: ItemDetails) -> Item {
   Item { kind, label, note, condition }
 }
 
-fn is_lent(db: State, item_id: Str) -> Bool { db.loans.count_by(it => it.item_out, item_id) > 0 }
+fn is_lent(db: State, item_id: Str) -> Bool {
+  // The rules count by this index too, so a mistake in it would get past them.
+  claim result == any id: Text {
+    db.loans.row(id) is some(loan) and loan.item_id == item_id and loan.returned_on is none
+  }
+
+  db.loans.count_by(it => it.item_out, item_id) > 0
+}
 
 pub fn is_on_shelf(db: State, item_id: Str) -> Bool {
   db.items.get(item_id)?.condition == :usable and not is_lent(db, item_id)

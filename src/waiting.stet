@@ -174,11 +174,13 @@ spec fn shows_request(db: State, user: User, kind: Kind, place: Int, shown: Show
     and if shown.step is :ask(asked) { shows_loan(db, user, asked) }
 }
 
-// The volunteer is sent to the household that has the item, with the dates that are in the book.
+// The volunteer is sent to the household that has the item, with the label and the dates that are
+// in the book.
 spec fn shows_loan(db: State, user: User, shown: Borrowing) -> Bool {
   db.loans.row(shown.loan.version.id) is some(loan)
     and shows_household(db, user, loan.household_id, shown.household)
     and (shown.loan.lent_on, shown.loan.offered_on) == (loan.lent_on, loan.offered_on)
+    and db.items.row(loan.item_id)?.label == shown.loan.thing.label
     and promises.is_last_guaranteed_day(db, loan, shown.loan.guaranteed_until)
 }
 
