@@ -6,7 +6,10 @@ Each has the answer that the app gives today.
 - **Whose is "its volunteer"?** The loan's, and not the waiting request's. A loan's volunteer is the one who looks after the household that has the item.
 - **Does a new guaranteed period change the loans that are already out?** No, whether it's longer or shorter. A household keeps the date that it was told, and gets the new length the next time that its period starts.
 - **Is the period the household's or the loan's?** The household's, for each kind. With two wheelchairs it has one guarantee, which runs to the latest day that it was told for either, and one continuing need renews both. But it can be asked about its walker while its bed is still guaranteed. One period for everything that it has would protect it more, and free fewer items.
-- **Does a guarantee end when the item comes back?** No. The household keeps the day that it was told, for anything of that kind that it still has or is lent again. The book can't tell a real return from one that corrects a mistake. So a guarantee that's too long can't be corrected, though the household can still offer.
+- **Does a guarantee end when the item comes back?** No. The household keeps the day that it was told, for anything of that kind that it still has or is lent again. The book can't tell a real return from one that corrects a mistake. So a guarantee that's too long can't be corrected, though the household can still offer. That happens if an old loan is entered with today's date, which the form suggests, or if a period is mistyped. The other answer is to let the coordinator cancel a loan as a mistake.
+- **Does a loan that was a mistake give a household its place in line back?** No. A loan to the wrong household meets that household's request, and so does correcting which item a household has while it waits for a second. It has to ask again, at the end of the line, and only the coordinator can then lend to it sooner. Canceling a loan could put the place back too.
+- **May a household that's waiting for a second item of a kind be asked for its first?** Not unless it offered that, although the spec says to ask about the oldest loan. So if everyone who has a wheelchair waits for another, nobody is asked. If it did offer, it's asked only on another's behalf, but what it gives back is kept for the front of the line, which may be itself. The other answers are to ask it like anyone else, or never while it's ahead in line.
+- **May two people have the same name?** Yes, and each chooses their own, so a volunteer can call themselves "Coordinator". A diary shows its authors by the names that they have now. The other answer is for only the coordinator to set names.
 - **Which loan is "the oldest"?** The one that was lent first. A continuing need starts the period again, but doesn't make the loan any younger. Among spare items, the oldest loan comes first too.
 - **Can a continuing need be recorded when no request points to the loan?** Yes, if the household could have been asked. A suggestion can move while the volunteer is at the door, and the household's answer should still count.
 - **Should a household's records ever be erased?** The spec doesn't say, and the app keeps them. Its name, address and phone number can be overwritten, but its diary can't.
@@ -37,7 +40,6 @@ Each has the answer that the app gives today.
 - A day is a day in Thailand, wherever the phone or the server is.
 - A period of 90 days covers the day that it starts and the 90 after that. The household can be asked on the next.
 - A household that withdraws its request and asks again joins the end of the line.
-- A household that's waiting for a second item of a kind isn't asked for its first, unless it offered that. Even then it isn't asked on its own behalf.
 - Of two loans from the same day, the one that was recorded first is the older.
 - A suggestion isn't fixed. It moves when an item is offered or returned, or a guarantee ends.
 - A loan can be dated in the past, back to 1980, and its period then runs from that day.

@@ -34,7 +34,7 @@ NOTES.md has the rules, and the questions that the spec leaves open. Start readi
 Every change is checked against the rules in src/rules.stet, and isn't saved if it breaks one. Two of them aren't also proved: that a new request joins the end of its line, and that only the coordinator sets someone else's name.
 
 ## What's only tested
-Everything else, including the whole page, which day it is in Thailand, that a visitor sees nothing, and that what's allowed does succeed, apart from a continuing need. The tests read back each screen's figures, and break each rule on purpose to see that it objects. They compare the server with a plain model over generated months, in which two volunteers and the coordinator lend all three kinds, change their minds and correct mistakes. They also try races, screens that are out of date, lost replies, crashes, and calls that the page wouldn't make.
+Everything else, including the whole page, which day it is in Thailand, that a visitor sees nothing, and that what's allowed does succeed, apart from a continuing need. The tests read back each screen's figures, and break each rule on purpose to see that it objects. They compare the server with a plain model over generated months, in which two volunteers and the coordinator lend all three kinds, change their minds and correct mistakes. They also try races, screens that are out of date, lost replies, crashes, and calls that the page wouldn't make. The search for such calls can't get some routes to save, which `stet test` lists, so those have only the scenes and the model.
 
 The Thai hasn't been read by a native speaker or seen on a screen, since the machine that this was built on has no Thai font.
 

@@ -94,8 +94,8 @@ pub fn plan(waiting: [Text], on_shelf: Size, loans: [Candidate], today: Date) ->
   steps
 }
 
-// Chooses among the loans that no `earlier` step has. Nobody is asked for an item so that it can be
-// lent back to them.
+// Chooses among the loans that no `earlier` step has. A request never points to its own household's
+// loan.
 fn choose(
   earlier: [Step],
   household_id: Text,
