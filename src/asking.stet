@@ -76,6 +76,7 @@ pub fn plan(waiting: [Text], on_shelf: Size, loans: [Candidate], today: Date) ->
 
   var steps = List<Step>()
   for position, household_id in waiting {
+    // The claims about the shelf and the order hold of the requests so far.
     invariant steps.size == position
     invariant every i in 0..position { (steps[i] is :take_from_shelf) == (i < on_shelf) }
     invariant every i in on_shelf..position {

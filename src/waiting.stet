@@ -205,6 +205,7 @@ proof fn lines_stay_apart(
   claim identical(only(:walker, wheelchairs + walkers + beds), walkers)
   claim identical(only(:bed, wheelchairs + walkers + beds), beds)
 
+  // The walkers are in the middle, so their filter has to drop what comes before and after.
   filter_none(wheelchairs, request => request.kind == :walker)
   filter_all(walkers, request => request.kind == :walker)
   filter_none(beds, request => request.kind == :walker)
