@@ -9,6 +9,7 @@ import ./households { add_household }
 import ./lending { day, lend_to, loan_call }
 import ./loans { seen_loan }
 import ./main { play }
+import ./people { invited }
 import ./requests { add_request }
 import ./waiting
 
@@ -136,6 +137,22 @@ test "correcting a loan's date leaves the household's place in line for a second
     scenarios.wait(each(1m, 24h))
     lend_to(admin, som, chair, on: each("2025-12-26", "2027-02-28"))
     expect names_in_line(admin) == ["Som", "Dam"]
+  })
+}
+
+test "so does correcting which wheelchair it has" {
+  play(() => {
+    (admin, (malee, _)) = (signed_in("admin"), invited("Malee"))
+    (kham, first, second) =
+      (add_household(malee, "Kham"), add_item(admin, "WC-1"), add_item(admin, "WC-2"))
+    lend_to(malee, kham, first, on: "2026-01-25")
+    _ = (add_request(malee, kham), add_request(malee, add_household(malee, "Pim")))
+    malee.send(Server.loans.record_return(seen_loan(malee, kham)))
+    lend_to(malee, kham, second, on: "2026-01-25")
+    expect names_in_line(admin) == ["Kham", "Pim"]
+
+    lend_to(malee, kham, first)
+    expect names_in_line(admin) == ["Pim"]
   })
 }
 
