@@ -66,9 +66,9 @@ export mutation lend(user: User, edit db: State, edit tx: Tx, wanted: NewLoan) -
 // the very item that they had then.
 fn request_met_by(db: State, loan: Loan, returned_on: Date?) -> Text? {
   claim if result is some(id) {
-    rules.is_met_by(db.requests.row(id), loan, returned_on)
+    rules.is_met_by(db.requests.row(id), loan)
   } else {
-    every id: Text { not rules.is_met_by(db.requests.row(id), loan, returned_on) }
+    every id: Text { not rules.is_met_by(db.requests.row(id), loan) }
   }
 
   line.requests(db, loan.kind)
@@ -80,8 +80,6 @@ fn request_met_by(db: State, loan: Loan, returned_on: Date?) -> Text? {
 
 // The last day on which the household had this item before, if it ever did.
 fn had_until(db: State, loan: Loan) -> Date? {
-  claim result == rules.last_return(db, loan)
-
   all_loans = db.loans.all_with_key(it => it.household, loan.household_id).to_list()
   same_item = all_loans.filter(((_, earlier)) => earlier.item_id == loan.item_id)
   same_item.filter_map(((_, earlier)) => earlier.returned_on).max()

@@ -180,13 +180,7 @@ fn borrow(
   )
 
   at = model.line.find((who, kind)) else return
-  asked_on = model.asked_on[at]
-  had_it_until = model.loans
-    .filter(loan => (loan.who, loan.item) == (who, item))
-    .filter_map(loan => loan.returned_on)
-  if lent_on >= asked_on or had_it_until.all(day => day < asked_on) {
-    leave_line(edit model, edit real, at)
-  }
+  if lent_on >= model.asked_on[at] { leave_line(edit model, edit real, at) }
 }
 
 fn leave_line(edit model: Model, edit real: Real, at: Int) {
@@ -432,5 +426,14 @@ test "they agree on a day of corrections, returns and second thoughts" with scen
     :return_is_undone(:own_volunteer, 2),
     :return_is_undone(:own_volunteer, 1),
     :return_is_undone(:own_volunteer, 0),
+  ])
+}
+
+test "they agree on who is still waiting after a loan of any item, from any day" with scenarios {
+  play_out([
+    :needs_one(:own_volunteer, 0, 0),
+    :answers(:own_volunteer, 0, :gives_back),
+    :answers(:own_volunteer, 1, :gives_back),
+    :borrows(:coordinator, 0, each(0, 1), each(1, 2), true),
   ])
 }

@@ -244,11 +244,9 @@ pub fn requests_are_fixed(before: State, after: State) -> Bool {
 pub fn loans_meet_requests(before: State, after: State) -> Bool {
   after.loans.all_changes(before.loans, (_, old_loan, new_loan) => {
     (none, some(loan)) = (old_loan, new_loan) else return true
-    returned_on = last_return(before, loan)
-    was_waiting =
-      before.requests.all().keys().any(id => is_met_by(before.requests.get(id), loan, returned_on))
+    was_waiting = before.requests.all().keys().any(id => is_met_by(before.requests.get(id), loan))
     none_is_removed = after.requests.all_changes(before.requests, (_, old_request, new_request) => {
-      new_request is not none or not is_met_by(old_request, loan, returned_on)
+      new_request is not none or not is_met_by(old_request, loan)
     })
 
     not (was_waiting and none_is_removed)
@@ -257,29 +255,15 @@ pub fn loans_meet_requests(before: State, after: State) -> Bool {
 
 // A place in line can't be had back, so it's only given up for an item or by the household's wish.
 pub fn requests_keep_their_place(before: State, after: State) -> Bool {
-  leave_for_a_reason = after.requests.all_changes(
-    before.requests,
-    (_, old_request, new_request) => {
-      (some(request), none) = (old_request, new_request) else return true
-      nothing_is_lent = after.loans.all_changes(before.loans, (_, old_loan, new_loan) => {
-        (none, some(loan)) = (old_loan, new_loan) else return true
-        not is_asked_for(request, loan)
-      })
-
-      is_withdrawn(before, after, request) or not nothing_is_lent
-    },
-  )
-
-  outlast_corrections = after.loans.all_changes(before.loans, (_, old_loan, new_loan) => {
-    (none, some(loan)) = (old_loan, new_loan) else return true
-    returned_on = last_return(before, loan)
-    after.requests.all_changes(before.requests, (_, old_request, new_request) => {
-      (some(request), none) = (old_request, new_request) else return true
-      not is_asked_for(request, loan) or is_met_by(request, loan, returned_on)
+  after.requests.all_changes(before.requests, (_, old_request, new_request) => {
+    (some(request), none) = (old_request, new_request) else return true
+    is_unmet = after.loans.all_changes(before.loans, (_, old_loan, new_loan) => {
+      (none, some(loan)) = (old_loan, new_loan) else return true
+      not is_met_by(request, loan)
     })
-  })
 
-  leave_for_a_reason and outlast_corrections
+    is_withdrawn(before, after, request) or not is_unmet
+  })
 }
 
 fn is_withdrawn(before: State, after: State, request: Request) -> Bool {
@@ -291,22 +275,11 @@ fn is_withdrawn(before: State, after: State, request: Request) -> Bool {
     })
 }
 
-fn is_asked_for(request: Request, loan: Loan) -> Bool {
-  (request.household_id, request.kind) == (loan.household_id, loan.kind)
-}
-
-// A loan gives the household nothing new if it's dated before they asked, and they had that very
-// item when they did.
-pub fn is_met_by(waiting: Request?, loan: Loan, returned_on: Date?) -> Bool {
+// A loan that's dated before the household asked is of something that it had already.
+pub fn is_met_by(waiting: Request?, loan: Loan) -> Bool {
   request = waiting else return false
-  is_asked_for(request, loan)
-    and not (returned_on is some(day) and loan.lent_on < request.made_on <= day)
-}
-
-// When the household last gave back the item that this loan is of.
-pub fn last_return(db: State, loan: Loan) -> Date? {
-  same_item = loans_of(db, loan.household_id).filter(earlier => earlier.item_id == loan.item_id)
-  same_item.filter_map(earlier => earlier.returned_on).max()
+  (request.household_id, request.kind) == (loan.household_id, loan.kind)
+    and request.made_on <= loan.lent_on
 }
 
 // Undoing a return takes an item from the shelf whoever is waiting, so it's only for today's slip.

@@ -307,15 +307,21 @@ test "a request is only removed with a loan that meets it, or with its withdrawa
   }) == (kind is :bed and household_id == "som")
 }
 
-test "a loan that only corrects the one that they had when they asked doesn't meet a request" {
-  var before = after_a_return()
-  before.requests.insert("1", request_for("som"))
-  corrected = loan_of("chair", until: 150)
-  expect is_allowed("ann", before, db => db.loans.put("new", corrected))
-  expect broken_rule("ann", before, db => {
-    db.loans.put("new", corrected)
+test "a loan meets a request only if it's dated no earlier, whichever item it's of" {
+  var before = after_a_return(), made_on = day(each(0, 1, 99))
+  before.requests.insert("1", Request { ..request_for("som"), made_on })
+  loan = loan_of(each("chair", "other"), until: 150)
+  if_it_stays = broken_rule("ann", before, db => db.loans.put("new", loan))
+  if_it_leaves = broken_rule("ann", before, db => {
+    db.loans.put("new", loan)
     db.requests.remove("1")
-  }) == places_rule
+  })
+
+  if made_on == loan.lent_on {
+    expect if_it_stays == "a request that's met leaves the line" and if_it_leaves is none
+  } else {
+    expect if_it_stays is none and if_it_leaves == places_rule
+  }
 }
 
 test "a household has one place in each line" {
@@ -355,7 +361,7 @@ test "an item that's retired or in repair isn't lent, however that would come ab
 }
 
 fn request_for(household_id: Str, kind: book.Kind = :wheelchair) -> Request {
-  Request { household_id, kind, made_on: day(99) }
+  Request { household_id, kind, made_on: day(0) }
 }
 
 // One wheelchair is out, and one is on the shelf.
