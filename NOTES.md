@@ -7,7 +7,7 @@ Each has the answer that the app gives today.
 - **Does a new guaranteed period change the loans that are already out?** No, whether it's longer or shorter. A household keeps the date that it was told, and gets the new length the next time that its period starts.
 - **Is the period the household's or the loan's?** The household's, for each kind. With two wheelchairs it has one guarantee, which runs to the latest day that it was told for either, and one continuing need renews both. But it can be asked about its walker while its bed is still guaranteed. One period for everything that it has would protect it more, and free fewer items.
 - **Does a guarantee end when the item comes back?** No. The household keeps the day that it was told, for anything of that kind that it still has or is lent again. The book can't tell a real return from one that corrects a mistake. So a guarantee that's too long can't be corrected, though the household can still offer. That happens if an old loan is entered with today's date, which the form suggests, or if a period is mistyped. The other answer is to let the coordinator cancel a loan as a mistake.
-- **Does a loan that was a mistake give a household its place in line back?** No. A loan to the wrong household meets that household's request, and so does correcting which item a household has while it waits for a second. It has to ask again, at the end of the line, and only the coordinator can then lend to it sooner. Canceling a loan could put the place back too.
+- **Does a loan that was a mistake give a household its place in line back?** No. A loan to the wrong household meets that household's request. It has to ask again, at the end of the line, and only the coordinator can then lend to it sooner. Canceling a loan could put the place back too.
 - **May a household that's waiting for a second item of a kind be asked for its first?** Not unless it offered that, although the spec says to ask about the oldest loan. So if everyone who has a wheelchair waits for another, nobody is asked. If it did offer, it's asked only on another's behalf, but what it gives back is kept for the front of the line, which may be itself. The other answers are to ask it like anyone else, or never while it's ahead in line.
 - **May two people have the same name?** Yes, and each chooses their own, so a volunteer can call themselves "Coordinator". A diary shows its authors by the names that they have now. The other answer is for only the coordinator to set names.
 - **Which loan is "the oldest"?** The one that was lent first. A continuing need starts the period again, but doesn't make the loan any younger. Among spare items, the oldest loan comes first too.
@@ -27,7 +27,7 @@ Each has the answer that the app gives today.
 ### Lending
 7. An item is with one household at a time, and isn't lent while it's retired or in repair.
 8. A new loan is guaranteed for the whole period of its kind.
-9. Those who have waited longest are lent to first, unless the coordinator chooses otherwise. A household has one place in each line, and keeps it until it's lent one or withdraws.
+9. Those who have waited longest are lent to first, unless the coordinator chooses otherwise. A household has one place in each line, and keeps it until it's lent one or withdraws. A loan that's dated before the day that it asked never meets its request, and whoever records one is told that it's still waiting.
 
 ### Who may see and do what
 10. A visitor sees nothing. Only the coordinator can let someone in, by inviting them.

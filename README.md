@@ -23,7 +23,7 @@ NOTES.md has the rules, and the questions that the spec leaves open. Start readi
 - **A new loan is guaranteed for its kind's whole period, and a loan's last guaranteed day never moves earlier.**
 - **A guarantee outlasts a return.** No loan is ever removed, so the lists above go on counting it. A new loan and a continuing need are saved with a day that's no earlier than on any of the household's other loans of that kind.
 - **An item is with one household at a time, and is never out while it's retired or in repair. A household has one place in each line.** A new release also checks these on the rows that it starts with.
-- **Only the coordinator makes a new loan out of turn.** The server's test of whose turn it is agrees with the rule both ways. A request is never edited. It leaves the line when it's met, and otherwise only with a withdrawal in the diary. Correcting the date of an item that the household had when it asked doesn't meet it, if the new date is before that day. Undoing a return ignores the line, but can only be done that day.
+- **Only the coordinator makes a new loan out of turn.** The server's test of whose turn it is agrees with the rule both ways. A request is never edited. It leaves the line when it's met, and otherwise only with a withdrawal in the diary. A loan that's dated before the day that the household asked never meets it, and the reply to a loan says whether they're still waiting. Undoing a return ignores the line, but can only be done that day.
 - **Only a household's volunteer or the coordinator can change** its details, loans, requests or diary, and no entry in a diary is ever changed. Only the coordinator can set a period, give a household to another volunteer, or change the equipment, apart from marking it for repair.
 
 **Of who sees what:**

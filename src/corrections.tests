@@ -40,17 +40,19 @@ test "correcting a loan's date keeps the guarantee that a continuing need gave" 
 test "so does correcting which wheelchair it was" {
   play(() => {
     Scene { admin, som, .. } = returned_after_a_need()
-    expect admin.send(loan_call(som, add_item(admin, "WC-2"), "2026-01-25")) == day("2027-05-30")
+    expect admin.send(loan_call(som, add_item(admin, "WC-2"), "2026-01-25")).guaranteed_until
+      == day("2027-05-30")
   })
 }
 
 test "the guarantee doesn't pass to another household, or to another kind" {
   play(() => {
     Scene { admin, som, chair } = returned_after_a_need()
-    expect admin.send(loan_call(add_household(admin, "Dam"), chair, "2026-01-01"))
+    expect admin.send(loan_call(add_household(admin, "Dam"), chair, "2026-01-01")).guaranteed_until
       == day("2026-04-01")
-    expect admin.send(loan_call(som, add_item(admin, "WK-1", :walker), "2026-01-01"))
-      == day("2026-03-02")
+    expect admin.send(
+      loan_call(som, add_item(admin, "WK-1", :walker), "2026-01-01")
+    ).guaranteed_until == day("2026-03-02")
   })
 }
 
@@ -140,41 +142,46 @@ test "correcting a loan's date leaves the household's place in line for a second
   })
 }
 
-test "so does correcting which wheelchair it has" {
+test "so does correcting which wheelchair it has, and the volunteer is told" with test_tabs {
   play(() => {
     (admin, (malee, _)) = (signed_in("admin"), invited("Malee"))
-    (kham, first, second) =
+    (kham, first, _) =
       (add_household(malee, "Kham"), add_item(admin, "WC-1"), add_item(admin, "WC-2"))
     lend_to(malee, kham, first, on: "2026-01-25")
     _ = (add_request(malee, kham), add_request(malee, add_household(malee, "Pim")))
     malee.send(Server.loans.record_return(seen_loan(malee, kham)))
-    lend_to(malee, kham, second, on: "2026-01-25")
+    tab = malee.open_tab("/households/{kham}")
+    tab.click("Lend an item")
+    tab.type("Item", "Wheelchair WC-2")
+    tab.type("Lent on", "2026-01-25")
+    tab.click("Record the loan")
+    expect tab.is_visible(
+      "They're still on the waiting list, since this loan is dated before the day that they asked."
+    )
     expect names_in_line(admin) == ["Kham", "Pim"]
 
-    lend_to(malee, kham, first)
+    expect not malee.send(loan_call(kham, first)).is_still_waiting
     expect names_in_line(admin) == ["Pim"]
   })
 }
 
-test "a request is still met by another item, or by the same one from the day that they asked" {
+test "a request is met by any item from the day that they asked, and by none from before" {
   play(() => {
     Scene { admin, som, chair } = returned_while_waiting()
-    if each(true, false) {
-      lend_to(admin, som, chair)
-    } else {
-      lend_to(admin, som, add_item(admin, "WC-2"), on: "2027-02-28")
-    }
-
-    expect names_in_line(admin) == ["Dam"]
+    item_id = if each(true, false) { chair } else { add_item(admin, "WC-2") }
+    (on, is_met) = each(("2027-02-28", false), ("2027-03-01", true))
+    expect admin.send(loan_call(som, item_id, on)).is_still_waiting == not is_met
+    expect names_in_line(admin).has("Som") == not is_met
   })
 }
 
-test "and by an item that they had given back before they asked" {
+test "that goes for an item that they had given back before they asked, too" {
   play(() => {
     Scene { admin, som, chair } = returned_after_a_need()
     scenarios.wait(24h)
     _ = add_request(admin, som)
-    lend_to(admin, som, chair, on: "2027-03-01")
-    expect names_in_line(admin).is_empty()
+    (on, is_met) = each(("2027-03-01", false), ("2027-03-02", true))
+    lend_to(admin, som, chair, on)
+    expect names_in_line(admin).is_empty() == is_met
   })
 }

@@ -46,25 +46,34 @@ pub data NewLoan {
   is_out_of_turn: Bool = false,
 }
 
-// Returns the last guaranteed day, for the volunteer to tell the household.
-export mutation lend(user: User, edit db: State, edit tx: Tx, wanted: NewLoan) -> Date {
+// What the volunteer has to tell the household.
+pub data Lent { guaranteed_until: Date, is_still_waiting: Bool }
+
+export mutation lend(user: User, edit db: State, edit tx: Tx, wanted: NewLoan) -> Lent {
+  claim if succeeds {
+    result.is_still_waiting == any id: Text {
+      db.requests.row(id) is some(request)
+        and request.household_id == wanted.household_id
+        and db.items.row(wanted.item_id)?.kind == request.kind
+    }
+  }
+
   NewLoan { household_id, item_id, lent_on, note, .. } = wanted
   kind = check_loan(db, user, wanted, village_date(tx.now))
   own_end = period_end(lent_on, db.periods.for_kind(kind))
   guaranteed_until = max(own_end, guarantees.promised_until(db, household_id, kind) else own_end)
   loan = Loan { household_id, item_id, kind, lent_on, period_began: lent_on, guaranteed_until }
-  if request_met_by(db, loan, had_until(db, loan)) is some(id) { db.requests.remove(id) }
+  if request_met_by(db, loan) is some(id) { db.requests.remove(id) }
   db.loans.insert(tx.new_id(), loan)
 
   event: Event = :lent(equipment.thing(db, item_id), lent_on, guaranteed_until)
   _ = diary.write(edit db, edit tx, household_id, event, note: note)
-  guaranteed_until
+  Lent { guaranteed_until, is_still_waiting: line.request_of(db, kind, household_id) is not none }
 }
 
-// The id of the request that a new loan meets, if any. A household that's waiting for a second
-// stays in line when its first is corrected, which is by a loan that's dated before they asked, of
-// the very item that they had then.
-fn request_met_by(db: State, loan: Loan, returned_on: Date?) -> Text? {
+// The id of the request that a new loan meets, if any. One that's dated before the household asked
+// corrects the book or catches it up, so they're still waiting.
+fn request_met_by(db: State, loan: Loan) -> Text? {
   claim if result is some(id) {
     rules.is_met_by(db.requests.row(id), loan)
   } else {
@@ -73,16 +82,8 @@ fn request_met_by(db: State, loan: Loan, returned_on: Date?) -> Text? {
 
   line.requests(db, loan.kind)
     .first_where(((_, request)) => {
-      is_correction = returned_on is some(day) and loan.lent_on < request.made_on <= day
-      request.household_id == loan.household_id and not is_correction
+      request.household_id == loan.household_id and request.made_on <= loan.lent_on
     })?.0
-}
-
-// The last day on which the household had this item before, if it ever did.
-fn had_until(db: State, loan: Loan) -> Date? {
-  all_loans = db.loans.all_with_key(it => it.household, loan.household_id).to_list()
-  same_item = all_loans.filter(((_, earlier)) => earlier.item_id == loan.item_id)
-  same_item.filter_map(((_, earlier)) => earlier.returned_on).max()
 }
 
 // Returns the item's kind, if the loan may be made.

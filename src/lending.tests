@@ -21,7 +21,7 @@ pub fn loan_call(
   household_id: Str,
   item_id: Str,
   on: Str = "2027-03-01",
-) -> calls.ExportCall<Date> {
+) -> calls.ExportCall<Lent> {
   Server.lending.lend(NewLoan { household_id, item_id, lent_on: day(on) })
 }
 
@@ -29,8 +29,8 @@ test "a loan is guaranteed for its kind's period, from the day that it was lent"
   play(() => {
     (admin, (ann, _)) = (signed_in("admin"), invited("ann"))
     som = add_household(ann, "Som")
-    expect ann.send(loan_call(som, add_item(admin, "WC-1"))) == day("2027-05-30")
-    expect ann.send(loan_call(som, add_item(admin, "WK-1", :walker), "2026-12-01"))
+    expect ann.send(loan_call(som, add_item(admin, "WC-1"))).guaranteed_until == day("2027-05-30")
+    expect ann.send(loan_call(som, add_item(admin, "WK-1", :walker), "2026-12-01")).guaranteed_until
       == day("2027-01-30")
   })
 }
@@ -41,9 +41,10 @@ test "a new period leaves the guarantees that were already given" {
     som = add_household(admin, "Som")
     lend_to(admin, som, add_item(admin, "WC-1"))
     _ = admin.send(Server.periods.set(:wheelchair, calls.Edit.of(90, 10)))
-    expect admin.send(loan_call(add_household(admin, "Dam"), add_item(admin, "WC-2")))
-      == day("2027-03-11")
-    expect admin.send(loan_call(som, add_item(admin, "WC-3"))) == day("2027-05-30")
+    expect admin.send(
+      loan_call(add_household(admin, "Dam"), add_item(admin, "WC-2"))
+    ).guaranteed_until == day("2027-03-11")
+    expect admin.send(loan_call(som, add_item(admin, "WC-3"))).guaranteed_until == day("2027-05-30")
     expect admin.send(Server.loans.of_household(som)).map(loan => "{loan.guaranteed_until}")
       == ["2027-05-30", "2027-05-30"]
   })

@@ -173,14 +173,18 @@ fn borrow(
   }
 
   last_safe_day = model.last_safe_day(who, kind, lent_on + model.periods[Int(kind)])
-  expect user.send(call) == date(last_safe_day)
+  lent = user.send(call)
+  expect lent.guaranteed_until == date(last_safe_day)
   model.loans.push(ModelLoan { who, item, lent_on, last_safe_day })
   real.versions.push(
     (user.send(Server.loans.of_household(real.homes[who])).last() else never).version
   )
 
-  at = model.line.find((who, kind)) else return
-  if lent_on >= model.asked_on[at] { leave_line(edit model, edit real, at) }
+  if model.line.find((who, kind)) is some(at) and lent_on >= model.asked_on[at] {
+    leave_line(edit model, edit real, at)
+  }
+
+  expect lent.is_still_waiting == model.line.has((who, kind))
 }
 
 fn leave_line(edit model: Model, edit real: Real, at: Int) {

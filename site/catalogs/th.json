@@ -132,6 +132,7 @@
   "site/src/lend_dialog.Say.out_of_turn: Lend it out of turn": "ให้ยืมข้ามคิว",
   "site/src/lend_dialog.Say.record: Record the loan": "บันทึกการยืม",
   "site/src/lend_dialog.Say.recorded: The loan is in the book, and guaranteed until {until}.": "บันทึกการยืมแล้ว รับรองให้ใช้ถึง {until}",
+  "site/src/lend_dialog.Say.still_waiting: They're still on the waiting list, since this loan is dated before the day that they asked.": "บ้านนี้ยังอยู่ในคิวรอยืม เพราะวันที่ยืมอยู่ก่อนวันที่มาขอ",
   "site/src/lend_dialog.Say.title: Lend an item": "ให้ยืมอุปกรณ์",
   "site/src/loan_actions.Say.came_back: It came back": "ได้คืนแล้ว",
   "site/src/loan_actions.Say.could_spare: Could spare it": "ยินดีคืน",

@@ -49,7 +49,7 @@ view LendForm(household_id: Str, request_id: Text?, choices: [Choice], first: Ch
   live chosen = choices.first_where(choice => choice.id == @item_id)
 
   fn lend(lent_on: Date, note: Note, is_out_of_turn: Bool = false) {
-    until = await Server.lending.lend(NewLoan {
+    lent = await Server.lending.lend(NewLoan {
       household_id,
       item_id: @item_id,
       lent_on,
@@ -58,7 +58,13 @@ view LendForm(household_id: Str, request_id: Text?, choices: [Choice], first: Ch
       is_out_of_turn,
     })
 
-    toasts.show(say(:recorded(day_text(until))), kind: :success)
+    toasts.show(say(:recorded(day_text(lent.guaranteed_until))), kind: :success)
+
+    // This stays until it's dismissed, since they may have meant to meet the request.
+    if lent.is_still_waiting {
+      toasts.show(say(:still_waiting), kind: :warning, duration: 0s)
+    }
+
     await on.close()
   }
 
@@ -106,6 +112,7 @@ table Say               | text: Literal? {
   lent_on               | `Lent on`
   record                | `Record the loan`
   recorded(until: Text) | `The loan is in the book, and guaranteed until {until}.`
+  still_waiting         | `They're still on the waiting list, since this loan is dated before the day that they asked.`
 }
 
 Say is translated
