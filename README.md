@@ -24,14 +24,14 @@ NOTES.md has the rules, and the questions that the spec leaves open. Start readi
 - **A guarantee outlasts a return.** No loan is ever removed, so the lists above go on counting it. A new loan and a continuing need are saved with a day that's no earlier than on any of the household's other loans of that kind.
 - **An item is with one household at a time, and is never out while it's retired or in repair. A household has one place in each line.** A new release also checks these on the rows that it starts with.
 - **Only the coordinator makes a new loan out of turn.** The server's test of whose turn it is agrees with the rule both ways. A request is never edited. It leaves the line when it's met, and otherwise only with a withdrawal in the diary. A loan that's dated before the day that the household asked never meets it, and the reply to a loan says whether they're still waiting. Undoing a return ignores the line, but can only be done that day.
-- **Only a household's volunteer or the coordinator can change** its details, loans, requests or diary, and no entry in a diary is ever changed. Only the coordinator can set a period, give a household to another volunteer, or change the equipment, apart from marking it for repair.
+- **Only a household's volunteer or the coordinator can change** its details, loans, requests or diary, and no entry in a diary is ever changed. Only the coordinator can set a name or a period, give a household to another volunteer, or change the equipment, apart from marking it for repair.
 
 **Of who sees what:**
 - **A household's saved details and diary are opened only for its volunteer or the coordinator,** and for the rules above, which send nothing.
 - **The waiting list, the list of households and a diary** give a household's details and notes only to them. **A household's page and the list of equipment** don't depend at all on the details of another volunteer's household, even in a refusal (src/privacy.stet). That nothing leaks in another way, such as by a list's order or a mutation's reply, is only tested.
 
 ## What's checked as it runs
-Every change is checked against the rules in src/rules.stet, and isn't saved if it breaks one. Two of them aren't also proved: that a new request joins the end of its line, and that only the coordinator sets someone else's name.
+Every change is checked against the rules in src/rules.stet, and isn't saved if it breaks one. One of them isn't also proved: that a new request joins the end of its line.
 
 ## What's only tested
 Everything else, including the whole page, which day it is in Thailand, that a visitor sees nothing, and that what's allowed does succeed, apart from a continuing need. The tests read back each screen's figures, and break each rule on purpose to see that it objects. They compare the server with a plain model over generated months, in which two volunteers and the coordinator lend all three kinds, change their minds and correct mistakes. They also try races, screens that are out of date, lost replies, crashes, and calls that the page wouldn't make. The search for such calls can't get some routes to save, which `stet test` lists, so those have only the scenes and the model.

@@ -15,7 +15,7 @@ import ./requests
 // coordinator. It finds each export by itself.
 test "each route keeps users apart" with scenarios {
   set_time_limit(5m)
-  access_test.run(play, set_up_users, [
+  access_test.run(play, set_up_with_spares, [
     :shared("/_calls/reset/*"),
     :shared("/_calls/equipment/list"),
     :shared("/_calls/periods/days"),
@@ -84,6 +84,7 @@ fn set_up_users(name: Str) -> Customer {
   expect signed_out.post("/_calls/sign_out", "").status() == 204
   (leaver, leaver_id) = invited("left-{name}", :coordinator)
   _ = user.send(Server.households.add(Contact { name: "Uncle {name}" }, user_id))
+  _ = admin.send(Server.people.rename(user_id, calls.Edit.of(name, "{name} S.")))
   keep_the_book(user, admin, name)
   add_spare_equipment(admin, name)
   Customer {
@@ -97,6 +98,14 @@ fn set_up_users(name: Str) -> Customer {
     refused: [(signed_out, "/_calls/account/me")],
     leavers: [(leaver, admin.new_call(Server.people.set_disabled(leaver_id, true)))],
   }
+}
+
+// The line is the whole village's, and the test may put the first volunteer's households in it
+// before the second is set up. The spares are for those, so that the second can still lend.
+fn set_up_with_spares(name: Str) -> Customer {
+  admin = signed_in("admin")
+  for i in 0..4 { _ = add_item(admin, "SPARE-{name.size}-{i}") }
+  set_up_users(name)
 }
 
 // The test copies these requests, and has the other volunteer try them.

@@ -1,6 +1,5 @@
 // Signing in, and a user's own account. Nobody joins by themselves, since the book says who in the
 // village is ill.
-import calls { Edit }
 import server/backend { Password, Session, User }
 import ./book { UserName }
 import ./roles
@@ -16,12 +15,6 @@ fn own_name(db: State, user: User) -> UserName {
 
 export query me(user: User, db: State) -> Me {
   Me { id: user.id, name: own_name(db, user), is_coordinator: roles.is_coordinator(user.role) }
-}
-
-export mutation rename(user: User, edit db: State, change: Edit<UserName>) -> UserName {
-  name = change.over(own_name(db, user))
-  db.names.put(user.id, name)
-  name
 }
 
 export mutation sign_in(edit session: Session, email: Text, password: Password) by anyone {

@@ -1,5 +1,5 @@
 // Scenes get their users from `signed_in`, and from `invited` in people.tests.
-import test_tabs { BrowserTab, open_tab }
+import test_tabs { BrowserTab, css, open_tab }
 import server/scenarios { Checkpoint, TestClient, anonymous, as_user, becomes_true, last_as_reply }
 import ./main { play }
 import ./people { invited }
@@ -41,9 +41,12 @@ test "signing in takes the right password, which its owner can change" with scen
 
 test "the first coordinator gives their own name, and signs out" with scenarios, test_tabs {
   play(() => {
-    tab = signed_in("admin").open_tab("/account")
-    tab.type("What the other volunteers call you", "Pa Wan")
+    tab = signed_in("admin").open_tab("/people")
+    tab.click("Change Coordinator’s account")
+    expect not tab.is_visible("Make a volunteer") and not tab.is_visible("Close the account")
     tab.click("Change name")
+    tab.type(css("dialog input"), "Pa Wan")
+    tab.click("Save")
     tab.click("Today")
     expect tab.is_visible("Hello, Pa Wan")
     tab.click("Your account")

@@ -1,9 +1,9 @@
 // What the coordinator does to other people's accounts. There may be several coordinators, who can
-// demote or disable each other. Nobody can change their own account, so one is always left.
+// demote or disable each other. Nobody can do that to their own account, so one is always left.
 //
 // Nothing here sets a password or an address, since whoever can do that can sign in as anyone, and
 // read what's private to them. People choose their own passwords, by a link that's mailed to them.
-import calls
+import calls { Edit }
 import fields
 import server/backend { After, Staff, Tx }
 import server/members
@@ -89,6 +89,14 @@ export mutation withdraw(staff: Staff, edit db: State, edit tx: Tx, id: Text) {
 
   members.withdraw_invitation(edit tx, id, members.as_staff(staff), database)
   db.names.remove(id)
+}
+
+// A diary names its authors, so a volunteer who chose their own name could pass for someone else.
+export mutation rename(_: Staff, edit db: State, id: Text, change: Edit<UserName>) -> UserName {
+  was = db.names.get(id) else fail calls.not_found("That person isn't in the book.")
+  name = change.over(was)
+  db.names.put(id, name)
+  name
 }
 
 export mutation set_role(staff: Staff, edit _db: State, edit tx: Tx, id: Text, role: Role) {

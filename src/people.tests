@@ -2,6 +2,7 @@ import test_tabs { css, open_tab }
 import server/scenarios { TestClient, anonymous, checkpoint }
 import ./account { mailed_code, signed_in }
 import ./book { Contact }
+import ./diary
 import ./households { add_household }
 import ./main { play }
 import ./people
@@ -97,5 +98,38 @@ test "an invitation isn't withdrawn while it has households" with scenarios {
       and e.message.contains("households")
     admin.send(Server.people.withdraw(id_of(admin, "bo")))
     expect admin.send(Server.people.list()).size == 2
+  })
+}
+
+test "only the coordinator changes a volunteer's name, and her old entries then show it"
+    with scenarios, test_tabs {
+  play(() => {
+    (admin, (malee, malee_id)) = (signed_in("admin"), invited("Malee"))
+    kham = add_household(malee, "Kham")
+    malee.send(Server.diary.add_note(kham, "Nobody was at home."))
+    hers = malee.open_tab("/account")
+    expect hers.texts(css("main button")) == ["Sign out", "Change password"]
+    expect malee.send(Server.people.rename(malee_id, Edit.of("Malee", "Coordinator"))) fails e
+      and e.kind is :forbidden
+
+    office = admin.open_tab("/people")
+    office.click("Change Malee’s account")
+    office.click("Change name")
+    office.type(css("dialog input"), "Malee S.")
+    office.click("Save")
+    hers.visit("/households/{kham}")
+    expect hers.texts(css(".diary small")) == ["Mar 1, 2027 · Malee S."]
+  })
+}
+
+test "two people may share a name, but a late change doesn't undo a newer one" with scenarios {
+  play(() => {
+    (admin, (_, ann_id), _) = (signed_in("admin"), invited("ann"), invited("bo"))
+    _ = admin.send(Server.people.rename(ann_id, Edit.of("ann", "bo")))
+    expect admin.send(Server.people.rename(ann_id, Edit.of("ann", "Anne"))) fails e
+      and e.code == "changed_elsewhere"
+    expect admin.send(Server.people.rename("nobody", Edit.of("ann", "Anne"))) fails e
+      and e.kind is :not_found
+    expect admin.send(Server.people.list()).count(person => person.name == "bo") == 2
   })
 }

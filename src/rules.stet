@@ -12,7 +12,7 @@ pub data Author { id: Text, is_coordinator: Bool }
 // ## Who may change what
 
 pub fn may_set_names(before: State, after: State, author: Author) -> Bool {
-  author.is_coordinator or after.names.all_changes(before.names, (id, _, _) => id == author.id)
+  author.is_coordinator or after.names.all_changes(before.names, (_, _, _) => false)
 }
 
 pub fn may_set_periods(before: State, after: State, author: Author) -> Bool {

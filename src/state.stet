@@ -49,10 +49,9 @@ pub State is saved_state.Stored {
     State { names: _, periods: _, items: _, loans: _, requests: _, households: _, diary: _ } = after
     author = rules.Author { id: tx.user_id, is_coordinator: roles.is_coordinator(tx.role) }
 
-    tx.guard_rule(
-      "only the coordinator sets someone else's name",
-      rules.may_set_names(before, after, author),
-    )
+    kept_names =
+      tx.keeps_rule("only the coordinator sets a name", rules.may_set_names(before, after, author))
+    proved require kept_names
 
     kept_periods = tx.keeps_rule(
       "only the coordinator sets the periods",

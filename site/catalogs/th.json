@@ -32,10 +32,7 @@
   "deps/extra/data_table/pagination.Say.pagination_pages: Pages": "หน้า",
   "deps/extra/data_table/pagination.Say.pagination_previous: Previous page": "หน้าก่อน",
   "document: The lending book": "สมุดยืมอุปกรณ์",
-  "site/src/account_screen.Say.change_name: Change name": "เปลี่ยนชื่อ",
   "site/src/account_screen.Say.change_password: Change password": "เปลี่ยนรหัสผ่าน",
-  "site/src/account_screen.Say.name: What the other volunteers call you": "ชื่อที่เพื่อน อสม. เรียกคุณ",
-  "site/src/account_screen.Say.name_changed: Your name has been changed.": "เปลี่ยนชื่อแล้ว",
   "site/src/account_screen.Say.new_password: New password": "รหัสผ่านใหม่",
   "site/src/account_screen.Say.old_password: Current password": "รหัสผ่านปัจจุบัน",
   "site/src/account_screen.Say.password_changed: Your password has been changed.": "เปลี่ยนรหัสผ่านแล้ว",
@@ -170,6 +167,8 @@
   "site/src/people_screen.Say.promote: Make a coordinator": "ตั้งเป็นผู้ประสานงาน",
   "site/src/people_screen.Say.promote_detail: They'll see every household, and can change anyone's account, including yours.": "เขาจะเห็นทุกครัวเรือน และแก้ไขบัญชีของทุกคนได้ รวมถึงของคุณ",
   "site/src/people_screen.Say.promote_question: Make {name} a coordinator?": "ตั้ง {name} เป็นผู้ประสานงานหรือไม่",
+  "site/src/people_screen.Say.rename: Change name": "เปลี่ยนชื่อ",
+  "site/src/people_screen.Say.rename_hint: The diaries will show this name on all that {email} has recorded.": "ทุกรายการที่ {email} เคยบันทึกไว้จะแสดงชื่อนี้",
   "site/src/people_screen.Say.role: Role": "บทบาท",
   "site/src/people_screen.Say.title: Volunteers": "อสม.",
   "site/src/people_screen.Say.withdraw: Withdraw the invitation": "ยกเลิกคำเชิญ",
@@ -336,6 +335,7 @@
   "text: That name or email address already has an account.": "ชื่อหรืออีเมลนี้มีบัญชีอยู่แล้ว",
   "text: That name or email address already has an account. If it's yours, sign in.": "ชื่อหรืออีเมลนี้มีบัญชีอยู่แล้ว หากเป็นของคุณ กรุณาเข้าสู่ระบบ",
   "text: That password is too common.": "รหัสผ่านนี้เดาง่ายเกินไป",
+  "text: That person isn't in the book.": "ไม่พบคนนี้ในสมุด",
   "text: That request is no longer waiting. It has been met or withdrawn.": "คำขอนี้ไม่อยู่ในคิวแล้ว เพราะได้รับอุปกรณ์หรือยกเลิกไปแล้ว",
   "text: That volunteer has left. Choose another.": "อสม. คนนี้ออกแล้ว กรุณาเลือกคนอื่น",
   "text: That's only for the household's own volunteer or the coordinator.": "เฉพาะ อสม. ที่ดูแลบ้านนี้หรือผู้ประสานงานเท่านั้น",

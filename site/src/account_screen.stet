@@ -1,40 +1,17 @@
 // A user's own account.
-import editing { Draft }
 import messages
 import widgets/toasts
-import ../../src/account { Me }
+import ../../src/account
 import ./layout { Field, Shell }
 
 view AccountScreen() at "/account" in Shell {
-  live me = await Server.account.me()
-
   <title>{say(:title)}</title>
   <header>
     <h1>{say(:title)}</h1>
     // This waits for unfinished saves itself, and holds even if the tab is closed meanwhile.
     <button on.click={Server.sign_out("/")}>{say(:sign_out)}</button>
   </header>
-  <div class="columns">
-    <NameForm me={@me}/>
-    <PasswordForm/>
-  </div>
-}
-
-view NameForm(me: Me) {
-  var draft = Draft.of(me.name)
-
-  <form
-    class="card"
-    edits={edit @draft}
-    key={me.id}
-    on.submit={
-      await Server.account.rename(form)
-      toasts.show(say(:name_changed), kind: :success)
-    }
-  >
-    <Field label={say(:name)} value={edit @draft} required autocomplete="nickname"/>
-    <button>{say(:change_name)}</button>
-  </form>
+  <PasswordForm/>
 }
 
 view PasswordForm() {
@@ -67,9 +44,6 @@ view PasswordForm() {
 table Say          | text: Literal? {
   title            | `Your account`
   sign_out         | `Sign out`
-  name             | `What the other volunteers call you`
-  change_name      | `Change name`
-  name_changed     | `Your name has been changed.`
   old_password     | `Current password`
   new_password     | `New password`
   change_password  | `Change password`

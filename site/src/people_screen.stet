@@ -1,13 +1,15 @@
 // The coordinator's list of accounts. For a volunteer the query is refused, and they get the error
 // page.
+import editing { Draft }
 import icons { Icon }
 import messages
 import extra/data_table
 import widgets/dialog
 import widgets/menus
+import ../../src/book { UserName }
 import ../../src/people { Person }
 import ./invite_dialog { InviteDialog, role_name }
-import ./layout { Shell }
+import ./layout { Field, FormButtons, FormDialog, Shell }
 
 view PeopleScreen() at "/people" in Shell {
   live everyone = await Server.people.list()
@@ -19,6 +21,7 @@ view PeopleScreen() at "/people" in Shell {
   ]
   live table = data_table.table(@everyone, person => person.id, @columns, default_sort: "name")
   var is_inviting = false
+  var renaming_id: Text? = none
 
   <title>{say(:title)}</title>
   <header>
@@ -37,13 +40,35 @@ view PeopleScreen() at "/people" in Shell {
       match field {
         "name" => <div>{person.name} <small class="email muted">{person.email}</small></div>
         "role" => <RoleBadges person={person}/>
-        "actions" => if person.may_change { <PersonMenu person={person}/> }
+        "actions" => <PersonMenu person={person} on.rename={@renaming_id = person.id}/>
         else => "{@table.cell_text(person, field)}"
       }
     }
   </data_table.Table>
   if @table.page_count > 1 { <data_table.Footer table={@table}/> }
   if @is_inviting { <InviteDialog on.close={@is_inviting = false}/> }
+  if @everyone.first_where(person => person.id == @renaming_id) is some(person) {
+    <NameDialog person={person} on.close={@renaming_id = none}/>
+  }
+}
+
+view NameDialog(person: Person, on.close) {
+  var draft = Draft<UserName>.of(person.name)
+
+  <FormDialog title={say(:rename)} on.close={on.close()}>
+    <form
+      edits={edit @draft}
+      key={person.id}
+      on.submit={
+        await Server.people.rename(person.id, form)
+        await on.close()
+      }
+    >
+      <Field label={say(:name)} value={edit @draft} required autocomplete="off"/>
+      <p class="muted">{say(:rename_hint(person.email))}</p>
+      <FormButtons on.cancel={on.close()}/>
+    </form>
+  </FormDialog>
 }
 
 view RoleBadges(person: Person) {
@@ -54,7 +79,7 @@ view RoleBadges(person: Person) {
   </span>
 }
 
-view PersonMenu(person: Person) {
+view PersonMenu(person: Person, on.rename) {
   fn promote() {
     if await dialog.confirm(
       say(:promote_question(person.name)),
@@ -67,16 +92,21 @@ view PersonMenu(person: Person) {
 
   <menus.Menu class="ghost icon" aria-label={say(:menu(person.name))}>
     view label() { <Icon name={icons.ellipsis}/> }
-    if person.role is :volunteer {
-      <menus.MenuItem on.click={await promote()}>{say(:promote)}</menus.MenuItem>
-    } else {
-      <menus.MenuItem on.click={await Server.people.set_role(person.id, :volunteer)}>
-        {say(:demote)}
+    <menus.MenuItem on.click={on.rename()}>{say(:rename)}</menus.MenuItem>
+    if person.may_change {
+      if person.role is :volunteer {
+        <menus.MenuItem on.click={await promote()}>{say(:promote)}</menus.MenuItem>
+      } else {
+        <menus.MenuItem on.click={await Server.people.set_role(person.id, :volunteer)}>
+          {say(:demote)}
+        </menus.MenuItem>
+      }
+      <menus.MenuItem
+        on.click={await Server.people.set_disabled(person.id, not person.is_disabled)}
+      >
+        {if person.is_disabled { say(:enable) } else { say(:disable) }}
       </menus.MenuItem>
     }
-    <menus.MenuItem on.click={await Server.people.set_disabled(person.id, not person.is_disabled)}>
-      {if person.is_disabled { say(:enable) } else { say(:disable) }}
-    </menus.MenuItem>
     if person.is_invited {
       <menus.MenuItem on.click={await Server.people.withdraw(person.id)}>
         {say(:withdraw)}
@@ -97,6 +127,8 @@ table Say                             | text: Literal? {
   invited                             | `Invited`
   disabled                            | `Has left`
   menu(name: Text)                    | `Change {name}’s account`
+  rename                              | `Change name`
+  rename_hint(email: Text)            | `The diaries will show this name on all that {email} has recorded.`
   promote                             | `Make a coordinator`
   promote_question(name: Text)        | `Make {name} a coordinator?`
   promote_detail                      | `They'll see every household, and can change anyone's account, including yours.`
