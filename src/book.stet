@@ -71,7 +71,10 @@ pub data Household { contact: Contact }
 
 // A loan has no end date. `guaranteed_until` is the day that the household was told when this
 // loan's period began. Another loan may have given it a later one, so ask `guarantees.last_day`.
-// `offered_on` is when it said that it could spare the item.
+// `offered_on` is when it said that it could spare the item. `was_needed` is whether a continuing
+// need was ever recorded on it, and is none if the loan was saved before that was kept.
+//
+// A loan that's canceled is removed, so nothing can count it. Its story stays in the diary.
 pub data Loan {
   household_id: Text,
   item_id: Text,
@@ -81,6 +84,7 @@ pub data Loan {
   guaranteed_until: Date,
   offered_on: Date? = none,
   returned_on: Date? = none,
+  was_needed: Bool? = none,
   revision: Int = 1,  // This goes up with each change, so that a screen that's behind is noticed.
 }
 
@@ -114,6 +118,7 @@ pub type Event =
   | still_needed(thing: Thing, guaranteed_until: Date)
   | returned(thing: Thing)
   | return_undone(thing: Thing)
+  | loan_canceled(thing: Thing, lent_on: Date)
 
 // One line of a household's diary.
 pub data Entry { day: Date, author_id: Text, event: Event, note: Note }

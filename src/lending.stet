@@ -62,7 +62,7 @@ export mutation lend(user: User, edit db: State, edit tx: Tx, wanted: NewLoan) -
   kind = check_loan(db, user, wanted, village_date(tx.now))
   own_end = period_end(lent_on, db.periods.for_kind(kind))
   guaranteed_until = max(own_end, guarantees.promised_until(db, household_id, kind) else own_end)
-  loan = Loan { household_id, item_id, kind, lent_on, period_began: lent_on, guaranteed_until }
+  loan = Loan { household_id, item_id, kind, lent_on, period_began: lent_on, guaranteed_until, was_needed: false }
   if request_met_by(db, loan) is some(id) { db.requests.remove(id) }
   db.loans.insert(tx.new_id(), loan)
 

@@ -132,7 +132,7 @@ fn restart_period(db: State, loan: Loan, today: Date) -> Loan {
 
   new_end = period_end(today, db.periods.for_kind(loan.kind))
   guaranteed_until = max(guarantees.last_day(db, loan), new_end)
-  Loan { ..loan, period_began: today, guaranteed_until, offered_on: none }
+  Loan { ..loan, period_began: today, guaranteed_until, offered_on: none, was_needed: true }
 }
 
 // A household may give an item back at any time, whether or not it was asked. One that

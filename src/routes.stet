@@ -3,6 +3,7 @@ import server/backend
 import server/http
 import ./account
 import ./account_mail
+import ./canceling
 import ./diary
 import ./equipment
 import ./households
@@ -24,6 +25,7 @@ pub fn config() -> http.Config {
 // A file's add_routes serves its queries and mutations.
 pub fn add(edit router: backend.Router) {
   account.add_routes(edit router)
+  canceling.add_routes(edit router)
   diary.add_routes(edit router)
   equipment.add_routes(edit router)
   households.add_routes(edit router)

@@ -120,11 +120,12 @@ pub fn periods_restart_in_full(before: State, after: State, today: Date) -> Bool
   })
 }
 
-// Removing a loan, or making it another household's or another item's, would also end a guarantee.
-pub fn guarantees_stand(before: State, after: State) -> Bool {
+// Making a loan another household's or another item's would also end a guarantee. Removing one is
+// canceling it, which has rules of its own below.
+pub fn guarantees_stand(before: State, after: State, author: Author) -> Bool {
   after.loans.all_changes(before.loans, (_, old_loan, new_loan) => {
     was = old_loan else return true
-    loan = new_loan else return false
+    loan = new_loan else return author.is_coordinator
     loan.guaranteed_until >= was.guaranteed_until
       and (loan.household_id, loan.item_id, loan.kind, loan.lent_on)
         == (was.household_id, was.item_id, was.kind, was.lent_on)
@@ -167,6 +168,7 @@ pub fn needs_restart_periods(before: State, after: State, today: Date) -> Bool {
       (loan.period_began, loan.guaranteed_until) == (today, until)
         and time.days_between(today, until) >= before.periods.for_kind(loan.kind)
         and loan.offered_on is none
+        and loan.was_needed == true
     })
   })
 }
@@ -212,9 +214,11 @@ fn is_loan_saved(
   })
 }
 
-fn event_of(stored: Private<Entry>?) -> Event? {
+fn event_of(stored: Private<Entry>?) -> Event? { opened(stored)?.event }
+
+fn opened(stored: Private<Entry>?) -> Entry? {
   entry = try stored
-  entry.read(private_rows.read_as(entry.owner))?.event
+  entry.read(private_rows.read_as(entry.owner))
 }
 
 // Whether this loan is of the item that a diary calls `thing`, and hasn't come back.
@@ -222,6 +226,61 @@ fn is_out(db: State, loan: Loan, thing: Thing) -> Bool {
   loan.returned_on is none
     and db.items.get(loan.item_id) is some(item)
     and (item.kind, item.label) == (thing.kind, thing.label)
+}
+
+// ## Canceling a loan, which removes it
+
+pub fn only_current_loans_are_canceled(before: State, after: State, today: Date) -> Bool {
+  after.loans.all_changes(before.loans, (_, old_loan, new_loan) => {
+    (some(loan), none) = (old_loan, new_loan) else return true
+    loan.returned_on is none or today <= loan.guaranteed_until
+  })
+}
+
+// A continuing need marks its loan, which then can't be canceled or lose the mark. On a loan from
+// before there were marks, a period that began again shows the same.
+pub fn needed_loans_stay(before: State, after: State) -> Bool {
+  after.loans.all_changes(before.loans, (_, old_loan, new_loan) => {
+    was = old_loan else return true
+    loan = new_loan else return was.was_needed != true and was.period_began == was.lent_on
+    was.was_needed != true or loan.was_needed == true
+  })
+}
+
+// This goes by what the diary says that the household was told, so it holds even if a mark is missing.
+pub fn needs_outlast_canceling(before: State, after: State) -> Bool {
+  after.loans.all_changes(before.loans, (_, old_loan, new_loan) => {
+    (some(canceled), none) = (old_loan, new_loan) else return true
+    left = loans_of(after, canceled.household_id).filter(loan => loan.kind == canceled.kind)
+    after.diary.all().under(canceled.household_id).values().all(entry => {
+      some(:still_needed(thing, until)) = event_of(entry) else return true
+      thing.kind != canceled.kind or left.any(loan => loan.guaranteed_until >= until)
+    })
+  })
+}
+
+pub fn canceling_is_explained(before: State, after: State, author: Author) -> Bool {
+  after.loans.all_changes(before.loans, (_, old_loan, new_loan) => {
+    (some(loan), none) = (old_loan, new_loan) else return true
+    household_id = loan.household_id
+    after.diary.count_under(household_id) > before.diary.count_under(household_id)
+      and after.diary.all_changes(before.diary, (_, _, stored) => {
+        opened(stored) is some(entry)
+          and entry.event is :loan_canceled(thing, _)
+          and after.items.get(loan.item_id)?.label == thing.label
+          and entry.author_id == author.id
+          and not entry.note.is_blank()
+      })
+  })
+}
+
+// So the household's other loans keep their days, and an item in repair stays there.
+pub fn canceling_leaves_the_rest(before: State, after: State) -> Bool {
+  after.loans.all_changes(before.loans, (id, old_loan, new_loan) => {
+    (some(_), none) = (old_loan, new_loan) else return true
+    after.loans.all_changes(before.loans, (other_id, _, _) => other_id == id)
+      and after.items.all_changes(before.items, (_, _, _) => false)
+  })
 }
 
 // ## The line

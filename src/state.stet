@@ -97,8 +97,10 @@ pub State is saved_state.Stored {
     )
     proved require kept_restarts
 
-    kept_guarantees =
-      tx.keeps_rule("a guarantee is never cut short", rules.guarantees_stand(before, after))
+    kept_guarantees = tx.keeps_rule(
+      "a guarantee is only cut short by a coordinator who cancels a loan",
+      rules.guarantees_stand(before, after, author),
+    )
     proved require kept_guarantees
 
     kept_after_returns = tx.keeps_rule(
@@ -118,6 +120,38 @@ pub State is saved_state.Stored {
       rules.spare_marks_follow_offers(before, after, village_date(tx.now)),
     )
     proved require kept_marks
+
+    kept_past_loans = tx.keeps_rule(
+      "a loan that has come back is only canceled within its guarantee",
+      rules.only_current_loans_are_canceled(before, after, village_date(tx.now)),
+    )
+    proved require kept_past_loans
+
+    kept_needed_loans = tx.keeps_rule(
+      "a loan with a continuing need is never canceled",
+      rules.needed_loans_stay(before, after),
+    )
+    proved require kept_needed_loans
+
+    // A proof starts from any diary at all, so this one is only checked. Its message is the same as
+    // the mutation's, which has a translation.
+    tx.guard_rule(
+      "a guarantee never falls below a day that a continuing need gave",
+      rules.needs_outlast_canceling(before, after),
+      message: "This loan can't be canceled, since a continuing need was recorded on it. The household was visited and told a day.",
+    )
+
+    kept_reasons = tx.keeps_rule(
+      "the diary says who canceled a loan, and why",
+      rules.canceling_is_explained(before, after, author),
+    )
+    proved require kept_reasons
+
+    kept_the_rest = tx.keeps_rule(
+      "canceling a loan changes no other loan, and no item",
+      rules.canceling_leaves_the_rest(before, after),
+    )
+    proved require kept_the_rest
 
     // A proof doesn't know that new ids come in order, so this one is only checked.
     tx.guard_rule("a request joins the end of the line", rules.requests_join_the_end(before, after))

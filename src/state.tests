@@ -126,7 +126,7 @@ test "a period that starts again runs in full from today" {
   }
 }
 
-test "a guarantee is never cut short" {
+test "a guarantee is only cut short by a coordinator who cancels a loan" {
   expect not is_allowed("admin", db => change_loan(edit db, loan => {
     loan.guaranteed_until = day(89)
   }))
@@ -136,6 +136,9 @@ test "a guarantee is never cut short" {
   }))
 
   expect not is_allowed("admin", db => db.loans.remove("loan"))
+  expect is_allowed("admin", db => cancel(edit db))
+  expect broken_rule("ann", db => cancel(edit db, author_id: "ann"))
+    == "a guarantee is only cut short by a coordinator who cancels a loan"
 }
 
 test "only its volunteer or the coordinator records a household's request" {
@@ -198,7 +201,7 @@ test "a continuing need starts the period again" {
   broken = broken_rule("ann", db => {
     write(edit db, :still_needed(thing, day(told)))
     change_loan(edit db, loan => {
-      loan = Loan { ..loan, period_began: day(100), guaranteed_until: day(190) }
+      loan = Loan { ..loan, period_began: day(100), guaranteed_until: day(190), was_needed: true }
     })
   })
 
@@ -223,12 +226,78 @@ test "a second continuing need on one day still takes back the offer, and gets a
   is_saved = is_allowed("ann", before, db => {
     write(edit db, :still_needed(chair, day(until)))
     change_loan(edit db, loan => {
-      loan.revision += 1
+      loan.was_needed = true
       if is_taken_back { loan.offered_on = none }
     })
   })
 
   expect is_saved == (until == 190 and is_taken_back)
+}
+
+// Cancels the loan of the first wheelchair.
+fn cancel(
+  edit db: State,
+  author_id: Str = "admin",
+  thing: book.Thing = chair,
+  note: Str = "Wrong house",
+) {
+  db.loans.remove("loan")
+  entry = Entry { day: day(100), author_id, event: :loan_canceled(thing, day(0)), note }
+  db.diary.insert(("som", "3"), Private("som", entry))
+}
+
+test "a loan that has come back is only canceled within its guarantee" {
+  var before = sample_state(), until = each(99, 100)
+  before.loans.put("loan", Loan { ..loan_of("chair", until), returned_on: day(50) })
+  expect is_allowed("admin", before, db => cancel(edit db)) == (until == 100)
+}
+
+test "a continuing need marks its loan, which then keeps the mark and is never canceled" {
+  expect broken_rule("ann", db => {
+    write(edit db, :still_needed(chair, day(190)))
+    change_loan(edit db, loan => {
+      loan = Loan { ..loan, period_began: day(100), guaranteed_until: day(190) }
+    })
+  }) == "a continuing need starts the period again"
+
+  var before = sample_state(), rule = "a loan with a continuing need is never canceled"
+  if each(true, false) {
+    change_loan(edit before, loan => { loan.period_began = day(1) })
+  } else {
+    change_loan(edit before, loan => { loan.was_needed = true })
+    expect broken_rule("admin", before, db => change_loan(edit db, loan => {
+      loan.was_needed = false
+    })) == rule
+  }
+
+  expect broken_rule("admin", before, db => cancel(edit db)) == rule
+}
+
+test "a guarantee never falls below a day that a continuing need gave" {
+  var before = sample_state(), until = each(89, 90)
+  write(edit before, :still_needed(chair, day(90)))
+  before.loans.put("second", loan_of("other", until))
+  expect is_allowed("admin", before, db => cancel(edit db)) == (until == 90)
+}
+
+test "the diary says who canceled which loan, and why" {
+  (author_id, thing, note) =
+    each(("ann", chair, "A slip"), ("admin", other_chair, "A slip"), ("admin", chair, " "))
+  expect broken_rule("admin", db => cancel(edit db, author_id: author_id, thing: thing, note: note))
+    == "the diary says who canceled a loan, and why"
+}
+
+test "canceling a loan changes no other loan, and no item" {
+  var before = sample_state()
+  before.loans.put("second", loan_of("other", until: 90))
+  expect broken_rule("admin", before, db => {
+    cancel(edit db)
+    if each(true, false) {
+      set_condition(edit db, "chair", :in_repair)
+    } else {
+      db.loans.put("second", Loan { ..loan_of("other", until: 90), returned_on: day(100) })
+    }
+  }) == "canceling a loan changes no other loan, and no item"
 }
 
 const marks_rule = "a loan is marked spare when its household offers it, and only then"

@@ -43,6 +43,7 @@
   "site/src/diary_section.Say.add_note: Add note": "เพิ่มบันทึก",
   "site/src/diary_section.Say.diary: Diary": "บันทึก",
   "site/src/diary_section.Say.lent: {thing} was lent on {day}, and guaranteed until {until}.": "ให้ยืม{thing} เมื่อ {day} รับรองให้ใช้ถึง {until}",
+  "site/src/diary_section.Say.loan_canceled: The loan of {thing} on {day} was canceled as a mistake.": "ยกเลิกรายการยืม{thing} เมื่อ {day} เพราะบันทึกผิด",
   "site/src/diary_section.Say.no_entries: Nothing has been recorded yet.": "ยังไม่มีบันทึก",
   "site/src/diary_section.Say.note: A note for the diary": "เขียนบันทึก",
   "site/src/diary_section.Say.offer_withdrawn: {thing} is no longer marked as spare.": "ยกเลิกการแจ้งว่ายินดีคืน{thing}",
@@ -313,6 +314,7 @@
   "text: Another item already has that label.": "มีอุปกรณ์อื่นใช้หมายเลขนี้แล้ว",
   "text: Give their households to another volunteer first.": "กรุณาย้ายครัวเรือนให้ อสม. คนอื่นก่อน",
   "text: Only the coordinator can add a household for another volunteer.": "เฉพาะผู้ประสานงานเท่านั้นที่เพิ่มครัวเรือนให้ อสม. คนอื่นได้",
+  "text: Say why it was a mistake.": "กรุณาระบุว่าบันทึกผิดอย่างไร",
   "text: Sign in again first.": "กรุณาเข้าสู่ระบบอีกครั้งก่อน",
   "text: That account has been disabled.": "บัญชีนี้ถูกปิดแล้ว",
   "text: That account needs a code to sign in, and this page can't take one.": "บัญชีนี้ต้องใช้รหัสยืนยัน ซึ่งหน้านี้ไม่รองรับ",
@@ -331,7 +333,7 @@
   "text: That item is no longer on the shelf.": "อุปกรณ์ชิ้นนี้ไม่ว่างแล้ว",
   "text: That item isn't in the book.": "ไม่พบอุปกรณ์นี้ในสมุด",
   "text: That item isn't marked as spare.": "อุปกรณ์ชิ้นนี้ไม่ได้บันทึกว่ายินดีคืน",
-  "text: That loan isn't in the book.": "ไม่พบการยืมนี้ในสมุด",
+  "text: That loan isn't in the book. It may have been canceled.": "ไม่พบการยืมนี้ในสมุด อาจถูกยกเลิกไปแล้ว",
   "text: That name or email address already has an account.": "ชื่อหรืออีเมลนี้มีบัญชีอยู่แล้ว",
   "text: That name or email address already has an account. If it's yours, sign in.": "ชื่อหรืออีเมลนี้มีบัญชีอยู่แล้ว หากเป็นของคุณ กรุณาเข้าสู่ระบบ",
   "text: That password is too common.": "รหัสผ่านนี้เดาง่ายเกินไป",
@@ -347,6 +349,8 @@
   "text: This household is already waiting for one of those.": "บ้านนี้อยู่ในคิวรออุปกรณ์ชนิดนี้แล้ว",
   "text: This is with a household. Record its return first.": "อุปกรณ์ชิ้นนี้ให้ยืมอยู่ กรุณาบันทึกการคืนก่อน",
   "text: This link has been used or has expired.": "ลิงก์นี้ถูกใช้ไปแล้วหรือหมดอายุ",
+  "text: This loan can't be canceled, since a continuing need was recorded on it. The household was visited and told a day.": "ยกเลิกการยืมนี้ไม่ได้ เพราะเคยบันทึกว่ายังต้องใช้ ได้ไปเยี่ยมและแจ้งวันที่รับรองกับบ้านนี้แล้ว",
+  "text: This loan can't be canceled, since it has come back and its guarantee has ended.": "ยกเลิกการยืมนี้ไม่ได้ เพราะได้คืนแล้วและครบระยะรับรองแล้ว",
   "text: This loan is still guaranteed, so there's no need to ask about it.": "ยังอยู่ในระยะรับรอง จึงไม่ต้องไปถาม",
   "text: This site can't send email yet.": "ระบบยังส่งอีเมลไม่ได้",
   "text: This site has no room to save that. Please try again later.": "ระบบไม่มีพื้นที่บันทึก กรุณาลองใหม่ภายหลัง",

@@ -47,6 +47,7 @@ fn describe(event: Event) -> Text? {
     :still_needed(thing, until) => say(:still_needed(name_of(thing), day_text(until)))
     :returned(thing) => say(:returned(name_of(thing)))
     :return_undone(thing) => say(:return_undone(name_of(thing)))
+    :loan_canceled(thing, lent_on) => say(:loan_canceled(name_of(thing), day_text(lent_on)))
   }
 }
 
@@ -64,6 +65,7 @@ table Say                                   | text: Literal? {
   still_needed(thing: Text, until: Text)    | `{thing} is still needed, and guaranteed until {until}.`
   returned(thing: Text)                     | `{thing} came back.`
   return_undone(thing: Text)                | `{thing} hadn't come back after all.`
+  loan_canceled(thing: Text, day: Text) | `The loan of {thing} on {day} was canceled as a mistake.`
 }
 
 Say is translated

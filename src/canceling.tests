@@ -1,0 +1,230 @@
+import server/scenarios { TestClient, move_clock }
+import ./account { signed_in }
+import ./equipment { ItemDetails, add_item }
+import ./households { add_household }
+import ./lending { NewLoan, day, lend_to, loan_call }
+import ./loans { seen_loan }
+import ./main { play }
+import ./people { invited }
+import ./periods
+import ./requests { add_request }
+import ./waiting
+
+with scenarios
+
+// What canceling one of the household's loans would do. The newest is 0.
+pub fn shown_outcome(admin: TestClient, household_id: Str, place: Int = 0) -> Outcome {
+  admin.send(Server.canceling.choices(household_id))[place].outcome
+}
+
+pub fn cancel_call(shown: Outcome, reason: Note = "wrong house") -> calls.ExportCall<()> {
+  Server.canceling.cancel(Seen.of(shown), reason)
+}
+
+fn cancel_loan(admin: TestClient, household_id: Str, place: Int = 0) {
+  admin.send(cancel_call(shown_outcome(admin, household_id, place)))
+}
+
+fn lend_out_of_turn(
+  admin: TestClient,
+  household_id: Str,
+  item_id: Str,
+  on: Str = "2027-03-01",
+) -> Date {
+  wanted = NewLoan { household_id, item_id, lent_on: day(on), is_out_of_turn: true }
+  admin.send(Server.lending.lend(wanted)).guaranteed_until
+}
+
+fn give_back(volunteer: TestClient, household_id: Str) {
+  volunteer.send(Server.loans.record_return(seen_loan(volunteer, household_id)))
+}
+
+fn last_days(admin: TestClient, household_id: Str) -> List<Text> {
+  admin.send(Server.loans.of_household(household_id)).map(loan => "{loan.guaranteed_until}")
+}
+
+data Scene { admin: TestClient, malee: TestClient, kham: Text, chair: Text }
+
+// Malee looks after Kham, and WC-1 is the only wheelchair.
+fn new_book() -> Scene {
+  (admin, (malee, _)) = (signed_in("admin"), invited("Malee"))
+  Scene { admin, malee, kham: add_household(malee, "Kham"), chair: add_item(admin, "WC-1") }
+}
+
+test "an old loan that was saved with today's date is canceled, and can then be asked about" {
+  play(() => {
+    Scene { admin, malee, kham, chair } = new_book()
+    lend_to(malee, kham, chair)
+    _ = add_request(malee, add_household(malee, "Pim"))
+    expect admin.send(Server.waiting.requests())[0].step == :wait(day("2027-05-30"))
+
+    cancel_loan(admin, kham)
+    expect admin.send(Server.waiting.requests())[0].step is :take_from_shelf
+    expect lend_out_of_turn(admin, kham, chair, on: "2026-01-25") == day("2026-04-25")
+    expect admin.send(Server.waiting.requests())[0].step is :ask(asked)
+      and asked.loan.thing.label == "WC-1"
+  })
+}
+
+// Kham was lent WC-1 while the period was 900 days, and then again once it was back at 90.
+fn lent_for_900_days() -> Scene {
+  scene = new_book()
+  Scene { admin, malee, kham, chair } = scene
+  _ = admin.send(Server.periods.set(:wheelchair, calls.Edit.of(90, 900)))
+  lend_to(malee, kham, chair)
+  _ = admin.send(Server.periods.set(:wheelchair, calls.Edit.of(900, 90)))
+  give_back(malee, kham)
+  expect malee.send(loan_call(kham, chair)).guaranteed_until == day("2029-08-17")
+  scene
+}
+
+test "a mistyped period is gone once each loan that has its day is canceled" {
+  play(() => {
+    Scene { admin, malee, kham, chair } = lent_for_900_days()
+    expect shown_outcome(admin, kham).guaranteed_until == day("2029-08-17")
+    cancel_loan(admin, kham)
+    expect shown_outcome(admin, kham).guaranteed_until is none
+    cancel_loan(admin, kham)
+    expect malee.send(loan_call(kham, chair)).guaranteed_until == day("2027-05-30")
+  })
+}
+
+test "another loan keeps a day that was carried over from the canceled one" {
+  play(() => {
+    Scene { admin, kham, .. } = lent_for_900_days()
+    cancel_loan(admin, kham, place: 1)
+    expect last_days(admin, kham) == ["2029-08-17"]
+  })
+}
+
+test "the guarantee falls to the day of a continuing need, whose loan can't be canceled" {
+  play(() => {
+    move_clock(24h * -28)
+    Scene { admin, malee, kham, chair } = new_book()
+    lend_to(malee, kham, chair, on: "2026-01-25")
+    expect malee.send(Server.loans.record_need(seen_loan(malee, kham))) == day("2027-05-02")
+
+    move_clock(24h * 28)
+    lend_to(malee, kham, add_item(admin, "WC-2"))
+    expect last_days(admin, kham) == ["2027-05-30", "2027-05-30"]
+    cancel_loan(admin, kham)
+    expect last_days(admin, kham) == ["2027-05-02"]
+
+    expect cancel_loan(admin, kham) fails e and e.message.contains("continuing need was recorded")
+    give_back(malee, kham)
+    expect cancel_loan(admin, kham) fails e and e.message.contains("continuing need was recorded")
+  })
+}
+
+test "a need on the very day of lending counts too, but only for its own loan" {
+  play(() => {
+    Scene { admin, malee, kham, chair } = new_book()
+    lend_to(malee, kham, chair)
+    lend_to(malee, kham, add_item(admin, "WC-2"))
+    malee.send(Server.loans.record_offer(seen_loan(malee, kham)))
+    _ = malee.send(Server.loans.record_need(seen_loan(malee, kham)))
+    expect cancel_loan(admin, kham, place: 1) fails e
+      and e.message.contains("continuing need was recorded")
+    cancel_loan(admin, kham)
+  })
+}
+
+test "a loan that came back can be canceled up to its own last guaranteed day" {
+  play(() => {
+    Scene { admin, malee, kham, chair } = new_book()
+    (on, is_allowed) = each(("2026-12-01", true), ("2026-11-30", false))
+    lend_to(malee, kham, chair, on)
+    version = seen_loan(malee, kham).value
+    give_back(malee, kham)
+    lend_to(malee, kham, chair)
+    expect admin.send(Server.canceling.choices(kham)).size == if is_allowed { 2 } else { 1 }
+
+    call = cancel_call(Outcome {
+      version: Version { ..version, revision: 2 },
+      guaranteed_until: day("2027-05-30"),
+    })
+
+    if is_allowed {
+      admin.send(call)
+    } else {
+      expect admin.send(call) fails e and e.message.contains("its guarantee has ended")
+    }
+
+    expect last_days(admin, kham) == ["2027-05-30"]
+  })
+}
+
+test "only a coordinator cancels, with a reason, and an item in repair stays there" {
+  play(() => {
+    Scene { admin, malee, kham, chair } = new_book()
+    lend_to(malee, kham, chair)
+    malee.send(Server.loans.record_return(seen_loan(malee, kham), "", true))
+    shown = shown_outcome(admin, kham)
+    expect malee.send(Server.canceling.choices(kham)) fails e and e.kind is :forbidden
+    expect malee.send(cancel_call(shown)) fails e and e.kind is :forbidden
+    expect admin.send(cancel_call(shown, "   ")) fails e and e.field == "reason"
+    admin.send(cancel_call(shown))
+
+    broken = admin.send(Server.equipment.list())[0].details
+    expect broken.condition is :in_repair
+    [canceled, returned, lent] =
+      malee.send(Server.diary.entries(kham)) else panic("there are three")
+    expect lent.event is :lent(_, _, _) and returned.event is :returned(_)
+    expect canceled.event
+        == :loan_canceled(Thing { kind: :wheelchair, label: "WC-1" }, day("2027-03-01"))
+      and (canceled.author, canceled.note) == ("Coordinator", "wrong house")
+
+    mended = ItemDetails { ..broken, condition: :usable }
+    _ = admin.send(Server.equipment.update(chair, calls.Edit.of(broken, mended)))
+    expect malee.send(Server.loans.returned_today(kham)).is_empty()
+    expect malee.send(Server.loans.undo_return(Seen.of(shown.version))) fails e
+      and e.kind is :not_found
+    expect admin.send(cancel_call(shown)) fails e and e.kind is :not_found
+  })
+}
+
+test "nothing more is recorded on a canceled loan, and the loan that it replaced can go on" {
+  play(() => {
+    Scene { admin, malee, kham, chair } = new_book()
+    lend_to(malee, kham, chair, on: "2026-01-25")
+    give_back(malee, kham)
+    lend_to(malee, kham, chair)
+    seen = seen_loan(malee, kham)
+    cancel_loan(admin, kham)
+    for call in [Server.loans.record_offer(seen), Server.loans.record_return(seen)] {
+      expect malee.send(call) fails e and e.message.contains("may have been canceled")
+    }
+
+    expect malee.send(Server.loans.record_need(seen)) fails e and e.kind is :not_found
+    first = malee.send(Server.loans.returned_today(kham))[0].version
+    malee.send(Server.loans.undo_return(Seen.of(first)))
+    expect last_days(admin, kham) == ["2026-04-25"]
+  })
+}
+
+test "an item that came back and was lent to someone else stays with them" {
+  play(() => {
+    Scene { admin, malee, kham, chair } = new_book()
+    lend_to(malee, kham, chair)
+    give_back(malee, kham)
+    pim = add_household(malee, "Pim")
+    lend_to(malee, pim, chair)
+    cancel_loan(admin, kham)
+    expect last_days(admin, pim) == ["2027-05-30"]
+  })
+}
+
+test "a loan isn't canceled if it or the outcome has changed since the coordinator saw it" {
+  play(() => {
+    Scene { admin, malee, kham, chair } = new_book()
+    lend_to(malee, kham, chair)
+    shown = shown_outcome(admin, kham)
+    if each(true, false) {
+      give_back(malee, kham)
+    } else {
+      lend_to(malee, kham, add_item(admin, "WC-2"))
+    }
+
+    expect admin.send(cancel_call(shown)) fails e and e.code == "changed_elsewhere"
+  })
+}
