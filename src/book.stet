@@ -85,8 +85,13 @@ pub data Loan {
   offered_on: Date? = none,
   returned_on: Date? = none,
   was_needed: Bool? = none,
+  met: MetRequest? = none,
   revision: Int = 1,  // This goes up with each change, so that a screen that's behind is noticed.
 }
+
+// What it takes to put a request back if the loan that met it is canceled. The id is its place in
+// line, and leads to its note.
+pub data MetRequest { id: Text, made_on: Date }
 
 pub data LoanIndexes { household: store.Index<Text>, item_out: store.Index<Text> }
 

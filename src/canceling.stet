@@ -4,16 +4,21 @@ import time { Date }
 import server/backend { Now, Staff, Tx, User }
 import ../share/days { village_date }
 import ./access
-import ./book { Event, Loan, Note, Thing }
+import ./book { Event, Loan, MetRequest, Note, Request, Thing }
 import ./diary
 import ./equipment
+import ./line
 import ./loans { Version }
 import ./promises
+import ./rules
 import ./state { State }
+
+// The household's place in the line for the loan's kind, once that's canceled.
+pub type Place = regained(asked_on: Date) | kept | not_waiting
 
 // What canceling a loan would do, for the coordinator to see first. `guaranteed_until` is none if
 // the household has no other loan of that kind.
-pub data Outcome { version: Version, guaranteed_until: Date? }
+pub data Outcome { version: Version, guaranteed_until: Date?, place: Place }
 
 // `guaranteed_until` is the day that was saved on this loan.
 pub data Choice {
@@ -38,7 +43,7 @@ export query choices(staff: Staff, db: State, now: Now, household_id: Text) -> L
     guaranteed_until: loan.guaranteed_until,
     returned_on: loan.returned_on,
     was_needed: was_needed(db, user, id, loan),
-    outcome: outcome(db, id, loan),
+    outcome: outcome(db, user, id, loan),
   })
 }
 
@@ -59,6 +64,17 @@ export mutation cancel(
       }
   }
 
+  // It's in line just if they were shown that, and from the day that they were shown.
+  claim if succeeds and (old db).loans.row(seen.value.version.id) is some(loan) {
+    match seen.value.place {
+      :regained(asked_on) => loan.met is some(met)
+        and db.requests.row(met.id)
+          == Request { household_id: loan.household_id, kind: loan.kind, made_on: asked_on }
+      :kept => any id: Text { rules.is_place_for(db.requests.row(id), loan) }
+      :not_waiting => every id: Text { not rules.is_place_for(db.requests.row(id), loan) }
+    }
+  }
+
   (user, id) = (User.of_staff(staff), seen.value.version.id)
   loan = access.loan(db, user, id)
   if was_needed(db, user, id, loan) {
@@ -77,8 +93,9 @@ export mutation cancel(
     fail calls.invalid("Say why it was a mistake.", field: "reason")
   }
 
-  seen.check_unchanged(outcome(db, id, loan))
+  seen.check_unchanged(outcome(db, user, id, loan))
 
+  if request_to_restore(db, user, id, loan) is some(met) { restore(edit db, loan, met) }
   db.loans.remove(id)
   event: Event = :loan_canceled(equipment.thing(db, loan.item_id), loan.lent_on)
   _ = diary.write(edit db, edit tx, loan.household_id, event, note: reason)
@@ -88,12 +105,46 @@ fn is_over(loan: Loan, today: Date) -> Bool {
   loan.returned_on is not none and loan.guaranteed_until < today
 }
 
-fn outcome(db: State, id: Str, loan: Loan) -> Outcome {
+fn outcome(db: State, user: User, id: Str, loan: Loan) -> Outcome {
+  latest = others(db, id, loan).max_by(((_, other)) => other.guaranteed_until)
+  place: Place = if request_to_restore(db, user, id, loan) is some(met) {
+    :regained(met.made_on)
+  } else if line.request_of(db, loan.kind, loan.household_id) is not none {
+    :kept
+  } else {
+    :not_waiting
+  }
+
   Outcome {
     version: Version { id, revision: loan.revision },
-    guaranteed_until: others(db, id, loan)
-      .max_by(((_, other)) => other.guaranteed_until)?.1.guaranteed_until,
+    guaranteed_until: latest?.1.guaranteed_until,
+    place,
   }
+}
+
+// The request that this loan met, unless it would have left the line by now anyway. A loan that's
+// dated before the household asked wouldn't have met it, so that doesn't count.
+fn request_to_restore(db: State, user: User, id: Str, loan: Loan) -> MetRequest? {
+  met = try loan.met
+  is_lent_since =
+    others(db, id, loan).any(((other_id, other)) => other_id > id and other.lent_on >= met.made_on)
+  is_withdrawn = diary.since(db, user, loan.household_id, id).any(entry => {
+    entry.event is :request_withdrawn(kind) and kind == loan.kind
+  })
+
+  has_earlier_place =
+    line.request_of(db, loan.kind, loan.household_id) is some(place) and place <= met.id
+  if is_lent_since or is_withdrawn or has_earlier_place { none } else { met }
+}
+
+// Under its old id, the request is in its old place. Any later one of the household's gives way.
+fn restore(edit db: State, loan: Loan, met: MetRequest) {
+  Loan { household_id, kind, .. } = loan
+  for (id, request) in line.requests(db, kind) {
+    if request.household_id == household_id { db.requests.remove(id) }
+  }
+
+  db.requests.insert(met.id, Request { household_id, kind, made_on: met.made_on })
 }
 
 // The household's other loans of this kind.

@@ -142,6 +142,7 @@ test "a loan that came back can be canceled up to its own last guaranteed day" {
     call = cancel_call(Outcome {
       version: Version { ..version, revision: 2 },
       guaranteed_until: day("2027-05-30"),
+      place: :not_waiting,
     })
 
     if is_allowed {
@@ -226,5 +227,113 @@ test "a loan isn't canceled if it or the outcome has changed since the coordinat
     }
 
     expect admin.send(cancel_call(shown)) fails e and e.code == "changed_elsewhere"
+  })
+}
+
+// ## The line
+
+data Mistake { admin: TestClient, malee: TestClient, pim: Text }
+
+// Pim, Noi and Dao asked for a wheelchair on February 1, and WC-1 was handed over to Pim on
+// March 1.
+fn handed_to_pim() -> Mistake {
+  move_clock(24h * -28)
+  (admin, (malee, _)) = (signed_in("admin"), invited("Malee"))
+  [pim, noi, dao] = ["Pim", "Noi", "Dao"].map(name => add_household(malee, name)) else never
+  _ = malee.send(Server.requests.add(pim, :wheelchair, "hip"))
+  _ = (add_request(malee, noi), add_request(malee, dao))
+  move_clock(24h * 28)
+  lend_to(malee, pim, add_item(admin, "WC-1"))
+  Mistake { admin, malee, pim }
+}
+
+// Each request's household, the days that it has waited, and its note.
+fn the_line(admin: TestClient) -> List<Text> {
+  admin.send(Server.waiting.requests()).map(request => {
+    Text(
+      "{request.household.own?.contact.name else ""} {request.days_waited} {request.note}".trim()
+    )
+  })
+}
+
+fn shelf_is_for_the_first(admin: TestClient) -> Bool {
+  admin.send(Server.waiting.requests()).count(request => request.step is :take_from_shelf) == 1
+}
+
+test "a request comes back with its place, date and note, even if they've asked again" {
+  play(() => {
+    Mistake { admin, malee, pim } = handed_to_pim()
+    if each(false, true) {
+      give_back(malee, pim)
+      _ = malee.send(Server.requests.add(pim, :wheelchair, "again"))
+    }
+
+    expect shown_outcome(admin, pim).place == :regained(day("2027-02-01"))
+    cancel_loan(admin, pim)
+    expect the_line(admin) == ["Pim 28 hip", "Noi 28", "Dao 28"] and shelf_is_for_the_first(admin)
+  })
+}
+
+test "it comes back behind those who asked before it, and ahead of those who asked after" {
+  play(() => {
+    Mistake { admin, malee, pim } = handed_to_pim()
+    noi = admin.send(Server.waiting.requests())[0].household.own?.id else never
+    _ = lend_out_of_turn(admin, noi, add_item(admin, "WC-2"))
+    _ = add_request(malee, add_household(malee, "Kham"))
+    for household_id in each([pim, noi], [noi, pim]) { cancel_loan(admin, household_id) }
+    expect the_line(admin) == ["Pim 28 hip", "Noi 28", "Dao 28", "Kham 0"]
+  })
+}
+
+test "it doesn't come back if they've been lent another since" {
+  play(() => {
+    Mistake { admin, pim, .. } = handed_to_pim()
+    _ = lend_out_of_turn(admin, pim, add_item(admin, "WC-2"))
+    expect shown_outcome(admin, pim, place: 1).place is :not_waiting
+    cancel_loan(admin, pim, place: 1)
+    expect the_line(admin) == ["Noi 28", "Dao 28"] and shelf_is_for_the_first(admin)
+    expect last_days(admin, pim) == ["2027-05-30"]
+  })
+}
+
+test "but it does if that loan was canceled, is of another kind, or is dated before they asked" {
+  play(() => {
+    Mistake { admin, pim, .. } = handed_to_pim()
+    (kind, on, is_canceled): (book.Kind, Str, Bool) = each(
+      (:wheelchair, "2027-03-01", true),
+      (:walker, "2027-03-01", false),
+      (:wheelchair, "2027-01-31", false),
+    )
+
+    _ = lend_out_of_turn(admin, pim, add_item(admin, "Second", kind), on)
+    if is_canceled { cancel_loan(admin, pim) }
+    cancel_loan(admin, pim, place: if is_canceled { 0 } else { 1 })
+    expect the_line(admin) == ["Pim 28 hip", "Noi 28", "Dao 28"]
+  })
+}
+
+test "it doesn't come back if they've since withdrawn from that line, and a newer place is kept" {
+  play(() => {
+    Mistake { admin, malee, pim } = handed_to_pim()
+    before = shown_outcome(admin, pim)
+    malee.send(Server.requests.withdraw(add_request(malee, pim)))
+    expect admin.send(cancel_call(before)) fails e and e.code == "changed_elsewhere"
+
+    _ = add_request(malee, pim)
+    expect shown_outcome(admin, pim).place is :kept
+    cancel_loan(admin, pim)
+    expect the_line(admin) == ["Noi 28", "Dao 28", "Pim 0"]
+  })
+}
+
+test "withdrawing from another line, or before the loan, doesn't keep it from coming back" {
+  play(() => {
+    Scene { admin, malee, kham, chair } = new_book()
+    malee.send(Server.requests.withdraw(add_request(malee, kham)))
+    _ = add_request(malee, kham)
+    lend_to(malee, kham, chair)
+    malee.send(Server.requests.withdraw(add_request(malee, kham, :bed)))
+    cancel_loan(admin, kham)
+    expect the_line(admin) == ["Kham 0"]
   })
 }

@@ -4,7 +4,7 @@ import time { Date }
 import server/backend { Tx, User }
 import ../share/days { period_end, village_date }
 import ./access
-import ./book { Event, Kind, Loan, Note, Thing }
+import ./book { Event, Kind, Loan, MetRequest, Note, Thing }
 import ./diary
 import ./equipment
 import ./guarantees
@@ -62,8 +62,18 @@ export mutation lend(user: User, edit db: State, edit tx: Tx, wanted: NewLoan) -
   kind = check_loan(db, user, wanted, village_date(tx.now))
   own_end = period_end(lent_on, db.periods.for_kind(kind))
   guaranteed_until = max(own_end, guarantees.promised_until(db, household_id, kind) else own_end)
-  loan = Loan { household_id, item_id, kind, lent_on, period_began: lent_on, guaranteed_until, was_needed: false }
-  if request_met_by(db, loan) is some(id) { db.requests.remove(id) }
+  var loan = Loan {
+    household_id,
+    item_id,
+    kind,
+    lent_on,
+    period_began: lent_on,
+    guaranteed_until,
+    was_needed: false,
+  }
+
+  loan.met = request_met_by(db, loan)
+  if loan.met is some(met) { db.requests.remove(met.id) }
   db.loans.insert(tx.new_id(), loan)
 
   event: Event = :lent(equipment.thing(db, item_id), lent_on, guaranteed_until)
@@ -71,19 +81,20 @@ export mutation lend(user: User, edit db: State, edit tx: Tx, wanted: NewLoan) -
   Lent { guaranteed_until, is_still_waiting: line.request_of(db, kind, household_id) is not none }
 }
 
-// The id of the request that a new loan meets, if any. One that's dated before the household asked
-// corrects the book or catches it up, so they're still waiting.
-fn request_met_by(db: State, loan: Loan) -> Text? {
-  claim if result is some(id) {
-    rules.is_met_by(db.requests.row(id), loan)
+// The request that a new loan meets, if any. One that's dated before the household asked corrects
+// the book or catches it up, so they're still waiting.
+fn request_met_by(db: State, loan: Loan) -> MetRequest? {
+  claim if result is some(met) {
+    rules.is_met_by(db.requests.row(met.id), loan) and db.requests.row(met.id)?.made_on == met.made_on
   } else {
     every id: Text { not rules.is_met_by(db.requests.row(id), loan) }
   }
 
-  line.requests(db, loan.kind)
-    .first_where(((_, request)) => {
-      request.household_id == loan.household_id and request.made_on <= loan.lent_on
-    })?.0
+  (id, request) = try line.requests(db, loan.kind).first_where(((_, waiting)) => {
+    waiting.household_id == loan.household_id and waiting.made_on <= loan.lent_on
+  })
+
+  MetRequest { id, made_on: request.made_on }
 }
 
 // Returns the item's kind, if the loan may be made.

@@ -3,7 +3,7 @@
 import time { Date }
 import server/private_rows { Private }
 import ../share/days { period_end }
-import ./book { Entry, Event, Item, Kind, Loan, Request, Thing }
+import ./book { Entry, Event, Item, Kind, Loan, MetRequest, Request, Thing }
 import ./state { State }
 
 // Whoever is making the change.
@@ -285,11 +285,68 @@ pub fn canceling_leaves_the_rest(before: State, after: State) -> Bool {
 
 // ## The line
 
-// The order of the ids is the order of the line.
+// The order of the ids is the order of the line. The one way back in is by canceling a loan.
 pub fn requests_join_the_end(before: State, after: State) -> Bool {
-  after.requests.all_changes(before.requests, (id, old_request, _) => {
-    old_request is not none or before.requests.all().after(id).count() == 0
+  after.requests.all_changes(before.requests, (id, old_request, new_request) => {
+    (none, some(request)) = (old_request, new_request) else return true
+    before.requests.all().after(id).count() == 0 or is_restored(before, after, id, request)
   })
+}
+
+// Whether this change cancels the loan that met this very request.
+fn is_restored(before: State, after: State, id: Text, request: Request) -> Bool {
+  not after.loans.all_changes(before.loans, (_, old_loan, new_loan) => {
+    (some(loan), none) = (old_loan, new_loan) else return true
+    not (is_place_for(request, loan) and loan.met == MetRequest { id, made_on: request.made_on })
+  })
+}
+
+// A loan's record of the request that it met is true, and stays as it is.
+pub fn loans_remember_requests(before: State, after: State) -> Bool {
+  after.loans.all_changes(before.loans, (_, old_loan, new_loan) => {
+    loan = new_loan else return true
+    if old_loan is some(was) { return loan.met == was.met }
+    met = loan.met else return after.requests.all_changes(before.requests, (_, _, request) => request is not none)
+    before.requests.get(met.id) == Request { household_id: loan.household_id, kind: loan.kind, made_on: met.made_on }
+      and not after.requests.has(met.id)
+  })
+}
+
+// The line is in the order of its ids, so rows that are left alone keep their order.
+pub fn canceling_moves_nobody_else(before: State, after: State) -> Bool {
+  after.loans.all_changes(before.loans, (_, old_loan, new_loan) => {
+    (some(loan), none) = (old_loan, new_loan) else return true
+    after.requests.all_changes(before.requests, (_, old_request, new_request) => {
+      (old_request is none or is_place_for(old_request, loan)) and (new_request is none or is_place_for(new_request, loan))
+    })
+  })
+}
+
+// The household is back in its place, or an earlier one, unless it has since withdrawn or been lent
+// another. The line is then left as it was.
+pub fn canceling_restores_requests(before: State, after: State) -> Bool {
+  after.loans.all_changes(before.loans, (id, old_loan, new_loan) => {
+    (some(loan), none) = (old_loan, new_loan) else return true
+    if loan.met is some(met) and not is_settled_since(before, id, loan, met) {
+      after.requests.all().keys().any(place => place <= met.id and is_place_for(after.requests.get(place), loan))
+    } else {
+      after.requests.all_changes(before.requests, (_, _, _) => false)
+    }
+  })
+}
+
+fn is_settled_since(db: State, id: Text, loan: Loan, met: MetRequest) -> Bool {
+  Loan { household_id, kind, .. } = loan
+  request = Request { household_id, kind, made_on: met.made_on }
+  is_lent_another = db.loans.all_with_key(it => it.household, household_id).to_list().any(((other_id, other)) => {
+    other_id > id and is_met_by(request, other)
+  })
+
+  has_withdrawn = db.diary.all().under(household_id).after((household_id, id)).values().any(entry => {
+    event_of(entry) is some(:request_withdrawn(withdrawn)) and withdrawn == kind
+  })
+
+  is_lent_another or has_withdrawn
 }
 
 // Otherwise a request could be handed on, or moved to another line, with its place.
@@ -312,16 +369,21 @@ pub fn loans_meet_requests(before: State, after: State) -> Bool {
   })
 }
 
-// A place in line can't be had back, so it's only given up for an item or by the household's wish.
+// A place in line is only given up for an item, by the household's wish, or for an earlier place.
 pub fn requests_keep_their_place(before: State, after: State) -> Bool {
-  after.requests.all_changes(before.requests, (_, old_request, new_request) => {
+  after.requests.all_changes(before.requests, (id, old_request, new_request) => {
     (some(request), none) = (old_request, new_request) else return true
     is_unmet = after.loans.all_changes(before.loans, (_, old_loan, new_loan) => {
       (none, some(loan)) = (old_loan, new_loan) else return true
       not is_met_by(request, loan)
     })
 
-    is_withdrawn(before, after, request) or not is_unmet
+    has_no_earlier_place = after.requests.all_changes(before.requests, (other_id, _, new_other) => {
+      other = new_other else return true
+      other_id >= id or (other.household_id, other.kind) != (request.household_id, request.kind)
+    })
+
+    is_withdrawn(before, after, request) or not is_unmet or not has_no_earlier_place
   })
 }
 
@@ -336,9 +398,13 @@ fn is_withdrawn(before: State, after: State, request: Request) -> Bool {
 
 // A loan that's dated before the household asked is of something that it had already.
 pub fn is_met_by(waiting: Request?, loan: Loan) -> Bool {
+  is_place_for(waiting, loan) and waiting is some(request) and request.made_on <= loan.lent_on
+}
+
+// Whether this request is by the loan's household, for the loan's kind.
+pub fn is_place_for(waiting: Request?, loan: Loan) -> Bool {
   request = waiting else return false
   (request.household_id, request.kind) == (loan.household_id, loan.kind)
-    and request.made_on <= loan.lent_on
 }
 
 // Undoing a return takes an item from the shelf whoever is waiting, so it's only for today's slip.

@@ -172,6 +172,24 @@ pub State is saved_state.Stored {
     )
     proved require kept_places
 
+    kept_memories = tx.keeps_rule(
+      "a loan remembers the request that it met",
+      rules.loans_remember_requests(before, after),
+    )
+    proved require kept_memories
+
+    kept_order = tx.keeps_rule(
+      "canceling a loan moves nobody else in line",
+      rules.canceling_moves_nobody_else(before, after),
+    )
+    proved require kept_order
+
+    kept_restored = tx.keeps_rule(
+      "canceling a loan brings back the request that it met",
+      rules.canceling_restores_requests(before, after),
+    )
+    proved require kept_restored
+
     kept_returns = tx.keeps_rule(
       "a return is dated today, and can only be undone today",
       rules.returns_stand(before, after, village_date(tx.now)),

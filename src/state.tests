@@ -382,7 +382,7 @@ test "a loan meets a request only if it's dated no earlier, whichever item it's 
   loan = loan_of(each("chair", "other"), until: 150)
   if_it_stays = broken_rule("ann", before, db => db.loans.put("new", loan))
   if_it_leaves = broken_rule("ann", before, db => {
-    db.loans.put("new", loan)
+    db.loans.put("new", Loan { ..loan, met: book.MetRequest { id: "1", made_on } })
     db.requests.remove("1")
   })
 
@@ -461,8 +461,90 @@ test "it's a household's turn if there's one for it after those ahead of it in t
 
 // Lends Som the second wheelchair, which meets their request for one.
 fn lend_other(edit db: State) {
-  db.loans.put("new", loan_of("other", until: 90))
+  var loan = loan_of("other", until: 90)
   for (id, request) in db.requests.all().to_list() {
-    if request == request_for("som") { db.requests.remove(id) }
+    if request != request_for("som") { continue }
+    db.requests.remove(id)
+    loan.met = met(id)
+  }
+
+  db.loans.put("new", loan)
+}
+
+fn met(id: Str) -> book.MetRequest { book.MetRequest { id, made_on: day(0) } }
+
+test "a loan remembers the request that it met" {
+  var before = sample_state(), rule = "a loan remembers the request that it met"
+  before.requests.insert("1", request_for("som"))
+  expect broken_rule("ann", before, db => {
+    db.requests.remove("1")
+    remembered: book.MetRequest? =
+      each(none, some(met("0")), some(book.MetRequest { id: "1", made_on: day(1) }))
+    db.loans.put("new", Loan { ..loan_of("other", until: 90), met: remembered })
+  }) == rule
+
+  expect broken_rule("ann", db => change_loan(edit db, loan => { loan.met = met("0") })) == rule
+}
+
+// Som's loan met request 2, and Dam and Noi are waiting on either side of that.
+fn after_a_hand_over() -> State {
+  var sample = sample_state()
+  change_loan(edit sample, loan => { loan.met = met("2") })
+  sample.requests.insert("1", request_for("dam"))
+  sample.requests.insert("3", request_for("noi"))
+  sample
+}
+
+const restoring_rule = "canceling a loan brings back the request that it met"
+
+test "canceling a loan brings back the request that it met, and no other" {
+  expect broken_rule("admin", after_a_hand_over(), db => cancel(edit db)) == restoring_rule
+
+  (id, made_on) = each(("2", 0), ("2", 1), ("0", 0), ("4", 0))
+  expect is_allowed("admin", after_a_hand_over(), db => {
+    cancel(edit db)
+    db.requests.put(id, Request { ..request_for("som"), made_on: day(made_on) })
+  }) == ((id, made_on) == ("2", 0))
+
+  expect broken_rule("admin", after_a_hand_over(), db => db.requests.put("2", request_for("som")))
+    == "a request joins the end of the line"
+}
+
+test "it stays away if the household has since withdrawn, or been lent another" {
+  var before = after_a_hand_over()
+  if each(true, false) {
+    entry = Entry {
+      day: day(100),
+      author_id: "ann",
+      event: :request_withdrawn(:wheelchair),
+      note: "",
+    }
+
+    before.diary.insert(("som", "since"), Private("som", entry))
+  } else {
+    before.loans.insert("since", loan_of("other", until: 90))
+  }
+
+  expect is_allowed("admin", before, db => cancel(edit db))
+  expect broken_rule("admin", before, db => {
+    cancel(edit db)
+    db.requests.put("2", request_for("som"))
+  }) == restoring_rule
+}
+
+test "a household gives up a later place for the earlier one, and nobody else moves" {
+  var before = after_a_hand_over(), is_another_moved = each(false, true)
+  before.requests.insert("4", request_for("som"))
+  broken = broken_rule("admin", before, db => {
+    cancel(edit db)
+    db.requests.put("2", request_for("som"))
+    db.requests.remove("4")
+    if is_another_moved { db.requests.put("5", request_for("pim")) }
+  })
+
+  expect if is_another_moved {
+    broken == "canceling a loan moves nobody else in line"
+  } else {
+    broken is none
   }
 }
