@@ -162,6 +162,12 @@ dialog form > p { margin: 0 }
 
 .undo { display: flex; flex-wrap: wrap; justify-content: space-between; gap: .25rem 1rem; padding: .75rem 1rem; border-radius: var(--radius); background: var(--muted) }
 
+.mistakes li { flex-wrap: wrap; overflow-wrap: anywhere }
+.mistakes li > div { flex: 1 1 13rem }
+.mistakes small { white-space: normal }
+.outcome { display: grid; gap: .375rem }
+.outcome > p { margin: 0 }
+
 .note-form { display: grid; grid-template-columns: 1fr auto; align-items: start; gap: .5rem; max-width: none }
 .note-form textarea { min-height: 0 }
 

@@ -1,4 +1,5 @@
-import server/scenarios { TestClient, move_clock }
+import test_tabs { BrowserTab, css }
+import server/scenarios { TestClient, becomes_true, move_clock }
 import ./account { signed_in }
 import ./equipment { ItemDetails, add_item }
 import ./households { add_household }
@@ -335,5 +336,94 @@ test "withdrawing from another line, or before the loan, doesn't keep it from co
     malee.send(Server.requests.withdraw(add_request(malee, kham, :bed)))
     cancel_loan(admin, kham)
     expect the_line(admin) == ["Kham 0"]
+  })
+}
+
+// ## The page
+
+fn open_mistakes(admin: TestClient, household_id: Str) -> BrowserTab {
+  tab = admin.open_tab("/households/{household_id}")
+  tab.click("Was a loan recorded by mistake?")
+  tab
+}
+
+fn confirm(tab: BrowserTab, reason: Str = "wrong house") {
+  tab.type("Why was it a mistake?", reason)
+  tab.click("Cancel the loan")
+}
+
+test "the coordinator is shown the guarantee that each canceling leaves" with test_tabs {
+  play(() => {
+    Scene { admin, kham, .. } = lent_for_900_days()
+    tab = open_mistakes(admin, kham)
+    expect tab.texts(css(".mistakes small")) == [
+      "Lent on Mar 1, 2027, guaranteed until Aug 17, 2029, and still out.",
+      "Lent on Mar 1, 2027, guaranteed until Aug 17, 2029, and back on Mar 1, 2027.",
+    ]
+
+    tab.click(css(".mistakes li:first-child button"))
+    expect tab.texts(css(".outcome p")) == [
+      "Their guarantee for a wheelchair will run until Aug 17, 2029.",
+      "They don't go back in line.",
+    ]
+    confirm(tab)
+    expect tab.is_visible("The loan has been canceled.")
+
+    tab.click("Cancel this loan")
+    expect tab.texts(css(".outcome p"))[0] == "They'll have no guarantee left for a wheelchair."
+    confirm(tab, "The period was mistyped.")
+    expect tab.count(css(".mistakes")) == 0 and tab.is_visible("They have nothing on loan.")
+    expect tab.texts(css(".diary p"))[..2] == [
+      "The loan of Wheelchair WC-1 on Mar 1, 2027 was canceled as a mistake.",
+      "The period was mistyped.",
+    ]
+  })
+}
+
+test "and that the household goes back in line, which a blank reason doesn't do" with test_tabs {
+  play(() => {
+    Mistake { admin, malee, pim } = handed_to_pim()
+    expect malee.open_tab("/households/{pim}").count(css(".mistakes")) == 0
+
+    tab = open_mistakes(admin, pim)
+    tab.click("Cancel this loan")
+    expect tab.texts(css(".outcome p"))[1]
+      == "They go back in line, in the place that they had from asking on Feb 1, 2027."
+    confirm(tab, "  ")
+    expect tab.is_visible("Say why it was a mistake.") and the_line(admin).size == 2
+    confirm(tab)
+    expect tab.texts(css(".request p"))
+      == ["Has waited 28 days", "hip", "There's one on the shelf for them."]
+    expect tab.texts(css(".position")) == ["1"]
+  })
+}
+
+test "an outcome that changes while the dialog is open stops the first press" with test_tabs {
+  play(() => {
+    Scene { admin, malee, kham, chair } = new_book()
+    lend_to(malee, kham, chair, on: "2026-01-25")
+    lend_to(malee, kham, add_item(admin, "WC-2"))
+    tab = open_mistakes(admin, kham)
+    tab.click(css(".mistakes li:first-child button"))
+    expect tab.texts(css(".outcome p"))[0]
+      == "Their guarantee for a wheelchair will have ended on Apr 25, 2026."
+
+    _ = add_request(malee, kham)
+    expect becomes_true(15s, () => tab.is_visible("They stay where they are in line."))
+    confirm(tab)
+    expect last_days(admin, kham).size == 2
+    confirm(tab)
+    expect last_days(admin, kham) == ["2026-04-25"]
+  })
+}
+
+test "a loan with a continuing need says why it can't be canceled" with test_tabs {
+  play(() => {
+    Scene { admin, malee, kham, chair } = new_book()
+    lend_to(malee, kham, chair, on: "2026-01-25")
+    _ = malee.send(Server.loans.record_need(seen_loan(malee, kham)))
+    tab = open_mistakes(admin, kham)
+    expect tab.is_visible("This can't be canceled, since a continuing need was recorded on it.")
+    expect not tab.is_visible("Cancel this loan")
   })
 }

@@ -33,8 +33,8 @@ pub fn note_of(db: State, user: User, household_id: Str, id: Str) -> Text {
   access.read_entry(db, user, stored)?.note else ""
 }
 
-// The household's entries that were written after this id was made, with the oldest first. There are
-// none if the user may not see the household.
+// The household's entries that were written after this id was made, with the oldest first. There
+// are none if the user may not see the household.
 pub fn since(db: State, user: User, household_id: Str, id: Str) -> List<Entry> {
   later = db.diary.all().under(household_id).after((household_id, id)).values()
   later.filter_map(stored => access.read_entry(db, user, stored))

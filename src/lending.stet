@@ -85,7 +85,8 @@ export mutation lend(user: User, edit db: State, edit tx: Tx, wanted: NewLoan) -
 // the book or catches it up, so they're still waiting.
 fn request_met_by(db: State, loan: Loan) -> MetRequest? {
   claim if result is some(met) {
-    rules.is_met_by(db.requests.row(met.id), loan) and db.requests.row(met.id)?.made_on == met.made_on
+    rules.is_met_by(db.requests.row(met.id), loan)
+      and db.requests.row(met.id)?.made_on == met.made_on
   } else {
     every id: Text { not rules.is_met_by(db.requests.row(id), loan) }
   }

@@ -247,7 +247,8 @@ pub fn needed_loans_stay(before: State, after: State) -> Bool {
   })
 }
 
-// This goes by what the diary says that the household was told, so it holds even if a mark is missing.
+// This goes by what the diary says that the household was told, so it holds even if a mark is
+// missing.
 pub fn needs_outlast_canceling(before: State, after: State) -> Bool {
   after.loans.all_changes(before.loans, (_, old_loan, new_loan) => {
     (some(canceled), none) = (old_loan, new_loan) else return true
@@ -306,8 +307,12 @@ pub fn loans_remember_requests(before: State, after: State) -> Bool {
   after.loans.all_changes(before.loans, (_, old_loan, new_loan) => {
     loan = new_loan else return true
     if old_loan is some(was) { return loan.met == was.met }
-    met = loan.met else return after.requests.all_changes(before.requests, (_, _, request) => request is not none)
-    before.requests.get(met.id) == Request { household_id: loan.household_id, kind: loan.kind, made_on: met.made_on }
+    met = loan.met else return after.requests.all_changes(
+      before.requests,
+      (_, _, request) => request is not none,
+    )
+    before.requests.get(met.id)
+        == Request { household_id: loan.household_id, kind: loan.kind, made_on: met.made_on }
       and not after.requests.has(met.id)
   })
 }
@@ -317,7 +322,8 @@ pub fn canceling_moves_nobody_else(before: State, after: State) -> Bool {
   after.loans.all_changes(before.loans, (_, old_loan, new_loan) => {
     (some(loan), none) = (old_loan, new_loan) else return true
     after.requests.all_changes(before.requests, (_, old_request, new_request) => {
-      (old_request is none or is_place_for(old_request, loan)) and (new_request is none or is_place_for(new_request, loan))
+      (old_request is none or is_place_for(old_request, loan))
+        and (new_request is none or is_place_for(new_request, loan))
     })
   })
 }
@@ -328,7 +334,9 @@ pub fn canceling_restores_requests(before: State, after: State) -> Bool {
   after.loans.all_changes(before.loans, (id, old_loan, new_loan) => {
     (some(loan), none) = (old_loan, new_loan) else return true
     if loan.met is some(met) and not is_settled_since(before, id, loan, met) {
-      after.requests.all().keys().any(place => place <= met.id and is_place_for(after.requests.get(place), loan))
+      after.requests.all()
+        .keys()
+        .any(place => place <= met.id and is_place_for(after.requests.get(place), loan))
     } else {
       after.requests.all_changes(before.requests, (_, _, _) => false)
     }
@@ -338,13 +346,18 @@ pub fn canceling_restores_requests(before: State, after: State) -> Bool {
 fn is_settled_since(db: State, id: Text, loan: Loan, met: MetRequest) -> Bool {
   Loan { household_id, kind, .. } = loan
   request = Request { household_id, kind, made_on: met.made_on }
-  is_lent_another = db.loans.all_with_key(it => it.household, household_id).to_list().any(((other_id, other)) => {
-    other_id > id and is_met_by(request, other)
-  })
+  is_lent_another = db.loans
+    .all_with_key(it => it.household, household_id)
+    .to_list()
+    .any(((other_id, other)) => { other_id > id and is_met_by(request, other) })
 
-  has_withdrawn = db.diary.all().under(household_id).after((household_id, id)).values().any(entry => {
-    event_of(entry) is some(:request_withdrawn(withdrawn)) and withdrawn == kind
-  })
+  has_withdrawn = db.diary.all()
+    .under(household_id)
+    .after((household_id, id))
+    .values()
+    .any(entry => {
+      event_of(entry) is some(:request_withdrawn(withdrawn)) and withdrawn == kind
+    })
 
   is_lent_another or has_withdrawn
 }

@@ -148,6 +148,23 @@
   "site/src/loan_actions.Say.spare: {thing} could be spared": "ยินดีคืน{thing}",
   "site/src/loan_actions.Say.still_needed: Still needed": "ยังต้องใช้",
   "site/src/loan_actions.Say.undo: That was a mistake": "บันทึกผิด",
+  "site/src/mistakes.Say.came_back: Lent on {day}, guaranteed until {until}, and back on {back}.": "ยืมเมื่อ {day} รับรองให้ใช้ถึง {until} และได้คืนเมื่อ {back}",
+  "site/src/mistakes.Say.canceled: The loan has been canceled.": "ยกเลิกการยืมแล้ว",
+  "site/src/mistakes.Say.confirm: Cancel the loan": "ยกเลิกการยืม",
+  "site/src/mistakes.Say.ended: Their guarantee for {kind, select, wheelchair {a wheelchair} walker {a walker} other {a folding bed}} will have ended on {day}.": "ระยะรับรอง{kind, select, wheelchair {รถเข็น} walker {วอล์กเกอร์} other {เตียงพับ}}ของบ้านนี้จะถือว่าครบแล้วเมื่อ {day}",
+  "site/src/mistakes.Say.for_good: This can't be undone. The reason goes in their diary.": "ยกเลิกแล้วเรียกคืนไม่ได้ เหตุผลจะอยู่ในบันทึกของบ้านนี้",
+  "site/src/mistakes.Say.keep: Keep the loan": "เก็บการยืมไว้",
+  "site/src/mistakes.Say.kept: They stay where they are in line.": "บ้านนี้จะอยู่ในคิวลำดับเดียวกับตอนนี้",
+  "site/src/mistakes.Say.none_left: They'll have no guarantee left for {kind, select, wheelchair {a wheelchair} walker {a walker} other {a folding bed}}.": "บ้านนี้จะไม่มีระยะรับรอง{kind, select, wheelchair {รถเข็น} walker {วอล์กเกอร์} other {เตียงพับ}}เหลืออยู่",
+  "site/src/mistakes.Say.not_waiting: They don't go back in line.": "บ้านนี้จะไม่กลับเข้าคิว",
+  "site/src/mistakes.Say.open: Cancel this loan": "ยกเลิกการยืมนี้",
+  "site/src/mistakes.Say.question: Cancel the loan of {thing}?": "ยกเลิกการยืม{thing} หรือไม่",
+  "site/src/mistakes.Say.reason: Why was it a mistake?": "บันทึกผิดอย่างไร",
+  "site/src/mistakes.Say.regained: They go back in line, in the place that they had from asking on {day}.": "บ้านนี้จะกลับเข้าคิวในลำดับเดิมที่ขอไว้เมื่อ {day}",
+  "site/src/mistakes.Say.still_out: Lent on {day}, guaranteed until {until}, and still out.": "ยืมเมื่อ {day} รับรองให้ใช้ถึง {until} และยังไม่ได้คืน",
+  "site/src/mistakes.Say.title: Was a loan recorded by mistake?": "มีการยืมที่บันทึกผิดหรือไม่",
+  "site/src/mistakes.Say.until: Their guarantee for {kind, select, wheelchair {a wheelchair} walker {a walker} other {a folding bed}} will run until {day}.": "บ้านนี้จะได้รับการรับรองให้ใช้{kind, select, wheelchair {รถเข็น} walker {วอล์กเกอร์} other {เตียงพับ}}ถึง {day}",
+  "site/src/mistakes.Say.was_needed: This can't be canceled, since a continuing need was recorded on it.": "ยกเลิกไม่ได้ เพราะเคยบันทึกว่ายังต้องใช้",
   "site/src/order_of_asking.Say.also_waiting: Waiting for a second": "รอยืมอีกชิ้น",
   "site/src/order_of_asking.Say.guaranteed: Not until after {day}": "ไม่ถามจนกว่าจะพ้น {day}",
   "site/src/order_of_asking.Say.lent_on: Lent on {day}": "ยืมเมื่อ {day}",

@@ -65,7 +65,7 @@ table Say                                   | text: Literal? {
   still_needed(thing: Text, until: Text)    | `{thing} is still needed, and guaranteed until {until}.`
   returned(thing: Text)                     | `{thing} came back.`
   return_undone(thing: Text)                | `{thing} hadn't come back after all.`
-  loan_canceled(thing: Text, day: Text) | `The loan of {thing} on {day} was canceled as a mistake.`
+  loan_canceled(thing: Text, day: Text)     | `The loan of {thing} on {day} was canceled as a mistake.`
 }
 
 Say is translated

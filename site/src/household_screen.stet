@@ -14,6 +14,7 @@ import ./kinds { Tile }
 import ./layout { Shell }
 import ./lend_dialog { LendDialog }
 import ./loan_actions { LoanActions, UndoReturn }
+import ./mistakes { Mistakes }
 import ./request_card { RequestCard }
 import ./request_dialog { RequestDialog }
 
@@ -65,6 +66,7 @@ view HouseholdScreen(id: Text) at "/households/{id}" in Shell {
           <RequestCard request={request} title={:kind}/>
         }
       </ul>
+      if @me.is_coordinator { <Mistakes household_id={id}/> }
     </section>
     <DiarySection household_id={id} entries={@entries}/>
   </div>
