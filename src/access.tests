@@ -3,6 +3,7 @@ import server/request_search
 import server/scenarios { TestClient, anonymous }
 import server/two_worlds
 import ./account { signed_in }
+import ./canceling { cancel_call, shown_outcome }
 import ./equipment { add_item }
 import ./households { add_household }
 import ./lending { lend_to }
@@ -70,6 +71,23 @@ test "a volunteer can't tell who another's household is, or what's been noted ab
   })
 }
 
+test "nor why its loan was canceled" with scenarios {
+  set_time_limit(5m)
+  two_worlds.run(play, worlds => {
+    (admin, (ann, _), (bo, _)) = (signed_in("admin"), invited("ann"), invited("bo"))
+    kham = add_household(ann, "Kham")
+    _ = (requests.add_request(ann, kham), requests.add_request(bo, add_household(bo, "Dam")))
+    lend_to(ann, kham, add_item(admin, "WC-1"))
+    shown = shown_outcome(admin, kham)
+    _ = worlds.secretly_either(
+      owner: admin,
+      outsiders: [bo, anonymous()],
+      () => admin.post_call(cancel_call(shown, "Not Kham's house")),
+      () => admin.post_call(cancel_call(shown, "She has died")),
+    )
+  })
+}
+
 // Each seed takes a quarter of a minute, so this has just two. To search further, make the seed a
 // parameter of the test.
 test "no request breaks a rule or makes the server panic" with scenarios {
@@ -93,7 +111,7 @@ fn set_up_users(name: Str) -> Customer {
     staff_only: [
       "/_calls/people/*", "/_calls/equipment/add",
       "/_calls/equipment/update", "/_calls/periods/set",
-      "/_calls/households/reassign",
+      "/_calls/households/reassign", "/_calls/canceling/*",
     ],
     refused: [(signed_out, "/_calls/account/me")],
     leavers: [(leaver, admin.new_call(Server.people.set_disabled(leaver_id, true)))],
@@ -131,6 +149,10 @@ fn keep_the_book(user: TestClient, admin: TestClient, name: Str) {
   }))
 
   user.send(Server.loans.record_return(seen_loan(user, neighbor)))
+
+  stranger = add_household(user, "Stranger {name}")
+  lend_to(user, stranger, add_item(admin, "WRONG-{name.size}"))
+  admin.send(cancel_call(shown_outcome(admin, stranger), "{name} went to the wrong house"))
 }
 
 fn add_spare_equipment(admin: TestClient, name: Str) {

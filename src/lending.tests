@@ -64,6 +64,7 @@ test "a volunteer can't lend to another's household, or lend an item that's out"
     (admin, (ann, _), (bo, _)) = (signed_in("admin"), invited("ann"), invited("bo"))
     (chair, som, dam) =
       (add_item(admin, "WC-1"), add_household(ann, "Som"), add_household(bo, "Dam"))
+    expect bo.send(Server.lending.choices(som)) fails e and e.kind is :forbidden
     expect lend_to(bo, som, chair) fails e and e.kind is :forbidden
     lend_to(ann, som, chair)
     expect lend_to(bo, dam, chair) fails e and e.message == "That item is no longer on the shelf."

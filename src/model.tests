@@ -6,6 +6,7 @@ import server/scenarios { TestClient, wait }
 import ./access
 import ./account { signed_in }
 import ./book { Condition, Contact, Kind }
+import ./canceling { Outcome, Place }
 import ./equipment { ItemDetails, add_item }
 import ./households
 import ./lending { NewLoan }
@@ -32,6 +33,7 @@ type Happening =
   | answers(By, Which, Answer)
   | return_is_undone(By, latest_but: Which)
   | date_is_corrected(Which, days_ago: FewDays)
+  | loan_is_canceled(By, latest_but: Which)
   | condition_is_set(Which, Condition)
   | changes_volunteer(Who)
   | days_pass(FewDays)
@@ -42,6 +44,10 @@ const kinds: List<Kind> = [:wheelchair, :wheelchair, :wheelchair, :walker, :walk
 
 // ## The model
 
+// `number` counts up, in the order that households asked.
+data Asking { number: Int, day: Int, id: Text }
+
+// `met` is the request that it met, until the household withdraws from that line.
 data ModelLoan {
   who: Who,
   item: Which,
@@ -49,6 +55,8 @@ data ModelLoan {
   last_safe_day: Int,
   is_spare: Bool = false,
   returned_on: Int? = none,
+  was_needed: Bool = false,
+  met: Asking? = none,
 }
 
 data Model {
@@ -56,9 +64,10 @@ data Model {
   periods: List<Int> = [3, 2, 4],  // by kind
   volunteers: List<Int> = [0, 1, 0, 1, 0],  // by household
   conditions: List<Condition> = List.filled(6, Condition.usable),  // by item
-  loans: List<ModelLoan> = [],  // all that there have been, as they were recorded
+  loans: List<ModelLoan> = [],  // all that aren't canceled, as they were recorded
   line: List<(Who, Kind)> = [],
-  asked_on: List<Int> = [],  // one for each in the line
+  askings: List<Asking> = [],  // one for each in the line
+  asked_so_far: Int = 0,
 }
 
 fn Model.loan_of(self, item: Which) -> Int? {
@@ -139,7 +148,6 @@ data Real {
   homes: List<Text>,
   item_ids: List<Text>,
   versions: List<Version> = [],  // one for each of the model's loans
-  request_ids: List<Text> = [],  // one for each in the model's line
 }
 
 fn Real.admin(self) -> read TestClient { @people[2] }
@@ -180,27 +188,27 @@ fn borrow(
     (user.send(Server.loans.of_household(real.homes[who])).last() else never).version
   )
 
-  if model.line.find((who, kind)) is some(at) and lent_on >= model.asked_on[at] {
-    leave_line(edit model, edit real, at)
+  if model.line.find((who, kind)) is some(at) and lent_on >= model.askings[at].day {
+    model.loans[model.loans.size - 1].met = model.askings[at]
+    leave_line(edit model, at)
   }
 
   expect lent.is_still_waiting == model.line.has((who, kind))
 }
 
-fn leave_line(edit model: Model, edit real: Real, at: Int) {
-  _ = (model.line.remove(at), model.asked_on.remove(at), real.request_ids.remove(at))
-}
+fn leave_line(edit model: Model, at: Int) { _ = (model.line.remove(at), model.askings.remove(at)) }
 
-fn join_line(edit model: Model, edit real: Real, by: By, who: Who, kind: Kind) {
+fn join_line(edit model: Model, real: Real, by: By, who: Who, kind: Kind) {
   user = copy real.people[model.person(by, who)]
   if by is :other_volunteer or model.line.has((who, kind)) {
     expect add_request(user, real.homes[who], kind) fails e and e.kind is :forbidden | :invalid
     return
   }
 
-  real.request_ids.push(add_request(user, real.homes[who], kind))
+  id = add_request(user, real.homes[who], kind)
   model.line.push((who, kind))
-  model.asked_on.push(model.today)
+  model.askings.push(Asking { number: model.asked_so_far, day: model.today, id })
+  model.asked_so_far += 1
 }
 
 // Expects the call to succeed if it's allowed, and to be turned down otherwise. Returns
@@ -239,6 +247,7 @@ fn answer(edit model: Model, edit real: Real, by: By, item: Which, said: Answer)
       loan.last_safe_day =
         model.last_safe_day(loan.who, kinds[item], model.today + model.periods[Int(kinds[item])])
       loan.is_spare = false
+      loan.was_needed = true
     }
     :gives_back | :gives_back_broken => {
       is_broken = said is :gives_back_broken
@@ -273,15 +282,59 @@ fn undo_return(edit model: Model, edit real: Real, by: By, latest_but: Int) {
   }
 }
 
+// The server only agrees if it has worked out the same outcome as the model.
+fn cancel(edit model: Model, edit real: Real, by: By, latest_but: Int) {
+  if model.loans.is_empty() { return }
+  at = model.loans.size - 1 - latest_but % model.loans.size
+  loan = copy model.loans[at]
+  (who, kind) = (loan.who, kinds[loan.item])
+  var rest = copy model.loans
+  _ = rest.remove(at)
+
+  var comes_back = loan.met
+  for later in rest[at..] {
+    if (later.who, kinds[later.item]) == (who, kind)
+        and loan.met is some(met)
+        and later.lent_on >= met.day {
+      comes_back = none
+    }
+  }
+
+  place: Place = match comes_back {
+    some(met) => :regained(date(met.day))
+    none => if model.line.has((who, kind)) { :kept } else { :not_waiting }
+  }
+
+  days_left =
+    rest.filter(it => (it.who, kinds[it.item]) == (who, kind)).map(it => date(it.last_safe_day))
+  outcome = Outcome { version: real.versions[at], guaranteed_until: days_left.max(), place }
+  is_allowed = by is :coordinator
+    and not loan.was_needed
+    and (loan.returned_on is none or loan.last_safe_day >= model.today)
+  call = Server.canceling.cancel(Seen.of(outcome), "A slip")
+  if not sends(real.people[model.person(by, who)], call, is_allowed) { return }
+
+  model.loans = rest
+  _ = real.versions.remove(at)
+  met = comes_back else return
+  if model.line.find((who, kind)) is some(later_place) { leave_line(edit model, later_place) }
+  ahead = model.askings.count(other => other.number < met.number)
+  model.line.insert(ahead, (who, kind))
+  model.askings.insert(ahead, met)
+}
+
 fn happen(edit model: Model, edit real: Real, happening: Happening) {
   match happening {
     :borrows(by, who, item, days_ago, is_out_of_turn) =>
       borrow(edit model, edit real, by, who, item, model.today - days_ago + 1, is_out_of_turn)
-    :needs_one(by, who, like) => join_line(edit model, edit real, by, who, kinds[like])
-    :stops_waiting(by, place) => if model.line.get(place) is some((who, _)) {
-      call = Server.requests.withdraw(real.request_ids[place])
+    :needs_one(by, who, like) => join_line(edit model, real, by, who, kinds[like])
+    :stops_waiting(by, place) => if model.line.get(place) is some((who, kind)) {
+      call = Server.requests.withdraw(model.askings[place].id)
       if sends(real.people[model.person(by, who)], call, by is not :other_volunteer) {
-        leave_line(edit model, edit real, place)
+        leave_line(edit model, place)
+        for edit loan in model.loans {
+          if (loan.who, kinds[loan.item]) == (who, kind) { loan.met = none }
+        }
       }
     }
     :answers(by, item, said) => answer(edit model, edit real, by, item, said)
@@ -297,6 +350,7 @@ fn happen(edit model: Model, edit real: Real, happening: Happening) {
       expect corrected.guaranteed_until >= date(was.last_safe_day)
       expect real.admin().send(Server.waiting.requests()).size == line_size
     }
+    :loan_is_canceled(by, latest_but) => cancel(edit model, edit real, by, latest_but)
     :condition_is_set(item, condition) => {
       was = ItemDetails { label: labels[item], note: "", condition: model.conditions[item] }
       call =
@@ -335,6 +389,12 @@ fn compare(model: Model, user: TestClient, person: Int) {
     line = listed.filter(request => request.kind == kind)
     expect line.map(request => name_in(request.household))
       == model.waiting_for(kind).map(who => model.name_for(person, who))
+    expect line.map(request => (request.id, request.days_waited))
+      == model.waiting_for(kind).map(who => {
+        asking = model.askings[model.line.find((who, kind)) else never]
+        (asking.id, model.today - asking.day)
+      })
+
     expect line.map(request => outline(request.step)) == model.steps(kind)
 
     to_ask = order.filter(
@@ -440,4 +500,32 @@ test "they agree on who is still waiting after a loan of any item, from any day"
     :answers(:own_volunteer, 1, :gives_back),
     :borrows(:coordinator, 0, each(0, 1), each(1, 2), true),
   ])
+}
+
+// Generated months seldom cancel a loan that met a request, so this does it after each thing that
+// could have happened since.
+test "they agree on which requests come back" with scenarios {
+  since: List<Happening> = each(
+    [],
+    [:days_pass(1), :needs_one(:own_volunteer, 3, 0)],
+    [:needs_one(:own_volunteer, 3, 0), :stops_waiting(:own_volunteer, 2)],
+    [:needs_one(:own_volunteer, 3, 0), :borrows(:coordinator, 3, 1, 1, true)],
+    [:borrows(:coordinator, 3, 1, 1, true)],
+    [:borrows(:coordinator, 3, 1, 2, true)],
+    [:borrows(:own_volunteer, 4, 1, 1, false)],
+    [:answers(:own_volunteer, 0, :offers), :answers(:own_volunteer, 0, :still_needs)],
+    [:answers(:own_volunteer, 0, :gives_back), :days_pass(4)],
+  )
+
+  hand_over: List<Happening> = [
+    :answers(:own_volunteer, 0, :gives_back),
+    :answers(:own_volunteer, 1, :gives_back),
+    :borrows(:own_volunteer, 3, 0, 1, false),
+  ]
+
+  play_out(
+    hand_over
+      + since
+      + [:loan_is_canceled(:coordinator, each(0, 1)), :loan_is_canceled(:coordinator, 0)]
+  )
 }

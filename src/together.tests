@@ -4,6 +4,7 @@ import tasks
 import test_tabs { css }
 import server/scenarios { TestClient, becomes_true, kill, start, wait }
 import ./account { signed_in }
+import ./canceling { cancel_call, shown_outcome }
 import ./diary
 import ./equipment { add_item }
 import ./households { add_household }
@@ -77,6 +78,41 @@ test "of two different answers that are given at once, one is recorded" {
       expect replies.count(reply => reply.status() < 300) == 1
       expect ann.send(Server.diary.entries(som)).size == 2
       expect ann.send(Server.loans.of_household(som)).is_empty() == (replies[1].status() < 300)
+    })
+  })
+}
+
+test "of two cancelings and a continuing need at once, one is recorded" {
+  play(() => {
+    simulate(only: [], () => {
+      Scene { admin, ann, som } = one_wheelchair()
+      (seen, shown) = (seen_loan(ann, som), shown_outcome(admin, som))
+      replies = tasks.map_index(3, i => match i {
+        0 => ann.post_call(Server.loans.record_need(seen))
+        else => admin.post_call(cancel_call(shown))
+      })
+
+      expect replies.count(reply => reply.status() < 300) == 1
+      expect ann.send(Server.diary.entries(som)).size == 2
+      expect ann.send(Server.loans.of_household(som)).is_empty() == (replies[0].status() >= 300)
+    })
+  })
+}
+
+test "a household that asks again while its loan is being canceled has just its first place" {
+  play(() => {
+    simulate(only: [], () => {
+      (admin, (ann, _)) = (signed_in("admin"), invited("ann"))
+      som = add_household(ann, "Som")
+      line = [add_request(ann, som), add_request(ann, add_household(ann, "Dam"))]
+      lend_to(ann, som, add_item(admin, "WC-1"))
+      shown = shown_outcome(admin, som)
+      _ = tasks.map_index(2, i => match i {
+        0 => ann.post_call(Server.requests.add(som, :wheelchair))
+        else => admin.post_call(cancel_call(shown))
+      })
+
+      expect ann.send(Server.waiting.requests()).map(request => request.id) == line
     })
   })
 }
