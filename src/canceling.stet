@@ -4,7 +4,7 @@ import time { Date }
 import server/backend { Now, Staff, Tx, User }
 import ../share/days { village_date }
 import ./access
-import ./book { Event, Loan, MetRequest, Note, Request, Thing }
+import ./book { Entry, Event, Loan, MetRequest, Note, Request, Thing }
 import ./diary
 import ./equipment
 import ./line
@@ -155,21 +155,23 @@ fn others(db: State, id: Str, loan: Loan) -> List<(Text, Loan)> {
 
 // Whether a continuing need was ever recorded on this loan.
 fn was_needed(db: State, user: User, id: Str, loan: Loan) -> Bool {
-  loan.period_began != loan.lent_on or (loan.was_needed else has_first_day_need(db, user, id, loan))
+  if loan.period_began != loan.lent_on { return true }
+  if loan.was_needed is some(mark) { return mark }
+  entries = diary.since(db, user, loan.household_id, id)
+  has_first_day_need(entries, loan.lent_on, equipment.thing(db, loan.item_id))
 }
 
-// On a loan from before `was_needed` was kept, a need on the very day of lending shows only in the
-// diary. That names the item by its label at the time, which is taken to be the one that it was
-// lent under or the one that it has now.
-fn has_first_day_need(db: State, user: User, id: Str, loan: Loan) -> Bool {
-  entries = diary.since(db, user, loan.household_id, id)
+// On a loan from before there were marks, a need on the very day of lending shows only in the
+// diary. `entries` begins with the loan's own. They name an item by its label at the time, which is
+// taken to be the one that it was lent under or the one that it has now.
+fn has_first_day_need(entries: [Entry], lent_on: Date, as_now: Thing) -> Bool {
   some(:lent(as_lent, _, _)) = entries.first()?.event else panic("a loan is saved with its entry")
-  names = [as_lent, equipment.thing(db, loan.item_id)]
+  names = [as_lent, as_now]
   for entry in entries[1..] {
-    if entry.day != loan.lent_on { break }
+    if entry.day != lent_on { break }
     match entry.event {
       :still_needed(thing, _) if names.has(thing) => return true
-      :lent(thing, _, _) if names.has(thing) => return false  // The rest is about a newer loan.
+      :lent(thing, _, _) if names.has(thing) => break  // The rest is about a newer loan.
       else => {}
     }
   }

@@ -1,6 +1,7 @@
 import test_tabs { BrowserTab, css }
 import server/scenarios { TestClient, becomes_true, move_clock }
 import ./account { signed_in }
+import ./book { Label }
 import ./equipment { ItemDetails, add_item }
 import ./households { add_household }
 import ./lending { NewLoan, day, lend_to, loan_call }
@@ -128,6 +129,28 @@ test "a need on the very day of lending counts too, but only for its own loan" {
       and e.message.contains("continuing need was recorded")
     cancel_loan(admin, kham)
   })
+}
+
+fn wheelchair(label: Label) -> Thing { Thing { kind: :wheelchair, label } }
+
+// WC-1 was lent on March 1 by an earlier release, and the rest of that day's entries followed.
+fn diary_shows_need(later: List<Event>, label_now: Label = "WC-1") -> Bool {
+  lent_on = day("2027-03-01")
+  own: List<Event> = [:lent(wheelchair("WC-1"), lent_on, day("2027-05-30"))]
+  entries = (own + later).map(event => Entry { day: lent_on, author_id: "malee", event, note: "" })
+  has_first_day_need(entries, lent_on, wheelchair(label_now))
+}
+
+test "for a loan that an earlier release saved, the diary shows such a need" {
+  (first, renamed, until) = (wheelchair("WC-1"), wheelchair("Blue"), day("2027-05-30"))
+  expect not diary_shows_need([])
+    and not diary_shows_need([:offered(first), :offer_withdrawn(first)])
+  expect diary_shows_need([:offered(first), :still_needed(first, until), :returned(first)])
+  expect diary_shows_need([:still_needed(each(first, renamed), until)], label_now: "Blue")
+  expect not diary_shows_need([:still_needed(wheelchair("WC-2"), until)])
+
+  lent_again: Event = :lent(first, day("2027-03-01"), until)
+  expect not diary_shows_need([:returned(first), lent_again, :still_needed(first, until)])
 }
 
 test "a loan that came back can be canceled up to its own last guaranteed day" {
