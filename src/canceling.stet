@@ -106,6 +106,16 @@ fn is_over(loan: Loan, today: Date) -> Bool {
 }
 
 fn outcome(db: State, user: User, id: Str, loan: Loan) -> Outcome {
+  claim result.version.id == id
+  claim every day: Date {
+    (result.guaranteed_until is some(last) and day <= last) == any other_id: Text {
+      other_id != id
+        and db.loans.row(other_id) is some(other)
+        and (other.household_id, other.kind) == (loan.household_id, loan.kind)
+        and day <= other.guaranteed_until
+    }
+  }
+
   latest = others(db, id, loan).max_by(((_, other)) => other.guaranteed_until)
   place: Place = if request_to_restore(db, user, id, loan) is some(met) {
     :regained(met.made_on)
@@ -122,26 +132,37 @@ fn outcome(db: State, user: User, id: Str, loan: Loan) -> Outcome {
   }
 }
 
-// The request that this loan met, unless it would have left the line by now anyway. A loan that's
-// dated before the household asked wouldn't have met it, so that doesn't count.
+// The request that this loan met, unless it would have left the line by now anyway.
 fn request_to_restore(db: State, user: User, id: Str, loan: Loan) -> MetRequest? {
   met = try loan.met
-  is_lent_since =
-    others(db, id, loan).any(((other_id, other)) => other_id > id and other.lent_on >= met.made_on)
-  is_withdrawn = diary.since(db, user, loan.household_id, id).any(entry => {
-    entry.event is :request_withdrawn(kind) and kind == loan.kind
-  })
-
   has_earlier_place =
     line.request_of(db, loan.kind, loan.household_id) is some(place) and place <= met.id
-  if is_lent_since or is_withdrawn or has_earlier_place { none } else { met }
+  is_settled = is_lent_since(db, id, loan, met) or has_withdrawn_since(db, user, id, loan)
+  if is_settled or has_earlier_place { none } else { met }
+}
+
+// A loan that's dated before the household asked wouldn't have met the request, so it doesn't
+// count.
+fn is_lent_since(db: State, id: Str, loan: Loan, met: MetRequest) -> Bool {
+  claim result == rules.is_lent_since(db, id, loan, met)
+
+  others(db, id, loan).any(((other_id, other)) => other_id > id and other.lent_on >= met.made_on)
+}
+
+fn has_withdrawn_since(db: State, user: User, id: Str, loan: Loan) -> Bool {
+  claim result == rules.has_withdrawn_since(db, id, loan)
+
+  entries = diary.since(db, user, loan.household_id, id)
+  entries.any(entry => entry.event is :request_withdrawn(kind) and kind == loan.kind)
 }
 
 // Under its old id, the request is in its old place. Any later one of the household's gives way.
 fn restore(edit db: State, loan: Loan, met: MetRequest) {
   Loan { household_id, kind, .. } = loan
-  for (id, request) in line.requests(db, kind) {
-    if request.household_id == household_id { db.requests.remove(id) }
+  if db.requests.has(met.id) { panic("a request that's met leaves the line") }
+  if line.request_of(db, kind, household_id) is some(later) { db.requests.remove(later) }
+  if line.request_of(db, kind, household_id) is not none {
+    panic("a household has one place in each line")
   }
 
   db.requests.insert(met.id, Request { household_id, kind, made_on: met.made_on })

@@ -33,11 +33,11 @@ pub fn note_of(db: State, user: User, household_id: Str, id: Str) -> Text {
   access.read_entry(db, user, stored)?.note else ""
 }
 
-// The household's entries that were written after this id was made, with the oldest first. There
-// are none if the user may not see the household.
+// The entries that were written after this id was made, with the oldest first. It's for a household
+// that the user may see.
 pub fn since(db: State, user: User, household_id: Str, id: Str) -> List<Entry> {
   later = db.diary.all().under(household_id).after((household_id, id)).values()
-  later.filter_map(stored => access.read_entry(db, user, stored))
+  later.map(stored => access.read_entry(db, user, stored) else panic("the user may see this diary"))
 }
 
 pub data ShownEntry { key id: Text, day: Date, author: Text, event: Event, note: Text }

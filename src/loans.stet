@@ -89,6 +89,7 @@ export mutation record_need(
       and time.days_between(saved.period_began, result) >= db.periods.for_kind(saved.kind)
       and saved.offered_on is none
       and saved.returned_on is none
+      and saved.was_needed == true
   }
 
   // The day that it's told is the last that it has been promised on any loan of this kind.

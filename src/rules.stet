@@ -11,8 +11,12 @@ pub data Author { id: Text, is_coordinator: Bool }
 
 // ## Who may change what
 
-pub fn may_set_names(before: State, after: State, author: Author) -> Bool {
-  author.is_coordinator or after.names.all_changes(before.names, (_, _, _) => false)
+pub fn may_change_names(before: State, after: State, author: Author) -> Bool {
+  author.is_coordinator or after.names.all_old_rows(before.names, _ => false)
+}
+
+pub fn may_add_names(before: State, after: State, author: Author) -> Bool {
+  author.is_coordinator or after.names.all_changes(before.names, (_, was, _) => was is not none)
 }
 
 pub fn may_set_periods(before: State, after: State, author: Author) -> Bool {
@@ -333,7 +337,9 @@ pub fn canceling_moves_nobody_else(before: State, after: State) -> Bool {
 pub fn canceling_restores_requests(before: State, after: State) -> Bool {
   after.loans.all_changes(before.loans, (id, old_loan, new_loan) => {
     (some(loan), none) = (old_loan, new_loan) else return true
-    if loan.met is some(met) and not is_settled_since(before, id, loan, met) {
+    if loan.met is some(met)
+        and not is_lent_since(before, id, loan, met)
+        and not has_withdrawn_since(before, id, loan) {
       after.requests.all()
         .keys()
         .any(place => place <= met.id and is_place_for(after.requests.get(place), loan))
@@ -343,23 +349,25 @@ pub fn canceling_restores_requests(before: State, after: State) -> Bool {
   })
 }
 
-fn is_settled_since(db: State, id: Text, loan: Loan, met: MetRequest) -> Bool {
-  Loan { household_id, kind, .. } = loan
-  request = Request { household_id, kind, made_on: met.made_on }
-  is_lent_another = db.loans
-    .all_with_key(it => it.household, household_id)
-    .to_list()
-    .any(((other_id, other)) => { other_id > id and is_met_by(request, other) })
+pub fn is_lent_since(db: State, id: Text, loan: Loan, met: MetRequest) -> Bool {
+  claim result == any other_id: Text {
+    other_id > id
+      and db.loans.row(other_id) is some(other)
+      and (other.household_id, other.kind) == (loan.household_id, loan.kind)
+      and met.made_on <= other.lent_on
+  }
 
-  has_withdrawn = db.diary.all()
-    .under(household_id)
-    .after((household_id, id))
-    .values()
-    .any(entry => {
-      event_of(entry) is some(:request_withdrawn(withdrawn)) and withdrawn == kind
-    })
+  all_loans = db.loans.all_with_key(it => it.household, loan.household_id).to_list()
+  all_loans.any(
+    ((other_id, other)) => other_id > id
+      and other.kind == loan.kind
+      and met.made_on <= other.lent_on
+  )
+}
 
-  is_lent_another or has_withdrawn
+pub fn has_withdrawn_since(db: State, id: Text, loan: Loan) -> Bool {
+  later = db.diary.all().under(loan.household_id).after((loan.household_id, id)).values()
+  later.any(entry => event_of(entry) is some(:request_withdrawn(kind)) and kind == loan.kind)
 }
 
 // Otherwise a request could be handed on, or moved to another line, with its place.

@@ -49,9 +49,17 @@ pub State is saved_state.Stored {
     State { names: _, periods: _, items: _, loans: _, requests: _, households: _, diary: _ } = after
     author = rules.Author { id: tx.user_id, is_coordinator: roles.is_coordinator(tx.role) }
 
-    kept_names =
-      tx.keeps_rule("only the coordinator sets a name", rules.may_set_names(before, after, author))
+    kept_names = tx.keeps_rule(
+      "only the coordinator changes a name",
+      rules.may_change_names(before, after, author),
+    )
     proved require kept_names
+
+    // A proof doesn't know who adds the first coordinator, so this one is only checked.
+    tx.guard_rule(
+      "only the coordinator names a new account",
+      rules.may_add_names(before, after, author),
+    )
 
     kept_periods = tx.keeps_rule(
       "only the coordinator sets the periods",

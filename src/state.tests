@@ -51,9 +51,11 @@ fn broken_rule(user_id: Str, before: State = sample_state(), make_edit: fn(edit 
   tx.broken_rule.map(broken => "{broken.text()}")
 }
 
-test "only the coordinator sets a name" {
-  expect is_allowed("admin", db => db.names.put(each("ann", "admin"), "Ann"))
-  expect not is_allowed(each("ann", "bo"), db => db.names.put("ann", "Ann"))
+test "only the coordinator names a new account, or changes a name" {
+  var before = sample_state()
+  if each(true, false) { before.names.insert("ann", "Anne") }
+  expect is_allowed("admin", before, db => db.names.put(each("ann", "admin"), "Ann"))
+  expect not is_allowed(each("ann", "bo"), before, db => db.names.put("ann", "Ann"))
 }
 
 test "only the coordinator keeps the list of equipment" {
