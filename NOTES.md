@@ -47,7 +47,7 @@ Each has the answer that the app gives today.
 ### Loans and equipment
 - A household that withdraws its request and asks again joins the end of the line.
 - A loan can be dated in the past, back to 1980, and its period then runs from that day.
-- A loan's date can't be edited. To correct one, record a return and lend the item again. That keeps the guarantee, and any place in line if the new date is before they asked. It doesn't keep a spare mark, and takes the coordinator if the item is then kept for someone who is waiting.
+- A loan's date can't be edited. A volunteer corrects one by recording a return and lending the item again. That keeps the guarantee, and any place in line if the new date is before they asked. It doesn't keep a spare mark, and takes the coordinator if the item is then kept for someone who is waiting.
 - A household may return an item or take back an offer at any time.
 - A volunteer can say that a returned item needs repair. It's then off the shelf until the coordinator says that it's fit to lend.
 - No two items have the same label, whatever its capitals. An item that's lent can't be retired or set aside.
@@ -55,7 +55,7 @@ Each has the answer that the app gives today.
 
 ### Canceling a loan
 - A coordinator can cancel a loan that's out, or one that has come back if the last guaranteed day that was saved on that loan is today or later. It takes a reason that isn't blank, and can't be undone.
-- A loan on which a continuing need was recorded can't be canceled.
+- A loan on which a continuing need was recorded can't be canceled. The coordinator's list says so in place of the button.
 - A canceled loan gives no guarantee, is never asked about, and nothing more can be recorded on it. If it was out, its item is back on the shelf. If it had come back, the item stays as it is.
 - The household's other loans keep the days that they were saved with, even one carried over from the canceled loan.
 - The request that the loan met comes back to its first place, with its date and its note. If the household is in that line again, it keeps only the earlier place. The request doesn't come back if the household has since withdrawn from that line, or been lent another of that kind on a loan that isn't canceled. A loan that was saved before canceling existed brings none back.
