@@ -3,32 +3,34 @@
 ## Open questions about the spec
 Each has the answer that the app gives today.
 
-- **Does a loan that's dated before the household asked keep a canceled loan's request from coming back?** No, even if it was recorded later. It would never have met that request, and says that they had the item already. So correcting which chair they have doesn't cost them their place, whether that's done before the canceling or after. The other answer is to count every loan that was recorded since.
-- **If two loans were both mistakes, and the first met a request, does the order of canceling matter?** Yes. Cancel the later one first, and the request comes back with the earlier. The other way round it's lost, since the later loan still stands at first, and met no request itself. The coordinator is shown that before confirming. The other answer is for the later loan to take the request over.
-- **Should a volunteer be able to make several earlier-dated loans on one turn?** They can today. Such a loan leaves the household at the front of the line, so the next item on the shelf is kept for it too. The other answer is to let only the coordinator record one while others wait.
+- **Does "nothing the village has suits it" cover a kind of which the village has none?** Only if the request rules something out. One with an empty list is simply waiting, as it was before, and isn't counted for the coordinator. The other answer is to count every request for such a kind.
+- **Has a household "been lent another" if that other item then came back as not suiting?** Yes, so the request that its earlier loan met can't come back any more. The request that the later loan met does. The other answer is to leave such a loan out, as a canceled one is.
+- **Is undoing a return "a volunteer's loan"?** No. It says that the item never came back, so it still ignores the line, and can cost a request the item that the shelf seemed to have for it that day. The other answer is for that to take a coordinator.
 
 ## Rules that must always hold
 
 ### Asking
 1. A household is never asked for an item within its guaranteed period for that kind, unless it offered that item.
 2. Each waiting request points to at most one loan, and two never point to the same one.
-3. Households that offered are asked first, and then those that have had the item longest.
-4. Nobody is asked for a request that an item on the shelf can meet.
+3. Households that offered are asked first, and then those that have had the item longest. Each request, in line order, takes the first such loan that suits it and is left.
+4. Nobody is asked for a request that the shelf meets, or for an item on behalf of a request that rules it out.
 5. A continuing need starts the period again from that day, and takes back any offer. A loan is marked spare only by an offer that's in its household's diary.
 6. A household's guarantee gets shorter only when a coordinator cancels one of its loans, and never falls below a day that a continuing need gave it. Recording a return and lending again, in either order, doesn't shorten it, and nor does undoing a return.
 
 ### Lending
 7. An item is with one household at a time, and isn't lent while it's retired or in repair.
 8. A new loan is guaranteed for the whole period of its kind.
-9. Those who have waited longest are lent to first, unless the coordinator chooses otherwise. A household has one place in each line, and keeps it until it's lent one or withdraws. A loan that's dated before the day that it asked never meets its request, and whoever records one is told that it's still waiting.
-10. A request joins the end of its line, unless it comes back because the loan that met it is canceled. Canceling a loan never changes the order of the other households in line.
+9. Going down the line, the shelf meets a request if it, and all those ahead that the shelf meets, can each have a different item that suits, in any arrangement. A volunteer's loan, whatever its date, never costs a request that's still waiting its item from the shelf. Only the coordinator lends out of turn.
+10. A request is never met by an item that it rules out, even by the coordinator.
+11. A household has one place in each line, and keeps it until it's lent one or withdraws. A loan that's dated before the day that it asked never meets its request, and whoever records one is told that it's still waiting.
+12. A request joins the end of its line, unless it comes back because the loan that met it is canceled or didn't suit. Neither of those, nor ruling items out, ever changes the order of the other households in line.
 
 ### Who may see and do what
-11. A visitor sees nothing. Only the coordinator can let someone in, by inviting them.
-12. A volunteer sees the equipment, the waiting list and the order of asking, with each household's volunteer. They see the name, address, phone number and notes of their own households only.
-13. Only a household's own volunteer or the coordinator records anything about it: a request, a loan, an offer, a return or a continuing need.
-14. The coordinator sees and may record everything. Only they set the periods, keep the list of equipment, give a household to another volunteer, cancel a loan, and change anyone's name.
-15. What's written in a household's diary is never changed.
+13. A visitor sees nothing. Only the coordinator can let someone in, by inviting them.
+14. A volunteer sees the equipment, the waiting list with each request's next step, and the order of asking, with each household's volunteer. They see the name, address, phone number, notes and ruled-out items of their own households only.
+15. Only a household's own volunteer or the coordinator records anything about it: a request, what that rules out, a loan, an offer, a return or a continuing need.
+16. The coordinator sees and may record everything. Only they set the periods, keep the list of equipment, give a household to another volunteer, cancel a loan, and change anyone's name.
+17. What's written in a household's diary is never changed.
 
 ## Other rules that a user would notice
 
@@ -39,26 +41,42 @@ Each has the answer that the app gives today.
 - A new period, longer or shorter, doesn't change the loans that are out. A household gets the new length the next time that its period starts.
 - A household has one guarantee for each kind, which runs to the latest day on any of its loans of that kind, even one that has come back. So one continuing need renews both of two wheelchairs, and it can be asked about its walker while its bed is guaranteed.
 - The oldest loan is the one that was lent first, and a continuing need doesn't make it any younger. Among spare items, the oldest comes first too. Of two from the same day, the one that was recorded first is the older.
-- A household that's waiting for a second item of a kind isn't asked for its first unless it offered that. It's then asked only on another's behalf, but what it gives back is kept for the front of the line, which may be itself.
+- A household that's waiting for a second item of a kind isn't asked for its first unless it offered that. It's then asked only on another's behalf, but what it gives back goes on the shelf for the whole line, and may meet its own request.
 - A loan's volunteer, who records the answer, is the one who looks after the household that has the item.
 - A continuing need can be recorded when no request points to the loan, if the household could have been asked.
-- A suggestion isn't fixed. It moves when an item is offered or returned, or a guarantee ends.
+- A suggestion isn't fixed. It moves when an item is offered, returned or ruled out, or a guarantee ends.
+- A request with nobody to ask is told the day on which the next guarantee ends, among the items that suit it.
+
+### Ruling items out
+- A request can rule out items of its kind that aren't retired, when it's added or while it waits. Every other item suits it, including any that's added later.
+- A change keeps the request's place, date and note. The diary says which items were ruled out and which allowed again, by their labels on that day. It's refused if the saved list isn't the one that the screen began from.
+- An item that's retired stays on the lists that it was on, so it's still ruled out if it's put back in use.
+- A request that rules out every item that isn't retired keeps its place, and the list says that nothing suits it. One in repair that suits leaves it simply waiting. The coordinator's first screen counts these for each kind.
+- The hand-over says which items may go on the date that's typed, and whether each of the others is ruled out or kept for the line. It doesn't say for whom.
+- A loan that's dated before the household asked may be of an item that it rules out, since it doesn't meet the request. It takes the coordinator unless the item is left over, even if the shelf is only keeping it for that same household.
+
+### An item that didn't suit
+- Whoever records a return can say that the item didn't suit, if the loan met a request and is dated at most 7 days ago, and the request can come back as it would by canceling. Otherwise only an ordinary return is possible.
+- The request comes back as it does by canceling, and rules that item out too. The guarantee stays, and the diary says what happened.
+- Such a return can't be undone, and the page says so first. The item can be allowed again like any other.
+- Canceling that loan afterwards takes away its guarantee, and leaves the line and the list as they are.
 
 ### Loans and equipment
 - A household that withdraws its request and asks again joins the end of the line.
 - A loan can be dated in the past, back to 1980, and its period then runs from that day.
-- A loan's date can't be edited. A volunteer corrects one by recording a return and lending the item again. That keeps the guarantee, and any place in line if the new date is before they asked. It doesn't keep a spare mark, and takes the coordinator if the item is then kept for someone who is waiting.
+- A loan's date can't be edited. A volunteer corrects one by recording a return and lending the item again. That keeps the guarantee, and any place in line if the new date is before they asked. It doesn't keep a spare mark, and takes the coordinator if the item is then kept for a request, even the household's own.
 - A household may return an item or take back an offer at any time.
 - A volunteer can say that a returned item needs repair. It's then off the shelf until the coordinator says that it's fit to lend.
 - No two items have the same label, whatever its capitals. An item that's lent can't be retired or set aside.
-- A return can be undone on the same day, while the item is still on the shelf, unless the household has been lent it again since, on a loan that isn't canceled.
+- A return can be undone on the same day, while the item is still on the shelf, unless it didn't suit, or the household has been lent it again since, on a loan that isn't canceled.
 
 ### Canceling a loan
 - A coordinator can cancel a loan that's out, or one that has come back if the last guaranteed day that was saved on that loan is today or later. It takes a reason that isn't blank, and can't be undone.
 - A loan on which a continuing need was recorded can't be canceled. The coordinator's list says so in place of the button.
 - A canceled loan gives no guarantee, is never asked about, and nothing more can be recorded on it. If it was out, its item is back on the shelf. If it had come back, the item stays as it is.
 - The household's other loans keep the days that they were saved with, even one carried over from the canceled loan.
-- The request that the loan met comes back to its first place, with its date and its note. If the household is in that line again, it keeps only the earlier place. The request doesn't come back if the household has since withdrawn from that line, or been lent another of that kind on a loan that isn't canceled. A loan that was saved before canceling existed brings none back.
+- The request that the loan met comes back to its first place, with its date, its note and its list. If the household is in that line again, it keeps only the earlier place, and rules out whatever either request did. The request doesn't come back if the household has since withdrawn from that line, or been lent another of that kind on a loan that isn't canceled, and isn't dated before it asked. A loan that was saved before canceling existed brings none back.
+- If two loans were both mistakes and the first met a request, cancel the later one first. The other way round, the request is lost.
 - Before confirming, the coordinator sees what the guarantee will be, and whether the household goes back in line. If either has changed by the time they confirm, nothing is saved, and they're told.
 - The diary keeps all that it had, and gains an entry with the item, the coordinator and the reason, which is as private as a note.
 
