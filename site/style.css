@@ -31,8 +31,17 @@
 .shell > header { padding-block: .5rem calc(.5rem + 8px) }
 .brand .picture { color: var(--primary-text) }
 .me { margin-inline-start: auto; flex-wrap: nowrap; --gap: .875rem }
-.me > .row { --gap: .5rem; color: inherit; text-decoration: none }
+.me > .row { --gap: .5rem; flex-wrap: nowrap; color: inherit; text-decoration: none; overflow-wrap: anywhere }
 .language { display: flex; align-items: center; gap: .25rem; font-size: .875rem; text-decoration: none }
+
+/* The bar grows to hold what's in it. Until there's room for one row, the links have their own. */
+@media (width > 48rem) {
+  .shell > header { flex-wrap: wrap; height: auto; row-gap: .25rem }
+}
+@media (48rem < width < 75rem) {
+  .shell > header > nav { order: 1; flex-basis: 100% }
+  main section { scroll-margin-top: 6rem }
+}
 
 main section { border-top: 1px solid var(--border); padding-top: 1.25rem }
 main section > :where(:not(dialog)), .card > :where(:not(dialog)), .guarantee > *, .diary p { margin-block: 0 }

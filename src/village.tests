@@ -160,6 +160,21 @@ test "every screen fits a phone" {
   })
 }
 
+test "the top bar holds the coordinator's whole name, on any screen that's wider than a phone" {
+  play(() => {
+    tab = signed_in("admin").open_tab("/")
+    for width in [769, 900, 1_100, 1_200, 1_400] {
+      tab.resize(width, 700)
+      bar = tab.bounding_box(css(".shell > header"))
+      for part in [".brand", "nav", ".me .wide-only"] {
+        box = tab.bounding_box(css(part))
+        expect box.y >= bar.y and box.y + box.height <= bar.y + bar.height - 8.0  // above the band
+        expect box.x + box.width <= bar.width
+      }
+    }
+  })
+}
+
 test "the page can be read in Thai, with Buddhist years" {
   play(() => {
     tab = village().malee.open_tab("/")
