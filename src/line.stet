@@ -6,6 +6,7 @@ import ./equipment
 import ./guarantees
 import ./promises { Target }
 import ./rules
+import ./shelf
 import ./state { State }
 
 // These have their ids, and the one that has waited longest is first.

@@ -118,3 +118,31 @@ pub spec fn comes_before(first: Loan, second: Loan) -> Bool {
     first.offered_on is not none
   }
 }
+
+// ## The shelf
+// `line` has the ids of the items that each request rules out, and `shelf` the ids of those on it.
+
+// Going down the line, the shelf meets a request just when it can.
+pub spec fn is_share_of_shelf(line: [List<Text>], shelf: [Text], is_met: [Bool]) -> Bool {
+  is_met.size == line.size
+    and every i in 0..line.size { is_met[i] == can_meet(line, shelf, is_met[..i]) }
+}
+
+// Whether the next request, and all those `ahead` of it that are met, can each have a different
+// item that suits, in any arrangement.
+pub spec fn can_meet(line: [List<Text>], shelf: [Text], ahead: [Bool]) -> Bool {
+  any holders: List<Int?> {
+    is_arrangement(line, shelf, holders)
+      and holders.has(some(ahead.size))
+      and every i in 0..ahead.size {
+        if ahead[i] { holders.has(some(i)) }
+      }
+  }
+}
+
+// `holders` has the place in line of the one request, if any, that each item goes to.
+pub spec fn is_arrangement(line: [List<Text>], shelf: [Text], holders: [Int?]) -> Bool {
+  holders.size == shelf.size and every item in 0..shelf.size {
+    if holders[item] is some(i) { 0 <= i < line.size and not line[i].has(shelf[item]) }
+  }
+}
