@@ -73,7 +73,12 @@ pub fn loan(db: State, user: User, id: Str) -> Loan {
   saved
 }
 
-// Returns a request that the user may withdraw, or meet with a loan.
+// This is empty if it's the request of another volunteer's household.
+pub fn ruled_out_by(db: State, user: User, waiting: Request) -> List<Text> {
+  if find_household(db, user, waiting.household_id) is none { [] } else { waiting.ruled_out }
+}
+
+// Returns a request that the user may change, withdraw, or meet with a loan.
 pub fn request(db: State, user: User, id: Str) -> Request {
   saved = db.requests.get(id)
     else fail calls.invalid("That request is no longer waiting. It has been met or withdrawn.")

@@ -71,6 +71,23 @@ test "a volunteer can't tell who another's household is, or what's been noted ab
   })
 }
 
+// There's nothing to lend or to ask about, so the request's next step is the same either way.
+test "nor which items it rules out" with scenarios {
+  set_time_limit(5m)
+  two_worlds.run(play, worlds => {
+    (admin, (ann, _), (bo, _)) = (signed_in("admin"), invited("ann"), invited("bo"))
+    [first, second] = ["WC-1", "WC-2"].map(label => add_item(admin, label)) else never
+    for chair in [first, second] { lend_to(bo, add_household(bo, "Dam"), chair) }
+    request = requests.add_request(ann, add_household(ann, "Som"))
+    _ = worlds.secretly_either(
+      owner: ann,
+      outsiders: [bo, anonymous()],
+      () => ann.post_call(requests.list_call(request, [], [first])),
+      () => ann.post_call(requests.list_call(request, [], [second])),
+    )
+  })
+}
+
 test "nor why its loan was canceled" with scenarios {
   set_time_limit(5m)
   two_worlds.run(play, worlds => {

@@ -104,8 +104,9 @@ pub LoanIndexes is store.Indexes<Text, Loan> {
 
 // ## The waiting list
 
-// A request is saved only while it waits, and is removed when it's met or withdrawn.
-pub data Request { household_id: Text, kind: Kind, made_on: Date }
+// A request is saved only while it waits, and is removed when it's met or withdrawn. `ruled_out` has
+// the ids of the items that don't suit it, and is as private as a note.
+pub data Request { household_id: Text, kind: Kind, made_on: Date, ruled_out: List<Text> = [] }
 
 // ## Diaries
 
@@ -124,6 +125,7 @@ pub type Event =
   | returned(thing: Thing)
   | return_undone(thing: Thing)
   | loan_canceled(thing: Thing, lent_on: Date)
+  | list_changed(ruled_out: List<Thing>, allowed: List<Thing>)
 
 // One line of a household's diary.
 pub data Entry { day: Date, author_id: Text, event: Event, note: Note }

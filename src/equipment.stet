@@ -86,6 +86,12 @@ pub fn is_on_shelf(db: State, item_id: Str) -> Bool {
   db.items.get(item_id)?.condition == :usable and not is_lent(db, item_id)
 }
 
+// The ids of the items of this kind that aren't retired, wherever they are.
+pub fn in_use(db: State, kind: Kind) -> List<Text> {
+  items = db.items.all().to_list()
+  items.filter(((_, item)) => item.kind == kind and item.condition != :retired).map(((id, _)) => id)
+}
+
 pub fn thing(db: State, item_id: Str) -> Thing {
   item = db.items.get(item_id) else panic("an item is never removed")
   Thing { kind: item.kind, label: item.label }

@@ -73,7 +73,14 @@ export mutation lend(user: User, edit db: State, edit tx: Tx, wanted: NewLoan) -
   }
 
   loan.met = request_met_by(db, loan)
-  if loan.met is some(met) { db.requests.remove(met.id) }
+  if loan.met is some(met) {
+    if db.requests.get(met.id) is some(request) and request.ruled_out.has(item_id) {
+      fail calls.invalid("This household has ruled that item out, so it can't meet their request.")
+    }
+
+    db.requests.remove(met.id)
+  }
+
   db.loans.insert(tx.new_id(), loan)
 
   event: Event = :lent(equipment.thing(db, item_id), lent_on, guaranteed_until)

@@ -13,6 +13,14 @@ pub fn add_request(volunteer: TestClient, household_id: Str, kind: Kind = :wheel
   volunteer.send(Server.requests.add(household_id, kind))
 }
 
+pub fn list_call(
+  request_id: Str,
+  was: List<Text>,
+  now: List<Text>,
+) -> calls.ExportCall<List<Text>> {
+  Server.requests.rule_out(request_id, Edit.of(was, now))
+}
+
 test "a household waits once for each kind, and only its volunteer records or withdraws that" {
   play(() => {
     ((ann, _), (bo, _)) = (invited("ann"), invited("bo"))

@@ -315,8 +315,9 @@ pub fn loans_remember_requests(before: State, after: State) -> Bool {
       before.requests,
       (_, _, request) => request is not none,
     )
-    before.requests.get(met.id)
-        == Request { household_id: loan.household_id, kind: loan.kind, made_on: met.made_on }
+    before.requests.get(met.id) is some(request)
+      and is_place_for(request, loan)
+      and request.made_on == met.made_on
       and not after.requests.has(met.id)
   })
 }
@@ -373,7 +374,29 @@ pub fn has_withdrawn_since(db: State, id: Text, loan: Loan) -> Bool {
 // Otherwise a request could be handed on, or moved to another line, with its place.
 pub fn requests_are_fixed(before: State, after: State) -> Bool {
   after.requests.all_changes(before.requests, (_, old_request, new_request) => {
+    (some(was), some(request)) = (old_request, new_request) else return true
+    household_id = was.household_id
+    (request.household_id, request.kind, request.made_on) == (household_id, was.kind, was.made_on)
+      and (request.ruled_out == was.ruled_out
+        or after.diary.count_under(household_id) > before.diary.count_under(household_id))
+  })
+}
+
+// The line is in the order of its ids, so rows that are left alone keep their order.
+pub fn ruling_out_moves_nobody(before: State, after: State) -> Bool {
+  after.requests.all_changes(before.requests, (id, old_request, new_request) => {
     old_request is none or new_request is none
+      or after.requests.all_changes(before.requests, (other_id, _, _) => other_id == id)
+  })
+}
+
+pub fn requests_get_what_suits(before: State, after: State) -> Bool {
+  after.loans.all_changes(before.loans, (_, old_loan, new_loan) => {
+    (none, some(loan)) = (old_loan, new_loan) else return true
+    after.requests.all_changes(before.requests, (_, old_request, _) => {
+      request = old_request else return true
+      not (is_met_by(request, loan) and request.ruled_out.has(loan.item_id))
+    })
   })
 }
 

@@ -164,9 +164,23 @@ pub State is saved_state.Stored {
     // A proof doesn't know that new ids come in order, so this one is only checked.
     tx.guard_rule("a request joins the end of the line", rules.requests_join_the_end(before, after))
 
-    kept_requests =
-      tx.keeps_rule("a request is never edited", rules.requests_are_fixed(before, after))
+    kept_requests = tx.keeps_rule(
+      "a request only changes in what it rules out, with an entry in the diary",
+      rules.requests_are_fixed(before, after),
+    )
     proved require kept_requests
+
+    kept_line = tx.keeps_rule(
+      "ruling items out moves nobody in line",
+      rules.ruling_out_moves_nobody(before, after),
+    )
+    proved require kept_line
+
+    kept_suited = tx.keeps_rule(
+      "a request is never met by an item that it rules out",
+      rules.requests_get_what_suits(before, after),
+    )
+    proved require kept_suited
 
     kept_met_requests = tx.keeps_rule(
       "a request that's met leaves the line",

@@ -339,14 +339,46 @@ test "an offer leaves a spare mark, and taking it back removes that" {
   })
 }
 
-test "a request joins the end of the line, and is never edited" {
+test "a request joins the end of the line, and is never handed on" {
   var before = sample_state()
   before.requests.insert("2", request_for("som"))
   expect is_allowed("admin", before, db => db.requests.put("3", request_for("dam")))
   expect broken_rule("admin", before, db => db.requests.put("1", request_for("dam")))
     == "a request joins the end of the line"
-  expect broken_rule("admin", before, db => db.requests.put("2", request_for("dam")))
-    == "a request is never edited"
+  expect broken_rule("admin", before, db => db.requests.put("2", request_for("dam"))) == edits_rule
+}
+
+const edits_rule = "a request only changes in what it rules out, with an entry in the diary"
+
+test "a list changes with an entry in the diary, and with no other change to the line" {
+  var before = sample_state()
+  before.requests.insert("1", request_for("som"))
+  before.requests.insert("2", request_for("dam"))
+  changed = Request { ..request_for("som"), ruled_out: ["other"] }
+  expect broken_rule("ann", before, db => db.requests.put("1", changed)) == edits_rule
+
+  (made_on, is_another_added, rule): (Int, Bool, Text?) = each(
+    (0, false, none),
+    (1, false, some(edits_rule)),
+    (0, true, some("ruling items out moves nobody in line")),
+  )
+
+  expect broken_rule("admin", before, db => {
+    db.requests.put("1", Request { ..changed, made_on: day(made_on) })
+    write(edit db, :list_changed([other_chair], []))
+    if is_another_added { db.requests.put("3", request_for("noi")) }
+  }) == rule
+}
+
+test "a request is never met by an item that it rules out" {
+  var before = sample_state(), item_id = each("chair", "other")
+  before.requests.insert("1", Request { ..request_for("som"), ruled_out: [item_id] })
+  broken = broken_rule("admin", before, db => lend_other(edit db))
+  expect if item_id == "other" {
+    broken == "a request is never met by an item that it rules out"
+  } else {
+    broken is none
+  }
 }
 
 test "a request that's met leaves the line" {
@@ -465,7 +497,7 @@ test "it's a household's turn if there's one for it after those ahead of it in t
 fn lend_other(edit db: State) {
   var loan = loan_of("other", until: 90)
   for (id, request) in db.requests.all().to_list() {
-    if request != request_for("som") { continue }
+    if request.household_id != "som" or request.kind != :wheelchair { continue }
     db.requests.remove(id)
     loan.met = met(id)
   }

@@ -4,8 +4,9 @@ import server/backend { Now, User }
 import ../share/days { village_date }
 import ./access { ShownHousehold }
 import ./asking { Candidate, Standing, Step }
-import ./book { Kind }
+import ./book { Kind, Request }
 import ./diary
+import ./equipment
 import ./line
 import ./loans { ShownLoan }
 import ./promises { Target }
@@ -16,7 +17,9 @@ pub data Borrowing { household: ShownHousehold, loan: ShownLoan }
 // `wait` has the day on which the next guarantee ends, if one is running.
 pub type ShownStep = take_from_shelf | ask(Borrowing) | wait(until: Date?)
 
-// `note` is blank if it's another volunteer's household.
+pub data RuledOut { key id: Text, label: Text }
+
+// `note` is blank, and `ruled_out` is empty, if it's another volunteer's household.
 pub data ShownRequest {
   key id: Text,
   kind: Kind,
@@ -24,6 +27,7 @@ pub data ShownRequest {
   household: ShownHousehold,
   days_waited: Int,
   note: Text,
+  ruled_out: List<RuledOut>,
   step: ShownStep,
 }
 
@@ -66,12 +70,20 @@ fn requests_for(db: State, user: User, kind: Kind, today: Date) -> List<ShownReq
       household: access.shown_household(db, user, request.household_id),
       days_waited: time.days_between(request.made_on, today),
       note: diary.note_of(db, user, request.household_id, id),
+      ruled_out: shown_list(db, user, request),
       step: shown_step(db, user, kind, steps[index], today),
     })
   }
 
   prove shown.map(target_of) == steps.map(line.target_of)
   shown
+}
+
+fn shown_list(db: State, user: User, request: Request) -> List<RuledOut> {
+  claim result.is_empty() or promises.may_see(db, user, request.household_id)
+
+  item_ids = access.ruled_out_by(db, user, request)
+  item_ids.map(id => RuledOut { id, label: equipment.thing(db, id).label })
 }
 
 fn shown_step(db: State, user: User, kind: Kind, step: Step, today: Date) -> ShownStep {
@@ -170,7 +182,7 @@ spec fn shows_request(db: State, user: User, kind: Kind, place: Int, shown: Show
   promises.line_for(db, kind).get(place) is some((id, request))
     and (shown.id, shown.kind, shown.position) == (id, kind, place + 1)
     and shows_household(db, user, request.household_id, shown.household)
-    and (shown.note == "" or promises.may_see(db, user, request.household_id))
+    and ((shown.note == "" and shown.ruled_out.is_empty()) or promises.may_see(db, user, request.household_id))
     and if shown.step is :ask(asked) { shows_loan(db, user, asked) }
 }
 

@@ -41,6 +41,7 @@
   "site/src/app.Say.go_home: Go to the first page": "กลับหน้าแรก",
   "site/src/contact.Say.unnamed: One of {volunteer}’s households": "บ้านที่ {volunteer} ดูแล",
   "site/src/diary_section.Say.add_note: Add note": "เพิ่มบันทึก",
+  "site/src/diary_section.Say.allowed: Allowed again: {things}.": "กลับมาใช้ได้: {things}",
   "site/src/diary_section.Say.diary: Diary": "บันทึก",
   "site/src/diary_section.Say.lent: {thing} was lent on {day}, and guaranteed until {until}.": "ให้ยืม{thing} เมื่อ {day} รับรองให้ใช้ถึง {until}",
   "site/src/diary_section.Say.loan_canceled: The loan of {thing} on {day} was canceled as a mistake.": "ยกเลิกรายการยืม{thing} เมื่อ {day} เพราะบันทึกผิด",
@@ -53,6 +54,7 @@
   "site/src/diary_section.Say.requested: Began waiting for {kind, select, wheelchair {a wheelchair} walker {a walker} other {a folding bed}}.": "เข้าคิวรอ{kind, select, wheelchair {รถเข็น} walker {วอล์กเกอร์} other {เตียงพับ}}",
   "site/src/diary_section.Say.return_undone: {thing} hadn't come back after all.": "ยกเลิกการคืน{thing} เพราะบันทึกผิด",
   "site/src/diary_section.Say.returned: {thing} came back.": "ได้รับ{thing} คืนแล้ว",
+  "site/src/diary_section.Say.ruled_out: Ruled out: {things}.": "ระบุว่าไม่เหมาะ: {things}",
   "site/src/diary_section.Say.still_needed: {thing} is still needed, and guaranteed until {until}.": "ยังต้องใช้{thing} รับรองให้ใช้ถึง {until}",
   "site/src/equipment_forms.Say.condition: Condition": "สภาพ",
   "site/src/equipment_forms.Say.condition_name: {condition, select, usable {Fit to lend} in_repair {Needs repair} other {Retired}}": "{condition, select, usable {พร้อมให้ยืม} in_repair {รอซ่อม} other {เลิกใช้แล้ว}}",
@@ -374,5 +376,7 @@
   "text: Those details don't match an account.": "อีเมลหรือรหัสผ่านไม่ถูกต้อง",
   "text: Write the note first.": "กรุณาเขียนบันทึกก่อน",
   "text: You don't have enough storage left for that.": "พื้นที่เก็บข้อมูลของคุณไม่พอ",
-  "text: You sign in with your organization's account, so you can't add another way to sign in.": "คุณเข้าสู่ระบบด้วยบัญชีของหน่วยงาน จึงเพิ่มวิธีเข้าสู่ระบบอื่นไม่ได้"
+  "text: You sign in with your organization's account, so you can't add another way to sign in.": "คุณเข้าสู่ระบบด้วยบัญชีของหน่วยงาน จึงเพิ่มวิธีเข้าสู่ระบบอื่นไม่ได้",
+  "text: Choose among the items of that kind that aren't retired.": "กรุณาเลือกจากอุปกรณ์ชนิดนี้ที่ยังไม่เลิกใช้",
+  "text: This household has ruled that item out, so it can't meet their request.": "บ้านนี้ระบุว่าชิ้นนี้ไม่เหมาะ จึงให้ยืมตามคำขอนี้ไม่ได้"
 }

@@ -1,6 +1,6 @@
 // A household's diary, with a field for adding a note.
 import messages
-import ../../src/book { Event, Kind }
+import ../../src/book { Event, Kind, Thing }
 import ../../src/diary { ShownEntry }
 import ./dates { day_text }
 import ./kinds { name_of }
@@ -48,7 +48,15 @@ fn describe(event: Event) -> Text? {
     :returned(thing) => say(:returned(name_of(thing)))
     :return_undone(thing) => say(:return_undone(name_of(thing)))
     :loan_canceled(thing, lent_on) => say(:loan_canceled(name_of(thing), day_text(lent_on)))
+    :list_changed(ruled_out, allowed) => describe_change(ruled_out, allowed)
   }
+}
+
+fn describe_change(ruled_out: [Thing], allowed: [Thing]) -> Text {
+  var sentences = List<Text>()
+  if not ruled_out.is_empty() { sentences.push(say(:ruled_out(ruled_out.map(name_of).join(", ")))) }
+  if not allowed.is_empty() { sentences.push(say(:allowed(allowed.map(name_of).join(", ")))) }
+  sentences.join(" ")
 }
 
 table Say                                   | text: Literal? {
@@ -66,6 +74,8 @@ table Say                                   | text: Literal? {
   returned(thing: Text)                     | `{thing} came back.`
   return_undone(thing: Text)                | `{thing} hadn't come back after all.`
   loan_canceled(thing: Text, day: Text)     | `The loan of {thing} on {day} was canceled as a mistake.`
+  ruled_out(things: Text) | `Ruled out: {things}.`
+  allowed(things: Text) | `Allowed again: {things}.`
 }
 
 Say is translated

@@ -1,0 +1,150 @@
+// Lending, and asking back, only what suits the household. Today is March 1, 2027.
+import calls { Edit }
+import server/scenarios { TestClient, move_clock }
+import ./account { signed_in }
+import ./book { Condition, Thing }
+import ./equipment { ItemDetails, add_item }
+import ./households { add_household }
+import ./lending { NewLoan, day, lend_to }
+import ./main { play }
+import ./people { invited }
+import ./requests { list_call }
+import ./waiting { ShownRequest }
+import ./diary
+
+with scenarios
+
+// Malee looks after every household. A wheelchair goes by its number, so 1 is WC-1.
+pub data Book {
+  admin: TestClient,
+  malee: TestClient,
+  chairs: List<Text>,
+  homes: Map<Text, Text>,  // ids, by name
+}
+
+pub fn book_with(chairs: Size) -> Book {
+  (admin, (malee, _)) = (signed_in("admin"), invited("Malee"))
+  var homes = Map<Text, Text>()
+  for name in ["Pim", "Noi", "Dao", "Kham", "Boonmee", "Sawat", "Daeng"] {
+    homes[name] = add_household(malee, name)
+  }
+
+  Book { admin, malee, chairs: List.filled_by(chairs, i => add_item(admin, "WC-{i + 1}")), homes }
+}
+
+pub fn Book.home(self, name: Str) -> Text {
+  @homes.get(name) else panic("there's no such household")
+}
+
+pub fn Book.ids(self, numbers: [Int]) -> List<Text> { numbers.map(number => @chairs[number - 1]) }
+
+// Returns the request's id.
+pub fn Book.ask(self, name: Str, ruled_out: List<Int> = [], note: Str = "") -> Text {
+  @malee.send(Server.requests.add(@home(name), :wheelchair, note, @ids(ruled_out)))
+}
+
+pub fn Book.lend(self, name: Str, number: Int, on: Str = "2027-03-01") {
+  lend_to(@malee, @home(name), @chairs[number - 1], on)
+}
+
+pub fn Book.lend_out_of_turn(self, name: Str, number: Int, on: Str = "2027-03-01") {
+  _ = @admin.send(Server.lending.lend(NewLoan {
+    household_id: @home(name),
+    item_id: @chairs[number - 1],
+    lent_on: day(on),
+    is_out_of_turn: true,
+  }))
+}
+
+pub fn Book.set_condition(self, number: Int, condition: Condition) {
+  was = @admin.send(Server.equipment.list())[number - 1].details
+  change = Edit.of(was, ItemDetails { ..was, condition })
+  _ = @admin.send(Server.equipment.update(@chairs[number - 1], change))
+}
+
+pub fn Book.line(self) -> List<ShownRequest> { @malee.send(Server.waiting.requests()) }
+
+// What the first in line rules out.
+pub fn Book.first_list(self) -> List<Text> { @line()[0].ruled_out.map(it => it.label).sorted() }
+
+fn wheelchair(number: Int) -> Thing { Thing { kind: :wheelchair, label: "WC-{number}" } }
+
+// ## Ruling items out
+
+test "a change to a list keeps the request's place, date and note, and goes in the diary" {
+  play(() => {
+    move_clock(24h * -28)
+    book = book_with(3)
+    (pim, _) = (book.ask("Pim", [1, 2, 1], "hip"), book.ask("Noi"))
+    move_clock(24h * 28)
+    _ = each(book.malee, book.admin).send(list_call(pim, book.ids([1, 2]), book.ids([2, 3])))
+    first = book.line()[0]
+    expect (first.id, first.days_waited, first.note) == (pim, 28, "hip")
+    expect book.first_list() == ["WC-2", "WC-3"]
+
+    // This changes nothing.
+    _ = book.malee.send(list_call(pim, book.ids([2, 3]), book.ids([3, 2])))
+    expect book.malee.send(Server.diary.entries(book.home("Pim"))).map(entry => entry.event) == [
+      :list_changed([wheelchair(3)], [wheelchair(1)]),
+      :list_changed([wheelchair(1), wheelchair(2)], []),
+      :requested(:wheelchair),
+    ]
+  })
+}
+
+test "a change from a screen that's out of date is refused" {
+  play(() => {
+    book = book_with(3)
+    pim = book.ask("Pim")
+    _ = book.admin.send(list_call(pim, [], book.ids([1])))
+    expect book.malee.send(list_call(pim, [], book.ids([2]))) fails e
+      and e.code == "changed_elsewhere"
+    expect book.first_list() == ["WC-1"]
+
+    book.lend("Pim", 2)
+    expect book.malee.send(list_call(pim, book.ids([1]), [])) fails e
+      and e.message.contains("no longer waiting")
+  })
+}
+
+test "only items of that kind that aren't retired are chosen, and a retired one stays on its lists" {
+  play(() => {
+    book = book_with(3)
+    pim = book.ask("Pim", [1])
+    for number in [1, 2] { book.set_condition(number, :retired) }
+    book.set_condition(3, :in_repair)
+    wrong = each(book.chairs[1], add_item(book.admin, "WK-1", :walker), "no such item")
+    for wanted in [book.ids([1]) + [wrong], []] {
+      expect book.malee.send(list_call(pim, book.ids([1]), wanted)) fails e
+        and e.message.contains("aren't retired")
+    }
+
+    expect book.malee.send(Server.requests.add(book.home("Noi"), :wheelchair, "", [wrong])) fails e
+      and e.message.contains("aren't retired")
+    _ = book.malee.send(list_call(pim, book.ids([1]), book.ids([1, 3])))
+    book.set_condition(1, :usable)
+    expect book.line().size == 1 and book.first_list() == ["WC-1", "WC-3"]
+  })
+}
+
+test "another volunteer can't change a list, and isn't sent it" {
+  play(() => {
+    (book, (somchai, _)) = (book_with(2), invited("Somchai"))
+    pim = book.ask("Pim", [1])
+    expect somchai.send(list_call(pim, each([], book.ids([1])), book.ids([2]))) fails e
+      and e.kind is :forbidden
+    expect somchai.send(Server.waiting.requests())[0].ruled_out.is_empty()
+    expect book.admin.send(Server.waiting.requests())[0].ruled_out.size == 1
+  })
+}
+
+test "nobody meets a request with an item that it rules out, but an earlier loan may be of one" {
+  play(() => {
+    book = book_with(2)
+    _ = book.ask("Pim", [1])
+    expect book.lend("Pim", 1) fails e and e.message.contains("ruled that item out")
+    expect book.lend_out_of_turn("Pim", 1) fails e and e.message.contains("ruled that item out")
+    book.lend("Pim", 1, on: "2027-02-28")
+    expect book.first_list() == ["WC-1"]
+  })
+}
