@@ -6,10 +6,14 @@ import time { Date }
 pub data Candidate {
   loan_id: Text,
   household_id: Text,
+  item_id: Text,
   lent_on: Date,
   guaranteed_until: Date,
   is_offered: Bool,
 }
+
+// A waiting request, with the ids of the items that don't suit it.
+pub data Need { household_id: Text, ruled_out: List<Text>, is_met_by_shelf: Bool }
 
 // What's to be done for one waiting request.
 pub type Step = take_from_shelf | ask(Candidate) | wait
@@ -46,9 +50,9 @@ pub fn in_order(loans: [Candidate], waiting: [Text], today: Date) -> List<Candid
   })
 }
 
-// Returns a step for each request in `waiting`, in the same order.
-pub fn plan(waiting: [Text], on_shelf: Size, loans: [Candidate], today: Date) -> List<Step> {
-  claim result.size == waiting.size
+// Returns a step for each request in `line`, in the same order.
+pub fn plan(line: [Need], loans: [Candidate], today: Date) -> List<Step> {
+  claim result.size == line.size
 
   // A household is never asked within its guaranteed period, unless it offered.
   claim every step in result {
@@ -66,28 +70,32 @@ pub fn plan(waiting: [Text], on_shelf: Size, loans: [Candidate], today: Date) ->
     }
   }
 
-  // The shelf goes to those who have waited longest, and nobody is asked on their behalf.
-  claim every i in 0..result.size { (result[i] is :take_from_shelf) == (i < on_shelf) }
+  // Nobody is asked on behalf of a request that the shelf meets.
+  claim every i in 0..result.size { (result[i] is :take_from_shelf) == line[i].is_met_by_shelf }
 
-  // Each of the others gets the loan that comes first among those left, and waits only if none is.
-  claim every i in on_shelf..result.size {
-    is_first_choice(result[i], result[..i], waiting[i], waiting, loans, today)
+  // Each of the others gets the loan that comes first among those left that suit it, and waits only
+  // if none is.
+  claim every i in 0..result.size {
+    line[i].is_met_by_shelf
+      or is_first_choice(result[i], result[..i], line[i], households(line), loans, today)
   }
 
+  waiting = line.map(need => need.household_id)
   var steps = List<Step>()
-  for position, household_id in waiting {
+  for position, need in line {
     // The claims about the shelf and the order hold of the requests so far.
     invariant steps.size == position
-    invariant every i in 0..position { (steps[i] is :take_from_shelf) == (i < on_shelf) }
-    invariant every i in on_shelf..position {
-      is_first_choice(steps[i], steps[..i], waiting[i], waiting, loans, today)
+    invariant every i in 0..position { (steps[i] is :take_from_shelf) == line[i].is_met_by_shelf }
+    invariant every i in 0..position {
+      line[i].is_met_by_shelf
+        or is_first_choice(steps[i], steps[..i], line[i], waiting, loans, today)
     }
 
     steps.push(
-      if position < on_shelf {
+      if need.is_met_by_shelf {
         :take_from_shelf
       } else {
-        choose(steps, household_id, waiting, loans, today)
+        choose(steps, need, waiting, loans, today)
       }
     )
   }
@@ -95,20 +103,15 @@ pub fn plan(waiting: [Text], on_shelf: Size, loans: [Candidate], today: Date) ->
   steps
 }
 
-// Chooses among the loans that no `earlier` step has. A request never points to its own household's
-// loan.
-fn choose(
-  earlier: [Step],
-  household_id: Text,
-  waiting: [Text],
-  loans: [Candidate],
-  today: Date,
-) -> Step {
-  claim is_first_choice(result, earlier, household_id, waiting, loans, today)
+// Chooses among the loans that suit, and that no `earlier` step has, whatever that leaves for those
+// behind. A request never points to its own household's loan.
+fn choose(earlier: [Step], need: Need, waiting: [Text], loans: [Candidate], today: Date) -> Step {
+  claim is_first_choice(result, earlier, need, waiting, loans, today)
 
   left = loans.filter(loan => {
     standing(loan, waiting, today).may_be_asked()
-      and loan.household_id != household_id
+      and loan.household_id != need.household_id
+      and not need.ruled_out.has(loan.item_id)
       and not earlier.any(step => step is :ask(taken) and taken.loan_id == loan.loan_id)
   })
 
@@ -120,7 +123,7 @@ fn choose(
 spec fn is_first_choice(
   step: Step,
   earlier: [Step],
-  household_id: Text,
+  need: Need,
   waiting: [Text],
   loans: [Candidate],
   today: Date,
@@ -128,21 +131,24 @@ spec fn is_first_choice(
   match step {
     :take_from_shelf => false
     :wait => every other in loans {
-      not could_ask(other, household_id, waiting, today) or is_taken(other, earlier)
+      not could_ask(other, need, waiting, today) or is_taken(other, earlier)
     }
     :ask(chosen) => loans.has(chosen)
-      and could_ask(chosen, household_id, waiting, today)
+      and could_ask(chosen, need, waiting, today)
       and not is_taken(chosen, earlier)
       and every other in loans {
-        not could_ask(other, household_id, waiting, today)
+        not could_ask(other, need, waiting, today)
           or is_taken(other, earlier)
           or not comes_before(other, chosen)
       }
   }
 }
 
-spec fn could_ask(loan: Candidate, household_id: Text, waiting: [Text], today: Date) -> Bool {
-  loan.household_id != household_id
+spec fn households(line: [Need]) -> [Text] { line.map(need => need.household_id) }
+
+spec fn could_ask(loan: Candidate, need: Need, waiting: [Text], today: Date) -> Bool {
+  loan.household_id != need.household_id
+    and not need.ruled_out.has(loan.item_id)
     and (loan.is_offered or (loan.guaranteed_until < today and not waiting.has(loan.household_id)))
 }
 

@@ -4,6 +4,7 @@ fn loan(household_id: Str, lent_on: Int, until: Int, is_offered: Bool = false) -
   Candidate {
     loan_id: "loan of {household_id}",
     household_id,
+    item_id: "item of {household_id}",
     lent_on: Date.from_day_number(lent_on),
     guaranteed_until: Date.from_day_number(until),
     is_offered,
@@ -12,7 +13,13 @@ fn loan(household_id: Str, lent_on: Int, until: Int, is_offered: Bool = false) -
 
 // Names each step, by the household that's asked if there is one.
 fn outline(waiting: List<Text>, loans: [Candidate], on_shelf: Size = 0) -> List<Text> {
-  plan(waiting, on_shelf, loans, Date.from_day_number(100)).map(step => match step {
+  line = List.filled_by(waiting.size, i => Need {
+    household_id: waiting[i],
+    ruled_out: [],
+    is_met_by_shelf: i < on_shelf,
+  })
+
+  plan(line, loans, Date.from_day_number(100)).map(step => match step {
     :take_from_shelf => "shelf"
     :ask(chosen) => chosen.household_id
     :wait => "wait"

@@ -1,6 +1,6 @@
 // The line for one kind of item: who is waiting, what's on the shelf, and what's out.
 import time { Date }
-import ./asking { Candidate, Step }
+import ./asking { Candidate, Need, Step }
 import ./book { Kind, Loan, Request }
 import ./equipment
 import ./guarantees
@@ -37,14 +37,24 @@ pub fn request_of(db: State, kind: Kind, household_id: Str) -> Text? {
   requests(db, kind).first_where(((_, request)) => request.household_id == household_id)?.0
 }
 
-// How many items could be lent now.
-fn shelf_size(db: State, kind: Kind) -> Size {
-  claim result == rules.count_on_shelf(db, kind)
+// The ids of the items that could be lent now.
+fn on_shelf(db: State, kind: Kind) -> List<Text> {
   claim result == promises.on_shelf(db, kind)
 
-  db.items.all()
-    .to_list()
-    .count(((id, item)) => item.kind == kind and equipment.is_on_shelf(db, id))
+  items = db.items.all().to_list()
+  free = items.filter(((id, item)) => item.kind == kind and equipment.is_on_shelf(db, id))
+  free.map(((id, _)) => id)
+}
+
+// One for each of `requests`.
+fn needs(db: State, kind: Kind) -> List<Need> {
+  waiting = requests(db, kind)
+  is_met = shelf.meets(waiting.map(((_, request)) => request.ruled_out), on_shelf(db, kind))
+  List.filled_by(waiting.size, i => Need {
+    household_id: waiting[i].1.household_id,
+    ruled_out: waiting[i].1.ruled_out,
+    is_met_by_shelf: is_met[i],
+  })
 }
 
 // Whether the shelf has an item for this household, after one for each that's ahead of it.
@@ -53,7 +63,7 @@ pub fn is_turn_of(db: State, kind: Kind, household_id: Str) -> Bool {
 
   waiting = waiting_households(db, kind)
   ahead = waiting.find_where(id => id == household_id) else waiting.size
-  ahead < shelf_size(db, kind)
+  ahead < on_shelf(db, kind).size
 }
 
 pub fn candidates(db: State, kind: Kind) -> List<Candidate> {
@@ -76,6 +86,7 @@ pub fn candidates(db: State, kind: Kind) -> List<Candidate> {
   out.map(((id, loan)) => Candidate {
     loan_id: id,
     household_id: loan.household_id,
+    item_id: loan.item_id,
     lent_on: loan.lent_on,
     guaranteed_until: guarantees.last_day(db, loan),
     is_offered: loan.offered_on is not none,
@@ -108,7 +119,7 @@ pub fn steps(db: State, kind: Kind, today: Date) -> List<Step> {
     }
   }
 
-  asking.plan(waiting, shelf_size(db, kind), out, today)
+  asking.plan(needs(db, kind), out, today)
 }
 
 pub spec fn target_of(step: Step) -> Target {
@@ -123,6 +134,7 @@ spec fn as_candidate(db: State, id: Text, loan: Loan) -> Candidate {
   Candidate {
     loan_id: id,
     household_id: loan.household_id,
+    item_id: loan.item_id,
     lent_on: loan.lent_on,
     guaranteed_until: guarantees.last_day(db, loan),
     is_offered: loan.offered_on is not none,

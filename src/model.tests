@@ -425,6 +425,7 @@ fn outline(step: waiting.ShownStep) -> Text {
     :take_from_shelf => "shelf"
     :ask(borrowing) => borrowing.loan.thing.label
     :wait(_) => "wait"
+    :nothing_suits => "nothing suits"
   }
 }
 

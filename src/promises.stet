@@ -20,13 +20,20 @@ pub spec fn line_for(db: State, kind: Kind) -> [(Text, Request)] {
   db.requests.entries().filter(((_, request)) => request.kind == kind)
 }
 
-// How many items of this kind are fit to lend, and aren't out on any loan.
-pub spec fn on_shelf(db: State, kind: Kind) -> Int {
-  db.items.entries().count(((id, item)) => {
+// What each of those requests rules out.
+pub spec fn lists_for(db: State, kind: Kind) -> [List<Text>] {
+  line_for(db, kind).map(((_, request)) => request.ruled_out)
+}
+
+// The ids of the items of this kind that are fit to lend, and aren't out on any loan.
+pub spec fn on_shelf(db: State, kind: Kind) -> [Text] {
+  free = db.items.entries().filter(((id, item)) => {
     item.kind == kind
       and item.condition is :usable
       and db.loans.rows_with(it => it.item_out, id).size() == 0
   })
+
+  free.map(((id, _)) => id)
 }
 
 // `targets` has one for each request in the line.
@@ -39,7 +46,7 @@ pub spec fn is_fair(db: State, kind: Kind, today: Date, targets: [Target]) -> Bo
 }
 
 pub spec fn uses_shelf_first(db: State, kind: Kind, targets: [Target]) -> Bool {
-  every i in 0..targets.size { (targets[i] is :shelf) == (i < on_shelf(db, kind)) }
+  is_share_of_shelf(lists_for(db, kind), on_shelf(db, kind), targets.map(it => it is :shelf))
 }
 
 pub spec fn asks_only_who_may_be_asked(
@@ -83,7 +90,9 @@ pub spec fn passes_nobody_over(db: State, kind: Kind, today: Date, targets: [Tar
 // Whether this loan could be asked for, on behalf of the request at `place` in the line.
 pub spec fn may_ask(db: State, kind: Kind, today: Date, loan: Loan, place: Int) -> Bool {
   is_open_to_asking(db, kind, today, loan)
-    and line_for(db, kind).get(place)?.1.household_id != loan.household_id
+    and line_for(db, kind).get(place) is some((_, request))
+    and request.household_id != loan.household_id
+    and not request.ruled_out.has(loan.item_id)
 }
 
 pub spec fn is_open_to_asking(db: State, kind: Kind, today: Date, loan: Loan) -> Bool {

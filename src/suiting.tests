@@ -6,6 +6,7 @@ import ./book { Condition, Thing }
 import ./equipment { ItemDetails, add_item }
 import ./households { add_household }
 import ./lending { NewLoan, day, lend_to }
+import ./loans { seen_loan }
 import ./main { play }
 import ./people { invited }
 import ./requests { list_call }
@@ -63,6 +64,21 @@ pub fn Book.set_condition(self, number: Int, condition: Condition) {
 }
 
 pub fn Book.line(self) -> List<ShownRequest> { @malee.send(Server.waiting.requests()) }
+
+// Each request's household and its next step.
+pub fn Book.steps(self) -> List<Text> {
+  @line().map(request => {
+    step: Text = match request.step {
+      :take_from_shelf => "shelf"
+      :ask(borrowing) => borrowing.loan.thing.label
+      :wait(some(until)) => "waits until {until}"
+      :wait(none) => "waits"
+      :nothing_suits => "nothing suits"
+    }
+
+    "{request.household.own?.contact.name else never}: {step}"
+  })
+}
 
 // What the first in line rules out.
 pub fn Book.first_list(self) -> List<Text> { @line()[0].ruled_out.map(it => it.label).sorted() }
@@ -146,5 +162,69 @@ test "nobody meets a request with an item that it rules out, but an earlier loan
     expect book.lend_out_of_turn("Pim", 1) fails e and e.message.contains("ruled that item out")
     book.lend("Pim", 1, on: "2027-02-28")
     expect book.first_list() == ["WC-1"]
+  })
+}
+
+// ## The shelf, and whom to ask
+
+test "the narrow chair goes to the next in line, and only the wide one is asked for" {
+  play(() => {
+    book = book_with(3)
+    book.lend("Kham", 1, on: "2026-01-25")
+    book.lend("Boonmee", 2, on: "2026-06-02")
+    _ = (book.ask("Pim", [1, 3]), book.ask("Noi"))
+    expect book.steps() == ["Pim: WC-2", "Noi: shelf"]
+
+    _ = book.malee.send(Server.loans.record_need(seen_loan(book.malee, book.home("Boonmee"))))
+    expect book.steps() == ["Pim: waits until 2027-05-30", "Noi: shelf"]
+  })
+}
+
+test "the shelf goes to the first in line, until that rules its item out" {
+  play(() => {
+    book = book_with(2)
+    book.lend("Kham", 1, on: "2026-01-25")
+    (pim, _) = (book.ask("Pim"), book.ask("Noi", [1]))
+    expect book.steps() == ["Pim: shelf", "Noi: waits"]
+
+    _ = book.malee.send(list_call(pim, [], book.ids([2])))
+    expect book.steps() == ["Pim: WC-1", "Noi: shelf"]
+    expect book.malee.send(Server.diary.entries(book.home("Pim")))[0].event
+      == :list_changed([wheelchair(2)], [])
+  })
+}
+
+test "nothing suits a request that rules out all that isn't retired, until an item is added" {
+  play(() => {
+    book = book_with(2)
+    (condition, step): (Condition, Text) =
+      each((:retired, "Pim: nothing suits"), (:in_repair, "Pim: waits"))
+    book.set_condition(2, condition)
+    _ = book.ask("Pim", [1])
+    expect book.steps() == [step]
+    _ = add_item(book.admin, "WC-3")
+    expect book.steps() == ["Pim: shelf"]
+  })
+}
+
+test "if every item is retired, nothing suits a request that ruled one out, and the others wait" {
+  play(() => {
+    book = book_with(1)
+    _ = (book.ask("Pim", [1]), book.ask("Noi"))
+    book.set_condition(1, :retired)
+    expect book.steps() == ["Pim: nothing suits", "Noi: waits"]
+  })
+}
+
+test "a request takes the first loan that suits it, even the only one for someone behind" {
+  play(() => {
+    book = book_with(4)
+    book.lend("Kham", 1, on: "2026-01-25")
+    book.lend("Boonmee", 2, on: "2027-02-01")
+    book.malee.send(Server.loans.record_offer(seen_loan(book.malee, book.home("Boonmee"))))
+    book.lend("Sawat", 3, on: "2027-01-01")
+    book.lend("Daeng", 4, on: "2027-02-22")
+    _ = (book.ask("Pim"), book.ask("Noi", [1, 3]))
+    expect book.steps() == ["Pim: WC-2", "Noi: waits until 2027-05-23"]
   })
 }

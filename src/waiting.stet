@@ -14,8 +14,8 @@ import ./state { State }
 
 pub data Borrowing { household: ShownHousehold, loan: ShownLoan }
 
-// `wait` has the day on which the next guarantee ends, if one is running.
-pub type ShownStep = take_from_shelf | ask(Borrowing) | wait(until: Date?)
+// `wait` has the day on which the next guarantee ends, if one is running on an item that suits.
+pub type ShownStep = take_from_shelf | ask(Borrowing) | wait(until: Date?) | nothing_suits
 
 pub data RuledOut { key id: Text, label: Text }
 
@@ -71,7 +71,7 @@ fn requests_for(db: State, user: User, kind: Kind, today: Date) -> List<ShownReq
       days_waited: time.days_between(request.made_on, today),
       note: diary.note_of(db, user, request.household_id, id),
       ruled_out: shown_list(db, user, request),
-      step: shown_step(db, user, kind, steps[index], today),
+      step: shown_step(db, user, request, steps[index], today),
     })
   }
 
@@ -86,12 +86,19 @@ fn shown_list(db: State, user: User, request: Request) -> List<RuledOut> {
   item_ids.map(id => RuledOut { id, label: equipment.thing(db, id).label })
 }
 
-fn shown_step(db: State, user: User, kind: Kind, step: Step, today: Date) -> ShownStep {
+fn shown_step(db: State, user: User, request: Request, step: Step, today: Date) -> ShownStep {
   match step {
     :take_from_shelf => :take_from_shelf
     :ask(chosen) => :ask(borrowing(db, user, chosen, today))
-    :wait => :wait(next_guarantee_to_end(db, kind, today))
+    :wait if rules_out_everything(db, request) => :nothing_suits
+    :wait => :wait(next_guarantee_to_end(db, request, today))
   }
+}
+
+// A request that rules nothing out is simply waiting, even if the village has none of its kind.
+fn rules_out_everything(db: State, request: Request) -> Bool {
+  not request.ruled_out.is_empty()
+    and equipment.in_use(db, request.kind).all(id => request.ruled_out.has(id))
 }
 
 pub data Place { borrowing: Borrowing, standing: Standing }
@@ -145,21 +152,28 @@ fn borrowing(db: State, user: User, candidate: Candidate, today: Date) -> Borrow
   }
 }
 
-fn next_guarantee_to_end(db: State, kind: Kind, today: Date) -> Date? {
-  running =
-    line.candidates(db, kind).filter(loan => not loan.is_offered and today <= loan.guaranteed_until)
+fn next_guarantee_to_end(db: State, request: Request, today: Date) -> Date? {
+  running = line.candidates(db, request.kind).filter(loan => {
+    not loan.is_offered
+      and today <= loan.guaranteed_until
+      and not request.ruled_out.has(loan.item_id)
+  })
+
   running.map(loan => loan.guaranteed_until).min()
 }
 
 // ## What's sent, as the claims state it
 
-// No household is asked twice about one loan, or within its guarantee without having offered. This
-// leaves out the order of asking, so that it still holds if that's wrong.
+// No household is asked twice about one loan, within its guarantee without having offered, or for
+// an item that the request rules out. This leaves out the order of asking, so that it still holds
+// if that's wrong.
 spec fn does_no_harm(db: State, today: Date, shown: [ShownRequest]) -> Bool {
   every i in 0..shown.size {
     if target_of(shown[i]) is :loan(id) {
       db.loans.row(id) is some(loan)
         and (loan.offered_on is not none or not promises.is_guaranteed(db, loan, today))
+        and db.requests.row(shown[i].id) is some(request)
+        and not request.ruled_out.has(loan.item_id)
         and every j in 0..i { target_of(shown[j]) != :loan(id) }
     }
   }
@@ -174,7 +188,7 @@ spec fn target_of(request: ShownRequest) -> Target {
   match request.step {
     :take_from_shelf => :shelf
     :ask(asked) => :loan(asked.loan.version.id)
-    :wait(_) => :nothing
+    :wait(_) | :nothing_suits => :nothing
   }
 }
 
@@ -182,7 +196,8 @@ spec fn shows_request(db: State, user: User, kind: Kind, place: Int, shown: Show
   promises.line_for(db, kind).get(place) is some((id, request))
     and (shown.id, shown.kind, shown.position) == (id, kind, place + 1)
     and shows_household(db, user, request.household_id, shown.household)
-    and ((shown.note == "" and shown.ruled_out.is_empty()) or promises.may_see(db, user, request.household_id))
+    and ((shown.note == "" and shown.ruled_out.is_empty())
+      or promises.may_see(db, user, request.household_id))
     and if shown.step is :ask(asked) { shows_loan(db, user, asked) }
 }
 

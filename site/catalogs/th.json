@@ -195,6 +195,7 @@
   "site/src/request_card.Say.ask_oldest: {volunteer} is to ask about {label}, whose guarantee has ended.": "{volunteer} จะไปถามเรื่อง {label} ซึ่งครบระยะรับรองแล้ว",
   "site/src/request_card.Say.ask_spare: {volunteer} is to ask about {label}, which is spare.": "{volunteer} จะไปถามเรื่อง {label} ซึ่งแจ้งไว้ว่ายินดีคืน",
   "site/src/request_card.Say.lend: Hand it over": "ส่งมอบ",
+  "site/src/request_card.Say.nothing_suits: Nothing that the village has suits them.": "หมู่บ้านไม่มีอุปกรณ์ที่เหมาะกับบ้านนี้",
   "site/src/request_card.Say.position: Number {number} in line": "คิวที่ {number}",
   "site/src/request_card.Say.ready: There's one on the shelf for them.": "มีอุปกรณ์ว่างให้บ้านนี้แล้ว",
   "site/src/request_card.Say.wait: There's nobody to ask just now.": "ตอนนี้ยังไม่มีบ้านให้ถาม",
@@ -253,7 +254,7 @@
   "site/src/visit_card.Say.words_for_offer: “You kindly said that you could spare the {kind, select, wheelchair {wheelchair} walker {walker} other {bed}}. Is that still so? A neighbor could use it now.”": "“ที่เคยมีน้ำใจบอกไว้ว่าคืน{kind, select, wheelchair {รถเข็น} walker {วอล์กเกอร์} other {เตียงพับ}}ได้ ตอนนี้ยังสะดวกอยู่ไหม พอดีมีเพื่อนบ้านต้องการใช้”",
   "site/src/visit_card.Say.you_might_say: You might say": "อาจพูดว่า",
   "site/src/waiting_screen.Say.add: Someone needs an item": "มีคนขอยืม",
-  "site/src/waiting_screen.Say.introduction: Whatever comes back goes to the household that has waited longest.": "อุปกรณ์ที่ได้คืนจะให้บ้านที่รอนานที่สุดก่อน",
+  "site/src/waiting_screen.Say.introduction: Those who have waited longest come first, for whatever suits them.": "บ้านที่รอนานที่สุดจะได้อุปกรณ์ที่เหมาะก่อน",
   "site/src/waiting_screen.Say.title: Waiting list": "คิวรอยืม",
   "site/src/waiting_screen.Say.waiting: {count, plural, =0 {Nobody is waiting} one {# household is waiting} other {# households are waiting}}": "{count, plural, =0 {ไม่มีใครรอ} other {รออยู่ # ครัวเรือน}}",
   "text: Keep mine": "ใช้ของฉัน",

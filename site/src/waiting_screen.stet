@@ -50,7 +50,7 @@ view Line(kind: Kind, requests: [ShownRequest], order: [Place]) {
 
 table Say             | text: Literal? {
   title               | `Waiting list`
-  introduction        | `Whatever comes back goes to the household that has waited longest.`
+  introduction        | `Those who have waited longest come first, for whatever suits them.`
   add                 | `Someone needs an item`
   waiting(count: Int) | `{count, plural, =0 {Nobody is waiting} one {# household is waiting} other {# households are waiting}}`
 }
