@@ -146,6 +146,9 @@ dialog form > p { margin: 0 }
 .order li { flex-wrap: wrap; overflow-wrap: anywhere }
 .order li > div { flex: 1 1 13rem }
 
+.verdicts { display: grid; gap: .375rem; margin: 0; padding: 0; font-size: .9375rem }
+.verdicts > li { display: flex; flex-wrap: wrap; justify-content: space-between; gap: 0 1rem; margin: 0 }
+
 .kind-choice { display: grid; grid-template-columns: repeat(3, 1fr); gap: .5rem }
 .kind-choice label {
   display: grid;

@@ -90,7 +90,7 @@ pub fn request(db: State, user: User, id: Str) -> Request {
 pub fn check_may_lend_out_of_turn(user: User, is_intended: Bool) {
   if not (is_intended and roles.is_coordinator(user.role)) {
     fail calls.forbidden(
-      "That item is kept for someone who has waited longer. Only the coordinator can lend out of turn."
+      "That item is kept for someone who is waiting. Only the coordinator can lend out of turn."
     )
   }
 }

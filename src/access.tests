@@ -21,7 +21,10 @@ test "each route keeps users apart" with scenarios {
     :shared("/_calls/equipment/list"),
     :shared("/_calls/periods/days"),
     :shared("/_calls/waiting/*"),
-    :shared_input("POST /_calls/lending/lend", "item_id"),  // The shelf is the whole village's.
+    // The equipment is the whole village's.
+    :shared_input("POST /_calls/lending/lend", "item_id"),
+    :shared_input("POST /_calls/requests/add", "ruled_out"),
+    :shared_input("POST /_calls/requests/rule_out", "now"),
   ])
 }
 
@@ -71,13 +74,16 @@ test "a volunteer can't tell who another's household is, or what's been noted ab
   })
 }
 
-// There's nothing to lend or to ask about, so the request's next step is the same either way.
+// Everyone sees the request's next step. With both items in repair, that's the same either way.
 test "nor which items it rules out" with scenarios {
   set_time_limit(5m)
   two_worlds.run(play, worlds => {
     (admin, (ann, _), (bo, _)) = (signed_in("admin"), invited("ann"), invited("bo"))
-    [first, second] = ["WC-1", "WC-2"].map(label => add_item(admin, label)) else never
-    for chair in [first, second] { lend_to(bo, add_household(bo, "Dam"), chair) }
+    [first, second] = ["WC-1", "WC-2"].map(label => {
+      details = equipment.ItemDetails { label, note: "", condition: :in_repair }
+      admin.send(Server.equipment.add(:wheelchair, details))
+    }) else never
+
     request = requests.add_request(ann, add_household(ann, "Som"))
     _ = worlds.secretly_either(
       owner: ann,
@@ -149,7 +155,9 @@ fn keep_the_book(user: TestClient, admin: TestClient, name: Str) {
   lend_to(user, borrower, add_item(admin, "WC-{name.size}"), on: "2026-01-01")
   user.send(Server.loans.record_offer(seen_loan(user, borrower)))
   user.send(Server.loans.withdraw_offer(seen_loan(user, borrower)))
-  _ = user.send(Server.requests.add(borrower, :walker, "{name} has had a fall"))
+  narrow = ["A", "B"].map(it => add_item(admin, "WK-{name.size}{it}", :walker))
+  request = user.send(Server.requests.add(borrower, :walker, "{name} has had a fall", narrow))
+  _ = user.send(requests.list_call(request, narrow, narrow[..1]))
 
   neighbor = add_household(user, "Neighbor {name}")
   contact = Contact { name: "Neighbor {name}" }

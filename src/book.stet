@@ -104,8 +104,8 @@ pub LoanIndexes is store.Indexes<Text, Loan> {
 
 // ## The waiting list
 
-// A request is saved only while it waits, and is removed when it's met or withdrawn. `ruled_out` has
-// the ids of the items that don't suit it, and is as private as a note.
+// A request is saved only while it waits, and is removed when it's met or withdrawn. `ruled_out`
+// has the ids of the items that don't suit it, and is as private as a note.
 pub data Request { household_id: Text, kind: Kind, made_on: Date, ruled_out: List<Text> = [] }
 
 // ## Diaries

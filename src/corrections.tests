@@ -6,7 +6,7 @@ import server/scenarios { TestClient }
 import ./account { signed_in }
 import ./equipment { add_item }
 import ./households { add_household }
-import ./lending { day, lend_to, loan_call }
+import ./lending { Lent, NewLoan, day, lend_to, loan_call }
 import ./loans { seen_loan }
 import ./main { play }
 import ./people { invited }
@@ -129,6 +129,16 @@ fn returned_while_waiting() -> Scene {
   Scene { admin, som, chair }
 }
 
+// A loan that's dated before they asked takes an item that the shelf has for their request.
+fn lend_out_of_turn(admin: TestClient, household_id: Str, item_id: Str, on: Str) -> Lent {
+  admin.send(Server.lending.lend(NewLoan {
+    household_id,
+    item_id,
+    lent_on: day(on),
+    is_out_of_turn: true,
+  }))
+}
+
 fn names_in_line(admin: TestClient) -> List<Text> {
   admin.send(Server.waiting.requests()).filter_map(request => request.household.own?.contact.name)
 }
@@ -137,23 +147,26 @@ test "correcting a loan's date leaves the household's place in line for a second
   play(() => {
     Scene { admin, som, chair } = returned_while_waiting()
     scenarios.wait(each(1m, 24h))
-    lend_to(admin, som, chair, on: each("2025-12-26", "2027-02-28"))
+    _ = lend_out_of_turn(admin, som, chair, each("2025-12-26", "2027-02-28"))
     expect names_in_line(admin) == ["Som", "Dam"]
   })
 }
 
-test "so does correcting which wheelchair it has, and the volunteer is told" with test_tabs {
+test "so does correcting which wheelchair it has, which takes the coordinator, who is told"
+    with test_tabs {
   play(() => {
     (admin, (malee, _)) = (signed_in("admin"), invited("Malee"))
-    (kham, first, _) =
+    (kham, first, second) =
       (add_household(malee, "Kham"), add_item(admin, "WC-1"), add_item(admin, "WC-2"))
     lend_to(malee, kham, first, on: "2026-01-25")
     _ = (add_request(malee, kham), add_request(malee, add_household(malee, "Pim")))
     malee.send(Server.loans.record_return(seen_loan(malee, kham)))
-    tab = malee.open_tab("/households/{kham}")
+    expect lend_to(malee, kham, second, on: "2026-01-25") fails e and e.kind is :forbidden
+    tab = admin.open_tab("/households/{kham}")
     tab.click("Lend an item")
     tab.type("Item", "Wheelchair WC-2")
     tab.type("Lent on", "2026-01-25")
+    tab.click("Lend it out of turn")
     tab.click("Record the loan")
     expect tab.is_visible(
       "They're still on the waiting list, since this loan is dated before the day that they asked."
@@ -170,7 +183,7 @@ test "a request is met by any item from the day that they asked, and by none fro
     Scene { admin, som, chair } = returned_while_waiting()
     item_id = if each(true, false) { chair } else { add_item(admin, "WC-2") }
     (on, is_met) = each(("2027-02-28", false), ("2027-03-01", true))
-    expect admin.send(loan_call(som, item_id, on)).is_still_waiting == not is_met
+    expect lend_out_of_turn(admin, som, item_id, on).is_still_waiting == not is_met
     expect names_in_line(admin).has("Som") == not is_met
   })
 }
@@ -181,7 +194,7 @@ test "that goes for an item that they had given back before they asked, too" {
     scenarios.wait(24h)
     _ = add_request(admin, som)
     (on, is_met) = each(("2027-03-01", false), ("2027-03-02", true))
-    lend_to(admin, som, chair, on)
+    _ = lend_out_of_turn(admin, som, chair, on)
     expect names_in_line(admin).is_empty() == is_met
   })
 }

@@ -12,12 +12,19 @@ import ./line
 import ./rules
 import ./state { State }
 
-// `promised_until` is a guarantee that the household would keep from an earlier loan.
+// Whether an item may go to a household. One that's `kept` for the line takes the coordinator.
+pub type Verdict = may_go | kept | ruled_out
+
+// - `asked_on` is when the household asked for one of this kind, if it's waiting. A loan that's
+//   dated earlier doesn't meet the request, and has a verdict of its own.
+// - `promised_until` is a guarantee that the household would keep from an earlier loan.
 pub data Choice {
   key id: Text,
   thing: Thing,
   note: Text,
-  is_their_turn: Bool,
+  verdict: Verdict,
+  asked_on: Date?,
+  verdict_if_earlier: Verdict,
   promised_until: Date?,
 }
 
@@ -25,13 +32,30 @@ pub data Choice {
 export query choices(user: User, db: State, household_id: Text) -> List<Choice> {
   household = access.household(db, user, household_id)
   shelf = db.items.all().to_list().filter(((id, _)) => equipment.is_on_shelf(db, id))
-  shelf.map(((id, item)) => Choice {
-    id,
-    thing: Thing { kind: item.kind, label: item.label },
-    note: item.note,
-    is_their_turn: line.is_turn_of(db, item.kind, household.id),
-    promised_until: guarantees.promised_until(db, household.id, item.kind),
+  shelf.map(((id, item)) => {
+    request_id = line.request_of(db, item.kind, household.id)
+    if_unmet = verdict(db, item.kind, id, none)
+    Choice {
+      id,
+      thing: Thing { kind: item.kind, label: item.label },
+      note: item.note,
+      verdict: if request_id is none { if_unmet } else { verdict(db, item.kind, id, request_id) },
+      asked_on: if request_id is some(place) { db.requests.get(place)?.made_on } else { none },
+      verdict_if_earlier: if_unmet,
+      promised_until: guarantees.promised_until(db, household.id, item.kind),
+    }
   })
+}
+
+// `met_id` is the request that the loan would meet, if any.
+fn verdict(db: State, kind: Kind, item_id: Text, met_id: Text?) -> Verdict {
+  if met_id is some(id)
+      and db.requests.get(id) is some(request)
+      and request.ruled_out.has(item_id) {
+    return :ruled_out
+  }
+
+  if line.is_in_turn(db, kind, item_id, met_id) { :may_go } else { :kept }
 }
 
 // - `lent_on` may be in the past, for a loan that's copied from the paper book.
@@ -73,14 +97,14 @@ export mutation lend(user: User, edit db: State, edit tx: Tx, wanted: NewLoan) -
   }
 
   loan.met = request_met_by(db, loan)
-  if loan.met is some(met) {
-    if db.requests.get(met.id) is some(request) and request.ruled_out.has(item_id) {
+  match verdict(db, kind, item_id, loan.met?.id) {
+    :may_go => {}
+    :kept => access.check_may_lend_out_of_turn(user, wanted.is_out_of_turn)
+    :ruled_out =>
       fail calls.invalid("This household has ruled that item out, so it can't meet their request.")
-    }
-
-    db.requests.remove(met.id)
   }
 
+  if loan.met is some(met) { db.requests.remove(met.id) }
   db.loans.insert(tx.new_id(), loan)
 
   event: Event = :lent(equipment.thing(db, item_id), lent_on, guaranteed_until)
@@ -105,7 +129,8 @@ fn request_met_by(db: State, loan: Loan) -> MetRequest? {
   MetRequest { id, made_on: request.made_on }
 }
 
-// Returns the item's kind, if the loan may be made.
+// Returns the item's kind, if the loan may be made as far as the household, the day and the item
+// go.
 fn check_loan(db: State, user: User, wanted: NewLoan, today: Date) -> Kind {
   claim if succeeds {
     db.items.row(wanted.item_id) is some(found)
@@ -113,17 +138,13 @@ fn check_loan(db: State, user: User, wanted: NewLoan, today: Date) -> Kind {
       and db.loans.count_by(it => it.item_out, wanted.item_id) == 0
   }
 
-  household = access.household(db, user, wanted.household_id)
+  _ = access.household(db, user, wanted.household_id)
   check_date(wanted.lent_on, today)
   if wanted.request_id is some(id) { _ = access.request(db, user, id) }
 
   item = db.items.get(wanted.item_id) else fail calls.not_found("That item isn't in the book.")
   if not equipment.is_on_shelf(db, wanted.item_id) {
     fail calls.invalid("That item is no longer on the shelf.")
-  }
-
-  if not line.is_turn_of(db, item.kind, household.id) {
-    access.check_may_lend_out_of_turn(user, wanted.is_out_of_turn)
   }
 
   item.kind

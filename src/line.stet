@@ -5,7 +5,6 @@ import ./book { Kind, Loan, Request }
 import ./equipment
 import ./guarantees
 import ./promises { Target }
-import ./rules
 import ./shelf
 import ./state { State }
 
@@ -57,13 +56,14 @@ fn needs(db: State, kind: Kind) -> List<Need> {
   })
 }
 
-// Whether the shelf has an item for this household, after one for each that's ahead of it.
-pub fn is_turn_of(db: State, kind: Kind, household_id: Str) -> Bool {
-  claim result == rules.may_have_one(db, kind, household_id)
+// Whether a volunteer may lend this item, on a loan that meets the request `met_id` or else none.
+pub fn is_in_turn(db: State, kind: Kind, item_id: Text, met_id: Text?) -> Bool {
+  claim result == promises.is_in_turn(db, kind, item_id, met_id)
 
-  waiting = waiting_households(db, kind)
-  ahead = waiting.find_where(id => id == household_id) else waiting.size
-  ahead < on_shelf(db, kind).size
+  (waiting, items) = (requests(db, kind), on_shelf(db, kind))
+  still_met =
+    shelf.met_requests(waiting.filter(((id, _)) => id != met_id), items.filter(id => id != item_id))
+  shelf.met_requests(waiting, items).all(id => id == met_id or still_met.has(id))
 }
 
 pub fn candidates(db: State, kind: Kind) -> List<Candidate> {

@@ -172,7 +172,9 @@ fn borrow(
   })
 
   (user, waiting) = (copy real.people[model.person(by, who)], model.waiting_for(kind))
-  is_their_turn = (waiting.find(who) else waiting.size) < model.shelf_size(kind)
+  meets_request = model.line.find((who, kind)) is some(at) and lent_on >= model.askings[at].day
+  ahead = if meets_request { waiting.find(who) else never } else { waiting.size }
+  is_their_turn = ahead < model.shelf_size(kind)
   if by is :other_volunteer
       or not model.is_on_shelf(item)
       or not (is_their_turn or (by is :coordinator and is_out_of_turn)) {

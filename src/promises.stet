@@ -20,9 +20,8 @@ pub spec fn line_for(db: State, kind: Kind) -> [(Text, Request)] {
   db.requests.entries().filter(((_, request)) => request.kind == kind)
 }
 
-// What each of those requests rules out.
-pub spec fn lists_for(db: State, kind: Kind) -> [List<Text>] {
-  line_for(db, kind).map(((_, request)) => request.ruled_out)
+pub spec fn lists_of(waiting: [(Text, Request)]) -> [List<Text>] {
+  waiting.map(((_, request)) => request.ruled_out)
 }
 
 // The ids of the items of this kind that are fit to lend, and aren't out on any loan.
@@ -46,7 +45,11 @@ pub spec fn is_fair(db: State, kind: Kind, today: Date, targets: [Target]) -> Bo
 }
 
 pub spec fn uses_shelf_first(db: State, kind: Kind, targets: [Target]) -> Bool {
-  is_share_of_shelf(lists_for(db, kind), on_shelf(db, kind), targets.map(it => it is :shelf))
+  is_share_of_shelf(
+    lists_of(line_for(db, kind)),
+    on_shelf(db, kind),
+    targets.map(it => it is :shelf),
+  )
 }
 
 pub spec fn asks_only_who_may_be_asked(
@@ -130,6 +133,25 @@ pub spec fn comes_before(first: Loan, second: Loan) -> Bool {
 
 // ## The shelf
 // `line` has the ids of the items that each request rules out, and `shelf` the ids of those on it.
+
+// Whether the shelf, without this item, would still meet every request that it meets now, apart
+// from one that the loan meets.
+pub spec fn is_in_turn(db: State, kind: Kind, item_id: Text, met_id: Text?) -> Bool {
+  (waiting, shelf) = (line_for(db, kind), on_shelf(db, kind))
+  every id: Text {
+    if is_met(waiting, shelf, id) and id != met_id {
+      is_met(waiting.filter(((other, _)) => other != met_id), shelf.filter(it => it != item_id), id)
+    }
+  }
+}
+
+// Whether the shelf meets the request that has this id.
+pub spec fn is_met(waiting: [(Text, Request)], shelf: [Text], id: Text) -> Bool {
+  any share: List<Bool> {
+    is_share_of_shelf(lists_of(waiting), shelf, share)
+      and any i in 0..waiting.size { share[i] and waiting[i].0 == id }
+  }
+}
 
 // Going down the line, the shelf meets a request just when it can.
 pub spec fn is_share_of_shelf(line: [List<Text>], shelf: [Text], is_met: [Bool]) -> Bool {

@@ -43,12 +43,12 @@ test "the shelf is kept for those who have waited longest" {
     [som, dam, noi] = ["Som", "Dam", "Noi"].map(name => add_household(ann, name)) else never
     _ = (add_request(ann, som), add_request(ann, dam), add_item(admin, "WK-1", :walker))
     first = add_item(admin, "WC-1")
-    expect lend_to(ann, each(dam, noi), first) fails e and e.message.contains("waited longer")
+    expect lend_to(ann, each(dam, noi), first) fails e and e.message.contains("is kept for")
 
     // With one for each of them, it doesn't matter who is visited first.
     second = add_item(admin, "WC-2")
     lend_to(ann, dam, first)
-    expect lend_to(ann, noi, second) fails e and e.message.contains("waited longer")
+    expect lend_to(ann, noi, second) fails e and e.message.contains("is kept for")
     lend_to(ann, som, second)
     lend_to(ann, noi, add_item(admin, "WC-3"))
   })
@@ -67,7 +67,7 @@ test "only the coordinator lends out of turn, and only by saying so" {
     }
 
     expect ann.send(Server.lending.lend(loan)) fails e and e.kind is :forbidden
-    expect lend_to(admin, dam, chair) fails e and e.message.contains("waited longer")
+    expect lend_to(admin, dam, chair) fails e and e.message.contains("is kept for")
     _ = admin.send(Server.lending.lend(loan))
   })
 }

@@ -4,6 +4,8 @@ import time { Date }
 import server/private_rows { Private }
 import ../share/days { period_end }
 import ./book { Entry, Event, Item, Kind, Loan, MetRequest, Request, Thing }
+import ./promises
+import ./shelf
 import ./state { State }
 
 // Whoever is making the change.
@@ -55,29 +57,30 @@ pub fn may_record(before: State, after: State, author: Author) -> Bool {
   own_loans and own_requests and own_diaries
 }
 
+// A volunteer's loan never costs a request that's still waiting its item from the shelf.
 pub fn may_lend(before: State, after: State, author: Author) -> Bool {
   author.is_coordinator or after.loans.all_changes(before.loans, (_, old_loan, new_loan) => {
     (none, some(loan)) = (old_loan, new_loan) else return true
-    may_have_one(before, loan.kind, loan.household_id)
+    still_met = met_by_shelf(after, loan.kind)
+    met_by_shelf(before, loan.kind).all(id => still_met.has(id) or not after.requests.has(id))
   })
 }
 
-// The shelf is kept for the front of the line, and anyone may have what's left over. This and
-// `count_on_shelf` read the rows themselves, so that a mistake in line.stet can't change the rule
-// too.
-pub fn may_have_one(db: State, kind: Kind, household_id: Str) -> Bool {
-  waiting = db.requests.all().to_list().filter(((_, request)) => request.kind == kind)
-  on_shelf = count_on_shelf(db, kind)
-  on_shelf > waiting.size
-    or waiting[..on_shelf].any(((_, request)) => request.household_id == household_id)
-}
+// This reads the rows itself, so that a mistake in line.stet can't change the rule too. It does
+// share shelf.stet, which is proved to do what promises.stet says.
+fn met_by_shelf(db: State, kind: Kind) -> List<Text> {
+  claim every id: Text {
+    result.has(id) == promises.is_met(promises.line_for(db, kind), promises.on_shelf(db, kind), id)
+  }
 
-pub fn count_on_shelf(db: State, kind: Kind) -> Size {
-  db.items.all().to_list().count(((id, item)) => {
+  waiting = db.requests.all().to_list().filter(((_, request)) => request.kind == kind)
+  free = db.items.all().to_list().filter(((id, item)) => {
     item.kind == kind
       and item.condition is :usable
       and db.loans.count_by(it => it.item_out, id) == 0
   })
+
+  shelf.met_requests(waiting, free.map(((id, _)) => id))
 }
 
 // The id is none for a row before it's added and after it's removed.
@@ -385,7 +388,8 @@ pub fn requests_are_fixed(before: State, after: State) -> Bool {
 // The line is in the order of its ids, so rows that are left alone keep their order.
 pub fn ruling_out_moves_nobody(before: State, after: State) -> Bool {
   after.requests.all_changes(before.requests, (id, old_request, new_request) => {
-    old_request is none or new_request is none
+    old_request is none
+      or new_request is none
       or after.requests.all_changes(before.requests, (other_id, _, _) => other_id == id)
   })
 }

@@ -1,9 +1,23 @@
-// Which requests the shelf meets, for one kind of item. `line` has the ids of the items that each
-// request rules out, in the line's order, and `shelf` has the ids of those that could be lent now.
+// Which requests the shelf meets, for one kind of item. `shelf` has the ids of the items that could
+// be lent now.
+import ./book { Request }
 import ./promises { can_meet, is_arrangement, is_share_of_shelf }
 
-// Returns whether each request is met. No item is set aside for any one of them, so the arrangement
-// that's found along the way isn't returned.
+// The ids of the requests that are met.
+pub fn met_requests(waiting: [(Text, Request)], shelf: [Text]) -> List<Text> {
+  claim every id: Text { result.has(id) == promises.is_met(waiting, shelf, id) }
+
+  is_met = meets(waiting.map(((_, request)) => request.ruled_out), shelf)
+  var ids = List<Text>()
+  for i, (id, _) in waiting {
+    if is_met[i] { ids.push(id) }
+  }
+
+  ids
+}
+
+// `line` has the ids of the items that each request rules out, and this returns whether each is
+// met. No item is set aside for any one of them, so the arrangement that's found isn't returned.
 pub fn meets(line: [List<Text>], shelf: [Text]) -> List<Bool> {
   claim is_share_of_shelf(line, shelf, result)
 

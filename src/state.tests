@@ -386,7 +386,7 @@ test "a request that's met leaves the line" {
   before.requests.insert("1", request_for("som"))
   before.requests.insert("2", request_for("som", :bed))
   expect is_allowed("ann", before, db => lend_other(edit db))
-  expect broken_rule("ann", before, db => {
+  expect broken_rule("admin", before, db => {
     db.loans.put("new", loan_of("other", until: 90))
     if each(true, false) { db.requests.remove("2") }
   }) == "a request that's met leaves the line"
@@ -491,6 +491,36 @@ test "it's a household's turn if there's one for it after those ahead of it in t
 
   before.items.insert("bed", Item { kind: :bed, label: "BED-1", note: "" })
   expect is_allowed("ann", before, db => lend_other(edit db)) == is_their_turn
+}
+
+// The second and third wheelchairs are on the shelf, and Som is first in line.
+test "a volunteer's loan never costs a request that's still waiting its item from the shelf" {
+  var before = sample_state()
+  before.items.insert("third", Item { kind: :wheelchair, label: "WC-3", note: "" })
+  (by_dam, made_on, is_in_turn): (List<Text>, Int, Bool) = each(
+    (["other"], 0, true),
+    (["third"], 0, false),
+    (["other", "third"], 0, true),
+    ([], 1, false),  // The loan is dated before Som asked, so they both still need one.
+    (["other", "third"], 1, true),
+  )
+
+  before.requests.insert("1", Request { ..request_for("som"), made_on: day(made_on) })
+  before.requests.insert("2", Request { ..request_for("dam"), ruled_out: by_dam })
+  user_id = each("ann", "admin")
+  broken = broken_rule(user_id, before, db => {
+    if made_on == 0 {
+      lend_other(edit db)
+    } else {
+      db.loans.put("new", loan_of("other", until: 90))
+    }
+  })
+
+  expect if is_in_turn or user_id == "admin" {
+    broken is none
+  } else {
+    broken == "only the coordinator lends out of turn"
+  }
 }
 
 // Lends Som the second wheelchair, which meets their request for one.

@@ -1,5 +1,6 @@
 // Lending, and asking back, only what suits the household. Today is March 1, 2027.
 import calls { Edit }
+import test_tabs { css }
 import server/scenarios { TestClient, move_clock }
 import ./account { signed_in }
 import ./book { Condition, Thing }
@@ -174,9 +175,11 @@ test "the narrow chair goes to the next in line, and only the wide one is asked 
     book.lend("Boonmee", 2, on: "2026-06-02")
     _ = (book.ask("Pim", [1, 3]), book.ask("Noi"))
     expect book.steps() == ["Pim: WC-2", "Noi: shelf"]
+    expect book.lend_out_of_turn("Pim", 3) fails e and e.message.contains("ruled that item out")
 
     _ = book.malee.send(Server.loans.record_need(seen_loan(book.malee, book.home("Boonmee"))))
     expect book.steps() == ["Pim: waits until 2027-05-30", "Noi: shelf"]
+    book.lend("Noi", 3)
   })
 }
 
@@ -202,6 +205,8 @@ test "nothing suits a request that rules out all that isn't retired, until an it
     book.set_condition(2, condition)
     _ = book.ask("Pim", [1])
     expect book.steps() == [step]
+    book.lend("Kham", 1)
+    expect book.steps() == [step]
     _ = add_item(book.admin, "WC-3")
     expect book.steps() == ["Pim: shelf"]
   })
@@ -226,5 +231,80 @@ test "a request takes the first loan that suits it, even the only one for someon
     book.lend("Daeng", 4, on: "2027-02-22")
     _ = (book.ask("Pim"), book.ask("Noi", [1, 3]))
     expect book.steps() == ["Pim: WC-2", "Noi: waits until 2027-05-23"]
+  })
+}
+
+// ## Whose turn it is
+
+// The shelf meets Pim, Noi and Dao, in just one arrangement.
+fn tight_shelf() -> Book {
+  book = book_with(3)
+  _ = (book.ask("Pim", [3]), book.ask("Noi", [1]), book.ask("Dao", [2, 3]), book.ask("Kham"))
+  book
+}
+
+test "a volunteer lends only what leaves an item for each of the others that the shelf meets" {
+  play(() => {
+    book = tight_shelf()
+    expect book.steps() == ["Pim: shelf", "Noi: shelf", "Dao: shelf", "Kham: waits"]
+    (name, theirs): (Str, Int?) =
+      each(("Pim", some(2)), ("Noi", some(3)), ("Dao", some(1)), ("Kham", none), ("Sawat", none))
+    for i, choice in book.malee.send(Server.lending.choices(book.home(name))) {
+      expect (choice.verdict is :may_go) == (i + 1 == theirs)
+      if i + 1 != theirs {
+        why = if choice.verdict is :kept { "is kept for" } else { "ruled that item out" }
+        expect book.lend(name, i + 1) fails e and e.message.contains(why)
+      }
+    }
+
+    if theirs is some(number) { book.lend(name, number) }
+  })
+}
+
+test "the coordinator can lend one of the others, out of turn" {
+  play(() => {
+    book = tight_shelf()
+    book.lend_out_of_turn("Pim", 1)
+    expect book.steps() == ["Noi: shelf", "Dao: waits until 2027-05-30", "Kham: shelf"]
+  })
+}
+
+test "a loan that's dated before they asked takes the coordinator, unless the item is left over" {
+  play(() => {
+    var book = book_with(3)
+    for name in ["Pim", "Noi", "Dao"] { _ = book.ask(name) }
+    expect book.lend("Pim", 1, on: "2027-02-28") fails e and e.kind is :forbidden
+
+    book.chairs.push(add_item(book.admin, "WC-4"))
+    book.lend("Pim", 1, on: "2027-02-28")
+    expect book.lend("Pim", 4, on: "2027-02-28") fails e and e.kind is :forbidden
+    book.lend_out_of_turn("Pim", 4, on: "2027-02-28")
+    expect book.steps() == ["Pim: shelf", "Noi: shelf", "Dao: waits until 2027-05-29"]
+  })
+}
+
+test "the hand-over shows which items may go on that date, and why the others can't"
+    with test_tabs {
+  play(() => {
+    book = tight_shelf()
+    tab = book.malee.open_tab("/households/{book.home("Pim")}")
+    tab.click("Hand it over")
+    expect tab.texts(css(".verdicts span")) == [
+      "Wheelchair WC-2", "May go", "Wheelchair WC-1", "Kept for the line", "Wheelchair WC-3",
+      "Ruled out",
+    ]
+
+    tab.type("Item", "Wheelchair WC-1")
+    expect tab.is_visible("This is kept for someone who is waiting.")
+    tab.type("Item", "Wheelchair WC-3")
+    expect tab.is_visible("This doesn't suit them, so it can't meet their request.")
+
+    tab.type("Item", "Wheelchair WC-2")
+    tab.type("Lent on", "2027-02-28")
+    expect tab.count(css(".verdicts .badge", text: "Kept for the line")) == 3
+    expect tab.has_text(css(".alert.warning"), "dated before they asked doesn't meet their request")
+    tab.type("Lent on", "2027-03-01")
+    tab.click("Record the loan")
+    expect tab.texts(css(".loan h3")) == ["Wheelchair WC-2"]
   })
 }

@@ -93,7 +93,7 @@ test "lending out of turn takes the coordinator's tick" {
     address = "/households/{add_household(ann, "Dam")}"
     (tab, office) = (ann.open_tab(address), admin.open_tab(address))
     tab.click("Lend an item")
-    expect tab.is_visible("This is kept for someone who has waited longer.")
+    expect tab.is_visible("This is kept for someone who is waiting.")
       and not tab.is_visible("Lend it out of turn")
     office.click("Lend an item")
     office.click("Record the loan")

@@ -127,13 +127,16 @@
   "site/src/lend_dialog.Say.close: Close": "ปิด",
   "site/src/lend_dialog.Say.empty_shelf: There's nothing on the shelf just now. Put them on the waiting list instead.": "ตอนนี้ไม่มีอุปกรณ์ว่าง กรุณาเพิ่มบ้านนี้เข้าคิวรอยืม",
   "site/src/lend_dialog.Say.item: Item": "อุปกรณ์",
-  "site/src/lend_dialog.Say.kept: This is kept for someone who has waited longer.": "ชิ้นนี้กันไว้ให้บ้านที่รอมานานกว่า",
+  "site/src/lend_dialog.Say.kept: This is kept for someone who is waiting.": "ชิ้นนี้กันไว้ให้บ้านที่รออยู่",
+  "site/src/lend_dialog.Say.kept_if_earlier: A loan that's dated before they asked doesn't meet their request, and this is kept for those who are waiting.": "การยืมที่ลงวันที่ก่อนวันที่มาขอไม่นับว่าได้ตามคำขอ และชิ้นนี้กันไว้ให้บ้านที่รออยู่",
   "site/src/lend_dialog.Say.lent_on: Lent on": "วันที่ยืม",
   "site/src/lend_dialog.Say.out_of_turn: Lend it out of turn": "ให้ยืมข้ามคิว",
   "site/src/lend_dialog.Say.record: Record the loan": "บันทึกการยืม",
   "site/src/lend_dialog.Say.recorded: The loan is in the book, and guaranteed until {until}.": "บันทึกการยืมแล้ว รับรองให้ใช้ถึง {until}",
+  "site/src/lend_dialog.Say.ruled_out: This doesn't suit them, so it can't meet their request.": "ชิ้นนี้ไม่เหมาะกับบ้านนี้ จึงให้ยืมตามคำขอไม่ได้",
   "site/src/lend_dialog.Say.still_waiting: They're still on the waiting list, since this loan is dated before the day that they asked.": "บ้านนี้ยังอยู่ในคิวรอยืม เพราะวันที่ยืมอยู่ก่อนวันที่มาขอ",
   "site/src/lend_dialog.Say.title: Lend an item": "ให้ยืมอุปกรณ์",
+  "site/src/lend_dialog.Say.verdict: {verdict, select, may_go {May go} kept {Kept for the line} other {Ruled out}}": "{verdict, select, may_go {ให้ยืมได้} kept {กันไว้ให้คิว} other {ไม่เหมาะ}}",
   "site/src/loan_actions.Say.came_back: It came back": "ได้คืนแล้ว",
   "site/src/loan_actions.Say.could_spare: Could spare it": "ยินดีคืน",
   "site/src/loan_actions.Say.need_recorded: They keep it, and it's guaranteed until {until}.": "ใช้ต่อได้ รับรองให้ใช้ถึง {until}",
@@ -349,7 +352,6 @@
   "text: That item has already come back.": "อุปกรณ์ชิ้นนี้ได้คืนแล้ว",
   "text: That item has been lent to them again since, so this can't be undone.": "ครัวเรือนนี้ยืมอุปกรณ์ชิ้นนี้ใหม่แล้ว จึงยกเลิกการคืนครั้งนี้ไม่ได้",
   "text: That item is already marked as spare.": "บันทึกไว้แล้วว่ายินดีคืนอุปกรณ์ชิ้นนี้",
-  "text: That item is kept for someone who has waited longer. Only the coordinator can lend out of turn.": "ชิ้นนี้กันไว้ให้บ้านที่รอมานานกว่า เฉพาะผู้ประสานงานเท่านั้นที่ให้ยืมข้ามคิวได้",
   "text: That item is no longer on the shelf.": "อุปกรณ์ชิ้นนี้ไม่ว่างแล้ว",
   "text: That item isn't in the book.": "ไม่พบอุปกรณ์นี้ในสมุด",
   "text: That item isn't marked as spare.": "อุปกรณ์ชิ้นนี้ไม่ได้บันทึกว่ายินดีคืน",
@@ -379,5 +381,6 @@
   "text: You don't have enough storage left for that.": "พื้นที่เก็บข้อมูลของคุณไม่พอ",
   "text: You sign in with your organization's account, so you can't add another way to sign in.": "คุณเข้าสู่ระบบด้วยบัญชีของหน่วยงาน จึงเพิ่มวิธีเข้าสู่ระบบอื่นไม่ได้",
   "text: Choose among the items of that kind that aren't retired.": "กรุณาเลือกจากอุปกรณ์ชนิดนี้ที่ยังไม่เลิกใช้",
-  "text: This household has ruled that item out, so it can't meet their request.": "บ้านนี้ระบุว่าชิ้นนี้ไม่เหมาะ จึงให้ยืมตามคำขอนี้ไม่ได้"
+  "text: This household has ruled that item out, so it can't meet their request.": "บ้านนี้ระบุว่าชิ้นนี้ไม่เหมาะ จึงให้ยืมตามคำขอนี้ไม่ได้",
+  "text: That item is kept for someone who is waiting. Only the coordinator can lend out of turn.": "ชิ้นนี้กันไว้ให้บ้านที่รออยู่ เฉพาะผู้ประสานงานเท่านั้นที่ให้ยืมข้ามคิวได้"
 }

@@ -54,8 +54,14 @@ fn describe(event: Event) -> Text? {
 
 fn describe_change(ruled_out: [Thing], allowed: [Thing]) -> Text {
   var sentences = List<Text>()
-  if not ruled_out.is_empty() { sentences.push(say(:ruled_out(ruled_out.map(name_of).join(", ")))) }
-  if not allowed.is_empty() { sentences.push(say(:allowed(allowed.map(name_of).join(", ")))) }
+  if not ruled_out.is_empty() {
+    sentences.push(say(:ruled_out(ruled_out.map(name_of).join(", "))))
+  }
+
+  if not allowed.is_empty() {
+    sentences.push(say(:allowed(allowed.map(name_of).join(", "))))
+  }
+
   sentences.join(" ")
 }
 
@@ -74,8 +80,8 @@ table Say                                   | text: Literal? {
   returned(thing: Text)                     | `{thing} came back.`
   return_undone(thing: Text)                | `{thing} hadn't come back after all.`
   loan_canceled(thing: Text, day: Text)     | `The loan of {thing} on {day} was canceled as a mistake.`
-  ruled_out(things: Text) | `Ruled out: {things}.`
-  allowed(things: Text) | `Allowed again: {things}.`
+  ruled_out(things: Text)                   | `Ruled out: {things}.`
+  allowed(things: Text)                     | `Allowed again: {things}.`
 }
 
 Say is translated

@@ -6,7 +6,7 @@ import widgets/toasts
 import ../../share/days { village_date }
 import ../../src/account
 import ../../src/book { Note }
-import ../../src/lending { Choice, NewLoan }
+import ../../src/lending { Choice, NewLoan, Verdict }
 import ../../src/waiting { ShownRequest }
 import ./dates { day_text }
 import ./guarantee { Promise }
@@ -36,11 +36,19 @@ pub view LendDialog(household_id: Str, request: ShownRequest? = none, on.close) 
   </FormDialog>
 }
 
-// Those that are kept for someone else go last.
+// Those that may go today come first.
 fn in_order(shelf: [Choice]) -> List<Choice> {
   var choices: List<Choice> = shelf
   locale.sort_by(edit choices, choice => choice.thing.label)
-  choices.sorted_by(choice => (not choice.is_their_turn, Int(choice.thing.kind)))
+  choices.sorted_by(choice => (Int(choice.verdict), Int(choice.thing.kind)))
+}
+
+fn is_before_asking(choice: Choice, lent_on: Date?) -> Bool {
+  lent_on is some(day) and choice.asked_on is some(asked_on) and day < asked_on
+}
+
+fn verdict_on(choice: Choice, lent_on: Date?) -> Verdict {
+  if is_before_asking(choice, lent_on) { choice.verdict_if_earlier } else { choice.verdict }
 }
 
 view LendForm(household_id: Str, request_id: Text?, choices: [Choice], first: Choice, on.close) {
@@ -75,7 +83,16 @@ view LendForm(household_id: Str, request_id: Text?, choices: [Choice], first: Ch
         for choice in choices { <option value={choice.id}>{describe(choice)}</option> }
       </select>
     </label>
-    if @chosen?.is_their_turn == false { <OutOfTurn/> }
+    if choices.any(choice => verdict_on(choice, @day) != :may_go) {
+      <Verdicts choices={choices} lent_on={@day}/>
+    }
+    if @chosen is some(choice) {
+      match verdict_on(choice, @day) {
+        :may_go => {}
+        :kept => <OutOfTurn is_earlier={is_before_asking(choice, @day)}/>
+        :ruled_out => <p class="alert danger">{say(:ruled_out)}</p>
+      }
+    }
     <Field label={say(:lent_on)} name="lent_on" type="date" value={edit @day} required/>
     <NoteField/>
     if @chosen is some(choice) and @day is some(day) {
@@ -93,26 +110,50 @@ fn describe(choice: Choice) -> Text {
   }
 }
 
-view OutOfTurn() {
+view Verdicts(choices: [Choice], lent_on: Date?) {
+  <ul class="verdicts">
+    for choice in choices {
+      verdict = verdict_on(choice, lent_on)
+      <li>
+        <span>{name_of(choice.thing)}</span>
+        <span
+          class="badge"
+          class.success={verdict is :may_go}
+          class.warning={verdict is :kept}
+          class.danger={verdict is :ruled_out}
+        >
+          {say(:verdict(verdict))}
+        </span>
+      </li>
+    }
+  </ul>
+}
+
+view OutOfTurn(is_earlier: Bool) {
   live me = Server.account.me()
 
-  <p class="alert warning">{say(:kept)}</p>
+  <p class="alert warning">
+    {if is_earlier { say(:kept_if_earlier) } else { say(:kept) }}
+  </p>
   if @me?.is_coordinator == true {
     <label><input type="checkbox" name="is_out_of_turn"/>{say(:out_of_turn)}</label>
   }
 }
 
-table Say               | text: Literal? {
-  title                 | `Lend an item`
-  empty_shelf           | `There's nothing on the shelf just now. Put them on the waiting list instead.`
-  close                 | `Close`
-  item                  | `Item`
-  kept                  | `This is kept for someone who has waited longer.`
-  out_of_turn           | `Lend it out of turn`
-  lent_on               | `Lent on`
-  record                | `Record the loan`
-  recorded(until: Text) | `The loan is in the book, and guaranteed until {until}.`
-  still_waiting         | `They're still on the waiting list, since this loan is dated before the day that they asked.`
+table Say                   | text: Literal? {
+  title                     | `Lend an item`
+  empty_shelf               | `There's nothing on the shelf just now. Put them on the waiting list instead.`
+  close                     | `Close`
+  item                      | `Item`
+  kept                      | `This is kept for someone who is waiting.`
+  kept_if_earlier           | `A loan that's dated before they asked doesn't meet their request, and this is kept for those who are waiting.`
+  ruled_out                 | `This doesn't suit them, so it can't meet their request.`
+  verdict(verdict: Verdict) | `{verdict, select, may_go {May go} kept {Kept for the line} other {Ruled out}}`
+  out_of_turn               | `Lend it out of turn`
+  lent_on                   | `Lent on`
+  record                    | `Record the loan`
+  recorded(until: Text)     | `The loan is in the book, and guaranteed until {until}.`
+  still_waiting             | `They're still on the waiting list, since this loan is dated before the day that they asked.`
 }
 
 Say is translated

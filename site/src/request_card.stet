@@ -100,7 +100,7 @@ table Say                                  | text: Literal? {
   ask_oldest(volunteer: Text, label: Text) | `{volunteer} is to ask about {label}, whose guarantee has ended.`
   wait_until(day: Text)                    | `Nobody can be asked yet. The next guarantee ends on {day}.`
   wait                                     | `There's nobody to ask just now.`
-  nothing_suits | `Nothing that the village has suits them.`
+  nothing_suits                            | `Nothing that the village has suits them.`
   lend                                     | `Hand it over`
   withdraw                                 | `No longer needed`
   withdraw_question(name: Text)            | `Take {name} off the list?`
