@@ -131,13 +131,13 @@ dialog form > p { margin: 0 }
 .stock h3 a::after { content: ""; position: absolute; inset: 0 }
 .stock dl { display: flex; flex-wrap: wrap; gap: 0 .875rem; font-size: .875rem; color: var(--muted-foreground) }
 .stock dl > div { display: flex; flex-direction: row-reverse; align-items: baseline; gap: .25rem }
+.stock .unsuited { grid-column: 2; font-size: .875rem }
 .stock dt { color: inherit }
 .stock dd { margin: 0; font-size: 1.125rem; font-weight: 600 }
 
 /* ## The waiting list */
 
 .position { border: 2px solid; border-radius: 50%; font-size: 1.25rem; font-weight: 600 }
-.request .actions > button:only-child { flex-grow: 0; min-height: 0 }
 .step { display: flex; gap: .5rem }
 .step > svg { flex: none; margin-top: .2em }
 .line { display: grid; grid-template-columns: repeat(auto-fill, minmax(min(100%, 26rem), 1fr)); gap: 1rem 2.5rem }
@@ -145,6 +145,8 @@ dialog form > p { margin: 0 }
 .order h3 { color: var(--muted-foreground); font-size: .9375rem }
 .order li { flex-wrap: wrap; overflow-wrap: anywhere }
 .order li > div { flex: 1 1 13rem }
+
+.item-boxes { display: grid; gap: .625rem; overflow-wrap: anywhere }
 
 .verdicts { display: grid; gap: .375rem; margin: 0; padding: 0; font-size: .9375rem }
 .verdicts > li { display: flex; flex-wrap: wrap; justify-content: space-between; gap: 0 1rem; margin: 0 }

@@ -308,3 +308,95 @@ test "the hand-over shows which items may go on that date, and why the others ca
     expect tab.texts(css(".loan h3")) == ["Wheelchair WC-2"]
   })
 }
+
+// ## Lists on the page
+
+test "a volunteer rules items out when adding a request, seeing labels and notes" with test_tabs {
+  play(() => {
+    book = book_with(2)
+    book.set_condition(2, :retired)
+    _ = book.admin.send(Server.equipment.add(:wheelchair, ItemDetails {
+      label: "WC-3",
+      note: "Wide",
+    }))
+
+    _ = add_item(book.admin, "WK-1", :walker)
+    tab = book.malee.open_tab("/households/{book.home("Pim")}")
+    tab.click("Add to the waiting list")
+    tab.click("Folding bed")
+    expect tab.is_visible("The village has none of these to rule out.")
+    tab.click("Walker")
+    tab.click("WK-1")
+    tab.click("Wheelchair")
+    expect tab.texts(css(".item-boxes label")) == ["WC-1", "WC-3 · Wide"]
+    tab.click("WC-1")
+    tab.click("Add to the list")
+    expect tab.texts(css(".ruled-out")) == ["Ruled out: WC-1"]
+    expect tab.texts(css(".diary p"))
+      == ["Ruled out: Wheelchair WC-1.", "Began waiting for a wheelchair."]
+  })
+}
+
+test "and changes the list while it waits, which leaves a retired item on it" with test_tabs {
+  play(() => {
+    (book, (somchai, _)) = (book_with(3), invited("Somchai"))
+    _ = book.ask("Pim", [1, 3])
+    book.set_condition(3, :retired)
+    tab = book.malee.open_tab("/households/{book.home("Pim")}")
+    tab.click("Rule items out")
+    expect tab.is_checked("WC-1") and not tab.is_checked("WC-2")
+    tab.click("WC-1")
+    tab.click("WC-2")
+    tab.click("Save")
+    expect tab.texts(css(".ruled-out")) == ["Ruled out: WC-2, WC-3"]
+    expect tab.texts(css(".diary p"))[0]
+      == "Ruled out: Wheelchair WC-2. Allowed again: Wheelchair WC-1."
+
+    other = somchai.open_tab("/waiting")
+    expect other.texts(css(".request p"))
+      == ["Waiting since today", "There's one on the shelf for them."]
+    expect not other.is_visible("Rule items out")
+  })
+}
+
+test "a list that changes while its dialog is open isn't saved over" with test_tabs {
+  play(() => {
+    book = book_with(2)
+    (pim, tab) = (book.ask("Pim"), book.malee.open_tab("/waiting"))
+    tab.click("Rule items out")
+    tab.click("WC-1")
+    _ = book.admin.send(list_call(pim, [], book.ids([2])))
+    scenarios.wait(each(0s, 20s))
+    tab.click("Save")
+    expect book.first_list() == ["WC-2"] and tab.count(css("dialog")) == 1
+  })
+}
+
+test "the list says that nothing suits, and the coordinator's first screen counts that by kind"
+    with test_tabs {
+  play(() => {
+    book = book_with(2)
+    book.set_condition(2, :retired)
+    _ = (book.ask("Pim", [1]), book.ask("Noi"))
+    walker = add_item(book.admin, "WK-1", :walker)
+    for name in ["Pim", "Dao"] {
+      _ = book.malee.send(Server.requests.add(book.home(name), :walker, "", [walker]))
+    }
+
+    expect book.malee.open_tab("/waiting").texts(css("#wheelchair .step"))
+      == ["Nothing that the village has suits them.", "There's one on the shelf for them."]
+    expect book.malee.open_tab("/").count(css(".unsuited")) == 0
+    tab = book.admin.open_tab("/")
+    expect tab.texts(css(".stock h3, .unsuited")) == [
+      "Wheelchairs",
+      "1 request that nothing suits",
+      "Walkers",
+      "2 requests that nothing suits",
+      "Folding beds",
+    ]
+
+    _ = add_item(book.admin, "WC-3")
+    tab.reload()
+    expect tab.texts(css(".unsuited")) == ["2 requests that nothing suits"]
+  })
+}

@@ -201,6 +201,8 @@
   "site/src/request_card.Say.nothing_suits: Nothing that the village has suits them.": "หมู่บ้านไม่มีอุปกรณ์ที่เหมาะกับบ้านนี้",
   "site/src/request_card.Say.position: Number {number} in line": "คิวที่ {number}",
   "site/src/request_card.Say.ready: There's one on the shelf for them.": "มีอุปกรณ์ว่างให้บ้านนี้แล้ว",
+  "site/src/request_card.Say.rule_out: Rule items out": "ระบุชิ้นที่ไม่เหมาะ",
+  "site/src/request_card.Say.ruled_out: Ruled out: {labels}": "ชิ้นที่ไม่เหมาะ: {labels}",
   "site/src/request_card.Say.wait: There's nobody to ask just now.": "ตอนนี้ยังไม่มีบ้านให้ถาม",
   "site/src/request_card.Say.wait_until: Nobody can be asked yet. The next guarantee ends on {day}.": "ยังถามบ้านไหนไม่ได้ รายถัดไปจะครบระยะรับรองวันที่ {day}",
   "site/src/request_card.Say.waited: {days, plural, =0 {Waiting since today} one {Has waited # day} other {Has waited # days}}": "{days, plural, =0 {เริ่มรอวันนี้} other {รอมาแล้ว # วัน}}",
@@ -228,6 +230,10 @@
   "site/src/reset_screens.Say.sent: If that address has an account, a link is on its way. We send at most one every ten minutes. If your invitation has expired, ask to be invited again.": "หากอีเมลนี้มีบัญชีอยู่ ระบบจะส่งลิงก์ไปให้ โดยส่งได้สิบนาทีต่อครั้ง หากคำเชิญหมดอายุ กรุณาขอคำเชิญใหม่",
   "site/src/reset_screens.Say.set: Set password": "ตั้งรหัสผ่าน",
   "site/src/reset_screens.Say.sign_in: Sign in with it": "เข้าสู่ระบบด้วยรหัสผ่านนี้",
+  "site/src/ruling_out.Say.keeps_place: They keep their place in line. Any item that's added later counts as suiting them.": "บ้านนี้ยังอยู่ในคิวลำดับเดิม อุปกรณ์ที่เพิ่มเข้ามาภายหลังจะถือว่าเหมาะ",
+  "site/src/ruling_out.Say.legend: Tick any that won't suit": "ทำเครื่องหมายชิ้นที่ไม่เหมาะ",
+  "site/src/ruling_out.Say.no_items: The village has none of these to rule out.": "หมู่บ้านไม่มีอุปกรณ์ชนิดนี้ให้เลือก",
+  "site/src/ruling_out.Say.title: What doesn't suit them?": "ชิ้นไหนไม่เหมาะกับบ้านนี้",
   "site/src/sign_in.Say.again: Sign in again": "เข้าสู่ระบบอีกครั้ง",
   "site/src/sign_in.Say.email: Email": "อีเมล",
   "site/src/sign_in.Say.introduction: The village health volunteers' lending book. The coordinator can invite you.": "สมุดยืมอุปกรณ์ของ อสม. ขอคำเชิญได้จากผู้ประสานงาน",
@@ -237,6 +243,7 @@
   "site/src/sign_in.Say.title: Asking for the Wheelchair Back": "ขอรถเข็นคืน",
   "site/src/stock.Say.lent: lent": "ให้ยืมอยู่",
   "site/src/stock.Say.on_shelf: on the shelf": "ว่าง",
+  "site/src/stock.Say.unsuited: {count, plural, one {# request that nothing suits} other {# requests that nothing suits}}": "{count, plural, other {มี # คำขอที่ไม่มีอุปกรณ์เหมาะ}}",
   "site/src/stock.Say.waiting: waiting": "รอคิว",
   "site/src/today_screen.Say.add: Someone needs an item": "มีคนขอยืม",
   "site/src/today_screen.Say.first_steps: Starting the book": "เริ่มใช้สมุด",

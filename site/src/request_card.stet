@@ -1,5 +1,6 @@
 // One request on the waiting list, and what's being done about it.
 import icons { Icon }
+import locale
 import messages
 import widgets/dialog
 import ../../src/book { Kind }
@@ -9,6 +10,7 @@ import ./contact { ContactLines, HouseholdName }
 import ./dates { day_text }
 import ./kinds
 import ./lend_dialog { LendDialog }
+import ./ruling_out { ListDialog }
 
 // What a card's heading has to say, since the screen around it doesn't.
 pub type Title = household | kind | both
@@ -37,11 +39,20 @@ pub view RequestCard(request: ShownRequest, title: Title = :household) {
       <ContactLines contact={own.contact} volunteer={request.household.volunteer}/>
     }
     if not request.note.is_blank() { <p class="written">{request.note}</p> }
+    if not request.ruled_out.is_empty() {
+      <p class="ruled-out muted">{say(:ruled_out(labels(request)))}</p>
+    }
     <NextStep step={request.step}/>
     if request.household.own is some(own) {
       <RequestActions request={request} household_id={own.id} name={own.contact.name}/>
     }
   </li>
+}
+
+fn labels(request: ShownRequest) -> Text {
+  var sorted = request.ruled_out.map(item => item.label)
+  locale.sort_by(edit sorted, label => label)
+  sorted.join(", ")
 }
 
 view NextStep(step: ShownStep) {
@@ -69,6 +80,7 @@ fn describe_visit(borrowing: Borrowing) -> Text {
 
 view RequestActions(request: ShownRequest, household_id: Str, name: Str) {
   var is_lending = false
+  var is_ruling_out = false
 
   fn withdraw() {
     if await dialog.confirm(
@@ -84,10 +96,14 @@ view RequestActions(request: ShownRequest, household_id: Str, name: Str) {
     if request.step is :take_from_shelf {
       <button class="primary" on.click={@is_lending = true}>{say(:lend)}</button>
     }
+    <button on.click={@is_ruling_out = true}>{say(:rule_out)}</button>
     <button on.click={await withdraw()}>{say(:withdraw)}</button>
   </div>
   if @is_lending {
     <LendDialog household_id={household_id} request={request} on.close={@is_lending = false}/>
+  }
+  if @is_ruling_out {
+    <ListDialog request={request} on.close={@is_ruling_out = false}/>
   }
 }
 
@@ -102,6 +118,8 @@ table Say                                  | text: Literal? {
   wait                                     | `There's nobody to ask just now.`
   nothing_suits                            | `Nothing that the village has suits them.`
   lend                                     | `Hand it over`
+  ruled_out(labels: Text)                  | `Ruled out: {labels}`
+  rule_out                                 | `Rule items out`
   withdraw                                 | `No longer needed`
   withdraw_question(name: Text)            | `Take {name} off the list?`
   withdraw_detail                          | `If they ask again, they'll join the end of the line.`

@@ -7,9 +7,12 @@ import ../../src/households { ListedHousehold }
 import ../../src/requests
 import ./kinds { Picture }
 import ./layout { FormButtons, FormDialog, NoteField }
+import ./ruling_out { NewList }
 
 // With no `household_id`, the form asks which household it is.
 pub view RequestDialog(household_id: Text? = none, on.close) {
+  var chosen: Kind? = none
+
   <FormDialog title={say(:title)} on.close={on.close()}>
     // allow(unchecked-edit): It adds a request, and replaces nothing.
     <form
@@ -27,12 +30,13 @@ pub view RequestDialog(household_id: Text? = none, on.close) {
         <legend>{say(:kind)}</legend>
         for kind in Kind.all {
           <label class="kind-{kind.name}">
-            <input type="radio" name="kind" value={kind.name} required/>
+            <input type="radio" name="kind" value={kind.name} required on.change={@chosen = kind}/>
             <Picture kind={kind}/>
             {kinds.singular(kind)}
           </label>
         }
       </fieldset>
+      if @chosen is some(kind) { <NewList key={kind} kind={kind}/> }
       <NoteField label={say(:reason)}/>
       <FormButtons action={say(:add)} on.cancel={on.close()}/>
     </form>

@@ -4,7 +4,8 @@ import ../../src/book { Kind }
 import ../../src/equipment { ListedItem }
 import ./kinds { Tile }
 
-pub view Stock(kind: Kind, items: [ListedItem], waiting: Int) {
+// `unsuited` is how many requests nothing suits.
+pub view Stock(kind: Kind, items: [ListedItem], waiting: Int, unsuited: Int) {
   <li class="stock card">
     <Tile kind={kind}/>
     <h3><a href="/equipment#{kind.name}">{kinds.plural(kind)}</a></h3>
@@ -17,13 +18,15 @@ pub view Stock(kind: Kind, items: [ListedItem], waiting: Int) {
       </div>
       <div class.warning={waiting > 0}><dt>{say(:waiting)}</dt><dd>"{waiting}"</dd></div>
     </dl>
+    if unsuited > 0 { <p class="unsuited warning">{say(:unsuited(unsuited))}</p> }
   </li>
 }
 
-table Say  | text: Literal? {
-  lent     | `lent`
-  on_shelf | `on the shelf`
-  waiting  | `waiting`
+table Say              | text: Literal? {
+  lent                 | `lent`
+  on_shelf             | `on the shelf`
+  waiting              | `waiting`
+  unsuited(count: Int) | `{count, plural, one {# request that nothing suits} other {# requests that nothing suits}}`
 }
 
 Say is translated

@@ -19,6 +19,7 @@ view TodayScreen() at "/" in Shell {
   live ready = @requests.filter(
     request => request.step is :take_from_shelf and request.household.own is not none
   )
+  live unsuited = @requests.filter(request => @me.is_coordinator and request.step is :nothing_suits)
   var is_adding = false
   var answering: Visit? = none
 
@@ -60,6 +61,7 @@ view TodayScreen() at "/" in Shell {
           kind={kind}
           items={@items.filter(item => item.kind == kind)}
           waiting={@requests.count(request => request.kind == kind)}
+          unsuited={@unsuited.count(request => request.kind == kind)}
         />
       }
     </ul>
