@@ -91,7 +91,7 @@ pub data Loan {
 
 // What it takes to put a request back if the loan that met it is canceled. The id is its place in
 // line, and leads to its note.
-pub data MetRequest { id: Text, made_on: Date }
+pub data MetRequest { id: Text, made_on: Date, ruled_out: List<Text> = [] }
 
 pub data LoanIndexes { household: store.Index<Text>, item_out: store.Index<Text> }
 

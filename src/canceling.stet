@@ -10,6 +10,7 @@ import ./equipment
 import ./line
 import ./loans { Version }
 import ./promises
+import ./restoring { others, request_to_restore, restore }
 import ./rules
 import ./state { State }
 
@@ -68,8 +69,8 @@ export mutation cancel(
   claim if succeeds and (old db).loans.row(seen.value.version.id) is some(loan) {
     match seen.value.place {
       :regained(asked_on) => loan.met is some(met)
-        and db.requests.row(met.id)
-          == Request { household_id: loan.household_id, kind: loan.kind, made_on: asked_on }
+        and rules.is_place_for(db.requests.row(met.id), loan)
+        and db.requests.row(met.id)?.made_on == asked_on
       :kept => any id: Text { rules.is_place_for(db.requests.row(id), loan) }
       :not_waiting => every id: Text { not rules.is_place_for(db.requests.row(id), loan) }
     }
@@ -116,10 +117,13 @@ fn outcome(db: State, user: User, id: Str, loan: Loan) -> Outcome {
     }
   }
 
-  latest = others(db, id, loan).max_by(((_, other)) => other.guaranteed_until)
-  place: Place = if request_to_restore(db, user, id, loan) is some(met) {
+  rest = others(db, id, loan)
+  latest = rest.max_by(((_, other)) => other.guaranteed_until)
+  waiting = line.request_of(db, loan.kind, loan.household_id)
+  place: Place = if request_to_restore(db, user, id, loan) is some(met)
+      and not (waiting is some(earlier) and earlier <= met.id) {
     :regained(met.made_on)
-  } else if line.request_of(db, loan.kind, loan.household_id) is not none {
+  } else if waiting is not none {
     :kept
   } else {
     :not_waiting
@@ -130,48 +134,6 @@ fn outcome(db: State, user: User, id: Str, loan: Loan) -> Outcome {
     guaranteed_until: latest?.1.guaranteed_until,
     place,
   }
-}
-
-// The request that this loan met, unless it would have left the line by now anyway.
-fn request_to_restore(db: State, user: User, id: Str, loan: Loan) -> MetRequest? {
-  met = try loan.met
-  has_earlier_place =
-    line.request_of(db, loan.kind, loan.household_id) is some(place) and place <= met.id
-  is_settled = is_lent_since(db, id, loan, met) or has_withdrawn_since(db, user, id, loan)
-  if is_settled or has_earlier_place { none } else { met }
-}
-
-// A loan that's dated before the household asked wouldn't have met the request, so it doesn't
-// count.
-fn is_lent_since(db: State, id: Str, loan: Loan, met: MetRequest) -> Bool {
-  claim result == rules.is_lent_since(db, id, loan, met)
-
-  others(db, id, loan).any(((other_id, other)) => other_id > id and other.lent_on >= met.made_on)
-}
-
-fn has_withdrawn_since(db: State, user: User, id: Str, loan: Loan) -> Bool {
-  claim result == rules.has_withdrawn_since(db, id, loan)
-
-  entries = diary.since(db, user, loan.household_id, id)
-  entries.any(entry => entry.event is :request_withdrawn(kind) and kind == loan.kind)
-}
-
-// Under its old id, the request is in its old place. Any later one of the household's gives way.
-fn restore(edit db: State, loan: Loan, met: MetRequest) {
-  Loan { household_id, kind, .. } = loan
-  if db.requests.has(met.id) { panic("a request that's met leaves the line") }
-  if line.request_of(db, kind, household_id) is some(later) { db.requests.remove(later) }
-  if line.request_of(db, kind, household_id) is not none {
-    panic("a household has one place in each line")
-  }
-
-  db.requests.insert(met.id, Request { household_id, kind, made_on: met.made_on })
-}
-
-// The household's other loans of this kind.
-fn others(db: State, id: Str, loan: Loan) -> List<(Text, Loan)> {
-  all_loans = db.loans.all_with_key(it => it.household, loan.household_id).to_list()
-  all_loans.filter(((other_id, other)) => other_id != id and other.kind == loan.kind)
 }
 
 // Whether a continuing need was ever recorded on this loan.

@@ -118,6 +118,7 @@ fn request_met_by(db: State, loan: Loan) -> MetRequest? {
   claim if result is some(met) {
     rules.is_met_by(db.requests.row(met.id), loan)
       and db.requests.row(met.id)?.made_on == met.made_on
+      and db.requests.row(met.id)?.ruled_out == met.ruled_out
   } else {
     every id: Text { not rules.is_met_by(db.requests.row(id), loan) }
   }
@@ -126,7 +127,7 @@ fn request_met_by(db: State, loan: Loan) -> MetRequest? {
     waiting.household_id == loan.household_id and waiting.made_on <= loan.lent_on
   })
 
-  MetRequest { id, made_on: request.made_on }
+  MetRequest { id, made_on: request.made_on, ruled_out: request.ruled_out }
 }
 
 // Returns the item's kind, if the loan may be made as far as the household, the day and the item

@@ -305,7 +305,7 @@ pub fn requests_join_the_end(before: State, after: State) -> Bool {
 fn is_restored(before: State, after: State, id: Text, request: Request) -> Bool {
   not after.loans.all_changes(before.loans, (_, old_loan, new_loan) => {
     (some(loan), none) = (old_loan, new_loan) else return true
-    not (is_place_for(request, loan) and loan.met == MetRequest { id, made_on: request.made_on })
+    not (is_place_for(request, loan) and loan.met?.id == id and loan.met?.made_on == request.made_on)
   })
 }
 
@@ -320,7 +320,7 @@ pub fn loans_remember_requests(before: State, after: State) -> Bool {
     )
     before.requests.get(met.id) is some(request)
       and is_place_for(request, loan)
-      and request.made_on == met.made_on
+      and (request.made_on, request.ruled_out) == (met.made_on, met.ruled_out)
       and not after.requests.has(met.id)
   })
 }
@@ -336,7 +336,7 @@ pub fn canceling_moves_nobody_else(before: State, after: State) -> Bool {
   })
 }
 
-// The household is back in its place, or an earlier one, unless it has since withdrawn or been lent
+// The household is back in its place, or an earlier one, with its list, unless it has since withdrawn or been lent
 // another. The line is then left as it was.
 pub fn canceling_restores_requests(before: State, after: State) -> Bool {
   after.loans.all_changes(before.loans, (id, old_loan, new_loan) => {
@@ -344,13 +344,25 @@ pub fn canceling_restores_requests(before: State, after: State) -> Bool {
     if loan.met is some(met)
         and not is_lent_since(before, id, loan, met)
         and not has_withdrawn_since(before, id, loan) {
-      after.requests.all()
-        .keys()
-        .any(place => place <= met.id and is_place_for(after.requests.get(place), loan))
+      after.requests.all().keys().any(place => {
+        place <= met.id
+          and after.requests.get(place) is some(request)
+          and is_place_for(request, loan)
+          and keeps_lists(before, after, met.ruled_out, request)
+      })
     } else {
       after.requests.all_changes(before.requests, (_, _, _) => false)
     }
   })
+}
+
+// Whether this request rules out all that came back, and all that any request that it replaces did.
+fn keeps_lists(before: State, after: State, came_back: [Text], request: Request) -> Bool {
+  came_back.all(id => request.ruled_out.has(id))
+    and after.requests.all_changes(before.requests, (_, old_request, _) => {
+      was = old_request else return true
+      was.ruled_out.all(id => request.ruled_out.has(id))
+    })
 }
 
 pub fn is_lent_since(db: State, id: Text, loan: Loan, met: MetRequest) -> Bool {

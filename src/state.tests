@@ -529,7 +529,7 @@ fn lend_other(edit db: State) {
   for (id, request) in db.requests.all().to_list() {
     if request.household_id != "som" or request.kind != :wheelchair { continue }
     db.requests.remove(id)
-    loan.met = met(id)
+    loan.met = book.MetRequest { ..met(id), ruled_out: request.ruled_out }
   }
 
   db.loans.put("new", loan)
@@ -542,8 +542,12 @@ test "a loan remembers the request that it met" {
   before.requests.insert("1", request_for("som"))
   expect broken_rule("ann", before, db => {
     db.requests.remove("1")
-    remembered: book.MetRequest? =
-      each(none, some(met("0")), some(book.MetRequest { id: "1", made_on: day(1) }))
+    remembered: book.MetRequest? = each(
+      none,
+      some(met("0")),
+      some(book.MetRequest { id: "1", made_on: day(1) }),
+      some(book.MetRequest { ..met("1"), ruled_out: ["chair"] }),
+    )
     db.loans.put("new", Loan { ..loan_of("other", until: 90), met: remembered })
   }) == rule
 
@@ -611,4 +615,18 @@ test "a household gives up a later place for the earlier one, and nobody else mo
   } else {
     broken is none
   }
+}
+
+test "the request that comes back rules out whatever it did, and whatever a later one did" {
+  var before = after_a_hand_over()
+  change_loan(edit before, loan => { loan.met = book.MetRequest { ..met("2"), ruled_out: ["a"] } })
+  before.requests.insert("4", Request { ..request_for("som"), ruled_out: ["b"] })
+  ruled_out: List<Text> = each(["a", "b"], ["a"], ["b"])
+  broken = broken_rule("admin", before, db => {
+    cancel(edit db)
+    db.requests.put("2", Request { ..request_for("som"), ruled_out })
+    db.requests.remove("4")
+  })
+
+  expect if ruled_out.size == 2 { broken is none } else { broken == restoring_rule }
 }

@@ -1,0 +1,55 @@
+// Bringing back the request that a loan met.
+import server/backend { User }
+import ./book { Loan, MetRequest, Request }
+import ./diary
+import ./line
+import ./rules
+import ./state { State }
+
+// The request that this loan met, unless it would have left the line by now anyway.
+pub fn request_to_restore(db: State, user: User, id: Str, loan: Loan) -> MetRequest? {
+  met = try loan.met
+  is_settled = is_lent_since(db, id, loan, met) or has_withdrawn_since(db, user, id, loan)
+  if is_settled { none } else { met }
+}
+
+// A loan that's dated before the household asked wouldn't have met the request, so it doesn't
+// count.
+fn is_lent_since(db: State, id: Str, loan: Loan, met: MetRequest) -> Bool {
+  claim result == rules.is_lent_since(db, id, loan, met)
+
+  others(db, id, loan).any(((other_id, other)) => other_id > id and other.lent_on >= met.made_on)
+}
+
+fn has_withdrawn_since(db: State, user: User, id: Str, loan: Loan) -> Bool {
+  claim result == rules.has_withdrawn_since(db, id, loan)
+
+  entries = diary.since(db, user, loan.household_id, id)
+  entries.any(entry => entry.event is :request_withdrawn(kind) and kind == loan.kind)
+}
+
+// Under its old id, the request is in its old place. A household that's in line again keeps the
+// earlier place, and rules out whatever either request did.
+pub fn restore(edit db: State, loan: Loan, met: MetRequest) {
+  Loan { household_id, kind, .. } = loan
+  var place = met.id
+  var request = Request { household_id, kind, made_on: met.made_on, ruled_out: met.ruled_out }
+  if line.request_of(db, kind, household_id) is some(other_id) {
+    other = db.requests.get(other_id) else panic("it was just found")
+    db.requests.remove(other_id)
+    request.ruled_out += other.ruled_out.filter(id => not met.ruled_out.has(id))
+    if other_id <= place { (place, request.made_on) = (other_id, other.made_on) }
+  }
+
+  if line.request_of(db, kind, household_id) is not none {
+    panic("a household has one place in each line")
+  }
+
+  db.requests.insert(place, request)
+}
+
+// The household's other loans of this kind.
+pub fn others(db: State, id: Str, loan: Loan) -> List<(Text, Loan)> {
+  all_loans = db.loans.all_with_key(it => it.household, loan.household_id).to_list()
+  all_loans.filter(((other_id, other)) => other_id != id and other.kind == loan.kind)
+}
