@@ -4,10 +4,11 @@ import time { Date }
 import server/backend { Now, Tx, User }
 import ../share/days { period_end, village_date }
 import ./access
-import ./book { Event, Loan, Note, Thing }
+import ./book { Event, Loan, MetRequest, Note, Thing }
 import ./diary
 import ./equipment
 import ./guarantees
+import ./restoring
 import ./roles
 import ./state { State }
 
@@ -137,7 +138,8 @@ fn restart_period(db: State, loan: Loan, today: Date) -> Loan {
 }
 
 // A household may give an item back at any time, whether or not it was asked. One that
-// `needs_repair` isn't lent again until the coordinator says that it's mended.
+// `needs_repair` isn't lent again until the coordinator says that it's mended. If it
+// `did_not_suit`, the request that it met comes back, and rules it out.
 export mutation record_return(
   user: User,
   edit db: State,
@@ -145,20 +147,40 @@ export mutation record_return(
   seen: Seen<Version>,
   note: Note = "",
   needs_repair: Bool = false,
+  did_not_suit: Bool = false,
 ) {
-  loan = open_loan(db, user, seen)
-  event: Event = :returned(equipment.thing(db, loan.item_id))
-  save(
-    edit db,
-    edit tx,
-    seen,
-    Loan { ..loan, returned_on: village_date(tx.now) },
-    event,
-    note: note,
-  )
+  (loan, today) = (open_loan(db, user, seen), village_date(tx.now))
+  if did_not_suit {
+    var met = request_to_reopen(db, user, seen.value.id, loan, today) else fail calls.invalid(
+      "Their request can't come back now, so only an ordinary return can be recorded."
+    )
+    met.ruled_out.push(loan.item_id)
+    restoring.restore(edit db, loan, met)
+  }
+
+  thing = equipment.thing(db, loan.item_id)
+  event: Event = if did_not_suit { :did_not_suit(thing) } else { :returned(thing) }
+  save(edit db, edit tx, seen, Loan { ..loan, returned_on: today, did_not_suit }, event, note: note)
   if needs_repair {
     _ = db.items.update(loan.item_id, item => { item.condition = :in_repair })
   }
+}
+
+// Whether this loan's return could say that the item didn't suit. It depends on the household's
+// diary, so it isn't in the ShownLoan that every volunteer is sent.
+export query can_return_as_unsuited(user: User, db: State, now: Now, id: Text) -> Bool {
+  request_to_reopen(db, user, id, access.loan(db, user, id), village_date(now)) is not none
+}
+
+const days_to_try_an_item = 7
+
+// The request that would come back if this loan's item didn't suit.
+fn request_to_reopen(db: State, user: User, id: Str, loan: Loan, today: Date) -> MetRequest? {
+  if loan.returned_on is not none or time.days_between(loan.lent_on, today) > days_to_try_an_item {
+    return none
+  }
+
+  restoring.request_to_restore(db, user, id, loan)
 }
 
 // The household's returns that can still be undone.
@@ -179,6 +201,10 @@ export query returned_today(
 export mutation undo_return(user: User, edit db: State, edit tx: Tx, seen: Seen<Version>) {
   loan = access.loan(db, user, seen.value.id)
   seen.check_unchanged(Version { id: seen.value.id, revision: loan.revision })
+  if loan.did_not_suit {
+    fail calls.invalid("This came back because it didn't suit, which can't be undone.")
+  }
+
   if not can_undo_return(db, loan, village_date(tx.now)) {
     fail calls.invalid(
       "A return can only be undone on the same day, while the item is still on the shelf."
@@ -194,7 +220,7 @@ export mutation undo_return(user: User, edit db: State, edit tx: Tx, seen: Seen<
 }
 
 fn can_undo_return(db: State, loan: Loan, today: Date) -> Bool {
-  loan.returned_on == today and equipment.is_on_shelf(db, loan.item_id)
+  loan.returned_on == today and not loan.did_not_suit and equipment.is_on_shelf(db, loan.item_id)
 }
 
 // Whether the household has had this item on a newer loan, or with a later guarantee. Bringing the

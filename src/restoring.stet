@@ -1,4 +1,4 @@
-// Bringing back the request that a loan met.
+// Bringing back the request that a loan met, because the loan is canceled or its item didn't suit.
 import server/backend { User }
 import ./book { Loan, MetRequest, Request }
 import ./diary
@@ -6,9 +6,11 @@ import ./line
 import ./rules
 import ./state { State }
 
-// The request that this loan met, unless it would have left the line by now anyway.
+// The request that this loan met, unless it has come back once already, or would have left the line
+// by now anyway.
 pub fn request_to_restore(db: State, user: User, id: Str, loan: Loan) -> MetRequest? {
   met = try loan.met
+  if loan.did_not_suit { return none }
   is_settled = is_lent_since(db, id, loan, met) or has_withdrawn_since(db, user, id, loan)
   if is_settled { none } else { met }
 }

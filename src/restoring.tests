@@ -1,7 +1,13 @@
 // A request that comes back, with what it ruled out. Today is March 1, 2027.
+import calls { Seen }
 import server/scenarios { move_clock }
 import ./canceling { cancel_call, shown_outcome }
+import ./equipment { add_item }
+import ./lending { day }
+import ./loans { Version, seen_loan }
 import ./main { play }
+import ./people { invited }
+import ./requests { list_call }
 import ./suiting { Book, book_with }
 
 with scenarios
@@ -18,9 +24,8 @@ fn handed_over(days_ago: Int = 7) -> Book {
   book
 }
 
-// `place` counts from Pim's newest loan.
-fn cancel(book: Book, place: Int = 0) {
-  book.admin.send(cancel_call(shown_outcome(book.admin, book.home("Pim"), place)))
+fn cancel(book: Book) {
+  book.admin.send(cancel_call(shown_outcome(book.admin, book.home("Pim"))))
 }
 
 fn has_first_request_back(book: Book) -> Bool {
@@ -36,5 +41,101 @@ test "canceling a loan brings back its request's list, joined with a later reque
     expect book.steps() == ["Pim: shelf", "Noi: waits"] and has_first_request_back(book)
     expected: List<Text> = if asks_again { ["WC-2", "WC-3"] } else { ["WC-2"] }
     expect book.first_list() == expected
+  })
+}
+
+// ## It didn't suit after all
+
+pub fn unsuited_call(seen: Seen<Version>, needs_repair: Bool = false) -> calls.ExportCall<()> {
+  Server.loans.record_return(seen, "", needs_repair, true)
+}
+
+// This is for the first of Pim's loans that's out.
+fn return_as_unsuited(book: Book) {
+  book.malee.send(unsuited_call(seen_loan(book.malee, book.home("Pim"))))
+}
+
+test "the request comes back and rules the item out, the guarantee stays, and it can't be undone" {
+  play(() => {
+    book = handed_over()
+    version = seen_loan(book.malee, book.home("Pim")).value
+    return_as_unsuited(book)
+    expect book.steps() == ["Pim: waits", "Noi: shelf"] and has_first_request_back(book)
+    expect book.first_list() == ["WC-1", "WC-2"]
+    expect book.malee.send(Server.lending.choices(book.home("Pim")))[0].promised_until
+      == day("2027-05-23")
+
+    expect book.malee.send(Server.loans.returned_today(book.home("Pim"))).is_empty()
+    expect book.admin.send(Server.loans.undo_return(Seen.of(Version {
+      ..version,
+      revision: 2,
+    }))) fails e and e.message.contains("didn't suit, which can't be undone")
+  })
+}
+
+test "a household that has asked again keeps the first place, and rules out all three" {
+  play(() => {
+    book = handed_over()
+    _ = book.ask("Pim", [3], "again")
+    return_as_unsuited(book)
+    expect book.steps() == ["Pim: nothing suits", "Noi: shelf"] and has_first_request_back(book)
+    expect book.first_list() == ["WC-1", "WC-2", "WC-3"]
+  })
+}
+
+type Obstacle = eight_days | withdrew | lent_another | met_no_request
+
+test "otherwise only an ordinary return is possible" {
+  play(() => {
+    obstacle: Obstacle = each(:eight_days, :withdrew, :lent_another, :met_no_request)
+    var book = handed_over(days_ago: if obstacle is :eight_days { 8 } else { 7 })
+    book.chairs.push(add_item(book.admin, "WC-4"))
+    match obstacle {
+      :eight_days => {}
+      :withdrew => book.malee.send(Server.requests.withdraw(book.ask("Pim")))
+      :lent_another => book.lend_out_of_turn("Pim", 4)
+      :met_no_request => book.lend_out_of_turn("Dao", 4)
+    }
+
+    seen = seen_loan(book.malee, book.home(if obstacle is :met_no_request { "Dao" } else { "Pim" }))
+    expect not book.malee.send(Server.loans.can_return_as_unsuited(seen.value.id))
+    expect book.admin.send(unsuited_call(seen)) fails e
+      and e.message.contains("only an ordinary return")
+    book.malee.send(Server.loans.record_return(seen))
+    expect book.steps() == ["Noi: shelf"]
+  })
+}
+
+test "another volunteer can't say it or ask about it, and the item may need repair too" {
+  play(() => {
+    (book, (somchai, _)) = (handed_over(), invited("Somchai"))
+    seen = seen_loan(book.malee, book.home("Pim"))
+    expect somchai.send(Server.loans.can_return_as_unsuited(seen.value.id)) fails e
+      and e.kind is :forbidden
+    expect somchai.send(unsuited_call(seen)) fails e and e.kind is :forbidden
+    book.admin.send(unsuited_call(seen, needs_repair: true))
+    expect book.steps() == ["Pim: waits", "Noi: waits"]
+  })
+}
+
+test "a request comes back each time that an item doesn't suit" {
+  play(() => {
+    book = handed_over()
+    return_as_unsuited(book)
+    book.set_condition(3, :usable)
+    book.lend("Pim", 3)
+    return_as_unsuited(book)
+    expect has_first_request_back(book) and book.first_list() == ["WC-1", "WC-2", "WC-3"]
+  })
+}
+
+test "canceling the loan afterwards leaves the request as it now is" {
+  play(() => {
+    book = handed_over()
+    return_as_unsuited(book)
+    _ = book.malee.send(list_call(book.line()[0].id, book.ids([2, 1]), book.ids([1])))
+    expect shown_outcome(book.admin, book.home("Pim")).place is :kept
+    cancel(book)
+    expect has_first_request_back(book) and book.first_list() == ["WC-1"]
   })
 }

@@ -291,9 +291,34 @@ pub fn canceling_leaves_the_rest(before: State, after: State) -> Bool {
   })
 }
 
+// ## A return that says that the item didn't suit
+
+// It's recorded with the return, within 7 days of the loan, and in the diary. After that the loan
+// stays as it is.
+pub fn unsuited_returns_are_prompt_and_final(before: State, after: State, today: Date) -> Bool {
+  after.loans.all_changes(before.loans, (_, old_loan, new_loan) => {
+    loan = new_loan else return true
+    was = old_loan else return not loan.did_not_suit
+    if was.did_not_suit and was.returned_on is not none { return false }
+    if was.did_not_suit or not loan.did_not_suit { return true }
+    household_id = loan.household_id
+    was.returned_on is none
+      and loan.returned_on == today
+      and time.days_between(loan.lent_on, today) <= 7
+      and after.diary.count_under(household_id) > before.diary.count_under(household_id)
+      and after.diary.all_changes(before.diary, (_, _, entry) => event_of(entry) is some(:did_not_suit(_)))
+  })
+}
+
 // ## The line
 
-// The order of the ids is the order of the line. The one way back in is by canceling a loan.
+// The loan as it was, if this change cancels it or says that its item didn't suit.
+fn given_up(old_loan: Loan?, new_loan: Loan?) -> Loan? {
+  was = try old_loan
+  if new_loan is some(loan) and (was.did_not_suit or not loan.did_not_suit) { none } else { was }
+}
+
+// The order of the ids is the order of the line. The one way back in is by giving up a loan.
 pub fn requests_join_the_end(before: State, after: State) -> Bool {
   after.requests.all_changes(before.requests, (id, old_request, new_request) => {
     (none, some(request)) = (old_request, new_request) else return true
@@ -301,10 +326,10 @@ pub fn requests_join_the_end(before: State, after: State) -> Bool {
   })
 }
 
-// Whether this change cancels the loan that met this very request.
+// Whether this change gives up the loan that met this very request.
 fn is_restored(before: State, after: State, id: Text, request: Request) -> Bool {
   not after.loans.all_changes(before.loans, (_, old_loan, new_loan) => {
-    (some(loan), none) = (old_loan, new_loan) else return true
+    loan = given_up(old_loan, new_loan) else return true
     not (is_place_for(request, loan) and loan.met?.id == id and loan.met?.made_on == request.made_on)
   })
 }
@@ -326,9 +351,9 @@ pub fn loans_remember_requests(before: State, after: State) -> Bool {
 }
 
 // The line is in the order of its ids, so rows that are left alone keep their order.
-pub fn canceling_moves_nobody_else(before: State, after: State) -> Bool {
+pub fn giving_up_moves_nobody_else(before: State, after: State) -> Bool {
   after.loans.all_changes(before.loans, (_, old_loan, new_loan) => {
-    (some(loan), none) = (old_loan, new_loan) else return true
+    loan = given_up(old_loan, new_loan) else return true
     after.requests.all_changes(before.requests, (_, old_request, new_request) => {
       (old_request is none or is_place_for(old_request, loan))
         and (new_request is none or is_place_for(new_request, loan))
@@ -336,12 +361,15 @@ pub fn canceling_moves_nobody_else(before: State, after: State) -> Bool {
   })
 }
 
-// The household is back in its place, or an earlier one, with its list, unless it has since withdrawn or been lent
-// another. The line is then left as it was.
-pub fn canceling_restores_requests(before: State, after: State) -> Bool {
+// The household is back in its place, or an earlier one, with its list and any item that didn't suit.
+// If it has since withdrawn or been lent another, or the request has come back once already, the
+// loan can only be canceled, and the line is left as it was.
+pub fn giving_up_restores_requests(before: State, after: State) -> Bool {
   after.loans.all_changes(before.loans, (id, old_loan, new_loan) => {
-    (some(loan), none) = (old_loan, new_loan) else return true
+    loan = given_up(old_loan, new_loan) else return true
+    is_canceled = new_loan is none
     if loan.met is some(met)
+        and not loan.did_not_suit
         and not is_lent_since(before, id, loan, met)
         and not has_withdrawn_since(before, id, loan) {
       after.requests.all().keys().any(place => {
@@ -349,9 +377,10 @@ pub fn canceling_restores_requests(before: State, after: State) -> Bool {
           and after.requests.get(place) is some(request)
           and is_place_for(request, loan)
           and keeps_lists(before, after, met.ruled_out, request)
+          and (is_canceled or request.ruled_out.has(loan.item_id))
       })
     } else {
-      after.requests.all_changes(before.requests, (_, _, _) => false)
+      is_canceled and after.requests.all_changes(before.requests, (_, _, _) => false)
     }
   })
 }

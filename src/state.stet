@@ -201,16 +201,22 @@ pub State is saved_state.Stored {
     proved require kept_memories
 
     kept_order = tx.keeps_rule(
-      "canceling a loan moves nobody else in line",
-      rules.canceling_moves_nobody_else(before, after),
+      "a loan that's canceled or didn't suit moves nobody else in line",
+      rules.giving_up_moves_nobody_else(before, after),
     )
     proved require kept_order
 
     kept_restored = tx.keeps_rule(
-      "canceling a loan brings back the request that it met",
-      rules.canceling_restores_requests(before, after),
+      "a loan that's canceled or didn't suit brings back the request that it met",
+      rules.giving_up_restores_requests(before, after),
     )
     proved require kept_restored
+
+    kept_unsuited = tx.keeps_rule(
+      "an item only comes back as not suiting within 7 days, in the diary, and for good",
+      rules.unsuited_returns_are_prompt_and_final(before, after, village_date(tx.now)),
+    )
+    proved require kept_unsuited
 
     kept_returns = tx.keeps_rule(
       "a return is dated today, and can only be undone today",

@@ -563,7 +563,8 @@ fn after_a_hand_over() -> State {
   sample
 }
 
-const restoring_rule = "canceling a loan brings back the request that it met"
+const moving_rule = "a loan that's canceled or didn't suit moves nobody else in line"
+const restoring_rule = "a loan that's canceled or didn't suit brings back the request that it met"
 
 test "canceling a loan brings back the request that it met, and no other" {
   expect broken_rule("admin", after_a_hand_over(), db => cancel(edit db)) == restoring_rule
@@ -610,11 +611,7 @@ test "a household gives up a later place for the earlier one, and nobody else mo
     if is_another_moved { db.requests.put("5", request_for("pim")) }
   })
 
-  expect if is_another_moved {
-    broken == "canceling a loan moves nobody else in line"
-  } else {
-    broken is none
-  }
+  expect if is_another_moved { broken == moving_rule } else { broken is none }
 }
 
 test "the request that comes back rules out whatever it did, and whatever a later one did" {
@@ -629,4 +626,58 @@ test "the request that comes back rules out whatever it did, and whatever a late
   })
 
   expect if ruled_out.size == 2 { broken is none } else { broken == restoring_rule }
+}
+
+const unsuited_rule =
+  "an item only comes back as not suiting within 7 days, in the diary, and for good"
+
+fn handed_over_on(number: Int) -> State {
+  var sample = after_a_hand_over()
+  change_loan(edit sample, loan => { loan.lent_on = day(number) })
+  sample
+}
+
+fn return_as_unsuited(
+  edit db: State,
+  ruled_out: List<Text> = ["chair"],
+  event: book.Event = :did_not_suit(chair),
+) {
+  change_loan(edit db, loan => {
+    loan = Loan { ..loan, returned_on: day(100), did_not_suit: true }
+  })
+
+  db.requests.put("2", Request { ..request_for("som"), ruled_out })
+  write(edit db, event)
+}
+
+test "an item only comes back as not suiting within 7 days, in the diary, and for good" {
+  expect is_allowed("ann", handed_over_on(93), db => return_as_unsuited(edit db))
+  expect broken_rule("ann", handed_over_on(92), db => return_as_unsuited(edit db)) == unsuited_rule
+  expect broken_rule(
+    "ann",
+    handed_over_on(93),
+    db => return_as_unsuited(edit db, event: :returned(chair)),
+  ) == unsuited_rule
+
+  var before = handed_over_on(93)
+  return_as_unsuited(edit before)
+  expect broken_rule("admin", before, db => change_loan(edit db, loan => {
+    if each(true, false) { loan.returned_on = none } else { loan.did_not_suit = false }
+  })) == unsuited_rule
+}
+
+test "it's then ruled out by the request that it met, and nobody else moves" {
+  var before = handed_over_on(93)
+  expect broken_rule("ann", before, db => return_as_unsuited(edit db, ruled_out: []))
+    == restoring_rule
+  expect broken_rule("admin", before, db => {
+    return_as_unsuited(edit db)
+    db.requests.put("4", request_for("pim"))
+  }) == moving_rule
+
+  before.loans.insert("since", loan_of("other", until: 90))
+  expect broken_rule("ann", before, db => {
+    return_as_unsuited(edit db)
+    if each(true, false) { db.requests.remove("2") }
+  }) == restoring_rule
 }

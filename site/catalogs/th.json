@@ -43,6 +43,7 @@
   "site/src/diary_section.Say.add_note: Add note": "เพิ่มบันทึก",
   "site/src/diary_section.Say.allowed: Allowed again: {things}.": "กลับมาใช้ได้: {things}",
   "site/src/diary_section.Say.diary: Diary": "บันทึก",
+  "site/src/diary_section.Say.did_not_suit: {thing} came back because it didn't suit. It was ruled out, and they went back to their place in line.": "ได้รับ{thing} คืนเพราะไม่เหมาะ จึงระบุว่าชิ้นนี้ไม่เหมาะ และให้บ้านนี้กลับเข้าคิวลำดับเดิม",
   "site/src/diary_section.Say.lent: {thing} was lent on {day}, and guaranteed until {until}.": "ให้ยืม{thing} เมื่อ {day} รับรองให้ใช้ถึง {until}",
   "site/src/diary_section.Say.loan_canceled: The loan of {thing} on {day} was canceled as a mistake.": "ยกเลิกรายการยืม{thing} เมื่อ {day} เพราะบันทึกผิด",
   "site/src/diary_section.Say.no_entries: Nothing has been recorded yet.": "ยังไม่มีบันทึก",
@@ -389,5 +390,7 @@
   "text: You sign in with your organization's account, so you can't add another way to sign in.": "คุณเข้าสู่ระบบด้วยบัญชีของหน่วยงาน จึงเพิ่มวิธีเข้าสู่ระบบอื่นไม่ได้",
   "text: Choose among the items of that kind that aren't retired.": "กรุณาเลือกจากอุปกรณ์ชนิดนี้ที่ยังไม่เลิกใช้",
   "text: This household has ruled that item out, so it can't meet their request.": "บ้านนี้ระบุว่าชิ้นนี้ไม่เหมาะ จึงให้ยืมตามคำขอนี้ไม่ได้",
-  "text: That item is kept for someone who is waiting. Only the coordinator can lend out of turn.": "ชิ้นนี้กันไว้ให้บ้านที่รออยู่ เฉพาะผู้ประสานงานเท่านั้นที่ให้ยืมข้ามคิวได้"
+  "text: That item is kept for someone who is waiting. Only the coordinator can lend out of turn.": "ชิ้นนี้กันไว้ให้บ้านที่รออยู่ เฉพาะผู้ประสานงานเท่านั้นที่ให้ยืมข้ามคิวได้",
+  "text: Their request can't come back now, so only an ordinary return can be recorded.": "คำขอของบ้านนี้กลับเข้าคิวไม่ได้แล้ว จึงบันทึกได้เฉพาะการคืนตามปกติ",
+  "text: This came back because it didn't suit, which can't be undone.": "ชิ้นนี้คืนมาเพราะไม่เหมาะ จึงยกเลิกการคืนไม่ได้"
 }

@@ -46,6 +46,7 @@ fn describe(event: Event) -> Text? {
     :offer_withdrawn(thing) => say(:offer_withdrawn(name_of(thing)))
     :still_needed(thing, until) => say(:still_needed(name_of(thing), day_text(until)))
     :returned(thing) => say(:returned(name_of(thing)))
+    :did_not_suit(thing) => say(:did_not_suit(name_of(thing)))
     :return_undone(thing) => say(:return_undone(name_of(thing)))
     :loan_canceled(thing, lent_on) => say(:loan_canceled(name_of(thing), day_text(lent_on)))
     :list_changed(ruled_out, allowed) => describe_change(ruled_out, allowed)
@@ -78,6 +79,7 @@ table Say                                   | text: Literal? {
   offer_withdrawn(thing: Text)              | `{thing} is no longer marked as spare.`
   still_needed(thing: Text, until: Text)    | `{thing} is still needed, and guaranteed until {until}.`
   returned(thing: Text)                     | `{thing} came back.`
+  did_not_suit(thing: Text) | `{thing} came back because it didn't suit. It was ruled out, and they went back to their place in line.`
   return_undone(thing: Text)                | `{thing} hadn't come back after all.`
   loan_canceled(thing: Text, day: Text)     | `The loan of {thing} on {day} was canceled as a mistake.`
   ruled_out(things: Text)                   | `Ruled out: {things}.`
