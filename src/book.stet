@@ -73,7 +73,8 @@ pub data Household { contact: Contact }
 // loan's period began. Another loan may have given it a later one, so ask `guarantees.last_day`.
 // `offered_on` is when it said that it could spare the item. `was_needed` is whether a continuing
 // need was ever recorded on it, and is none if the loan was saved before that was kept.
-// `did_not_suit` says that it came back for that reason, and so gave back the request that it `met`.
+// `did_not_suit` says that it came back for that reason, and so gave back the request that it
+// `met`.
 //
 // A loan that's canceled is removed, so nothing can count it. Its story stays in the diary.
 pub data Loan {
@@ -91,8 +92,8 @@ pub data Loan {
   revision: Int = 1,  // This goes up with each change, so that a screen that's behind is noticed.
 }
 
-// What it takes to put a request back if the loan that met it is canceled or doesn't suit. The id is
-// its place in line, and leads to its note.
+// What it takes to put a request back if the loan that met it is canceled or doesn't suit. The id
+// is its place in line, and leads to its note.
 pub data MetRequest { id: Text, made_on: Date, ruled_out: List<Text> = [] }
 
 pub data LoanIndexes { household: store.Index<Text>, item_out: store.Index<Text> }

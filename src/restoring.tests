@@ -1,6 +1,7 @@
 // A request that comes back, with what it ruled out. Today is March 1, 2027.
 import calls { Seen }
-import server/scenarios { move_clock }
+import test_tabs { css }
+import server/scenarios { move_clock, wait }
 import ./canceling { cancel_call, shown_outcome }
 import ./equipment { add_item }
 import ./lending { day }
@@ -137,5 +138,59 @@ test "canceling the loan afterwards leaves the request as it now is" {
     expect shown_outcome(book.admin, book.home("Pim")).place is :kept
     cancel(book)
     expect has_first_request_back(book) and book.first_list() == ["WC-1"]
+  })
+}
+
+// ## The page
+
+const unsuited_box = "It didn't suit, and they still need one"
+
+test "the page says first that such a return can't be undone, and the diary tells of it"
+    with test_tabs {
+  play(() => {
+    book = handed_over()
+    tab = book.malee.open_tab("/households/{book.home("Pim")}")
+    tab.click("It came back")
+    tab.click(unsuited_box)
+    expect tab.texts(css("dialog .alert")) == [
+      "They go back to their place in line, with this item ruled out. This return can't be undone.",
+    ]
+    tab.type("Note (optional)", "The door is too narrow.")
+    tab.click("Record the return")
+
+    expect tab.is_visible("The return is in the book, and they're back in their place in line.")
+    expect tab.texts(css(".position")) == ["1"] and not tab.is_visible("That was a mistake")
+    expect tab.texts(css(".request p"))
+      == ["Has waited 28 days", "hip", "Ruled out: WC-1, WC-2", "There's nobody to ask just now."]
+    expect tab.texts(css(".diary p"))[..2] == [
+      "Wheelchair WC-1 came back because it didn't suit. It was ruled out, and they went back to their place in line.",
+      "The door is too narrow.",
+    ]
+  })
+}
+
+test "it isn't offered after 7 days" with test_tabs {
+  play(() => {
+    book = handed_over(days_ago: 8)
+    tab = book.malee.open_tab("/households/{book.home("Pim")}")
+    tab.click("It came back")
+    expect tab.is_visible("Record the return") and not tab.is_visible(unsuited_box)
+  })
+}
+
+test "if it stops being possible once it's ticked, nothing is saved until it's unticked"
+    with test_tabs {
+  play(() => {
+    book = handed_over()
+    tab = book.malee.open_tab("/households/{book.home("Pim")}")
+    tab.click("It came back")
+    tab.click(unsuited_box)
+    book.admin.send(Server.requests.withdraw(book.ask("Pim")))
+    wait(20s)
+    tab.click("Record the return")
+    expect tab.has_text(css("dialog"), "only an ordinary return can be recorded")
+    tab.click(unsuited_box)
+    tab.click("Record the return")
+    expect tab.is_visible("That was a mistake")
   })
 }

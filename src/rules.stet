@@ -306,7 +306,10 @@ pub fn unsuited_returns_are_prompt_and_final(before: State, after: State, today:
       and loan.returned_on == today
       and time.days_between(loan.lent_on, today) <= 7
       and after.diary.count_under(household_id) > before.diary.count_under(household_id)
-      and after.diary.all_changes(before.diary, (_, _, entry) => event_of(entry) is some(:did_not_suit(_)))
+      and after.diary.all_changes(
+        before.diary,
+        (_, _, entry) => event_of(entry) is some(:did_not_suit(_)),
+      )
   })
 }
 
@@ -330,7 +333,9 @@ pub fn requests_join_the_end(before: State, after: State) -> Bool {
 fn is_restored(before: State, after: State, id: Text, request: Request) -> Bool {
   not after.loans.all_changes(before.loans, (_, old_loan, new_loan) => {
     loan = given_up(old_loan, new_loan) else return true
-    not (is_place_for(request, loan) and loan.met?.id == id and loan.met?.made_on == request.made_on)
+    not (is_place_for(request, loan)
+      and loan.met?.id == id
+      and loan.met?.made_on == request.made_on)
   })
 }
 
@@ -361,9 +366,9 @@ pub fn giving_up_moves_nobody_else(before: State, after: State) -> Bool {
   })
 }
 
-// The household is back in its place, or an earlier one, with its list and any item that didn't suit.
-// If it has since withdrawn or been lent another, or the request has come back once already, the
-// loan can only be canceled, and the line is left as it was.
+// The household is back in its place, or an earlier one, with its list and any item that didn't
+// suit. If it has since withdrawn or been lent another, or the request has come back once already,
+// the loan can only be canceled, and the line is left as it was.
 pub fn giving_up_restores_requests(before: State, after: State) -> Bool {
   after.loans.all_changes(before.loans, (id, old_loan, new_loan) => {
     loan = given_up(old_loan, new_loan) else return true

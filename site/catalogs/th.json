@@ -138,8 +138,11 @@
   "site/src/lend_dialog.Say.still_waiting: They're still on the waiting list, since this loan is dated before the day that they asked.": "บ้านนี้ยังอยู่ในคิวรอยืม เพราะวันที่ยืมอยู่ก่อนวันที่มาขอ",
   "site/src/lend_dialog.Say.title: Lend an item": "ให้ยืมอุปกรณ์",
   "site/src/lend_dialog.Say.verdict: {verdict, select, may_go {May go} kept {Kept for the line} other {Ruled out}}": "{verdict, select, may_go {ให้ยืมได้} kept {กันไว้ให้คิว} other {ไม่เหมาะ}}",
+  "site/src/loan_actions.Say.back_in_line: The return is in the book, and they're back in their place in line.": "บันทึกการคืนแล้ว บ้านนี้กลับเข้าคิวลำดับเดิมแล้ว",
   "site/src/loan_actions.Say.came_back: It came back": "ได้คืนแล้ว",
   "site/src/loan_actions.Say.could_spare: Could spare it": "ยินดีคืน",
+  "site/src/loan_actions.Say.did_not_suit: It didn't suit, and they still need one": "ชิ้นนี้ไม่เหมาะ และบ้านนี้ยังต้องการอยู่",
+  "site/src/loan_actions.Say.for_good: They go back to their place in line, with this item ruled out. This return can't be undone.": "บ้านนี้จะกลับเข้าคิวลำดับเดิม โดยระบุว่าชิ้นนี้ไม่เหมาะ การคืนแบบนี้ยกเลิกไม่ได้",
   "site/src/loan_actions.Say.need_recorded: They keep it, and it's guaranteed until {until}.": "ใช้ต่อได้ รับรองให้ใช้ถึง {until}",
   "site/src/loan_actions.Say.needed: {thing} is still needed": "ยังต้องใช้{thing}",
   "site/src/loan_actions.Say.needs_repair: It needs repair before it's lent again": "ต้องซ่อมก่อนให้ยืมต่อ",

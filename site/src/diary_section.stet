@@ -79,7 +79,7 @@ table Say                                   | text: Literal? {
   offer_withdrawn(thing: Text)              | `{thing} is no longer marked as spare.`
   still_needed(thing: Text, until: Text)    | `{thing} is still needed, and guaranteed until {until}.`
   returned(thing: Text)                     | `{thing} came back.`
-  did_not_suit(thing: Text) | `{thing} came back because it didn't suit. It was ruled out, and they went back to their place in line.`
+  did_not_suit(thing: Text)                 | `{thing} came back because it didn't suit. It was ruled out, and they went back to their place in line.`
   return_undone(thing: Text)                | `{thing} hadn't come back after all.`
   loan_canceled(thing: Text, day: Text)     | `The loan of {thing} on {day} was canceled as a mistake.`
   ruled_out(things: Text)                   | `Ruled out: {things}.`

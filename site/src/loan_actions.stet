@@ -44,16 +44,32 @@ pub view LoanActions(loan: ShownLoan, is_visit: Bool = false, on.answering: Bool
 }
 
 view ReturnDialog(loan: ShownLoan, decision: calls.deciding_on<Version>, on.close) {
+  live can_be_unsuited = Server.loans.can_return_as_unsuited(loan.version.id)
+  var did_not_suit = false
+
   <FormDialog title={say(:returned(name_of(loan.thing)))} on.close={on.close()}>
     <form
       on.submit={
         await Server.loans.record_return(decision.seen, form)
-        toasts.show(say(:return_recorded), kind: :success)
+        toasts.show(
+          if @did_not_suit { say(:back_in_line) } else { say(:return_recorded) },
+          kind: :success,
+        )
         await on.close()
       }
     >
       <NoteField/>
       <label><input type="checkbox" name="needs_repair"/>{say(:needs_repair)}</label>
+
+      // A box that's ticked stays, so that it's refused and doesn't become an ordinary return
+      // unseen.
+      if @can_be_unsuited == true or @did_not_suit {
+        <label>
+          <input type="checkbox" name="did_not_suit" checked={edit @did_not_suit}/>
+          {say(:did_not_suit)}
+        </label>
+      }
+      if @did_not_suit { <p class="alert warning">{say(:for_good)}</p> }
       <FormButtons action={say(:record_return)} on.cancel={on.close()}/>
     </form>
   </FormDialog>
@@ -107,6 +123,9 @@ table Say                     | text: Literal? {
   came_back                   | `It came back`
   returned(thing: Text)       | `{thing} came back`
   needs_repair                | `It needs repair before it's lent again`
+  did_not_suit                | `It didn't suit, and they still need one`
+  for_good                    | `They go back to their place in line, with this item ruled out. This return can't be undone.`
+  back_in_line                | `The return is in the book, and they're back in their place in line.`
   record_return               | `Record the return`
   return_recorded             | `The return is in the book. Please thank them.`
   returned_today(thing: Text) | `{thing} came back today.`
