@@ -9,12 +9,12 @@ import ./book { Condition, Contact, Kind }
 import ./canceling { Outcome, Place }
 import ./equipment { ItemDetails, add_item }
 import ./households
-import ./lending { NewLoan }
+import ./lending { NewLoan, Verdict }
 import ./loans { Version }
 import ./main { play }
 import ./people { invited }
 import ./periods
-import ./requests { add_request }
+import ./requests { add_request, list_call }
 import ./waiting
 
 type Who = Int where 0 <= it <= 4    // a household
@@ -24,11 +24,18 @@ type FewDays = Int where 1 <= it <= 6
 // Who records it, from the side of the household that it's about.
 type By = own_volunteer | coordinator | other_volunteer
 
-type Answer = offers | takes_back_offer | still_needs | gives_back | gives_back_broken
+type Answer =
+  | offers
+  | takes_back_offer
+  | still_needs
+  | gives_back
+  | gives_back_broken
+  | did_not_suit
 
 type Happening =
   | borrows(By, Who, Which, days_ago: FewDays, is_out_of_turn: Bool)
   | needs_one(By, Who, like: Which)
+  | rules_out_or_allows(By, place: Which, Which)
   | stops_waiting(By, place: Which)
   | answers(By, Which, Answer)
   | return_is_undone(By, latest_but: Which)
@@ -45,9 +52,10 @@ const kinds: List<Kind> = [:wheelchair, :wheelchair, :wheelchair, :walker, :walk
 // ## The model
 
 // `number` counts up, in the order that households asked.
-data Asking { number: Int, day: Int, id: Text }
+data Asking { number: Int, day: Int, id: Text, ruled_out: List<Which> = [] }
 
-// `met` is the request that it met, until the household withdraws from that line.
+// `met` is the request that it met, until that comes back or the household withdraws from that
+// line.
 data ModelLoan {
   who: Who,
   item: Which,
@@ -56,6 +64,7 @@ data ModelLoan {
   is_spare: Bool = false,
   returned_on: Int? = none,
   was_needed: Bool = false,
+  did_not_suit: Bool = false,
   met: Asking? = none,
 }
 
@@ -78,13 +87,47 @@ fn Model.is_on_shelf(self, item: Which) -> Bool {
   @conditions[item] is :usable and @loan_of(item) is none
 }
 
-fn Model.shelf_size(self, kind: Kind) -> Int {
-  var count = 0
-  for item in 0..6 {
-    if kinds[item] == kind and @is_on_shelf(item) { count += 1 }
+const all_items: List<Which> = [0, 1, 2, 3, 4, 5]
+
+fn Model.shelf(self, kind: Kind) -> List<Which> {
+  all_items.filter(item => kinds[item] == kind and @is_on_shelf(item))
+}
+
+fn Model.asking(self, who: Who, kind: Kind) -> Asking {
+  @askings[@line.find((who, kind)) else never]
+}
+
+// This tries every arrangement.
+fn Model.can_each_have_one(self, households: [Who], kind: Kind, shelf: [Which]) -> Bool {
+  who = households.first() else return true
+  shelf.any(item => {
+    not @asking(who, kind).ruled_out.has(item)
+      and @can_each_have_one(households[1..], kind, shelf.filter(other => other != item))
+  })
+}
+
+fn Model.met_by(self, shelf: [Which], waiting: [Who], kind: Kind) -> List<Who> {
+  var met = List<Who>()
+  for who in waiting {
+    if @can_each_have_one(met + [who], kind, shelf) { met.push(who) }
   }
 
-  count
+  met
+}
+
+fn Model.verdict(self, who: Who, item: Which, lent_on: Int) -> Verdict {
+  kind = kinds[item]
+  meets_request = @line.has((who, kind)) and lent_on >= @asking(who, kind).day
+  if meets_request and @asking(who, kind).ruled_out.has(item) { return :ruled_out }
+
+  left = @waiting_for(kind).filter(other => other != who or not meets_request)
+  met_before = @met_by(@shelf(kind), @waiting_for(kind), kind)
+  met_after = @met_by(@shelf(kind).filter(other => other != item), left, kind)
+  if left.any(other => met_before.has(other) and not met_after.has(other)) {
+    :kept
+  } else {
+    :may_go
+  }
 }
 
 fn Model.waiting_for(self, kind: Kind) -> List<Who> {
@@ -111,20 +154,42 @@ fn Model.in_order_of_asking(self, kind: Kind) -> List<ModelLoan> {
   )
 }
 
-// What each request should point to: "shelf", an item's label, or "wait".
+// What each request should point to, in the words of `outline`.
 fn Model.steps(self, kind: Kind) -> List<Text> {
   var left = @in_order_of_asking(kind), steps = List<Text>()
-  for i, who in @waiting_for(kind) {
-    if i < @shelf_size(kind) {
+  met = @met_by(@shelf(kind), @waiting_for(kind), kind)
+  for who in @waiting_for(kind) {
+    ruled_out = @asking(who, kind).ruled_out
+    suiting = all_items.filter(item => kinds[item] == kind and not ruled_out.has(item))
+    if met.has(who) {
       steps.push("shelf")
-    } else if left.find_where(loan => loan.who != who) is some(at) {
+    } else if left.find_where(loan => loan.who != who and suiting.has(loan.item)) is some(at) {
       steps.push(labels[left.remove(at).item])
+    } else if not ruled_out.is_empty() and suiting.all(item => @conditions[item] is :retired) {
+      steps.push("nothing suits")
     } else {
-      steps.push("wait")
+      kept = @loans.filter(
+        loan => suiting.has(loan.item) and loan.returned_on is none and not loan.is_spare
+      )
+      days = kept.map(loan => @last_safe_day(loan.who, kind, loan.last_safe_day))
+      steps.push(
+        days.filter(day => day >= @today).min().map(day => "until {date(day)}") else "wait"
+      )
     }
   }
 
   steps
+}
+
+// The request that this loan would bring back, if it were canceled or didn't suit.
+fn Model.request_behind(self, at: Int) -> Asking? {
+  loan = @loans[at]
+  met = try loan.met
+  is_lent_another = @loans[at + 1..].any(later => {
+    (later.who, kinds[later.item]) == (loan.who, kinds[loan.item]) and later.lent_on >= met.day
+  })
+
+  if is_lent_another { none } else { met }
 }
 
 // A household's name, if this person may see it. The volunteers are 0 and 1, and the coordinator 2.
@@ -171,13 +236,10 @@ fn borrow(
     is_out_of_turn,
   })
 
-  (user, waiting) = (copy real.people[model.person(by, who)], model.waiting_for(kind))
-  meets_request = model.line.find((who, kind)) is some(at) and lent_on >= model.askings[at].day
-  ahead = if meets_request { waiting.find(who) else never } else { waiting.size }
-  is_their_turn = ahead < model.shelf_size(kind)
+  (user, verdict) = (copy real.people[model.person(by, who)], model.verdict(who, item, lent_on))
   if by is :other_volunteer
       or not model.is_on_shelf(item)
-      or not (is_their_turn or (by is :coordinator and is_out_of_turn)) {
+      or not (verdict is :may_go or (verdict is :kept and by is :coordinator and is_out_of_turn)) {
     expect user.send(call) fails e and e.kind is :forbidden | :invalid
     return
   }
@@ -211,6 +273,31 @@ fn join_line(edit model: Model, real: Real, by: By, who: Who, kind: Kind) {
   model.line.push((who, kind))
   model.askings.push(Asking { number: model.asked_so_far, day: model.today, id })
   model.asked_so_far += 1
+}
+
+fn rejoin_line(edit model: Model, who: Who, kind: Kind, take met: Asking) {
+  if model.line.find((who, kind)) is some(later_place) {
+    met.ruled_out += model.askings[later_place].ruled_out.filter(it => not met.ruled_out.has(it))
+    leave_line(edit model, later_place)
+  }
+
+  ahead = model.askings.count(other => other.number < met.number)
+  model.line.insert(ahead, (who, kind))
+  model.askings.insert(ahead, met)
+}
+
+// This does nothing if nobody has that place.
+fn rule_out_or_allow(edit model: Model, real: Real, by: By, place: Int, item: Which) {
+  (who, kind) = model.line.get(place) else return
+  Asking { id, ruled_out: was, .. } = copy model.askings[place]
+  now = if was.has(item) { was.filter(other => other != item) } else { was + [item] }
+  shown = real.admin().send(Server.waiting.requests()).first_where(it => it.id == id) else never
+  call = list_call(id, shown.ruled_out.map(it => it.id), now.map(it => real.item_ids[it]))
+  is_allowed =
+    by is not :other_volunteer and kinds[item] == kind and model.conditions[item] != :retired
+  if sends(real.people[model.person(by, who)], call, is_allowed) {
+    model.askings[place].ruled_out = now
+  }
 }
 
 // Expects the call to succeed if it's allowed, and to be turned down otherwise. Returns
@@ -257,6 +344,15 @@ fn answer(edit model: Model, edit real: Real, by: By, item: Which, said: Answer)
       loan.returned_on = model.today
       if is_broken { model.conditions[item] = :in_repair }
     }
+    :did_not_suit => {
+      comes_back = if model.today - loan.lent_on <= 7 { model.request_behind(at) } else { none }
+      call = Server.loans.record_return(seen, "", false, true)
+      if not sends(user, call, is_theirs and comes_back is not none) { return }
+      var met = comes_back else never
+      met.ruled_out.push(item)
+      rejoin_line(edit model, loan.who, kinds[item], met)
+      loan = ModelLoan { ..loan, returned_on: model.today, did_not_suit: true, met: none }
+    }
   }
 
   model.loans[at] = loan
@@ -275,6 +371,7 @@ fn undo_return(edit model: Model, edit real: Real, by: By, latest_but: Int) {
   loan = copy model.loans[at]
   is_allowed = by is not :other_volunteer
     and loan.returned_on == model.today
+    and not loan.did_not_suit
     and model.is_on_shelf(loan.item)
     and not model.loans[at + 1..].any(later => (later.who, later.item) == (loan.who, loan.item))
   call = Server.loans.undo_return(Seen.of(real.versions[at]))
@@ -293,15 +390,7 @@ fn cancel(edit model: Model, edit real: Real, by: By, latest_but: Int) {
   var rest = copy model.loans
   _ = rest.remove(at)
 
-  var comes_back = loan.met
-  for later in rest[at..] {
-    if (later.who, kinds[later.item]) == (who, kind)
-        and loan.met is some(met)
-        and later.lent_on >= met.day {
-      comes_back = none
-    }
-  }
-
+  comes_back = model.request_behind(at)
   place: Place = match comes_back {
     some(met) => :regained(date(met.day))
     none => if model.line.has((who, kind)) { :kept } else { :not_waiting }
@@ -318,11 +407,7 @@ fn cancel(edit model: Model, edit real: Real, by: By, latest_but: Int) {
 
   model.loans = rest
   _ = real.versions.remove(at)
-  met = comes_back else return
-  if model.line.find((who, kind)) is some(later_place) { leave_line(edit model, later_place) }
-  ahead = model.askings.count(other => other.number < met.number)
-  model.line.insert(ahead, (who, kind))
-  model.askings.insert(ahead, met)
+  if comes_back is some(met) { rejoin_line(edit model, who, kind, met) }
 }
 
 fn happen(edit model: Model, edit real: Real, happening: Happening) {
@@ -330,6 +415,7 @@ fn happen(edit model: Model, edit real: Real, happening: Happening) {
     :borrows(by, who, item, days_ago, is_out_of_turn) =>
       borrow(edit model, edit real, by, who, item, model.today - days_ago + 1, is_out_of_turn)
     :needs_one(by, who, like) => join_line(edit model, real, by, who, kinds[like])
+    :rules_out_or_allows(by, place, item) => rule_out_or_allow(edit model, real, by, place, item)
     :stops_waiting(by, place) => if model.line.get(place) is some((who, kind)) {
       call = Server.requests.withdraw(model.askings[place].id)
       if sends(real.people[model.person(by, who)], call, by is not :other_volunteer) {
@@ -393,8 +479,14 @@ fn compare(model: Model, user: TestClient, person: Int) {
       == model.waiting_for(kind).map(who => model.name_for(person, who))
     expect line.map(request => (request.id, request.days_waited))
       == model.waiting_for(kind).map(who => {
-        asking = model.askings[model.line.find((who, kind)) else never]
+        asking = model.asking(who, kind)
         (asking.id, model.today - asking.day)
+      })
+
+    expect line.map(request => request.ruled_out.map(it => it.label).sorted())
+      == model.waiting_for(kind).map(who => {
+        may_see = model.name_for(person, who) is not none
+        model.asking(who, kind).ruled_out.filter(_ => may_see).map(item => labels[item]).sorted()
       })
 
     expect line.map(request => outline(request.step)) == model.steps(kind)
@@ -420,13 +512,22 @@ fn compare(model: Model, user: TestClient, person: Int) {
   }
 }
 
+fn compare_hand_over(model: Model, real: Real, who: Who) {
+  choices = real.admin().send(Server.lending.choices(real.homes[who]))
+  expect choices.map(it => (it.thing.label, it.verdict, it.verdict_if_earlier))
+    == all_items.filter(item => model.is_on_shelf(item)).map(item => {
+      (labels[item], model.verdict(who, item, model.today), model.verdict(who, item, -1))
+    })
+}
+
 fn name_in(household: access.ShownHousehold) -> Text? { household.own?.contact.name }
 
 fn outline(step: waiting.ShownStep) -> Text {
   match step {
     :take_from_shelf => "shelf"
     :ask(borrowing) => borrowing.loan.thing.label
-    :wait(_) => "wait"
+    :wait(some(day)) => "until {day}"
+    :wait(none) => "wait"
     :nothing_suits => "nothing suits"
   }
 }
@@ -472,6 +573,7 @@ fn play_out(happenings: [Happening]) {
     for i, happening in opening + happenings {
       happen(edit model, edit real, happening)
       compare(model, real.people[i % 3], i % 3)
+      compare_hand_over(model, real, Who.of(i % 5) else never)
     }
   })
 }
@@ -480,6 +582,40 @@ test "the server does what the model does, after every step" (happenings: [Happe
     with scenarios {
   set_time_limit(5m)
   play_out(happenings)
+}
+
+type Chair = Int where 0 <= it <= 2
+
+// Generated months seldom have a shelf to share out. These are all about wheelchairs, and are
+// mostly allowed.
+type Fitting =
+  | asks(Who)
+  | changes_list(place: Who, Chair)
+  | is_lent(Who, Chair, is_out_of_turn: Bool)
+  | comes_back(Chair, did_not_suit: Bool)
+  | is_canceled(latest_but: Chair)
+  | days_pass(FewDays)
+
+fn as_happening(fitting: Fitting) -> Happening {
+  match fitting {
+    :asks(who) => :needs_one(:own_volunteer, who, 0)
+    :changes_list(place, chair) => :rules_out_or_allows(:own_volunteer, place, chair)
+    :is_lent(who, chair, is_out_of_turn) => :borrows(:coordinator, who, chair, 1, is_out_of_turn)
+    :comes_back(chair, true) => :answers(:own_volunteer, chair, :did_not_suit)
+    :comes_back(chair, false) => :answers(:own_volunteer, chair, :gives_back)
+    :is_canceled(latest_but) => :loan_is_canceled(:coordinator, latest_but)
+    :days_pass(days) => :days_pass(days)
+  }
+}
+
+test "they agree on which wheelchairs suit whom" (fittings: [Fitting; 50]) with scenarios {
+  set_time_limit(5m)
+  start: List<Fitting> = [
+    :comes_back(0, false), :comes_back(1, false), :comes_back(2, false),
+    :asks(0), :asks(1), :changes_list(0, 2), :changes_list(1, 0),
+  ]
+
+  play_out((start + fittings).map(as_happening))
 }
 
 // Generated months seldom have two returns of one item on the same day.
@@ -518,6 +654,8 @@ test "they agree on which requests come back" with scenarios {
     [:borrows(:own_volunteer, 4, 1, 1, false)],
     [:answers(:own_volunteer, 0, :offers), :answers(:own_volunteer, 0, :still_needs)],
     [:answers(:own_volunteer, 0, :gives_back), :days_pass(4)],
+    [:answers(:own_volunteer, 0, :did_not_suit), :rules_out_or_allows(:own_volunteer, 0, 0)],
+    [:answers(:own_volunteer, 0, :did_not_suit), :borrows(:own_volunteer, 3, 1, 1, false)],
   )
 
   hand_over: List<Happening> = [

@@ -12,7 +12,9 @@ import ./lending { lend_to, loan_call }
 import ./loans { seen_loan }
 import ./main { play }
 import ./people { invited }
-import ./requests { add_request }
+import ./requests { add_request, list_call }
+import ./restoring { unsuited_call }
+import ./suiting { book_with }
 import ./waiting
 
 with scenarios
@@ -113,6 +115,56 @@ test "a household that asks again while its loan is being canceled has just its 
       })
 
       expect ann.send(Server.waiting.requests()).map(request => request.id) == line
+    })
+  })
+}
+
+test "of two changes to a list and a hand-over at once, one is recorded" {
+  play(() => {
+    simulate(only: [], () => {
+      book = book_with(2)
+      pim = book.ask("Pim")
+      replies = tasks.map_index(3, i => match i {
+        0 => book.malee.post_call(list_call(pim, [], book.ids([1])))
+        1 => book.admin.post_call(list_call(pim, [], book.ids([1, 2])))
+        else => book.malee.post_call(loan_call(book.home("Pim"), book.chairs[0]))
+      })
+
+      expect replies.count(reply => reply.status() < 300) == 1
+      winner = replies.find_where(reply => reply.status() < 300) else never
+      expect book.line().map(request => request.ruled_out.size) == [[1], [2], []][winner]
+    })
+  })
+}
+
+test "two loans that are each in turn, but not both, never leave a third household without" {
+  play(() => {
+    simulate(only: [], () => {
+      book = book_with(3)
+      _ = (book.ask("Pim"), book.ask("Noi"), book.ask("Dao", [3]))
+      homes = [book.home("Pim"), book.home("Noi")]
+      replies = tasks.map_index(2, i => book.malee.post_call(loan_call(homes[i], book.chairs[i])))
+      expect replies.count(reply => reply.status() < 300) == 1
+      expect book.steps()[1] == "Dao: shelf"
+    })
+  })
+}
+
+test "of a canceling and a return that didn't suit at once, one brings the request back" {
+  play(() => {
+    simulate(only: [], () => {
+      book = book_with(1)
+      (line, pim) = ([book.ask("Pim"), book.ask("Noi")], book.home("Pim"))
+      book.lend("Pim", 1)
+      (seen, shown) = (seen_loan(book.malee, pim), shown_outcome(book.admin, pim))
+      replies = tasks.map_index(2, i => match i {
+        0 => book.malee.post_call(unsuited_call(seen))
+        else => book.admin.post_call(cancel_call(shown))
+      })
+
+      expect replies.count(reply => reply.status() < 300) == 1
+      expect book.line().map(request => request.id) == line
+      expect book.first_list().is_empty() == (replies[1].status() < 300)
     })
   })
 }
