@@ -111,6 +111,8 @@ pub LoanIndexes is store.Indexes<Text, Loan> {
 // has the ids of the items that don't suit it, and is as private as a note.
 pub data Request { household_id: Text, kind: Kind, made_on: Date, ruled_out: List<Text> = [] }
 
+pub type Requests = store.Table<Text, Request>
+
 // ## Diaries
 
 // An item as it was called at the time.

@@ -8,6 +8,7 @@ import ./access
 import ./account
 import ./book { Entry, Event, Note }
 import ./promises
+import ./rules
 import ./state { State }
 
 // Returns the entry's id.
@@ -18,6 +19,15 @@ pub fn write(
   event: Event,
   note: Note = "",
 ) -> Text {
+  claim (old db).diary.row((household_id, result)) is none
+  claim db.diary.differs_only_at((old db).diary, (household_id, result))
+  claim db.diary.row((household_id, result)) is some(stored)
+    and stored.owner == household_id
+    and identical(
+      rules.opened(stored),
+      some(Entry { day: village_date(tx.now), author_id: tx.user_id, event, note }),
+    )
+
   id = tx.new_id()
   entry = Entry { day: village_date(tx.now), author_id: tx.user_id, event, note }
   db.diary.insert((household_id, id), Private(household_id, entry))

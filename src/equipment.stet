@@ -93,6 +93,9 @@ pub fn in_use(db: State, kind: Kind) -> List<Text> {
 }
 
 pub fn thing(db: State, item_id: Str) -> Thing {
+  claim db.items.row(item_id) is some(saved)
+    and (saved.kind, saved.label) == (result.kind, result.label)
+
   item = db.items.get(item_id) else panic("an item is never removed")
   Thing { kind: item.kind, label: item.label }
 }

@@ -7,6 +7,20 @@ import ./state { State }
 
 // This is none if the household has never had one of this kind.
 pub fn promised_until(db: State, household_id: Str, kind: Kind) -> Date? {
+  claim if result is some(day) {
+    any id: Text {
+      db.loans.row(id) is some(loan)
+        and loan.household_id == household_id
+        and (loan.kind, loan.guaranteed_until) == (kind, day)
+    }
+  }
+
+  claim every id: Text {
+    if db.loans.row(id) is some(loan) and loan.household_id == household_id and loan.kind == kind {
+      result is some(day) and loan.guaranteed_until <= day
+    }
+  }
+
   all_loans = db.loans.all_with_key(it => it.household, household_id).to_list()
   of_kind = all_loans.filter(((_, loan)) => loan.kind == kind)
   of_kind.max_by(((_, loan)) => loan.guaranteed_until)?.1.guaranteed_until

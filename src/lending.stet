@@ -9,6 +9,8 @@ import ./diary
 import ./equipment
 import ./guarantees
 import ./line
+import ./promises
+import ./roles
 import ./rules
 import ./state { State }
 
@@ -82,6 +84,17 @@ export mutation lend(user: User, edit db: State, edit tx: Tx, wanted: NewLoan) -
     }
   }
 
+  // A volunteer's loan never costs a request that's still waiting its item from the shelf.
+  claim if succeeds
+      and not roles.is_coordinator(user.role)
+      and (old db).items.row(wanted.item_id) is some(item) {
+    every id: Text {
+      if promises.is_met_by_shelf(old db, item.kind, id) and db.requests.row(id) is not none {
+        promises.is_met_by_shelf(db, item.kind, id)
+      }
+    }
+  }
+
   NewLoan { household_id, item_id, lent_on, note, .. } = wanted
   kind = check_loan(db, user, wanted, village_date(tx.now))
   own_end = period_end(lent_on, db.periods.for_kind(kind))
@@ -97,18 +110,20 @@ export mutation lend(user: User, edit db: State, edit tx: Tx, wanted: NewLoan) -
   }
 
   loan.met = request_met_by(db, loan)
-  match verdict(db, kind, item_id, loan.met?.id) {
+  met_id = loan.met?.id
+  match verdict(db, kind, item_id, met_id) {
     :may_go => {}
     :kept => access.check_may_lend_out_of_turn(user, wanted.is_out_of_turn)
     :ruled_out =>
       fail calls.invalid("This household has ruled that item out, so it can't meet their request.")
   }
 
-  if loan.met is some(met) { db.requests.remove(met.id) }
+  if met_id is some(id) { db.requests.remove(id) }
   db.loans.insert(tx.new_id(), loan)
 
   event: Event = :lent(equipment.thing(db, item_id), lent_on, guaranteed_until)
   _ = diary.write(edit db, edit tx, household_id, event, note: note)
+  proof line.lending_leaves(old db, db, kind, item_id, met_id)
   Lent { guaranteed_until, is_still_waiting: line.request_of(db, kind, household_id) is not none }
 }
 

@@ -47,6 +47,18 @@ fn on_shelf(db: State, kind: Kind) -> List<Text> {
 
 // One for each of `requests`.
 fn needs(db: State, kind: Kind) -> List<Need> {
+  spec saved = promises.line_for(db, kind)
+  claim result.size == saved.size and every i in 0..saved.size {
+    result[i].household_id == saved[i].1.household_id
+      and result[i].ruled_out == saved[i].1.ruled_out
+  }
+
+  claim promises.is_share_of_shelf(
+    promises.lists_of(saved),
+    promises.on_shelf(db, kind),
+    result.map(need => need.is_met_by_shelf),
+  )
+
   waiting = requests(db, kind)
   is_met = shelf.meets(waiting.map(((_, request)) => request.ruled_out), on_shelf(db, kind))
   List.filled_by(waiting.size, i => Need {
@@ -119,7 +131,11 @@ pub fn steps(db: State, kind: Kind, today: Date) -> List<Step> {
     }
   }
 
-  asking.plan(needs(db, kind), out, today)
+  in_line = needs(db, kind)
+  prove in_line.map(need => need.household_id) == waiting
+  planned = asking.plan(in_line, out, today)
+  prove planned.map(target_of).map(it => it is :shelf) == in_line.map(need => need.is_met_by_shelf)
+  planned
 }
 
 pub spec fn target_of(step: Step) -> Target {
@@ -139,4 +155,36 @@ spec fn as_candidate(db: State, id: Text, loan: Loan) -> Candidate {
     guaranteed_until: guarantees.last_day(db, loan),
     is_offered: loan.offered_on is not none,
   }
+}
+
+// What's left of the line and the shelf once an item has been lent.
+pub proof fn lending_leaves(before: State, after: State, kind: Kind, item_id: Text, met_id: Text?) {
+  require every id: Text {
+    identical(after.requests.row(id), if id == met_id { none } else { before.requests.row(id) })
+  }
+
+  require identical(after.items.entries(), before.items.entries())
+  require every id: Text {
+    promises.is_out(after, id) == (id == item_id or promises.is_out(before, id))
+  }
+
+  claim identical(
+    promises.line_for(after, kind),
+    promises.line_for(before, kind).filter(((id, _)) => id != met_id),
+  )
+  claim identical(
+    promises.on_shelf(after, kind),
+    promises.on_shelf(before, kind).filter(id => id != item_id),
+  )
+
+  same_members_sorted(
+    promises.line_for(after, kind),
+    promises.line_for(before, kind).filter(((id, _)) => id != met_id),
+    (a, b) => a.0 < b.0,
+  )
+  same_members_sorted(
+    promises.on_shelf(after, kind),
+    promises.on_shelf(before, kind).filter(id => id != item_id),
+    (a, b) => a < b,
+  )
 }

@@ -131,6 +131,13 @@ export mutation record_need(
 // than a whole new one left. It keeps that.
 fn restart_period(db: State, loan: Loan, today: Date) -> Loan {
   claim time.days_between(today, result.guaranteed_until) >= db.periods.for_kind(loan.kind)
+  claim identical(result, Loan {
+    ..loan,
+    period_began: today,
+    guaranteed_until: result.guaranteed_until,
+    offered_on: none,
+    was_needed: true,
+  })
 
   new_end = period_end(today, db.periods.for_kind(loan.kind))
   guaranteed_until = max(guarantees.last_day(db, loan), new_end)
@@ -151,11 +158,10 @@ export mutation record_return(
 ) {
   (loan, today) = (open_loan(db, user, seen), village_date(tx.now))
   if did_not_suit {
-    var met = request_to_reopen(db, user, seen.value.id, loan, today) else fail calls.invalid(
+    met = request_to_reopen(db, user, seen.value.id, loan, today) else fail calls.invalid(
       "Their request can't come back now, so only an ordinary return can be recorded."
     )
-    met.ruled_out.push(loan.item_id)
-    restoring.restore(edit db, loan, met)
+    restoring.restore(edit db, loan, met, did_not_suit: true)
   }
 
   thing = equipment.thing(db, loan.item_id)
@@ -236,7 +242,7 @@ fn is_replaced(db: State, id: Str, loan: Loan) -> Bool {
 // Returns the loan if the user may change it, it's still out, and it's as they saw it.
 fn open_loan(db: State, user: User, seen: Seen<Version>) -> Loan {
   claim if succeeds {
-    db.loans.row(seen.value.id) == result and result.returned_on is none
+    identical(db.loans.row(seen.value.id), some(result)) and result.returned_on is none
   }
 
   loan = access.loan(db, user, seen.value.id)

@@ -2,7 +2,7 @@
 // these terms. None of it is run, and it calls none of the code that it judges.
 import time { Date }
 import server/backend { User }
-import ./book { Kind, Loan, Request }
+import ./book { Kind, Loan, MetRequest, Request, Requests }
 import ./roles { Role }
 import ./state { State }
 
@@ -27,12 +27,16 @@ pub spec fn lists_of(waiting: [(Text, Request)]) -> [List<Text>] {
 // The ids of the items of this kind that are fit to lend, and aren't out on any loan.
 pub spec fn on_shelf(db: State, kind: Kind) -> [Text] {
   free = db.items.entries().filter(((id, item)) => {
-    item.kind == kind
-      and item.condition is :usable
-      and db.loans.rows_with(it => it.item_out, id).size() == 0
+    item.kind == kind and item.condition is :usable and not is_out(db, id)
   })
 
   free.map(((id, _)) => id)
+}
+
+pub spec fn is_out(db: State, item_id: Text) -> Bool {
+  any id: Text {
+    db.loans.row(id) is some(loan) and loan.item_id == item_id and loan.returned_on is none
+  }
 }
 
 // `targets` has one for each request in the line.
@@ -131,12 +135,38 @@ pub spec fn comes_before(first: Loan, second: Loan) -> Bool {
   }
 }
 
+// The loan's household has the place of the request that it met, or an earlier one. It rules out
+// all that either request did, and the loan's item if that didn't suit.
+pub spec fn is_back_in_line(
+  before: Requests,
+  after: Requests,
+  loan: Loan,
+  met: MetRequest,
+  did_not_suit: Bool,
+) -> Bool {
+  opaque
+  any place: Text {
+    place <= met.id
+      and after.row(place) is some(request)
+      and (request.household_id, request.kind) == (loan.household_id, loan.kind)
+      and (not did_not_suit or request.ruled_out.has(loan.item_id))
+      and (every item_id in met.ruled_out { request.ruled_out.has(item_id) })
+      and every id: Text {
+        if before.row(id) is some(was)
+            and (was.household_id, was.kind) == (loan.household_id, loan.kind) {
+          every item_id in was.ruled_out { request.ruled_out.has(item_id) }
+        }
+      }
+  }
+}
+
 // ## The shelf
 // `line` has the ids of the items that each request rules out, and `shelf` the ids of those on it.
 
 // Whether the shelf, without this item, would still meet every request that it meets now, apart
 // from one that the loan meets.
 pub spec fn is_in_turn(db: State, kind: Kind, item_id: Text, met_id: Text?) -> Bool {
+  opaque
   (waiting, shelf) = (line_for(db, kind), on_shelf(db, kind))
   every id: Text {
     if is_met(waiting, shelf, id) and id != met_id {
@@ -145,8 +175,14 @@ pub spec fn is_in_turn(db: State, kind: Kind, item_id: Text, met_id: Text?) -> B
   }
 }
 
+pub spec fn is_met_by_shelf(db: State, kind: Kind, id: Text) -> Bool {
+  opaque
+  is_met(line_for(db, kind), on_shelf(db, kind), id)
+}
+
 // Whether the shelf meets the request that has this id.
 pub spec fn is_met(waiting: [(Text, Request)], shelf: [Text], id: Text) -> Bool {
+  opaque
   any share: List<Bool> {
     is_share_of_shelf(lists_of(waiting), shelf, share)
       and any i in 0..waiting.size { share[i] and waiting[i].0 == id }

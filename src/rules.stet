@@ -3,7 +3,7 @@
 import time { Date }
 import server/private_rows { Private }
 import ../share/days { period_end }
-import ./book { Entry, Event, Item, Kind, Loan, MetRequest, Request, Thing }
+import ./book { Entry, Event, Item, Kind, Loan, MetRequest, Request, Requests, Thing }
 import ./promises
 import ./shelf
 import ./state { State }
@@ -69,18 +69,22 @@ pub fn may_lend(before: State, after: State, author: Author) -> Bool {
 // This reads the rows itself, so that a mistake in line.stet can't change the rule too. It does
 // share shelf.stet, which is proved to do what promises.stet says.
 fn met_by_shelf(db: State, kind: Kind) -> List<Text> {
-  claim every id: Text {
-    result.has(id) == promises.is_met(promises.line_for(db, kind), promises.on_shelf(db, kind), id)
-  }
+  claim every id: Text { result.has(id) == promises.is_met_by_shelf(db, kind, id) }
 
   waiting = db.requests.all().to_list().filter(((_, request)) => request.kind == kind)
   free = db.items.all().to_list().filter(((id, item)) => {
-    item.kind == kind
-      and item.condition is :usable
-      and db.loans.count_by(it => it.item_out, id) == 0
+    item.kind == kind and item.condition is :usable and not is_lent(db, id)
   })
 
-  shelf.met_requests(waiting, free.map(((id, _)) => id))
+  item_ids = free.map(((id, _)) => id)
+  prove identical(item_ids, promises.on_shelf(db, kind))
+  shelf.met_requests(waiting, item_ids)
+}
+
+fn is_lent(db: State, item_id: Text) -> Bool {
+  claim result == promises.is_out(db, item_id)
+
+  db.loans.count_by(it => it.item_out, item_id) > 0
 }
 
 // The id is none for a row before it's added and after it's removed.
@@ -161,6 +165,14 @@ pub fn guarantees_outlast_returns(before: State, after: State) -> Bool {
 }
 
 fn loans_of(db: State, household_id: Str) -> List<Loan> {
+  claim every loan in result {
+    loan.household_id == household_id and any id: Text { identical(db.loans.row(id), some(loan)) }
+  }
+
+  claim every id: Text {
+    if db.loans.row(id) is some(loan) and loan.household_id == household_id { result.has(loan) }
+  }
+
   db.loans.all_with_key(it => it.household, household_id).to_list().map(((_, loan)) => loan)
 }
 
@@ -223,7 +235,7 @@ fn is_loan_saved(
 
 fn event_of(stored: Private<Entry>?) -> Event? { opened(stored)?.event }
 
-fn opened(stored: Private<Entry>?) -> Entry? {
+pub fn opened(stored: Private<Entry>?) -> Entry? {
   entry = try stored
   entry.read(private_rows.read_as(entry.owner))
 }
@@ -377,26 +389,44 @@ pub fn giving_up_restores_requests(before: State, after: State) -> Bool {
         and not loan.did_not_suit
         and not is_lent_since(before, id, loan, met)
         and not has_withdrawn_since(before, id, loan) {
-      after.requests.all().keys().any(place => {
-        place <= met.id
-          and after.requests.get(place) is some(request)
-          and is_place_for(request, loan)
-          and keeps_lists(before, after, met.ruled_out, request)
-          and (is_canceled or request.ruled_out.has(loan.item_id))
-      })
+      is_back_in_line(before.requests, after.requests, loan, met, not is_canceled)
     } else {
       is_canceled and after.requests.all_changes(before.requests, (_, _, _) => false)
     }
   })
 }
 
-// Whether this request rules out all that came back, and all that any request that it replaces did.
-fn keeps_lists(before: State, after: State, came_back: [Text], request: Request) -> Bool {
-  came_back.all(id => request.ruled_out.has(id))
-    and after.requests.all_changes(before.requests, (_, old_request, _) => {
-      was = old_request else return true
-      was.ruled_out.all(id => request.ruled_out.has(id))
-    })
+fn is_back_in_line(
+  before: Requests,
+  after: Requests,
+  loan: Loan,
+  met: MetRequest,
+  did_not_suit: Bool,
+) -> Bool {
+  claim result == promises.is_back_in_line(before, after, loan, met, did_not_suit)
+
+  after.all().to_list().any(((place, request)) => {
+    place <= met.id
+      and is_place_for(request, loan)
+      and met.ruled_out.all(id => request.ruled_out.has(id))
+      and keeps_list(before, request)
+      and (not did_not_suit or request.ruled_out.has(loan.item_id))
+  })
+}
+
+// Whether this request rules out all that its household did before, in the same line.
+fn keeps_list(before: Requests, request: Request) -> Bool {
+  claim result == every id: Text {
+    if before.row(id) is some(was)
+        and (was.household_id, was.kind) == (request.household_id, request.kind) {
+      every item_id in was.ruled_out { request.ruled_out.has(item_id) }
+    }
+  }
+
+  before.all().to_list().all(((_, was)) => {
+    (was.household_id, was.kind) != (request.household_id, request.kind)
+      or was.ruled_out.all(id => request.ruled_out.has(id))
+  })
 }
 
 pub fn is_lent_since(db: State, id: Text, loan: Loan, met: MetRequest) -> Bool {
@@ -541,8 +571,13 @@ pub fn lent_items_are_usable(before: State, after: State) -> Bool {
 }
 
 pub fn households_wait_once(before: State, after: State) -> Bool {
-  after.requests.all_changes(before.requests, (id, _, new_request) => {
+  after.requests.all_changes(before.requests, (id, old_request, new_request) => {
     request = new_request else return true
+    if old_request is some(was)
+        and (was.household_id, was.kind) == (request.household_id, request.kind) {
+      return true
+    }
+
     after.requests.all().keys().all(other_id => {
       other = after.requests.get(other_id) else return true
       other_id == id or other.household_id != request.household_id or other.kind != request.kind

@@ -10,7 +10,17 @@ pub fn met_requests(waiting: [(Text, Request)], shelf: [Text]) -> List<Text> {
   is_met = meets(waiting.map(((_, request)) => request.ruled_out), shelf)
   var ids = List<Text>()
   for i, (id, _) in waiting {
+    invariant every other: Text {
+      ids.has(other) == any j in 0..i { is_met[j] and waiting[j].0 == other }
+    }
+
     if is_met[i] { ids.push(id) }
+  }
+
+  prove every share: List<Bool> {
+    if is_share_of_shelf(promises.lists_of(waiting), shelf, share) { share == is_met }
+  } by {
+    shares_agree(promises.lists_of(waiting), shelf, share, is_met, waiting.size)
   }
 
   ids
@@ -108,6 +118,21 @@ fn free_one(
   }
 
   none
+}
+
+// There's only one way to share out a shelf.
+proof fn shares_agree(
+  line: [List<Text>],
+  shelf: [Text],
+  first: [Bool],
+  second: [Bool],
+  count: Int,
+) {
+  require is_share_of_shelf(line, shelf, first) and is_share_of_shelf(line, shelf, second)
+  require 0 <= count <= line.size
+  claim first[..count] == second[..count]
+
+  if count > 0 { shares_agree(line, shelf, first, second, count - 1) }
 }
 
 // ## Why a search that fails has missed nothing
