@@ -8,15 +8,18 @@ Then sign in at http://127.0.0.1:8081 as the coordinator, add the equipment and 
 
 The coordinator can cancel a loan that was a mistake, on the household's page. **A loan on which a continuing need was recorded can't be canceled,** since the household was visited and told a day. So a day that's too late stays for good once a continuing need has repeated it.
 
-NOTES.md has the rules, and the questions that the spec leaves open. Start reading the code at src/asking.stet, which decides whom to ask. src/book.stet has the rows, src/rules.stet says how they may change, and src/access.stet says who may see them. The page is in site/src/, and its Thai is in site/catalogs/.
+A request can rule out items that don't suit it, and a return within 7 days can say that an item didn't, which puts the household back in its place. The shelf is rearranged to meet as many as it can, in line order, but **asking isn't.** Each request takes the first loan that suits it, even if someone behind could use only that item. That household then waits, while another that could have been asked isn't.
+
+NOTES.md has the rules, and the questions that the spec leaves open. Start reading the code at src/asking.stet, which decides whom to ask, and src/shelf.stet, which decides whom the shelf meets. src/book.stet has the rows, src/rules.stet says how they may change, and src/access.stet says who may see them. The page is in site/src/, and its Thai is in site/catalogs/.
 
 ## What's proved
 `stet prove` shows these for calls that return, taking Stet's store and sign-in on trust. They stop at what the server saves and sends, and take today's date in Thailand as given.
 
 **Of the waiting list that a volunteer is sent,** whatever is in the book (src/promises.stet and src/waiting.stet):
-- **It never suggests asking a household for an item within its guaranteed period, unless that item is marked spare.** The period runs to the latest day on any loan of that kind that the household has or has had, apart from canceled ones, and that's the day that the list shows. Nor does it suggest one that has come back, or is of the wrong kind.
+- **It never suggests asking a household for an item within its guaranteed period, unless that item is marked spare.** The period runs to the latest day on any loan of that kind that the household has or has had, apart from canceled ones, and that's the day that the list shows. Nor does it suggest one that has come back, is of the wrong kind, or is of an item that the request rules out.
+- **The shelf meets a request just when it, and all those ahead that the shelf meets, can each have a different item that suits,** in any arrangement.
 - **Two requests never point to the same loan.** Every request is listed once, in its line's order, and names the household that has the item if the volunteer may see that.
-- **Offers come first, and then the oldest loans.** Nobody is asked for a request that the shelf can meet, and a request goes without only when nobody is left who may be asked, as NOTES.md defines that. Which of two loans from the same day comes first is only tested.
+- **Offers come first, and then the oldest loans.** Nobody is asked for a request that the shelf meets, and a request goes without only when nobody is left who may be asked for an item that suits it, as NOTES.md defines that. Which of two loans from the same day comes first is only tested, and so are the day that a waiting household is told and whether nothing suits it.
 - **Each kind's order of asking** has every loan that's out, and starts with those that may be asked, in that same order. Joining the three into one reply, and the order of the rest, are only tested.
 
 **Of every change that the server can make** (src/rules.stet):
@@ -25,35 +28,43 @@ NOTES.md has the rules, and the questions that the spec leaves open. Start readi
 - **A new loan is guaranteed for its kind's whole period, and a loan's last guaranteed day never moves earlier.**
 - **A guarantee outlasts a return.** A loan is only removed by canceling it, so the lists above go on counting one that has come back. A new loan and a continuing need are saved with a day that's no earlier than on any of the household's other loans of that kind.
 - **An item is with one household at a time, and is never out while it's retired or in repair. A household has one place in each line.** A new release also checks these on the rows that it starts with.
-- **Only the coordinator makes a new loan out of turn.** The server's test of whose turn it is agrees with the rule both ways. A request is never edited. It leaves the line when it's met, and otherwise only with a withdrawal in the diary, or for an earlier place. A loan that's dated before the day that the household asked never meets it, and the reply to a loan says whether they're still waiting. Undoing a return ignores the line, but can only be done that day.
+- **A request is never met by an item that it rules out,** even by the coordinator.
+- **A volunteer's new loan never costs a request that's still waiting its item from the shelf.** The server's test of whose turn it is refuses nothing else. That the hand-over shows the same is only tested. Undoing a return ignores the line, but can only be done that day.
+- **A request only changes in what it rules out.** Its household's diary then gains an entry, and no other request is touched. What that entry says is only tested. A request leaves the line when it's met, and otherwise only with a withdrawal in the diary, or for an earlier place. A loan that's dated before the day that the household asked never meets it, and the reply to a loan says whether they're still waiting.
 - **Only a household's volunteer or the coordinator can change** its details, loans, requests or diary, and no entry in a diary is ever changed. Only the coordinator can change a name, set a period, give a household to another volunteer, or change the equipment, apart from marking it for repair.
 
 **Of canceling a loan** (src/rules.stet and src/canceling.stet):
 - **A guarantee gets shorter only when a coordinator cancels one of that household's loans.** That loan is out or within its own guarantee, no other loan or item changes, and the diary gains the item, the coordinator and a reason that isn't blank.
 - **A loan with a continuing need is never canceled,** so the day that it gave stays. This leaves out one kind of need: one that an earlier release saved on the very day of lending. Finding those in the diary is only tested.
-- **The request that the loan met comes back to its place, with its date,** unless the household has an earlier one, or has since withdrawn or been lent another, as NOTES.md defines that. No other household's request is touched, so their order stays. That its note comes back too is only tested.
-- **The guarantee and the place in line are then what the coordinator confirmed.** That the page shows them is only tested.
+- **The guarantee, the place in line and its date are then what the coordinator confirmed.** That the page shows them is only tested.
+
+**Of a loan that's canceled, or comes back as not suiting** (src/rules.stet and src/restoring.stet):
+- **The household is back in the place of the request that the loan met, or an earlier one,** unless it has since withdrawn or been lent another, as NOTES.md defines that, or the request has come back once already. No other household's request is touched, so their order stays.
+- **It rules out all that either of its requests did, and an item that didn't suit.** That it rules out nothing more, and that its note comes back, are only tested.
+- **An item only comes back as not suiting within 7 days of the loan's date, and when its request comes back too.** That goes in the diary, and the loan is never changed again unless it's canceled.
 
 **Of who sees what:**
 - **A household's saved details and diary are opened only for its volunteer or the coordinator,** and for the rules above, which send nothing.
-- **The waiting list, the list of households and a diary** give a household's details and notes only to them. **A household's page and the list of equipment** don't depend at all on the details of another volunteer's household, even in a refusal (src/privacy.stet). That nothing leaks in another way, such as by a list's order or a mutation's reply, is only tested.
+- **The waiting list, the list of households and a diary** give a household's details, notes and ruled-out items only to them. Everyone sees each request's next step and which items are kept for the line, which can hint at what it rules out. **A household's page and the list of equipment** don't depend at all on the details of another volunteer's household, even in a refusal (src/privacy.stet). That nothing leaks in another way, such as by a list's order or a mutation's reply, is only tested.
 
 ## What's checked as it runs
-Every change is checked against the rules in src/rules.stet, and isn't saved if it breaks one. Three of them aren't also proved: that a request joins the end of its line unless canceling brings it back, that canceling never takes a guarantee below a day that the diary says a continuing need gave, and that only the coordinator names a new account.
+Every change is checked against the rules in src/rules.stet, and isn't saved if it breaks one. Three of them aren't also proved: that a request joins the end of its line unless it comes back to its old place with its old date, that canceling never takes a guarantee below a day that the diary says a continuing need gave, and that only the coordinator names a new account.
 
 ## What's only tested
-Everything else, including the whole page, which day it is in Thailand, that a visitor sees nothing, and that what's allowed does succeed, apart from a continuing need. The tests read back each screen's figures, and break each rule on purpose to see that it objects. They compare the server with a plain model over generated months, in which two volunteers and the coordinator lend all three kinds, change their minds, and correct and cancel mistakes. They also try races, screens that are out of date, lost replies, crashes, and calls that the page wouldn't make. The search for such calls can't get some routes to save, which `stet test` lists, so those have only the scenes and the model. It lists two more that the test of keeping volunteers apart can't try, whose refusals have scenes. Opening a book that an earlier release saved was tried by hand, and has no test of its own.
+Everything else, including the whole page, which day it is in Thailand, that a visitor sees nothing, and that what's allowed does succeed, apart from a continuing need. The tests read back each screen's figures, and break each rule on purpose to see that it objects. They compare the server with a plain model over generated months, in which two volunteers and the coordinator lend all three kinds, change their minds, rule items out, and correct and cancel mistakes. The model shares out the shelf by trying every arrangement. They also try races, screens that are out of date, lost replies, crashes, and calls that the page wouldn't make. The search for such calls can't get some routes to save, which `stet test` lists, so those have only the scenes and the model. It lists a few more calls that the test of keeping volunteers apart can't try, whose refusals have scenes. Opening a book that an earlier release saved was tried by hand, and has no test of its own.
+
+The hand-over works out the shelf again for each item on it, so it's made for a village's few. With 2,000 waiting and long lists, it took 0.04 s for 20 on the shelf and 1 s for 100. With 1,000 on the shelf and as many waiting, it took 8 s, or timed out if each ruled out half.
 
 The Thai hasn't been read by a native speaker or seen on a screen, since the machine that this was built on has no Thai font.
 
 ## Stet's parts
-The page uses the look, extra/data_table, dialog, toasts, menus, icons and avatar. It leaves out combobox, since a volunteer chooses among a dozen households and a phone's own select is easier for that. It leaves out tabs, since the three kinds fit on one screen. The three pictures are drawn here, since the icons have no walker.
+The page uses the look, extra/data_table, dialog, toasts, menus, icons and avatar. It leaves out combobox, since a volunteer chooses among a dozen households and a phone's own select is easier for that. Its MultiSelect is left out too, since the few items that can be ruled out fit as tick boxes, with their notes in view. It leaves out tabs, since the three kinds fit on one screen. The three pictures are drawn here, since the icons have no walker.
 
 ## Putting it online
 For a hosting service, run `stet release --verify --target x86_64-linux-gnu` and then `stet deploy docker`, which adds a Dockerfile and out/backup. Ship everything in out/, and give it these settings. `stet doc DEPLOY BACKUPS` has the rest.
 - HOST=0.0.0.0 serves other machines, and PORT is 8080 by default. HOSTS lists the names that people call it by, separated by commas, such as notes.example.com or a router's nas.lan or nas.fritz.box. The server refuses any other, apart from an address or a local name such as localhost.
 - STET_BEHIND_PROXY=https says that a proxy in front of it handles TLS. With no proxy, as on a local network, set it to `none`. Passwords and cookies then travel unencrypted.
 - DATA is the folder that it saves in, which has to be on a disk that lasts. After the first start, set DATA_THERE=1, so that it won't start empty if that disk is missing. Back it up with `out/backup --from FOLDER --to NEW_FOLDER`, and never with cp.
-- A release from before canceling can't open a book once this one has saved a loan in it, so back up before you upgrade.
+- A release from before ruling items out can't open a book once this one has saved a loan or a request in it, so back up before you upgrade.
 - ADMIN_EMAIL and ADMIN_PASSWORD add the first coordinator. Use an address that's yours, since its mail can reset the password. If no coordinator can sign in, a new address adds another. Any coordinator can demote the others, or close their accounts.
 - Invitations and forgotten passwords go by mail. SMTP is the mail relay's HOST:PORT, and SMTP_LOGIN is user:password@HOST if it needs a login. MAIL_FROM is the sender's address, and SITE_URL is where a mail's links lead.

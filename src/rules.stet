@@ -235,6 +235,7 @@ fn is_loan_saved(
 
 fn event_of(stored: Private<Entry>?) -> Event? { opened(stored)?.event }
 
+// Outside the rules, only a claim may use this. main.stet has the claim that ensures that.
 pub fn opened(stored: Private<Entry>?) -> Entry? {
   entry = try stored
   entry.read(private_rows.read_as(entry.owner))
