@@ -3,9 +3,9 @@
 ## Open questions about the spec
 Each has the answer that the app gives today.
 
-- **Does "nothing the village has suits it" cover a kind of which the village has none?** Only if the request rules something out. One with an empty list is simply waiting, as it was before, and isn't counted for the coordinator. The other answer is to count every request for such a kind.
-- **Has a household "been lent another" if that other item then came back as not suiting?** Yes, so the request that its earlier loan met can't come back any more. The request that the later loan met does. The other answer is to leave such a loan out, as a canceled one is.
-- **Is undoing a return "a volunteer's loan"?** No. It says that the item never came back, so it still ignores the line, and can cost a request the item that the shelf seemed to have for it that day. The other answer is for that to take a coordinator.
+- **May a volunteer swap for an item that the shelf is keeping for the line?** No. The ticket doesn't mention the line, so rule 9 stands, and it takes the coordinator, as lending out of turn does. The other answer is for a broken item to come before everyone who is waiting.
+- **Does a spare mark outlast a swap?** No. The household offered the broken item and not the new one, and rule 1 would let it be asked for the new one within its guarantee. The page says so first, and it can offer again. The other answer is for an offer to be about the loan, whichever item that has.
+- **May a household be swapped an item that it ruled out?** Yes, after a warning. A swap meets no request, so rule 10 doesn't apply, and the list of a request that was met can't be changed any more. The other answer is to refuse it.
 
 ## Rules that must always hold
 
@@ -14,23 +14,25 @@ Each has the answer that the app gives today.
 2. Each waiting request points to at most one loan, and two never point to the same one.
 3. Households that offered are asked first, and then those that have had the item longest. Each request, in line order, takes the first such loan that suits it and is left.
 4. Nobody is asked for a request that the shelf meets, or for an item on behalf of a request that rules it out.
-5. A continuing need starts the period again from that day, and takes back any offer. A loan is marked spare only by an offer that's in its household's diary.
+5. A continuing need starts the period again from that day, and takes back any offer. A loan is marked spare only by an offer of its item that's in its household's diary.
 6. A household's guarantee gets shorter only when a coordinator cancels one of its loans, and never falls below a day that a continuing need gave it. Recording a return and lending again, in either order, doesn't shorten it, and nor does undoing a return.
 
 ### Lending
 7. An item is with one household at a time, and isn't lent while it's retired or in repair.
 8. A new loan is guaranteed for the whole period of its kind.
-9. Going down the line, the shelf meets a request if it, and all those ahead that the shelf meets, can each have a different item that suits, in any arrangement. A volunteer's loan, whatever its date, never costs a request that's still waiting its item from the shelf. Only the coordinator lends out of turn.
+9. Going down the line, the shelf meets a request if it, and all those ahead that the shelf meets, can each have a different item that suits, in any arrangement. A volunteer's swap or loan, whatever its date, never costs a request that's still waiting its item from the shelf. Only the coordinator lends out of turn.
 10. A request is never met by an item that it rules out, even by the coordinator.
 11. A household has one place in each line, and keeps it until it's lent one or withdraws. A loan that's dated before the day that it asked never meets its request, and whoever records one is told that it's still waiting.
 12. A request joins the end of its line, unless it comes back because the loan that met it is canceled or didn't suit. Neither of those, nor ruling items out, ever changes the order of the other households in line.
+13. A swap never changes a household's guarantee, or the day from which its loan is counted.
+14. A swap is saved whole or not at all, so the household has exactly one of the two items.
 
 ### Who may see and do what
-13. A visitor sees nothing. Only the coordinator can let someone in, by inviting them.
-14. A volunteer sees the equipment, the waiting list with each request's next step, and the order of asking, with each household's volunteer. They see the name, address, phone number, notes and ruled-out items of their own households only.
-15. Only a household's own volunteer or the coordinator records anything about it: a request, what that rules out, a loan, an offer, a return or a continuing need.
-16. The coordinator sees and may record everything. Only they set the periods, keep the list of equipment, give a household to another volunteer, cancel a loan, and change anyone's name.
-17. What's written in a household's diary is never changed.
+15. A visitor sees nothing. Only the coordinator can let someone in, by inviting them.
+16. A volunteer sees the equipment, the waiting list with each request's next step, and the order of asking, with each household's volunteer. They see the name, address, phone number, notes and ruled-out items of their own households only.
+17. Only a household's own volunteer or the coordinator records anything about it: a request, what that rules out, a loan, a swap, an offer, a return or a continuing need.
+18. The coordinator sees and may record everything. Only they set the periods, keep the list of equipment, give a household to another volunteer, cancel a loan, and change anyone's name.
+19. What's written in a household's diary is never changed.
 
 ## Other rules that a user would notice
 
@@ -51,7 +53,7 @@ Each has the answer that the app gives today.
 - A request can rule out items of its kind that aren't retired, when it's added or while it waits. Every other item suits it, including any that's added later.
 - A change keeps the request's place, date and note. The diary says which items were ruled out and which allowed again, by their labels on that day. It's refused if the saved list isn't the one that the screen began from.
 - An item that's retired stays on the lists that it was on, so it's still ruled out if it's put back in use.
-- A request that rules out every item that isn't retired keeps its place, and the list says that nothing suits it. One in repair that suits leaves it simply waiting. The coordinator's first screen counts these for each kind.
+- A request that rules out every item that isn't retired keeps its place, and the list says that nothing suits it. One in repair that suits leaves it simply waiting. The coordinator's first screen counts these for each kind. A request that rules nothing out is simply waiting, even if the village has none of its kind.
 - The hand-over says which items may go on the date that's typed, and whether each of the others is ruled out or kept for the line. It doesn't say for whom.
 - A loan that's dated before the household asked may be of an item that it rules out, since it doesn't meet the request. It takes the coordinator unless the item is left over, even if the shelf is only keeping it for that same household.
 
@@ -61,6 +63,16 @@ Each has the answer that the app gives today.
 - Such a return can't be undone, and the page says so first. The item can be allowed again like any other.
 - Canceling that loan afterwards takes away its guarantee, and leaves the line and the list as they are.
 
+### Swapping a broken item
+- On the household's page, a loan that's out can have its item swapped for another of that kind from the shelf, in one step dated today. The choices are shown by label and note, and the page says if there's none.
+- The broken item is in repair until the coordinator says that it's fit to lend.
+- The loan keeps its date, its guarantee and its place in the order of asking, apart from a spare mark. A swap isn't a continuing need, and doesn't count as being lent another.
+- A swap never meets a request. So it takes the coordinator even if the item is only kept for the same household's request for a second.
+- The page warns of an item that's ruled out by the request that the loan met, or by the one that the household has waiting for that kind.
+- The diary gains one entry, with both labels and an optional note.
+- Whatever is recorded on the loan afterwards is about the new item, including a return, its not suiting, and canceling. The 7 days for not suiting still count from the loan's date.
+- A swap can't be undone, and the page says so first. It's refused if the loan has changed since the screen showed it.
+
 ### Loans and equipment
 - A household that withdraws its request and asks again joins the end of the line.
 - A loan can be dated in the past, back to 1980, and its period then runs from that day.
@@ -68,14 +80,14 @@ Each has the answer that the app gives today.
 - A household may return an item or take back an offer at any time.
 - A volunteer can say that a returned item needs repair. It's then off the shelf until the coordinator says that it's fit to lend.
 - No two items have the same label, whatever its capitals. An item that's lent can't be retired or set aside.
-- A return can be undone on the same day, while the item is still on the shelf, unless it didn't suit, or the household has been lent it again since, on a loan that isn't canceled.
+- A return can be undone on the same day, while the item is still on the shelf, unless it didn't suit, or the household has had it again since, by a loan or a swap, on a loan that isn't canceled. Undoing ignores the line, so it can cost a request the item that the shelf seemed to have for it that day.
 
 ### Canceling a loan
 - A coordinator can cancel a loan that's out, or one that has come back if the last guaranteed day that was saved on that loan is today or later. It takes a reason that isn't blank, and can't be undone.
 - A loan on which a continuing need was recorded can't be canceled. The coordinator's list says so in place of the button.
 - A canceled loan gives no guarantee, is never asked about, and nothing more can be recorded on it. If it was out, its item is back on the shelf. If it had come back, the item stays as it is.
 - The household's other loans keep the days that they were saved with, even one carried over from the canceled loan.
-- The request that the loan met comes back to its first place, with its date, its note and its list. If the household is in that line again, it keeps only the earlier place, and rules out whatever either request did. The request doesn't come back if the household has since withdrawn from that line, or been lent another of that kind on a loan that isn't canceled, and isn't dated before it asked. A loan that was saved before canceling existed brings none back.
+- The request that the loan met comes back to its first place, with its date, its note and its list. If the household is in that line again, it keeps only the earlier place, and rules out whatever either request did. The request doesn't come back if the household has since withdrawn from that line, or been lent another of that kind on a loan that isn't canceled, and isn't dated before it asked, even if that item then came back as not suiting. A loan that was saved before canceling existed brings none back.
 - If two loans were both mistakes and the first met a request, cancel the later one first. The other way round, the request is lost.
 - Before confirming, the coordinator sees what the guarantee will be, and whether the household goes back in line. If either has changed by the time they confirm, nothing is saved, and they're told.
 - The diary keeps all that it had, and gains an entry with the item, the coordinator and the reason, which is as private as a note.
