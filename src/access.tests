@@ -16,7 +16,7 @@ import ./requests
 // coordinator. It finds each export by itself.
 test "each route keeps users apart" with scenarios {
   set_time_limit(5m)
-  access_test.run(play, set_up_with_spares, [
+  access_test.run(play, name => set_up_users(name, spares: 4), [
     :shared("/_calls/reset/*"),
     :shared("/_calls/equipment/list"),
     :shared("/_calls/periods/days"),
@@ -115,17 +115,22 @@ test "nor why its loan was canceled" with scenarios {
 // parameter of the test.
 test "no request breaks a rule or makes the server panic" with scenarios {
   set_time_limit(10m)
-  request_search.run(play, each(1, 2), set_up_users)
+  request_search.run(play, each(1, 2), name => set_up_users(name))
 }
 
-// This is called for each of two volunteers, on one server.
-fn set_up_users(name: Str) -> Customer {
+// This is called for each of two volunteers, on one server. The line is the whole village's, and
+// the access test may put the first volunteer's households in it before the second is set up. The
+// `spares` are for those, so that the second can still lend.
+fn set_up_users(name: Str, spares: Int = 0) -> Customer {
   ((user, user_id), (signed_out, _), admin) =
     (invited(name), invited("old-{name}"), signed_in("admin"))
   expect signed_out.post("/_calls/sign_out", "").status() == 204
   (leaver, leaver_id) = invited("left-{name}", :coordinator)
   _ = user.send(Server.households.add(Contact { name: "Uncle {name}" }, user_id))
   _ = admin.send(Server.people.rename(user_id, calls.Edit.of(name, "{name} S.")))
+
+  // The test has these people try to add equipment first, so none is added until they all exist.
+  for i in 0..spares { _ = add_item(admin, "SPARE-{name.size}-{i}") }
   keep_the_book(user, admin, name)
   add_spare_equipment(admin, name)
   Customer {
@@ -141,14 +146,6 @@ fn set_up_users(name: Str) -> Customer {
   }
 }
 
-// The line is the whole village's, and the test may put the first volunteer's households in it
-// before the second is set up. The spares are for those, so that the second can still lend.
-fn set_up_with_spares(name: Str) -> Customer {
-  admin = signed_in("admin")
-  for i in 0..4 { _ = add_item(admin, "SPARE-{name.size}-{i}") }
-  set_up_users(name)
-}
-
 // The test copies these requests, and has the other volunteer try them.
 fn keep_the_book(user: TestClient, admin: TestClient, name: Str) {
   borrower = add_household(user, "Grandmother {name}")
@@ -158,6 +155,9 @@ fn keep_the_book(user: TestClient, admin: TestClient, name: Str) {
   narrow = ["A", "B"].map(it => add_item(admin, "WK-{name.size}{it}", :walker))
   request = user.send(Server.requests.add(borrower, :walker, "{name} has had a fall", narrow))
   _ = user.send(requests.list_call(request, narrow, narrow[..1]))
+
+  // A copy of that request is refused for any other kind, since it rules out walkers.
+  _ = requests.add_request(user, borrower, :bed)
 
   neighbor = add_household(user, "Neighbor {name}")
   contact = Contact { name: "Neighbor {name}" }
