@@ -65,7 +65,7 @@ pub fn check_may_add_for(user: User, volunteer_id: Str) {
   }
 }
 
-// Returns a loan that the user may record an offer, a return or a continuing need for.
+// Returns a loan that the user may record a swap, an offer, a return or a continuing need for.
 pub fn loan(db: State, user: User, id: Str) -> Loan {
   saved = db.loans.get(id)
     else fail calls.not_found("That loan isn't in the book. It may have been canceled.")

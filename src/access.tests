@@ -11,6 +11,7 @@ import ./loans { seen_loan }
 import ./main { play }
 import ./people { invited }
 import ./requests
+import ./swapping { swap_call }
 
 // This fails if a volunteer can see or change what's another's, or use what's only for the
 // coordinator. It finds each export by itself.
@@ -23,6 +24,7 @@ test "each route keeps users apart" with scenarios {
     :shared("/_calls/waiting/*"),
     // The equipment is the whole village's.
     :shared_input("POST /_calls/lending/lend", "item_id"),
+    :shared_input("POST /_calls/swapping/swap", "item_id"),
     :shared_input("POST /_calls/requests/add", "ruled_out"),
     :shared_input("POST /_calls/requests/rule_out", "now"),
   ])
@@ -174,10 +176,17 @@ fn keep_the_book(user: TestClient, admin: TestClient, name: Str) {
   }))
 
   user.send(Server.loans.record_return(seen_loan(user, neighbor)))
+  returned = user.send(Server.loans.returned_today(neighbor))[0].version
+  user.send(Server.loans.undo_return(calls.Seen.of(returned)))
+  user.send(Server.loans.record_return(seen_loan(user, neighbor)))
 
   stranger = add_household(user, "Stranger {name}")
   lend_to(user, stranger, add_item(admin, "WRONG-{name.size}"))
   admin.send(cancel_call(shown_outcome(admin, stranger), "{name} went to the wrong house"))
+
+  // With this any earlier, the test finds no return to look at.
+  sound = add_item(admin, "NEW-{name.size}")
+  user.send(swap_call(seen_loan(user, borrower), sound, "{name} took the broken one"))
 }
 
 fn add_spare_equipment(admin: TestClient, name: Str) {

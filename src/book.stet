@@ -132,6 +132,7 @@ pub type Event =
   | return_undone(thing: Thing)
   | loan_canceled(thing: Thing, lent_on: Date)
   | list_changed(ruled_out: List<Thing>, allowed: List<Thing>)
+  | swapped(broken: Thing, given: Thing)
 
 // One line of a household's diary.
 pub data Entry { day: Date, author_id: Text, event: Event, note: Note }

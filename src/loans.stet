@@ -240,7 +240,7 @@ fn is_replaced(db: State, id: Str, loan: Loan) -> Bool {
 }
 
 // Returns the loan if the user may change it, it's still out, and it's as they saw it.
-fn open_loan(db: State, user: User, seen: Seen<Version>) -> Loan {
+pub fn open_loan(db: State, user: User, seen: Seen<Version>) -> Loan {
   claim if succeeds {
     identical(db.loans.row(seen.value.id), some(result)) and result.returned_on is none
   }
@@ -252,7 +252,7 @@ fn open_loan(db: State, user: User, seen: Seen<Version>) -> Loan {
 }
 
 // Every change to a loan goes in its household's diary.
-fn save(
+pub fn save(
   edit db: State,
   edit tx: Tx,
   seen: Seen<Version>,

@@ -14,6 +14,7 @@ import ./periods
 import ./requests
 import ./reset
 import ./state { database }
+import ./swapping
 import ./waiting
 
 pub fn config() -> http.Config {
@@ -35,6 +36,7 @@ pub fn add(edit router: backend.Router) {
   periods.add_routes(edit router)
   requests.add_routes(edit router)
   reset.add_routes(edit router)
+  swapping.add_routes(edit router)
   waiting.add_routes(edit router)
   backend.add_sign_out(edit router, database)
   router.background(() => account_mail.send_links(database))

@@ -57,10 +57,11 @@ pub fn may_record(before: State, after: State, author: Author) -> Bool {
   own_loans and own_requests and own_diaries
 }
 
-// A volunteer's loan never costs a request that's still waiting its item from the shelf.
+// A volunteer's loan or swap never costs a request that's still waiting its item from the shelf.
 pub fn may_lend(before: State, after: State, author: Author) -> Bool {
   author.is_coordinator or after.loans.all_changes(before.loans, (_, old_loan, new_loan) => {
-    (none, some(loan)) = (old_loan, new_loan) else return true
+    loan = new_loan else return true
+    if old_loan?.item_id == loan.item_id { return true }
     still_met = met_by_shelf(after, loan.kind)
     met_by_shelf(before, loan.kind).all(id => still_met.has(id) or not after.requests.has(id))
   })
@@ -131,15 +132,14 @@ pub fn periods_restart_in_full(before: State, after: State, today: Date) -> Bool
   })
 }
 
-// Making a loan another household's or another item's would also end a guarantee. Removing one is
-// canceling it, which has rules of its own below.
+// Making a loan another household's would also end a guarantee. Removing one is canceling it, and
+// giving it another item is a swap, each of which has rules of its own below.
 pub fn guarantees_stand(before: State, after: State, author: Author) -> Bool {
   after.loans.all_changes(before.loans, (_, old_loan, new_loan) => {
     was = old_loan else return true
     loan = new_loan else return author.is_coordinator
     loan.guaranteed_until >= was.guaranteed_until
-      and (loan.household_id, loan.item_id, loan.kind, loan.lent_on)
-        == (was.household_id, was.item_id, was.kind, was.lent_on)
+      and (loan.household_id, loan.kind, loan.lent_on) == (was.household_id, was.kind, was.lent_on)
   })
 }
 
@@ -196,7 +196,8 @@ pub fn needs_restart_periods(before: State, after: State, today: Date) -> Bool {
 pub fn spare_marks_follow_offers(before: State, after: State, today: Date) -> Bool {
   marks_are_offers = after.loans.all_changes(before.loans, (_, old_loan, new_loan) => {
     loan = new_loan else return true
-    if loan.offered_on is none or loan.offered_on == old_loan?.offered_on { return true }
+    is_as_before = loan.offered_on == old_loan?.offered_on and loan.item_id == old_loan?.item_id
+    if loan.offered_on is none or is_as_before { return true }
     household_id = loan.household_id
     loan.offered_on == today
       and after.diary.count_under(household_id) > before.diary.count_under(household_id)
@@ -246,6 +247,50 @@ fn is_out(db: State, loan: Loan, thing: Thing) -> Bool {
   loan.returned_on is none
     and db.items.get(loan.item_id) is some(item)
     and (item.kind, item.label) == (thing.kind, thing.label)
+}
+
+// ## A swap, which gives a loan another item
+
+// The loan is otherwise as it was, apart from a spare mark. No other loan changes, so nor does any
+// guarantee, and the line is left alone.
+pub fn swaps_carry_loans_on(before: State, after: State) -> Bool {
+  after.loans.all_changes(before.loans, (id, old_loan, new_loan) => {
+    (some(was), some(loan)) = (old_loan, new_loan) else return true
+    if loan.item_id == was.item_id { return true }
+    loan == Loan { ..was, item_id: loan.item_id, offered_on: none, revision: was.revision + 1 }
+      and after.loans.all_changes(before.loans, (other_id, _, _) => other_id == id)
+      and after.requests.all_changes(before.requests, (_, _, _) => false)
+  })
+}
+
+// The new item is of the loan's kind, the broken one goes to repair, and the diary gains one entry
+// that names both. Nor does a diary tell of a swap that wasn't made.
+pub fn swaps_are_whole(before: State, after: State, today: Date) -> Bool {
+  swaps_are_recorded = after.loans.all_changes(before.loans, (_, old_loan, new_loan) => {
+    (some(was), some(loan)) = (old_loan, new_loan) else return true
+    if loan.item_id == was.item_id { return true }
+    household_id = loan.household_id
+    after.items.get(loan.item_id)?.kind == loan.kind
+      and after.items.get(was.item_id)?.condition == :in_repair
+      and after.diary.count_under(household_id) == before.diary.count_under(household_id) + 1
+      and after.diary.all_changes(before.diary, (_, _, stored) => {
+        opened(stored) is some(entry)
+          and entry.day == today
+          and entry.event is :swapped(broken, given)
+          and is_out(before, was, broken)
+          and is_out(after, loan, given)
+      })
+  })
+
+  entries_are_true = after.diary.all_changes(before.diary, (_, _, entry) => {
+    event_of(entry) is not some(:swapped(_, _))
+      or not after.loans.all_changes(before.loans, (_, old_loan, new_loan) => {
+        (some(was), some(loan)) = (old_loan, new_loan) else return true
+        loan.item_id == was.item_id
+      })
+  })
+
+  swaps_are_recorded and entries_are_true
 }
 
 // ## Canceling a loan, which removes it

@@ -129,6 +129,18 @@ pub State is saved_state.Stored {
     )
     proved require kept_marks
 
+    kept_swapped_loans = tx.keeps_rule(
+      "a swap changes no guarantee, no loan's date and no request",
+      rules.swaps_carry_loans_on(before, after),
+    )
+    proved require kept_swapped_loans
+
+    kept_whole_swaps = tx.keeps_rule(
+      "a swap is saved whole or not at all",
+      rules.swaps_are_whole(before, after, village_date(tx.now)),
+    )
+    proved require kept_whole_swaps
+
     kept_past_loans = tx.keeps_rule(
       "a loan that has come back is only canceled within its guarantee",
       rules.only_current_loans_are_canceled(before, after, village_date(tx.now)),

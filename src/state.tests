@@ -681,3 +681,68 @@ test "it's then ruled out by the request that it met, and nobody else moves" {
     if each(true, false) { db.requests.remove("2") }
   }) == restoring_rule
 }
+
+// Swaps the first wheelchair for the second.
+fn swap(edit db: State, event: book.Event = :swapped(chair, other_chair)) {
+  change_loan(edit db, loan => {
+    loan = Loan { ..loan, item_id: "other", offered_on: none, revision: 2 }
+  })
+
+  set_condition(edit db, "chair", :in_repair)
+  write(edit db, event)
+}
+
+test "a swap changes no guarantee, no loan's date and no request" {
+  user_id = each("ann", "admin", "bo")
+  expect is_allowed(user_id, db => swap(edit db)) == (user_id != "bo")
+
+  var before = sample_state()
+  before.loans.insert("past", Loan { ..loan_of("other", until: 90), returned_on: day(100) })
+  expect broken_rule("admin", before, db => {
+    swap(edit db)
+    match each(0..4) {
+      0 => change_loan(edit db, loan => {
+        loan = Loan { ..loan, period_began: day(100), guaranteed_until: day(190) }
+      })
+      1 => change_loan(edit db, loan => { loan.was_needed = true })
+      2 => db.loans.remove("past")
+      else => db.requests.put("1", request_for("som"))
+    }
+  }) == "a swap changes no guarantee, no loan's date and no request"
+
+  expect not is_allowed("admin", db => {
+    swap(edit db)
+    change_loan(edit db, loan => { loan.lent_on = day(100) })
+  })
+}
+
+test "a swap is saved whole or not at all" {
+  expect broken_rule("admin", db => {
+    swap(edit db)
+    match each(0..5) {
+      0 => change_loan(edit db, loan => { loan.item_id = "chair" })
+      1 => set_condition(edit db, "chair", :usable)
+      2 => db.diary.remove(("som", "2"))
+      3 => db.diary.insert(("som", "3"), db.diary.get(("som", "2")) else never)
+      else => db.items.put("other", Item { kind: :bed, label: "WC-2", note: "" })
+    }
+  }) == "a swap is saved whole or not at all"
+
+  event: book.Event = each(:noted, :swapped(chair, chair), :swapped(other_chair, other_chair))
+  expect broken_rule("admin", db => swap(edit db, event)) == "a swap is saved whole or not at all"
+}
+
+test "a spare mark doesn't pass to the new item" {
+  expect is_allowed("ann", with_an_offer(), db => swap(edit db))
+  expect broken_rule("ann", with_an_offer(), db => {
+    swap(edit db)
+    mark_spare(edit db, on: 99)
+  }) == marks_rule
+}
+
+test "only the coordinator swaps out of turn" {
+  var before = sample_state()
+  before.requests.insert("1", request_for(each("som", "dam")))
+  expect is_allowed("admin", before, db => swap(edit db))
+  expect broken_rule("ann", before, db => swap(edit db)) == "only the coordinator lends out of turn"
+}

@@ -57,6 +57,7 @@
   "site/src/diary_section.Say.returned: {thing} came back.": "ได้รับ{thing} คืนแล้ว",
   "site/src/diary_section.Say.ruled_out: Ruled out: {things}.": "ระบุว่าไม่เหมาะ: {things}",
   "site/src/diary_section.Say.still_needed: {thing} is still needed, and guaranteed until {until}.": "ยังต้องใช้{thing} รับรองให้ใช้ถึง {until}",
+  "site/src/diary_section.Say.swapped: {broken} went to repair, and was swapped for {given}.": "ส่ง{broken} ไปซ่อม และเปลี่ยนให้เป็น{given}",
   "site/src/equipment_forms.Say.condition: Condition": "สภาพ",
   "site/src/equipment_forms.Say.condition_name: {condition, select, usable {Fit to lend} in_repair {Needs repair} other {Retired}}": "{condition, select, usable {พร้อมให้ยืม} in_repair {รอซ่อม} other {เลิกใช้แล้ว}}",
   "site/src/equipment_forms.Say.days: Guaranteed period, in days": "ระยะรับรอง (วัน)",
@@ -395,5 +396,6 @@
   "text: This household has ruled that item out, so it can't meet their request.": "บ้านนี้ระบุว่าชิ้นนี้ไม่เหมาะ จึงให้ยืมตามคำขอนี้ไม่ได้",
   "text: That item is kept for someone who is waiting. Only the coordinator can lend out of turn.": "ชิ้นนี้กันไว้ให้บ้านที่รออยู่ เฉพาะผู้ประสานงานเท่านั้นที่ให้ยืมข้ามคิวได้",
   "text: Their request can't come back now, so only an ordinary return can be recorded.": "คำขอของบ้านนี้กลับเข้าคิวไม่ได้แล้ว จึงบันทึกได้เฉพาะการคืนตามปกติ",
-  "text: This came back because it didn't suit, which can't be undone.": "ชิ้นนี้คืนมาเพราะไม่เหมาะ จึงยกเลิกการคืนไม่ได้"
+  "text: This came back because it didn't suit, which can't be undone.": "ชิ้นนี้คืนมาเพราะไม่เหมาะ จึงยกเลิกการคืนไม่ได้",
+  "text: Choose another item of the same kind.": "กรุณาเลือกอุปกรณ์ชิ้นอื่นที่เป็นชนิดเดียวกัน"
 }

@@ -50,6 +50,7 @@ fn describe(event: Event) -> Text? {
     :return_undone(thing) => say(:return_undone(name_of(thing)))
     :loan_canceled(thing, lent_on) => say(:loan_canceled(name_of(thing), day_text(lent_on)))
     :list_changed(ruled_out, allowed) => describe_change(ruled_out, allowed)
+    :swapped(broken, given) => say(:swapped(name_of(broken), name_of(given)))
   }
 }
 
@@ -82,6 +83,7 @@ table Say                                   | text: Literal? {
   did_not_suit(thing: Text)                 | `{thing} came back because it didn't suit. It was ruled out, and they went back to their place in line.`
   return_undone(thing: Text)                | `{thing} hadn't come back after all.`
   loan_canceled(thing: Text, day: Text)     | `The loan of {thing} on {day} was canceled as a mistake.`
+  swapped(broken: Text, given: Text)        | `{broken} went to repair, and was swapped for {given}.`
   ruled_out(things: Text)                   | `Ruled out: {things}.`
   allowed(things: Text)                     | `Allowed again: {things}.`
 }

@@ -1,0 +1,38 @@
+// Swapping a broken item for another from the shelf, on the same loan.
+import calls { Seen }
+import server/backend { Tx, User }
+import ./access
+import ./book { Event, Loan, Note }
+import ./equipment
+import ./line
+import ./loans { Version }
+import ./state { State }
+
+// The broken item goes to repair, and the loan carries on with `item_id`.
+export mutation swap(
+  user: User,
+  edit db: State,
+  edit tx: Tx,
+  seen: Seen<Version>,
+  item_id: Text,
+  note: Note = "",
+  is_out_of_turn: Bool = false,
+) {
+  loan = loans.open_loan(db, user, seen)
+  item = db.items.get(item_id) else fail calls.not_found("That item isn't in the book.")
+  if item.kind != loan.kind { fail calls.invalid("Choose another item of the same kind.") }
+  if not equipment.is_on_shelf(db, item_id) {
+    fail calls.invalid("That item is no longer on the shelf.")
+  }
+
+  // A swap meets no request, so even the household's own is among those that the item is kept for.
+  if not line.is_in_turn(db, loan.kind, item_id, none) {
+    access.check_may_lend_out_of_turn(user, is_out_of_turn)
+  }
+
+  // Any offer was of the broken item, and mustn't get the household asked for the new one.
+  swapped = Loan { ..loan, item_id, offered_on: none }
+  event: Event = :swapped(equipment.thing(db, loan.item_id), equipment.thing(db, item_id))
+  loans.save(edit db, edit tx, seen, swapped, event, note: note)
+  _ = db.items.update(loan.item_id, broken => { broken.condition = :in_repair })
+}
