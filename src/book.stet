@@ -74,7 +74,7 @@ pub data Household { contact: Contact }
 // `offered_on` is when it said that it could spare the item. `was_needed` is whether a continuing
 // need was ever recorded on it, and is none if the loan was saved before that was kept.
 // `did_not_suit` says that it came back for that reason, and so gave back the request that it
-// `met`.
+// `met`. `item_id` is the item that it has now, or last had, and `swaps` has those before it.
 //
 // A loan that's canceled is removed, so nothing can count it. Its story stays in the diary.
 pub data Loan {
@@ -89,8 +89,12 @@ pub data Loan {
   was_needed: Bool? = none,
   met: MetRequest? = none,
   did_not_suit: Bool = false,
+  swaps: List<Swap> = [],
   revision: Int = 1,  // This goes up with each change, so that a screen that's behind is noticed.
 }
+
+// The id was made when the broken item was taken back, so it sorts among the ids of the loans.
+pub data Swap { id: Text, broken_id: Text }
 
 // What it takes to put a request back if the loan that met it is canceled or doesn't suit. The id
 // is its place in line, and leads to its note.

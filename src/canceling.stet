@@ -141,7 +141,8 @@ fn was_needed(db: State, user: User, id: Str, loan: Loan) -> Bool {
   if loan.period_began != loan.lent_on { return true }
   if loan.was_needed is some(mark) { return mark }
   entries = diary.since(db, user, loan.household_id, id)
-  has_first_day_need(entries, loan.lent_on, equipment.thing(db, loan.item_id))
+  first_item_id = loan.swaps.first()?.broken_id else loan.item_id
+  has_first_day_need(entries, loan.lent_on, equipment.thing(db, first_item_id))
 }
 
 // On a loan from before there were marks, a need on the very day of lending shows only in the

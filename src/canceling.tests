@@ -1,7 +1,9 @@
 import test_tabs { BrowserTab, css }
+import server/backend { fake_user }
+import server/private_rows { Private }
 import server/scenarios { TestClient, becomes_true, move_clock }
 import ./account { signed_in }
-import ./book { Label }
+import ./book { Contact, Household, Item, Label, Swap }
 import ./equipment { ItemDetails, add_item }
 import ./households { add_household }
 import ./lending { NewLoan, day, lend_to, loan_call }
@@ -151,6 +153,35 @@ test "for a loan that an earlier release saved, the diary shows such a need" {
 
   lent_again: Event = :lent(first, day("2027-03-01"), until)
   expect not diary_shows_need([:returned(first), lent_again, :still_needed(first, until)])
+}
+
+test "such a need still shows once its item has been relabeled, and then swapped" {
+  (lent_on, until) = (day("2027-03-01"), day("2027-05-30"))
+  var db = State {}
+  db.households.insert("kham", Private("malee", Household { contact: Contact { name: "Kham" } }))
+  db.items.insert("broken", Item { kind: :wheelchair, label: "Blue", note: "" })
+  db.items.insert("given", Item { kind: :wheelchair, label: "WC-2", note: "" })
+  label: Label = each("Blue", "WC-2")
+  events: List<Event> = [
+    :lent(wheelchair("WC-1"), lent_on, until),
+    :still_needed(wheelchair(label), until),
+  ]
+  for i, event in events {
+    entry = Entry { day: lent_on, author_id: "malee", event, note: "" }
+    db.diary.insert(("kham", "{i + 2}"), Private("kham", entry))
+  }
+
+  loan = Loan {
+    household_id: "kham",
+    item_id: "given",
+    kind: :wheelchair,
+    lent_on,
+    period_began: lent_on,
+    guaranteed_until: until,
+    swaps: [Swap { id: "4", broken_id: "broken" }],
+  }
+
+  expect was_needed(db, fake_user("malee"), "1", loan) == (label == "Blue")
 }
 
 test "a loan that came back can be canceled up to its own last guaranteed day" {

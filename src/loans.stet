@@ -229,15 +229,21 @@ fn can_undo_return(db: State, loan: Loan, today: Date) -> Bool {
   loan.returned_on == today and not loan.did_not_suit and equipment.is_on_shelf(db, loan.item_id)
 }
 
-// Whether the household has had this item on a newer loan, or with a later guarantee. Bringing the
-// old loan back would lose what they were told, and could revive an offer that they took back.
+// Whether the household has had this item on another loan since, or with a later guarantee.
+// Bringing the old loan back would lose what they were told, and could revive an offer that they
+// took back. A swap brings no guarantee with its item, so after one only the order counts.
 fn is_replaced(db: State, id: Str, loan: Loan) -> Bool {
   all_loans = db.loans.all_with_key(it => it.household, loan.household_id).to_list()
+  since = handed_over(id, loan)
   all_loans.any(((other_id, other)) => {
-    other.item_id == loan.item_id
-      and (other_id > id or other.guaranteed_until > loan.guaranteed_until)
+    has_later_day = loan.swaps.is_empty() and other.guaranteed_until > loan.guaranteed_until
+    (other.item_id == loan.item_id and (handed_over(other_id, other) > since or has_later_day))
+      or other.swaps.any(swap => swap.broken_id == loan.item_id and swap.id > since)
   })
 }
+
+// The id that was made when this loan got its item. A later one sorts after it.
+fn handed_over(id: Str, loan: Loan) -> Text { loan.swaps.last()?.id else id }
 
 // Returns the loan if the user may change it, it's still out, and it's as they saw it.
 pub fn open_loan(db: State, user: User, seen: Seen<Version>) -> Loan {

@@ -55,7 +55,9 @@ pub fn restore(edit db: State, loan: Loan, met: MetRequest, did_not_suit: Bool =
   Loan { household_id, kind, .. } = loan
   var place = met.id
   var request = Request { household_id, kind, made_on: met.made_on, ruled_out: met.ruled_out }
-  if did_not_suit { request.ruled_out.push(loan.item_id) }
+
+  // After a swap, the item may be on the list already.
+  if did_not_suit and not met.ruled_out.has(loan.item_id) { request.ruled_out.push(loan.item_id) }
   if line.request_of(db, kind, household_id) is some(other_id) {
     other = db.requests.get(other_id) else panic("it was just found")
     db.requests.remove(other_id)

@@ -144,7 +144,7 @@ pub fn guarantees_stand(before: State, after: State, author: Author) -> Bool {
 }
 
 // Nor can a guarantee be shed by recording a return, and then lending again or undoing the return
-// of another loan.
+// of another loan. An item that came by a swap never brought its earlier loans' days with it.
 pub fn guarantees_outlast_returns(before: State, after: State) -> Bool {
   after.loans.all_changes(before.loans, (_, old_loan, new_loan) => {
     loan = new_loan else return true
@@ -156,7 +156,7 @@ pub fn guarantees_outlast_returns(before: State, after: State) -> Bool {
       is_carried_over = if old_loan is none {
         earlier.kind == loan.kind
       } else {
-        earlier.item_id == loan.item_id
+        earlier.item_id == loan.item_id and loan.swaps.is_empty()
       }
 
       not is_carried_over or earlier.guaranteed_until <= loan.guaranteed_until
@@ -257,21 +257,26 @@ pub fn swaps_carry_loans_on(before: State, after: State) -> Bool {
   after.loans.all_changes(before.loans, (id, old_loan, new_loan) => {
     (some(was), some(loan)) = (old_loan, new_loan) else return true
     if loan.item_id == was.item_id { return true }
-    loan == Loan { ..was, item_id: loan.item_id, offered_on: none, revision: was.revision + 1 }
+    Loan { item_id, swaps, revision, .. } = loan
+    loan == Loan { ..was, item_id, swaps, revision, offered_on: none }
+      and revision > was.revision
       and after.loans.all_changes(before.loans, (other_id, _, _) => other_id == id)
       and after.requests.all_changes(before.requests, (_, _, _) => false)
   })
 }
 
-// The new item is of the loan's kind, the broken one goes to repair, and the diary gains one entry
-// that names both. Nor does a diary tell of a swap that wasn't made.
+// The new item is of the loan's kind, the broken one goes to repair, the loan remembers it, and the
+// diary gains one entry that names both. Nor does either tell of a swap that wasn't made.
 pub fn swaps_are_whole(before: State, after: State, today: Date) -> Bool {
   swaps_are_recorded = after.loans.all_changes(before.loans, (_, old_loan, new_loan) => {
     (some(was), some(loan)) = (old_loan, new_loan) else return true
-    if loan.item_id == was.item_id { return true }
+    if loan.item_id == was.item_id { return loan.swaps == was.swaps }
     household_id = loan.household_id
     after.items.get(loan.item_id)?.kind == loan.kind
       and after.items.get(was.item_id)?.condition == :in_repair
+      and loan.swaps.last() is some(latest)
+      and latest.broken_id == was.item_id
+      and loan.swaps == was.swaps + [latest]
       and after.diary.count_under(household_id) == before.diary.count_under(household_id) + 1
       and after.diary.all_changes(before.diary, (_, _, stored) => {
         opened(stored) is some(entry)

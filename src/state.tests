@@ -686,6 +686,7 @@ test "it's then ruled out by the request that it met, and nobody else moves" {
 fn swap(edit db: State, event: book.Event = :swapped(chair, other_chair)) {
   change_loan(edit db, loan => {
     loan = Loan { ..loan, item_id: "other", offered_on: none, revision: 2 }
+    loan.swaps.push(book.Swap { id: "swap", broken_id: "chair" })
   })
 
   set_condition(edit db, "chair", :in_repair)
@@ -719,11 +720,12 @@ test "a swap changes no guarantee, no loan's date and no request" {
 test "a swap is saved whole or not at all" {
   expect broken_rule("admin", db => {
     swap(edit db)
-    match each(0..5) {
+    match each(0..6) {
       0 => change_loan(edit db, loan => { loan.item_id = "chair" })
       1 => set_condition(edit db, "chair", :usable)
       2 => db.diary.remove(("som", "2"))
       3 => db.diary.insert(("som", "3"), db.diary.get(("som", "2")) else never)
+      4 => change_loan(edit db, loan => { loan.swaps = [] })
       else => db.items.put("other", Item { kind: :bed, label: "WC-2", note: "" })
     }
   }) == "a swap is saved whole or not at all"

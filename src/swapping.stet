@@ -2,7 +2,7 @@
 import calls { Seen }
 import server/backend { Tx, User }
 import ./access
-import ./book { Event, Loan, Note }
+import ./book { Event, Loan, Note, Swap }
 import ./equipment
 import ./line
 import ./loans { Version }
@@ -31,7 +31,8 @@ export mutation swap(
   }
 
   // Any offer was of the broken item, and mustn't get the household asked for the new one.
-  swapped = Loan { ..loan, item_id, offered_on: none }
+  var swapped = Loan { ..loan, item_id, offered_on: none }
+  swapped.swaps.push(Swap { id: tx.new_id(), broken_id: loan.item_id })
   event: Event = :swapped(equipment.thing(db, loan.item_id), equipment.thing(db, item_id))
   loans.save(edit db, edit tx, seen, swapped, event, note: note)
   _ = db.items.update(loan.item_id, broken => { broken.condition = :in_repair })

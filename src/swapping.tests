@@ -1,6 +1,7 @@
 // Swapping a broken wheelchair. Today is March 1, 2027.
-import server/scenarios { TestClient }
+import server/scenarios { move_clock }
 import ./book { Thing }
+import ./canceling { cancel_call, shown_outcome }
 import ./diary
 import ./equipment { add_item }
 import ./lending { day }
@@ -8,6 +9,7 @@ import ./loans { seen_loan }
 import ./main { play }
 import ./people { invited }
 import ./periods
+import ./restoring { unsuited_call }
 import ./suiting { Book, book_with }
 
 with scenarios
@@ -196,5 +198,109 @@ test "a volunteer swaps for an item that the line can do without" {
     expect swap_for(book, "Kham", 2) fails e and e.kind is :forbidden
     swap_for(book, "Kham", 3)
     expect book.steps() == ["Pim: shelf"]
+  })
+}
+
+// ## What's recorded afterwards
+
+// Pim asked on February 1, and WC-1 was handed over to her. Today it's swapped for WC-2.
+fn swapped_for_pim(days_ago: Int = 7, ruled_out: List<Int> = []) -> Book {
+  move_clock(24h * -28)
+  book = book_with(2)
+  _ = book.ask("Pim", ruled_out)
+  move_clock(24h * (28 - days_ago))
+  book.lend("Pim", 1, on: "2027-02-{29 - days_ago}")
+  move_clock(24h * days_ago)
+  swap_for(book, "Pim", 2)
+  book
+}
+
+test "if the new item doesn't suit, the request comes back and rules out just that one" {
+  play(() => {
+    book = swapped_for_pim(ruled_out: each([], [2]))
+    book.malee.send(unsuited_call(seen_by(book, "Pim")))
+    expect book.line()[0].days_waited == 28 and book.first_list() == ["WC-2"]
+    expect diary_of(book, "Pim")[0].event == :did_not_suit(wheelchair(2))
+    expect in_repair(book) == ["WC-1"]
+  })
+}
+
+test "the 7 days for that still count from the loan's date" {
+  play(() => {
+    book = swapped_for_pim(days_ago: 8)
+    expect book.malee.send(unsuited_call(seen_by(book, "Pim"))) fails e
+      and e.message.contains("only an ordinary return")
+    give_back(book, "Pim")
+    expect diary_of(book, "Pim")[0].event == :returned(wheelchair(2)) and book.line().is_empty()
+  })
+}
+
+test "canceling puts the new item on the shelf, and leaves the broken one in repair" {
+  play(() => {
+    book = swapped_for_pim()
+    book.admin.send(cancel_call(shown_outcome(book.admin, book.home("Pim"))))
+    expect book.steps() == ["Pim: shelf"] and in_repair(book) == ["WC-1"]
+    expect diary_of(book, "Pim")[0].event == :loan_canceled(wheelchair(2), day("2027-02-22"))
+  })
+}
+
+// This is for the last of the household's loans that's out.
+fn give_back(book: Book, name: Str) {
+  loan = book.malee.send(Server.loans.of_household(book.home(name))).last() else never
+  book.malee.send(Server.loans.record_return(Seen.of(loan.version)))
+}
+
+fn undoable(book: Book) -> List<loans.ShownLoan> {
+  book.malee.send(Server.loans.returned_today(book.home("Kham")))
+}
+
+fn undo_the_only_return(book: Book) {
+  [returned] = undoable(book) else panic("just one return can be undone")
+  book.malee.send(Server.loans.undo_return(Seen.of(returned.version)))
+}
+
+test "a continuing need outlasts a swap, which can't be undone as a return can" {
+  play(() => {
+    book = lent_to_kham(2)
+    _ = book.malee.send(Server.loans.record_need(seen_by(book, "Kham")))
+    swap_for(book, "Kham", 2)
+    expect held_by(book, "Kham") == ["WC-2 2026-01-25 2027-05-30"]
+    expect book.admin.send(cancel_call(shown_outcome(book.admin, book.home("Kham")))) fails e
+      and e.message.contains("a continuing need was recorded")
+
+    book.set_condition(1, :usable)
+    expect undoable(book).is_empty()
+    expect book.admin.send(Server.loans.undo_return(seen_by(book, "Kham"))) fails e
+      and e.kind is :invalid
+
+    give_back(book, "Kham")
+    undo_the_only_return(book)
+    expect held_by(book, "Kham") == ["WC-2 2026-01-25 2027-05-30"]
+  })
+}
+
+test "the new item's return can be undone, though a newer loan had that item before the swap" {
+  play(() => {
+    book = lent_to_kham(2)
+    book.lend("Kham", 2)
+    give_back(book, "Kham")
+    swap_for(book, "Kham", 2)
+    give_back(book, "Kham")
+    undo_the_only_return(book)
+    expect held_by(book, "Kham") == ["WC-2 2026-01-25 2027-05-30"]
+  })
+}
+
+test "a return stays final once the item was lent to them again, even if that was swapped since" {
+  play(() => {
+    book = lent_to_kham(2)
+    give_back(book, "Kham")
+    returned = undoable(book)[0].version
+    book.lend("Kham", 1)
+    swap_for(book, "Kham", 2)
+    book.set_condition(1, :usable)
+    expect undoable(book).is_empty()
+    expect book.admin.send(Server.loans.undo_return(Seen.of(returned))) fails e
+      and e.message.contains("lent to them again since")
   })
 }
