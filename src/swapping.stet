@@ -2,11 +2,35 @@
 import calls { Seen }
 import server/backend { Tx, User }
 import ./access
-import ./book { Event, Loan, Note, Swap }
+import ./book { Event, Loan, Note, Swap, Thing }
 import ./equipment
 import ./line
 import ./loans { Version }
 import ./state { State }
+
+// An item that `is_kept` for the line takes the coordinator. `is_ruled_out` is only a warning.
+pub data Choice { key id: Text, thing: Thing, note: Text, is_kept: Bool, is_ruled_out: Bool }
+
+// What's on the shelf for this loan's item to be swapped for.
+export query choices(user: User, db: State, loan_id: Text) -> List<Choice> {
+  loan = access.loan(db, user, loan_id)
+  var ruled_out: List<Text> = loan.met?.ruled_out else []
+  for (_, request) in line.requests(db, loan.kind) {
+    if request.household_id == loan.household_id {
+      ruled_out += access.ruled_out_by(db, user, request)
+    }
+  }
+
+  items = db.items.all().to_list()
+  shelf = items.filter(((id, item)) => item.kind == loan.kind and equipment.is_on_shelf(db, id))
+  shelf.map(((id, item)) => Choice {
+    id,
+    thing: Thing { kind: item.kind, label: item.label },
+    note: item.note,
+    is_kept: not line.is_in_turn(db, loan.kind, id, none),
+    is_ruled_out: ruled_out.has(id),
+  })
+}
 
 // The broken item goes to repair, and the loan carries on with `item_id`.
 export mutation swap(

@@ -1,9 +1,10 @@
 // Swapping a broken wheelchair. Today is March 1, 2027.
-import server/scenarios { move_clock }
+import test_tabs { BrowserTab, css }
+import server/scenarios { TestClient, becomes_true, move_clock }
 import ./book { Thing }
 import ./canceling { cancel_call, shown_outcome }
 import ./diary
-import ./equipment { add_item }
+import ./equipment { ItemDetails, add_item }
 import ./lending { day }
 import ./loans { seen_loan }
 import ./main { play }
@@ -128,6 +129,7 @@ test "a swap by another volunteer is refused, and so is one from a screen that's
     ((book, _), (somchai, _)) = (with_nothing_to_swap_for(), invited("Somchai"))
     (fifth, sixth) = (add_item(book.admin, "WC-5"), add_item(book.admin, "WC-6"))
     seen = seen_by(book, "Kham")
+    expect somchai.send(Server.swapping.choices(seen.value.id)) fails e and e.kind is :forbidden
     expect somchai.send(swap_call(seen, fifth)) fails e and e.kind is :forbidden
     book.malee.send(swap_call(seen, fifth))
     for late in [swap_call(seen, sixth), Server.loans.record_return(seen)] {
@@ -302,5 +304,144 @@ test "a return stays final once the item was lent to them again, even if that wa
     expect undoable(book).is_empty()
     expect book.admin.send(Server.loans.undo_return(Seen.of(returned))) fails e
       and e.message.contains("lent to them again since")
+  })
+}
+
+// ## The page
+
+fn open_swap(book: Book, user: TestClient) -> BrowserTab {
+  tab = user.open_tab("/households/{book.home("Kham")}")
+  tab.click("Swap it")
+  tab
+}
+
+const for_good = "A swap can't be undone."
+
+test "a volunteer chooses by label and note, after a warning that it's for good" with test_tabs {
+  play(() => {
+    book = lent_to_kham(2)
+    _ = add_item(book.admin, "WK-1", :walker)
+    wide = ItemDetails { label: "WC-10", note: "Wide seat" }
+    _ = book.admin.send(Server.equipment.add(:wheelchair, wide))
+    tab = open_swap(book, book.malee)
+    expect tab.texts(css("option")) == ["Wheelchair WC-2", "Wheelchair WC-10 · Wide seat"]
+    expect tab.texts(css("dialog p"))
+      == ["Wheelchair WC-1 goes to repair. The loan keeps its date and its guarantee.", for_good]
+    tab.type("Swap it for", "Wheelchair WC-10 · Wide seat")
+    tab.type("Note (optional)", "wheel came off")
+    tab.click("Record the swap")
+
+    expect tab.is_visible("The swap is in the book.") and tab.count(css("dialog")) == 0
+    expect tab.texts(css(".loan h3")) == ["Wheelchair WC-10"]
+    expect tab.texts(css(".guarantee span"))
+      == ["Guarantee ended on Apr 25, 2026", "Lent on Jan 25, 2026"]
+    expect tab.texts(css(".diary p"))[..2]
+      == ["Wheelchair WC-1 went to repair, and was swapped for Wheelchair WC-10.", "wheel came off"]
+
+    book.set_condition(1, :usable)
+    tab.reload()
+    expect tab.is_visible("Swap it") and not tab.is_visible("That was a mistake")
+  })
+}
+
+test "the page says when there's nothing to swap it for" with test_tabs {
+  play(() => {
+    (book, _) = with_nothing_to_swap_for()
+    tab = open_swap(book, book.admin)
+    expect tab.texts(css("dialog p")) == ["There's nothing on the shelf to swap it for."]
+    expect not tab.is_visible("Record the swap")
+  })
+}
+
+test "it's in Thai too" with test_tabs {
+  play(() => {
+    book = lent_to_kham(2)
+    tab = book.malee.open_tab("/households/{book.home("Kham")}")
+    tab.click("ไทย")
+    tab.click("เปลี่ยนชิ้นใหม่")
+    expect tab.texts(css("dialog .alert")) == ["เมื่อเปลี่ยนแล้วจะยกเลิกไม่ได้"]
+    tab.click("บันทึกการเปลี่ยน")
+    expect tab.texts(css(".diary p"))[0] == "ส่งรถเข็น WC-1 ไปซ่อม และเปลี่ยนให้เป็นรถเข็น WC-2"
+    tab.click("เปลี่ยนชิ้นใหม่")
+    expect tab.texts(css("dialog footer button")) == ["ปิด"]
+  })
+}
+
+test "it says first that a spare mark will go, and a visit doesn't offer a swap" with test_tabs {
+  play(() => {
+    book = lent_to_kham(2)
+    book.malee.send(Server.loans.record_offer(seen_by(book, "Kham")))
+    tab = open_swap(book, book.malee)
+    expect tab.is_visible("The new one won't be marked as spare, unless they offer it too.")
+
+    _ = book.ask("Pim", [2])
+    expect book.malee.open_tab("/").texts(css(".visit button")) == ["It came back", "Still needed"]
+  })
+}
+
+test "it says which item is kept for the line, which only a coordinator can take" with test_tabs {
+  play(() => {
+    book = lent_to_kham(3)
+    _ = book.ask("Pim", [3])
+    tab = open_swap(book, book.malee)
+    expect tab.texts(css("option")) == ["Wheelchair WC-3", "Wheelchair WC-2"]
+    expect tab.texts(css("dialog .alert")) == [for_good]
+    tab.type("Swap it for", "Wheelchair WC-2")
+    expect tab.texts(css("dialog .alert")) == ["This is kept for someone who is waiting.", for_good]
+    expect not tab.is_visible("Lend it out of turn")
+    tab.click("Record the swap")
+    expect tab.has_text(css("dialog"), "Only the coordinator can lend out of turn.")
+
+    office = open_swap(book, book.admin)
+    office.type("Swap it for", "Wheelchair WC-2")
+    office.click("Lend it out of turn")
+    office.click("Record the swap")
+    expect office.texts(css(".loan h3")) == ["Wheelchair WC-2"]
+  })
+}
+
+test "it warns of an item that they ruled out, on a request that was met or is waiting"
+    with test_tabs {
+  play(() => {
+    (book, is_waiting) = (book_with(3), each(false, true))
+    if is_waiting { book.lend("Kham", 1) }
+    _ = book.ask("Kham", [2])
+    if not is_waiting { book.lend("Kham", 1) }
+    tab = open_swap(book, book.malee)
+    warning = "They ruled this one out when they asked, so it may not suit them."
+    expect tab.texts(css("option")) == ["Wheelchair WC-3", "Wheelchair WC-2"]
+    expect not tab.is_visible(warning)
+    tab.type("Swap it for", "Wheelchair WC-2")
+    expect tab.is_visible(warning)
+    tab.click("Record the swap")
+    expect tab.texts(css(".loan h3")) == ["Wheelchair WC-2"]
+  })
+}
+
+test "a swap is stopped if someone else has made one while the dialog was open" with test_tabs {
+  play(() => {
+    book = lent_to_kham(3)
+    tab = open_swap(book, book.admin)
+    swap_for(book, "Kham", 3)
+    if each(false, true) {
+      expect becomes_true(15s, () => tab.is_visible("Swap Wheelchair WC-3"))
+    }
+
+    tab.click("Record the swap")
+    expect held_by(book, "Kham") == ["WC-3 2026-01-25 2026-04-25"] and in_repair(book) == ["WC-1"]
+  })
+}
+
+test "if the chosen item leaves the shelf, no other takes its place unseen" with test_tabs {
+  play(() => {
+    book = lent_to_kham(3)
+    tab = open_swap(book, book.malee)
+    book.lend("Noi", 2)
+    expect becomes_true(15s, () => tab.texts(css("option")) == ["Wheelchair WC-3"])
+    tab.click("Record the swap")
+    expect held_by(book, "Kham") == ["WC-1 2026-01-25 2026-04-25"]
+    tab.type("Swap it for", "Wheelchair WC-3")
+    tab.click("Record the swap")
+    expect tab.texts(css(".loan h3")) == ["Wheelchair WC-3"]
   })
 }

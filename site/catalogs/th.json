@@ -157,6 +157,7 @@
   "site/src/loan_actions.Say.returned_today: {thing} came back today.": "ได้รับ{thing} คืนวันนี้",
   "site/src/loan_actions.Say.spare: {thing} could be spared": "ยินดีคืน{thing}",
   "site/src/loan_actions.Say.still_needed: Still needed": "ยังต้องใช้",
+  "site/src/loan_actions.Say.swap: Swap it": "เปลี่ยนชิ้นใหม่",
   "site/src/loan_actions.Say.undo: That was a mistake": "บันทึกผิด",
   "site/src/mistakes.Say.came_back: Lent on {day}, guaranteed until {until}, and back on {back}.": "ยืมเมื่อ {day} รับรองให้ใช้ถึง {until} และได้คืนเมื่อ {back}",
   "site/src/mistakes.Say.canceled: The loan has been canceled.": "ยกเลิกการยืมแล้ว",
@@ -250,6 +251,15 @@
   "site/src/stock.Say.on_shelf: on the shelf": "ว่าง",
   "site/src/stock.Say.unsuited: {count, plural, one {# request that nothing suits} other {# requests that nothing suits}}": "{count, plural, other {มี # คำขอที่ไม่มีอุปกรณ์เหมาะ}}",
   "site/src/stock.Say.waiting: waiting": "รอคิว",
+  "site/src/swap_dialog.Say.carries_on: {thing} goes to repair. The loan keeps its date and its guarantee.": "{thing} จะถูกส่งซ่อม วันที่ยืมและระยะรับรองยังคงเดิม",
+  "site/src/swap_dialog.Say.empty_shelf: There's nothing on the shelf to swap it for.": "ตอนนี้ไม่มีอุปกรณ์ชนิดเดียวกันว่างให้เปลี่ยน",
+  "site/src/swap_dialog.Say.for_good: A swap can't be undone.": "เมื่อเปลี่ยนแล้วจะยกเลิกไม่ได้",
+  "site/src/swap_dialog.Say.item: Swap it for": "เปลี่ยนเป็น",
+  "site/src/swap_dialog.Say.not_spare: The new one won't be marked as spare, unless they offer it too.": "ชิ้นใหม่จะไม่นับว่ายินดีคืน จนกว่าบ้านนี้จะแจ้งอีกครั้ง",
+  "site/src/swap_dialog.Say.record: Record the swap": "บันทึกการเปลี่ยน",
+  "site/src/swap_dialog.Say.recorded: The swap is in the book.": "บันทึกการเปลี่ยนแล้ว",
+  "site/src/swap_dialog.Say.ruled_out: They ruled this one out when they asked, so it may not suit them.": "บ้านนี้ระบุไว้ตอนมาขอว่าชิ้นนี้ไม่เหมาะ จึงอาจใช้ไม่ได้",
+  "site/src/swap_dialog.Say.title: Swap {thing}": "เปลี่ยน{thing}",
   "site/src/today_screen.Say.add: Someone needs an item": "มีคนขอยืม",
   "site/src/today_screen.Say.first_steps: Starting the book": "เริ่มใช้สมุด",
   "site/src/today_screen.Say.greeting: Hello, {name}": "สวัสดี {name}",

@@ -6,6 +6,10 @@ pub fn singular(kind: Kind) -> Text { say(:singular(kind)) }
 pub fn plural(kind: Kind) -> Text { say(:plural(kind)) }
 pub fn name_of(thing: Thing) -> Text { "{singular(thing.kind)} {thing.label}" }
 
+pub fn name_and_note(thing: Thing, note: Str) -> Text {
+  if note.is_blank() { name_of(thing) } else { "{name_of(thing)} · {note}" }
+}
+
 // These are drawn to match Lucide's icons, which have no walker.
 pub view Picture(kind: Kind) {
   <svg class="picture" viewBox="0 0 32 32" aria-hidden="true">

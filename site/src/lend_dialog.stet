@@ -10,7 +10,7 @@ import ../../src/lending { Choice, NewLoan, Verdict }
 import ../../src/waiting { ShownRequest }
 import ./dates { day_text }
 import ./guarantee { Promise }
-import ./kinds { name_of }
+import ./kinds { name_and_note, name_of }
 import ./layout { Field, FormButtons, FormDialog, NoteField }
 
 // With a `request`, this offers only the kind that was asked for.
@@ -80,7 +80,9 @@ view LendForm(household_id: Str, request_id: Text?, choices: [Choice], first: Ch
     <label>
       {say(:item)}
       <select value={edit @item_id} required>
-        for choice in choices { <option value={choice.id}>{describe(choice)}</option> }
+        for choice in choices {
+          <option value={choice.id}>{name_and_note(choice.thing, choice.note)}</option>
+        }
       </select>
     </label>
     if choices.any(choice => verdict_on(choice, @day) != :may_go) {
@@ -102,14 +104,6 @@ view LendForm(household_id: Str, request_id: Text?, choices: [Choice], first: Ch
   </form>
 }
 
-fn describe(choice: Choice) -> Text {
-  if choice.note.is_blank() {
-    name_of(choice.thing)
-  } else {
-    "{name_of(choice.thing)} · {choice.note}"
-  }
-}
-
 view Verdicts(choices: [Choice], lent_on: Date?) {
   <ul class="verdicts">
     for choice in choices {
@@ -129,7 +123,7 @@ view Verdicts(choices: [Choice], lent_on: Date?) {
   </ul>
 }
 
-view OutOfTurn(is_earlier: Bool) {
+pub view OutOfTurn(is_earlier: Bool) {
   live me = Server.account.me()
 
   <p class="alert warning">

@@ -8,8 +8,9 @@ import ./dates { day_text }
 import ./guarantee { Promise }
 import ./kinds { name_of }
 import ./layout { FormButtons, FormDialog, NoteField }
+import ./swap_dialog { SwapDialog }
 
-type Answer = returned | still_needed | spare
+type Answer = returned | still_needed | spare | broken
 
 // If someone else changes the loan while this is on the screen, the next answer is stopped once.
 // A visit has just the two answers. `on.answering` says whether a dialog is open.
@@ -34,11 +35,13 @@ pub view LoanActions(loan: ShownLoan, is_visit: Bool = false, on.answering: Bool
         {say(:not_spare)}
       </button>
     }
+    if not is_visit { <button on.click={choose(:broken)}>{say(:swap)}</button> }
   </div>
   match @answer {
     some(:returned) => <ReturnDialog loan={loan} decision={@decision} on.close={choose(none)}/>
     some(:still_needed) => <NeedDialog loan={loan} decision={@decision} on.close={choose(none)}/>
     some(:spare) => <OfferDialog loan={loan} decision={@decision} on.close={choose(none)}/>
+    some(:broken) => <SwapDialog loan={loan} decision={@decision} on.close={choose(none)}/>
     none => {}
   }
 }
@@ -139,6 +142,7 @@ table Say                     | text: Literal? {
   spare(thing: Text)          | `{thing} could be spared`
   offer_hint                  | `They keep it for now. When someone needs one, they'll be asked first, even within their guaranteed period.`
   record_offer                | `Mark as spare`
+  swap                        | `Swap it`
 }
 
 Say is translated
