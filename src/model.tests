@@ -15,6 +15,7 @@ import ./main { play }
 import ./people { invited }
 import ./periods
 import ./requests { add_request, list_call }
+import ./swapping { swap_call }
 import ./waiting
 
 type Who = Int where 0 <= it <= 4    // a household
@@ -38,6 +39,7 @@ type Happening =
   | rules_out_or_allows(By, place: Which, Which)
   | stops_waiting(By, place: Which)
   | answers(By, Which, Answer)
+  | is_swapped(By, broken: Which, given: Which, is_out_of_turn: Bool)
   | return_is_undone(By, latest_but: Which)
   | date_is_corrected(Which, days_ago: FewDays)
   | loan_is_canceled(By, latest_but: Which)
@@ -55,7 +57,7 @@ const kinds: List<Kind> = [:wheelchair, :wheelchair, :wheelchair, :walker, :walk
 data Asking { number: Int, day: Int, id: Text, ruled_out: List<Which> = [] }
 
 // `met` is the request that it met, until that comes back or the household withdraws from that
-// line.
+// line. `hand_overs` has each item that it has had, with a number that counts up over all loans.
 data ModelLoan {
   who: Who,
   item: Which,
@@ -66,6 +68,7 @@ data ModelLoan {
   was_needed: Bool = false,
   did_not_suit: Bool = false,
   met: Asking? = none,
+  hand_overs: List<(Which, Int)> = [],
 }
 
 data Model {
@@ -77,6 +80,7 @@ data Model {
   line: List<(Who, Kind)> = [],
   askings: List<Asking> = [],  // one for each in the line
   asked_so_far: Int = 0,
+  handed_so_far: Int = 0,
 }
 
 fn Model.loan_of(self, item: Which) -> Int? {
@@ -121,13 +125,37 @@ fn Model.verdict(self, who: Who, item: Which, lent_on: Int) -> Verdict {
   if meets_request and @asking(who, kind).ruled_out.has(item) { return :ruled_out }
 
   left = @waiting_for(kind).filter(other => other != who or not meets_request)
+  if @is_kept_for(left, item) { :kept } else { :may_go }
+}
+
+// Whether the shelf would stop meeting any of those who are `left` in line, without this item.
+fn Model.is_kept_for(self, left: [Who], item: Which) -> Bool {
+  kind = kinds[item]
   met_before = @met_by(@shelf(kind), @waiting_for(kind), kind)
   met_after = @met_by(@shelf(kind).filter(other => other != item), left, kind)
-  if left.any(other => met_before.has(other) and not met_after.has(other)) {
-    :kept
-  } else {
-    :may_go
-  }
+  left.any(other => met_before.has(other) and not met_after.has(other))
+}
+
+fn Model.hand_over(edit self, at: Int, item: Which) {
+  @loans[at].item = item
+  @loans[at].hand_overs.push((item, @handed_so_far))
+  @handed_so_far += 1
+}
+
+fn Model.can_undo_return(self, loan: ModelLoan) -> Bool {
+  loan.returned_on == @today
+    and not loan.did_not_suit
+    and @is_on_shelf(loan.item)
+    and not @has_had_again(loan)
+}
+
+// Whether the household has had this loan's item again since, by a loan or a swap.
+fn Model.has_had_again(self, loan: ModelLoan) -> Bool {
+  (_, own_number) = loan.hand_overs.last() else never
+  @loans.any(other => {
+    other.who == loan.who
+      and other.hand_overs.any(((item, number)) => item == loan.item and number > own_number)
+  })
 }
 
 fn Model.waiting_for(self, kind: Kind) -> List<Who> {
@@ -248,6 +276,7 @@ fn borrow(
   lent = user.send(call)
   expect lent.guaranteed_until == date(last_safe_day)
   model.loans.push(ModelLoan { who, item, lent_on, last_safe_day })
+  model.hand_over(model.loans.size - 1, item)
   real.versions.push(
     (user.send(Server.loans.of_household(real.homes[who])).last() else never).version
   )
@@ -349,13 +378,42 @@ fn answer(edit model: Model, edit real: Real, by: By, item: Which, said: Answer)
       call = Server.loans.record_return(seen, "", false, true)
       if not sends(user, call, is_theirs and comes_back is not none) { return }
       var met = comes_back else never
-      met.ruled_out.push(item)
+      if not met.ruled_out.has(item) { met.ruled_out.push(item) }
       rejoin_line(edit model, loan.who, kinds[item], met)
       loan = ModelLoan { ..loan, returned_on: model.today, did_not_suit: true, met: none }
     }
   }
 
   model.loans[at] = loan
+  real.versions[at].revision += 1
+}
+
+// This does nothing if the broken item isn't out.
+fn swap(
+  edit model: Model,
+  edit real: Real,
+  by: By,
+  broken: Which,
+  given: Which,
+  is_out_of_turn: Bool,
+) {
+  at = model.loan_of(broken) else return
+  (who, kind) = (model.loans[at].who, kinds[broken])
+  choices = real.admin().send(Server.swapping.choices(real.versions[at].id))
+  expect choices.map(it => (it.thing.label, it.is_kept)) == model.shelf(kind).map(item => {
+    (labels[item], model.is_kept_for(model.waiting_for(kind), item))
+  })
+
+  is_allowed = by is not :other_volunteer
+    and model.shelf(kind).has(given)
+    and ((by is :coordinator and is_out_of_turn)
+      or not model.is_kept_for(model.waiting_for(kind), given))
+  call = swap_call(Seen.of(real.versions[at]), real.item_ids[given], is_out_of_turn: is_out_of_turn)
+  if not sends(real.people[model.person(by, who)], call, is_allowed) { return }
+
+  model.hand_over(at, given)
+  model.loans[at].is_spare = false
+  model.conditions[broken] = :in_repair
   real.versions[at].revision += 1
 }
 
@@ -369,11 +427,7 @@ fn undo_return(edit model: Model, edit real: Real, by: By, latest_but: Int) {
 
   at = returned[latest_but % returned.size]
   loan = copy model.loans[at]
-  is_allowed = by is not :other_volunteer
-    and loan.returned_on == model.today
-    and not loan.did_not_suit
-    and model.is_on_shelf(loan.item)
-    and not model.loans[at + 1..].any(later => (later.who, later.item) == (loan.who, loan.item))
+  is_allowed = by is not :other_volunteer and model.can_undo_return(loan)
   call = Server.loans.undo_return(Seen.of(real.versions[at]))
   if sends(real.people[model.person(by, loan.who)], call, is_allowed) {
     model.loans[at].returned_on = none
@@ -426,6 +480,8 @@ fn happen(edit model: Model, edit real: Real, happening: Happening) {
       }
     }
     :answers(by, item, said) => answer(edit model, edit real, by, item, said)
+    :is_swapped(by, broken, given, is_out_of_turn) =>
+      swap(edit model, edit real, by, broken, given, is_out_of_turn)
     :return_is_undone(by, latest_but) => undo_return(edit model, edit real, by, latest_but)
     :date_is_corrected(item, days_ago) => if model.loan_of(item) is some(at) {
       (was, line_size) = (copy model.loans[at], model.line.size)
@@ -520,6 +576,15 @@ fn compare_hand_over(model: Model, real: Real, who: Who) {
     })
 }
 
+fn compare_returns(model: Model, real: Real) {
+  for who in Set.of(model.loans.filter(it => it.returned_on == model.today).map(it => it.who)) {
+    offered = real.admin().send(Server.loans.returned_today(real.homes[who])).map(it => it.version)
+    for at, loan in model.loans {
+      expect offered.has(real.versions[at]) == (loan.who == who and model.can_undo_return(loan))
+    }
+  }
+}
+
 fn name_in(household: access.ShownHousehold) -> Text? { household.own?.contact.name }
 
 fn outline(step: waiting.ShownStep) -> Text {
@@ -574,6 +639,7 @@ fn play_out(happenings: [Happening]) {
       happen(edit model, edit real, happening)
       compare(model, real.people[i % 3], i % 3)
       compare_hand_over(model, real, Who.of(i % 5) else never)
+      compare_returns(model, real)
     }
   })
 }
@@ -616,6 +682,55 @@ test "they agree on which wheelchairs suit whom" (fittings: [Fitting; 50]) with 
   ]
 
   play_out((start + fittings).map(as_happening))
+}
+
+// Nor do they often have a wheelchair to swap for. Here two households pass the three between
+// their loans, and each that breaks is mended at once.
+type Mending =
+  | asks(is_first: Bool, rules_out: Chair)
+  | is_lent(is_first: Bool, Chair)
+  | is_swapped(By, Chair, is_for_next: Bool)
+  | answers(Chair, Answer)
+  | comes_back_and_one_is_undone(Chair, latest_but: Chair)
+  | is_canceled(latest_but: Chair)
+  | days_pass(FewDays)
+
+fn as_happenings(mending: Mending) -> List<Happening> {
+  match mending {
+    :asks(is_first, chair) => [
+      :needs_one(:own_volunteer, if is_first { 0 } else { 1 }, 0),
+      :rules_out_or_allows(:own_volunteer, 0, chair),
+    ]
+    :is_lent(is_first, chair) => [
+      :borrows(:coordinator, if is_first { 0 } else { 1 }, chair, 1, true),
+    ]
+    :is_swapped(by, chair, is_for_next) => [
+      :is_swapped(by, chair, all_items[(chair + if is_for_next { 1 } else { 2 }) % 3], true),
+      :condition_is_set(chair, :usable),
+    ]
+    :answers(chair, said) => [
+      :answers(:own_volunteer, chair, said),
+      :condition_is_set(chair, :usable),
+    ]
+    :comes_back_and_one_is_undone(chair, latest_but) => [
+      :answers(:own_volunteer, chair, :gives_back),
+      :return_is_undone(:own_volunteer, latest_but),
+    ]
+    :is_canceled(latest_but) => [:loan_is_canceled(:coordinator, latest_but)]
+    :days_pass(days) => [:days_pass(days)]
+  }
+}
+
+test "they agree on swaps, and on what's recorded after them" (mendings: [Mending; 40])
+    with scenarios {
+  set_time_limit(5m)
+  start: List<Happening> = [
+    :stops_waiting(:own_volunteer, 0), :stops_waiting(:own_volunteer, 0),
+    :answers(:own_volunteer, 2, :gives_back), :is_swapped(:own_volunteer, 0, 2, false),
+    :condition_is_set(0, :usable),
+  ]
+
+  play_out(start + mendings.flat_map(as_happenings))
 }
 
 // Generated months seldom have two returns of one item on the same day.

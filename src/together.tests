@@ -15,6 +15,7 @@ import ./people { invited }
 import ./requests { add_request, list_call }
 import ./restoring { unsuited_call }
 import ./suiting { book_with }
+import ./swapping { lent_to_kham, swap_call }
 import ./waiting
 
 with scenarios
@@ -169,6 +170,52 @@ test "of a canceling and a return that didn't suit at once, one brings the reque
   })
 }
 
+// Each item that isn't on the shelf, with whoever has it or else its condition.
+fn off_the_shelf(admin: TestClient) -> List<Text> {
+  admin.send(Server.equipment.list()).filter_map(item => match item.whereabouts {
+    :on_shelf => none
+    :set_aside => some("{item.details.label} {item.details.condition.name}")
+    :lent(household, _) => some("{item.details.label} {household.own?.contact.name else never}")
+  })
+}
+
+test "of two swaps and a return at once, one is recorded" {
+  play(() => {
+    simulate(only: [], () => {
+      book = lent_to_kham(3)
+      seen = seen_loan(book.malee, book.home("Kham"))
+      replies = tasks.map_index(3, i => match i {
+        0 => book.malee.post_call(swap_call(seen, book.chairs[1]))
+        1 => book.admin.post_call(swap_call(seen, book.chairs[2]))
+        else => book.malee.post_call(Server.loans.record_return(seen))
+      })
+
+      expect replies.count(reply => reply.status() < 300) == 1
+      winner = replies.find_where(reply => reply.status() < 300) else never
+      expect off_the_shelf(book.admin).join(", ")
+        == ["WC-1 in_repair, WC-2 Kham", "WC-1 in_repair, WC-3 Kham", ""][winner]
+    })
+  })
+}
+
+test "of a swap and a loan of the same item at once, one is recorded" {
+  play(() => {
+    simulate(only: [], () => {
+      book = lent_to_kham(2)
+      seen = seen_loan(book.malee, book.home("Kham"))
+      replies = tasks.map_index(2, i => match i {
+        0 => book.malee.post_call(swap_call(seen, book.chairs[1]))
+        else => book.admin.post_call(loan_call(book.home("Pim"), book.chairs[1]))
+      })
+
+      expect replies.count(reply => reply.contains("no longer on the shelf")) == 1
+      winner = replies.find_where(reply => reply.status() < 300) else never
+      expect off_the_shelf(book.admin).join(", ")
+        == ["WC-1 in_repair, WC-2 Kham", "WC-1 Kham, WC-2 Pim"][winner]
+    })
+  })
+}
+
 test "a volunteer whose answer is overtaken is told what happened" with test_tabs {
   play(() => {
     Scene { admin, ann, som } = one_wheelchair()
@@ -240,5 +287,28 @@ test "a continuing need is saved once and lasts, even if the server crashes or i
     start([])
     expect ann.send(Server.diary.entries(som)).size == 2
     expect asked_about(admin).is_empty()
+  })
+}
+
+test "a swap is saved whole or not at all, and once, even if the server crashes or its disk fails" {
+  play(() => {
+    book = lent_to_kham(2)
+    (kham, same_call) = (book.home("Kham"), book.malee.with_header("idempotency-key", "swap"))
+    swap = swap_call(seen_loan(book.malee, kham), book.chairs[1])
+    was_confirmed = simulate(() => {
+      same_call.send(swap) catch _ { return false }
+      true
+    })
+
+    kill()
+    start([])
+    entry_count = book.malee.send(Server.diary.entries(kham)).size
+    if was_confirmed { expect entry_count == 2 }
+    expect off_the_shelf(book.admin).join(", ")
+      == ["WC-1 Kham", "WC-1 in_repair, WC-2 Kham"][entry_count - 1]
+
+    same_call.send(swap)
+    expect book.malee.send(Server.diary.entries(kham)).size == 2
+    expect off_the_shelf(book.admin) == ["WC-1 in_repair", "WC-2 Kham"]
   })
 }
