@@ -157,15 +157,14 @@ spec fn as_candidate(db: State, id: Text, loan: Loan) -> Candidate {
   }
 }
 
-// What's left of the line and the shelf once an item has been lent.
+// What's left of the line and the shelf once an item has been lent, by a loan or a swap.
 pub proof fn lending_leaves(before: State, after: State, kind: Kind, item_id: Text, met_id: Text?) {
   require every id: Text {
     identical(after.requests.row(id), if id == met_id { none } else { before.requests.row(id) })
   }
 
-  require identical(after.items.entries(), before.items.entries())
   require every id: Text {
-    promises.is_out(after, id) == (id == item_id or promises.is_out(before, id))
+    promises.is_free(after, kind, id) == (id != item_id and promises.is_free(before, kind, id))
   }
 
   claim identical(
@@ -182,6 +181,15 @@ pub proof fn lending_leaves(before: State, after: State, kind: Kind, item_id: Te
     promises.line_for(before, kind).filter(((id, _)) => id != met_id),
     (a, b) => a.0 < b.0,
   )
+
+  prove every id: Text {
+    promises.on_shelf(before, kind).has(id) == promises.is_free(before, kind, id)
+  }
+
+  prove every id: Text {
+    promises.on_shelf(after, kind).has(id) == promises.is_free(after, kind, id)
+  }
+
   same_members_sorted(
     promises.on_shelf(after, kind),
     promises.on_shelf(before, kind).filter(id => id != item_id),

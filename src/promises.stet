@@ -33,6 +33,14 @@ pub spec fn on_shelf(db: State, kind: Kind) -> [Text] {
   free.map(((id, _)) => id)
 }
 
+// Whether this item is one of those.
+pub spec fn is_free(db: State, kind: Kind, item_id: Text) -> Bool {
+  db.items.row(item_id) is some(item)
+    and item.kind == kind
+    and item.condition is :usable
+    and not is_out(db, item_id)
+}
+
 pub spec fn is_out(db: State, item_id: Text) -> Bool {
   any id: Text {
     db.loans.row(id) is some(loan) and loan.item_id == item_id and loan.returned_on is none
