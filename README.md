@@ -10,6 +10,8 @@ The coordinator can cancel a loan that was a mistake, on the household's page. *
 
 A request can rule out items that don't suit it, and a return within 7 days can say that an item didn't, which puts the household back in its place. The shelf is rearranged to meet as many as it can, in line order, but **asking isn't.** Each request takes the first loan that suits it, even if someone behind could use only that item. That household then waits, while another that could have been asked isn't.
 
+A broken item can be swapped for another from the shelf, on the household's page, and the loan keeps its date and its guarantee. **A swap doesn't come before the line,** so it takes the coordinator if the item is kept for someone who is waiting. A spare mark doesn't pass to the new item.
+
 NOTES.md has the rules, and the questions that the spec leaves open. Start reading the code at src/asking.stet, which decides whom to ask, and src/shelf.stet, which decides whom the shelf meets. src/book.stet has the rows, src/rules.stet says how they may change, and src/access.stet says who may see them. The page is in site/src/, and its Thai is in site/catalogs/.
 
 ## What's proved
@@ -24,14 +26,19 @@ NOTES.md has the rules, and the questions that the spec leaves open. Start readi
 
 **Of every change that the server can make** (src/rules.stet):
 - **A continuing need starts the period again,** in full from that day, and takes back any offer. It's never refused to the household's volunteer or the coordinator, if the loan is out, is as they saw it, and is spare or past its guarantee.
-- **A loan is marked spare only when an offer of that item goes in its household's diary.** An offer always leaves the mark, and taking it back removes it.
+- **A loan is marked spare only when an offer of that item goes in its household's diary.** An offer always leaves the mark, and taking it back removes it, as a swap does.
 - **A new loan is guaranteed for its kind's whole period, and a loan's last guaranteed day never moves earlier.**
 - **A guarantee outlasts a return.** A loan is only removed by canceling it, so the lists above go on counting one that has come back. A new loan and a continuing need are saved with a day that's no earlier than on any of the household's other loans of that kind.
 - **An item is with one household at a time, and is never out while it's retired or in repair. A household has one place in each line.** A new release also checks these on the rows that it starts with.
-- **A request is never met by an item that it rules out,** even by the coordinator.
-- **A volunteer's new loan never costs a request that's still waiting its item from the shelf.** The server's test of whose turn it is refuses nothing else. That the hand-over shows the same is only tested. Undoing a return ignores the line, but can only be done that day.
+- **A request is never met by an item that it rules out,** even by the coordinator. A later swap meets no request, and only warns of such an item.
+- **A volunteer's new loan or swap never costs a request that's still waiting its item from the shelf.** The server's test of whose turn it is refuses nothing else. That the page shows the same is only tested. Undoing a return ignores the line, but can only be done that day.
 - **A request only changes in what it rules out.** Its household's diary then gains an entry, and no other request is touched. What that entry says is only tested. A request leaves the line when it's met, and otherwise only with a withdrawal in the diary, or for an earlier place. A loan that's dated before the day that the household asked never meets it, and the reply to a loan says whether they're still waiting.
 - **Only a household's volunteer or the coordinator can change** its details, loans, requests or diary, and no entry in a diary is ever changed. Only the coordinator can change a name, set a period, give a household to another volunteer, or change the equipment, apart from marking it for repair.
+
+**Of a swap** (src/rules.stet and src/swapping.stet):
+- **It never changes a household's guarantee, or the day from which a loan is counted.** It isn't a continuing need, and touches no other loan and no request.
+- **It's saved whole.** The loan has the chosen item, which is of its kind, the broken one is in repair, and the diary gains one entry, dated today, with both labels. That the entry has the note is only tested, and so is what a crash leaves.
+- **It's refused if the loan has changed or come back since it was seen.** Otherwise it's never refused to the household's volunteer or the coordinator, for an item of that kind on the shelf that they may take. The choices that the page offers, and which returns can be undone afterwards, are only tested.
 
 **Of canceling a loan** (src/rules.stet and src/canceling.stet):
 - **A guarantee gets shorter only when a coordinator cancels one of that household's loans.** That loan is out or within its own guarantee, no other loan or item changes, and the diary gains the item, the coordinator and a reason that isn't blank.
@@ -51,9 +58,9 @@ NOTES.md has the rules, and the questions that the spec leaves open. Start readi
 Every change is checked against the rules in src/rules.stet, and isn't saved if it breaks one. Three of them aren't also proved: that a request joins the end of its line unless it comes back to its old place with its old date, that canceling never takes a guarantee below a day that the diary says a continuing need gave, and that only the coordinator names a new account.
 
 ## What's only tested
-Everything else, including the whole page, which day it is in Thailand, that a visitor sees nothing, and that what's allowed does succeed, apart from a continuing need. The tests read back each screen's figures, and break each rule on purpose to see that it objects. They compare the server with a plain model over generated months, in which two volunteers and the coordinator lend all three kinds, change their minds, rule items out, and correct and cancel mistakes. The model shares out the shelf by trying every arrangement. They also try races, screens that are out of date, lost replies, crashes, and calls that the page wouldn't make. The search for such calls can't get some routes to save, which `stet test` lists, so those have only the scenes and the model. It lists a few more calls that the test of keeping volunteers apart can't try, whose refusals have scenes. Opening a book that an earlier release saved was tried by hand, and has no test of its own.
+Everything else, including the whole page, which day it is in Thailand, that a visitor sees nothing, and that what's allowed does succeed, apart from a continuing need and a swap. The tests read back each screen's figures, and break each rule on purpose to see that it objects. They compare the server with a plain model over generated months, in which two volunteers and the coordinator lend all three kinds, change their minds, rule items out, swap broken ones, and correct and cancel mistakes. The model shares out the shelf by trying every arrangement. They also try races, screens that are out of date, lost replies, crashes, and calls that the page wouldn't make. The search for such calls can't get some routes to save, which `stet test` lists, so those have only the scenes and the model. It lists a few more calls that the test of keeping volunteers apart can't try, whose refusals have scenes. Opening a book that an earlier release saved was tried by hand, and has no test of its own.
 
-The hand-over works out the shelf again for each item on it, so it's made for a village's few. With 2,000 waiting and long lists, it took 0.04 s for 20 on the shelf and 1 s for 100. With 1,000 on the shelf and as many waiting, it took 8 s, or timed out if each ruled out half.
+The hand-over works out the shelf again for each item on it, so it's made for a village's few. With 2,000 waiting and long lists, it took 0.04 s for 20 on the shelf and 1 s for 100. With 1,000 on the shelf and as many waiting, it took 8 s, or timed out if each ruled out half. The choices for a swap are worked out in the same way, and take about as long. Saving the swap took 0.02 s.
 
 The Thai hasn't been read by a native speaker or seen on a screen, since the machine that this was built on has no Thai font.
 
@@ -65,6 +72,6 @@ For a hosting service, run `stet release --verify --target x86_64-linux-gnu` and
 - HOST=0.0.0.0 serves other machines, and PORT is 8080 by default. HOSTS lists the names that people call it by, separated by commas, such as notes.example.com or a router's nas.lan or nas.fritz.box. The server refuses any other, apart from an address or a local name such as localhost.
 - STET_BEHIND_PROXY=https says that a proxy in front of it handles TLS. With no proxy, as on a local network, set it to `none`. Passwords and cookies then travel unencrypted.
 - DATA is the folder that it saves in, which has to be on a disk that lasts. After the first start, set DATA_THERE=1, so that it won't start empty if that disk is missing. Back it up with `out/backup --from FOLDER --to NEW_FOLDER`, and never with cp.
-- A release from before ruling items out can't open a book once this one has saved a loan or a request in it, so back up before you upgrade.
+- A release from before swapping can't open a book once this one has saved a loan in it, so back up before you upgrade.
 - ADMIN_EMAIL and ADMIN_PASSWORD add the first coordinator. Use an address that's yours, since its mail can reset the password. If no coordinator can sign in, a new address adds another. Any coordinator can demote the others, or close their accounts.
 - Invitations and forgotten passwords go by mail. SMTP is the mail relay's HOST:PORT, and SMTP_LOGIN is user:password@HOST if it needs a login. MAIL_FROM is the sender's address, and SITE_URL is where a mail's links lead.
