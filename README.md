@@ -15,44 +15,47 @@ A broken item can be swapped for another from the shelf, on the household's page
 NOTES.md has the rules, and the questions that the spec leaves open. Start reading the code at src/asking.stet, which decides whom to ask, and src/shelf.stet, which decides whom the shelf meets. src/book.stet has the rows, src/rules.stet says how they may change, and src/access.stet says who may see them. The page is in site/src/, and its Thai is in site/catalogs/.
 
 ## What's proved
-`stet prove` shows these for calls that return, taking Stet's store and sign-in on trust. They stop at what the server saves and sends, and take today's date in Thailand as given.
+`stet prove` shows these for calls that return, taking Stet's store and sign-in on trust. They stop at what the server saves and sends, and take today's date in Thailand as given. They also take as given who is a coordinator, so who may invite someone, change a role or close an account is only tested.
 
 **Of the waiting list that a volunteer is sent,** whatever is in the book (src/promises.stet and src/waiting.stet):
 - **It never suggests asking a household for an item within its guaranteed period, unless that item is marked spare.** The period runs to the latest day on any loan of that kind that the household has or has had, apart from canceled ones, and that's the day that the list shows. Nor does it suggest one that has come back, is of the wrong kind, or is of an item that the request rules out.
 - **The shelf meets a request just when it, and all those ahead that the shelf meets, can each have a different item that suits,** in any arrangement.
-- **Two requests never point to the same loan.** Every request is listed once, in its line's order, and names the household that has the item if the volunteer may see that.
-- **Offers come first, and then the oldest loans.** Nobody is asked for a request that the shelf meets, and a request goes without only when nobody is left who may be asked for an item that suits it, as NOTES.md defines that. Which of two loans from the same day comes first is only tested, and so are the day that a waiting household is told and whether nothing suits it.
+- **Two requests never point to the same loan.** Every request is listed once, in its line's order, and leads to the household that has the item if the volunteer may see that. The names that go with it, including which volunteer is to ask, are only tested.
+- **Offers come first, and then the oldest loans.** Nobody is asked for a request that the shelf meets. Any other request goes without only if those ahead of it have taken every loan that suits it and may be asked for. A household that's itself waiting for that kind is only asked if it offered, and never on its own behalf. Which of two loans from the same day comes first is only tested, and so are the day that a waiting household is told and whether nothing suits it.
 - **Each kind's order of asking** has every loan that's out, and starts with those that may be asked, in that same order. Joining the three into one reply, and the order of the rest, are only tested.
 
 **Of every change that the server can make** (src/rules.stet):
-- **A continuing need starts the period again,** in full from that day, and takes back any offer. It's never refused to the household's volunteer or the coordinator, if the loan is out, is as they saw it, and is spare or past its guarantee.
+- **A continuing need starts the period again,** in full from that day, and takes back any offer of that item. That leaves out any other item that the household offered, which stays spare. The need is never refused to the household's volunteer or the coordinator, if the loan is out, is as they saw it, and is spare or past its guarantee.
 - **A loan is marked spare only when an offer of that item goes in its household's diary.** An offer always leaves the mark, and taking it back removes it, as a swap does.
-- **A new loan is guaranteed for its kind's whole period, and a loan's last guaranteed day never moves earlier.**
+- **A new loan is guaranteed for its kind's whole period, from the loan's date, and a loan's last guaranteed day never moves earlier.** That's the day that's saved. That the volunteer is told the same day on lending, and on the household's page, is only tested.
 - **A guarantee outlasts a return.** A loan is only removed by canceling it, so the lists above go on counting one that has come back. A new loan and a continuing need are saved with a day that's no earlier than on any of the household's other loans of that kind.
 - **An item is with one household at a time, and is never out while it's retired or in repair. A household has one place in each line.** A new release also checks these on the rows that it starts with.
 - **A request is never met by an item that it rules out,** even by the coordinator. A later swap meets no request, and only warns of such an item.
-- **A volunteer's new loan or swap never costs a request that's still waiting its item from the shelf.** The server's test of whose turn it is refuses nothing else. That the page shows the same is only tested. Undoing a return ignores the line, but can only be done that day.
+- **A volunteer's new loan or swap never costs a request that's still waiting its item from the shelf.** An item counts as kept for the line only if lending it would. That the page shows the same is only tested. Undoing a return, which can only be done that day, ignores the line, so it can cost a request its item.
 - **A request only changes in what it rules out.** Its household's diary then gains an entry, and no other request is touched. What that entry says is only tested. A request leaves the line when it's met, and otherwise only with a withdrawal in the diary, or for an earlier place. A loan that's dated before the day that the household asked never meets it, and the reply to a loan says whether they're still waiting.
-- **Only a household's volunteer or the coordinator can change** its details, loans, requests or diary, and no entry in a diary is ever changed. Only the coordinator can change a name, set a period, give a household to another volunteer, or change the equipment, apart from marking it for repair.
+- **Only a household's volunteer or the coordinator can change** its details, loans, requests or diary, and no entry in a diary is ever changed. Only the coordinator can change the name on an account, set a period, give a household to another volunteer, or change the equipment, apart from marking it for repair.
 
 **Of a swap** (src/rules.stet and src/swapping.stet):
 - **It never changes a household's guarantee, or the day from which a loan is counted.** It isn't a continuing need, and touches no other loan and no request.
 - **It's saved whole.** The loan has the chosen item, which is of its kind, the broken one is in repair, and the diary gains one entry, dated today, with both labels. That the entry has the note is only tested, and so is what a crash leaves.
-- **It's refused if the loan has changed or come back since it was seen.** Otherwise it's never refused to the household's volunteer or the coordinator, for an item of that kind on the shelf that they may take. The choices that the page offers, and which returns can be undone afterwards, are only tested.
+- **It's refused if the loan has come back, or isn't the version that the screen showed.** A swap makes a new version. That every other change does, such as an offer or a continuing need, is only tested.
+- **Otherwise it's never refused** to the household's volunteer or the coordinator, for an item of that kind on the shelf that they may take. The choices that the page offers, and which returns can be undone afterwards, are only tested.
 
 **Of canceling a loan** (src/rules.stet and src/canceling.stet):
 - **A guarantee gets shorter only when a coordinator cancels one of that household's loans.** That loan is out or within its own guarantee, no other loan or item changes, and the diary gains the item, the coordinator and a reason that isn't blank.
 - **A loan with a continuing need is never canceled,** so the day that it gave stays. This leaves out one kind of need: one that an earlier release saved on the very day of lending. Finding those in the diary is only tested.
-- **The guarantee, the place in line and its date are then what the coordinator confirmed.** That the page shows them is only tested.
+- **The household is left with the guarantee that the coordinator confirmed, and is in line or out of it as they confirmed.** If they were told that it gets its old place back, it has that place and date. If they were told that it stays where it is, its exact place is only tested.
 
 **Of a loan that's canceled, or comes back as not suiting** (src/rules.stet and src/restoring.stet):
-- **The household is back in the place of the request that the loan met, or an earlier one,** unless it has since withdrawn or been lent another, as NOTES.md defines that, or the request has come back once already. No other household's request is touched, so their order stays.
-- **It rules out all that either of its requests did, and an item that didn't suit.** That it rules out nothing more, and that its note comes back, are only tested.
+- **The household is back in the place of the request that the loan met, or an earlier one,** unless it has since withdrawn or been lent another, as NOTES.md defines that. Each loan brings its request back only once, and one that was saved before canceling existed brings none back. No other household's request is touched, so their order stays.
+- **The request rules out all that it did before, and an item that didn't suit.** If the household had asked again, it keeps that list too. That it rules out nothing more, and that its note comes back, are only tested.
 - **An item only comes back as not suiting within 7 days of the loan's date, and when its request comes back too.** That goes in the diary, and the loan is never changed again unless it's canceled.
 
 **Of who sees what:**
 - **A household's saved details and diary are opened only for its volunteer or the coordinator,** and for the rules above, which send nothing.
-- **The waiting list, the list of households and a diary** give a household's details, notes and ruled-out items only to them. Everyone sees each request's next step and which items are kept for the line, which can hint at what it rules out. **A household's page and the list of equipment** don't depend at all on the details of another volunteer's household, even in a refusal (src/privacy.stet). That nothing leaks in another way, such as by a list's order or a mutation's reply, is only tested.
+- **The waiting list, the list of households and a diary** give a household's details, notes and ruled-out items only to them. Everyone sees each request's next step and which items are kept for the line, which can hint at what it rules out.
+- **The heading of a household's page and the list of equipment** give away nothing of the name, address or phone number of another volunteer's household, even in a refusal (src/privacy.stet).
+- **The rest is only tested:** that another volunteer is refused the loans on a household's page and the choices for lending or swapping, and that nothing leaks in another way, such as by a list's order or the reply to a change.
 
 ## What's checked as it runs
 Every change is checked against the rules in src/rules.stet, and isn't saved if it breaks one. Three of them aren't also proved: that a request joins the end of its line unless it comes back to its old place with its old date, that canceling never takes a guarantee below a day that the diary says a continuing need gave, and that only the coordinator names a new account.
