@@ -22,3 +22,39 @@ Each of these was seen, and none breaks a rule in NOTES.md, but each could hurt 
 8. **Two volunteers with one name can't be told apart when a household is given to one.** "Change volunteer" offers "Malee" and "Malee", with no email. The wrong choice shows her that household's details and diary.
 
 Two small things: a label with an invisible space after "WC-1" is accepted beside WC-1, and a household's name of 40 Latin letters with no space makes its page scroll sideways on a phone.
+
+## 9 January 2027, a second look
+
+**One small bug was found, on the page.** It saves nothing wrong.
+
+### The bug: a visit's answer is refused however often it's tried again
+Today is 1 March 2027. Kham has had WC-1 since 1 February and has offered it. Pim is waiting, so Malee's first screen says to ask Kham.
+
+1. On that screen, Malee presses "It came back" and types a note.
+2. The coordinator takes back the offer, with "Not spare after all".
+3. Malee presses "Record the return".
+
+**The right answer:** she's stopped once, is shown the loan as it now is, and her next press records the return. A household may return an item at any time (NOTES.md), the loan is still out, and she's its volunteer. That's what happens if she does the same on the household's page.
+
+**What it did:** eight presses over four minutes, with a working network, were all refused. The message is "That didn't go through, because this has changed since you saw it. Please check it and try again." There's nothing to check, since the card still says that Kham could spare it. Cancel then takes away both her note and the card, as if the visit were done, while the book still has WC-1 with Kham. She has to find the household's page and start again.
+
+The same happens if step 2 is a swap for an item that Pim rules out, or a continuing need on a loan whose guarantee had ended. After the need, the card still says that the guarantee has ended. An offer in step 2, which leaves Kham the one to ask, stops her only once. All four were seen in Chromium.
+
+### What was tried
+This left the rules for lending and asking to the first review, apart from reading them.
+- **Accounts:** invitations that were repeated, expired, withdrawn or closed, and two coordinators demoting each other at once. Also restarting with ADMIN_EMAIL set to a closed, a volunteer's, an invited or a new address, and a mail relay that was down across a `kill -9` or refused one address.
+- **The data folder:** each file cut short or removed, damage in the middle of the book, a link to it, and a second server on it. The server either had everything that was checked or refused to start. The log had no household's details, and a call from another site was refused.
+- **A large book:** with 1,500 households, 150 items, over 3,000 loans, 300 waiting and a diary of 3,000 long notes, no list took over 0.1 s.
+- **The page:** two volunteers sharing a phone, and a session or a role ending while a dialog was open. Also a reload, Back or no signal halfway through a form, a refusal that arrives after its dialog has gone, phones in far time zones, Thai sorting and search, and 1,200 random steps in Chromium.
+- **Not tried:** `stet deploy docker` and out/backup, whose tool isn't on this machine. `stet release` passed, but couldn't do `--verify` for the same reason.
+
+### For the owner to decide
+Each of these was seen, and none breaks a rule in NOTES.md.
+
+1. **One family can be in the book twice.** Somchai's Yai Thongdee is first in line. Malee can't see her, adds her too, and she's then also third. Nothing warns of it, and the two can't be joined, so a guarantee on one wouldn't cover the other.
+2. **"Edit details" can give a place in line to someone else, and leaves no trace.** Malee overwrites Mae Pranee's name with another family's. They're then second in line, with Mae Pranee's notes, and the diary says nothing. Should a change of name go in the diary?
+3. **Two answers are hard to take back, and their dialogs don't say so,** as a swap's does. "Still needed" on the wrong card guarantees that household for 90 days, for good. A return with "It needs repair" ticked has no "That was a mistake", unless the coordinator marks the item fit on the same day.
+4. **Inviting an address again replaces the first invitation's name and role, without a word.** Ann is invited as a coordinator and given a household. Inviting "Bo" at the same address, as in a family that shares one, makes that account Bo, a volunteer, with Ann's household. And if the relay refuses an address, the list just says "Invited", and only the log says that no mail went.
+5. **"Lend an item" doesn't start on the kind that the household is waiting for.** Ta Sawat is waiting for a walker, and one is on the shelf, but so is a wheelchair that's left over. Accepting the form as it opens lends him the wheelchair, with its guarantee, and he's still waiting. "Hand it over" offers only walkers.
+
+Two small things: "Take Mae Pranee off the list?" doesn't say which of her two requests it means, and with no signal "Hand it over" opens an empty dialog that has no Cancel button.
