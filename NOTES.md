@@ -1,11 +1,7 @@
 # Notes
 
 ## Open questions about the spec
-Each has the answer that the app gives today.
-
-- **May a volunteer swap for an item that the shelf is keeping for the line?** No. The ticket doesn't mention the line, so rule 9 stands, and it takes the coordinator, as lending out of turn does. The other answer is for a broken item to come before everyone who is waiting.
-- **Does a spare mark outlast a swap?** No. The household offered the broken item and not the new one, and rule 1 would let it be asked for the new one within its guarantee. The page says so first, and it can offer again. The other answer is for an offer to be about the loan, whichever item that has.
-- **May a household be swapped an item that it ruled out?** Yes, after a warning. A swap meets no request, so rule 10 doesn't apply, and the list of a request that was met can't be changed any more. The other answer is to refuse it.
+There are none.
 
 ## Rules that must always hold
 
@@ -14,7 +10,7 @@ Each has the answer that the app gives today.
 2. Each waiting request points to at most one loan, and two never point to the same one.
 3. Households that offered are asked first, and then those that have had the item longest. Each request, in line order, takes the first such loan that suits it and is left.
 4. Nobody is asked for a request that the shelf meets, or for an item on behalf of a request that rules it out.
-5. A continuing need starts the period again from that day, and takes back any offer. A loan is marked spare only by an offer of its item that's in its household's diary.
+5. A continuing need starts the period again from that day, and takes back any offer of that item. Another item that the household offered stays spare. A loan is marked spare only by an offer of its item that's in its household's diary.
 6. A household's guarantee gets shorter only when a coordinator cancels one of its loans, and never falls below a day that a continuing need gave it. Recording a return and lending again, in either order, doesn't shorten it, and nor does undoing a return.
 
 ### Lending
@@ -67,8 +63,9 @@ Each has the answer that the app gives today.
 - On the household's page, a loan that's out can have its item swapped for another of that kind from the shelf, in one step dated today. The choices are shown by label and note, and the page says if there's none.
 - The broken item is in repair until the coordinator says that it's fit to lend.
 - The loan keeps its date, its guarantee and its place in the order of asking, apart from a spare mark. A swap isn't a continuing need, and doesn't count as being lent another.
-- A swap never meets a request. So it takes the coordinator even if the item is only kept for the same household's request for a second.
-- The page warns of an item that's ruled out by the request that the loan met, or by the one that the household has waiting for that kind.
+- A spare mark doesn't pass to the new item. The page says so first, and the household can offer again.
+- A swap doesn't come before the line, and never meets a request. So it takes the coordinator if the item is kept for a request, even the same household's for a second.
+- A household may be swapped an item that it ruled out. The page warns of one that's ruled out by the request that the loan met, or by the one that the household has waiting for that kind.
 - The diary gains one entry, with both labels and an optional note.
 - Whatever is recorded on the loan afterwards is about the new item, including a return, its not suiting, and canceling. The 7 days for not suiting still count from the loan's date.
 - A swap can't be undone, and the page says so first. It's refused if the loan has changed since the screen showed it.
