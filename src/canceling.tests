@@ -82,7 +82,7 @@ fn lent_for_900_days() -> Scene {
   scene
 }
 
-test "a mistyped period is gone once each loan that has its day is canceled" {
+test "a mistyped period lasts until its own loan is canceled" {
   play(() => {
     Scene { admin, malee, kham, chair } = lent_for_900_days()
     expect shown_outcome(admin, kham).guaranteed_until == day("2029-08-17")
@@ -93,11 +93,41 @@ test "a mistyped period is gone once each loan that has its day is canceled" {
   })
 }
 
-test "another loan keeps a day that was carried over from the canceled one" {
+test "it's then gone from the loan that corrected it too, unless a continuing need repeated it" {
   play(() => {
-    Scene { admin, kham, .. } = lent_for_900_days()
+    Scene { admin, malee, kham, .. } = lent_for_900_days()
+    is_repeated = each(false, true)
+    if is_repeated {
+      malee.send(Server.loans.record_offer(seen_loan(malee, kham)))
+      expect malee.send(Server.loans.record_need(seen_loan(malee, kham))) == day("2029-08-17")
+    }
+
     cancel_loan(admin, kham, place: 1)
-    expect last_days(admin, kham) == ["2029-08-17"]
+    expect last_days(admin, kham) == [if is_repeated { "2029-08-17" } else { "2027-05-30" }]
+  })
+}
+
+test "the guarantee falls to the latest own day of the loans that are left, whatever the period is now" {
+  play(() => {
+    Scene { admin, malee, kham, chair } = new_book()
+    lend_to(malee, kham, chair, on: "2027-02-01")
+    give_back(malee, kham)
+    second = add_item(admin, "WC-2")
+    lend_to(malee, kham, second)
+    for on in ["2026-01-25", "2026-01-26"] {
+      give_back(malee, kham)
+      lend_to(malee, kham, second, on)
+    }
+
+    expect last_days(admin, kham) == ["2027-05-30"]
+    _ = admin.send(Server.periods.set(:wheelchair, calls.Edit.of(90, 10)))
+    for (lent_on, left) in [("2027-03-01", "2027-05-02"), ("2027-02-01", "2026-04-26")] {
+      choices = admin.send(Server.canceling.choices(kham))
+      shown = choices.first_where(choice => choice.lent_on == day(lent_on))?.outcome else never
+      expect shown.guaranteed_until == day(left)
+      admin.send(cancel_call(shown))
+      expect last_days(admin, kham) == [left]
+    }
   })
 }
 
@@ -404,6 +434,33 @@ fn open_mistakes(admin: TestClient, household_id: Str) -> BrowserTab {
 fn confirm(tab: BrowserTab, reason: Str = "wrong house") {
   tab.type("Why was it a mistake?", reason)
   tab.click("Cancel the loan")
+}
+
+test "canceling a loan that was corrected takes its guarantee away, as the coordinator is shown"
+    with test_tabs {
+  play(() => {
+    Scene { admin, malee, kham, chair } = new_book()
+    lend_to(malee, kham, chair)
+    give_back(malee, kham)
+    lend_to(malee, kham, chair, on: "2025-08-14")
+    _ = add_request(malee, add_household(malee, "Pim"))
+    expect admin.send(Server.waiting.requests())[0].step == :wait(day("2027-05-30"))
+    need = Server.loans.record_need(seen_loan(malee, kham))
+    expect malee.send(need) fails e and e.message.contains("still guaranteed")
+
+    tab = open_mistakes(admin, kham)
+    expect tab.is_visible("Guaranteed until May 30, 2027")
+    tab.click(css(".mistakes li:last-child button"))
+    expect tab.texts(css(".outcome p"))[0]
+      == "Their guarantee for a wheelchair will have ended on Nov 12, 2025."
+    confirm(tab)
+    expect tab.is_visible("Guarantee ended on Nov 12, 2025")
+    expect tab.texts(css(".mistakes small"))
+      == ["Lent on Aug 14, 2025, guaranteed until Nov 12, 2025, and still out."]
+    expect admin.send(Server.waiting.requests())[0].step is :ask(asked)
+      and asked.loan.thing.label == "WC-1"
+    expect malee.send(need) == day("2027-05-30")
+  })
 }
 
 test "the coordinator is shown the guarantee that each canceling leaves" with test_tabs {
