@@ -59,10 +59,10 @@ data Asking { number: Int, day: Int, id: Text, ruled_out: List<Which> = [] }
 // `met` is the request that it met, until that comes back or the household withdraws from that
 // line. `hand_overs` has each item that it has had, with a number that counts up over all loans.
 data ModelLoan {
+  id: Text,
   who: Who,
   item: Which,
   lent_on: Int,
-  last_safe_day: Int,
   is_spare: Bool = false,
   returned_on: Int? = none,
   was_needed: Bool = false,
@@ -71,12 +71,16 @@ data ModelLoan {
   hand_overs: List<(Which, Int)> = [],
 }
 
+// A loan's own day, or the day that a continuing need on it told the household.
+data Promise { loan_id: Text, who: Who, kind: Kind, until: Int }
+
 data Model {
   today: Int = 0,
   periods: List<Int> = [3, 2, 4],  // by kind
   volunteers: List<Int> = [0, 1, 0, 1, 0],  // by household
   conditions: List<Condition> = List.filled(6, Condition.usable),  // by item
   loans: List<ModelLoan> = [],  // all that aren't canceled, as they were recorded
+  promises: List<Promise> = [],  // those of the same loans, as they were made
   line: List<(Who, Kind)> = [],
   askings: List<Asking> = [],  // one for each in the line
   asked_so_far: Int = 0,
@@ -162,23 +166,26 @@ fn Model.waiting_for(self, kind: Kind) -> List<Who> {
   @line.filter(request => request.1 == kind).map(request => request.0)
 }
 
-// The latest day that the household has been told for this kind, or `own` if that's later.
-fn Model.last_safe_day(self, who: Who, kind: Kind, own: Int) -> Int {
-  var latest = own
-  for loan in @loans {
-    if loan.who == who and kinds[loan.item] == kind { latest = max(latest, loan.last_safe_day) }
-  }
+fn latest(promises: [Promise], who: Who, kind: Kind) -> Int? {
+  promises.filter(it => (it.who, it.kind) == (who, kind)).map(it => it.until).max()
+}
 
-  latest
+// The last day of the household's guarantee for this loan's kind.
+fn Model.last_safe_day(self, loan: ModelLoan) -> Int {
+  latest(@promises, loan.who, kinds[loan.item]) else never
+}
+
+// What that was when this loan's period began, as if no canceled loan had ever been recorded.
+fn Model.day_told(self, loan: ModelLoan) -> Int {
+  own = @promises.find_last_where(it => it.loan_id == loan.id) else never
+  latest(@promises[..own + 1], loan.who, kinds[loan.item]) else never
 }
 
 fn Model.in_order_of_asking(self, kind: Kind) -> List<ModelLoan> {
   out = @loans.filter(loan => kinds[loan.item] == kind and loan.returned_on is none)
   oldest_first = out.sorted_by(loan => loan.lent_on)
   oldest_first.filter(loan => loan.is_spare) + oldest_first.filter(
-    loan => not loan.is_spare
-      and @today > @last_safe_day(loan.who, kind, loan.last_safe_day)
-      and not @line.has((loan.who, kind))
+    loan => not loan.is_spare and @today > @last_safe_day(loan) and not @line.has((loan.who, kind))
   )
 }
 
@@ -199,7 +206,7 @@ fn Model.steps(self, kind: Kind) -> List<Text> {
       kept = @loans.filter(
         loan => suiting.has(loan.item) and loan.returned_on is none and not loan.is_spare
       )
-      days = kept.map(loan => @last_safe_day(loan.who, kind, loan.last_safe_day))
+      days = kept.map(loan => @last_safe_day(loan))
       steps.push(
         days.filter(day => day >= @today).min().map(day => "until {date(day)}") else "wait"
       )
@@ -272,14 +279,15 @@ fn borrow(
     return
   }
 
-  last_safe_day = model.last_safe_day(who, kind, lent_on + model.periods[Int(kind)])
   lent = user.send(call)
-  expect lent.guaranteed_until == date(last_safe_day)
-  model.loans.push(ModelLoan { who, item, lent_on, last_safe_day })
+  version = (user.send(Server.loans.of_household(real.homes[who])).last() else never).version
+  loan = ModelLoan { id: version.id, who, item, lent_on }
+  real.versions.push(version)
+  model.loans.push(loan)
   model.hand_over(model.loans.size - 1, item)
-  real.versions.push(
-    (user.send(Server.loans.of_household(real.homes[who])).last() else never).version
-  )
+  until = lent_on + model.periods[Int(kind)]
+  model.promises.push(Promise { loan_id: loan.id, who, kind, until })
+  expect lent.guaranteed_until == date(model.last_safe_day(loan))
 
   if model.line.find((who, kind)) is some(at) and lent_on >= model.askings[at].day {
     model.loans[model.loans.size - 1].met = model.askings[at]
@@ -360,10 +368,10 @@ fn answer(edit model: Model, edit real: Real, by: By, item: Which, said: Answer)
       loan.is_spare = false
     }
     :still_needs => {
-      could_be_asked = loan.is_spare or model.today > loan.last_safe_day
+      could_be_asked = loan.is_spare or model.today > model.day_told(loan)
       if not sends(user, Server.loans.record_need(seen), is_theirs and could_be_asked) { return }
-      loan.last_safe_day =
-        model.last_safe_day(loan.who, kinds[item], model.today + model.periods[Int(kinds[item])])
+      until = max(model.last_safe_day(loan), model.today + model.periods[Int(kinds[item])])
+      model.promises.push(Promise { loan_id: loan.id, who: loan.who, kind: kinds[item], until })
       loan.is_spare = false
       loan.was_needed = true
     }
@@ -441,8 +449,7 @@ fn cancel(edit model: Model, edit real: Real, by: By, latest_but: Int) {
   at = model.loans.size - 1 - latest_but % model.loans.size
   loan = copy model.loans[at]
   (who, kind) = (loan.who, kinds[loan.item])
-  var rest = copy model.loans
-  _ = rest.remove(at)
+  promises_left = model.promises.filter(it => it.loan_id != loan.id)
 
   comes_back = model.request_behind(at)
   place: Place = match comes_back {
@@ -450,17 +457,16 @@ fn cancel(edit model: Model, edit real: Real, by: By, latest_but: Int) {
     none => if model.line.has((who, kind)) { :kept } else { :not_waiting }
   }
 
-  days_left =
-    rest.filter(it => (it.who, kinds[it.item]) == (who, kind)).map(it => date(it.last_safe_day))
-  outcome = Outcome { version: real.versions[at], guaranteed_until: days_left.max(), place }
+  guaranteed_until = latest(promises_left, who, kind).map(date)
+  outcome = Outcome { version: real.versions[at], guaranteed_until, place }
   is_allowed = by is :coordinator
     and not loan.was_needed
-    and (loan.returned_on is none or loan.last_safe_day >= model.today)
+    and (loan.returned_on is none or model.day_told(loan) >= model.today)
   call = Server.canceling.cancel(Seen.of(outcome), "A slip")
   if not sends(real.people[model.person(by, who)], call, is_allowed) { return }
 
-  model.loans = rest
-  _ = real.versions.remove(at)
+  model.promises = promises_left
+  _ = (model.loans.remove(at), real.versions.remove(at))
   if comes_back is some(met) { rejoin_line(edit model, who, kind, met) }
 }
 
@@ -485,13 +491,14 @@ fn happen(edit model: Model, edit real: Real, happening: Happening) {
     :return_is_undone(by, latest_but) => undo_return(edit model, edit real, by, latest_but)
     :date_is_corrected(item, days_ago) => if model.loan_of(item) is some(at) {
       (was, line_size) = (copy model.loans[at], model.line.size)
+      promised = model.last_safe_day(was)
       answer(edit model, edit real, :coordinator, item, :gives_back)
       borrow(edit model, edit real, :coordinator, was.who, item, was.lent_on - days_ago, true)
 
       // The harms that must never happen, as the server itself tells them.
       corrected =
         real.admin().send(Server.loans.of_household(real.homes[was.who])).last() else never
-      expect corrected.guaranteed_until >= date(was.last_safe_day)
+      expect corrected.guaranteed_until >= date(promised)
       expect real.admin().send(Server.waiting.requests()).size == line_size
     }
     :loan_is_canceled(by, latest_but) => cancel(edit model, edit real, by, latest_but)
@@ -560,7 +567,7 @@ fn compare(model: Model, user: TestClient, person: Int) {
     expect (shown.whereabouts is :on_shelf) == model.is_on_shelf(which)
     at = model.loan_of(which) else continue
     expected = model.loans[at]
-    last_safe_day = model.last_safe_day(expected.who, kinds[which], expected.last_safe_day)
+    last_safe_day = model.last_safe_day(expected)
     expect shown.whereabouts is :lent(household, loan)
       and name_in(household) == model.name_for(person, expected.who)
       and (loan.lent_on, loan.guaranteed_until, loan.offered_on is not none)
@@ -731,6 +738,42 @@ test "they agree on swaps, and on what's recorded after them" (mendings: [Mendin
   ]
 
   play_out(start + mendings.flat_map(as_happenings))
+}
+
+// Nor do they often cancel a loan whose day another was told. Here one household has every
+// wheelchair, and its loans are corrected and canceled in any order.
+type Slip =
+  | is_lent(Chair, days_ago: FewDays)
+  | is_corrected(Chair, days_ago: FewDays)
+  | answers(Chair, Answer)
+  | return_is_undone(latest_but: Chair)
+  | is_canceled(latest_but: Which)
+  | period_is_set(FewDays)
+  | a_day_passes
+
+fn slip_as_happening(slip: Slip) -> Happening {
+  match slip {
+    :is_lent(chair, days_ago) => :borrows(:coordinator, 0, chair, days_ago, true)
+    :is_corrected(chair, days_ago) => :date_is_corrected(chair, days_ago)
+    :answers(chair, :gives_back_broken) => :answers(:own_volunteer, chair, :still_needs)
+    :answers(chair, said) => :answers(:own_volunteer, chair, said)
+    :return_is_undone(latest_but) => :return_is_undone(:own_volunteer, latest_but)
+    :is_canceled(latest_but) => :loan_is_canceled(:coordinator, latest_but)
+    :period_is_set(days) => :period_is_set(0, days)
+    :a_day_passes => :days_pass(1)
+  }
+}
+
+test "they agree on the guarantee that's left, however loans are corrected and canceled" (
+  slips: [Slip; 40],
+) with scenarios {
+  set_time_limit(5m)
+  start: List<Happening> = [
+    :answers(:own_volunteer, 1, :gives_back), :answers(:own_volunteer, 2, :gives_back),
+    :borrows(:coordinator, 0, 1, 1, true), :borrows(:coordinator, 0, 2, 6, true),
+  ]
+
+  play_out(start + slips.map(slip_as_happening))
 }
 
 // Generated months seldom have two returns of one item on the same day.

@@ -116,6 +116,22 @@ pub fn new_loans_get_whole_period(before: State, after: State) -> Bool {
   })
 }
 
+// A day that's copied from another loan would still be there once that loan was canceled. Only a
+// continuing need, which tells the household a day afresh, may save any but the loan's own.
+pub fn loans_have_their_own_days(before: State, after: State) -> Bool {
+  after.loans.all_changes(before.loans, (_, old_loan, new_loan) => {
+    loan = new_loan else return true
+    Loan { household_id, kind, lent_on, guaranteed_until, .. } = loan
+    was = old_loan
+      else return guaranteed_until == period_end(lent_on, before.periods.for_kind(kind))
+    if guaranteed_until == was.guaranteed_until { return true }
+    after.diary.count_under(household_id) > before.diary.count_under(household_id)
+      and after.diary.all_changes(before.diary, (_, _, entry) => {
+        event_of(entry) is some(:still_needed(_, told)) and told == guaranteed_until
+      })
+  })
+}
+
 // A period only starts again for a household that could have been asked. It then runs in full from
 // today, and no offer is left to get round it.
 pub fn periods_restart_in_full(before: State, after: State, today: Date) -> Bool {

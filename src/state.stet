@@ -141,6 +141,12 @@ pub State is saved_state.Stored {
     )
     proved require kept_whole_swaps
 
+    kept_own_days = tx.keeps_rule(
+      "a loan is saved with its own day, which only a continuing need moves",
+      rules.loans_have_their_own_days(before, after),
+    )
+    proved require kept_own_days
+
     kept_past_loans = tx.keeps_rule(
       "a loan that has come back is only canceled within its guarantee",
       rules.only_current_loans_are_canceled(before, after, village_date(tx.now)),

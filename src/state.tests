@@ -116,9 +116,13 @@ test "a new loan is guaranteed for the whole period" {
 
 test "a period that starts again runs in full from today" {
   (until, offered_on) = each((190, none), (189, none), (190, some(day(99))))
-  broken = broken_rule("ann", db => change_loan(edit db, loan => {
-    loan = Loan { ..loan, period_began: day(100), guaranteed_until: day(until), offered_on }
-  }))
+  broken = broken_rule("ann", db => {
+    write(edit db, :still_needed(chair, day(until)))
+    change_loan(edit db, loan => {
+      loan = Loan { ..loan, period_began: day(100), guaranteed_until: day(until), offered_on }
+      loan.was_needed = true
+    })
+  })
 
   is_in_full = until == 190 and offered_on is none
   expect if is_in_full {
@@ -126,6 +130,15 @@ test "a period that starts again runs in full from today" {
   } else {
     broken == "a period that starts again runs in full from today"
   }
+}
+
+test "a loan's day only moves with a continuing need" {
+  expect broken_rule("admin", db => {
+    if each(false, true) { write(edit db, :noted) }
+    change_loan(edit db, loan => {
+      loan = Loan { ..loan, period_began: day(100), guaranteed_until: day(190) }
+    })
+  }) == "a loan is saved with its own day, which only a continuing need moves"
 }
 
 test "a guarantee is only cut short by a coordinator who cancels a loan" {
