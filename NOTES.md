@@ -12,23 +12,24 @@ There are none.
 4. Nobody is asked for a request that the shelf meets, or for an item on behalf of a request that rules it out.
 5. A continuing need starts the period again from that day, and takes back any offer of that item. Another item that the household offered stays spare. A loan is marked spare only by an offer of its item that's in its household's diary.
 6. A household's guarantee gets shorter only when a coordinator cancels one of its loans, and never falls below a day that a continuing need gave it. Recording a return and lending again, in either order, doesn't shorten it, and nor does undoing a return.
+7. A canceled loan leaves no guarantee behind, unless a continuing need repeated its day, or a loan that an earlier release saved carries it.
 
 ### Lending
-7. An item is with one household at a time, and isn't lent while it's retired or in repair.
-8. A new loan is guaranteed for the whole period of its kind.
-9. Going down the line, the shelf meets a request if it, and all those ahead that the shelf meets, can each have a different item that suits, in any arrangement. A volunteer's swap or loan, whatever its date, never costs a request that's still waiting its item from the shelf. Only the coordinator lends out of turn.
-10. A request is never met by an item that it rules out, even by the coordinator.
-11. A household has one place in each line, and keeps it until it's lent one or withdraws. A loan that's dated before the day that it asked never meets its request, and whoever records one is told that it's still waiting.
-12. A request joins the end of its line, unless it comes back because the loan that met it is canceled or didn't suit. Neither of those, nor ruling items out, ever changes the order of the other households in line.
-13. A swap never changes a household's guarantee, or the day from which its loan is counted.
-14. A swap is saved whole or not at all, so the household has exactly one of the two items.
+8. An item is with one household at a time, and isn't lent while it's retired or in repair.
+9. A new loan is guaranteed for the whole period of its kind.
+10. Going down the line, the shelf meets a request if it, and all those ahead that the shelf meets, can each have a different item that suits, in any arrangement. A volunteer's swap or loan, whatever its date, never costs a request that's still waiting its item from the shelf. Only the coordinator lends out of turn.
+11. A request is never met by an item that it rules out, even by the coordinator.
+12. A household has one place in each line, and keeps it until it's lent one or withdraws. A loan that's dated before the day that it asked never meets its request, and whoever records one is told that it's still waiting.
+13. A request joins the end of its line, unless it comes back because the loan that met it is canceled or didn't suit. Neither of those, nor ruling items out, ever changes the order of the other households in line.
+14. A swap never changes a household's guarantee, or the day from which its loan is counted.
+15. A swap is saved whole or not at all, so the household has exactly one of the two items.
 
 ### Who may see and do what
-15. A visitor sees nothing. Only the coordinator can let someone in, by inviting them.
-16. A volunteer sees the equipment, the waiting list with each request's next step, and the order of asking, with each household's volunteer. They see the name, address, phone number, notes and ruled-out items of their own households only.
-17. Only a household's own volunteer or the coordinator records anything about it: a request, what that rules out, a loan, a swap, an offer, a return or a continuing need.
-18. The coordinator sees and may record everything. Only they set the periods, keep the list of equipment, give a household to another volunteer, cancel a loan, and change anyone's name.
-19. What's written in a household's diary is never changed.
+16. A visitor sees nothing. Only the coordinator can let someone in, by inviting them.
+17. A volunteer sees the equipment, the waiting list with each request's next step, and the order of asking, with each household's volunteer. They see the name, address, phone number, notes and ruled-out items of their own households only.
+18. Only a household's own volunteer or the coordinator records anything about it: a request, what that rules out, a loan, a swap, an offer, a return or a continuing need.
+19. The coordinator sees and may record everything. Only they set the periods, keep the list of equipment, give a household to another volunteer, cancel a loan, and change anyone's name.
+20. What's written in a household's diary is never changed.
 
 ## Other rules that a user would notice
 
@@ -37,7 +38,7 @@ There are none.
 - A period of 90 days covers the day that it starts and the 90 after that. The household can be asked on the next.
 - The periods are 90 days for a wheelchair, 60 for a walker and 120 for a bed until the coordinator sets them, to anything from 1 to 3,650.
 - A new period, longer or shorter, doesn't change the loans that are out. A household gets the new length the next time that its period starts.
-- A household has one guarantee for each kind, which runs to the latest day on any of its loans of that kind, even one that has come back. So one continuing need renews both of two wheelchairs, and it can be asked about its walker while its bed is guaranteed.
+- A loan's own day is its date plus the period when it was recorded. A household has one guarantee for each kind, which runs to the latest own day among its loans of that kind, even those that have come back, or to any later day that a continuing need told it. So one continuing need renews both of two wheelchairs, and it can be asked about its walker while its bed is guaranteed.
 - The oldest loan is the one that was lent first, and a continuing need doesn't make it any younger. Among spare items, the oldest comes first too. Of two from the same day, the one that was recorded first is the older.
 - A household that's waiting for a second item of a kind isn't asked for its first unless it offered that. It's then asked only on another's behalf, but what it gives back goes on the shelf for the whole line, and may meet its own request.
 - A loan's volunteer, who records the answer, is the one who looks after the household that has the item.
@@ -80,10 +81,9 @@ There are none.
 - A return can be undone on the same day, while the item is still on the shelf, unless it didn't suit, or the household has had it again since, by a loan or a swap, on a loan that isn't canceled. Undoing ignores the line, so it can cost a request the item that the shelf seemed to have for it that day.
 
 ### Canceling a loan
-- A coordinator can cancel a loan that's out, or one that has come back if the last guaranteed day that was saved on that loan is today or later. It takes a reason that isn't blank, and can't be undone.
+- A coordinator can cancel a loan that's out, or one that has come back if the day that the household was told for it is today or later. A day that came from a loan that has since been canceled doesn't count, and isn't listed. It takes a reason that isn't blank, and can't be undone.
 - A loan on which a continuing need was recorded can't be canceled. The coordinator's list says so in place of the button.
 - A canceled loan gives no guarantee, is never asked about, and nothing more can be recorded on it. If it was out, its item is back on the shelf. If it had come back, the item stays as it is.
-- The household's other loans keep the days that they were saved with, even one carried over from the canceled loan.
 - The request that the loan met comes back to its first place, with its date, its note and its list. If the household is in that line again, it keeps only the earlier place, and rules out whatever either request did. The request doesn't come back if the household has since withdrawn from that line, or been lent another of that kind on a loan that isn't canceled, and isn't dated before it asked, even if that item then came back as not suiting. A loan that was saved before canceling existed brings none back.
 - If two loans were both mistakes and the first met a request, cancel the later one first. The other way round, the request is lost.
 - Before confirming, the coordinator sees what the guarantee will be, and whether the household goes back in line. If either has changed by the time they confirm, nothing is saved, and they're told.

@@ -6,7 +6,7 @@ A Thai village's lending book for wheelchairs, walkers and folding beds. A loan 
 
 Then sign in at http://127.0.0.1:8081 as the coordinator, add the equipment and invite the volunteers. On your own machine, their mail is printed. The server also starts with no settings, but then has no accounts. It needs Node 22.15 or later for `--watch` and for `stet test`.
 
-The coordinator can cancel a loan that was a mistake, on the household's page. **A loan on which a continuing need was recorded can't be canceled,** since the household was visited and told a day. So a day that's too late stays for good once a continuing need has repeated it.
+The coordinator can cancel a loan that was a mistake, on the household's page. **A loan on which a continuing need was recorded can't be canceled,** since the household was visited and told a day. So a day that's too late stays for good once a continuing need has repeated it. Otherwise a canceled loan's guarantee goes with it, even if the loan was corrected first. **A loan that an earlier release saved keeps the day that it has,** though, even one carried over from a loan that's then canceled. To be rid of that day, cancel the loan that carries it too, and lend again.
 
 A request can rule out items that don't suit it, and a return within 7 days can say that an item didn't, which puts the household back in its place. The shelf is rearranged to meet as many as it can, in line order, but **asking isn't.** Each request takes the first loan that suits it, even if someone behind could use only that item. That household then waits, while another that could have been asked isn't.
 
@@ -27,8 +27,8 @@ NOTES.md has the rules, and the questions that the spec leaves open. Start readi
 **Of every change that the server can make** (src/rules.stet):
 - **A continuing need starts the period again,** in full from that day, and takes back any offer of that item. That leaves out any other item that the household offered, which stays spare. The need is never refused to the household's volunteer or the coordinator, if the loan is out, is as they saw it, and is spare or past its guarantee.
 - **A loan is marked spare only when an offer of that item goes in its household's diary.** An offer always leaves the mark, and taking it back removes it, as a swap does.
-- **A new loan is guaranteed for its kind's whole period, from the loan's date, and a loan's last guaranteed day never moves earlier.** That's the day that's saved. That the volunteer is told the same day on lending, and on the household's page, is only tested.
-- **A guarantee outlasts a return.** A loan is only removed by canceling it, so the lists above go on counting one that has come back. A new loan and a continuing need are saved with a day that's no earlier than on any of the household's other loans of that kind.
+- **A new loan is saved with its own day, which is its date plus its kind's whole period.** That never moves earlier, and only a continuing need moves it later, to the end of a whole period or to a day that the household already had. That the volunteer is told the household's last guaranteed day on lending, and on its page, is only tested.
+- **A guarantee outlasts a return.** A loan is only removed by canceling it, so the lists above go on counting one that has come back. A continuing need is saved with a day that's no earlier than on any of the household's other loans of that kind.
 - **An item is with one household at a time, and is never out while it's retired or in repair. A household has one place in each line.** A new release also checks these on the rows that it starts with.
 - **A request is never met by an item that it rules out,** even by the coordinator. A later swap meets no request, and only warns of such an item.
 - **A volunteer's new loan or swap never costs a request that's still waiting its item from the shelf.** An item counts as kept for the line only if lending it would. That the page shows the same is only tested. Undoing a return, which can only be done that day, ignores the line, so it can cost a request its item.
@@ -43,6 +43,7 @@ NOTES.md has the rules, and the questions that the spec leaves open. Start readi
 
 **Of canceling a loan** (src/rules.stet and src/canceling.stet):
 - **A guarantee gets shorter only when a coordinator cancels one of that household's loans.** That loan is out or within its own guarantee, no other loan or item changes, and the diary gains the item, the coordinator and a reason that isn't blank.
+- **A canceled loan leaves no guarantee behind.** What's left runs to the latest day that's saved on the household's other loans of that kind. That's each one's own day, unless a continuing need moved it or an earlier release saved it.
 - **A loan with a continuing need is never canceled,** so the day that it gave stays. This leaves out one kind of need: one that an earlier release saved on the very day of lending. Finding those in the diary is only tested.
 - **The household is left with the guarantee that the coordinator confirmed, and is in line or out of it as they confirmed.** If they were told that it gets its old place back, it has that place and date. If they were told that it stays where it is, its exact place is only tested.
 
@@ -75,6 +76,6 @@ For a hosting service, run `stet release --verify --target x86_64-linux-gnu` and
 - HOST=0.0.0.0 serves other machines, and PORT is 8080 by default. HOSTS lists the names that people call it by, separated by commas, such as notes.example.com or a router's nas.lan or nas.fritz.box. The server refuses any other, apart from an address or a local name such as localhost.
 - STET_BEHIND_PROXY=https says that a proxy in front of it handles TLS. With no proxy, as on a local network, set it to `none`. Passwords and cookies then travel unencrypted.
 - DATA is the folder that it saves in, which has to be on a disk that lasts. After the first start, set DATA_THERE=1, so that it won't start empty if that disk is missing. Back it up with `out/backup --from FOLDER --to NEW_FOLDER`, and never with cp.
-- A release from before swapping can't open a book once this one has saved a loan in it, so back up before you upgrade.
+- An earlier release may not open a book once this one has saved a loan in it, so back up before you upgrade.
 - ADMIN_EMAIL and ADMIN_PASSWORD add the first coordinator. Use an address that's yours, since its mail can reset the password. If no coordinator can sign in, a new address adds another. Any coordinator can demote the others, or close their accounts.
 - Invitations and forgotten passwords go by mail. SMTP is the mail relay's HOST:PORT, and SMTP_LOGIN is user:password@HOST if it needs a login. MAIL_FROM is the sender's address, and SITE_URL is where a mail's links lead.

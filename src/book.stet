@@ -69,8 +69,9 @@ pub data Household { contact: Contact }
 
 // ## Loans
 
-// A loan has no end date. `guaranteed_until` is the day that the household was told when this
-// loan's period began. Another loan may have given it a later one, so ask `guarantees.last_day`.
+// A loan has no end date. `guaranteed_until` is its own day, which is its date plus the period, or
+// the day that a continuing need told the household. One that an earlier release saved may have
+// another loan's day there. The household's guarantee may be later, so ask `guarantees.last_day`.
 // `offered_on` is when it said that it could spare the item. `was_needed` is whether a continuing
 // need was ever recorded on it, and is none if the loan was saved before that was kept.
 // `did_not_suit` says that it came back for that reason, and so gave back the request that it
@@ -90,8 +91,13 @@ pub data Loan {
   met: MetRequest? = none,
   did_not_suit: Bool = false,
   swaps: List<Swap> = [],
+  kept_days: List<KeptDay> = [],
   revision: Int = 1,  // This goes up with each change, so that a screen that's behind is noticed.
 }
+
+// A later day that another of the household's loans had when this one was recorded. It gives no
+// guarantee itself, and only says what they were told, for as long as that loan isn't canceled.
+pub data KeptDay { loan_id: Text, until: Date }
 
 // The id was made when the broken item was taken back, so it sorts among the ids of the loans.
 pub data Swap { id: Text, broken_id: Text }

@@ -7,6 +7,7 @@ import ./access
 import ./book { Entry, Event, Loan, MetRequest, Note, Request, Thing }
 import ./diary
 import ./equipment
+import ./guarantees
 import ./line
 import ./loans { Version }
 import ./promises
@@ -21,7 +22,7 @@ pub type Place = regained(asked_on: Date) | kept | not_waiting
 // the household has no other loan of that kind.
 pub data Outcome { version: Version, guaranteed_until: Date?, place: Place }
 
-// `guaranteed_until` is the day that was saved on this loan.
+// `guaranteed_until` is the day that the household was told for this loan.
 pub data Choice {
   thing: Thing,
   lent_on: Date,
@@ -37,11 +38,11 @@ export query choices(staff: Staff, db: State, now: Now, household_id: Text) -> L
   user = User.of_staff(staff)
   household = access.household(db, user, household_id)
   all_loans = db.loans.all_with_key(it => it.household, household.id).to_list()
-  current = all_loans.filter(((_, loan)) => not is_over(loan, village_date(now)))
+  current = all_loans.filter(((_, loan)) => not is_over(db, loan, village_date(now)))
   current.reversed().map(((id, loan)) => Choice {
     thing: equipment.thing(db, loan.item_id),
     lent_on: loan.lent_on,
-    guaranteed_until: loan.guaranteed_until,
+    guaranteed_until: guarantees.day_told(db, loan),
     returned_on: loan.returned_on,
     was_needed: was_needed(db, user, id, loan),
     outcome: outcome(db, user, id, loan),
@@ -84,7 +85,7 @@ export mutation cancel(
     )
   }
 
-  if is_over(loan, village_date(tx.now)) {
+  if is_over(db, loan, village_date(tx.now)) {
     fail calls.invalid(
       "This loan can't be canceled, since it has come back and its guarantee has ended."
     )
@@ -102,8 +103,8 @@ export mutation cancel(
   _ = diary.write(edit db, edit tx, loan.household_id, event, note: reason)
 }
 
-fn is_over(loan: Loan, today: Date) -> Bool {
-  loan.returned_on is not none and loan.guaranteed_until < today
+fn is_over(db: State, loan: Loan, today: Date) -> Bool {
+  loan.returned_on is not none and guarantees.day_told(db, loan) < today
 }
 
 fn outcome(db: State, user: User, id: Str, loan: Loan) -> Outcome {

@@ -4,6 +4,7 @@ import calls { Seen }
 import test_tabs { css }
 import server/scenarios { TestClient }
 import ./account { signed_in }
+import ./canceling { cancel_call, shown_outcome }
 import ./equipment { add_item }
 import ./households { add_household }
 import ./lending { Lent, NewLoan, day, lend_to, loan_call }
@@ -66,6 +67,22 @@ test "the volunteer is shown the day that's kept, before and after lending" with
     tab.click("Record the loan")
     expect tab.texts(css(".diary p"))[0]
       == "Wheelchair WC-1 was lent on Dec 26, 2025, and guaranteed until May 30, 2027."
+  })
+}
+
+test "a corrected loan's return can be undone or canceled, though its own day has passed" {
+  play(() => {
+    Scene { admin, som, chair } = returned_after_a_need()
+    lend_to(admin, som, chair, on: "2025-12-26")
+    admin.send(Server.loans.record_return(seen_loan(admin, som)))
+    [corrected] = admin.send(Server.loans.returned_today(som)) else panic("just one can be undone")
+    if each(true, false) {
+      admin.send(Server.loans.undo_return(Seen.of(corrected.version)))
+    } else {
+      shown = shown_outcome(admin, som)
+      expect shown.version == corrected.version
+      admin.send(cancel_call(shown))
+    }
   })
 }
 

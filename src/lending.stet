@@ -97,18 +97,17 @@ export mutation lend(user: User, edit db: State, edit tx: Tx, wanted: NewLoan) -
 
   NewLoan { household_id, item_id, lent_on, note, .. } = wanted
   kind = check_loan(db, user, wanted, village_date(tx.now))
-  own_end = period_end(lent_on, db.periods.for_kind(kind))
-  guaranteed_until = max(own_end, guarantees.promised_until(db, household_id, kind) else own_end)
   var loan = Loan {
     household_id,
     item_id,
     kind,
     lent_on,
     period_began: lent_on,
-    guaranteed_until,
+    guaranteed_until: period_end(lent_on, db.periods.for_kind(kind)),
     was_needed: false,
   }
 
+  loan.kept_days = guarantees.days_to_keep(db, loan)
   loan.met = request_met_by(db, loan)
   met_id = loan.met?.id
   match verdict(db, kind, item_id, met_id) {
@@ -121,6 +120,7 @@ export mutation lend(user: User, edit db: State, edit tx: Tx, wanted: NewLoan) -
   if met_id is some(id) { db.requests.remove(id) }
   db.loans.insert(tx.new_id(), loan)
 
+  guaranteed_until = guarantees.last_day(db, loan)
   event: Event = :lent(equipment.thing(db, item_id), lent_on, guaranteed_until)
   _ = diary.write(edit db, edit tx, household_id, event, note: note)
   proof line.lending_leaves(old db, db, kind, item_id, met_id)

@@ -8,8 +8,10 @@ import ./book { Event, Loan, MetRequest, Note, Thing }
 import ./diary
 import ./equipment
 import ./guarantees
+import ./promises
 import ./restoring
 import ./roles
+import ./rules
 import ./state { State }
 
 // A loan as someone saw it. A mutation takes this in place of an id, and refuses if the loan has
@@ -104,20 +106,27 @@ export mutation record_need(
     }
   }
 
+  // It's later than a whole period only if the household already had that day.
+  claim if succeeds and (old db).loans.row(seen.value.id) is some(was) {
+    time.days_between(village_date(tx.now), result) == db.periods.for_kind(was.kind)
+      or promises.is_guaranteed(old db, was, result)
+  }
+
   // The answer is never refused to someone who may give it, about a loan that could be asked for.
   claim if (old db).loans.row(seen.value.id) is some(was)
       and (old db).households.row(was.household_id) is some(household)
       and (household.owner == user.id or roles.is_coordinator(user.role))
       and was.revision == seen.value.revision
       and was.returned_on is none
-      and (was.offered_on is not none or was.guaranteed_until < village_date((old tx).now)) {
+      and (was.offered_on is not none
+        or not rules.was_told(old db, was, village_date((old tx).now))) {
     succeeds
   }
 
-  // This goes by the loan's own day, so that a household that was asked about two can answer for
-  // both.
+  // This goes by the day that was told for this loan, so that a household that was asked about two
+  // can answer for both.
   (loan, today) = (open_loan(db, user, seen), village_date(tx.now))
-  if loan.offered_on is none and today <= loan.guaranteed_until {
+  if loan.offered_on is none and today <= guarantees.day_told(db, loan) {
     fail calls.invalid("This loan is still guaranteed, so there's no need to ask about it.")
   }
 
@@ -234,9 +243,9 @@ fn can_undo_return(db: State, loan: Loan, today: Date) -> Bool {
 // took back. A swap brings no guarantee with its item, so after one only the order counts.
 fn is_replaced(db: State, id: Str, loan: Loan) -> Bool {
   all_loans = db.loans.all_with_key(it => it.household, loan.household_id).to_list()
-  since = handed_over(id, loan)
+  (since, told) = (handed_over(id, loan), guarantees.day_told(db, loan))
   all_loans.any(((other_id, other)) => {
-    has_later_day = loan.swaps.is_empty() and other.guaranteed_until > loan.guaranteed_until
+    has_later_day = loan.swaps.is_empty() and other.guaranteed_until > told
     (other.item_id == loan.item_id and (handed_over(other_id, other) > since or has_later_day))
       or other.swaps.any(swap => swap.broken_id == loan.item_id and swap.id > since)
   })

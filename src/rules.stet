@@ -100,18 +100,11 @@ pub fn diaries_only_grow(before: State, after: State) -> Bool {
   after.diary.all_old_rows(before.diary, _ => false)
 }
 
-// It's only guaranteed for longer if it keeps the day that an earlier loan had.
 pub fn new_loans_get_whole_period(before: State, after: State) -> Bool {
   after.loans.all_changes(before.loans, (_, old_loan, new_loan) => {
     (none, some(loan)) = (old_loan, new_loan) else return true
-    own_end = period_end(loan.lent_on, before.periods.for_kind(loan.kind))
-    keeps_earlier_day = loans_of(before, loan.household_id).any(earlier => {
-      earlier.kind == loan.kind and earlier.guaranteed_until == loan.guaranteed_until
-    })
-
     before.items.get(loan.item_id)?.kind == loan.kind
-      and loan.guaranteed_until >= own_end
-      and (loan.guaranteed_until == own_end or keeps_earlier_day)
+      and loan.guaranteed_until >= period_end(loan.lent_on, before.periods.for_kind(loan.kind))
       and loan.offered_on is none
   })
 }
@@ -132,6 +125,26 @@ pub fn loans_have_their_own_days(before: State, after: State) -> Bool {
   })
 }
 
+// A loan only remembers days that the household's other loans of that kind had, and for good.
+pub fn kept_days_are_true(before: State, after: State) -> Bool {
+  after.loans.all_changes(before.loans, (_, old_loan, new_loan) => {
+    loan = new_loan else return true
+    if old_loan is some(was) { return loan.kept_days == was.kept_days }
+    loan.kept_days.all(kept => {
+      before.loans.get(kept.loan_id) is some(other)
+        and (other.household_id, other.kind) == (loan.household_id, loan.kind)
+        and other.guaranteed_until == kept.until
+    })
+  })
+}
+
+// Whether this loan's period runs to this day, by itself or by one that it kept from a loan that
+// isn't canceled.
+pub fn was_told(db: State, loan: Loan, day: Date) -> Bool {
+  day <= loan.guaranteed_until
+    or loan.kept_days.any(kept => day <= kept.until and db.loans.has(kept.loan_id))
+}
+
 // A period only starts again for a household that could have been asked. It then runs in full from
 // today, and no offer is left to get round it.
 pub fn periods_restart_in_full(before: State, after: State, today: Date) -> Bool {
@@ -141,7 +154,7 @@ pub fn periods_restart_in_full(before: State, after: State, today: Date) -> Bool
       return true
     }
 
-    (was.offered_on is not none or was.guaranteed_until < today)
+    (was.offered_on is not none or not was_told(before, was, today))
       and loan.period_began == today
       and loan.guaranteed_until >= period_end(today, before.periods.for_kind(loan.kind))
       and loan.offered_on is none
@@ -175,7 +188,7 @@ pub fn guarantees_outlast_returns(before: State, after: State) -> Bool {
         earlier.item_id == loan.item_id and loan.swaps.is_empty()
       }
 
-      not is_carried_over or earlier.guaranteed_until <= loan.guaranteed_until
+      not is_carried_over or was_told(before, loan, earlier.guaranteed_until)
     })
   })
 }
@@ -319,7 +332,7 @@ pub fn swaps_are_whole(before: State, after: State, today: Date) -> Bool {
 pub fn only_current_loans_are_canceled(before: State, after: State, today: Date) -> Bool {
   after.loans.all_changes(before.loans, (_, old_loan, new_loan) => {
     (some(loan), none) = (old_loan, new_loan) else return true
-    loan.returned_on is none or today <= loan.guaranteed_until
+    loan.returned_on is none or was_told(before, loan, today)
   })
 }
 
@@ -361,7 +374,7 @@ pub fn canceling_is_explained(before: State, after: State, author: Author) -> Bo
   })
 }
 
-// So the household's other loans keep their days, and an item in repair stays there.
+// So the household's other loans keep their own days, and an item in repair stays there.
 pub fn canceling_leaves_the_rest(before: State, after: State) -> Bool {
   after.loans.all_changes(before.loans, (id, old_loan, new_loan) => {
     (some(_), none) = (old_loan, new_loan) else return true

@@ -147,6 +147,12 @@ pub State is saved_state.Stored {
     )
     proved require kept_own_days
 
+    kept_days_told = tx.keeps_rule(
+      "a loan remembers only the days that the household had",
+      rules.kept_days_are_true(before, after),
+    )
+    proved require kept_days_told
+
     kept_past_loans = tx.keeps_rule(
       "a loan that has come back is only canceled within its guarantee",
       rules.only_current_loans_are_canceled(before, after, village_date(tx.now)),
