@@ -1,11 +1,15 @@
 // Answering a visit on the first screen, while someone else changes the loan. Today is March 1,
 // 2027.
+import calls { Edit, Seen }
 import test_tabs { BrowserTab, css }
 import server/scenarios { wait }
+import ./canceling { cancel_call, shown_outcome }
 import ./diary
 import ./equipment
+import ./households
 import ./loans { seen_loan }
 import ./main { play }
+import ./people { invited }
 import ./suiting { Book, book_with }
 import ./swapping { swap_call }
 
@@ -90,5 +94,122 @@ test "if the item is swapped, the dialog names the new one, and its return is re
     expect book.admin.send(Server.equipment.list())
         .map(it => (it.details.condition, it.whereabouts))
       == [(:in_repair, :set_aside), (:usable, :on_shelf)]
+  })
+}
+
+// ## Whatever the change is
+
+type Change =
+  | offer_is_made_or_taken_back
+  | need_is_recorded
+  | is_swapped
+  | comes_back
+  | return_is_undone
+  | is_canceled
+  | goes_to_another_volunteer
+
+// The coordinator does this to Kham's loan.
+fn make(book: Book, change: Change) {
+  (admin, kham) = (copy book.admin, book.home("Kham"))
+  loan = admin.send(Server.loans.of_household(kham))[0]
+  seen = Seen.of(loan.version)
+  match change {
+    :offer_is_made_or_taken_back if loan.offered_on is none =>
+      admin.send(Server.loans.record_offer(seen))
+    :offer_is_made_or_taken_back => admin.send(Server.loans.withdraw_offer(seen))
+    :need_is_recorded => { _ = admin.send(Server.loans.record_need(seen)) }
+    :is_swapped => admin.send(swap_call(seen, book.chairs[1]))
+    :comes_back => admin.send(Server.loans.record_return(seen))
+    :return_is_undone => {
+      admin.send(Server.loans.record_return(seen))
+      returned = admin.send(Server.loans.returned_today(kham))[0].version
+      admin.send(Server.loans.undo_return(Seen.of(returned)))
+    }
+    :is_canceled => admin.send(cancel_call(shown_outcome(admin, kham)))
+    :goes_to_another_volunteer => {
+      was = admin.send(Server.households.page(kham)).volunteer_id
+      _ = admin.send(Server.households.reassign(kham, Edit.of(was, invited("Somchai").1)))
+    }
+  }
+}
+
+fn entry_count(book: Book) -> Int {
+  book.admin.send(Server.diary.entries(book.home("Kham"))).size
+}
+
+test "she's stopped once and shown the loan as it is, and then her answer is recorded or explained" {
+  set_time_limit(5m)
+  play(() => {
+    (change, is_spare, is_return) = (Change.all[each(0..7)], each(false, true), each(false, true))
+    (book, has_heard) = (book_with(2), each(false, true))
+    kham = book.home("Kham")
+    book.lend("Kham", 1, on: if is_spare { "2027-02-01" } else { "2026-01-25" })
+    if is_spare { make(book, :offer_is_made_or_taken_back) }
+    _ = book.ask("Pim", [2])
+    tab = start_answer(book, if is_return { "It came back" } else { "Still needed" })
+    button = if is_return { "Record the return" } else { "Record the need" }
+
+    // If the page hasn't heard, the change overtakes her first press on its way to the server.
+    if not has_heard {
+      tab.set_network(:late_request(1500ms))
+      tab.click(button)
+    }
+
+    make(book, change)
+    before = entry_count(book)
+    wait(5s)
+    if has_heard { press(tab, button) }
+    expect entry_count(book) == before and tab.value("Note (optional)") == note
+    loan = book.admin.send(Server.loans.of_household(kham)).first()
+    if loan is some(out) {
+      expect tab.texts(css("dialog h2"))[0].contains(out.thing.label)
+      expect tab.count(css(".visit .badge")) == if out.offered_on is none { 0 } else { 1 }
+      if out.days_left >= 0 { expect not tab.has_text(css(".visit"), "ended on") }
+      if change is not :goes_to_another_volunteer {
+        expect tab.texts(css("dialog .guarantee span"))
+          == book.admin.open_tab("/households/{kham}").texts(css(".guarantee span"))
+      }
+    } else {
+      expect tab.has_text(css("dialog"), "no longer out") and tab.count(css(".visit .badge")) == 0
+    }
+
+    press(tab, button)
+    obstacle: Str? = match change {
+      :comes_back => "That item has already come back."
+      :is_canceled => "It may have been canceled."
+      :goes_to_another_volunteer => "only for the household's own volunteer"
+      _ if not is_return and loan is some(out) and out.offered_on is none and out.days_left >= 0 =>
+        "This loan is still guaranteed"
+      else => none
+    }
+
+    if obstacle is some(why) {
+      expect tab.has_text(css("dialog"), why) and tab.value("Note (optional)") == note
+      expect entry_count(book) == before
+    } else {
+      expect entry_count(book) == before + 1 and last_entry(book).note == note
+      expect (last_entry(book).event is :returned(_)) == is_return and tab.count(css("dialog")) == 0
+    }
+  })
+}
+
+// The card moves to the end of the list, which a real browser might close its dialog for.
+test "her dialog stays open with its note when another visit takes the first place" {
+  play(() => {
+    book = book_with(2)
+    book.lend("Kham", 1, on: "2027-02-01")
+    book.lend("Boonmee", 2, on: "2026-01-25")
+    make(book, :offer_is_made_or_taken_back)
+    _ = (book.ask("Pim"), book.ask("Noi"))
+    tab = book.malee.open_tab("/")
+    tab.resize(390, 800)
+    tab.click(css(".visit:first-child button", text: "It came back"))
+    tab.type("Note (optional)", note)
+    take_back_offer(book)
+    press(tab, "Record the return")
+    expect is_stopped(tab) and tab.count(css("dialog:modal")) == 1
+    expect not tab.overflows_horizontally(css("dialog"))
+    press(tab, "Record the return")
+    expect last_entry(book).note == note and tab.texts(css(".visit h3")) == ["Boonmee"]
   })
 }
