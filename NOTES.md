@@ -44,6 +44,7 @@ There are none.
 - A loan's volunteer, who records the answer, is the one who looks after the household that has the item.
 - A continuing need can be recorded when no request points to the loan, if the household could have been asked.
 - A suggestion isn't fixed. It moves when an item is offered, returned or ruled out, or a guarantee ends.
+- If a loan changes while a visit's answer is being typed, the next press is stopped, and the dialog shows the loan as it now is, with the typing kept. The press after that records the answer, or says why it can't be.
 - A request with nobody to ask is told the day on which the next guarantee ends, among the items that suit it.
 
 ### Ruling items out

@@ -116,6 +116,8 @@ dialog form > p { margin: 0 }
 .guarantee .bar { height: .5rem; border-radius: 1rem; overflow: hidden; background: color-mix(in srgb, var(--kind) 16%, transparent) }
 .guarantee .bar > div { height: 100%; background: var(--kind) }
 .guarantee.over .bar > div { background: var(--border) }
+.news { display: block }
+.news > p { margin: 0 0 .5rem }
 
 /* ## Today */
 

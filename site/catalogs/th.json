@@ -141,12 +141,14 @@
   "site/src/lend_dialog.Say.verdict: {verdict, select, may_go {May go} kept {Kept for the line} other {Ruled out}}": "{verdict, select, may_go {ให้ยืมได้} kept {กันไว้ให้คิว} other {ไม่เหมาะ}}",
   "site/src/loan_actions.Say.back_in_line: The return is in the book, and they're back in their place in line.": "บันทึกการคืนแล้ว บ้านนี้กลับเข้าคิวลำดับเดิมแล้ว",
   "site/src/loan_actions.Say.came_back: It came back": "ได้คืนแล้ว",
+  "site/src/loan_actions.Say.changed: This loan has just been updated. This is how it stands now.": "รายการยืมนี้เพิ่งมีการเปลี่ยนแปลง สถานะตอนนี้เป็นดังนี้",
   "site/src/loan_actions.Say.could_spare: Could spare it": "ยินดีคืน",
   "site/src/loan_actions.Say.did_not_suit: It didn't suit, and they still need one": "ชิ้นนี้ไม่เหมาะ และบ้านนี้ยังต้องการอยู่",
   "site/src/loan_actions.Say.for_good: They go back to their place in line, with this item ruled out. This return can't be undone.": "บ้านนี้จะกลับเข้าคิวลำดับเดิม โดยระบุว่าชิ้นนี้ไม่เหมาะ การคืนแบบนี้ยกเลิกไม่ได้",
   "site/src/loan_actions.Say.need_recorded: They keep it, and it's guaranteed until {until}.": "ใช้ต่อได้ รับรองให้ใช้ถึง {until}",
   "site/src/loan_actions.Say.needed: {thing} is still needed": "ยังต้องใช้{thing}",
   "site/src/loan_actions.Say.needs_repair: It needs repair before it's lent again": "ต้องซ่อมก่อนให้ยืมต่อ",
+  "site/src/loan_actions.Say.not_out: This loan is no longer out. It has come back, or was canceled.": "รายการยืมนี้สิ้นสุดแล้ว เพราะได้รับของคืนหรือถูกยกเลิกไปแล้ว",
   "site/src/loan_actions.Say.not_spare: Not spare after all": "ยกเลิกการแจ้งยินดีคืน",
   "site/src/loan_actions.Say.offer_hint: They keep it for now. When someone needs one, they'll be asked first, even within their guaranteed period.": "ตอนนี้ยังเก็บไว้ใช้ได้ เมื่อมีคนต้องการจะถามบ้านนี้ก่อน แม้ยังอยู่ในระยะรับรอง",
   "site/src/loan_actions.Say.record_need: Record the need": "บันทึกว่ายังต้องใช้",

@@ -3,7 +3,7 @@ import icons { Icon }
 import messages
 import ../../src/account
 import ../../src/book { Kind }
-import ../../src/equipment
+import ../../src/equipment { ListedItem }
 import ../../src/waiting { ShownRequest }
 import ./layout { Shell }
 import ./request_card { RequestCard }
@@ -37,7 +37,7 @@ view TodayScreen() at "/" in Shell {
     <h2>{say(:visits)}</h2>
     if @visits.is_empty() { <p class="empty">{say(:no_visits)}</p> }
     <ul class="cards roomy">
-      for visit in including(@answering, @visits) key visit.loan.version.id {
+      for visit in including(@answering, @visits, @items) key visit.loan.version.id {
         <VisitCard
           visit={visit}
           on.answering={@answering = if value { some(visit) } else { none }}
@@ -81,14 +81,25 @@ fn own_visit(request: ShownRequest) -> Visit? {
 }
 
 // A visit stays on the screen while its answer is being typed, even if the suggestion has moved.
-fn including(answering: Visit?, visits: [Visit]) -> List<Visit> {
+fn including(answering: Visit?, visits: [Visit], items: [ListedItem]) -> List<Visit> {
   var shown: List<Visit> = visits
   if answering is some(kept)
       and not visits.any(visit => visit.loan.version.id == kept.loan.version.id) {
-    shown.push(kept)
+    shown.push(up_to_date(kept, items))
   }
 
   shown
+}
+
+// An answer is only taken about the loan as it is now, and not as it was when it was suggested.
+fn up_to_date(visit: Visit, items: [ListedItem]) -> Visit {
+  for item in items {
+    if item.whereabouts is :lent(_, loan) and loan.version.id == visit.loan.version.id {
+      return Visit { ..visit, loan }
+    }
+  }
+
+  Visit { ..visit, is_out: false }
 }
 
 view FirstSteps() {

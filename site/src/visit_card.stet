@@ -5,11 +5,19 @@ import ../../src/book { Kind }
 import ../../src/loans { ShownLoan }
 import ./contact { ContactLines }
 import ./dates { day_text }
+import ./guarantee { Guarantee }
 import ./kinds { Tile, name_of }
 import ./loan_actions { LoanActions }
 
 // This doesn't name whoever is waiting, so that a household can say no without refusing a neighbor.
-pub data Visit { household: OwnHousehold, volunteer: Text, loan: ShownLoan, days_waited: Int }
+// If the loan came back or was canceled during the answer, `is_out` is false, and it's only named.
+pub data Visit {
+  household: OwnHousehold,
+  volunteer: Text,
+  loan: ShownLoan,
+  days_waited: Int,
+  is_out: Bool = true,
+}
 
 pub view VisitCard(visit: Visit, on.answering: Bool) {
   live loan = visit.loan
@@ -22,15 +30,26 @@ pub view VisitCard(visit: Visit, on.answering: Bool) {
         <h3><a href="/households/{visit.household.id}">{visit.household.contact.name}</a></h3>
         <p>{name_of(@loan.thing)}</p>
       </hgroup>
-      if @loan.offered_on is not none { <span class="badge success">{say(:spare)}</span> }
+      if visit.is_out and @loan.offered_on is not none {
+        <span class="badge success">{say(:spare)}</span>
+      }
     </header>
     <ContactLines contact={visit.household.contact} volunteer={visit.volunteer}/>
-    <p class="why">"{reason(@loan)} {say(:waited(visit.days_waited))}"</p>
-    <blockquote>
-      <small>{say(:you_might_say)}</small>
-      {if @loan.offered_on is none { say(:words(@kind)) } else { say(:words_for_offer(@kind)) }}
-    </blockquote>
-    <LoanActions loan={@loan} is_visit={true} on.answering={on.answering(value)}/>
+    if visit.is_out and @loan.offered_on is none and @loan.days_left >= 0 {
+      <Guarantee loan={@loan}/>
+    } else if visit.is_out {
+      <p class="why">"{reason(@loan)} {say(:waited(visit.days_waited))}"</p>
+      <blockquote>
+        <small>{say(:you_might_say)}</small>
+        {if @loan.offered_on is none { say(:words(@kind)) } else { say(:words_for_offer(@kind)) }}
+      </blockquote>
+    }
+    <LoanActions
+      loan={@loan}
+      is_visit={true}
+      is_out={visit.is_out}
+      on.answering={on.answering(value)}
+    />
   </li>
 }
 
