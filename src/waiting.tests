@@ -1,3 +1,4 @@
+import calls
 import test_tabs { css }
 import server/scenarios
 import ./account { signed_in }
@@ -7,7 +8,9 @@ import ./lending { lend_to }
 import ./loans { seen_loan }
 import ./main { play }
 import ./people { invited }
-import ./requests { add_request }
+import ./periods
+import ./requests { add_request, list_call }
+import ./suiting { book_with }
 
 with scenarios, test_tabs
 
@@ -136,5 +139,38 @@ test "guaranteed loans are listed by when they end, after a household that wants
     expect tab.texts(css(".order a")) == ["Large", "Recent", "Renewed"]
     expect tab.texts(css(".order .badge"))
       == ["Waiting for a second", "Not until after May 2, 2027", "Not until after May 30, 2027"]
+  })
+}
+
+test "each waiting household is told the day of a loan that's left for it" {
+  play(() => {
+    book = book_with(3)
+    book.lend("Kham", 1, on: "2026-12-10")
+    book.lend("Boonmee", 2, on: "2027-02-01")
+    book.lend("Dao", 3)
+    (kham, pim, _) = (book.ask("Kham"), book.ask("Pim"), book.ask("Noi"))
+    expect book.steps()
+      == ["Kham: waits until 2027-05-02", "Pim: waits until 2027-05-30", "Noi: waits"]
+
+    book.malee.send(Server.requests.withdraw(kham))
+    expect book.steps() == ["Pim: waits until 2027-03-10", "Noi: waits until 2027-05-02"]
+    _ = book.malee.send(list_call(pim, [], book.ids([1])))
+    expect book.steps() == ["Pim: waits until 2027-05-02", "Noi: waits until 2027-03-10"]
+    scenarios.move_clock(24h * 10)
+    expect book.steps() == ["Pim: waits until 2027-05-02", "Noi: WC-1"]
+  })
+}
+
+// Noi can only use WC-1, so her day shows which of the two Pim took.
+test "of two guarantees that end together, the older loan is taken, or else the one recorded first" {
+  play(() => {
+    book = book_with(2)
+    (lent_on, period, for_noi) =
+      each(("2027-01-31", 91, "waits until 2027-05-02"), ("2027-02-01", 90, "waits"))
+    book.lend("Kham", 1, on: "2027-02-01")
+    _ = book.admin.send(Server.periods.set(:wheelchair, calls.Edit.of(90, period)))
+    book.lend("Boonmee", 2, on: lent_on)
+    _ = (book.ask("Pim"), book.ask("Noi", [2]))
+    expect book.steps() == ["Pim: waits until 2027-05-02", "Noi: {for_noi}"]
   })
 }
