@@ -189,9 +189,20 @@ fn Model.in_order_of_asking(self, kind: Kind) -> List<ModelLoan> {
   )
 }
 
+// The loans whose guarantees a request can be told the end of.
+fn Model.in_order_of_ending(self, kind: Kind) -> List<ModelLoan> {
+  out = @loans.filter(loan => kinds[loan.item] == kind and loan.returned_on is none)
+  running = out.filter(loan => {
+    @last_safe_day(loan) >= @today and not loan.is_spare and not @line.has((loan.who, kind))
+  })
+
+  running.sorted_by(loan => loan.lent_on).sorted_by(loan => @last_safe_day(loan))
+}
+
 // What each request should point to, in the words of `outline`.
 fn Model.steps(self, kind: Kind) -> List<Text> {
   var left = @in_order_of_asking(kind), steps = List<Text>()
+  var running = @in_order_of_ending(kind)
   met = @met_by(@shelf(kind), @waiting_for(kind), kind)
   for who in @waiting_for(kind) {
     ruled_out = @asking(who, kind).ruled_out
@@ -202,14 +213,10 @@ fn Model.steps(self, kind: Kind) -> List<Text> {
       steps.push(labels[left.remove(at).item])
     } else if not ruled_out.is_empty() and suiting.all(item => @conditions[item] is :retired) {
       steps.push("nothing suits")
+    } else if running.find_where(loan => suiting.has(loan.item)) is some(at) {
+      steps.push("until {date(@last_safe_day(running.remove(at)))}")
     } else {
-      kept = @loans.filter(
-        loan => suiting.has(loan.item) and loan.returned_on is none and not loan.is_spare
-      )
-      days = kept.map(loan => @last_safe_day(loan))
-      steps.push(
-        days.filter(day => day >= @today).min().map(day => "until {date(day)}") else "wait"
-      )
+      steps.push("wait")
     }
   }
 

@@ -168,6 +168,77 @@ pub spec fn is_back_in_line(
   }
 }
 
+// ## The day that a request is told
+// `days` has the day, if any, that each request in the line is told, and `loan_ids` has the loan
+// that each of those comes from.
+
+pub spec fn is_forecast(
+  db: State,
+  kind: Kind,
+  today: Date,
+  targets: [Target],
+  days: [Date?],
+) -> Bool {
+  any loan_ids: List<Text?> {
+    are_real_days(db, kind, loan_ids, days)
+      and are_earliest_days(db, kind, today, targets, loan_ids, days)
+  }
+}
+
+// No two requests are told a day from the same loan, or from one that couldn't then be asked for on
+// their behalf.
+pub spec fn are_real_days(db: State, kind: Kind, loan_ids: [Text?], days: [Date?]) -> Bool {
+  loan_ids.size == days.size and every i in 0..days.size {
+    if days[i] is some(day) {
+      loan_ids[i] is some(id)
+        and db.loans.row(id) is some(loan)
+        and is_last_guaranteed_day(db, loan, day)
+        and (every later: Date { later <= day or may_ask(db, kind, later, loan, i) })
+        and every j in 0..i { loan_ids[j] != id }
+    } else {
+      loan_ids[i] is none
+    }
+  }
+}
+
+// Only a request that points to nothing takes a loan. Any other that it could wait for has gone to
+// a request ahead, or else is guaranteed for at least as long.
+pub spec fn are_earliest_days(
+  db: State,
+  kind: Kind,
+  today: Date,
+  targets: [Target],
+  loan_ids: [Text?],
+  days: [Date?],
+) -> Bool {
+  targets.size == days.size and every i in 0..days.size {
+    (if loan_ids[i] is some(id) {
+      targets[i] is :nothing
+        and db.loans.row(id) is some(loan)
+        and may_wait_for(db, kind, today, loan, i)
+    })
+      and every other_id: Text {
+        if targets[i] is :nothing
+            and db.loans.row(other_id) is some(other)
+            and may_wait_for(db, kind, today, other, i) {
+          (any j in 0..i { loan_ids[j] == other_id })
+            or (days[i] is some(day) and is_guaranteed(db, other, day))
+        }
+      }
+  }
+}
+
+// Whether the request at `place` in the line could be told the end of this loan's guarantee.
+pub spec fn may_wait_for(db: State, kind: Kind, today: Date, loan: Loan, place: Int) -> Bool {
+  loan.kind == kind
+    and loan.returned_on is none
+    and loan.offered_on is none
+    and is_guaranteed(db, loan, today)
+    and (every (_, waiting) in line_for(db, kind) { waiting.household_id != loan.household_id })
+    and line_for(db, kind).get(place) is some((_, request))
+    and not request.ruled_out.has(loan.item_id)
+}
+
 // ## The shelf
 // `line` has the ids of the items that each request rules out, and `shelf` the ids of those on it.
 

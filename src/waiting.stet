@@ -181,6 +181,7 @@ spec fn does_no_harm(db: State, today: Date, shown: [ShownRequest]) -> Bool {
 
 spec fn is_line_of(db: State, user: User, kind: Kind, today: Date, shown: [ShownRequest]) -> Bool {
   promises.is_fair(db, kind, today, shown.map(target_of))
+    and promises.is_forecast(db, kind, today, shown.map(target_of), shown.map(day_of))
     and every i in 0..shown.size { shows_request(db, user, kind, i, shown[i]) }
 }
 
@@ -190,6 +191,10 @@ spec fn target_of(request: ShownRequest) -> Target {
     :ask(asked) => :loan(asked.loan.version.id)
     :wait(_) | :nothing_suits => :nothing
   }
+}
+
+spec fn day_of(request: ShownRequest) -> Date? {
+  if request.step is :wait(day) { day } else { none }
 }
 
 spec fn shows_request(db: State, user: User, kind: Kind, place: Int, shown: ShownRequest) -> Bool {
