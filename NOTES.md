@@ -10,26 +10,27 @@ There are none.
 2. Each waiting request points to at most one loan, and two never point to the same one.
 3. Households that offered are asked first, and then those that have had the item longest. Each request, in line order, takes the first such loan that suits it and is left.
 4. Nobody is asked for a request that the shelf meets, or for an item on behalf of a request that rules it out.
-5. A continuing need starts the period again from that day, and takes back any offer of that item. Another item that the household offered stays spare. A loan is marked spare only by an offer of its item that's in its household's diary.
-6. A household's guarantee gets shorter only when a coordinator cancels one of its loans, and never falls below a day that a continuing need gave it. Recording a return and lending again, in either order, doesn't shorten it, and nor does undoing a return.
-7. A canceled loan leaves no guarantee behind, unless a continuing need repeated its day, or a loan that an earlier release saved carries it.
+5. No two requests are told a day from the same loan, or from one that couldn't then be asked for on their behalf.
+6. A continuing need starts the period again from that day, and takes back any offer of that item. Another item that the household offered stays spare. A loan is marked spare only by an offer of its item that's in its household's diary.
+7. A household's guarantee gets shorter only when a coordinator cancels one of its loans, and never falls below a day that a continuing need gave it. Recording a return and lending again, in either order, doesn't shorten it, and nor does undoing a return.
+8. A canceled loan leaves no guarantee behind, unless a continuing need repeated its day, or a loan that an earlier release saved carries it.
 
 ### Lending
-8. An item is with one household at a time, and isn't lent while it's retired or in repair.
-9. A new loan is guaranteed for the whole period of its kind.
-10. Going down the line, the shelf meets a request if it, and all those ahead that the shelf meets, can each have a different item that suits, in any arrangement. A volunteer's swap or loan, whatever its date, never costs a request that's still waiting its item from the shelf. Only the coordinator lends out of turn.
-11. A request is never met by an item that it rules out, even by the coordinator.
-12. A household has one place in each line, and keeps it until it's lent one or withdraws. A loan that's dated before the day that it asked never meets its request, and whoever records one is told that it's still waiting.
-13. A request joins the end of its line, unless it comes back because the loan that met it is canceled or didn't suit. Neither of those, nor ruling items out, ever changes the order of the other households in line.
-14. A swap never changes a household's guarantee, or the day from which its loan is counted.
-15. A swap is saved whole or not at all, so the household has exactly one of the two items.
+9. An item is with one household at a time, and isn't lent while it's retired or in repair.
+10. A new loan is guaranteed for the whole period of its kind.
+11. Going down the line, the shelf meets a request if it, and all those ahead that the shelf meets, can each have a different item that suits, in any arrangement. A volunteer's swap or loan, whatever its date, never costs a request that's still waiting its item from the shelf. Only the coordinator lends out of turn.
+12. A request is never met by an item that it rules out, even by the coordinator.
+13. A household has one place in each line, and keeps it until it's lent one or withdraws. A loan that's dated before the day that it asked never meets its request, and whoever records one is told that it's still waiting.
+14. A request joins the end of its line, unless it comes back because the loan that met it is canceled or didn't suit. Neither of those, nor ruling items out, ever changes the order of the other households in line.
+15. A swap never changes a household's guarantee, or the day from which its loan is counted.
+16. A swap is saved whole or not at all, so the household has exactly one of the two items.
 
 ### Who may see and do what
-16. A visitor sees nothing. Only the coordinator can let someone in, by inviting them.
-17. A volunteer sees the equipment, the waiting list with each request's next step, and the order of asking, with each household's volunteer. They see the name, address, phone number, notes and ruled-out items of their own households only.
-18. Only a household's own volunteer or the coordinator records anything about it: a request, what that rules out, a loan, a swap, an offer, a return or a continuing need.
-19. The coordinator sees and may record everything. Only they set the periods, keep the list of equipment, give a household to another volunteer, cancel a loan, and change anyone's name.
-20. What's written in a household's diary is never changed.
+17. A visitor sees nothing. Only the coordinator can let someone in, by inviting them.
+18. A volunteer sees the equipment, the waiting list with each request's next step, and the order of asking, with each household's volunteer. They see the name, address, phone number, notes and ruled-out items of their own households only.
+19. Only a household's own volunteer or the coordinator records anything about it: a request, what that rules out, a loan, a swap, an offer, a return or a continuing need.
+20. The coordinator sees and may record everything. Only they set the periods, keep the list of equipment, give a household to another volunteer, cancel a loan, and change anyone's name.
+21. What's written in a household's diary is never changed.
 
 ## Other rules that a user would notice
 
@@ -45,7 +46,7 @@ There are none.
 - A continuing need can be recorded when no request points to the loan, if the household could have been asked.
 - A suggestion isn't fixed. It moves when an item is offered, returned or ruled out, or a guarantee ends.
 - If a loan changes while a visit's answer is being typed, the next press is stopped, and the dialog shows the loan as it now is, with the typing kept. The press after that records the answer, or says why it can't be.
-- A request with nobody to ask is told the day on which the next guarantee ends, among the items that suit it.
+- Going down the line, each request with nothing on the shelf and nobody to ask takes the loan whose running guarantee ends first, or the older of two that end together, and is told that day. That leaves out spare items, items that it rules out, households that are waiting for that kind, and loans that a request ahead took. With none left, it's told that there's nobody to ask just now.
 
 ### Ruling items out
 - A request can rule out items of its kind that aren't retired, when it's added or while it waits. Every other item suits it, including any that's added later.

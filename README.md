@@ -10,6 +10,8 @@ The coordinator can cancel a loan that was a mistake, on the household's page. *
 
 A request can rule out items that don't suit it, and a return within 7 days can say that an item didn't, which puts the household back in its place. The shelf is rearranged to meet as many as it can, in line order, but **asking isn't.** Each request takes the first loan that suits it, even if someone behind could use only that item. That household then waits, while another that could have been asked isn't.
 
+A request with nobody to ask is told when a guarantee ends on a loan that's left for it. **That day is a forecast.** It sets nothing aside, and it moves when the line, a list or a loan changes. Whom to ask is worked out afresh on the day, and that household may still need its item.
+
 A broken item can be swapped for another from the shelf, on the household's page, and the loan keeps its date and its guarantee. **A swap doesn't come before the line,** so it takes the coordinator if the item is kept for someone who is waiting. A spare mark doesn't pass to the new item.
 
 NOTES.md has the rules, and the questions that the spec leaves open. Start reading the code at src/asking.stet, which decides whom to ask, and src/shelf.stet, which decides whom the shelf meets. src/book.stet has the rows, src/rules.stet says how they may change, and src/access.stet says who may see them. The page is in site/src/, and its Thai is in site/catalogs/.
@@ -21,7 +23,8 @@ NOTES.md has the rules, and the questions that the spec leaves open. Start readi
 - **It never suggests asking a household for an item within its guaranteed period, unless that item is marked spare.** The period runs to the latest day on any loan of that kind that the household has or has had, apart from canceled ones, and that's the day that the list shows. Nor does it suggest one that has come back, is of the wrong kind, or is of an item that the request rules out.
 - **The shelf meets a request just when it, and all those ahead that the shelf meets, can each have a different item that suits,** in any arrangement.
 - **Two requests never point to the same loan.** Every request is listed once, in its line's order, and leads to the household that has the item if the volunteer may see that. The names that go with it, including which volunteer is to ask, are only tested.
-- **Offers come first, and then the oldest loans.** Nobody is asked for a request that the shelf meets. Any other request goes without only if those ahead of it have taken every loan that suits it and may be asked for. A household that's itself waiting for that kind is only asked if it offered, and never on its own behalf. Which of two loans from the same day comes first is only tested, and so are the day that a waiting household is told and whether nothing suits it.
+- **Offers come first, and then the oldest loans.** Nobody is asked for a request that the shelf meets. Any other request goes without only if those ahead of it have taken every loan that suits it and may be asked for. A household that's itself waiting for that kind is only asked if it offered, and never on its own behalf. Which of two loans from the same day comes first is only tested, and so is whether nothing suits a request.
+- **No two requests are told a day from the same loan, or from one that couldn't then be asked for on their behalf,** if the book stayed as it is. Each request with nothing on the shelf and nobody to ask is told the earliest day among the running guarantees that are left for it, and goes without only if there's none. Which of two that end together it takes is only tested.
 - **Each kind's order of asking** has every loan that's out, and starts with those that may be asked, in that same order. Joining the three into one reply, and the order of the rest, are only tested.
 
 **Of every change that the server can make** (src/rules.stet):

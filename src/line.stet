@@ -84,6 +84,7 @@ pub fn candidates(db: State, kind: Kind) -> List<Candidate> {
       and loan.kind == kind
       and loan.returned_on is none
       and candidate == as_candidate(db, candidate.loan_id, loan)
+      and promises.is_last_guaranteed_day(db, loan, candidate.guaranteed_until)
   }
 
   claim every id: Text {

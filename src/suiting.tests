@@ -279,7 +279,7 @@ test "a loan that's dated before they asked takes the coordinator, unless the it
     book.lend("Pim", 1, on: "2027-02-28")
     expect book.lend("Pim", 4, on: "2027-02-28") fails e and e.kind is :forbidden
     book.lend_out_of_turn("Pim", 4, on: "2027-02-28")
-    expect book.steps() == ["Pim: shelf", "Noi: shelf", "Dao: waits until 2027-05-29"]
+    expect book.steps() == ["Pim: shelf", "Noi: shelf", "Dao: waits"]
   })
 }
 

@@ -7,6 +7,7 @@ import ./asking { Candidate, Standing, Step }
 import ./book { Kind, Request }
 import ./diary
 import ./equipment
+import ./forecast
 import ./line
 import ./loans { ShownLoan }
 import ./promises { Target }
@@ -14,7 +15,7 @@ import ./state { State }
 
 pub data Borrowing { household: ShownHousehold, loan: ShownLoan }
 
-// `wait` has the day on which the next guarantee ends, if one is running on an item that suits.
+// `wait` has the last day of the guarantee that this request waits for, if one is left for it.
 pub type ShownStep = take_from_shelf | ask(Borrowing) | wait(until: Date?) | nothing_suits
 
 pub data RuledOut { key id: Text, label: Text }
@@ -56,11 +57,14 @@ fn requests_for(db: State, user: User, kind: Kind, today: Date) -> List<ShownReq
   }
 
   steps = line.steps(db, kind, today)
+  days = forecast.days(db, kind, steps, today)
   var shown = List<ShownRequest>()
   for index, (id, request) in line.requests(db, kind) {
     invariant shown.size == index
     invariant every i in 0..index {
-      shows_request(db, user, kind, i, shown[i]) and target_of(shown[i]) == line.target_of(steps[i])
+      shows_request(db, user, kind, i, shown[i])
+        and target_of(shown[i]) == line.target_of(steps[i])
+        and day_of(shown[i]) == days[i]
     }
 
     shown.push(ShownRequest {
@@ -71,11 +75,11 @@ fn requests_for(db: State, user: User, kind: Kind, today: Date) -> List<ShownReq
       days_waited: time.days_between(request.made_on, today),
       note: diary.note_of(db, user, request.household_id, id),
       ruled_out: shown_list(db, user, request),
-      step: shown_step(db, user, request, steps[index], today),
+      step: shown_step(db, user, request, steps[index], days[index], today),
     })
   }
 
-  prove shown.map(target_of) == steps.map(line.target_of)
+  prove shown.map(target_of) == steps.map(line.target_of) and shown.map(day_of) == days
   shown
 }
 
@@ -86,12 +90,19 @@ fn shown_list(db: State, user: User, request: Request) -> List<RuledOut> {
   item_ids.map(id => RuledOut { id, label: equipment.thing(db, id).label })
 }
 
-fn shown_step(db: State, user: User, request: Request, step: Step, today: Date) -> ShownStep {
+fn shown_step(
+  db: State,
+  user: User,
+  request: Request,
+  step: Step,
+  until: Date?,
+  today: Date,
+) -> ShownStep {
   match step {
     :take_from_shelf => :take_from_shelf
     :ask(chosen) => :ask(borrowing(db, user, chosen, today))
-    :wait if rules_out_everything(db, request) => :nothing_suits
-    :wait => :wait(next_guarantee_to_end(db, request, today))
+    :wait if until is none and rules_out_everything(db, request) => :nothing_suits
+    :wait => :wait(until)
   }
 }
 
@@ -150,16 +161,6 @@ fn borrowing(db: State, user: User, candidate: Candidate, today: Date) -> Borrow
     household: access.shown_household(db, user, loan.household_id),
     loan: loans.shown(db, candidate.loan_id, loan, today),
   }
-}
-
-fn next_guarantee_to_end(db: State, request: Request, today: Date) -> Date? {
-  running = line.candidates(db, request.kind).filter(loan => {
-    not loan.is_offered
-      and today <= loan.guaranteed_until
-      and not request.ruled_out.has(loan.item_id)
-  })
-
-  running.map(loan => loan.guaranteed_until).min()
 }
 
 // ## What's sent, as the claims state it

@@ -38,7 +38,7 @@ test "each request shows its own step: the shelf, an offer, the oldest loan, and
       "There's one on the shelf for them.",
       "ann is to ask about WC-4, which is spare.",
       "bo is to ask about WC-3, whose guarantee has ended.",
-      "Nobody can be asked yet. The next guarantee ends on Apr 10, 2027.",
+      "Nobody can be asked for them yet. They're waiting for a guarantee that ends on Apr 10, 2027.",
       "There's nobody to ask just now.",
     ]
 
@@ -114,8 +114,9 @@ test "on a guarantee's last day, every screen still treats the loan as guarantee
     lend_to(admin, som, add_item(admin, "WC-1"), on: "2026-12-01")
     _ = add_request(admin, add_household(admin, "Dam"))
     tab = admin.open_tab("/waiting")
-    expect tab.texts(css(".step"))
-      == ["Nobody can be asked yet. The next guarantee ends on Mar 1, 2027."]
+    expect tab.texts(css(".step")) == [
+      "Nobody can be asked for them yet. They're waiting for a guarantee that ends on Mar 1, 2027.",
+    ]
     tab.click("Som")
     expect tab.texts(css(".guarantee span"))[..2] == ["Guaranteed until Mar 1, 2027", "Last day"]
     expect not tab.is_visible("Still needed")

@@ -212,7 +212,7 @@
   "site/src/request_card.Say.rule_out: Rule items out": "ระบุชิ้นที่ไม่เหมาะ",
   "site/src/request_card.Say.ruled_out: Ruled out: {labels}": "ชิ้นที่ไม่เหมาะ: {labels}",
   "site/src/request_card.Say.wait: There's nobody to ask just now.": "ตอนนี้ยังไม่มีบ้านให้ถาม",
-  "site/src/request_card.Say.wait_until: Nobody can be asked yet. The next guarantee ends on {day}.": "ยังถามบ้านไหนไม่ได้ รายถัดไปจะครบระยะรับรองวันที่ {day}",
+  "site/src/request_card.Say.wait_until: Nobody can be asked for them yet. They're waiting for a guarantee that ends on {day}.": "ยังถามบ้านไหนให้บ้านนี้ไม่ได้ ชิ้นที่บ้านนี้รออยู่จะครบระยะรับรองวันที่ {day}",
   "site/src/request_card.Say.waited: {days, plural, =0 {Waiting since today} one {Has waited # day} other {Has waited # days}}": "{days, plural, =0 {เริ่มรอวันนี้} other {รอมาแล้ว # วัน}}",
   "site/src/request_card.Say.waiting_for: Waiting for {kind, select, wheelchair {a wheelchair} walker {a walker} other {a folding bed}}": "รอ{kind, select, wheelchair {รถเข็น} walker {วอล์กเกอร์} other {เตียงพับ}}",
   "site/src/request_card.Say.withdraw: No longer needed": "ไม่ต้องการแล้ว",

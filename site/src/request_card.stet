@@ -114,7 +114,7 @@ table Say                                  | text: Literal? {
   ready                                    | `There's one on the shelf for them.`
   ask_spare(volunteer: Text, label: Text)  | `{volunteer} is to ask about {label}, which is spare.`
   ask_oldest(volunteer: Text, label: Text) | `{volunteer} is to ask about {label}, whose guarantee has ended.`
-  wait_until(day: Text)                    | `Nobody can be asked yet. The next guarantee ends on {day}.`
+  wait_until(day: Text)                    | `Nobody can be asked for them yet. They're waiting for a guarantee that ends on {day}.`
   wait                                     | `There's nobody to ask just now.`
   nothing_suits                            | `Nothing that the village has suits them.`
   lend                                     | `Hand it over`
