@@ -75,6 +75,7 @@ There are none.
 
 ### Loans and equipment
 - A household that withdraws its request and asks again joins the end of the line.
+- With no signal, a dialog for lending or swapping says that it's waiting, can be closed, and fills in when the signal returns.
 - A loan can be dated in the past, back to 1980, and its period then runs from that day.
 - A loan's date can't be edited. A volunteer corrects one by recording a return and lending the item again. That keeps the guarantee, and any place in line if the new date is before they asked. It doesn't keep a spare mark, and takes the coordinator if the item is then kept for a request, even the household's own.
 - A household may return an item or take back an offer at any time.

@@ -139,6 +139,7 @@
   "site/src/lend_dialog.Say.still_waiting: They're still on the waiting list, since this loan is dated before the day that they asked.": "บ้านนี้ยังอยู่ในคิวรอยืม เพราะวันที่ยืมอยู่ก่อนวันที่มาขอ",
   "site/src/lend_dialog.Say.title: Lend an item": "ให้ยืมอุปกรณ์",
   "site/src/lend_dialog.Say.verdict: {verdict, select, may_go {May go} kept {Kept for the line} other {Ruled out}}": "{verdict, select, may_go {ให้ยืมได้} kept {กันไว้ให้คิว} other {ไม่เหมาะ}}",
+  "site/src/lend_dialog.Say.waiting: Waiting to hear what's on the shelf. This will fill in when there's a signal.": "กำลังรอรายการอุปกรณ์ที่ว่าง รายการจะแสดงขึ้นเองเมื่อมีสัญญาณ",
   "site/src/loan_actions.Say.back_in_line: The return is in the book, and they're back in their place in line.": "บันทึกการคืนแล้ว บ้านนี้กลับเข้าคิวลำดับเดิมแล้ว",
   "site/src/loan_actions.Say.came_back: It came back": "ได้คืนแล้ว",
   "site/src/loan_actions.Say.changed: This loan has just been updated. This is how it stands now.": "รายการยืมนี้เพิ่งมีการเปลี่ยนแปลง สถานะตอนนี้เป็นดังนี้",

@@ -29,11 +29,18 @@ pub view LendDialog(household_id: Str, request: ShownRequest? = none, on.close) 
         first={first}
         on.close={on.close()}
       />
-    } else if @shelf is not none {
-      <p>{say(:empty_shelf)}</p>
-      <footer><button on.click={on.close()}>{say(:close)}</button></footer>
+    } else {
+      <NoChoices is_waiting={@shelf is none} if_empty={say(:empty_shelf)} on.close={on.close()}/>
     }
   </FormDialog>
+}
+
+// This takes the place of a form while it has nothing from the shelf to offer.
+pub view NoChoices(is_waiting: Bool, if_empty: Str, on.close) {
+  <p role="status">
+    {if is_waiting { say(:waiting) } else { if_empty }}
+  </p>
+  <footer><button on.click={on.close()}>{say(:close)}</button></footer>
 }
 
 // Those that may go today come first.
@@ -137,6 +144,7 @@ pub view OutOfTurn(is_earlier: Bool) {
 table Say                   | text: Literal? {
   title                     | `Lend an item`
   empty_shelf               | `There's nothing on the shelf just now. Put them on the waiting list instead.`
+  waiting                   | `Waiting to hear what's on the shelf. This will fill in when there's a signal.`
   close                     | `Close`
   item                      | `Item`
   kept                      | `This is kept for someone who is waiting.`

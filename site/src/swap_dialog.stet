@@ -8,7 +8,7 @@ import ../../src/loans { ShownLoan, Version }
 import ../../src/swapping { Choice }
 import ./kinds { name_and_note, name_of }
 import ./layout { FormButtons, FormDialog, NoteField }
-import ./lend_dialog { OutOfTurn }
+import ./lend_dialog { NoChoices, OutOfTurn }
 
 pub view SwapDialog(loan: ShownLoan, decision: calls.deciding_on<Version>, on.close) {
   live shelf = Server.swapping.choices(loan.version.id)
@@ -31,9 +31,8 @@ pub view SwapDialog(loan: ShownLoan, decision: calls.deciding_on<Version>, on.cl
         <p class="alert warning">{say(:for_good)}</p>
         <FormButtons action={say(:record)} on.cancel={on.close()}/>
       </form>
-    } else if @shelf is not none {
-      <p>{say(:empty_shelf)}</p>
-      <footer><button on.click={on.close()}>{say(:close)}</button></footer>
+    } else {
+      <NoChoices is_waiting={@shelf is none} if_empty={say(:empty_shelf)} on.close={on.close()}/>
     }
   </FormDialog>
 }
@@ -67,7 +66,6 @@ view Replacement(choices: [Choice], first: Choice) {
 table Say                 | text: Literal? {
   title(thing: Text)      | `Swap {thing}`
   empty_shelf             | `There's nothing on the shelf to swap it for.`
-  close                   | `Close`
   item                    | `Swap it for`
   ruled_out               | `They ruled this one out when they asked, so it may not suit them.`
   carries_on(thing: Text) | `{thing} goes to repair. The loan keeps its date and its guarantee.`
