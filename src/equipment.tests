@@ -93,3 +93,25 @@ test "an item that's lent can be relabeled but not retired, and only by the coor
     expect admin.send(relabeling).label == "wc-1"
   })
 }
+
+// ## Labels that only differ in characters that don't show
+
+const label_is_taken = "Another item already has that label."
+
+fn relabel(admin: TestClient, id: Str, label: Label) {
+  was = admin.send(Server.equipment.list()).first_where(item => item.id == id)?.details else never
+  _ = admin.send(Server.equipment.update(id, Edit.of(was, ItemDetails { ..was, label })))
+}
+
+test "a label isn't made different by a zero-width space or a soft hyphen, but is by a Thai mark" {
+  play(() => {
+    admin = signed_in("admin")
+    [_, second, _] = ["WC-1", "WC-2", "รถเข็น1"].map(label => add_item(admin, label)) else never
+    for label in ["wc-1\u{200B}", "รถ\u{200B}เข็น1"] {
+      expect add_item(admin, label) fails e and e.message == label_is_taken
+    }
+
+    expect relabel(admin, second, "WC\u{AD}-1") fails e and e.message == label_is_taken
+    _ = add_item(admin, "รถเขน1")
+  })
+}
