@@ -16,6 +16,17 @@ pub type Kind = wheelchair | walker | bed
 pub type Label = Text
   where not it.is_blank() and it.char_count() <= 20, "Enter a label of up to 20 characters."
 
+// Labels are compared by this. It ignores capitals, and the characters that don't show and that
+// pasted text can carry. They go first, since one can hide a space or split a letter from its mark.
+pub fn label_key(label: Str) -> Text {
+  var shown = ""
+  for c in label.chars {
+    if c is not '\u{AD}' | '\u{200B}'..='\u{200F}' | '\u{2060}' | '\u{FEFF}' { shown.push_char(c) }
+  }
+
+  unicode.name_key(shown)
+}
+
 // An item that's worn out is retired and not removed, since old loans refer to it.
 pub type Condition = usable | in_repair | retired
 

@@ -115,3 +115,52 @@ test "a label isn't made different by a zero-width space or a soft hyphen, but i
     _ = add_item(admin, "รถเขน1")
   })
 }
+
+type Letter = Int where 0 <= it <= 9
+type Hidden = Int where 0 <= it <= 7
+
+const letters: List<Text> = ["W", "c", "-", "1", " ", "ร", "เ", "\u{E47}", "e", "\u{301}"]
+
+const hidden: List<Text> = [
+  "\u{AD}",
+  "\u{200B}",
+  "\u{200C}",
+  "\u{200D}",
+  "\u{200E}",
+  "\u{200F}",
+  "\u{2060}",
+  "\u{FEFF}",
+]
+
+// Each part is a letter, and a character that doesn't show to go before or after it.
+fn spelled(parts: [(Letter, Hidden?, Bool)]) -> Text {
+  parts
+    .map(((letter, extra, is_before)) => {
+      unseen = extra.map(it => hidden[it]) else ""
+      if is_before { "{unseen}{letters[letter]}" } else { "{letters[letter]}{unseen}" }
+    })
+    .join("")
+}
+
+test "however two labels hide such characters, the second is refused if they read the same" (
+  drawn: [(Letter, Hidden?, Bool, Hidden?, Bool); 5],
+  is_renamed: Bool,
+) {
+  first = spelled(drawn.map(it => (it.0, it.1, it.2)))
+  second = spelled(drawn.map(it => (it.0, it.3, it.4)))
+  play(() => {
+    admin = signed_in("admin")
+    other = add_item(admin, "Other")
+    _ = add_item(admin, "{first}x")
+    for (label, is_taken) in [("{second}X", true), ("{second}y", false)] {
+      refusal: Text? = {
+        if is_renamed { relabel(admin, other, label) } else { _ = add_item(admin, label, :bed) }
+        none
+      } catch e {
+        e.message
+      }
+
+      expect refusal == if is_taken { some(label_is_taken) } else { none }
+    }
+  })
+}

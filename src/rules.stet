@@ -1,9 +1,10 @@
 // The rules that every change has to follow, whichever mutation made it. Each compares the State
 // before the change with the State after it. state.stet names them and enforces them.
 import time { Date }
+import unicode
 import server/private_rows { Private }
 import ../share/days { period_end }
-import ./book { Entry, Event, Item, Kind, Loan, MetRequest, Request, Requests, Thing }
+import ./book { Entry, Event, Item, Kind, Loan, MetRequest, Request, Requests, Thing, label_key }
 import ./promises
 import ./shelf
 import ./state { State }
@@ -98,6 +99,21 @@ fn acts_for(db: State, author: Author, household_id: Text?) -> Bool {
 
 pub fn diaries_only_grow(before: State, after: State) -> Bool {
   after.diary.all_old_rows(before.diary, _ => false)
+}
+
+// An earlier release may have saved two labels that read the same. Those can stay as they are.
+pub fn labels_stay_apart(before: State, after: State) -> Bool {
+  after.items.all_changes(before.items, (id, old_item, new_item) => {
+    item = new_item else return true
+    if old_item is some(was) and unicode.name_key(was.label) == unicode.name_key(item.label) {
+      return true
+    }
+
+    key = label_key(item.label)
+    after.items.all().to_list().all(((other_id, other)) => {
+      other_id == id or label_key(other.label) != key
+    })
+  })
 }
 
 pub fn new_loans_get_whole_period(before: State, after: State) -> Bool {

@@ -73,6 +73,12 @@ pub State is saved_state.Stored {
     )
     proved require kept_items
 
+    kept_labels = tx.keeps_rule(
+      "no item is given a label that reads like another's",
+      rules.labels_stay_apart(before, after),
+    )
+    proved require kept_labels
+
     kept_households = tx.keeps_rule(
       "a volunteer changes only their own households, and can't give one away",
       rules.may_change_households(before, after, author),

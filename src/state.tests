@@ -70,6 +70,12 @@ test "only the coordinator keeps the list of equipment" {
   expect is_allowed("ann", db => db.items.put("other", changed)) == (condition is :in_repair)
 }
 
+test "no item is given a label that reads like another's" {
+  twin = Item { kind: :bed, label: "wc-1\u{200B}", note: "" }
+  expect broken_rule("admin", db => db.items.put(each("new", "other"), twin))
+    == "no item is given a label that reads like another's"
+}
+
 test "only the coordinator sets the periods" {
   expect is_allowed("admin", db => db.periods.set(:bed, 7))
   expect not is_allowed("ann", db => db.periods.set(:bed, 7))
