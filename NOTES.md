@@ -80,7 +80,8 @@ There are none.
 - A loan's date can't be edited. A volunteer corrects one by recording a return and lending the item again. That keeps the guarantee, and any place in line if the new date is before they asked. It doesn't keep a spare mark, and takes the coordinator if the item is then kept for a request, even the household's own.
 - A household may return an item or take back an offer at any time.
 - A volunteer can say that a returned item needs repair. It's then off the shelf until the coordinator says that it's fit to lend.
-- No two items have the same label, whatever its capitals. An item that's lent can't be retired or set aside.
+- No item is given a label that another has, whatever its capitals, and ignoring U+00AD, U+200B to U+200F, U+2060 and U+FEFF. Of two such labels that an earlier release saved, each can stay as it is, or be changed to one that's free.
+- An item that's lent can't be retired or set aside.
 - A return can be undone on the same day, while the item is still on the shelf, unless it didn't suit, or the household has had it again since, by a loan or a swap, on a loan that isn't canceled. Undoing ignores the line, so it can cost a request the item that the shelf seemed to have for it that day.
 
 ### Canceling a loan

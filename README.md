@@ -14,7 +14,9 @@ A request with nobody to ask is told when a guarantee ends on a loan that's left
 
 A broken item can be swapped for another from the shelf, on the household's page, and the loan keeps its date and its guarantee. **A swap doesn't come before the line,** so it takes the coordinator if the item is kept for someone who is waiting. A spare mark doesn't pass to the new item.
 
-NOTES.md has the rules, and the questions that the spec leaves open. Start reading the code at src/asking.stet, which decides whom to ask, and src/shelf.stet, which decides whom the shelf meets. src/book.stet has the rows, src/rules.stet says how they may change, and src/access.stet says who may see them. The page is in site/src/, and its Thai is in site/catalogs/.
+Labels are compared without their capitals, and without the invisible characters U+00AD, U+200B to U+200F, U+2060 and U+FEFF. **Other look-alikes aren't caught,** such as O for 0, or another kind of dash. A book that already has two labels that now count as the same still works.
+
+NOTES.md has the rules, and any questions that the spec leaves open. Start reading the code at src/asking.stet, which decides whom to ask, and src/shelf.stet, which decides whom the shelf meets. src/book.stet has the rows, src/rules.stet says how they may change, and src/access.stet says who may see them. The page is in site/src/, and its Thai is in site/catalogs/.
 
 ## What's proved
 `stet prove` shows these for calls that return, taking Stet's store and sign-in on trust. They stop at what the server saves and sends, and take today's date in Thailand as given. They also take as given who is a coordinator, so who may invite someone, change a role or close an account is only tested.
@@ -33,6 +35,7 @@ NOTES.md has the rules, and the questions that the spec leaves open. Start readi
 - **A new loan is saved with its own day, which is its date plus its kind's whole period.** That never moves earlier, and only a continuing need moves it later, to the end of a whole period or to a day that the household already had. That the volunteer is told the household's last guaranteed day on lending, and on its page, is only tested.
 - **A guarantee outlasts a return.** A loan is only removed by canceling it, so the lists above go on counting one that has come back. A continuing need is saved with a day that's no earlier than on any of the household's other loans of that kind.
 - **An item is with one household at a time, and is never out while it's retired or in repair. A household has one place in each line.** A new release also checks these on the rows that it starts with.
+- **No item is given a label that compares the same as another's.** Which characters that comparison ignores is only tested.
 - **A request is never met by an item that it rules out,** even by the coordinator. A later swap meets no request, and only warns of such an item.
 - **A volunteer's new loan or swap never costs a request that's still waiting its item from the shelf.** An item counts as kept for the line only if lending it would. That the page shows the same is only tested. Undoing a return, which can only be done that day, ignores the line, so it can cost a request its item.
 - **A request only changes in what it rules out.** Its household's diary then gains an entry, and no other request is touched. What that entry says is only tested. A request leaves the line when it's met, and otherwise only with a withdrawal in the diary, or for an earlier place. A loan that's dated before the day that the household asked never meets it, and the reply to a loan says whether they're still waiting.
@@ -65,7 +68,7 @@ NOTES.md has the rules, and the questions that the spec leaves open. Start readi
 Every change is checked against the rules in src/rules.stet, and isn't saved if it breaks one. Three of them aren't also proved: that a request joins the end of its line unless it comes back to its old place with its old date, that canceling never takes a guarantee below a day that the diary says a continuing need gave, and that only the coordinator names a new account.
 
 ## What's only tested
-Everything else, including the whole page, which day it is in Thailand, that a visitor sees nothing, and that what's allowed does succeed, apart from a continuing need and a swap. The tests read back each screen's figures, and break each rule on purpose to see that it objects. They compare the server with a plain model over generated months, in which two volunteers and the coordinator lend all three kinds, change their minds, rule items out, swap broken ones, and correct and cancel mistakes. The model shares out the shelf by trying every arrangement. They also try races, screens that are out of date, lost replies, crashes, and calls that the page wouldn't make. The search for such calls can't get some routes to save, which `stet test` lists, so those have only the scenes and the model. It lists a few more calls that the test of keeping volunteers apart can't try, whose refusals have scenes. Opening a book that an earlier release saved was tried by hand, and has no test of its own.
+Everything else, including the whole page, which day it is in Thailand, that a visitor sees nothing, and that what's allowed does succeed, apart from a continuing need and a swap. The tests read back each screen's figures, and break each rule on purpose to see that it objects. They compare the server with a plain model over generated months, in which two volunteers and the coordinator lend all three kinds, change their minds, rule items out, swap broken ones, and correct and cancel mistakes. The model shares out the shelf by trying every arrangement. They also try races, screens that are out of date, dialogs with no signal, lost replies, crashes, and calls that the page wouldn't make. The search for such calls can't get some routes to save, which `stet test` lists, so those have only the scenes and the model. It lists a few more calls that the test of keeping volunteers apart can't try, whose refusals have scenes. Opening a book that an earlier release saved was tried by hand, and has no test of its own.
 
 The hand-over works out the shelf again for each item on it, so it's made for a village's few. With 2,000 waiting and long lists, it took 0.04 s for 20 on the shelf and 1 s for 100. With 1,000 on the shelf and as many waiting, it took 8 s, or timed out if each ruled out half. The choices for a swap are worked out in the same way, and take about as long. Saving the swap took 0.02 s.
 

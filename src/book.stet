@@ -35,7 +35,8 @@ pub data Item { kind: Kind, label: Label, note: Note, condition: Condition = :us
 pub data ItemIndexes { label: store.Index<Text> }
 
 pub ItemIndexes is store.Indexes<Text, Item> {
-  fn add_keys(edit self, _id: Text, item: Item) { @label.add_unique(unicode.name_key(item.label)) }
+  // This isn't unique, since a book that already has two labels with one key has to open.
+  fn add_keys(edit self, _id: Text, item: Item) { @label.add(label_key(item.label)) }
 }
 
 // ## Guaranteed periods

@@ -4,7 +4,7 @@ import unicode
 import server/backend { Now, Staff, Tx, User }
 import ../share/days { village_date }
 import ./access { ShownHousehold }
-import ./book { Condition, Item, Kind, Label, Note, Thing }
+import ./book { Condition, Item, Kind, Label, Note, Thing, label_key }
 import ./loans { ShownLoan }
 import ./state { State }
 
@@ -66,7 +66,11 @@ export mutation update(
 
 fn checked_item(db: State, id: Str, kind: Kind, details: ItemDetails) -> Item {
   ItemDetails { label, note, condition } = details
-  if db.items.find(it => it.label, unicode.name_key(label)) is some((other, _)) and other != id {
+
+  // An item that keeps its label isn't refused for a look-alike that an earlier release let in.
+  is_kept = db.items.get(id) is some(was) and unicode.name_key(was.label) == unicode.name_key(label)
+  alike = db.items.all_with_key(it => it.label, label_key(label)).keys()
+  if not is_kept and alike.any(other_id => other_id != id) {
     fail calls.invalid("Another item already has that label.", field: "label")
   }
 

@@ -164,3 +164,21 @@ test "however two labels hide such characters, the second is refused if they rea
     }
   })
 }
+
+test "of a pair that an earlier release saved, each can be edited, but not made the other's twin" {
+  var db = State {}
+  labels: List<Label> = ["WC-1", "WC-1\u{200B}"]
+  for i, label in labels {
+    db.items.insert("{i}", Item { kind: :wheelchair, label, note: "" })
+  }
+
+  (i, condition) = (each(0, 1), Condition.all[each(0..3)])
+  for label in [labels[i], labels[i].lower_ascii(), "WC-9"] {
+    edited = checked_item(db, "{i}", :wheelchair, ItemDetails { label, note: "Blue", condition })
+    expect edited == Item { kind: :wheelchair, label, note: "Blue", condition }
+  }
+
+  twin = ItemDetails { label: labels[1 - i], note: "" }
+  expect checked_item(db, each("{i}", "new"), :wheelchair, twin) fails e
+    and e.message == label_is_taken
+}

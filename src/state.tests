@@ -76,6 +76,19 @@ test "no item is given a label that reads like another's" {
     == "no item is given a label that reads like another's"
 }
 
+test "one that already has such a label can be lent, set aside and given a new one" {
+  var before = sample_state()
+  twin = Item { kind: :wheelchair, label: "WC-1\u{200B}", note: "" }
+  before.items.put("other", twin)
+  expect is_allowed("ann", before, db => db.loans.put("new", loan_of("other", until: 90)))
+  expect is_allowed(
+    "admin",
+    before,
+    db => set_condition(edit db, "other", each(:in_repair, :retired)),
+  )
+  expect is_allowed("admin", before, db => db.items.put("other", Item { ..twin, label: "WC-9" }))
+}
+
 test "only the coordinator sets the periods" {
   expect is_allowed("admin", db => db.periods.set(:bed, 7))
   expect not is_allowed("ann", db => db.periods.set(:bed, 7))
