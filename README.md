@@ -35,7 +35,7 @@ NOTES.md has the rules, and any questions that the spec leaves open. Start readi
 - **A new loan is saved with its own day, which is its date plus its kind's whole period.** That never moves earlier, and only a continuing need moves it later, to the end of a whole period or to a day that the household already had. That the volunteer is told the household's last guaranteed day on lending, and on its page, is only tested.
 - **A guarantee outlasts a return.** A loan is only removed by canceling it, so the lists above go on counting one that has come back. A continuing need is saved with a day that's no earlier than on any of the household's other loans of that kind.
 - **An item is with one household at a time, and is never out while it's retired or in repair. A household has one place in each line.** A new release also checks these on the rows that it starts with.
-- **No item is given a label that compares the same as another's.** Which characters that comparison ignores is only tested.
+- **No item is given a label that compares the same as another's.** One of a pair that's already saved may keep its label, in any capitals. Which characters that comparison ignores is only tested.
 - **A request is never met by an item that it rules out,** even by the coordinator. A later swap meets no request, and only warns of such an item.
 - **A volunteer's new loan or swap never costs a request that's still waiting its item from the shelf.** An item counts as kept for the line only if lending it would. That the page shows the same is only tested. Undoing a return, which can only be done that day, ignores the line, so it can cost a request its item.
 - **A request only changes in what it rules out.** Its household's diary then gains an entry, and no other request is touched. What that entry says is only tested. A request leaves the line when it's met, and otherwise only with a withdrawal in the diary, or for an earlier place. A loan that's dated before the day that the household asked never meets it, and the reply to a loan says whether they're still waiting.

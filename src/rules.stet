@@ -110,9 +110,9 @@ pub fn labels_stay_apart(before: State, after: State) -> Bool {
     }
 
     key = label_key(item.label)
-    after.items.all().to_list().all(((other_id, other)) => {
-      other_id == id or label_key(other.label) != key
-    })
+    after.items.all()
+      .to_list()
+      .all(((other_id, other)) => { other_id == id or label_key(other.label) != key })
   })
 }
 
