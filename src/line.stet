@@ -136,6 +136,8 @@ pub fn steps(db: State, kind: Kind, today: Date) -> List<Step> {
   prove in_line.map(need => need.household_id) == waiting
   planned = asking.plan(in_line, out, today)
   prove planned.map(target_of).map(it => it is :shelf) == in_line.map(need => need.is_met_by_shelf)
+  prove promises.asks_only_who_may_be_asked(db, kind, today, planned.map(target_of))
+  prove promises.passes_nobody_over(db, kind, today, planned.map(target_of))
   planned
 }
 
