@@ -2,16 +2,17 @@ import server/access_test { Customer }
 import server/request_search
 import server/scenarios { TestClient, anonymous }
 import server/two_worlds
-import ./account { signed_in }
-import ./canceling { cancel_call, shown_outcome }
-import ./equipment { add_item }
-import ./households { add_household }
-import ./lending { lend_to }
-import ./loans { seen_loan }
+import ./equipment
+import ./helpers {
+  add_household, add_item, add_request, cancel_call, day, invited, lend_to, list_call, seen_loan,
+  shown_outcome, signed_in, swap_call,
+}
+import ./households
+import ./lending
+import ./loans
 import ./main { play }
-import ./people { invited }
+import ./people
 import ./requests
-import ./swapping { swap_call }
 
 // This fails if a volunteer can see or change what's another's, or use what's only for the
 // coordinator. It finds each export by itself.
@@ -53,7 +54,7 @@ test "a volunteer can't tell who another's household is, or what's been noted ab
     (admin, (ann, _), (bo, _)) = (signed_in("admin"), invited("ann"), invited("bo"))
     (som, was) = (add_household(ann, "Som"), Contact { name: "Som" })
     lend_to(ann, som, add_item(admin, "WC-1"), on: "2026-01-01")
-    _ = requests.add_request(bo, add_household(bo, "Dam"))
+    _ = add_request(bo, add_household(bo, "Dam"))
     (first, second) = (
       Contact { name: "Kham", address: "1 Moo 1", phone: "081" },
       Contact { name: "Noi", address: "2 Moo 2", phone: "082" },
@@ -86,12 +87,12 @@ test "nor which items it rules out" with scenarios {
       admin.send(Server.equipment.add(:wheelchair, details))
     }) else never
 
-    request = requests.add_request(ann, add_household(ann, "Som"))
+    request = add_request(ann, add_household(ann, "Som"))
     _ = worlds.secretly_either(
       owner: ann,
       outsiders: [bo, anonymous()],
-      () => ann.post_call(requests.list_call(request, [], [first])),
-      () => ann.post_call(requests.list_call(request, [], [second])),
+      () => ann.post_call(list_call(request, [], [first])),
+      () => ann.post_call(list_call(request, [], [second])),
     )
   })
 }
@@ -101,7 +102,7 @@ test "nor why its loan was canceled" with scenarios {
   two_worlds.run(play, worlds => {
     (admin, (ann, _), (bo, _)) = (signed_in("admin"), invited("ann"), invited("bo"))
     kham = add_household(ann, "Kham")
-    _ = (requests.add_request(ann, kham), requests.add_request(bo, add_household(bo, "Dam")))
+    _ = (add_request(ann, kham), add_request(bo, add_household(bo, "Dam")))
     lend_to(ann, kham, add_item(admin, "WC-1"))
     shown = shown_outcome(admin, kham)
     _ = worlds.secretly_either(
@@ -156,10 +157,10 @@ fn keep_the_book(user: TestClient, admin: TestClient, name: Str) {
   user.send(Server.loans.withdraw_offer(seen_loan(user, borrower)))
   narrow = ["A", "B"].map(it => add_item(admin, "WK-{name.size}{it}", :walker))
   request = user.send(Server.requests.add(borrower, :walker, "{name} has had a fall", narrow))
-  _ = user.send(requests.list_call(request, narrow, narrow[..1]))
+  _ = user.send(list_call(request, narrow, narrow[..1]))
 
   // A copy of that request is refused for any other kind, since it rules out walkers.
-  _ = requests.add_request(user, borrower, :bed)
+  _ = add_request(user, borrower, :bed)
 
   neighbor = add_household(user, "Neighbor {name}")
   contact = Contact { name: "Neighbor {name}" }
@@ -171,8 +172,8 @@ fn keep_the_book(user: TestClient, admin: TestClient, name: Str) {
   _ = user.send(Server.lending.lend(lending.NewLoan {
     household_id: neighbor,
     item_id: add_item(admin, "OLD-{name.size}"),
-    lent_on: lending.day("2027-03-01"),
-    request_id: requests.add_request(user, neighbor),
+    lent_on: day("2027-03-01"),
+    request_id: add_request(user, neighbor),
   }))
 
   user.send(Server.loans.record_return(seen_loan(user, neighbor)))

@@ -2,28 +2,20 @@ import test_tabs { BrowserTab, css }
 import server/backend { fake_user }
 import server/private_rows { Private }
 import server/scenarios { TestClient, becomes_true, move_clock }
-import ./account { signed_in }
 import ./book { Contact, Household, Item, Label, Swap }
-import ./equipment { ItemDetails, add_item }
-import ./households { add_household }
-import ./lending { NewLoan, day, lend_to, loan_call }
-import ./loans { seen_loan }
+import ./equipment { ItemDetails }
+import ./helpers {
+  add_household, add_item, add_request, cancel_call, day, invited, lend_to, loan_call, seen_loan,
+  shown_outcome, signed_in,
+}
+import ./lending { NewLoan }
+import ./loans
 import ./main { play }
-import ./people { invited }
 import ./periods
-import ./requests { add_request }
+import ./requests
 import ./waiting
 
 with scenarios
-
-// What canceling one of the household's loans would do. The newest is 0.
-pub fn shown_outcome(admin: TestClient, household_id: Str, place: Int = 0) -> Outcome {
-  admin.send(Server.canceling.choices(household_id))[place].outcome
-}
-
-pub fn cancel_call(shown: Outcome, reason: Note = "wrong house") -> calls.ExportCall<()> {
-  Server.canceling.cancel(Seen.of(shown), reason)
-}
 
 fn cancel_loan(admin: TestClient, household_id: Str, place: Int = 0) {
   admin.send(cancel_call(shown_outcome(admin, household_id, place)))

@@ -3,15 +3,13 @@
 import calls { Seen }
 import test_tabs { css }
 import server/scenarios { TestClient }
-import ./account { signed_in }
-import ./canceling { cancel_call, shown_outcome }
-import ./equipment { add_item }
-import ./households { add_household }
-import ./lending { Lent, NewLoan, day, lend_to, loan_call }
-import ./loans { seen_loan }
+import ./helpers {
+  add_household, add_item, add_request, cancel_call, day, invited, lend_to, loan_call, seen_loan,
+  shown_outcome, signed_in,
+}
+import ./lending { Lent, NewLoan }
+import ./loans
 import ./main { play }
-import ./people { invited }
-import ./requests { add_request }
 import ./waiting
 
 with scenarios

@@ -1,9 +1,7 @@
 import test_tabs { css }
 import server/scenarios { wait }
-import ./account { signed_in }
-import ./households { add_household }
+import ./helpers { add_household, invited, signed_in }
 import ./main { play }
-import ./people { invited }
 
 with scenarios
 

@@ -1,18 +1,9 @@
 import test_tabs { css }
 import server/scenarios { TestClient, anonymous }
-import ./account { signed_in }
-import ./households { add_household }
-import ./lending { lend_to }
+import ./helpers { add_household, add_item, add_request, invited, lend_to, signed_in }
 import ./main { play }
-import ./people { invited }
-import ./requests { add_request }
 
 with scenarios
-
-// Has the coordinator add an item, and returns its id.
-pub fn add_item(admin: TestClient, label: Str, kind: Kind = :wheelchair) -> Text {
-  admin.send(Server.equipment.add(kind, ItemDetails { label, note: "" }))
-}
 
 test "the coordinator adds equipment, which is listed by kind and label" with test_tabs {
   play(() => {

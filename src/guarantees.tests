@@ -2,15 +2,11 @@
 import calls
 import test_tabs { css }
 import server/scenarios { TestClient }
-import ./account { signed_in }
 import ./book { Kind }
-import ./equipment { add_item }
-import ./households { add_household }
-import ./lending { day, lend_to }
-import ./loans { seen_loan }
+import ./helpers { add_household, add_item, add_request, day, lend_to, seen_loan, signed_in }
+import ./loans
 import ./main { play }
 import ./periods
-import ./requests { add_request }
 import ./waiting
 
 with scenarios

@@ -1,15 +1,10 @@
 import test_tabs { css }
 import server/scenarios { TestClient }
-import ./account { signed_in }
+import ./helpers { add_household, invited, signed_in }
 import ./main { play }
-import ./people { invited }
+import ./people
 
 with scenarios
-
-// Adds a household that this volunteer looks after, and returns its id.
-pub fn add_household(volunteer: TestClient, name: Str) -> Text {
-  volunteer.send(Server.households.add(Contact { name }, none))
-}
 
 test "a volunteer adds a household and corrects its details" with test_tabs {
   play(() => {

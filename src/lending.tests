@@ -1,29 +1,11 @@
 import test_tabs { css }
 import server/scenarios { TestClient }
-import ./account { signed_in }
-import ./equipment { add_item }
-import ./households { add_household }
+import ./helpers { add_household, add_item, day, invited, lend_to, loan_call, signed_in }
 import ./main { play }
-import ./people { invited }
 import ./periods
 import ./loans
 
 with scenarios
-
-pub fn day(text: Str) -> Date { Date.parse(text) else panic("that isn't a date") }
-
-// A scene begins on March 1, 2027.
-pub fn lend_to(volunteer: TestClient, household_id: Str, item_id: Str, on: Str = "2027-03-01") {
-  _ = volunteer.send(loan_call(household_id, item_id, on))
-}
-
-pub fn loan_call(
-  household_id: Str,
-  item_id: Str,
-  on: Str = "2027-03-01",
-) -> calls.ExportCall<Lent> {
-  Server.lending.lend(NewLoan { household_id, item_id, lent_on: day(on) })
-}
 
 test "a loan is guaranteed for its kind's period, from the day that it was lent" {
   play(() => {

@@ -1,19 +1,10 @@
 import test_tabs { css }
 import server/scenarios { TestClient }
-import ./account { signed_in }
-import ./equipment { add_item }
-import ./households { add_household }
-import ./lending { day, lend_to }
+import ./helpers { add_household, add_item, day, invited, lend_to, seen_loan, signed_in }
 import ./main { play }
-import ./people { invited }
 import ./periods
 
 with scenarios
-
-// The household's first loan, as a screen that's opened now would have it.
-pub fn seen_loan(volunteer: TestClient, household_id: Str) -> Seen<Version> {
-  Seen.of(volunteer.send(Server.loans.of_household(household_id))[0].version)
-}
 
 test "a return is recorded once, by the loan's volunteer, and frees the item" {
   play(() => {

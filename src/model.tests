@@ -4,18 +4,17 @@ import calls { Edit, Seen }
 import time { Date }
 import server/scenarios { TestClient, wait }
 import ./access
-import ./account { signed_in }
 import ./book { Condition, Contact, Kind }
 import ./canceling { Outcome, Place }
-import ./equipment { ItemDetails, add_item }
+import ./equipment { ItemDetails }
+import ./helpers { add_item, add_request, invited, list_call, signed_in, swap_call }
 import ./households
 import ./lending { NewLoan, Verdict }
 import ./loans { Version }
 import ./main { play }
-import ./people { invited }
 import ./periods
-import ./requests { add_request, list_call }
-import ./swapping { swap_call }
+import ./requests
+import ./swapping
 import ./waiting
 
 type Who = Int where 0 <= it <= 4    // a household

@@ -2,8 +2,8 @@
 import test_tabs { BrowserTab, css }
 import server/scenarios { becomes_true, wait }
 import ./diary
+import ./helpers { book_with }
 import ./main { play }
-import ./suiting { book_with }
 
 with scenarios, test_tabs
 

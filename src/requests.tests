@@ -1,25 +1,9 @@
 import server/scenarios { TestClient }
-import ./account { signed_in }
-import ./equipment { add_item }
-import ./households { add_household }
-import ./lending { NewLoan, day, lend_to }
+import ./helpers { add_household, add_item, add_request, day, invited, lend_to, signed_in }
+import ./lending { NewLoan }
 import ./main { play }
-import ./people { invited }
 
 with scenarios
-
-// Returns the request's id.
-pub fn add_request(volunteer: TestClient, household_id: Str, kind: Kind = :wheelchair) -> Text {
-  volunteer.send(Server.requests.add(household_id, kind))
-}
-
-pub fn list_call(
-  request_id: Str,
-  was: List<Text>,
-  now: List<Text>,
-) -> calls.ExportCall<List<Text>> {
-  Server.requests.rule_out(request_id, Edit.of(was, now))
-}
 
 test "a household waits once for each kind, and only its volunteer records or withdraws that" {
   play(() => {

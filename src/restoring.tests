@@ -2,14 +2,14 @@
 import calls { Seen }
 import test_tabs { css }
 import server/scenarios { move_clock, wait }
-import ./canceling { cancel_call, shown_outcome }
-import ./equipment { add_item }
-import ./lending { day }
-import ./loans { Version, seen_loan }
+import ./helpers {
+  Book, add_item, book_with, cancel_call, day, invited, list_call, seen_loan, shown_outcome,
+  unsuited_call,
+}
+import ./lending
+import ./loans { Version }
 import ./main { play }
-import ./people { invited }
-import ./requests { list_call }
-import ./suiting { Book, book_with }
+import ./requests
 
 with scenarios
 
@@ -46,10 +46,6 @@ test "canceling a loan brings back its request's list, joined with a later reque
 }
 
 // ## It didn't suit after all
-
-pub fn unsuited_call(seen: Seen<Version>, needs_repair: Bool = false) -> calls.ExportCall<()> {
-  Server.loans.record_return(seen, "", needs_repair, true)
-}
 
 // This is for the first of Pim's loans that's out.
 fn return_as_unsuited(book: Book) {

@@ -2,87 +2,17 @@
 import calls { Edit }
 import test_tabs { css }
 import server/scenarios { TestClient, move_clock }
-import ./account { signed_in }
 import ./book { Condition, Thing }
-import ./equipment { ItemDetails, add_item }
-import ./households { add_household }
-import ./lending { NewLoan, day, lend_to }
-import ./loans { seen_loan }
+import ./equipment { ItemDetails }
+import ./helpers { Book, add_item, book_with, invited, list_call, seen_loan }
+import ./lending { NewLoan }
+import ./loans
 import ./main { play }
-import ./people { invited }
-import ./requests { list_call }
+import ./requests
 import ./waiting { ShownRequest }
 import ./diary
 
 with scenarios
-
-// Malee looks after every household. A wheelchair goes by its number, so 1 is WC-1.
-pub data Book {
-  admin: TestClient,
-  malee: TestClient,
-  chairs: List<Text>,
-  homes: Map<Text, Text>,  // ids, by name
-}
-
-pub fn book_with(chairs: Size) -> Book {
-  (admin, (malee, _)) = (signed_in("admin"), invited("Malee"))
-  var homes = Map<Text, Text>()
-  for name in ["Pim", "Noi", "Dao", "Kham", "Boonmee", "Sawat", "Daeng"] {
-    homes[name] = add_household(malee, name)
-  }
-
-  Book { admin, malee, chairs: List.filled_by(chairs, i => add_item(admin, "WC-{i + 1}")), homes }
-}
-
-pub fn Book.home(self, name: Str) -> Text {
-  @homes.get(name) else panic("there's no such household")
-}
-
-pub fn Book.ids(self, numbers: [Int]) -> List<Text> { numbers.map(number => @chairs[number - 1]) }
-
-// Returns the request's id.
-pub fn Book.ask(self, name: Str, ruled_out: List<Int> = [], note: Str = "") -> Text {
-  @malee.send(Server.requests.add(@home(name), :wheelchair, note, @ids(ruled_out)))
-}
-
-pub fn Book.lend(self, name: Str, number: Int, on: Str = "2027-03-01") {
-  lend_to(@malee, @home(name), @chairs[number - 1], on)
-}
-
-pub fn Book.lend_out_of_turn(self, name: Str, number: Int, on: Str = "2027-03-01") {
-  _ = @admin.send(Server.lending.lend(NewLoan {
-    household_id: @home(name),
-    item_id: @chairs[number - 1],
-    lent_on: day(on),
-    is_out_of_turn: true,
-  }))
-}
-
-pub fn Book.set_condition(self, number: Int, condition: Condition) {
-  was = @admin.send(Server.equipment.list())[number - 1].details
-  change = Edit.of(was, ItemDetails { ..was, condition })
-  _ = @admin.send(Server.equipment.update(@chairs[number - 1], change))
-}
-
-pub fn Book.line(self) -> List<ShownRequest> { @malee.send(Server.waiting.requests()) }
-
-// Each request's household and its next step.
-pub fn Book.steps(self) -> List<Text> {
-  @line().map(request => {
-    step: Text = match request.step {
-      :take_from_shelf => "shelf"
-      :ask(borrowing) => borrowing.loan.thing.label
-      :wait(some(until)) => "waits until {until}"
-      :wait(none) => "waits"
-      :nothing_suits => "nothing suits"
-    }
-
-    "{request.household.own?.contact.name else never}: {step}"
-  })
-}
-
-// What the first in line rules out.
-pub fn Book.first_list(self) -> List<Text> { @line()[0].ruled_out.map(it => it.label).sorted() }
 
 fn wheelchair(number: Int) -> Thing { Thing { kind: :wheelchair, label: "WC-{number}" } }
 

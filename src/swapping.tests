@@ -2,27 +2,17 @@
 import test_tabs { BrowserTab, css }
 import server/scenarios { TestClient, becomes_true, move_clock }
 import ./book { Thing }
-import ./canceling { cancel_call, shown_outcome }
 import ./diary
-import ./equipment { ItemDetails, add_item }
-import ./lending { day }
-import ./loans { seen_loan }
+import ./equipment { ItemDetails }
+import ./helpers {
+  Book, add_item, book_with, cancel_call, day, invited, lent_to_kham, seen_loan, shown_outcome,
+  swap_call, unsuited_call,
+}
+import ./loans
 import ./main { play }
-import ./people { invited }
 import ./periods
-import ./restoring { unsuited_call }
-import ./suiting { Book, book_with }
 
 with scenarios
-
-pub fn swap_call(
-  seen: Seen<Version>,
-  item_id: Str,
-  note: Note = "",
-  is_out_of_turn: Bool = false,
-) -> calls.ExportCall<()> {
-  Server.swapping.swap(seen, item_id, note, is_out_of_turn)
-}
 
 fn seen_by(book: Book, name: Str) -> Seen<Version> { seen_loan(book.malee, book.home(name)) }
 
@@ -47,13 +37,6 @@ fn diary_of(book: Book, name: Str) -> List<diary.ShownEntry> {
 }
 
 fn wheelchair(number: Int) -> Thing { Thing { kind: :wheelchair, label: "WC-{number}" } }
-
-// Kham has had WC-1 since January 25, 2026, and the others are on the shelf.
-pub fn lent_to_kham(chairs: Size) -> Book {
-  book = book_with(chairs)
-  book.lend("Kham", 1, on: "2026-01-25")
-  book
-}
 
 test "the oldest loan is still the oldest, and the broken item is in repair until it's mended" {
   play(() => {

@@ -3,19 +3,16 @@ import calls
 import tasks
 import test_tabs { css }
 import server/scenarios { TestClient, becomes_true, kill, start, wait }
-import ./account { signed_in }
-import ./canceling { cancel_call, shown_outcome }
 import ./diary
-import ./equipment { add_item }
-import ./households { add_household }
-import ./lending { lend_to, loan_call }
-import ./loans { seen_loan }
+import ./equipment
+import ./helpers {
+  add_household, add_item, add_request, book_with, cancel_call, invited, lend_to, lent_to_kham,
+  list_call, loan_call, seen_loan, shown_outcome, signed_in, swap_call, unsuited_call,
+}
+import ./households
+import ./loans
 import ./main { play }
-import ./people { invited }
-import ./requests { add_request, list_call }
-import ./restoring { unsuited_call }
-import ./suiting { book_with }
-import ./swapping { lent_to_kham, swap_call }
+import ./requests
 import ./waiting
 
 with scenarios

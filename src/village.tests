@@ -1,13 +1,11 @@
 // Whole days in the life of a village, through the page. `village` is also for screenshots.
 import test_tabs { css }
 import server/scenarios { TestClient, becomes_true }
-import ./account { signed_in }
 import ./book { Contact, Kind }
 import ./equipment { ItemDetails }
-import ./lending { lend_to }
-import ./loans { seen_loan }
+import ./helpers { invited, lend_to, seen_loan, signed_in }
+import ./loans
 import ./main { play }
-import ./people { invited }
 import ./households
 import ./requests
 

@@ -3,15 +3,12 @@
 import calls { Edit, Seen }
 import test_tabs { BrowserTab, css }
 import server/scenarios { wait }
-import ./canceling { cancel_call, shown_outcome }
 import ./diary
 import ./equipment
+import ./helpers { Book, book_with, cancel_call, invited, seen_loan, shown_outcome, swap_call }
 import ./households
-import ./loans { seen_loan }
+import ./loans
 import ./main { play }
-import ./people { invited }
-import ./suiting { Book, book_with }
-import ./swapping { swap_call }
 
 with scenarios, test_tabs
 

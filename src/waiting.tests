@@ -1,16 +1,14 @@
 import calls
 import test_tabs { css }
 import server/scenarios
-import ./account { signed_in }
-import ./equipment { add_item }
-import ./households { add_household }
-import ./lending { lend_to }
-import ./loans { seen_loan }
+import ./helpers {
+  add_household, add_item, add_request, book_with, invited, lend_to, list_call, seen_loan,
+  signed_in,
+}
+import ./loans
 import ./main { play }
-import ./people { invited }
 import ./periods
-import ./requests { add_request, list_call }
-import ./suiting { book_with }
+import ./requests
 
 with scenarios, test_tabs
 
