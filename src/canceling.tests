@@ -4,10 +4,7 @@ import server/private_rows { Private }
 import server/scenarios { TestClient, becomes_true, move_clock }
 import ./book { Contact, Household, Item, Label, Swap }
 import ./equipment { ItemDetails }
-import ./helpers {
-  add_household, add_item, add_request, cancel_call, day, invited, lend_to, loan_call, seen_loan,
-  shown_outcome, signed_in,
-}
+import ./helpers { add_household, add_item, add_request, cancel_call, day, invited, lend_to, loan_call, seen_loan, shown_outcome, signed_in, wheelchair }
 import ./lending { NewLoan }
 import ./loans
 import ./main { play }
@@ -154,8 +151,6 @@ test "a need on the very day of lending counts too, but only for its own loan" {
     cancel_loan(admin, kham)
   })
 }
-
-fn wheelchair(label: Label) -> Thing { Thing { kind: :wheelchair, label } }
 
 // WC-1 was lent on March 1 by an earlier release, and the rest of that day's entries followed.
 fn diary_shows_need(later: List<Event>, label_now: Label = "WC-1") -> Bool {

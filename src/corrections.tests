@@ -3,10 +3,7 @@
 import calls { Seen }
 import test_tabs { css }
 import server/scenarios { TestClient }
-import ./helpers {
-  add_household, add_item, add_request, cancel_call, day, invited, lend_to, loan_call, seen_loan,
-  shown_outcome, signed_in,
-}
+import ./helpers { add_household, add_item, add_request, cancel_call, day, invited, lend_to, loan_call, seen_loan, shown_outcome, signed_in }
 import ./lending { Lent, NewLoan }
 import ./loans
 import ./main { play }

@@ -8,13 +8,15 @@ import server/scenarios {
   Checkpoint, TestClient, anonymous, as_user, becomes_true, checkpoint, last_as_reply,
 }
 import ./account
-import ./book { Condition, Contact, Kind, Note }
+import ./book { Condition, Contact, Days, Kind, Label, Note, Thing }
 import ./canceling { Outcome }
+import ./diary { ShownEntry }
 import ./equipment { ItemDetails }
 import ./households
 import ./lending { Lent, NewLoan }
-import ./loans { Version }
+import ./loans { ShownLoan, Version }
 import ./people
+import ./periods
 import ./requests
 import ./reset
 import ./roles { Role }
@@ -22,6 +24,9 @@ import ./swapping
 import ./waiting { ShownRequest }
 
 pub fn day(text: Str) -> Date { Date.parse(text) else panic("that isn't a date") }
+
+// A wheelchair as a diary names it.
+pub fn wheelchair(label: Label) -> Thing { Thing { kind: :wheelchair, label } }
 
 // ## People
 
@@ -63,18 +68,24 @@ pub fn sign_in_by_form(tab: BrowserTab, name: Str, password: Str) {
 // ## Recording things
 
 // Has the coordinator add an item, and returns its id.
-pub fn add_item(admin: TestClient, label: Str, kind: Kind = :wheelchair) -> Text {
-  admin.send(Server.equipment.add(kind, ItemDetails { label, note: "" }))
+pub fn add_item(admin: TestClient, label: Str, kind: Kind = :wheelchair, note: Str = "") -> Text {
+  admin.send(Server.equipment.add(kind, ItemDetails { label, note }))
 }
 
-// Adds a household that this volunteer looks after, and returns its id.
-pub fn add_household(volunteer: TestClient, name: Str) -> Text {
-  volunteer.send(Server.households.add(Contact { name }, none))
+// Adds a household that this volunteer looks after, and returns its id. A house number gives it an
+// address and a phone.
+pub fn add_household(volunteer: TestClient, name: Str, house: Int? = none) -> Text {
+  contact = match house {
+    some(number) => Contact { name, address: "{number} Moo 4", phone: "081 555 01{number.zero_pad(2)}" }
+    none => Contact { name }
+  }
+
+  volunteer.send(Server.households.add(contact, none))
 }
 
 // Returns the request's id.
-pub fn add_request(volunteer: TestClient, household_id: Str, kind: Kind = :wheelchair) -> Text {
-  volunteer.send(Server.requests.add(household_id, kind))
+pub fn add_request(volunteer: TestClient, household_id: Str, kind: Kind = :wheelchair, note: Str = "") -> Text {
+  volunteer.send(Server.requests.add(household_id, kind, note))
 }
 
 pub fn lend_to(volunteer: TestClient, household_id: Str, item_id: Str, on: Str = "2027-03-01") {
@@ -99,8 +110,9 @@ pub fn loan_call(
   household_id: Str,
   item_id: Str,
   on: Str = "2027-03-01",
+  is_out_of_turn: Bool = false,
 ) -> calls.ExportCall<Lent> {
-  Server.lending.lend(NewLoan { household_id, item_id, lent_on: day(on) })
+  Server.lending.lend(NewLoan { household_id, item_id, lent_on: day(on), is_out_of_turn })
 }
 
 pub fn list_call(
@@ -130,7 +142,8 @@ pub fn cancel_call(shown: Outcome, reason: Note = "wrong house") -> calls.Export
 
 // ## A book of wheelchairs
 
-// Malee looks after every household. A wheelchair goes by its number, so 1 is WC-1.
+// Malee looks after every household, and records whatever a volunteer may. A household goes by its
+// name, and a wheelchair by its number, so 1 is WC-1.
 pub data Book {
   admin: TestClient,
   malee: TestClient,
@@ -145,7 +158,9 @@ pub fn book_with(chairs: Size) -> Book {
     homes[name] = add_household(malee, name)
   }
 
-  Book { admin, malee, chairs: List.filled_by(chairs, i => add_item(admin, "WC-{i + 1}")), homes }
+  var book = Book { admin, malee, chairs: [], homes }
+  for _ in 0..chairs { book.add_chair() }
+  book
 }
 
 // Kham has had WC-1 since January 25, 2026, and the others are on the shelf.
@@ -159,7 +174,36 @@ pub fn Book.home(self, name: Str) -> Text {
   @homes.get(name) else panic("there's no such household")
 }
 
-pub fn Book.ids(self, numbers: [Int]) -> List<Text> { numbers.map(number => @chairs[number - 1]) }
+pub fn Book.chair(self, number: Int) -> Text { @chairs[number - 1] }
+
+pub fn Book.ids(self, numbers: [Int]) -> List<Text> { numbers.map(number => @chair(number)) }
+
+// ### What the coordinator does
+
+// Puts the next wheelchair on the shelf.
+pub fn Book.add_chair(edit self) { @chairs.push(add_item(@admin, "WC-{@chairs.size + 1}")) }
+
+pub fn Book.set_condition(self, number: Int, condition: Condition) {
+  was = @admin.send(Server.equipment.list())[number - 1].details
+  change = Edit.of(was, ItemDetails { ..was, condition })
+  _ = @admin.send(Server.equipment.update(@chair(number), change))
+}
+
+pub fn Book.set_period(self, days: Days) {
+  was = @admin.send(Server.periods.days(:wheelchair))
+  _ = @admin.send(Server.periods.set(:wheelchair, Edit.of(was, days)))
+}
+
+pub fn Book.lend_out_of_turn(self, name: Str, number: Int, on: Str = "2027-03-01") -> Lent {
+  @admin.send(loan_call(@home(name), @chair(number), on, is_out_of_turn: true))
+}
+
+// Of the household's loans that can be canceled, the newest is 0.
+pub fn Book.cancel(self, name: Str, place: Int = 0) {
+  @admin.send(cancel_call(@outcome(name, place)))
+}
+
+// ### What Malee does
 
 // Returns the request's id.
 pub fn Book.ask(self, name: Str, ruled_out: List<Int> = [], note: Str = "") -> Text {
@@ -167,28 +211,59 @@ pub fn Book.ask(self, name: Str, ruled_out: List<Int> = [], note: Str = "") -> T
 }
 
 pub fn Book.lend(self, name: Str, number: Int, on: Str = "2027-03-01") {
-  lend_to(@malee, @home(name), @chairs[number - 1], on)
+  lend_to(@malee, @home(name), @chair(number), on)
 }
 
-pub fn Book.lend_out_of_turn(self, name: Str, number: Int, on: Str = "2027-03-01") {
-  _ = @admin.send(Server.lending.lend(NewLoan {
-    household_id: @home(name),
-    item_id: @chairs[number - 1],
-    lent_on: day(on),
-    is_out_of_turn: true,
-  }))
+// This and the next are about the first of the household's loans that's out.
+pub fn Book.offer(self, name: Str) { @malee.send(Server.loans.record_offer(@seen(name))) }
+
+pub fn Book.still_needs(self, name: Str) -> Date {
+  @malee.send(Server.loans.record_need(@seen(name)))
 }
 
-pub fn Book.set_condition(self, number: Int, condition: Condition) {
-  was = @admin.send(Server.equipment.list())[number - 1].details
-  change = Edit.of(was, ItemDetails { ..was, condition })
-  _ = @admin.send(Server.equipment.update(@chairs[number - 1], change))
+pub fn Book.give_back(self, name: Str, number: Int) {
+  loan = @loans(name).first_where(it => it.thing.label == "WC-{number}")
+    else panic("they don't have that one")
+  @malee.send(Server.loans.record_return(Seen.of(loan.version)))
+}
+
+pub fn Book.undo_the_only_return(self, name: Str) {
+  [returned] = @undoable(name) else panic("just one return can be undone")
+  @malee.send(Server.loans.undo_return(Seen.of(returned.version)))
+}
+
+// ### Reading it back
+
+pub fn Book.loans(self, name: Str) -> List<ShownLoan> {
+  @malee.send(Server.loans.of_household(@home(name)))
+}
+
+// Each item that the household has, with the loan's date and its last guaranteed day.
+pub fn Book.held_by(self, name: Str) -> List<Text> {
+  @loans(name).map(loan => "{loan.thing.label} {loan.lent_on} {loan.guaranteed_until}")
+}
+
+pub fn Book.seen(self, name: Str) -> Seen<Version> { seen_loan(@malee, @home(name)) }
+
+pub fn Book.outcome(self, name: Str, place: Int = 0) -> Outcome {
+  shown_outcome(@admin, @home(name), place)
+}
+
+// The household's loans whose return can be undone.
+pub fn Book.undoable(self, name: Str) -> List<ShownLoan> {
+  @malee.send(Server.loans.returned_today(@home(name)))
+}
+
+// The newest entry comes first.
+pub fn Book.diary(self, name: Str) -> List<ShownEntry> {
+  @malee.send(Server.diary.entries(@home(name)))
 }
 
 pub fn Book.line(self) -> List<ShownRequest> { @malee.send(Server.waiting.requests()) }
 
-// Each request's household and its next step.
-pub fn Book.steps(self) -> List<Text> {
+// The line in words: each request's household and its next step, as in "Pim: shelf". `in_full` adds
+// the days that it has waited and any note, as in "Pim: shelf, 28 days, hip".
+pub fn Book.steps(self, in_full: Bool = false) -> List<Text> {
   @line().map(request => {
     step: Text = match request.step {
       :take_from_shelf => "shelf"
@@ -198,7 +273,10 @@ pub fn Book.steps(self) -> List<Text> {
       :nothing_suits => "nothing suits"
     }
 
-    "{request.household.own?.contact.name else never}: {step}"
+    var words: Text = "{request.household.own?.contact.name else never}: {step}"
+    if in_full { words.add(", {request.days_waited} days") }
+    if in_full and not request.note.is_empty() { words.add(", {request.note}") }
+    words
   })
 }
 

@@ -2,10 +2,7 @@
 import calls { Seen }
 import test_tabs { css }
 import server/scenarios { move_clock, wait }
-import ./helpers {
-  Book, add_item, book_with, cancel_call, day, invited, list_call, seen_loan, shown_outcome,
-  unsuited_call,
-}
+import ./helpers { Book, book_with, day, invited, list_call, unsuited_call }
 import ./lending
 import ./loans { Version }
 import ./main { play }
@@ -25,10 +22,6 @@ fn handed_over(days_ago: Int = 7) -> Book {
   book
 }
 
-fn cancel(book: Book) {
-  book.admin.send(cancel_call(shown_outcome(book.admin, book.home("Pim"))))
-}
-
 fn has_first_request_back(book: Book) -> Bool {
   first = book.line()[0]
   (first.days_waited, first.note) == (28, "hip")
@@ -38,7 +31,7 @@ test "canceling a loan brings back its request's list, joined with a later reque
   play(() => {
     (book, asks_again) = (handed_over(), each(false, true))
     if asks_again { _ = book.ask("Pim", [2, 3]) }
-    cancel(book)
+    book.cancel("Pim")
     expect book.steps() == ["Pim: shelf", "Noi: waits"] and has_first_request_back(book)
     expected: List<Text> = if asks_again { ["WC-2", "WC-3"] } else { ["WC-2"] }
     expect book.first_list() == expected
@@ -48,21 +41,19 @@ test "canceling a loan brings back its request's list, joined with a later reque
 // ## It didn't suit after all
 
 // This is for the first of Pim's loans that's out.
-fn return_as_unsuited(book: Book) {
-  book.malee.send(unsuited_call(seen_loan(book.malee, book.home("Pim"))))
-}
+fn return_as_unsuited(book: Book) { book.malee.send(unsuited_call(book.seen("Pim"))) }
 
 test "the request comes back and rules the item out, the guarantee stays, and it can't be undone" {
   play(() => {
     book = handed_over()
-    version = seen_loan(book.malee, book.home("Pim")).value
+    version = book.seen("Pim").value
     return_as_unsuited(book)
     expect book.steps() == ["Pim: waits", "Noi: shelf"] and has_first_request_back(book)
     expect book.first_list() == ["WC-1", "WC-2"]
     expect book.malee.send(Server.lending.choices(book.home("Pim")))[0].promised_until
       == day("2027-05-23")
 
-    expect book.malee.send(Server.loans.returned_today(book.home("Pim"))).is_empty()
+    expect book.undoable("Pim").is_empty()
     expect book.admin.send(Server.loans.undo_return(Seen.of(Version {
       ..version,
       revision: 2,
@@ -86,15 +77,15 @@ test "otherwise only an ordinary return is possible" {
   play(() => {
     obstacle: Obstacle = each(:eight_days, :withdrew, :lent_another, :met_no_request)
     var book = handed_over(days_ago: if obstacle is :eight_days { 8 } else { 7 })
-    book.chairs.push(add_item(book.admin, "WC-4"))
+    book.add_chair()
     match obstacle {
       :eight_days => {}
       :withdrew => book.malee.send(Server.requests.withdraw(book.ask("Pim")))
-      :lent_another => book.lend_out_of_turn("Pim", 4)
-      :met_no_request => book.lend_out_of_turn("Dao", 4)
+      :lent_another => { _ = book.lend_out_of_turn("Pim", 4) }
+      :met_no_request => { _ = book.lend_out_of_turn("Dao", 4) }
     }
 
-    seen = seen_loan(book.malee, book.home(if obstacle is :met_no_request { "Dao" } else { "Pim" }))
+    seen = book.seen(if obstacle is :met_no_request { "Dao" } else { "Pim" })
     expect not book.malee.send(Server.loans.can_return_as_unsuited(seen.value.id))
     expect book.admin.send(unsuited_call(seen)) fails e
       and e.message.contains("only an ordinary return")
@@ -106,7 +97,7 @@ test "otherwise only an ordinary return is possible" {
 test "another volunteer can't say it or ask about it, and the item may need repair too" {
   play(() => {
     (book, (somchai, _)) = (handed_over(), invited("Somchai"))
-    seen = seen_loan(book.malee, book.home("Pim"))
+    seen = book.seen("Pim")
     expect somchai.send(Server.loans.can_return_as_unsuited(seen.value.id)) fails e
       and e.kind is :forbidden
     expect somchai.send(unsuited_call(seen)) fails e and e.kind is :forbidden
@@ -131,8 +122,8 @@ test "canceling the loan afterwards leaves the request as it now is" {
     book = handed_over()
     return_as_unsuited(book)
     _ = book.malee.send(list_call(book.line()[0].id, book.ids([2, 1]), book.ids([1])))
-    expect shown_outcome(book.admin, book.home("Pim")).place is :kept
-    cancel(book)
+    expect book.outcome("Pim").place is :kept
+    book.cancel("Pim")
     expect has_first_request_back(book) and book.first_list() == ["WC-1"]
   })
 }

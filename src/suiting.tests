@@ -4,7 +4,7 @@ import test_tabs { css }
 import server/scenarios { TestClient, move_clock }
 import ./book { Condition, Thing }
 import ./equipment { ItemDetails }
-import ./helpers { Book, add_item, book_with, invited, list_call, seen_loan }
+import ./helpers { Book, add_item, book_with, invited, list_call, wheelchair }
 import ./lending { NewLoan }
 import ./loans
 import ./main { play }
@@ -13,8 +13,6 @@ import ./waiting { ShownRequest }
 import ./diary
 
 with scenarios
-
-fn wheelchair(number: Int) -> Thing { Thing { kind: :wheelchair, label: "WC-{number}" } }
 
 // ## Ruling items out
 
@@ -31,9 +29,9 @@ test "a change to a list keeps the request's place, date and note, and goes in t
 
     // This changes nothing.
     _ = book.malee.send(list_call(pim, book.ids([2, 3]), book.ids([3, 2])))
-    expect book.malee.send(Server.diary.entries(book.home("Pim"))).map(entry => entry.event) == [
-      :list_changed([wheelchair(3)], [wheelchair(1)]),
-      :list_changed([wheelchair(1), wheelchair(2)], []),
+    expect book.diary("Pim").map(entry => entry.event) == [
+      :list_changed([wheelchair("WC-3")], [wheelchair("WC-1")]),
+      :list_changed([wheelchair("WC-1"), wheelchair("WC-2")], []),
       :requested(:wheelchair),
     ]
   })
@@ -60,7 +58,7 @@ test "only items of that kind that aren't retired are chosen, and a retired one 
     pim = book.ask("Pim", [1])
     for number in [1, 2] { book.set_condition(number, :retired) }
     book.set_condition(3, :in_repair)
-    wrong = each(book.chairs[1], add_item(book.admin, "WK-1", :walker), "no such item")
+    wrong = each(book.chair(2), add_item(book.admin, "WK-1", :walker), "no such item")
     for wanted in [book.ids([1]) + [wrong], []] {
       expect book.malee.send(list_call(pim, book.ids([1]), wanted)) fails e
         and e.message.contains("aren't retired")
@@ -107,7 +105,7 @@ test "the narrow chair goes to the next in line, and only the wide one is asked 
     expect book.steps() == ["Pim: WC-2", "Noi: shelf"]
     expect book.lend_out_of_turn("Pim", 3) fails e and e.message.contains("ruled that item out")
 
-    _ = book.malee.send(Server.loans.record_need(seen_loan(book.malee, book.home("Boonmee"))))
+    _ = book.still_needs("Boonmee")
     expect book.steps() == ["Pim: waits until 2027-05-30", "Noi: shelf"]
     book.lend("Noi", 3)
   })
@@ -122,8 +120,7 @@ test "the shelf goes to the first in line, until that rules its item out" {
 
     _ = book.malee.send(list_call(pim, [], book.ids([2])))
     expect book.steps() == ["Pim: WC-1", "Noi: shelf"]
-    expect book.malee.send(Server.diary.entries(book.home("Pim")))[0].event
-      == :list_changed([wheelchair(2)], [])
+    expect book.diary("Pim")[0].event == :list_changed([wheelchair("WC-2")], [])
   })
 }
 
@@ -156,7 +153,7 @@ test "a request takes the first loan that suits it, even the only one for someon
     book = book_with(4)
     book.lend("Kham", 1, on: "2026-01-25")
     book.lend("Boonmee", 2, on: "2027-02-01")
-    book.malee.send(Server.loans.record_offer(seen_loan(book.malee, book.home("Boonmee"))))
+    book.offer("Boonmee")
     book.lend("Sawat", 3, on: "2027-01-01")
     book.lend("Daeng", 4, on: "2027-02-22")
     _ = (book.ask("Pim"), book.ask("Noi", [1, 3]))
@@ -194,7 +191,7 @@ test "a volunteer lends only what leaves an item for each of the others that the
 test "the coordinator can lend one of the others, out of turn" {
   play(() => {
     book = tight_shelf()
-    book.lend_out_of_turn("Pim", 1)
+    _ = book.lend_out_of_turn("Pim", 1)
     expect book.steps() == ["Noi: shelf", "Dao: waits until 2027-05-30", "Kham: shelf"]
   })
 }
@@ -205,10 +202,10 @@ test "a loan that's dated before they asked takes the coordinator, unless the it
     for name in ["Pim", "Noi", "Dao"] { _ = book.ask(name) }
     expect book.lend("Pim", 1, on: "2027-02-28") fails e and e.kind is :forbidden
 
-    book.chairs.push(add_item(book.admin, "WC-4"))
+    book.add_chair()
     book.lend("Pim", 1, on: "2027-02-28")
     expect book.lend("Pim", 4, on: "2027-02-28") fails e and e.kind is :forbidden
-    book.lend_out_of_turn("Pim", 4, on: "2027-02-28")
+    _ = book.lend_out_of_turn("Pim", 4, on: "2027-02-28")
     expect book.steps() == ["Pim: shelf", "Noi: shelf", "Dao: waits"]
   })
 }

@@ -5,8 +5,7 @@ import ./book { Thing }
 import ./diary
 import ./equipment { ItemDetails }
 import ./helpers {
-  Book, add_item, book_with, cancel_call, day, invited, lent_to_kham, seen_loan, shown_outcome,
-  swap_call, unsuited_call,
+  Book, add_item, book_with, day, invited, lent_to_kham, swap_call, unsuited_call, wheelchair,
 }
 import ./loans
 import ./main { play }
@@ -14,17 +13,9 @@ import ./periods
 
 with scenarios
 
-fn seen_by(book: Book, name: Str) -> Seen<Version> { seen_loan(book.malee, book.home(name)) }
-
 // Malee swaps the item on the household's first loan for the wheelchair with this number.
 fn swap_for(book: Book, name: Str, number: Int, note: Note = "") {
-  book.malee.send(swap_call(seen_by(book, name), book.chairs[number - 1], note))
-}
-
-// Each item that the household has, with the loan's date and its last guaranteed day.
-fn held_by(book: Book, name: Str) -> List<Text> {
-  out = book.malee.send(Server.loans.of_household(book.home(name)))
-  out.map(loan => "{loan.thing.label} {loan.lent_on} {loan.guaranteed_until}")
+  book.malee.send(swap_call(book.seen(name), book.chair(number), note))
 }
 
 fn in_repair(book: Book) -> List<Text> {
@@ -32,20 +23,14 @@ fn in_repair(book: Book) -> List<Text> {
   items.filter(item => item.condition is :in_repair).map(item => Text(item.label))
 }
 
-fn diary_of(book: Book, name: Str) -> List<diary.ShownEntry> {
-  book.malee.send(Server.diary.entries(book.home(name)))
-}
-
-fn wheelchair(number: Int) -> Thing { Thing { kind: :wheelchair, label: "WC-{number}" } }
-
 test "the oldest loan is still the oldest, and the broken item is in repair until it's mended" {
   play(() => {
     book = lent_to_kham(3)
     book.lend("Boonmee", 2, on: "2026-06-02")
     swap_for(book, "Kham", 3, "wheel came off")
-    expect held_by(book, "Kham") == ["WC-3 2026-01-25 2026-04-25"] and in_repair(book) == ["WC-1"]
-    [entry, _] = diary_of(book, "Kham") else panic("there's the loan's entry, and one more")
-    expect entry.event == :swapped(wheelchair(1), wheelchair(3))
+    expect book.held_by("Kham") == ["WC-3 2026-01-25 2026-04-25"] and in_repair(book) == ["WC-1"]
+    [entry, _] = book.diary("Kham") else panic("there's the loan's entry, and one more")
+    expect entry.event == :swapped(wheelchair("WC-1"), wheelchair("WC-3"))
     expect (entry.day, entry.author, entry.note) == (day("2027-03-01"), "Malee", "wheel came off")
 
     _ = book.ask("Pim")
@@ -59,13 +44,13 @@ test "the loan keeps its date and its guarantee, whatever the period is now" {
   play(() => {
     book = book_with(3)
     book.lend("Kham", 1, on: "2027-02-01")
-    _ = book.admin.send(Server.periods.set(:wheelchair, calls.Edit.of(90, 200)))
+    book.set_period(200)
     swap_for(book, "Kham", 2)
-    expect held_by(book, "Kham") == ["WC-2 2027-02-01 2027-05-02"]
+    expect book.held_by("Kham") == ["WC-2 2027-02-01 2027-05-02"]
 
-    _ = book.admin.send(Server.periods.set(:wheelchair, calls.Edit.of(200, 10)))
-    book.admin.send(swap_call(seen_by(book, "Kham"), book.chairs[2]))
-    expect held_by(book, "Kham") == ["WC-3 2027-02-01 2027-05-02"]
+    book.set_period(10)
+    book.admin.send(swap_call(book.seen("Kham"), book.chair(3)))
+    expect book.held_by("Kham") == ["WC-3 2027-02-01 2027-05-02"]
     expect in_repair(book) == ["WC-1", "WC-2"]
   })
 }
@@ -95,7 +80,7 @@ fn with_nothing_to_swap_for() -> (Book, Text) {
 test "even the coordinator only swaps for one of the same kind that's on the shelf" {
   play(() => {
     (book, walker) = with_nothing_to_swap_for()
-    (seen, items) = (seen_by(book, "Kham"), book.admin.send(Server.equipment.list()))
+    (seen, items) = (book.seen("Kham"), book.admin.send(Server.equipment.list()))
     for item_id in book.chairs {
       expect book.admin.send(swap_call(seen, item_id, is_out_of_turn: true)) fails e
         and e.message == "That item is no longer on the shelf."
@@ -103,7 +88,7 @@ test "even the coordinator only swaps for one of the same kind that's on the she
 
     expect book.admin.send(swap_call(seen, walker)) fails e and e.message.contains("the same kind")
     expect book.admin.send(swap_call(seen, "unknown")) fails e and e.kind is :not_found
-    expect book.admin.send(Server.equipment.list()) == items and diary_of(book, "Kham").size == 1
+    expect book.admin.send(Server.equipment.list()) == items and book.diary("Kham").size == 1
   })
 }
 
@@ -111,7 +96,7 @@ test "a swap by another volunteer is refused, and so is one from a screen that's
   play(() => {
     ((book, _), (somchai, _)) = (with_nothing_to_swap_for(), invited("Somchai"))
     (fifth, sixth) = (add_item(book.admin, "WC-5"), add_item(book.admin, "WC-6"))
-    seen = seen_by(book, "Kham")
+    seen = book.seen("Kham")
     expect somchai.send(Server.swapping.choices(seen.value.id)) fails e and e.kind is :forbidden
     expect somchai.send(swap_call(seen, fifth)) fails e and e.kind is :forbidden
     book.malee.send(swap_call(seen, fifth))
@@ -119,7 +104,7 @@ test "a swap by another volunteer is refused, and so is one from a screen that's
       expect book.admin.send(late) fails e and e.code == "changed_elsewhere"
     }
 
-    expect held_by(book, "Kham") == ["WC-5 2026-01-25 2026-04-25"]
+    expect book.held_by("Kham") == ["WC-5 2026-01-25 2026-04-25"]
     expect in_repair(book) == ["WC-1", "WC-2"]
   })
 }
@@ -127,9 +112,9 @@ test "a swap by another volunteer is refused, and so is one from a screen that's
 test "an item that has come back isn't swapped" {
   play(() => {
     book = lent_to_kham(2)
-    book.malee.send(Server.loans.record_return(seen_by(book, "Kham")))
-    returned = book.malee.send(Server.loans.returned_today(book.home("Kham")))[0].version
-    expect book.admin.send(swap_call(Seen.of(returned), book.chairs[1])) fails e
+    book.give_back("Kham", 1)
+    returned = book.undoable("Kham")[0].version
+    expect book.admin.send(swap_call(Seen.of(returned), book.chair(2))) fails e
       and e.message == "That item has already come back."
   })
 }
@@ -138,11 +123,11 @@ test "a household isn't asked within its guarantee for the new item, until it of
   play(() => {
     book = book_with(2)
     book.lend("Kham", 1, on: "2027-02-01")
-    book.malee.send(Server.loans.record_offer(seen_by(book, "Kham")))
+    book.offer("Kham")
     swap_for(book, "Kham", 2)
     _ = book.ask("Pim")
     expect book.steps() == ["Pim: waits until 2027-05-02"]
-    book.malee.send(Server.loans.record_offer(seen_by(book, "Kham")))
+    book.offer("Kham")
     expect book.steps() == ["Pim: WC-2"]
   })
 }
@@ -154,7 +139,7 @@ test "a swap doesn't meet the household's request for a second item" {
     book = lent_to_kham(3)
     _ = book.ask("Kham")
     swap_for(book, "Kham", 2)
-    expect held_by(book, "Kham") == ["WC-2 2026-01-25 2026-04-25"]
+    expect book.held_by("Kham") == ["WC-2 2026-01-25 2026-04-25"]
     expect book.steps() == ["Kham: shelf"]
   })
 }
@@ -163,7 +148,7 @@ test "only a coordinator who means to swaps for an item that's kept for a reques
   play(() => {
     (book, waiting) = (lent_to_kham(2), each("Pim", "Kham"))
     _ = book.ask(waiting)
-    (seen, item_id) = (seen_by(book, "Kham"), book.chairs[1])
+    (seen, item_id) = (book.seen("Kham"), book.chair(2))
     for (user, is_intended) in [(book.malee, false), (book.malee, true), (book.admin, false)] {
       expect user.send(swap_call(seen, item_id, is_out_of_turn: is_intended)) fails e
         and e.message.contains("kept for someone who is waiting")
@@ -203,9 +188,9 @@ fn swapped_for_pim(days_ago: Int = 7, ruled_out: List<Int> = []) -> Book {
 test "if the new item doesn't suit, the request comes back and rules out just that one" {
   play(() => {
     book = swapped_for_pim(ruled_out: each([], [2]))
-    book.malee.send(unsuited_call(seen_by(book, "Pim")))
+    book.malee.send(unsuited_call(book.seen("Pim")))
     expect book.line()[0].days_waited == 28 and book.first_list() == ["WC-2"]
-    expect diary_of(book, "Pim")[0].event == :did_not_suit(wheelchair(2))
+    expect book.diary("Pim")[0].event == :did_not_suit(wheelchair("WC-2"))
     expect in_repair(book) == ["WC-1"]
   })
 }
@@ -213,54 +198,38 @@ test "if the new item doesn't suit, the request comes back and rules out just th
 test "the 7 days for that still count from the loan's date" {
   play(() => {
     book = swapped_for_pim(days_ago: 8)
-    expect book.malee.send(unsuited_call(seen_by(book, "Pim"))) fails e
+    expect book.malee.send(unsuited_call(book.seen("Pim"))) fails e
       and e.message.contains("only an ordinary return")
-    give_back(book, "Pim")
-    expect diary_of(book, "Pim")[0].event == :returned(wheelchair(2)) and book.line().is_empty()
+    book.give_back("Pim", 2)
+    expect book.diary("Pim")[0].event == :returned(wheelchair("WC-2")) and book.line().is_empty()
   })
 }
 
 test "canceling puts the new item on the shelf, and leaves the broken one in repair" {
   play(() => {
     book = swapped_for_pim()
-    book.admin.send(cancel_call(shown_outcome(book.admin, book.home("Pim"))))
+    book.cancel("Pim")
     expect book.steps() == ["Pim: shelf"] and in_repair(book) == ["WC-1"]
-    expect diary_of(book, "Pim")[0].event == :loan_canceled(wheelchair(2), day("2027-02-22"))
+    expect book.diary("Pim")[0].event == :loan_canceled(wheelchair("WC-2"), day("2027-02-22"))
   })
-}
-
-// This is for the last of the household's loans that's out.
-fn give_back(book: Book, name: Str) {
-  loan = book.malee.send(Server.loans.of_household(book.home(name))).last() else never
-  book.malee.send(Server.loans.record_return(Seen.of(loan.version)))
-}
-
-fn undoable(book: Book) -> List<loans.ShownLoan> {
-  book.malee.send(Server.loans.returned_today(book.home("Kham")))
-}
-
-fn undo_the_only_return(book: Book) {
-  [returned] = undoable(book) else panic("just one return can be undone")
-  book.malee.send(Server.loans.undo_return(Seen.of(returned.version)))
 }
 
 test "a continuing need outlasts a swap, which can't be undone as a return can" {
   play(() => {
     book = lent_to_kham(2)
-    _ = book.malee.send(Server.loans.record_need(seen_by(book, "Kham")))
+    _ = book.still_needs("Kham")
     swap_for(book, "Kham", 2)
-    expect held_by(book, "Kham") == ["WC-2 2026-01-25 2027-05-30"]
-    expect book.admin.send(cancel_call(shown_outcome(book.admin, book.home("Kham")))) fails e
-      and e.message.contains("a continuing need was recorded")
+    expect book.held_by("Kham") == ["WC-2 2026-01-25 2027-05-30"]
+    expect book.cancel("Kham") fails e and e.message.contains("a continuing need was recorded")
 
     book.set_condition(1, :usable)
-    expect undoable(book).is_empty()
-    expect book.admin.send(Server.loans.undo_return(seen_by(book, "Kham"))) fails e
+    expect book.undoable("Kham").is_empty()
+    expect book.admin.send(Server.loans.undo_return(book.seen("Kham"))) fails e
       and e.kind is :invalid
 
-    give_back(book, "Kham")
-    undo_the_only_return(book)
-    expect held_by(book, "Kham") == ["WC-2 2026-01-25 2027-05-30"]
+    book.give_back("Kham", 2)
+    book.undo_the_only_return("Kham")
+    expect book.held_by("Kham") == ["WC-2 2026-01-25 2027-05-30"]
   })
 }
 
@@ -268,23 +237,23 @@ test "the new item's return can be undone, though a newer loan had that item bef
   play(() => {
     book = lent_to_kham(2)
     book.lend("Kham", 2)
-    give_back(book, "Kham")
+    book.give_back("Kham", 2)
     swap_for(book, "Kham", 2)
-    give_back(book, "Kham")
-    undo_the_only_return(book)
-    expect held_by(book, "Kham") == ["WC-2 2026-01-25 2027-05-30"]
+    book.give_back("Kham", 2)
+    book.undo_the_only_return("Kham")
+    expect book.held_by("Kham") == ["WC-2 2026-01-25 2027-05-30"]
   })
 }
 
 test "a return stays final once the item was lent to them again, even if that was swapped since" {
   play(() => {
     book = lent_to_kham(2)
-    give_back(book, "Kham")
-    returned = undoable(book)[0].version
+    book.give_back("Kham", 1)
+    returned = book.undoable("Kham")[0].version
     book.lend("Kham", 1)
     swap_for(book, "Kham", 2)
     book.set_condition(1, :usable)
-    expect undoable(book).is_empty()
+    expect book.undoable("Kham").is_empty()
     expect book.admin.send(Server.loans.undo_return(Seen.of(returned))) fails e
       and e.message.contains("lent to them again since")
   })
@@ -353,7 +322,7 @@ test "it's in Thai too" with test_tabs {
 test "it says first that a spare mark will go, and a visit doesn't offer a swap" with test_tabs {
   play(() => {
     book = lent_to_kham(2)
-    book.malee.send(Server.loans.record_offer(seen_by(book, "Kham")))
+    book.offer("Kham")
     tab = open_swap(book, book.malee)
     expect tab.is_visible("The new one won't be marked as spare, unless they offer it too.")
 
@@ -411,7 +380,7 @@ test "a swap is stopped if someone else has made one while the dialog was open" 
     }
 
     tab.click("Record the swap")
-    expect held_by(book, "Kham") == ["WC-3 2026-01-25 2026-04-25"] and in_repair(book) == ["WC-1"]
+    expect book.held_by("Kham") == ["WC-3 2026-01-25 2026-04-25"] and in_repair(book) == ["WC-1"]
   })
 }
 
@@ -422,7 +391,7 @@ test "if the chosen item leaves the shelf, no other takes its place unseen" with
     book.lend("Noi", 2)
     expect becomes_true(15s, () => tab.texts(css("option")) == ["Wheelchair WC-3"])
     tab.click("Record the swap")
-    expect held_by(book, "Kham") == ["WC-1 2026-01-25 2026-04-25"]
+    expect book.held_by("Kham") == ["WC-1 2026-01-25 2026-04-25"]
     tab.type("Swap it for", "Wheelchair WC-3")
     tab.click("Record the swap")
     expect tab.texts(css(".loan h3")) == ["Wheelchair WC-3"]

@@ -125,7 +125,7 @@ test "of two changes to a list and a hand-over at once, one is recorded" {
       replies = tasks.map_index(3, i => match i {
         0 => book.malee.post_call(list_call(pim, [], book.ids([1])))
         1 => book.admin.post_call(list_call(pim, [], book.ids([1, 2])))
-        else => book.malee.post_call(loan_call(book.home("Pim"), book.chairs[0]))
+        else => book.malee.post_call(loan_call(book.home("Pim"), book.chair(1)))
       })
 
       expect replies.count(reply => reply.status() < 300) == 1
@@ -141,7 +141,8 @@ test "two loans that are each in turn, but not both, never leave a third househo
       book = book_with(3)
       _ = (book.ask("Pim"), book.ask("Noi"), book.ask("Dao", [3]))
       homes = [book.home("Pim"), book.home("Noi")]
-      replies = tasks.map_index(2, i => book.malee.post_call(loan_call(homes[i], book.chairs[i])))
+      replies =
+        tasks.map_index(2, i => book.malee.post_call(loan_call(homes[i], book.chair(i + 1))))
       expect replies.count(reply => reply.status() < 300) == 1
       expect book.steps()[1] == "Dao: shelf"
     })
@@ -180,10 +181,10 @@ test "of two swaps and a return at once, one is recorded" {
   play(() => {
     simulate(only: [], () => {
       book = lent_to_kham(3)
-      seen = seen_loan(book.malee, book.home("Kham"))
+      seen = book.seen("Kham")
       replies = tasks.map_index(3, i => match i {
-        0 => book.malee.post_call(swap_call(seen, book.chairs[1]))
-        1 => book.admin.post_call(swap_call(seen, book.chairs[2]))
+        0 => book.malee.post_call(swap_call(seen, book.chair(2)))
+        1 => book.admin.post_call(swap_call(seen, book.chair(3)))
         else => book.malee.post_call(Server.loans.record_return(seen))
       })
 
@@ -199,10 +200,10 @@ test "of a swap and a loan of the same item at once, one is recorded" {
   play(() => {
     simulate(only: [], () => {
       book = lent_to_kham(2)
-      seen = seen_loan(book.malee, book.home("Kham"))
+      seen = book.seen("Kham")
       replies = tasks.map_index(2, i => match i {
-        0 => book.malee.post_call(swap_call(seen, book.chairs[1]))
-        else => book.admin.post_call(loan_call(book.home("Pim"), book.chairs[1]))
+        0 => book.malee.post_call(swap_call(seen, book.chair(2)))
+        else => book.admin.post_call(loan_call(book.home("Pim"), book.chair(2)))
       })
 
       expect replies.count(reply => reply.contains("no longer on the shelf")) == 1
@@ -291,7 +292,7 @@ test "a swap is saved whole or not at all, and once, even if the server crashes 
   play(() => {
     book = lent_to_kham(2)
     (kham, same_call) = (book.home("Kham"), book.malee.with_header("idempotency-key", "swap"))
-    swap = swap_call(seen_loan(book.malee, kham), book.chairs[1])
+    swap = swap_call(seen_loan(book.malee, kham), book.chair(2))
     was_confirmed = simulate(() => {
       same_call.send(swap) catch _ { return false }
       true

@@ -3,7 +3,7 @@ import test_tabs { css }
 import server/scenarios { TestClient, becomes_true }
 import ./book { Contact, Kind }
 import ./equipment { ItemDetails }
-import ./helpers { invited, lend_to, seen_loan, signed_in }
+import ./helpers { add_household, add_item, add_request, invited, lend_to, seen_loan, signed_in }
 import ./loans
 import ./main { play }
 import ./households
@@ -18,52 +18,49 @@ pub fn village() -> Village {
   (admin, (malee, _), (somchai, _)) = (signed_in("admin"), invited("Malee"), invited("Somchai"))
   lend_to(
     malee,
-    home(malee, "Yai Kham", 12),
-    item(admin, :wheelchair, "WC-1", "Given by the temple"),
+    add_household(malee, "Yai Kham", house: 12),
+    add_item(admin, "WC-1", :wheelchair, "Given by the temple"),
     on: "2025-08-14",
   )
   lend_to(
     somchai,
-    home(somchai, "Ta Boonmee", 47),
-    item(admin, :wheelchair, "WC-2", "Wide seat"),
+    add_household(somchai, "Ta Boonmee", house: 47),
+    add_item(admin, "WC-2", :wheelchair, "Wide seat"),
     on: "2026-06-02",
   )
-  noi = home(malee, "Pa Noi", 8)
-  lend_to(malee, noi, item(admin, :wheelchair, "WC-3", "Blue, folds flat"), on: "2027-01-20")
+  noi = add_household(malee, "Pa Noi", house: 8)
+  lend_to(malee, noi, add_item(admin, "WC-3", :wheelchair, "Blue, folds flat"), on: "2027-01-20")
   malee.send(
     Server.loans.record_offer(
       seen_loan(malee, noi),
       "The cast is off, and she walks to the market.",
     )
   )
-  lend_to(malee, noi, item(admin, :walker, "WK-1", "With wheels"), on: "2027-02-10")
+  lend_to(malee, noi, add_item(admin, "WK-1", :walker, "With wheels"), on: "2027-02-10")
   lend_to(
     somchai,
-    home(somchai, "Lung Daeng", 63),
-    item(admin, :bed, "BED-1", "Hand crank"),
+    add_household(somchai, "Lung Daeng", house: 63),
+    add_item(admin, "BED-1", :bed, "Hand crank"),
     on: "2026-12-20",
   )
-  _ = item(admin, :walker, "WK-2", "Aluminum")
+  _ = add_item(admin, "WK-2", :walker, "Aluminum")
 
-  ask(somchai, home(somchai, "Yai Thongdee", 21), :wheelchair, "Home from hospital after a stroke.")
-  pranee = home(malee, "Mae Pranee", 35)
-  ask(malee, pranee, :wheelchair, "For her father, who goes to dialysis twice a week.")
-  ask(malee, pranee, :bed, "He can't get up from the mat any more.")
-  ask(malee, home(malee, "Ta Sawat", 5), :walker, "He fell by the well.")
+  _ = add_request(
+    somchai,
+    add_household(somchai, "Yai Thongdee", house: 21),
+    :wheelchair,
+    "Home from hospital after a stroke.",
+  )
+  pranee = add_household(malee, "Mae Pranee", house: 35)
+  _ = add_request(malee, pranee, :wheelchair, "For her father, who goes to dialysis twice a week.")
+  _ = add_request(malee, pranee, :bed, "He can't get up from the mat any more.")
+  _ = add_request(
+    malee,
+    add_household(malee, "Ta Sawat", house: 5),
+    :walker,
+    "He fell by the well.",
+  )
   Village { admin, malee, somchai }
-}
-
-fn item(admin: TestClient, kind: Kind, label: Str, note: Str) -> Text {
-  admin.send(Server.equipment.add(kind, ItemDetails { label, note }))
-}
-
-fn home(volunteer: TestClient, name: Str, number: Int) -> Text {
-  contact = Contact { name, address: "{number} Moo 4", phone: "081 555 01{number.zero_pad(2)}" }
-  volunteer.send(Server.households.add(contact, none))
-}
-
-fn ask(volunteer: TestClient, household_id: Str, kind: Kind, note: Str) {
-  _ = volunteer.send(Server.requests.add(household_id, kind, note))
 }
 
 test "each person's first screen has their own visits, and the village's figures" {

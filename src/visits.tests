@@ -30,15 +30,13 @@ fn is_stopped(tab: BrowserTab) -> Bool {
   tab.has_text(css("dialog"), "changed") and tab.value("Note (optional)") == note
 }
 
-fn last_entry(book: Book) -> diary.ShownEntry {
-  book.malee.send(Server.diary.entries(book.home("Kham")))[0]
-}
+fn last_entry(book: Book) -> diary.ShownEntry { book.diary("Kham")[0] }
 
 // Kham has had WC-1 since February 1, and has offered it. Pim is waiting.
 fn offered_by_kham() -> Book {
   book = book_with(1)
   book.lend("Kham", 1, on: "2027-02-01")
-  book.malee.send(Server.loans.record_offer(seen_loan(book.malee, book.home("Kham"))))
+  book.offer("Kham")
   _ = book.ask("Pim")
   book
 }
@@ -81,7 +79,7 @@ test "if the item is swapped, the dialog names the new one, and its return is re
     book.lend("Kham", 1, on: "2026-01-25")
     _ = book.ask("Pim", [2])
     tab = start_answer(book, "It came back")
-    book.admin.send(swap_call(seen_loan(book.admin, book.home("Kham")), book.chairs[1]))
+    book.admin.send(swap_call(seen_loan(book.admin, book.home("Kham")), book.chair(2)))
     wait(5s)
     press(tab, "Record the return")
     expect is_stopped(tab) and tab.texts(css("dialog h2")) == ["Wheelchair WC-2 came back"]
@@ -115,7 +113,7 @@ fn make(book: Book, change: Change) {
       admin.send(Server.loans.record_offer(seen))
     :offer_is_made_or_taken_back => admin.send(Server.loans.withdraw_offer(seen))
     :need_is_recorded => { _ = admin.send(Server.loans.record_need(seen)) }
-    :is_swapped => admin.send(swap_call(seen, book.chairs[1]))
+    :is_swapped => admin.send(swap_call(seen, book.chair(2)))
     :comes_back => admin.send(Server.loans.record_return(seen))
     :return_is_undone => {
       admin.send(Server.loans.record_return(seen))

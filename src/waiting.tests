@@ -167,7 +167,7 @@ test "of two guarantees that end together, the older loan is taken, or else the 
     (lent_on, period, for_noi) =
       each(("2027-01-31", 91, "waits until 2027-05-02"), ("2027-02-01", 90, "waits"))
     book.lend("Kham", 1, on: "2027-02-01")
-    _ = book.admin.send(Server.periods.set(:wheelchair, calls.Edit.of(90, period)))
+    book.set_period(period)
     book.lend("Boonmee", 2, on: lent_on)
     _ = (book.ask("Pim"), book.ask("Noi", [2]))
     expect book.steps() == ["Pim: waits until 2027-05-02", "Noi: {for_noi}"]
