@@ -4,9 +4,7 @@ import server/scenarios { TestClient, becomes_true, move_clock }
 import ./book { Thing }
 import ./diary
 import ./equipment { ItemDetails }
-import ./helpers {
-  Book, add_item, book_with, day, invited, lent_to_kham, swap_call, unsuited_call, wheelchair,
-}
+import ./helpers { Book, add_item, book_with, day, invited, lent_to_kham, swap_call, unsuited_call, wheelchair }
 import ./loans
 import ./main { play }
 import ./periods
