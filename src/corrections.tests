@@ -2,60 +2,55 @@
 // keeps the day that it was promised.
 import calls { Seen }
 import test_tabs { css }
-import server/scenarios { TestClient }
-import ./helpers { add_household, add_item, add_request, cancel_call, day, invited, lend_to, loan_call, seen_loan, shown_outcome, signed_in }
-import ./lending { Lent, NewLoan }
+import server/scenarios { wait }
+import ./diary
+import ./helpers { Book, add_item, book_with, cancel_call, day, lent_to_kham, loan_call }
 import ./loans
 import ./main { play }
-import ./waiting
 
 with scenarios
 
-data Scene { admin: TestClient, som: Text, chair: Text }
-
-// Som had the wheelchair for 400 days, and was promised it until May 30. It's back on the shelf.
-fn returned_after_a_need() -> Scene {
-  admin = signed_in("admin")
-  (som, chair) = (add_household(admin, "Som"), add_item(admin, "WC-1"))
-  lend_to(admin, som, chair, on: "2026-01-25")
-  expect admin.send(Server.loans.record_need(seen_loan(admin, som))) == day("2027-05-30")
-  admin.send(Server.loans.record_return(seen_loan(admin, som)))
-  Scene { admin, som, chair }
+// Kham had WC-1 for 400 days, and was promised it until May 30. It's back on the shelf.
+fn returned_after_a_need(chairs: Size = 1) -> Book {
+  book = lent_to_kham(chairs)
+  expect book.still_needs("Kham") == day("2027-05-30")
+  book.give_back("Kham", 1)
+  book
 }
 
 test "correcting a loan's date keeps the guarantee that a continuing need gave" {
   play(() => {
-    Scene { admin, som, chair } = returned_after_a_need()
-    lend_to(admin, som, chair, on: "2025-12-26")
-    _ = add_request(admin, add_household(admin, "Dam"))
-    expect admin.send(Server.waiting.requests())[0].step == :wait(day("2027-05-30"))
-    expect admin.send(Server.loans.of_household(som))[0].lent_on == day("2025-12-26")
+    book = returned_after_a_need()
+    book.lend("Kham", 1, on: "2025-12-26")
+    _ = book.ask("Pim")
+    expect book.steps() == ["Pim: waits until 2027-05-30"]
+    expect book.held_by("Kham") == ["WC-1 2025-12-26 2027-05-30"]
   })
 }
 
-test "so does correcting which wheelchair it was" {
+test "correcting which wheelchair it was keeps the guarantee that a continuing need gave" {
   play(() => {
-    Scene { admin, som, .. } = returned_after_a_need()
-    expect admin.send(loan_call(som, add_item(admin, "WC-2"), "2026-01-25")).guaranteed_until
-      == day("2027-05-30")
+    book = returned_after_a_need(chairs: 2)
+    lent = book.malee.send(loan_call(book.home("Kham"), book.chair(2), "2026-01-25"))
+    expect lent.guaranteed_until == day("2027-05-30")
   })
 }
 
-test "the guarantee doesn't pass to another household, or to another kind" {
+test "a returned loan's guarantee doesn't pass to another household, or to another kind" {
   play(() => {
-    Scene { admin, som, chair } = returned_after_a_need()
-    expect admin.send(loan_call(add_household(admin, "Dam"), chair, "2026-01-01")).guaranteed_until
-      == day("2026-04-01")
-    expect admin.send(
-      loan_call(som, add_item(admin, "WK-1", :walker), "2026-01-01")
-    ).guaranteed_until == day("2026-03-02")
+    book = returned_after_a_need()
+    to_pim = loan_call(book.home("Pim"), book.chair(1), "2026-01-01")
+    expect book.malee.send(to_pim).guaranteed_until == day("2026-04-01")
+    of_a_walker = loan_call(book.home("Kham"), add_item(book.admin, "WK-1", :walker), "2026-01-01")
+    expect book.malee.send(of_a_walker).guaranteed_until == day("2026-03-02")
   })
 }
 
-test "the volunteer is shown the day that's kept, before and after lending" with test_tabs {
+test "a volunteer who corrects a loan is shown the earlier guarantee, before and after lending"
+    with test_tabs {
   play(() => {
-    Scene { admin, som, .. } = returned_after_a_need()
-    tab = admin.open_tab("/households/{som}")
+    book = returned_after_a_need()
+    tab = book.malee.open_tab("/households/{book.home("Kham")}")
     tab.click("Lend an item")
     tab.type("Lent on", "2025-12-26")
     expect tab.is_visible("They won't be asked for it until after May 30, 2027.")
@@ -67,114 +62,91 @@ test "the volunteer is shown the day that's kept, before and after lending" with
 
 test "a corrected loan's return can be undone or canceled, though its own day has passed" {
   play(() => {
-    Scene { admin, som, chair } = returned_after_a_need()
-    lend_to(admin, som, chair, on: "2025-12-26")
-    admin.send(Server.loans.record_return(seen_loan(admin, som)))
-    [corrected] = admin.send(Server.loans.returned_today(som)) else panic("just one can be undone")
+    book = returned_after_a_need()
+    book.lend("Kham", 1, on: "2025-12-26")
+    book.give_back("Kham", 1)
+    [corrected] = book.undoable("Kham") else panic("just one can be undone")
     if each(true, false) {
-      admin.send(Server.loans.undo_return(Seen.of(corrected.version)))
+      book.malee.send(Server.loans.undo_return(Seen.of(corrected.version)))
     } else {
-      shown = shown_outcome(admin, som)
+      shown = book.outcome("Kham")
       expect shown.version == corrected.version
-      admin.send(cancel_call(shown))
+      book.admin.send(cancel_call(shown))
     }
   })
 }
 
 test "undoing a return can't bring back a loan that has been replaced, or its old offer" {
   play(() => {
-    admin = signed_in("admin")
-    (som, chair) = (add_household(admin, "Som"), add_item(admin, "WC-1"))
-    lend_to(admin, som, chair, on: each("2026-01-25", "2027-03-01"))
-    admin.send(Server.loans.record_offer(seen_loan(admin, som)))
-    admin.send(Server.loans.record_return(seen_loan(admin, som)))
-    replaced = admin.send(Server.loans.returned_today(som))[0].version
+    book = book_with(1)
+    book.lend("Kham", 1, on: each("2026-01-25", "2027-03-01"))
+    book.offer("Kham")
+    book.give_back("Kham", 1)
+    replaced = book.undoable("Kham")[0].version
 
-    lend_to(admin, som, chair)
-    admin.send(Server.loans.record_return(seen_loan(admin, som)))
-    expect admin.send(Server.loans.undo_return(Seen.of(replaced))) fails e and e.kind is :invalid
+    book.lend("Kham", 1)
+    book.give_back("Kham", 1)
+    expect book.admin.send(Server.loans.undo_return(Seen.of(replaced))) fails e
+      and e.kind is :invalid
 
-    [latest] = admin.send(Server.loans.returned_today(som)) else panic("only one can be undone")
-    admin.send(Server.loans.undo_return(Seen.of(latest.version)))
-    expect admin.send(Server.loans.of_household(som))
-        .map(it => (it.guaranteed_until, it.offered_on))
+    book.undo_the_only_return("Kham")
+    expect book.loans("Kham").map(it => (it.guaranteed_until, it.offered_on))
       == [(day("2027-05-30"), none)]
   })
 }
 
-test "the guarantee is kept if the right wheelchair is recorded before the wrong one's return" {
+test "the guarantee stays if the right wheelchair is recorded before the wrong one's return" {
   play(() => {
-    admin = signed_in("admin")
-    som = add_household(admin, "Som")
-    lend_to(admin, som, add_item(admin, "WC-1"), on: "2026-01-25")
-    _ = admin.send(Server.loans.record_need(seen_loan(admin, som)))
-    lend_to(admin, som, add_item(admin, "WC-2"), on: "2026-01-25")
-    admin.send(Server.loans.record_return(seen_loan(admin, som)))
-    _ = ["Dam", "Noi"].map(name => add_request(admin, add_household(admin, name)))
-    expect admin.send(Server.waiting.requests())[1].step == :wait(day("2027-05-30"))
+    book = lent_to_kham(2)
+    _ = book.still_needs("Kham")
+    book.lend("Kham", 2, on: "2026-01-25")
+    book.give_back("Kham", 1)
+    _ = (book.ask("Pim"), book.ask("Noi"))
+    expect book.steps() == ["Pim: shelf", "Noi: waits until 2027-05-30"]
   })
 }
 
-test "and if the correction was the mistake, and the first wheelchair's return is undone" {
+test "the guarantee stays if a correction was the mistake, and the first return is undone" {
   play(() => {
-    admin = signed_in("admin")
-    som = add_household(admin, "Som")
-    lend_to(admin, som, add_item(admin, "WC-1"), on: "2026-01-25")
-    admin.send(Server.loans.record_return(seen_loan(admin, som)))
-    first = admin.send(Server.loans.returned_today(som))[0].version
-    lend_to(admin, som, add_item(admin, "WC-2"), on: "2026-01-25")
-    _ = admin.send(Server.loans.record_need(seen_loan(admin, som)))
-    admin.send(Server.loans.record_return(seen_loan(admin, som)))
-    admin.send(Server.loans.undo_return(Seen.of(first)))
-    _ = ["Dam", "Noi"].map(name => add_request(admin, add_household(admin, name)))
-    expect admin.send(Server.waiting.requests())[1].step == :wait(day("2027-05-30"))
+    book = lent_to_kham(2)
+    book.give_back("Kham", 1)
+    first = book.undoable("Kham")[0].version
+    book.lend("Kham", 2, on: "2026-01-25")
+    _ = book.still_needs("Kham")
+    book.give_back("Kham", 2)
+    book.malee.send(Server.loans.undo_return(Seen.of(first)))
+    _ = (book.ask("Pim"), book.ask("Noi"))
+    expect book.steps() == ["Pim: shelf", "Noi: waits until 2027-05-30"]
   })
 }
 
-// Som has WC-1 and is first in line for a second, ahead of Dam. Then WC-1 is recorded as returned.
-fn returned_while_waiting() -> Scene {
-  admin = signed_in("admin")
-  (som, chair) = (add_household(admin, "Som"), add_item(admin, "WC-1"))
-  lend_to(admin, som, chair, on: "2026-01-25")
-  _ = (add_request(admin, som), add_request(admin, add_household(admin, "Dam")))
-  admin.send(Server.loans.record_return(seen_loan(admin, som)))
-  Scene { admin, som, chair }
-}
+// ## The line
+// A loan that's dated before they asked takes an item that the shelf has for their request, so it's
+// out of turn.
 
-// A loan that's dated before they asked takes an item that the shelf has for their request.
-fn lend_out_of_turn(admin: TestClient, household_id: Str, item_id: Str, on: Str) -> Lent {
-  admin.send(Server.lending.lend(NewLoan {
-    household_id,
-    item_id,
-    lent_on: day(on),
-    is_out_of_turn: true,
-  }))
-}
-
-fn names_in_line(admin: TestClient) -> List<Text> {
-  admin.send(Server.waiting.requests()).filter_map(request => request.household.own?.contact.name)
+// Kham has WC-1 and is first in line for a second, ahead of Pim. Then WC-1 is recorded as returned.
+fn returned_while_waiting(chairs: Size = 1) -> Book {
+  book = lent_to_kham(chairs)
+  _ = (book.ask("Kham"), book.ask("Pim"))
+  book.give_back("Kham", 1)
+  book
 }
 
 test "correcting a loan's date leaves the household's place in line for a second" {
   play(() => {
-    Scene { admin, som, chair } = returned_while_waiting()
-    scenarios.wait(each(1m, 24h))
-    _ = lend_out_of_turn(admin, som, chair, each("2025-12-26", "2027-02-28"))
-    expect names_in_line(admin) == ["Som", "Dam"]
+    book = returned_while_waiting()
+    wait(each(1m, 24h))
+    _ = book.lend_out_of_turn("Kham", 1, on: each("2025-12-26", "2027-02-28"))
+    expect book.steps() == ["Kham: waits", "Pim: waits"]
   })
 }
 
-test "so does correcting which wheelchair it has, which takes the coordinator, who is told"
+test "correcting which wheelchair it has leaves its place, and takes the coordinator, who is told"
     with test_tabs {
   play(() => {
-    (admin, (malee, _)) = (signed_in("admin"), invited("Malee"))
-    (kham, first, second) =
-      (add_household(malee, "Kham"), add_item(admin, "WC-1"), add_item(admin, "WC-2"))
-    lend_to(malee, kham, first, on: "2026-01-25")
-    _ = (add_request(malee, kham), add_request(malee, add_household(malee, "Pim")))
-    malee.send(Server.loans.record_return(seen_loan(malee, kham)))
-    expect lend_to(malee, kham, second, on: "2026-01-25") fails e and e.kind is :forbidden
-    tab = admin.open_tab("/households/{kham}")
+    book = returned_while_waiting(chairs: 2)
+    expect book.lend("Kham", 2, on: "2026-01-25") fails e and e.kind is :forbidden
+    tab = book.admin.open_tab("/households/{book.home("Kham")}")
     tab.click("Lend an item")
     tab.type("Item", "Wheelchair WC-2")
     tab.type("Lent on", "2026-01-25")
@@ -183,30 +155,30 @@ test "so does correcting which wheelchair it has, which takes the coordinator, w
     expect tab.is_visible(
       "They're still on the waiting list, since this loan is dated before the day that they asked."
     )
-    expect names_in_line(admin) == ["Kham", "Pim"]
+    expect book.steps() == ["Kham: shelf", "Pim: waits"]
 
-    expect not malee.send(loan_call(kham, first)).is_still_waiting
-    expect names_in_line(admin) == ["Pim"]
+    expect not book.malee.send(loan_call(book.home("Kham"), book.chair(1))).is_still_waiting
+    expect book.steps() == ["Pim: waits until 2027-05-30"]
   })
 }
 
 test "a request is met by any item from the day that they asked, and by none from before" {
   play(() => {
-    Scene { admin, som, chair } = returned_while_waiting()
-    item_id = if each(true, false) { chair } else { add_item(admin, "WC-2") }
+    number = each(1, 2)
+    book = returned_while_waiting(chairs: number)
     (on, is_met) = each(("2027-02-28", false), ("2027-03-01", true))
-    expect lend_out_of_turn(admin, som, item_id, on).is_still_waiting == not is_met
-    expect names_in_line(admin).has("Som") == not is_met
+    expect book.lend_out_of_turn("Kham", number, on).is_still_waiting == not is_met
+    expect book.steps().any(step => step.starts_with("Kham:")) == not is_met
   })
 }
 
-test "that goes for an item that they had given back before they asked, too" {
+test "an item that they gave back before asking only meets the request from the day that they asked" {
   play(() => {
-    Scene { admin, som, chair } = returned_after_a_need()
-    scenarios.wait(24h)
-    _ = add_request(admin, som)
+    book = returned_after_a_need()
+    wait(24h)
+    _ = book.ask("Kham")
     (on, is_met) = each(("2027-03-01", false), ("2027-03-02", true))
-    _ = lend_out_of_turn(admin, som, chair, on)
-    expect names_in_line(admin).is_empty() == is_met
+    _ = book.lend_out_of_turn("Kham", 1, on)
+    expect book.line().is_empty() == is_met
   })
 }

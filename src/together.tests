@@ -5,7 +5,10 @@ import test_tabs { css }
 import server/scenarios { TestClient, becomes_true, kill, start, wait }
 import ./diary
 import ./equipment
-import ./helpers { add_household, add_item, add_request, book_with, cancel_call, invited, lend_to, lent_to_kham, list_call, loan_call, seen_loan, shown_outcome, signed_in, swap_call, unsuited_call }
+import ./helpers {
+  Book, add_household, add_item, add_request, book_with, cancel_call, invited, lend_to,
+  lent_to_kham, list_call, loan_call, seen_loan, shown_outcome, signed_in, swap_call, unsuited_call,
+}
 import ./households
 import ./loans
 import ./main { play }
@@ -14,22 +17,12 @@ import ./waiting
 
 with scenarios
 
-data Scene { admin: TestClient, ann: TestClient, som: Text }
-
-// Ann looks after Som, who has the only wheelchair, and someone else is waiting for one.
-fn one_wheelchair(lent_on: Str = "2026-01-01") -> Scene {
-  (admin, (ann, _)) = (signed_in("admin"), invited("ann"))
-  som = add_household(ann, "Som")
-  lend_to(ann, som, add_item(admin, "WC-1"), on: lent_on)
-  _ = add_request(admin, add_household(admin, "Dam"))
-  Scene { admin, ann, som }
-}
-
-// The label of the item that each request points to, if any.
-fn asked_about(volunteer: TestClient) -> List<Text> {
-  volunteer.send(Server.waiting.requests()).filter_map(request => {
-    if request.step is :ask(borrowing) { borrowing.loan.thing.label } else { none }
-  })
+// Kham has the only wheelchair, and Pim is waiting for one.
+fn one_wheelchair(lent_on: Str = "2026-01-01") -> Book {
+  book = book_with(1)
+  book.lend("Kham", 1, on: lent_on)
+  _ = book.ask("Pim")
+  book
 }
 
 test "of three volunteers who lend the same item at once, one succeeds" {
@@ -48,16 +41,19 @@ test "of three volunteers who lend the same item at once, one succeeds" {
 test "requests that are made at once point to different loans" {
   play(() => {
     simulate(only: [], () => {
-      Scene { admin, ann, .. } = one_wheelchair()
+      book = one_wheelchair()
       lend_to(
-        admin,
-        add_household(admin, "Noi"),
-        add_item(admin, "WK-1", :walker),
+        book.admin,
+        book.home("Boonmee"),
+        add_item(book.admin, "WK-1", :walker),
         on: "2026-02-01",
       )
-      homes = ["A", "B", "C"].map(name => add_household(ann, name))
-      _ = tasks.map_index(3, i => add_request(ann, homes[i], :walker))
-      expect asked_about(admin) == ["WC-1", "WK-1"]
+      homes = ["Noi", "Dao", "Sawat"].map(name => book.home(name))
+      _ = tasks.map_index(3, i => add_request(book.malee, homes[i], :walker))
+
+      // The three may have joined the line in any order.
+      expect book.steps().map(step => Text(step.cut_text(": ").1 else never))
+        == ["WC-1", "WK-1", "waits", "waits"]
     })
   })
 }
@@ -65,16 +61,16 @@ test "requests that are made at once point to different loans" {
 test "of two different answers that are given at once, one is recorded" {
   play(() => {
     simulate(only: [], () => {
-      Scene { admin, ann, som } = one_wheelchair()
-      seen = seen_loan(ann, som)
+      book = one_wheelchair()
+      seen = book.seen("Kham")
       replies = tasks.map_index(2, i => match i {
-        0 => ann.post_call(Server.loans.record_need(seen))
-        else => admin.post_call(Server.loans.record_return(seen))
+        0 => book.malee.post_call(Server.loans.record_need(seen))
+        else => book.admin.post_call(Server.loans.record_return(seen))
       })
 
       expect replies.count(reply => reply.status() < 300) == 1
-      expect ann.send(Server.diary.entries(som)).size == 2
-      expect ann.send(Server.loans.of_household(som)).is_empty() == (replies[1].status() < 300)
+      expect book.diary("Kham").size == 2
+      expect book.loans("Kham").is_empty() == (replies[1].status() < 300)
     })
   })
 }
@@ -82,16 +78,16 @@ test "of two different answers that are given at once, one is recorded" {
 test "of two cancelings and a continuing need at once, one is recorded" {
   play(() => {
     simulate(only: [], () => {
-      Scene { admin, ann, som } = one_wheelchair()
-      (seen, shown) = (seen_loan(ann, som), shown_outcome(admin, som))
+      book = one_wheelchair()
+      (seen, shown) = (book.seen("Kham"), book.outcome("Kham"))
       replies = tasks.map_index(3, i => match i {
-        0 => ann.post_call(Server.loans.record_need(seen))
-        else => admin.post_call(cancel_call(shown))
+        0 => book.malee.post_call(Server.loans.record_need(seen))
+        else => book.admin.post_call(cancel_call(shown))
       })
 
       expect replies.count(reply => reply.status() < 300) == 1
-      expect ann.send(Server.diary.entries(som)).size == 2
-      expect ann.send(Server.loans.of_household(som)).is_empty() == (replies[0].status() >= 300)
+      expect book.diary("Kham").size == 2
+      expect book.loans("Kham").is_empty() == (replies[0].status() >= 300)
     })
   })
 }
@@ -213,38 +209,38 @@ test "of a swap and a loan of the same item at once, one is recorded" {
 
 test "a volunteer whose answer is overtaken is told what happened" with test_tabs {
   play(() => {
-    Scene { admin, ann, som } = one_wheelchair()
-    tab = ann.open_tab("/")
+    book = one_wheelchair()
+    tab = book.malee.open_tab("/")
     tab.click("Still needed")
     tab.set_network(:late_request(2s))
     tab.click("Record the need")
-    admin.send(Server.loans.record_return(seen_loan(admin, som)))
+    book.admin.send(Server.loans.record_return(book.seen("Kham")))
     expect becomes_true(10s, () => tab.has_text(css("body"), "That item has already come back."))
   })
 }
 
 test "an answer still counts if the suggestion has moved meanwhile" with test_tabs {
   play(() => {
-    Scene { admin, ann, som } = one_wheelchair()
-    tab = ann.open_tab("/")
+    book = one_wheelchair()
+    tab = book.malee.open_tab("/")
     tab.click("Still needed")
-    _ = add_item(admin, "WC-2")
+    _ = add_item(book.admin, "WC-2")
     wait(20s)
-    expect asked_about(admin).is_empty()
+    expect book.steps() == ["Pim: shelf"]
     tab.click("Record the need")
-    expect ann.send(Server.loans.of_household(som))[0].days_left == 90
+    expect book.loans("Kham")[0].days_left == 90
   })
 }
 
 test "an answer is recorded once, whatever the network does" with test_tabs {
   play(() => {
-    Scene { ann, som, .. } = one_wheelchair()
-    tab = ann.open_tab("/")
+    book = one_wheelchair()
+    tab = book.malee.open_tab("/")
     tab.click("Still needed")
     tab.set_network(each(:lost_request(1), :lost_reply(1), :repeat(5s)))
     tab.click("Record the need")
     wait(45s)
-    expect ann.send(Server.diary.entries(som)).size == 2
+    expect book.diary("Kham").size == 2
     expect tab.is_visible("There's nobody for you to ask today.") and tab.count(css("dialog")) == 0
   })
 }
@@ -252,36 +248,40 @@ test "an answer is recorded once, whatever the network does" with test_tabs {
 test "a visit appears on an open screen when the guarantee ends, at midnight in Thailand"
     with test_tabs {
   play(() => {
-    tab = one_wheelchair(lent_on: "2026-12-01").ann.open_tab("/")
+    tab = one_wheelchair(lent_on: "2026-12-01").malee.open_tab("/")
     wait(7h + 55m)
     expect tab.count(css(".visit")) == 0
     wait(10m)
-    expect tab.texts(css(".visit h3")) == ["Som"]
+    expect tab.texts(css(".visit h3")) == ["Kham"]
   })
 }
 
 test "a volunteer can't answer for a household that has been given to another" {
   play(() => {
-    Scene { admin, ann, som } = one_wheelchair()
-    (seen, (bo, bo_id)) = (seen_loan(ann, som), invited("bo"))
-    ann_id = ann.send(Server.households.page(som)).volunteer_id
-    _ = admin.send(Server.households.reassign(som, calls.Edit.of(ann_id, bo_id)))
-    expect ann.send(Server.loans.record_need(seen)) fails e and e.kind is :forbidden
+    book = one_wheelchair()
+    (seen, (bo, bo_id)) = (book.seen("Kham"), invited("bo"))
+    malee_id = book.malee.send(Server.households.page(book.home("Kham"))).volunteer_id
+    _ = book.admin.send(
+      Server.households.reassign(book.home("Kham"), calls.Edit.of(malee_id, bo_id))
+    )
+    expect book.malee.send(Server.loans.record_need(seen)) fails e and e.kind is :forbidden
     _ = bo.send(Server.loans.record_need(seen))
   })
 }
 
 test "a continuing need is saved once and lasts, even if the server crashes or its disk fails" {
   play(() => {
-    Scene { admin, ann, som } = one_wheelchair()
-    (same_call, answer) =
-      (ann.with_header("idempotency-key", "visit"), Server.loans.record_need(seen_loan(ann, som)))
+    book = one_wheelchair()
+    (same_call, answer) = (
+      book.malee.with_header("idempotency-key", "visit"),
+      Server.loans.record_need(book.seen("Kham")),
+    )
     _ = simulate(() => same_call.post_call(answer))
     _ = same_call.send(answer)
     kill()
     start([])
-    expect ann.send(Server.diary.entries(som)).size == 2
-    expect asked_about(admin).is_empty()
+    expect book.diary("Kham").size == 2
+    expect book.steps() == ["Pim: waits until 2027-05-30"]
   })
 }
 
