@@ -3,7 +3,10 @@ import server/request_search
 import server/scenarios { TestClient, anonymous }
 import server/two_worlds
 import ./equipment
-import ./helpers { add_household, add_item, add_request, cancel_call, day, invited, lend_to, list_call, seen_loan, shown_outcome, signed_in, swap_call }
+import ./helpers {
+  add_household, add_item, add_request, cancel_call, day, invited, lend_to, list_call, seen_loan,
+  shown_outcome, signed_in, swap_call,
+}
 import ./households
 import ./lending
 import ./loans
@@ -75,7 +78,7 @@ test "a volunteer can't tell who another's household is, or what's been noted ab
 }
 
 // Everyone sees the request's next step. With both items in repair, that's the same either way.
-test "nor which items it rules out" with scenarios {
+test "a volunteer can't tell which items another's household rules out" with scenarios {
   set_time_limit(5m)
   two_worlds.run(play, worlds => {
     (admin, (ann, _), (bo, _)) = (signed_in("admin"), invited("ann"), invited("bo"))
@@ -94,7 +97,7 @@ test "nor which items it rules out" with scenarios {
   })
 }
 
-test "nor why its loan was canceled" with scenarios {
+test "a volunteer can't tell why the loan of another's household was canceled" with scenarios {
   set_time_limit(5m)
   two_worlds.run(play, worlds => {
     (admin, (ann, _), (bo, _)) = (signed_in("admin"), invited("ann"), invited("bo"))

@@ -6,12 +6,9 @@ import server/scenarios { TestClient, becomes_true, move_clock }
 import ./book { Contact, Household, Item, Kind, Label, Swap }
 import ./equipment { ItemDetails }
 import ./helpers { Book, add_item, add_request, book_with, cancel_call, day, loan_call, wheelchair }
-import ./lending { NewLoan }
 import ./loans
 import ./main { play }
-import ./periods
 import ./requests
-import ./waiting
 
 with scenarios
 
@@ -57,7 +54,7 @@ test "a mistyped period lasts until its own loan is canceled" {
   })
 }
 
-test "it's then gone from the loan that corrected it too, unless a continuing need repeated it" {
+test "a canceled loan's day leaves the loan that corrected it, unless a continuing need repeated it" {
   play(() => {
     book = lent_for_900_days()
     is_repeated = each(false, true)
@@ -113,7 +110,7 @@ test "the guarantee falls to the day of a continuing need, whose loan can't be c
   })
 }
 
-test "a need on the very day of lending counts too, but only for its own loan" {
+test "a need on the very day of lending keeps its own loan from being canceled, and no other" {
   play(() => {
     book = book_with(2)
     book.lend("Kham", 1)
@@ -134,7 +131,7 @@ fn diary_shows_need(later: List<Event>, label_now: Label = "WC-1") -> Bool {
   has_first_day_need(entries, lent_on, wheelchair(label_now))
 }
 
-test "for a loan that an earlier release saved, the diary shows such a need" {
+test "for a loan that an earlier release saved, the diary shows a need on the day of lending" {
   (first, renamed, until) = (wheelchair("WC-1"), wheelchair("Blue"), day("2027-05-30"))
   expect not diary_shows_need([])
     and not diary_shows_need([:offered(first), :offer_withdrawn(first)])
@@ -146,7 +143,7 @@ test "for a loan that an earlier release saved, the diary shows such a need" {
   expect not diary_shows_need([:returned(first), lent_again, :still_needed(first, until)])
 }
 
-test "such a need still shows once its item has been relabeled, and then swapped" {
+test "a need on the day of lending still shows once its item has been relabeled, and then swapped" {
   (lent_on, until) = (day("2027-03-01"), day("2027-05-30"))
   var db = State {}
   db.households.insert("kham", Private("malee", Household { contact: Contact { name: "Kham" } }))
@@ -246,7 +243,7 @@ test "nothing more is recorded on a canceled loan, and the loan that it replaced
   })
 }
 
-test "an item that came back and was lent to someone else stays with them" {
+test "canceling a returned loan leaves its item with whoever has been lent it since" {
   play(() => {
     book = book_with(1)
     book.lend("Kham", 1)
@@ -281,7 +278,7 @@ fn handed_to_pim() -> Book {
   book
 }
 
-test "a request comes back with its place, date and note, even if they've asked again" {
+test "canceling brings a request back with its place, date and note, even if they've asked again" {
   play(() => {
     book = handed_to_pim()
     if each(false, true) {
@@ -296,7 +293,7 @@ test "a request comes back with its place, date and note, even if they've asked 
   })
 }
 
-test "it comes back behind those who asked before it, and ahead of those who asked after" {
+test "canceling puts a request back behind those who asked before it, and ahead of the rest" {
   play(() => {
     var book = handed_to_pim()
     book.add_chair()
@@ -312,7 +309,7 @@ test "it comes back behind those who asked before it, and ahead of those who ask
   })
 }
 
-test "it doesn't come back if they've been lent another since" {
+test "canceling doesn't bring a request back if they've been lent another since" {
   play(() => {
     var book = handed_to_pim()
     book.add_chair()
@@ -325,7 +322,7 @@ test "it doesn't come back if they've been lent another since" {
   })
 }
 
-test "but it does if that loan was canceled, is of another kind, or is dated before they asked" {
+test "canceling brings a request back past a loan that's canceled, of another kind or dated earlier" {
   play(() => {
     book = handed_to_pim()
     (kind, on, is_canceled): (Kind, Str, Bool) = each(
@@ -344,7 +341,7 @@ test "but it does if that loan was canceled, is of another kind, or is dated bef
   })
 }
 
-test "it doesn't come back if they've since withdrawn from that line, and a newer place is kept" {
+test "canceling doesn't bring a request back after a withdrawal, and leaves a newer place as it is" {
   play(() => {
     book = handed_to_pim()
     before = book.outcome("Pim")
@@ -359,7 +356,7 @@ test "it doesn't come back if they've since withdrawn from that line, and a newe
   })
 }
 
-test "withdrawing from another line, or before the loan, doesn't keep it from coming back" {
+test "canceling brings a request back after a withdrawal from another line, or before the loan" {
   play(() => {
     book = book_with(1)
     book.malee.send(Server.requests.withdraw(book.ask("Kham")))
@@ -438,7 +435,8 @@ test "the coordinator is shown the guarantee that each canceling leaves" with te
   })
 }
 
-test "and that the household goes back in line, which a blank reason doesn't do" with test_tabs {
+test "the coordinator is shown that canceling puts them back in line, and has to give a reason"
+    with test_tabs {
   play(() => {
     book = handed_to_pim()
     expect book.malee.open_tab("/households/{book.home("Pim")}").count(css(".mistakes")) == 0
@@ -456,7 +454,8 @@ test "and that the household goes back in line, which a blank reason doesn't do"
   })
 }
 
-test "an outcome that changes while the dialog is open stops the first press" with test_tabs {
+test "if canceling's outcome changes while its dialog is open, the first press is stopped"
+    with test_tabs {
   play(() => {
     book = book_with(2)
     book.lend("Kham", 1, on: "2026-01-25")

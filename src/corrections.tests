@@ -3,7 +3,6 @@
 import calls { Seen }
 import test_tabs { css }
 import server/scenarios { wait }
-import ./diary
 import ./helpers { Book, add_item, book_with, cancel_call, day, lent_to_kham, loan_call }
 import ./loans
 import ./main { play }
@@ -141,7 +140,7 @@ test "correcting a loan's date leaves the household's place in line for a second
   })
 }
 
-test "correcting which wheelchair it has leaves its place, and takes the coordinator, who is told"
+test "correcting a waiting household's wheelchair leaves its place, and takes the coordinator"
     with test_tabs {
   play(() => {
     book = returned_while_waiting(chairs: 2)

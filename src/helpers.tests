@@ -76,7 +76,11 @@ pub fn add_item(admin: TestClient, label: Str, kind: Kind = :wheelchair, note: S
 // address and a phone.
 pub fn add_household(volunteer: TestClient, name: Str, house: Int? = none) -> Text {
   contact = match house {
-    some(number) => Contact { name, address: "{number} Moo 4", phone: "081 555 01{number.zero_pad(2)}" }
+    some(number) => Contact {
+      name,
+      address: "{number} Moo 4",
+      phone: "081 555 01{number.zero_pad(2)}",
+    }
     none => Contact { name }
   }
 
@@ -84,7 +88,12 @@ pub fn add_household(volunteer: TestClient, name: Str, house: Int? = none) -> Te
 }
 
 // Returns the request's id.
-pub fn add_request(volunteer: TestClient, household_id: Str, kind: Kind = :wheelchair, note: Str = "") -> Text {
+pub fn add_request(
+  volunteer: TestClient,
+  household_id: Str,
+  kind: Kind = :wheelchair,
+  note: Str = "",
+) -> Text {
   volunteer.send(Server.requests.add(household_id, kind, note))
 }
 

@@ -687,7 +687,8 @@ fn as_happening(fitting: Fitting) -> Happening {
   }
 }
 
-test "they agree on which wheelchairs suit whom" (fittings: [Fitting; 50]) with scenarios {
+test "the server and the model agree on which wheelchairs suit whom" (fittings: [Fitting; 50])
+    with scenarios {
   set_time_limit(5m)
   start: List<Fitting> = [
     :comes_back(0, false), :comes_back(1, false), :comes_back(2, false),
@@ -734,8 +735,9 @@ fn as_happenings(mending: Mending) -> List<Happening> {
   }
 }
 
-test "they agree on swaps, and on what's recorded after them" (mendings: [Mending; 40])
-    with scenarios {
+test "the server and the model agree on swaps, and on what's recorded after them" (
+  mendings: [Mending; 40],
+) with scenarios {
   set_time_limit(5m)
   start: List<Happening> = [
     :stops_waiting(:own_volunteer, 0), :stops_waiting(:own_volunteer, 0),
@@ -770,7 +772,7 @@ fn slip_as_happening(slip: Slip) -> Happening {
   }
 }
 
-test "they agree on the guarantee that's left, however loans are corrected and canceled" (
+test "the server and the model agree on the guarantee that corrections and cancelings leave" (
   slips: [Slip; 40],
 ) with scenarios {
   set_time_limit(5m)
@@ -783,7 +785,8 @@ test "they agree on the guarantee that's left, however loans are corrected and c
 }
 
 // Generated months seldom have two returns of one item on the same day.
-test "they agree on a day of corrections, returns and second thoughts" with scenarios {
+test "the server and the model agree on a day of corrections, returns and second thoughts"
+    with scenarios {
   play_out([
     :needs_one(:own_volunteer, 0, 0),
     :date_is_corrected(0, 3),
@@ -796,7 +799,8 @@ test "they agree on a day of corrections, returns and second thoughts" with scen
   ])
 }
 
-test "they agree on who is still waiting after a loan of any item, from any day" with scenarios {
+test "the server and the model agree on who still waits after a loan of any item, from any day"
+    with scenarios {
   play_out([
     :needs_one(:own_volunteer, 0, 0),
     :answers(:own_volunteer, 0, :gives_back),
@@ -807,7 +811,7 @@ test "they agree on who is still waiting after a loan of any item, from any day"
 
 // Generated months seldom cancel a loan that met a request, so this does it after each thing that
 // could have happened since.
-test "they agree on which requests come back" with scenarios {
+test "the server and the model agree on which requests come back" with scenarios {
   since: List<Happening> = each(
     [],
     [:days_pass(1), :needs_one(:own_volunteer, 3, 0)],

@@ -43,7 +43,7 @@ test "canceling a loan brings back its request's list, joined with a later reque
 // This is for the first of Pim's loans that's out.
 fn return_as_unsuited(book: Book) { book.malee.send(unsuited_call(book.seen("Pim"))) }
 
-test "the request comes back and rules the item out, the guarantee stays, and it can't be undone" {
+test "an item that didn't suit is ruled out by the request that comes back, and the return is final" {
   play(() => {
     book = handed_over()
     version = book.seen("Pim").value
@@ -61,7 +61,7 @@ test "the request comes back and rules the item out, the guarantee stays, and it
   })
 }
 
-test "a household that has asked again keeps the first place, and rules out all three" {
+test "if an item didn't suit a household that asked again, it has the first place and both lists" {
   play(() => {
     book = handed_over()
     _ = book.ask("Pim", [3], "again")
@@ -73,7 +73,7 @@ test "a household that has asked again keeps the first place, and rules out all 
 
 type Obstacle = eight_days | withdrew | lent_another | met_no_request
 
-test "otherwise only an ordinary return is possible" {
+test "only an ordinary return is possible after 7 days, or if no request would come back" {
   play(() => {
     obstacle: Obstacle = each(:eight_days, :withdrew, :lent_another, :met_no_request)
     var book = handed_over(days_ago: if obstacle is :eight_days { 8 } else { 7 })
@@ -94,7 +94,7 @@ test "otherwise only an ordinary return is possible" {
   })
 }
 
-test "another volunteer can't say it or ask about it, and the item may need repair too" {
+test "another volunteer can't say or ask whether an item didn't suit, and it may need repair too" {
   play(() => {
     (book, (somchai, _)) = (handed_over(), invited("Somchai"))
     seen = book.seen("Pim")
@@ -117,7 +117,7 @@ test "a request comes back each time that an item doesn't suit" {
   })
 }
 
-test "canceling the loan afterwards leaves the request as it now is" {
+test "canceling a loan that didn't suit leaves the request as it now is" {
   play(() => {
     book = handed_over()
     return_as_unsuited(book)
@@ -132,7 +132,7 @@ test "canceling the loan afterwards leaves the request as it now is" {
 
 const unsuited_box = "It didn't suit, and they still need one"
 
-test "the page says first that such a return can't be undone, and the diary tells of it"
+test "the page says first that a return as not suiting can't be undone, and the diary tells of it"
     with test_tabs {
   play(() => {
     book = handed_over()
@@ -156,7 +156,7 @@ test "the page says first that such a return can't be undone, and the diary tell
   })
 }
 
-test "it isn't offered after 7 days" with test_tabs {
+test "the page doesn't offer a return as not suiting after 7 days" with test_tabs {
   play(() => {
     book = handed_over(days_ago: 8)
     tab = book.malee.open_tab("/households/{book.home("Pim")}")
@@ -165,7 +165,7 @@ test "it isn't offered after 7 days" with test_tabs {
   })
 }
 
-test "if it stops being possible once it's ticked, nothing is saved until it's unticked"
+test "if not suiting stops being possible once it's ticked, nothing is saved until it's unticked"
     with test_tabs {
   play(() => {
     book = handed_over()

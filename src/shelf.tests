@@ -14,7 +14,7 @@ test "a request that nothing on the shelf suits is passed over" {
   expect met(["ab", "", ""], 2) == [false, true, true]
 }
 
-test "those ahead move along to make room, however many have to" {
+test "those ahead move to other items on the shelf to make room, however many have to" {
   expect met(["cd", "ad", "ab", "bcd"], 4) == [true, true, true, true]
 }
 
@@ -30,7 +30,7 @@ fn can_each_have_one(line: [List<Text>], shelf: [Text]) -> Bool {
   })
 }
 
-test "it agrees with trying every arrangement" (drawn: [[Bool; 4]; 6]) {
+test "sharing out the shelf agrees with trying every arrangement" (drawn: [[Bool; 4]; 6]) {
   line = drawn.map(ticks => items.filter(item => ticks[items.find(item) else never]))
   var served = List<List<Text>>()
   for i, is_met in meets(line, items) {

@@ -76,7 +76,7 @@ test "no item is given a label that reads like another's" {
     == "no item is given a label that reads like another's"
 }
 
-test "one that already has such a label can be lent, set aside and given a new one" {
+test "an item whose label already reads like another's can be lent, set aside and given a new one" {
   var before = sample_state()
   twin = Item { kind: :wheelchair, label: "WC-1\u{200B}", note: "" }
   before.items.put("other", twin)
@@ -206,14 +206,14 @@ test "a new loan keeps the guarantee of one that came back, and gets no more tha
     == (until == 150)
 }
 
-test "so does a second item, while the first is still out" {
+test "a second loan keeps the guarantee of one that's still out, and gets no more than that" {
   var before = sample_state(), until = each(90, 149, 150, 151)
   change_loan(edit before, loan => { loan.guaranteed_until = day(150) })
   expect is_allowed("ann", before, db => db.loans.put("new", keeping("other", until)))
     == (until == 150)
 }
 
-test "it never takes that day as its own, or forgets it" {
+test "a loan never takes another's day as its own, or forgets it" {
   var before = after_a_return()
   expect broken_rule("ann", before, db => db.loans.put("new", loan_of("other", until: 150)))
     == "a loan is saved with its own day, which only a continuing need moves"
@@ -638,7 +638,7 @@ test "canceling a loan brings back the request that it met, and no other" {
     == "a request joins the end of the line"
 }
 
-test "it stays away if the household has since withdrawn, or been lent another" {
+test "canceling brings no request back if the household has since withdrawn, or been lent another" {
   var before = after_a_hand_over()
   if each(true, false) {
     entry = Entry {
@@ -725,7 +725,7 @@ test "an item only comes back as not suiting within 7 days, in the diary, and fo
   })) == unsuited_rule
 }
 
-test "it's then ruled out by the request that it met, and nobody else moves" {
+test "an item that didn't suit is ruled out by the request that it met, and nobody else moves" {
   var before = handed_over_on(93)
   expect broken_rule("ann", before, db => return_as_unsuited(edit db, ruled_out: []))
     == restoring_rule

@@ -6,11 +6,9 @@ import ./book { Condition, Thing }
 import ./equipment { ItemDetails }
 import ./helpers { Book, add_item, book_with, invited, list_call, wheelchair }
 import ./lending { NewLoan }
-import ./loans
 import ./main { play }
 import ./requests
 import ./waiting { ShownRequest }
-import ./diary
 
 with scenarios
 
@@ -37,7 +35,7 @@ test "a change to a list keeps the request's place, date and note, and goes in t
   })
 }
 
-test "a change from a screen that's out of date is refused" {
+test "a change to a list from a screen that's out of date is refused" {
   play(() => {
     book = book_with(3)
     pim = book.ask("Pim")
@@ -52,7 +50,7 @@ test "a change from a screen that's out of date is refused" {
   })
 }
 
-test "only items of that kind that aren't retired are chosen, and a retired one stays on its lists" {
+test "a request only rules out items of its kind that aren't retired, and a retired one stays on" {
   play(() => {
     book = book_with(3)
     pim = book.ask("Pim", [1])
@@ -188,7 +186,7 @@ test "a volunteer lends only what leaves an item for each of the others that the
   })
 }
 
-test "the coordinator can lend one of the others, out of turn" {
+test "the coordinator can lend an item that's kept for another request, out of turn" {
   play(() => {
     book = tight_shelf()
     _ = book.lend_out_of_turn("Pim", 1)
@@ -264,7 +262,8 @@ test "a volunteer rules items out when adding a request, seeing labels and notes
   })
 }
 
-test "and changes the list while it waits, which leaves a retired item on it" with test_tabs {
+test "a volunteer changes a waiting request's list, which leaves a retired item on it"
+    with test_tabs {
   play(() => {
     (book, (somchai, _)) = (book_with(3), invited("Somchai"))
     _ = book.ask("Pim", [1, 3])

@@ -2,12 +2,12 @@
 import test_tabs { BrowserTab, css }
 import server/scenarios { TestClient, becomes_true, move_clock }
 import ./book { Thing }
-import ./diary
 import ./equipment { ItemDetails }
-import ./helpers { Book, add_item, book_with, day, invited, lent_to_kham, swap_call, unsuited_call, wheelchair }
+import ./helpers {
+  Book, add_item, book_with, day, invited, lent_to_kham, swap_call, unsuited_call, wheelchair,
+}
 import ./loans
 import ./main { play }
-import ./periods
 
 with scenarios
 
@@ -21,7 +21,7 @@ fn in_repair(book: Book) -> List<Text> {
   items.filter(item => item.condition is :in_repair).map(item => Text(item.label))
 }
 
-test "the oldest loan is still the oldest, and the broken item is in repair until it's mended" {
+test "after a swap the oldest loan is still the oldest, and the broken item is in repair" {
   play(() => {
     book = lent_to_kham(3)
     book.lend("Boonmee", 2, on: "2026-06-02")
@@ -38,7 +38,7 @@ test "the oldest loan is still the oldest, and the broken item is in repair unti
   })
 }
 
-test "the loan keeps its date and its guarantee, whatever the period is now" {
+test "a swapped loan keeps its date and its guarantee, whatever the period is now" {
   play(() => {
     book = book_with(3)
     book.lend("Kham", 1, on: "2027-02-01")
@@ -53,7 +53,7 @@ test "the loan keeps its date and its guarantee, whatever the period is now" {
   })
 }
 
-test "of two loans from one day it's still the first, and is asked about by its new item" {
+test "a swapped loan is still the first of two from one day, and is asked about by its new item" {
   play(() => {
     book = book_with(3)
     book.lend("Kham", 1, on: "2026-06-02")
@@ -117,7 +117,7 @@ test "an item that has come back isn't swapped" {
   })
 }
 
-test "a household isn't asked within its guarantee for the new item, until it offers that one" {
+test "after a swap, a household isn't asked within its guarantee until it offers the new item" {
   play(() => {
     book = book_with(2)
     book.lend("Kham", 1, on: "2027-02-01")
@@ -183,7 +183,7 @@ fn swapped_for_pim(days_ago: Int = 7, ruled_out: List<Int> = []) -> Book {
   book
 }
 
-test "if the new item doesn't suit, the request comes back and rules out just that one" {
+test "if a swap's new item doesn't suit, the request comes back and rules out just that one" {
   play(() => {
     book = swapped_for_pim(ruled_out: each([], [2]))
     book.malee.send(unsuited_call(book.seen("Pim")))
@@ -193,7 +193,7 @@ test "if the new item doesn't suit, the request comes back and rules out just th
   })
 }
 
-test "the 7 days for that still count from the loan's date" {
+test "after a swap, the 7 days for not suiting still count from the loan's date" {
   play(() => {
     book = swapped_for_pim(days_ago: 8)
     expect book.malee.send(unsuited_call(book.seen("Pim"))) fails e
@@ -203,7 +203,7 @@ test "the 7 days for that still count from the loan's date" {
   })
 }
 
-test "canceling puts the new item on the shelf, and leaves the broken one in repair" {
+test "canceling a swapped loan puts the new item on the shelf, and leaves the broken one in repair" {
   play(() => {
     book = swapped_for_pim()
     book.cancel("Pim")
@@ -231,7 +231,7 @@ test "a continuing need outlasts a swap, which can't be undone as a return can" 
   })
 }
 
-test "the new item's return can be undone, though a newer loan had that item before the swap" {
+test "a swapped loan's return can be undone, though a newer loan had that item before the swap" {
   play(() => {
     book = lent_to_kham(2)
     book.lend("Kham", 2)
@@ -267,7 +267,8 @@ fn open_swap(book: Book, user: TestClient) -> BrowserTab {
 
 const for_good = "A swap can't be undone."
 
-test "a volunteer chooses by label and note, after a warning that it's for good" with test_tabs {
+test "a volunteer chooses a swap by label and note, after a warning that it's for good"
+    with test_tabs {
   play(() => {
     book = lent_to_kham(2)
     _ = add_item(book.admin, "WK-1", :walker)
@@ -294,7 +295,7 @@ test "a volunteer chooses by label and note, after a warning that it's for good"
   })
 }
 
-test "the page says when there's nothing to swap it for" with test_tabs {
+test "the swap's dialog says when there's nothing on the shelf" with test_tabs {
   play(() => {
     (book, _) = with_nothing_to_swap_for()
     tab = open_swap(book, book.admin)
@@ -303,7 +304,7 @@ test "the page says when there's nothing to swap it for" with test_tabs {
   })
 }
 
-test "it's in Thai too" with test_tabs {
+test "a swap can be made in Thai" with test_tabs {
   play(() => {
     book = lent_to_kham(2)
     tab = book.malee.open_tab("/households/{book.home("Kham")}")
@@ -317,7 +318,8 @@ test "it's in Thai too" with test_tabs {
   })
 }
 
-test "it says first that a spare mark will go, and a visit doesn't offer a swap" with test_tabs {
+test "the swap's dialog says first that a spare mark will go, and a visit doesn't offer a swap"
+    with test_tabs {
   play(() => {
     book = lent_to_kham(2)
     book.offer("Kham")
@@ -329,7 +331,8 @@ test "it says first that a spare mark will go, and a visit doesn't offer a swap"
   })
 }
 
-test "it says which item is kept for the line, which only a coordinator can take" with test_tabs {
+test "the swap's dialog says which item is kept for the line, which only a coordinator can take"
+    with test_tabs {
   play(() => {
     book = lent_to_kham(3)
     _ = book.ask("Pim", [3])
@@ -350,8 +353,7 @@ test "it says which item is kept for the line, which only a coordinator can take
   })
 }
 
-test "it warns of an item that they ruled out, on a request that was met or is waiting"
-    with test_tabs {
+test "the swap's dialog warns of an item that a met or a waiting request ruled out" with test_tabs {
   play(() => {
     (book, is_waiting) = (book_with(3), each(false, true))
     if is_waiting { book.lend("Kham", 1) }
@@ -382,7 +384,8 @@ test "a swap is stopped if someone else has made one while the dialog was open" 
   })
 }
 
-test "if the chosen item leaves the shelf, no other takes its place unseen" with test_tabs {
+test "if the item that's chosen for a swap leaves the shelf, no other takes its place unseen"
+    with test_tabs {
   play(() => {
     book = lent_to_kham(3)
     tab = open_swap(book, book.malee)

@@ -1,13 +1,9 @@
 // Whole days in the life of a village, through the page. `village` is also for screenshots.
 import test_tabs { css }
 import server/scenarios { TestClient, becomes_true }
-import ./book { Contact, Kind }
-import ./equipment { ItemDetails }
 import ./helpers { add_household, add_item, add_request, invited, lend_to, seen_loan, signed_in }
 import ./loans
 import ./main { play }
-import ./households
-import ./requests
 
 with scenarios, test_tabs
 

@@ -46,7 +46,7 @@ fn take_back_offer(book: Book) {
   wait(5s)
 }
 
-test "if the offer is taken back, a return is stopped once, and then recorded with its note" {
+test "if an offer is taken back during a visit, the return is stopped once, and keeps its note" {
   play(() => {
     book = offered_by_kham()
     tab = start_answer(book, "It came back")
@@ -61,7 +61,7 @@ test "if the offer is taken back, a return is stopped once, and then recorded wi
   })
 }
 
-test "a continuing need is then refused, since the loan is still guaranteed" {
+test "if an offer is taken back during a visit, a need is refused, since it's still guaranteed" {
   play(() => {
     book = offered_by_kham()
     tab = start_answer(book, "Still needed")
@@ -73,7 +73,7 @@ test "a continuing need is then refused, since the loan is still guaranteed" {
   })
 }
 
-test "if the item is swapped, the dialog names the new one, and its return is recorded" {
+test "if the item is swapped during a visit, the dialog names the new one, whose return is recorded" {
   play(() => {
     book = book_with(2)
     book.lend("Kham", 1, on: "2026-01-25")
@@ -132,7 +132,7 @@ fn entry_count(book: Book) -> Int {
   book.admin.send(Server.diary.entries(book.home("Kham"))).size
 }
 
-test "she's stopped once and shown the loan as it is, and then her answer is recorded or explained" {
+test "any change during a visit stops its answer once, which is then recorded or explained" {
   set_time_limit(5m)
   play(() => {
     (change, is_spare, is_return) = (Change.all[each(0..7)], each(false, true), each(false, true))
@@ -189,7 +189,7 @@ test "she's stopped once and shown the loan as it is, and then her answer is rec
 }
 
 // The card moves to the end of the list, which a real browser might close its dialog for.
-test "her dialog stays open with its note when another visit takes the first place" {
+test "a visit's dialog stays open with its note when another visit takes the first place" {
   play(() => {
     book = book_with(2)
     book.lend("Kham", 1, on: "2027-02-01")
