@@ -121,10 +121,13 @@ test "no request breaks a rule or makes the server panic" with scenarios {
   request_search.run(play, each(1, 2), name => set_up_users(name))
 }
 
-// This is called for each of two volunteers, on one server. The line is the whole village's, and
-// the access test may put the first volunteer's households in it before the second is set up. The
-// `spares` are for those, so that the second can still lend.
+// ## The set-up
+// It runs for each of two volunteers, on one server. The tests copy the calls that it makes, and
+// have other people try them. They know a leak by a volunteer's name, so that goes in all that's
+// private.
+
 fn set_up_users(name: Str, spares: Int = 0) -> Customer {
+  // The people come first, since a call is tried by those who exist when the set-up makes it.
   ((user, user_id), (signed_out, _), admin) =
     (invited(name), invited("old-{name}"), signed_in("admin"))
   expect signed_out.post("/_calls/sign_out", "").status() == 204
@@ -132,10 +135,18 @@ fn set_up_users(name: Str, spares: Int = 0) -> Customer {
   _ = user.send(Server.households.add(Contact { name: "Uncle {name}" }, user_id))
   _ = admin.send(Server.people.rename(user_id, calls.Edit.of(name, "{name} S.")))
 
-  // The test has these people try to add equipment first, so none is added until they all exist.
-  for i in 0..spares { _ = add_item(admin, "SPARE-{name.size}-{i}") }
-  keep_the_book(user, admin, name)
-  add_spare_equipment(admin, name)
+  // The line is the whole village's, and the access test may put the first volunteer's households
+  // in it before the second is set up. The spares are for those, so that the second can still lend.
+  for i in 0..spares { _ = add_item(admin, label_for(name, "SPARE{i}")) }
+
+  // These depend on each other only by `borrower`. But the access test finds its calls by trial, so
+  // after adding or moving one, see that `stet test` lists no more routes as not tested.
+  borrower = lend_and_offer(user, admin, name)
+  ask_and_rule_out(user, admin, name, borrower)
+  hand_over_and_return(user, admin, name)
+  lend_and_cancel(user, admin, name)
+  swap_broken_item(user, admin, name, borrower)
+  set_each_condition(admin, name)
   Customer {
     people: [user],
     staff: [copy admin],
@@ -149,19 +160,34 @@ fn set_up_users(name: Str, spares: Int = 0) -> Customer {
   }
 }
 
-// The test copies these requests, and has the other volunteer try them.
-fn keep_the_book(user: TestClient, admin: TestClient, name: Str) {
+// No two items may share a label, so each volunteer's set-up needs its own. They have a number in
+// place of the name, since everyone sees the labels, and a name there would look like a leak.
+fn label_for(name: Str, stem: Str) -> Text {
+  number = access_test.names.find(name) else panic("that isn't one of the two volunteers")
+  "{stem}-{number}"
+}
+
+// Returns the household, whose loan is still out.
+fn lend_and_offer(user: TestClient, admin: TestClient, name: Str) -> Text {
   borrower = add_household(user, "Grandmother {name}")
-  lend_to(user, borrower, add_item(admin, "WC-{name.size}"), on: "2026-01-01")
+  lend_to(user, borrower, add_item(admin, label_for(name, "WC")), on: "2026-01-01")
   user.send(Server.loans.record_offer(seen_loan(user, borrower)))
   user.send(Server.loans.withdraw_offer(seen_loan(user, borrower)))
-  narrow = ["A", "B"].map(it => add_item(admin, "WK-{name.size}{it}", :walker))
+  borrower
+}
+
+fn ask_and_rule_out(user: TestClient, admin: TestClient, name: Str, borrower: Str) {
+  narrow = ["WKA", "WKB"].map(stem => add_item(admin, label_for(name, stem), :walker))
   request = user.send(Server.requests.add(borrower, :walker, "{name} has had a fall", narrow))
   _ = user.send(list_call(request, narrow, narrow[..1]))
 
-  // A copy of that request is refused for any other kind, since it rules out walkers.
+  // A copy of that request is refused for any other kind, since it rules out walkers. This one
+  // gives the tests a request to copy that rules nothing out.
   _ = add_request(user, borrower, :bed)
+}
 
+// This ends with a second return, so that there's one for the tests to list and to undo.
+fn hand_over_and_return(user: TestClient, admin: TestClient, name: Str) {
   neighbor = add_household(user, "Neighbor {name}")
   contact = Contact { name: "Neighbor {name}" }
   _ = user.send(Server.households.update(neighbor, calls.Edit.of(contact, Contact {
@@ -171,7 +197,7 @@ fn keep_the_book(user: TestClient, admin: TestClient, name: Str) {
 
   _ = user.send(Server.lending.lend(lending.NewLoan {
     household_id: neighbor,
-    item_id: add_item(admin, "OLD-{name.size}"),
+    item_id: add_item(admin, label_for(name, "OLD")),
     lent_on: day("2027-03-01"),
     request_id: add_request(user, neighbor),
   }))
@@ -180,19 +206,22 @@ fn keep_the_book(user: TestClient, admin: TestClient, name: Str) {
   returned = user.send(Server.loans.returned_today(neighbor))[0].version
   user.send(Server.loans.undo_return(calls.Seen.of(returned)))
   user.send(Server.loans.record_return(seen_loan(user, neighbor)))
+}
 
+fn lend_and_cancel(user: TestClient, admin: TestClient, name: Str) {
   stranger = add_household(user, "Stranger {name}")
-  lend_to(user, stranger, add_item(admin, "WRONG-{name.size}"))
+  lend_to(user, stranger, add_item(admin, label_for(name, "WRONG")))
   admin.send(cancel_call(shown_outcome(admin, stranger), "{name} went to the wrong house"))
+}
 
-  // With this any earlier, the test finds no return to look at.
-  sound = add_item(admin, "NEW-{name.size}")
+fn swap_broken_item(user: TestClient, admin: TestClient, name: Str, borrower: Str) {
+  sound = add_item(admin, label_for(name, "NEW"))
   user.send(swap_call(seen_loan(user, borrower), sound, "{name} took the broken one"))
 }
 
-fn add_spare_equipment(admin: TestClient, name: Str) {
-  bed = add_item(admin, "BED-{name.size}", :bed)
-  var details = equipment.ItemDetails { label: "BED-{name.size}", note: "" }
+fn set_each_condition(admin: TestClient, name: Str) {
+  var details = equipment.ItemDetails { label: label_for(name, "BED"), note: "" }
+  bed = add_item(admin, details.label, :bed)
   for condition in [book.Condition.in_repair, :retired, :usable] {
     change = calls.Edit.of(details, equipment.ItemDetails { ..details, condition })
     details = admin.send(Server.equipment.update(bed, change))

@@ -54,7 +54,7 @@ test "a mistyped period lasts until its own loan is canceled" {
   })
 }
 
-test "a canceled loan's day leaves the loan that corrected it, unless a continuing need repeated it" {
+test "a canceled loan's day leaves the loan that corrected it, unless a need repeated it" {
   play(() => {
     book = lent_for_900_days()
     is_repeated = each(false, true)
@@ -322,7 +322,7 @@ test "canceling doesn't bring a request back if they've been lent another since"
   })
 }
 
-test "canceling brings a request back past a loan that's canceled, of another kind or dated earlier" {
+test "canceling brings a request back past a loan that's canceled, of another kind or earlier" {
   play(() => {
     book = handed_to_pim()
     (kind, on, is_canceled): (Kind, Str, Bool) = each(
@@ -341,7 +341,7 @@ test "canceling brings a request back past a loan that's canceled, of another ki
   })
 }
 
-test "canceling doesn't bring a request back after a withdrawal, and leaves a newer place as it is" {
+test "canceling doesn't bring a request back after a withdrawal, and leaves a newer place alone" {
   play(() => {
     book = handed_to_pim()
     before = book.outcome("Pim")

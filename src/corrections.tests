@@ -171,7 +171,7 @@ test "a request is met by any item from the day that they asked, and by none fro
   })
 }
 
-test "an item that they gave back before asking only meets the request from the day that they asked" {
+test "an item that they gave back before asking only meets the request from the day of asking" {
   play(() => {
     book = returned_after_a_need()
     wait(24h)

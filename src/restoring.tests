@@ -43,7 +43,7 @@ test "canceling a loan brings back its request's list, joined with a later reque
 // This is for the first of Pim's loans that's out.
 fn return_as_unsuited(book: Book) { book.malee.send(unsuited_call(book.seen("Pim"))) }
 
-test "an item that didn't suit is ruled out by the request that comes back, and the return is final" {
+test "an item that didn't suit is ruled out by the request that comes back, with no undoing" {
   play(() => {
     book = handed_over()
     version = book.seen("Pim").value

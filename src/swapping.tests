@@ -203,7 +203,7 @@ test "after a swap, the 7 days for not suiting still count from the loan's date"
   })
 }
 
-test "canceling a swapped loan puts the new item on the shelf, and leaves the broken one in repair" {
+test "canceling a swapped loan puts the new item on the shelf, and not the broken one" {
   play(() => {
     book = swapped_for_pim()
     book.cancel("Pim")

@@ -73,7 +73,7 @@ test "if an offer is taken back during a visit, a need is refused, since it's st
   })
 }
 
-test "if the item is swapped during a visit, the dialog names the new one, whose return is recorded" {
+test "after a swap during a visit, the dialog names the new one and records its return" {
   play(() => {
     book = book_with(2)
     book.lend("Kham", 1, on: "2026-01-25")
