@@ -5,7 +5,9 @@ import server/private_rows { Private }
 import server/scenarios { TestClient, becomes_true, move_clock }
 import ./book { Contact, Household, Item, Kind, Label, Swap }
 import ./equipment { ItemDetails }
-import ./helpers { Book, add_item, add_request, book_with, cancel_call, day, loan_call, wheelchair }
+import ./helpers {
+  Book, add_item, add_request, book_with, cancel_call, day, lent_to_kham, loan_call, wheelchair,
+}
 import ./loans
 import ./main { play }
 import ./requests
@@ -404,6 +406,59 @@ test "canceling a loan that was corrected takes its guarantee away, as the coord
       == ["Lent on Aug 14, 2025, guaranteed until Nov 12, 2025, and still out."]
     expect book.steps() == ["Pim: WC-1"]
     expect book.malee.send(need) == day("2027-05-30")
+  })
+}
+
+test "the line and the cards go by the household's guarantee, and the cancel list by each loan's"
+    with test_tabs {
+  play(() => {
+    book = lent_to_kham(2)
+    book.lend("Kham", 2)
+    _ = (book.ask("Pim"), book.ask("Noi"), book.ask("Dao"))
+    expect book.steps()
+      == ["Pim: waits until 2027-05-30", "Noi: waits until 2027-05-30", "Dao: waits"]
+    expect book.malee.open_tab("/waiting").texts(css(".step"))[2]
+      == "There's nobody to ask just now."
+
+    tab = open_mistakes(book, "Kham")
+    expect tab.count(css(".guarantee span", text: "Guaranteed until May 30, 2027")) == 2
+    expect tab.texts(css(".mistakes li > div")) == [
+      "Wheelchair WC-2 Lent on Mar 1, 2027, guaranteed until May 30, 2027, and still out.",
+      "Wheelchair WC-1 Lent on Jan 25, 2026, guaranteed until Apr 25, 2026, and still out.",
+    ]
+
+    tab.click(css(".mistakes li:first-child button"))
+    confirm(tab)
+    expect book.steps() == ["Pim: shelf", "Noi: WC-1", "Dao: waits"]
+  })
+}
+
+test "a correction that came back loses a canceled loan's day, everywhere but in the diary"
+    with test_tabs {
+  play(() => {
+    book = book_with(1)
+    for on in ["2027-03-01", "2025-08-14"] {
+      book.lend("Kham", 1, on)
+      book.give_back("Kham", 1)
+    }
+
+    tab = open_mistakes(book, "Kham")
+    expect tab.texts(css(".mistakes small")) == [
+      "Lent on Aug 14, 2025, guaranteed until May 30, 2027, and back on Mar 1, 2027.",
+      "Lent on Mar 1, 2027, guaranteed until May 30, 2027, and back on Mar 1, 2027.",
+    ]
+
+    expect tab.count(css(".undo")) == 1
+    tab.click(css(".mistakes li:last-child button"))
+    confirm(tab)
+    expect tab.count(css(".mistakes")) == 0
+
+    tab.click("That was a mistake")
+    expect tab.texts(css(".guarantee span"))
+      == ["Guarantee ended on Nov 12, 2025", "Lent on Aug 14, 2025"]
+    expect tab.is_visible(
+      "Wheelchair WC-1 was lent on Aug 14, 2025, and guaranteed until May 30, 2027."
+    )
   })
 }
 

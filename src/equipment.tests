@@ -1,6 +1,6 @@
 import test_tabs { css }
 import server/scenarios { TestClient, anonymous }
-import ./helpers { add_household, add_item, add_request, invited, lend_to, signed_in }
+import ./helpers { add_household, add_item, add_request, invited, lend_to, relabel, signed_in }
 import ./main { play }
 
 with scenarios
@@ -88,11 +88,6 @@ test "an item that's lent can be relabeled but not retired, and only by the coor
 // ## Labels that only differ in characters that don't show
 
 const label_is_taken = "Another item already has that label."
-
-fn relabel(admin: TestClient, id: Str, label: Label) {
-  was = admin.send(Server.equipment.list()).first_where(item => item.id == id)?.details else never
-  _ = admin.send(Server.equipment.update(id, Edit.of(was, ItemDetails { ..was, label })))
-}
 
 test "a label isn't made different by a zero-width space or a soft hyphen, but is by a Thai mark" {
   play(() => {

@@ -72,6 +72,11 @@ pub fn add_item(admin: TestClient, label: Str, kind: Kind = :wheelchair, note: S
   admin.send(Server.equipment.add(kind, ItemDetails { label, note }))
 }
 
+pub fn relabel(admin: TestClient, id: Str, label: Label) {
+  was = admin.send(Server.equipment.list()).first_where(item => item.id == id)?.details else never
+  _ = admin.send(Server.equipment.update(id, Edit.of(was, ItemDetails { ..was, label })))
+}
+
 // Adds a household that this volunteer looks after, and returns its id. A house number gives it an
 // address and a phone.
 pub fn add_household(volunteer: TestClient, name: Str, house: Int? = none) -> Text {

@@ -1,6 +1,6 @@
 import test_tabs { css }
-import server/scenarios { TestClient }
-import ./helpers { add_household, add_item, day, invited, lend_to, loan_call, signed_in }
+import server/scenarios { becomes_true }
+import ./helpers { add_household, add_item, book_with, day, invited, lend_to, loan_call, signed_in }
 import ./main { play }
 import ./periods
 import ./loans
@@ -38,6 +38,25 @@ test "a day that hasn't come, a Buddhist year and a year of two digits are refus
     on = each("2027-03-02", "2570-03-01", "9999-12-31", "0027-03-01")
     expect lend_to(admin, add_household(admin, "Som"), add_item(admin, "WC-1"), on) fails e
       and e.message.contains("such as 2027")
+  })
+}
+
+test "a loan can be dated back to 1980, and a period can be up to 3,650 days" with test_tabs {
+  play(() => {
+    book = book_with(2)
+    expect book.lend("Kham", 1, on: "1979-12-31") fails e and e.message.contains("too long ago")
+    book.lend("Kham", 1, on: "1980-01-01")
+    expect book.held_by("Kham") == ["WC-1 1980-01-01 1980-03-31"]
+
+    tab = book.admin.open_tab("/equipment")
+    tab.click("Change the period for wheelchairs")
+    tab.type("Guaranteed period, in days", "3651")
+    tab.click("Save")
+    expect tab.is_visible("Enter a number of days from 1 to 3,650.")
+    tab.type("Guaranteed period, in days", "3650")
+    tab.click("Save")
+    book.lend("Boonmee", 2)
+    expect book.held_by("Boonmee") == ["WC-2 2027-03-01 2037-02-26"]
   })
 }
 
@@ -87,5 +106,20 @@ test "with nothing on the shelf, there's nothing to lend" with test_tabs {
     tab.click("Lend an item")
     expect tab.has_text(css("dialog"), "There's nothing on the shelf")
       and not tab.is_visible("Record the loan")
+  })
+}
+
+test "a dialog that found the shelf empty offers an item that comes back while it's open"
+    with test_tabs {
+  play(() => {
+    book = book_with(1)
+    book.lend("Kham", 1)
+    tab = book.malee.open_tab("/households/{book.home("Pim")}")
+    tab.click("Lend an item")
+    expect tab.has_text(css("dialog"), "There's nothing on the shelf")
+
+    book.admin.send(Server.loans.record_return(book.seen("Kham")))
+    expect becomes_true(15s, () => tab.texts(css("option")) == ["Wheelchair WC-1"])
+    expect tab.is_visible("They won't be asked for it until after May 30, 2027.")
   })
 }

@@ -1,6 +1,6 @@
 import test_tabs { css }
-import server/scenarios { TestClient }
-import ./helpers { add_household, add_item, day, invited, lend_to, seen_loan, signed_in }
+import server/scenarios { becomes_true }
+import ./helpers { add_household, add_item, book_with, day, invited, lend_to, seen_loan, signed_in }
 import ./main { play }
 import ./periods
 
@@ -153,5 +153,24 @@ test "a return isn't undone by another volunteer, on a later day, or once the it
 
     expect admin.send(Server.loans.returned_today(som)).is_empty()
     expect admin.send(undoing) fails e and e.message.contains("only be undone on the same day")
+  })
+}
+
+test "a return that needed repair can be undone once the item is fit to lend, on the same day"
+    with test_tabs {
+  play(() => {
+    book = book_with(1)
+    book.lend("Kham", 1, on: "2027-02-01")
+    tab = book.malee.open_tab("/households/{book.home("Kham")}")
+    tab.click("It came back")
+    tab.click("It needs repair before it's lent again")
+    tab.click("Record the return")
+    expect tab.is_visible("They have nothing on loan.") and not tab.is_visible("That was a mistake")
+
+    book.set_condition(1, :usable)
+    expect becomes_true(15s, () => tab.is_visible("That was a mistake"))
+    tab.click("That was a mistake")
+    expect tab.texts(css(".guarantee span"))
+      == ["Guaranteed until May 2, 2027", "62 days left", "Lent on Feb 1, 2027"]
   })
 }

@@ -2,7 +2,7 @@
 import test_tabs { BrowserTab, css }
 import server/scenarios { becomes_true, wait }
 import ./diary
-import ./helpers { book_with }
+import ./helpers { book_with, lent_to_kham }
 import ./main { play }
 
 with scenarios, test_tabs
@@ -41,6 +41,19 @@ test "a dialog that needs the shelf says that it's waiting, closes, and fills in
     )
     expect not tab.has_text(css("dialog"), "Waiting")
     expect book.malee.send(Server.diary.entries(home)).size == 1
+  })
+}
+
+test "with no signal, the swap's dialog says in Thai that it's waiting, and can be closed" {
+  play(() => {
+    book = lent_to_kham(2)
+    tab = book.malee.open_tab("/households/{book.home("Kham")}")
+    tab.click("ไทย")
+    tab.set_network(:offline)
+    tab.click("เปลี่ยนชิ้นใหม่")
+    expect tab.texts(css("dialog p")) == ["กำลังรอรายการอุปกรณ์ที่ว่าง รายการจะแสดงขึ้นเองเมื่อมีสัญญาณ"]
+    tab.click(css("dialog button", text: "ปิด"))
+    expect tab.count(css("dialog")) == 0
   })
 }
 

@@ -4,7 +4,7 @@ import test_tabs { css }
 import server/scenarios { TestClient, move_clock }
 import ./book { Condition, Thing }
 import ./equipment { ItemDetails }
-import ./helpers { Book, add_item, book_with, invited, list_call, wheelchair }
+import ./helpers { Book, add_item, book_with, invited, list_call, relabel, wheelchair }
 import ./lending { NewLoan }
 import ./main { play }
 import ./requests
@@ -282,6 +282,19 @@ test "a volunteer changes a waiting request's list, which leaves a retired item 
     expect other.texts(css(".request p"))
       == ["Waiting since today", "There's one on the shelf for them."]
     expect not other.is_visible("Rule items out")
+  })
+}
+
+test "a request names an item that it rules out by its new label, and the diary by its old one"
+    with test_tabs {
+  play(() => {
+    book = book_with(2)
+    book.lend("Kham", 2, on: "2026-01-25")
+    _ = book.ask("Pim", [1])
+    relabel(book.admin, book.chair(1), "NARROW")
+    tab = book.malee.open_tab("/households/{book.home("Pim")}")
+    expect tab.texts(css(".ruled-out")) == ["Ruled out: NARROW"] and book.steps() == ["Pim: WC-2"]
+    expect tab.texts(css(".diary p"))[0] == "Ruled out: Wheelchair WC-1."
   })
 }
 

@@ -5,7 +5,9 @@ import test_tabs { BrowserTab, css }
 import server/scenarios { wait }
 import ./diary
 import ./equipment
-import ./helpers { Book, book_with, cancel_call, invited, seen_loan, shown_outcome, swap_call }
+import ./helpers {
+  Book, book_with, cancel_call, invited, lent_to_kham, seen_loan, shown_outcome, swap_call,
+}
 import ./households
 import ./loans
 import ./main { play }
@@ -89,6 +91,28 @@ test "after a swap during a visit, the dialog names the new one and records its 
     expect book.admin.send(Server.equipment.list())
         .map(it => (it.details.condition, it.whereabouts))
       == [(:in_repair, :set_aside), (:usable, :on_shelf)]
+  })
+}
+
+test "a visit's dialog follows a loan that comes back, and whose return is then undone" {
+  play(() => {
+    book = lent_to_kham(1)
+    _ = book.ask("Pim")
+    tab = start_answer(book, "It came back")
+    make(book, :comes_back)
+    wait(5s)
+    expect tab.has_text(css("dialog"), "no longer out")
+
+    book.admin.send(Server.loans.undo_return(Seen.of(book.undoable("Kham")[0].version)))
+    wait(5s)
+    expect not tab.has_text(css("dialog"), "no longer out")
+    expect tab.has_text(css("dialog"), "Guarantee ended on Apr 25, 2026")
+    press(tab, "Record the return")
+    expect is_stopped(tab) and last_entry(book).event is :return_undone(_)
+
+    press(tab, "Record the return")
+    expect last_entry(book).event is :returned(_) and last_entry(book).note == note
+    expect book.steps() == ["Pim: shelf"]
   })
 }
 
