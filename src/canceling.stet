@@ -5,13 +5,14 @@ import server/backend { Now, Staff, Tx, User }
 import ../share/days { village_date }
 import ./access
 import ./book { Entry, Event, Loan, MetRequest, Note, Request, Thing }
+import ./borrowed
 import ./diary
 import ./equipment
 import ./guarantees
 import ./line
 import ./loans { Version }
 import ./promises
-import ./restoring { others, request_to_restore, restore }
+import ./restoring { request_to_restore, restore }
 import ./rules
 import ./state { State }
 
@@ -37,7 +38,7 @@ pub data Choice {
 export query choices(staff: Staff, db: State, now: Now, household_id: Text) -> List<Choice> {
   user = User.of_staff(staff)
   household = access.household(db, user, household_id)
-  all_loans = db.loans.all_with_key(it => it.household, household.id).to_list()
+  all_loans = borrowed.ever(db, household.id)
   current = all_loans.filter(((_, loan)) => not is_over(db, loan, village_date(now)))
   current.reversed().map(((id, loan)) => Choice {
     thing: equipment.thing(db, loan.item_id),
@@ -118,7 +119,7 @@ fn outcome(db: State, user: User, id: Str, loan: Loan) -> Outcome {
     }
   }
 
-  rest = others(db, id, loan)
+  rest = borrowed.others_of_kind(db, id, loan)
   latest = rest.max_by(((_, other)) => other.guaranteed_until)
   waiting = line.request_of(db, loan.kind, loan.household_id)
   place: Place = if request_to_restore(db, user, id, loan) is some(met)

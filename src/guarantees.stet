@@ -2,6 +2,7 @@
 // loans of that kind, even one that has come back, since that's how a loan is corrected.
 import time { Date }
 import ./book { KeptDay, Kind, Loan }
+import ./borrowed
 import ./promises
 import ./rules
 import ./state { State }
@@ -22,7 +23,7 @@ pub fn promised_until(db: State, household_id: Str, kind: Kind) -> Date? {
     }
   }
 
-  all_loans = db.loans.all_with_key(it => it.household, household_id).to_list()
+  all_loans = borrowed.ever(db, household_id)
   of_kind = all_loans.filter(((_, loan)) => loan.kind == kind)
   of_kind.max_by(((_, loan)) => loan.guaranteed_until)?.1.guaranteed_until
 }
@@ -55,7 +56,7 @@ pub fn days_to_keep(db: State, loan: Loan) -> List<KeptDay> {
     }
   }
 
-  all_loans = db.loans.all_with_key(it => it.household, loan.household_id).to_list()
+  all_loans = borrowed.ever(db, loan.household_id)
   later = all_loans.filter(((_, other)) => {
     other.kind == loan.kind and other.guaranteed_until > loan.guaranteed_until
   })

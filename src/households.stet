@@ -6,9 +6,9 @@ import server/private_rows { Private }
 import ./access
 import ./account
 import ./book { Contact, Household, Kind }
+import ./borrowed
 import ./diary
 import ./line
-import ./loans
 import ./people
 import ./promises
 import ./state { State }
@@ -39,7 +39,7 @@ export query list(user: User, db: State) -> List<ListedHousehold> {
     address: household.contact.address,
     phone: household.contact.phone,
     volunteer: account.name_of(db, household.volunteer_id),
-    borrowing: loans.out_with(db, household.id).map(((_, loan)) => loan.kind),
+    borrowing: borrowed.still_out(db, household.id).map(((_, loan)) => loan.kind),
     waiting_for: Kind.all.filter(kind => line.request_of(db, kind, household.id) is not none),
   })
 }

@@ -5,6 +5,7 @@ import server/backend { Now, Tx, User }
 import ../share/days { period_end, village_date }
 import ./access
 import ./book { Event, Loan, MetRequest, Note, Thing }
+import ./borrowed
 import ./diary
 import ./equipment
 import ./guarantees
@@ -44,12 +45,7 @@ pub fn shown(db: State, id: Str, loan: Loan, today: Date) -> ShownLoan {
 // What the household has now.
 export query of_household(user: User, db: State, now: Now, household_id: Text) -> List<ShownLoan> {
   household = access.household(db, user, household_id)
-  out_with(db, household.id).map(((id, loan)) => shown(db, id, loan, village_date(now)))
-}
-
-pub fn out_with(db: State, household_id: Str) -> List<(Text, Loan)> {
-  all_loans = db.loans.all_with_key(it => it.household, household_id).to_list()
-  all_loans.filter(((_, loan)) => loan.returned_on is none)
+  borrowed.still_out(db, household.id).map(((id, loan)) => shown(db, id, loan, village_date(now)))
 }
 
 // The household could spare the item. It keeps it until someone needs it, but is then asked first.
@@ -206,7 +202,7 @@ export query returned_today(
   household_id: Text,
 ) -> List<ShownLoan> {
   (household, today) = (access.household(db, user, household_id), village_date(now))
-  all_loans = db.loans.all_with_key(it => it.household, household.id).to_list()
+  all_loans = borrowed.ever(db, household.id)
   all_loans
     .filter(((id, loan)) => can_undo_return(db, loan, today) and not is_replaced(db, id, loan))
     .map(((id, loan)) => shown(db, id, loan, today))
@@ -242,7 +238,7 @@ fn can_undo_return(db: State, loan: Loan, today: Date) -> Bool {
 // Bringing the old loan back would lose what they were told, and could revive an offer that they
 // took back. A swap brings no guarantee with its item, so after one only the order counts.
 fn is_replaced(db: State, id: Str, loan: Loan) -> Bool {
-  all_loans = db.loans.all_with_key(it => it.household, loan.household_id).to_list()
+  all_loans = borrowed.ever(db, loan.household_id)
   (since, told) = (handed_over(id, loan), guarantees.day_told(db, loan))
   all_loans.any(((other_id, other)) => {
     has_later_day = loan.swaps.is_empty() and other.guaranteed_until > told

@@ -1,6 +1,7 @@
 // Bringing back the request that a loan met, because the loan is canceled or its item didn't suit.
 import server/backend { User }
 import ./book { Loan, MetRequest, Request }
+import ./borrowed
 import ./diary
 import ./line
 import ./promises
@@ -30,7 +31,8 @@ pub fn request_to_restore(db: State, user: User, id: Str, loan: Loan) -> MetRequ
 fn is_lent_since(db: State, id: Str, loan: Loan, met: MetRequest) -> Bool {
   claim result == rules.is_lent_since(db, id, loan, met)
 
-  others(db, id, loan).any(((other_id, other)) => other_id > id and other.lent_on >= met.made_on)
+  others = borrowed.others_of_kind(db, id, loan)
+  others.any(((other_id, other)) => other_id > id and other.lent_on >= met.made_on)
 }
 
 fn has_withdrawn_since(db: State, user: User, id: Str, loan: Loan) -> Bool {
@@ -71,10 +73,4 @@ pub fn restore(edit db: State, loan: Loan, met: MetRequest, did_not_suit: Bool =
   }
 
   db.requests.insert(place, request)
-}
-
-// The household's other loans of this kind.
-pub fn others(db: State, id: Str, loan: Loan) -> List<(Text, Loan)> {
-  all_loans = db.loans.all_with_key(it => it.household, loan.household_id).to_list()
-  all_loans.filter(((other_id, other)) => other_id != id and other.kind == loan.kind)
 }
