@@ -8,7 +8,7 @@ pub data Candidate {
   household_id: Text,
   item_id: Text,
   lent_on: Date,
-  guaranteed_until: Date,
+  guaranteed_until: Date,  // This is the household's guarantee, which may come from another loan.
   is_offered: Bool,
 }
 

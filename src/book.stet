@@ -81,34 +81,39 @@ pub data Household { contact: Contact }
 
 // ## Loans
 
-// A loan has no end date. `guaranteed_until` is its own day, which is its date plus the period, or
-// the day that a continuing need told the household. One that an earlier release saved may have
-// another loan's day there. The household's guarantee may be later, so ask `guarantees.last_day`.
-// `offered_on` is when it said that it could spare the item. `was_needed` is whether a continuing
-// need was ever recorded on it, and is none if the loan was saved before that was kept.
-// `did_not_suit` says that it came back for that reason, and so gave back the request that it
-// `met`. `item_id` is the item that it has now, or last had, and `swaps` has those before it.
-//
-// A loan that's canceled is removed, so nothing can count it. Its story stays in the diary.
+// A loan has no end date. One that's canceled is removed, so nothing can count it, and its story
+// stays in the diary.
 pub data Loan {
   household_id: Text,
-  item_id: Text,
+  item_id: Text,  // This is the item that it has now, or last had.
   kind: Kind,
   lent_on: Date,
-  period_began: Date,
-  guaranteed_until: Date,
-  offered_on: Date? = none,
+  period_began: Date,  // This is `lent_on`, or the day of the latest continuing need.
+
+  // The loan's date plus the period, or the day that a continuing need gave the household. An
+  // earlier release may have saved another loan's day here. The household's guarantee may be later,
+  // so get that from guarantees.stet.
+  own_day: Date,
+
+  offered_on: Date? = none,  // This is when the household said that it could spare the item.
   returned_on: Date? = none,
+
+  // Whether a continuing need was ever recorded on it. This is none if the loan was saved before
+  // there was such a field.
   was_needed: Bool? = none,
-  met: MetRequest? = none,
-  did_not_suit: Bool = false,
-  swaps: List<Swap> = [],
-  kept_days: List<KeptDay> = [],
+
+  met: MetRequest? = none,  // This is the request that the loan met, if any.
+  did_not_suit: Bool = false,  // It came back for that reason, which put `met` back in line.
+  swaps: List<Swap> = [],  // These have the items that it had before, with the first at the front.
+  kept_days: List<KeptDay> = [],  // These go into its stated day, and give no guarantee.
   revision: Int = 1,  // This goes up with each change, so that a screen that's behind is noticed.
 }
 
-// A later day that another of the household's loans had when this one was recorded. It gives no
-// guarantee itself, and only says what they were told, for as long as that loan isn't canceled.
+// Saved books have the names in quotes.
+pub Loan is store.Row { own_day as "guaranteed_until" }
+
+// A later own day that another of the household's loans had when this one was recorded. It says what
+// they were told, for as long as that loan isn't canceled.
 pub data KeptDay { loan_id: Text, until: Date }
 
 // The id was made when the broken item was taken back, so it sorts among the ids of the loans.

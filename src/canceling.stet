@@ -1,5 +1,6 @@
 // Canceling a loan that was a mistake, which is for the coordinator alone.
 import calls { Seen }
+import json { Json }
 import time { Date }
 import server/backend { Now, Staff, Tx, User }
 import ../share/days { village_date }
@@ -19,19 +20,22 @@ import ./state { State }
 // The household's place in the line for the loan's kind, once that's canceled.
 pub type Place = regained(asked_on: Date) | kept | not_waiting
 
-// What canceling a loan would do, for the coordinator to see first. `guaranteed_until` is none if
-// the household has no other loan of that kind.
+// What canceling a loan would do, for the coordinator to see first. `guaranteed_until` is the
+// household's guarantee afterwards, and is none if it has no other loan of that kind.
 pub data Outcome { version: Version, guaranteed_until: Date?, place: Place }
 
-// `guaranteed_until` is the day that the household was told for this loan.
+// `stated_day` is this one loan's, and the household's guarantee may run later.
 pub data Choice {
   thing: Thing,
   lent_on: Date,
-  guaranteed_until: Date,
+  stated_day: Date,
   returned_on: Date?,
   was_needed: Bool,
   outcome: Outcome,
 }
+
+// The reply keeps its first name for this, so that a page that's already open can still read it.
+pub Choice is Json { stated_day as "guaranteed_until" }
 
 // The household's loans that still matter, with the newest first. One that `was_needed` is listed
 // so that the page can say why it can't be canceled.
@@ -43,7 +47,7 @@ export query choices(staff: Staff, db: State, now: Now, household_id: Text) -> L
   current.reversed().map(((id, loan)) => Choice {
     thing: equipment.thing(db, loan.item_id),
     lent_on: loan.lent_on,
-    guaranteed_until: guarantees.day_told(db, loan),
+    stated_day: guarantees.stated_day(db, loan),
     returned_on: loan.returned_on,
     was_needed: was_needed(db, user, id, loan),
     outcome: outcome(db, user, id, loan),
@@ -105,7 +109,7 @@ export mutation cancel(
 }
 
 fn is_over(db: State, loan: Loan, today: Date) -> Bool {
-  loan.returned_on is not none and guarantees.day_told(db, loan) < today
+  loan.returned_on is not none and guarantees.stated_day(db, loan) < today
 }
 
 fn outcome(db: State, user: User, id: Str, loan: Loan) -> Outcome {
@@ -115,12 +119,12 @@ fn outcome(db: State, user: User, id: Str, loan: Loan) -> Outcome {
       other_id != id
         and db.loans.row(other_id) is some(other)
         and (other.household_id, other.kind) == (loan.household_id, loan.kind)
-        and day <= other.guaranteed_until
+        and day <= other.own_day
     }
   }
 
   rest = borrowed.others_of_kind(db, id, loan)
-  latest = rest.max_by(((_, other)) => other.guaranteed_until)
+  latest = rest.max_by(((_, other)) => other.own_day)
   waiting = line.request_of(db, loan.kind, loan.household_id)
   place: Place = if request_to_restore(db, user, id, loan) is some(met)
       and not (waiting is some(earlier) and earlier <= met.id) {
@@ -133,7 +137,7 @@ fn outcome(db: State, user: User, id: Str, loan: Loan) -> Outcome {
 
   Outcome {
     version: Version { id, revision: loan.revision },
-    guaranteed_until: latest?.1.guaranteed_until,
+    guaranteed_until: latest?.1.own_day,
     place,
   }
 }

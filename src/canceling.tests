@@ -167,7 +167,7 @@ test "a need on the day of lending still shows once its item has been relabeled,
     kind: :wheelchair,
     lent_on,
     period_began: lent_on,
-    guaranteed_until: until,
+    own_day: until,
     swaps: [Swap { id: "4", broken_id: "broken" }],
   }
 

@@ -1,5 +1,6 @@
 // Recording that an item has gone to a household.
 import calls
+import json { Json }
 import time { Date }
 import server/backend { Tx, User }
 import ../share/days { period_end, village_date }
@@ -19,7 +20,7 @@ pub type Verdict = may_go | kept | ruled_out
 
 // - `asked_on` is when the household asked for one of this kind, if it's waiting. A loan that's
 //   dated earlier doesn't meet the request, and has a verdict of its own.
-// - `promised_until` is a guarantee that the household would keep from an earlier loan.
+// - `guaranteed_until` is the guarantee that the household already has, from its earlier loans.
 pub data Choice {
   key id: Text,
   thing: Thing,
@@ -27,8 +28,11 @@ pub data Choice {
   verdict: Verdict,
   asked_on: Date?,
   verdict_if_earlier: Verdict,
-  promised_until: Date?,
+  guaranteed_until: Date?,
 }
+
+// The reply keeps its first name for this, so that a page that's already open can still read it.
+pub Choice is Json { guaranteed_until as "promised_until" }
 
 // Everything on the shelf, and whether this household may have it.
 export query choices(user: User, db: State, household_id: Text) -> List<Choice> {
@@ -44,7 +48,7 @@ export query choices(user: User, db: State, household_id: Text) -> List<Choice> 
       verdict: if request_id is none { if_unmet } else { verdict(db, item.kind, id, request_id) },
       asked_on: if request_id is some(place) { db.requests.get(place)?.made_on } else { none },
       verdict_if_earlier: if_unmet,
-      promised_until: guarantees.promised_until(db, household.id, item.kind),
+      guaranteed_until: guarantees.guaranteed_until(db, household.id, item.kind),
     }
   })
 }
@@ -103,7 +107,7 @@ export mutation lend(user: User, edit db: State, edit tx: Tx, wanted: NewLoan) -
     kind,
     lent_on,
     period_began: lent_on,
-    guaranteed_until: period_end(lent_on, db.periods.for_kind(kind)),
+    own_day: period_end(lent_on, db.periods.for_kind(kind)),
     was_needed: false,
   }
 
@@ -120,7 +124,7 @@ export mutation lend(user: User, edit db: State, edit tx: Tx, wanted: NewLoan) -
   if met_id is some(id) { db.requests.remove(id) }
   db.loans.insert(tx.new_id(), loan)
 
-  guaranteed_until = guarantees.last_day(db, loan)
+  guaranteed_until = guarantees.guaranteed_until_for(db, loan)
   event: Event = :lent(equipment.thing(db, item_id), lent_on, guaranteed_until)
   _ = diary.write(edit db, edit tx, household_id, event, note: note)
   proof line.lending_leaves(old db, db, kind, item_id, met_id)

@@ -101,7 +101,7 @@ pub fn candidates(db: State, kind: Kind) -> List<Candidate> {
     household_id: loan.household_id,
     item_id: loan.item_id,
     lent_on: loan.lent_on,
-    guaranteed_until: guarantees.last_day(db, loan),
+    guaranteed_until: guarantees.guaranteed_until_for(db, loan),
     is_offered: loan.offered_on is not none,
   })
 }
@@ -128,7 +128,8 @@ pub fn steps(db: State, kind: Kind, today: Date) -> List<Step> {
     if db.loans.row(id) is some(loan) and promises.is_open_to_asking(db, kind, today, loan) {
       out.has(as_candidate(db, id, loan))
         and (loan.offered_on is not none
-          or (guarantees.last_day(db, loan) < today and not waiting.has(loan.household_id)))
+          or (guarantees.guaranteed_until_for(db, loan) < today
+            and not waiting.has(loan.household_id)))
     }
   }
 
@@ -155,7 +156,7 @@ spec fn as_candidate(db: State, id: Text, loan: Loan) -> Candidate {
     household_id: loan.household_id,
     item_id: loan.item_id,
     lent_on: loan.lent_on,
-    guaranteed_until: guarantees.last_day(db, loan),
+    guaranteed_until: guarantees.guaranteed_until_for(db, loan),
     is_offered: loan.offered_on is not none,
   }
 }

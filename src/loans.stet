@@ -24,13 +24,13 @@ pub data ShownLoan {
   thing: Thing,
   lent_on: Date,
   period_began: Date,
-  guaranteed_until: Date,
+  guaranteed_until: Date,  // This is the household's guarantee, which may come from another loan.
   offered_on: Date?,
   days_left: Int,  // This is 0 on the last guaranteed day, and negative after it.
 }
 
 pub fn shown(db: State, id: Str, loan: Loan, today: Date) -> ShownLoan {
-  guaranteed_until = guarantees.last_day(db, loan)
+  guaranteed_until = guarantees.guaranteed_until_for(db, loan)
   ShownLoan {
     version: Version { id, revision: loan.revision },
     thing: equipment.thing(db, loan.item_id),
@@ -84,7 +84,7 @@ export mutation record_need(
   claim if succeeds {
     db.loans.row(seen.value.id) is some(saved)
       and saved.period_began == village_date(tx.now)
-      and saved.guaranteed_until == result
+      and saved.own_day == result
       and time.days_between(saved.period_began, result) >= db.periods.for_kind(saved.kind)
       and saved.offered_on is none
       and saved.returned_on is none
@@ -97,7 +97,7 @@ export mutation record_need(
       if (old db).loans.row(id) is some(other)
           and (old db).loans.row(seen.value.id) is some(was)
           and (other.household_id, other.kind) == (was.household_id, was.kind) {
-        other.guaranteed_until <= result
+        other.own_day <= result
       }
     }
   }
@@ -115,38 +115,44 @@ export mutation record_need(
       and was.revision == seen.value.revision
       and was.returned_on is none
       and (was.offered_on is not none
-        or not rules.was_told(old db, was, village_date((old tx).now))) {
+        or not rules.is_within_stated_day(old db, was, village_date((old tx).now))) {
     succeeds
   }
 
-  // This goes by the day that was told for this loan, so that a household that was asked about two
-  // can answer for both.
+  // This goes by the loan's stated day, so that a household that was asked about two can answer for
+  // both.
   (loan, today) = (open_loan(db, user, seen), village_date(tx.now))
-  if loan.offered_on is none and today <= guarantees.day_told(db, loan) {
+  if loan.offered_on is none and today <= guarantees.stated_day(db, loan) {
     fail calls.invalid("This loan is still guaranteed, so there's no need to ask about it.")
   }
 
   renewed = restart_period(db, loan, today)
-  event: Event = :still_needed(equipment.thing(db, loan.item_id), renewed.guaranteed_until)
+  event: Event = :still_needed(equipment.thing(db, loan.item_id), renewed.own_day)
   save(edit db, edit tx, seen, renewed, event, note: note)
-  renewed.guaranteed_until
+  renewed.own_day
 }
 
 // If the coordinator has shortened the period, a household that offered early may still have more
 // than a whole new one left. It keeps that.
 fn restart_period(db: State, loan: Loan, today: Date) -> Loan {
-  claim time.days_between(today, result.guaranteed_until) >= db.periods.for_kind(loan.kind)
+  claim time.days_between(today, result.own_day) >= db.periods.for_kind(loan.kind)
   claim identical(result, Loan {
     ..loan,
     period_began: today,
-    guaranteed_until: result.guaranteed_until,
+    own_day: result.own_day,
     offered_on: none,
     was_needed: true,
   })
 
   new_end = period_end(today, db.periods.for_kind(loan.kind))
-  guaranteed_until = max(guarantees.last_day(db, loan), new_end)
-  Loan { ..loan, period_began: today, guaranteed_until, offered_on: none, was_needed: true }
+  own_day = max(guarantees.guaranteed_until_for(db, loan), new_end)
+  Loan {
+    ..loan,
+    period_began: today,
+    own_day,
+    offered_on: none,
+    was_needed: true,
+  }
 }
 
 // A household may give an item back at any time, whether or not it was asked. One that
@@ -239,9 +245,9 @@ fn can_undo_return(db: State, loan: Loan, today: Date) -> Bool {
 // took back. A swap brings no guarantee with its item, so after one only the order counts.
 fn is_replaced(db: State, id: Str, loan: Loan) -> Bool {
   all_loans = borrowed.ever(db, loan.household_id)
-  (since, told) = (handed_over(id, loan), guarantees.day_told(db, loan))
+  (since, stated) = (handed_over(id, loan), guarantees.stated_day(db, loan))
   all_loans.any(((other_id, other)) => {
-    has_later_day = loan.swaps.is_empty() and other.guaranteed_until > told
+    has_later_day = loan.swaps.is_empty() and other.own_day > stated
     (other.item_id == loan.item_id and (handed_over(other_id, other) > since or has_later_day))
       or other.swaps.any(swap => swap.broken_id == loan.item_id and swap.id > since)
   })

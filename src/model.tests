@@ -175,7 +175,7 @@ fn Model.last_safe_day(self, loan: ModelLoan) -> Int {
 }
 
 // What that was when this loan's period began, as if no canceled loan had ever been recorded.
-fn Model.day_told(self, loan: ModelLoan) -> Int {
+fn Model.stated_day(self, loan: ModelLoan) -> Int {
   own = @promises.find_last_where(it => it.loan_id == loan.id) else never
   latest(@promises[..own + 1], loan.who, kinds[loan.item]) else never
 }
@@ -374,7 +374,7 @@ fn answer(edit model: Model, edit real: Real, by: By, item: Which, said: Answer)
       loan.is_spare = false
     }
     :still_needs => {
-      could_be_asked = loan.is_spare or model.today > model.day_told(loan)
+      could_be_asked = loan.is_spare or model.today > model.stated_day(loan)
       if not sends(user, Server.loans.record_need(seen), is_theirs and could_be_asked) { return }
       until = max(model.last_safe_day(loan), model.today + model.periods[Int(kinds[item])])
       model.promises.push(Promise { loan_id: loan.id, who: loan.who, kind: kinds[item], until })
@@ -467,7 +467,7 @@ fn cancel(edit model: Model, edit real: Real, by: By, latest_but: Int) {
   outcome = Outcome { version: real.versions[at], guaranteed_until, place }
   is_allowed = by is :coordinator
     and not loan.was_needed
-    and (loan.returned_on is none or model.day_told(loan) >= model.today)
+    and (loan.returned_on is none or model.stated_day(loan) >= model.today)
   call = Server.canceling.cancel(Seen.of(outcome), "A slip")
   if not sends(real.people[model.person(by, who)], call, is_allowed) { return }
 

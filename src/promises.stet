@@ -126,7 +126,7 @@ pub spec fn is_guaranteed(db: State, loan: Loan, day: Date) -> Bool {
   any id: Text {
     db.loans.row(id) is some(other)
       and (other.household_id, other.kind) == (loan.household_id, loan.kind)
-      and day <= other.guaranteed_until
+      and day <= other.own_day
   }
 }
 

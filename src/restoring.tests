@@ -50,7 +50,7 @@ test "an item that didn't suit is ruled out by the request that comes back, with
     return_as_unsuited(book)
     expect book.steps() == ["Pim: waits", "Noi: shelf"] and has_first_request_back(book)
     expect book.first_list() == ["WC-1", "WC-2"]
-    expect book.malee.send(Server.lending.choices(book.home("Pim")))[0].promised_until
+    expect book.malee.send(Server.lending.choices(book.home("Pim")))[0].guaranteed_until
       == day("2027-05-23")
 
     expect book.undoable("Pim").is_empty()

@@ -120,7 +120,7 @@ pub fn new_loans_get_whole_period(before: State, after: State) -> Bool {
   after.loans.all_changes(before.loans, (_, old_loan, new_loan) => {
     (none, some(loan)) = (old_loan, new_loan) else return true
     before.items.get(loan.item_id)?.kind == loan.kind
-      and loan.guaranteed_until >= period_end(loan.lent_on, before.periods.for_kind(loan.kind))
+      and loan.own_day >= period_end(loan.lent_on, before.periods.for_kind(loan.kind))
       and loan.offered_on is none
   })
 }
@@ -130,10 +130,10 @@ pub fn new_loans_get_whole_period(before: State, after: State) -> Bool {
 pub fn loans_have_their_own_days(before: State, after: State) -> Bool {
   after.loans.all_changes(before.loans, (_, old_loan, new_loan) => {
     loan = new_loan else return true
-    Loan { household_id, kind, lent_on, guaranteed_until, .. } = loan
+    Loan { household_id, kind, lent_on, own_day: guaranteed_until, .. } = loan
     was = old_loan
       else return guaranteed_until == period_end(lent_on, before.periods.for_kind(kind))
-    if guaranteed_until == was.guaranteed_until { return true }
+    if guaranteed_until == was.own_day { return true }
     after.diary.count_under(household_id) > before.diary.count_under(household_id)
       and after.diary.all_changes(before.diary, (_, _, entry) => {
         event_of(entry) is some(:still_needed(_, told)) and told == guaranteed_until
@@ -149,15 +149,15 @@ pub fn kept_days_are_true(before: State, after: State) -> Bool {
     loan.kept_days.all(kept => {
       before.loans.get(kept.loan_id) is some(other)
         and (other.household_id, other.kind) == (loan.household_id, loan.kind)
-        and other.guaranteed_until == kept.until
+        and other.own_day == kept.until
     })
   })
 }
 
-// Whether this loan's period runs to this day, by itself or by one that it kept from a loan that
-// isn't canceled.
-pub fn was_told(db: State, loan: Loan, day: Date) -> Bool {
-  day <= loan.guaranteed_until
+// Whether this loan's period runs to this day, by itself or by one that it remembers from a loan
+// that isn't canceled.
+pub fn is_within_stated_day(db: State, loan: Loan, day: Date) -> Bool {
+  day <= loan.own_day
     or loan.kept_days.any(kept => day <= kept.until and db.loans.has(kept.loan_id))
 }
 
@@ -166,13 +166,11 @@ pub fn was_told(db: State, loan: Loan, day: Date) -> Bool {
 pub fn periods_restart_in_full(before: State, after: State, today: Date) -> Bool {
   after.loans.all_changes(before.loans, (_, old_loan, new_loan) => {
     (some(was), some(loan)) = (old_loan, new_loan) else return true
-    if (loan.period_began, loan.guaranteed_until) == (was.period_began, was.guaranteed_until) {
-      return true
-    }
+    if (loan.period_began, loan.own_day) == (was.period_began, was.own_day) { return true }
 
-    (was.offered_on is not none or not was_told(before, was, today))
+    (was.offered_on is not none or not is_within_stated_day(before, was, today))
       and loan.period_began == today
-      and loan.guaranteed_until >= period_end(today, before.periods.for_kind(loan.kind))
+      and loan.own_day >= period_end(today, before.periods.for_kind(loan.kind))
       and loan.offered_on is none
   })
 }
@@ -183,7 +181,7 @@ pub fn guarantees_stand(before: State, after: State, author: Author) -> Bool {
   after.loans.all_changes(before.loans, (_, old_loan, new_loan) => {
     was = old_loan else return true
     loan = new_loan else return author.is_coordinator
-    loan.guaranteed_until >= was.guaranteed_until
+    loan.own_day >= was.own_day
       and (loan.household_id, loan.kind, loan.lent_on) == (was.household_id, was.kind, was.lent_on)
   })
 }
@@ -204,7 +202,7 @@ pub fn guarantees_outlast_returns(before: State, after: State) -> Bool {
         earlier.item_id == loan.item_id and loan.swaps.is_empty()
       }
 
-      not is_carried_over or was_told(before, loan, earlier.guaranteed_until)
+      not is_carried_over or is_within_stated_day(before, loan, earlier.own_day)
     })
   })
 }
@@ -229,7 +227,7 @@ pub fn needs_restart_periods(before: State, after: State, today: Date) -> Bool {
   after.diary.all_changes(before.diary, (key, _, entry) => {
     some(:still_needed(thing, until)) = event_of(entry) else return true
     is_loan_saved(before, after, key.0, thing, loan => {
-      (loan.period_began, loan.guaranteed_until) == (today, until)
+      (loan.period_began, loan.own_day) == (today, until)
         and time.days_between(today, until) >= before.periods.for_kind(loan.kind)
         and loan.offered_on is none
         and loan.was_needed == true
@@ -348,7 +346,7 @@ pub fn swaps_are_whole(before: State, after: State, today: Date) -> Bool {
 pub fn only_current_loans_are_canceled(before: State, after: State, today: Date) -> Bool {
   after.loans.all_changes(before.loans, (_, old_loan, new_loan) => {
     (some(loan), none) = (old_loan, new_loan) else return true
-    loan.returned_on is none or was_told(before, loan, today)
+    loan.returned_on is none or is_within_stated_day(before, loan, today)
   })
 }
 
@@ -370,7 +368,7 @@ pub fn needs_outlast_canceling(before: State, after: State) -> Bool {
     left = loans_of(after, canceled.household_id).filter(loan => loan.kind == canceled.kind)
     after.diary.all().under(canceled.household_id).values().all(entry => {
       some(:still_needed(thing, until)) = event_of(entry) else return true
-      thing.kind != canceled.kind or left.any(loan => loan.guaranteed_until >= until)
+      thing.kind != canceled.kind or left.any(loan => loan.own_day >= until)
     })
   })
 }

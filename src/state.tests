@@ -23,7 +23,7 @@ fn loan_of(item_id: Str, until: Int) -> Loan {
     kind: :wheelchair,
     lent_on: day(0),
     period_began: day(0),
-    guaranteed_until: day(until),
+    own_day: day(until),
   }
 }
 
@@ -138,7 +138,7 @@ test "a period that starts again runs in full from today" {
   broken = broken_rule("ann", db => {
     write(edit db, :still_needed(chair, day(until)))
     change_loan(edit db, loan => {
-      loan = Loan { ..loan, period_began: day(100), guaranteed_until: day(until), offered_on }
+      loan = Loan { ..loan, period_began: day(100), own_day: day(until), offered_on }
       loan.was_needed = true
     })
   })
@@ -155,15 +155,13 @@ test "a loan's day only moves with a continuing need" {
   expect broken_rule("admin", db => {
     if each(false, true) { write(edit db, :noted) }
     change_loan(edit db, loan => {
-      loan = Loan { ..loan, period_began: day(100), guaranteed_until: day(190) }
+      loan = Loan { ..loan, period_began: day(100), own_day: day(190) }
     })
   }) == "a loan is saved with its own day, which only a continuing need moves"
 }
 
 test "a guarantee is only cut short by a coordinator who cancels a loan" {
-  expect not is_allowed("admin", db => change_loan(edit db, loan => {
-    loan.guaranteed_until = day(89)
-  }))
+  expect not is_allowed("admin", db => change_loan(edit db, loan => { loan.own_day = day(89) }))
 
   expect not is_allowed("admin", db => change_loan(edit db, loan => {
     loan.household_id = "another"
@@ -208,7 +206,7 @@ test "a new loan keeps the guarantee of one that came back, and gets no more tha
 
 test "a second loan keeps the guarantee of one that's still out, and gets no more than that" {
   var before = sample_state(), until = each(90, 149, 150, 151)
-  change_loan(edit before, loan => { loan.guaranteed_until = day(150) })
+  change_loan(edit before, loan => { loan.own_day = day(150) })
   expect is_allowed("ann", before, db => db.loans.put("new", keeping("other", until)))
     == (until == 150)
 }
@@ -230,7 +228,7 @@ test "a day that's kept holds off a continuing need, until the loan that gave it
   expect is_allowed("ann", before, db => {
     write(edit db, :still_needed(chair, day(190)))
     change_loan(edit db, loan => {
-      loan = Loan { ..loan, period_began: day(100), guaranteed_until: day(190), was_needed: true }
+      loan = Loan { ..loan, period_began: day(100), own_day: day(190), was_needed: true }
     })
   }) == (loan_id == "canceled")
 }
@@ -262,7 +260,7 @@ test "a continuing need starts the period again" {
   broken = broken_rule("ann", db => {
     write(edit db, :still_needed(thing, day(told)))
     change_loan(edit db, loan => {
-      loan = Loan { ..loan, period_began: day(100), guaranteed_until: day(190), was_needed: true }
+      loan = Loan { ..loan, period_began: day(100), own_day: day(190), was_needed: true }
     })
   })
 
@@ -281,7 +279,7 @@ test "a second continuing need on one day still takes back the offer, and gets a
   var before = with_an_offer()
   (until, is_taken_back) = each((190, true), (190, false), (189, true))
   change_loan(edit before, loan => {
-    loan = Loan { ..loan, period_began: day(100), guaranteed_until: day(until) }
+    loan = Loan { ..loan, period_began: day(100), own_day: day(until) }
   })
 
   is_saved = is_allowed("ann", before, db => {
@@ -317,7 +315,7 @@ test "a continuing need marks its loan, which then keeps the mark and is never c
   expect broken_rule("ann", db => {
     write(edit db, :still_needed(chair, day(190)))
     change_loan(edit db, loan => {
-      loan = Loan { ..loan, period_began: day(100), guaranteed_until: day(190) }
+      loan = Loan { ..loan, period_began: day(100), own_day: day(190) }
     })
   }) == "a continuing need starts the period again"
 
@@ -762,7 +760,7 @@ test "a swap changes no guarantee, no loan's date and no request" {
     swap(edit db)
     match each(0..4) {
       0 => change_loan(edit db, loan => {
-        loan = Loan { ..loan, period_began: day(100), guaranteed_until: day(190) }
+        loan = Loan { ..loan, period_began: day(100), own_day: day(190) }
       })
       1 => change_loan(edit db, loan => { loan.was_needed = true })
       2 => db.loans.remove("past")

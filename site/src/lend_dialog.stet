@@ -105,7 +105,7 @@ view LendForm(household_id: Str, request_id: Text?, choices: [Choice], first: Ch
     <Field label={say(:lent_on)} name="lent_on" type="date" value={edit @day} required/>
     <NoteField/>
     if @chosen is some(choice) and @day is some(day) {
-      <Promise kind={choice.thing.kind} began={day} already={choice.promised_until}/>
+      <Promise kind={choice.thing.kind} began={day} already={choice.guaranteed_until}/>
     }
     <FormButtons action={say(:record)} on.cancel={on.close()}/>
   </form>

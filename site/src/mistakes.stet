@@ -42,7 +42,7 @@ view MistakeRow(choice: Choice) {
 }
 
 fn describe(choice: Choice) -> Text {
-  (lent_on, until) = (day_text(choice.lent_on), day_text(choice.guaranteed_until))
+  (lent_on, until) = (day_text(choice.lent_on), day_text(choice.stated_day))
   match choice.returned_on {
     some(day) => say(:came_back(lent_on, until, day_text(day)))
     none => say(:still_out(lent_on, until))
