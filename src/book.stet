@@ -105,16 +105,16 @@ pub data Loan {
   met: MetRequest? = none,  // This is the request that the loan met, if any.
   did_not_suit: Bool = false,  // It came back for that reason, which put `met` back in line.
   swaps: List<Swap> = [],  // These have the items that it had before, with the first at the front.
-  kept_days: List<KeptDay> = [],  // These go into its stated day, and give no guarantee.
+  remembered_days: List<RememberedDay> = [],  // These go into its stated day.
   revision: Int = 1,  // This goes up with each change, so that a screen that's behind is noticed.
 }
 
 // Saved books have the names in quotes.
-pub Loan is store.Row { own_day as "guaranteed_until" }
+pub Loan is store.Row { own_day as "guaranteed_until"; remembered_days as "kept_days" }
 
-// A later own day that another of the household's loans had when this one was recorded. It says what
-// they were told, for as long as that loan isn't canceled.
-pub data KeptDay { loan_id: Text, until: Date }
+// A later own day that another of the household's loans had when this one was recorded. It gives no
+// guarantee, and only says what they were told, for as long as that loan isn't canceled.
+pub data RememberedDay { loan_id: Text, until: Date }
 
 // The id was made when the broken item was taken back, so it sorts among the ids of the loans.
 pub data Swap { id: Text, broken_id: Text }

@@ -18,7 +18,10 @@ import ./rules
 import ./state { State }
 
 // The household's place in the line for the loan's kind, once that's canceled.
-pub type Place = regained(asked_on: Date) | kept | not_waiting
+pub type Place = regained(asked_on: Date) | unchanged | not_waiting
+
+// This and Choice are sent with their first names, so that a page that's already open still works.
+pub Place is Json { unchanged as "kept" }
 
 // What canceling a loan would do, for the coordinator to see first. `guaranteed_until` is the
 // household's guarantee afterwards, and is none if it has no other loan of that kind.
@@ -34,7 +37,6 @@ pub data Choice {
   outcome: Outcome,
 }
 
-// The reply keeps its first name for this, so that a page that's already open can still read it.
 pub Choice is Json { stated_day as "guaranteed_until" }
 
 // The household's loans that still matter, with the newest first. One that `was_needed` is listed
@@ -77,7 +79,7 @@ export mutation cancel(
       :regained(asked_on) => loan.met is some(met)
         and rules.is_place_for(db.requests.row(met.id), loan)
         and db.requests.row(met.id)?.made_on == asked_on
-      :kept => any id: Text { rules.is_place_for(db.requests.row(id), loan) }
+      :unchanged => any id: Text { rules.is_place_for(db.requests.row(id), loan) }
       :not_waiting => every id: Text { not rules.is_place_for(db.requests.row(id), loan) }
     }
   }
@@ -130,7 +132,7 @@ fn outcome(db: State, user: User, id: Str, loan: Loan) -> Outcome {
       and not (waiting is some(earlier) and earlier <= met.id) {
     :regained(met.made_on)
   } else if waiting is not none {
-    :kept
+    :unchanged
   } else {
     :not_waiting
   }

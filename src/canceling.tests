@@ -351,7 +351,7 @@ test "canceling doesn't bring a request back after a withdrawal, and leaves a ne
     expect book.admin.send(cancel_call(before)) fails e and e.code == "changed_elsewhere"
 
     _ = book.ask("Pim")
-    expect book.outcome("Pim").place is :kept
+    expect book.outcome("Pim").place is :unchanged
     book.cancel("Pim")
     expect book.steps(in_full: true)
       == ["Noi: shelf, 28 days", "Dao: waits, 28 days", "Pim: waits, 0 days"]

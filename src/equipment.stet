@@ -67,10 +67,12 @@ export mutation update(
 fn checked_item(db: State, id: Str, kind: Kind, details: ItemDetails) -> Item {
   ItemDetails { label, note, condition } = details
 
-  // An item that keeps its label isn't refused for a look-alike that an earlier release let in.
-  is_kept = db.items.get(id) is some(was) and unicode.name_key(was.label) == unicode.name_key(label)
+  // An item whose label stays the same isn't refused for a look-alike that an earlier release let
+  // in.
+  has_same_label =
+    db.items.get(id) is some(was) and unicode.name_key(was.label) == unicode.name_key(label)
   alike = db.items.all_with_key(it => it.label, label_key(label)).keys()
-  if not is_kept and alike.any(other_id => other_id != id) {
+  if not has_same_label and alike.any(other_id => other_id != id) {
     fail calls.invalid("Another item already has that label.", field: "label")
   }
 

@@ -10,7 +10,7 @@
 //
 // The day that a waiting request is told is a forecast, and is in forecast.stet.
 import time { Date }
-import ./book { KeptDay, Kind, Loan }
+import ./book { RememberedDay, Kind, Loan }
 import ./borrowed
 import ./promises
 import ./rules
@@ -50,18 +50,18 @@ pub fn guaranteed_until_for(db: State, loan: Loan) -> Date {
 }
 
 // The later days that the household already has, for a new loan to remember.
-pub fn days_to_keep(db: State, loan: Loan) -> List<KeptDay> {
-  claim every kept in result {
-    db.loans.row(kept.loan_id) is some(other)
+pub fn days_to_remember(db: State, loan: Loan) -> List<RememberedDay> {
+  claim every remembered in result {
+    db.loans.row(remembered.loan_id) is some(other)
       and (other.household_id, other.kind) == (loan.household_id, loan.kind)
-      and other.own_day == kept.until
+      and other.own_day == remembered.until
   }
 
   claim every id: Text {
     if db.loans.row(id) is some(other)
         and (other.household_id, other.kind) == (loan.household_id, loan.kind)
         and other.own_day > loan.own_day {
-      result.has(KeptDay { loan_id: id, until: other.own_day })
+      result.has(RememberedDay { loan_id: id, until: other.own_day })
     }
   }
 
@@ -69,14 +69,14 @@ pub fn days_to_keep(db: State, loan: Loan) -> List<KeptDay> {
   later =
     all_loans.filter(((_, other)) => { other.kind == loan.kind and other.own_day > loan.own_day })
 
-  later.map(((loan_id, other)) => KeptDay { loan_id, until: other.own_day })
+  later.map(((loan_id, other)) => RememberedDay { loan_id, until: other.own_day })
 }
 
 // The latest of the loan's own day and those that it remembers from loans that aren't canceled.
 pub fn stated_day(db: State, loan: Loan) -> Date {
   claim every day: Date { (day <= result) == rules.is_within_stated_day(db, loan, day) }
 
-  standing = loan.kept_days.filter(kept => db.loans.has(kept.loan_id))
+  standing = loan.remembered_days.filter(remembered => db.loans.has(remembered.loan_id))
   own = loan.own_day
-  max(own, standing.max_by(kept => kept.until)?.until else own)
+  max(own, standing.max_by(remembered => remembered.until)?.until else own)
 }

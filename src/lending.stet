@@ -31,7 +31,7 @@ pub data Choice {
   guaranteed_until: Date?,
 }
 
-// The reply keeps its first name for this, so that a page that's already open can still read it.
+// This is sent with its first name, so that a page that's already open still works.
 pub Choice is Json { guaranteed_until as "promised_until" }
 
 // Everything on the shelf, and whether this household may have it.
@@ -111,7 +111,7 @@ export mutation lend(user: User, edit db: State, edit tx: Tx, wanted: NewLoan) -
     was_needed: false,
   }
 
-  loan.kept_days = guarantees.days_to_keep(db, loan)
+  loan.remembered_days = guarantees.days_to_remember(db, loan)
   loan.met = request_met_by(db, loan)
   met_id = loan.met?.id
   match verdict(db, kind, item_id, met_id) {

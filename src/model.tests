@@ -460,7 +460,7 @@ fn cancel(edit model: Model, edit real: Real, by: By, latest_but: Int) {
   comes_back = model.request_behind(at)
   place: Place = match comes_back {
     some(met) => :regained(date(met.day))
-    none => if model.line.has((who, kind)) { :kept } else { :not_waiting }
+    none => if model.line.has((who, kind)) { :unchanged } else { :not_waiting }
   }
 
   guaranteed_until = latest(promises_left, who, kind).map(date)

@@ -122,7 +122,7 @@ test "canceling a loan that didn't suit leaves the request as it now is" {
     book = handed_over()
     return_as_unsuited(book)
     _ = book.malee.send(list_call(book.line()[0].id, book.ids([2, 1]), book.ids([1])))
-    expect book.outcome("Pim").place is :kept
+    expect book.outcome("Pim").place is :unchanged
     book.cancel("Pim")
     expect has_first_request_back(book) and book.first_list() == ["WC-1"]
   })

@@ -142,14 +142,14 @@ pub fn loans_have_their_own_days(before: State, after: State) -> Bool {
 }
 
 // A loan only remembers days that the household's other loans of that kind had, and for good.
-pub fn kept_days_are_true(before: State, after: State) -> Bool {
+pub fn remembered_days_are_true(before: State, after: State) -> Bool {
   after.loans.all_changes(before.loans, (_, old_loan, new_loan) => {
     loan = new_loan else return true
-    if old_loan is some(was) { return loan.kept_days == was.kept_days }
-    loan.kept_days.all(kept => {
-      before.loans.get(kept.loan_id) is some(other)
+    if old_loan is some(was) { return loan.remembered_days == was.remembered_days }
+    loan.remembered_days.all(remembered => {
+      before.loans.get(remembered.loan_id) is some(other)
         and (other.household_id, other.kind) == (loan.household_id, loan.kind)
-        and other.own_day == kept.until
+        and other.own_day == remembered.until
     })
   })
 }
@@ -158,7 +158,7 @@ pub fn kept_days_are_true(before: State, after: State) -> Bool {
 // that isn't canceled.
 pub fn is_within_stated_day(db: State, loan: Loan, day: Date) -> Bool {
   day <= loan.own_day
-    or loan.kept_days.any(kept => day <= kept.until and db.loans.has(kept.loan_id))
+    or loan.remembered_days.any(remembered => day <= remembered.until and db.loans.has(remembered.loan_id))
 }
 
 // A period only starts again for a household that could have been asked. It then runs in full from

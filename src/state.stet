@@ -153,11 +153,11 @@ pub State is saved_state.Stored {
     )
     proved require kept_own_days
 
-    kept_days_told = tx.keeps_rule(
+    kept_remembered_days = tx.keeps_rule(
       "a loan remembers only the days that the household had",
-      rules.kept_days_are_true(before, after),
+      rules.remembered_days_are_true(before, after),
     )
-    proved require kept_days_told
+    proved require kept_remembered_days
 
     kept_past_loans = tx.keeps_rule(
       "a loan that has come back is only canceled within its guarantee",

@@ -194,20 +194,23 @@ fn after_a_return() -> State {
 }
 
 // A new loan whose own day is 90, and which remembers this one.
-fn keeping(item_id: Str, until: Int, loan_id: Str = "loan") -> Loan {
-  Loan { ..loan_of(item_id, until: 90), kept_days: [book.KeptDay { loan_id, until: day(until) }] }
+fn remembering(item_id: Str, until: Int, loan_id: Str = "loan") -> Loan {
+  Loan {
+    ..loan_of(item_id, until: 90),
+    remembered_days: [book.RememberedDay { loan_id, until: day(until) }],
+  }
 }
 
 test "a new loan keeps the guarantee of one that came back, and gets no more than that" {
   (item_id, until) = (each("chair", "other"), each(90, 149, 150, 151))
-  expect is_allowed("ann", after_a_return(), db => db.loans.put("new", keeping(item_id, until)))
+  expect is_allowed("ann", after_a_return(), db => db.loans.put("new", remembering(item_id, until)))
     == (until == 150)
 }
 
 test "a second loan keeps the guarantee of one that's still out, and gets no more than that" {
   var before = sample_state(), until = each(90, 149, 150, 151)
   change_loan(edit before, loan => { loan.own_day = day(150) })
-  expect is_allowed("ann", before, db => db.loans.put("new", keeping("other", until)))
+  expect is_allowed("ann", before, db => db.loans.put("new", remembering("other", until)))
     == (until == 150)
 }
 
@@ -216,15 +219,15 @@ test "a loan never takes another's day as its own, or forgets it" {
   expect broken_rule("ann", before, db => db.loans.put("new", loan_of("other", until: 150)))
     == "a loan is saved with its own day, which only a continuing need moves"
 
-  before.loans.put("new", keeping("other", until: 150))
+  before.loans.put("new", remembering("other", until: 150))
   expect broken_rule("ann", before, db => db.loans.put("new", loan_of("other", until: 90)))
     == "a loan remembers only the days that the household had"
 }
 
-test "a day that's kept holds off a continuing need, until the loan that gave it is canceled" {
+test "a day that's remembered holds off a continuing need, until the loan that gave it is canceled" {
   var before = sample_state(), loan_id = each("first", "canceled")
   before.loans.put("first", Loan { ..loan_of("other", until: 150), returned_on: day(100) })
-  before.loans.put("loan", keeping("chair", 150, loan_id))
+  before.loans.put("loan", remembering("chair", 150, loan_id))
   expect is_allowed("ann", before, db => {
     write(edit db, :still_needed(chair, day(190)))
     change_loan(edit db, loan => {
@@ -470,7 +473,7 @@ test "a request is only removed with a loan that meets it, or with its withdrawa
 test "a loan meets a request only if it's dated no earlier, whichever item it's of" {
   var before = after_a_return(), made_on = day(each(0, 1, 99))
   before.requests.insert("1", Request { ..request_for("som"), made_on })
-  loan = keeping(each("chair", "other"), until: 150)
+  loan = remembering(each("chair", "other"), until: 150)
   if_it_stays = broken_rule("ann", before, db => db.loans.put("new", loan))
   if_it_leaves = broken_rule("ann", before, db => {
     db.loans.put("new", Loan { ..loan, met: book.MetRequest { id: "1", made_on } })
@@ -514,7 +517,7 @@ test "an item that's retired or in repair isn't lent, however that would come ab
 
   var before = after_a_return()
   set_condition(edit before, "chair", condition)
-  expect broken_rule("admin", before, db => db.loans.put("new", keeping("chair", until: 150)))
+  expect broken_rule("admin", before, db => db.loans.put("new", remembering("chair", until: 150)))
     == rule
   expect broken_rule("admin", before, db => db.loans.put("loan", loan_of("chair", until: 150)))
     == rule

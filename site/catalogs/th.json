@@ -168,7 +168,7 @@
   "site/src/mistakes.Say.ended: Their guarantee for {kind, select, wheelchair {a wheelchair} walker {a walker} other {a folding bed}} will have ended on {day}.": "ระยะรับรอง{kind, select, wheelchair {รถเข็น} walker {วอล์กเกอร์} other {เตียงพับ}}ของบ้านนี้จะถือว่าครบแล้วเมื่อ {day}",
   "site/src/mistakes.Say.for_good: This can't be undone. The reason goes in their diary.": "ยกเลิกแล้วเรียกคืนไม่ได้ เหตุผลจะอยู่ในบันทึกของบ้านนี้",
   "site/src/mistakes.Say.keep: Keep the loan": "เก็บการยืมไว้",
-  "site/src/mistakes.Say.kept: They stay where they are in line.": "บ้านนี้จะอยู่ในคิวลำดับเดียวกับตอนนี้",
+  "site/src/mistakes.Say.unchanged: They stay where they are in line.": "บ้านนี้จะอยู่ในคิวลำดับเดียวกับตอนนี้",
   "site/src/mistakes.Say.none_left: They'll have no guarantee left for {kind, select, wheelchair {a wheelchair} walker {a walker} other {a folding bed}}.": "บ้านนี้จะไม่มีระยะรับรอง{kind, select, wheelchair {รถเข็น} walker {วอล์กเกอร์} other {เตียงพับ}}เหลืออยู่",
   "site/src/mistakes.Say.not_waiting: They don't go back in line.": "บ้านนี้จะไม่กลับเข้าคิว",
   "site/src/mistakes.Say.open: Cancel this loan": "ยกเลิกการยืมนี้",

@@ -85,7 +85,7 @@ fn describe_guarantee(kind: Kind, until: Date?, today: Date) -> Text {
 fn describe_place(place: Place) -> Text {
   match place {
     :regained(asked_on) => say(:regained(day_text(asked_on)))
-    :kept => say(:kept)
+    :unchanged => say(:unchanged)
     :not_waiting => say(:not_waiting)
   }
 }
@@ -101,7 +101,7 @@ table Say                           | text: Literal? {
   ended(kind: Kind, day: Text)      | `Their guarantee for {kind, select, wheelchair {a wheelchair} walker {a walker} other {a folding bed}} will have ended on {day}.`
   none_left(kind: Kind)             | `They'll have no guarantee left for {kind, select, wheelchair {a wheelchair} walker {a walker} other {a folding bed}}.`
   regained(day: Text)               | `They go back in line, in the place that they had from asking on {day}.`
-  kept                              | `They stay where they are in line.`
+  unchanged                         | `They stay where they are in line.`
   not_waiting                       | `They don't go back in line.`
   reason                            | `Why was it a mistake?`
   for_good                          | `This can't be undone. The reason goes in their diary.`
