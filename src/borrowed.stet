@@ -14,5 +14,11 @@ pub fn still_out(db: State, household_id: Str) -> List<(Text, Loan)> {
 
 // The household's other loans of this one's kind.
 pub fn others_of_kind(db: State, id: Str, loan: Loan) -> List<(Text, Loan)> {
+  claim every (other_id, other) in result {
+    other_id != id
+      and identical(db.loans.row(other_id), some(other))
+      and (other.household_id, other.kind) == (loan.household_id, loan.kind)
+  }
+
   ever(db, loan.household_id).filter(((other_id, other)) => other_id != id and other.kind == loan.kind)
 }
