@@ -14,6 +14,7 @@ import ./restoring
 import ./roles
 import ./rules
 import ./state { State }
+import ./undoing
 
 // A loan as someone saw it. A mutation takes this in place of an id, and refuses if the loan has
 // changed since.
@@ -146,13 +147,7 @@ fn restart_period(db: State, loan: Loan, today: Date) -> Loan {
 
   new_end = period_end(today, db.periods.for_kind(loan.kind))
   own_day = max(guarantees.guaranteed_until_for(db, loan), new_end)
-  Loan {
-    ..loan,
-    period_began: today,
-    own_day,
-    offered_on: none,
-    was_needed: true,
-  }
+  Loan { ..loan, period_began: today, own_day, offered_on: none, was_needed: true }
 }
 
 // A household may give an item back at any time, whether or not it was asked. One that
@@ -208,9 +203,8 @@ export query returned_today(
   household_id: Text,
 ) -> List<ShownLoan> {
   (household, today) = (access.household(db, user, household_id), village_date(now))
-  all_loans = borrowed.ever(db, household.id)
-  all_loans
-    .filter(((id, loan)) => can_undo_return(db, loan, today) and not is_replaced(db, id, loan))
+  borrowed.ever(db, household.id)
+    .filter(((id, loan)) => undoing.obstacle(db, id, loan, today) is none)
     .map(((id, loan)) => shown(db, id, loan, today))
 }
 
@@ -218,43 +212,20 @@ export query returned_today(
 export mutation undo_return(user: User, edit db: State, edit tx: Tx, seen: Seen<Version>) {
   loan = access.loan(db, user, seen.value.id)
   seen.check_unchanged(Version { id: seen.value.id, revision: loan.revision })
-  if loan.did_not_suit {
-    fail calls.invalid("This came back because it didn't suit, which can't be undone.")
-  }
-
-  if not can_undo_return(db, loan, village_date(tx.now)) {
-    fail calls.invalid(
+  match undoing.obstacle(db, seen.value.id, loan, village_date(tx.now)) {
+    some(:did_not_suit) =>
+      fail calls.invalid("This came back because it didn't suit, which can't be undone.")
+    some(:too_late) => fail calls.invalid(
       "A return can only be undone on the same day, while the item is still on the shelf."
     )
-  }
-
-  if is_replaced(db, seen.value.id, loan) {
-    fail calls.invalid("That item has been lent to them again since, so this can't be undone.")
+    some(:had_again) =>
+      fail calls.invalid("That item has been lent to them again since, so this can't be undone.")
+    none => {}
   }
 
   event: Event = :return_undone(equipment.thing(db, loan.item_id))
   save(edit db, edit tx, seen, Loan { ..loan, returned_on: none }, event)
 }
-
-fn can_undo_return(db: State, loan: Loan, today: Date) -> Bool {
-  loan.returned_on == today and not loan.did_not_suit and equipment.is_on_shelf(db, loan.item_id)
-}
-
-// Whether the household has had this item on another loan since, or with a later guarantee.
-// Bringing the old loan back would lose what they were told, and could revive an offer that they
-// took back. A swap brings no guarantee with its item, so after one only the order counts.
-fn is_replaced(db: State, id: Str, loan: Loan) -> Bool {
-  all_loans = borrowed.ever(db, loan.household_id)
-  (since, stated) = (handed_over(id, loan), guarantees.stated_day(db, loan))
-  all_loans.any(((other_id, other)) => {
-    has_later_day = loan.swaps.is_empty() and other.own_day > stated
-    (other.item_id == loan.item_id and (handed_over(other_id, other) > since or has_later_day))
-      or other.swaps.any(swap => swap.broken_id == loan.item_id and swap.id > since)
-  })
-}
-
-// The id that was made when this loan got its item. A later one sorts after it.
-fn handed_over(id: Str, loan: Loan) -> Text { loan.swaps.last()?.id else id }
 
 // Returns the loan if the user may change it, it's still out, and it's as they saw it.
 pub fn open_loan(db: State, user: User, seen: Seen<Version>) -> Loan {

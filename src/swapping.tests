@@ -3,7 +3,9 @@ import test_tabs { BrowserTab, css }
 import server/scenarios { TestClient, becomes_true, move_clock }
 import ./book { Thing }
 import ./equipment { ItemDetails }
-import ./helpers { Book, add_item, book_with, day, invited, lent_to_kham, swap_call, unsuited_call, wheelchair }
+import ./helpers {
+  Book, add_item, book_with, day, invited, lent_to_kham, swap_call, unsuited_call, wheelchair,
+}
 import ./loans
 import ./main { play }
 
