@@ -134,7 +134,7 @@ pub fn loans_have_their_own_days(before: State, after: State) -> Bool {
     was = old_loan
       else return guaranteed_until == period_end(lent_on, before.periods.for_kind(kind))
     if guaranteed_until == was.own_day { return true }
-    after.diary.count_under(household_id) > before.diary.count_under(household_id)
+    diary_gains_entry(before, after, household_id)
       and after.diary.all_changes(before.diary, (_, _, entry) => {
         event_of(entry) is some(:still_needed(_, told)) and told == guaranteed_until
       })
@@ -243,7 +243,7 @@ pub fn spare_marks_follow_offers(before: State, after: State, today: Date) -> Bo
     if loan.offered_on is none or is_as_before { return true }
     household_id = loan.household_id
     loan.offered_on == today
-      and after.diary.count_under(household_id) > before.diary.count_under(household_id)
+      and diary_gains_entry(before, after, household_id)
       and after.diary.all_changes(before.diary, (key, _, entry) => {
         key.0 != household_id
           or (event_of(entry) is some(:offered(thing)) and is_out(after, loan, thing))
@@ -271,9 +271,29 @@ fn is_loan_saved(
   thing: Thing,
   is_right: fn(Loan) -> Bool,
 ) -> Bool {
-  not after.loans.all_changes(before.loans, (_, _, new_loan) => {
-    loan = new_loan else return true
-    not (loan.household_id == household_id and is_out(after, loan, thing) and is_right(loan))
+  any_loan_change(before, after, (_, new_loan) => {
+    loan = new_loan else return false
+    loan.household_id == household_id and is_out(after, loan, thing) and is_right(loan)
+  })
+}
+
+fn diary_gains_entry(before: State, after: State, household_id: Text) -> Bool {
+  entries_gained(before, after, household_id) > 0
+}
+
+fn entries_gained(before: State, after: State, household_id: Text) -> Int {
+  after.diary.count_under(household_id) - before.diary.count_under(household_id)
+}
+
+// Whether any loan that this change touches passes the test, which gets it as it was and as it is.
+fn any_loan_change(before: State, after: State, is_it: fn(Loan?, Loan?) -> Bool) -> Bool {
+  not after.loans.all_changes(before.loans, (_, old_loan, new_loan) => not is_it(old_loan, new_loan))
+}
+
+// The same for requests, with the id, which is the place in line.
+fn any_request_change(before: State, after: State, is_it: fn(Text, Request?, Request?) -> Bool) -> Bool {
+  not after.requests.all_changes(before.requests, (id, old_request, new_request) => {
+    not is_it(id, old_request, new_request)
   })
 }
 
@@ -320,7 +340,7 @@ pub fn swaps_are_whole(before: State, after: State, today: Date) -> Bool {
       and loan.swaps.last() is some(latest)
       and latest.broken_id == was.item_id
       and loan.swaps == was.swaps + [latest]
-      and after.diary.count_under(household_id) == before.diary.count_under(household_id) + 1
+      and entries_gained(before, after, household_id) == 1
       and after.diary.all_changes(before.diary, (_, _, stored) => {
         opened(stored) is some(entry)
           and entry.day == today
@@ -332,9 +352,9 @@ pub fn swaps_are_whole(before: State, after: State, today: Date) -> Bool {
 
   entries_are_true = after.diary.all_changes(before.diary, (_, _, entry) => {
     event_of(entry) is not some(:swapped(_, _))
-      or not after.loans.all_changes(before.loans, (_, old_loan, new_loan) => {
-        (some(was), some(loan)) = (old_loan, new_loan) else return true
-        loan.item_id == was.item_id
+      or any_loan_change(before, after, (old_loan, new_loan) => {
+        (some(was), some(loan)) = (old_loan, new_loan) else return false
+        loan.item_id != was.item_id
       })
   })
 
@@ -377,7 +397,7 @@ pub fn canceling_is_explained(before: State, after: State, author: Author) -> Bo
   after.loans.all_changes(before.loans, (_, old_loan, new_loan) => {
     (some(loan), none) = (old_loan, new_loan) else return true
     household_id = loan.household_id
-    after.diary.count_under(household_id) > before.diary.count_under(household_id)
+    diary_gains_entry(before, after, household_id)
       and after.diary.all_changes(before.diary, (_, _, stored) => {
         opened(stored) is some(entry)
           and entry.event is :loan_canceled(thing, _)
@@ -411,7 +431,7 @@ pub fn unsuited_returns_are_prompt_and_final(before: State, after: State, today:
     was.returned_on is none
       and loan.returned_on == today
       and time.days_between(loan.lent_on, today) <= 7
-      and after.diary.count_under(household_id) > before.diary.count_under(household_id)
+      and diary_gains_entry(before, after, household_id)
       and after.diary.all_changes(
         before.diary,
         (_, _, entry) => event_of(entry) is some(:did_not_suit(_)),
@@ -437,11 +457,9 @@ pub fn requests_join_the_end(before: State, after: State) -> Bool {
 
 // Whether this change gives up the loan that met this very request.
 fn is_restored(before: State, after: State, id: Text, request: Request) -> Bool {
-  not after.loans.all_changes(before.loans, (_, old_loan, new_loan) => {
-    loan = given_up(old_loan, new_loan) else return true
-    not (is_place_for(request, loan)
-      and loan.met?.id == id
-      and loan.met?.made_on == request.made_on)
+  any_loan_change(before, after, (old_loan, new_loan) => {
+    loan = given_up(old_loan, new_loan) else return false
+    is_place_for(request, loan) and loan.met?.id == id and loan.met?.made_on == request.made_on
   })
 }
 
@@ -551,7 +569,7 @@ pub fn requests_are_fixed(before: State, after: State) -> Bool {
     household_id = was.household_id
     (request.household_id, request.kind, request.made_on) == (household_id, was.kind, was.made_on)
       and (request.ruled_out == was.ruled_out
-        or after.diary.count_under(household_id) > before.diary.count_under(household_id))
+        or diary_gains_entry(before, after, household_id))
   })
 }
 
@@ -579,11 +597,10 @@ pub fn loans_meet_requests(before: State, after: State) -> Bool {
   after.loans.all_changes(before.loans, (_, old_loan, new_loan) => {
     (none, some(loan)) = (old_loan, new_loan) else return true
     was_waiting = before.requests.all().keys().any(id => is_met_by(before.requests.get(id), loan))
-    none_is_removed = after.requests.all_changes(before.requests, (_, old_request, new_request) => {
-      new_request is not none or not is_met_by(old_request, loan)
+    if not was_waiting { return true }
+    any_request_change(before, after, (_, old_request, new_request) => {
+      new_request is none and is_met_by(old_request, loan)
     })
-
-    not (was_waiting and none_is_removed)
   })
 }
 
@@ -591,23 +608,23 @@ pub fn loans_meet_requests(before: State, after: State) -> Bool {
 pub fn requests_keep_their_place(before: State, after: State) -> Bool {
   after.requests.all_changes(before.requests, (id, old_request, new_request) => {
     (some(request), none) = (old_request, new_request) else return true
-    is_unmet = after.loans.all_changes(before.loans, (_, old_loan, new_loan) => {
-      (none, some(loan)) = (old_loan, new_loan) else return true
-      not is_met_by(request, loan)
+    is_met = any_loan_change(before, after, (old_loan, new_loan) => {
+      (none, some(loan)) = (old_loan, new_loan) else return false
+      is_met_by(request, loan)
     })
 
-    has_no_earlier_place = after.requests.all_changes(before.requests, (other_id, _, new_other) => {
-      other = new_other else return true
-      other_id >= id or (other.household_id, other.kind) != (request.household_id, request.kind)
+    has_earlier_place = any_request_change(before, after, (other_id, _, new_other) => {
+      other = new_other else return false
+      other_id < id and (other.household_id, other.kind) == (request.household_id, request.kind)
     })
 
-    is_withdrawn(before, after, request) or not is_unmet or not has_no_earlier_place
+    is_withdrawn(before, after, request) or is_met or has_earlier_place
   })
 }
 
 fn is_withdrawn(before: State, after: State, request: Request) -> Bool {
   household_id = request.household_id
-  after.diary.count_under(household_id) > before.diary.count_under(household_id)
+  diary_gains_entry(before, after, household_id)
     and after.diary.all_changes(before.diary, (key, _, entry) => {
       key.0 != household_id
         or (event_of(entry) is some(:request_withdrawn(kind)) and kind == request.kind)
