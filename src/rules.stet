@@ -116,12 +116,11 @@ pub fn labels_stay_apart(before: State, after: State) -> Bool {
   })
 }
 
-pub fn new_loans_get_whole_period(before: State, after: State) -> Bool {
+// The loan's kind decides its period, and a spare mark would get round that.
+pub fn new_loans_start_right(before: State, after: State) -> Bool {
   after.loans.all_changes(before.loans, (_, old_loan, new_loan) => {
     (none, some(loan)) = (old_loan, new_loan) else return true
-    before.items.get(loan.item_id)?.kind == loan.kind
-      and loan.own_day >= period_end(loan.lent_on, before.periods.for_kind(loan.kind))
-      and loan.offered_on is none
+    before.items.get(loan.item_id)?.kind == loan.kind and loan.offered_on is none
   })
 }
 
@@ -186,25 +185,31 @@ pub fn guarantees_stand(before: State, after: State, author: Author) -> Bool {
   })
 }
 
-// Nor can a guarantee be shed by recording a return, and then lending again or undoing the return
-// of another loan. An item that came by a swap never brought its earlier loans' days with it.
-pub fn guarantees_outlast_returns(before: State, after: State) -> Bool {
+// So a guarantee isn't shed by recording a return, and then lending again.
+pub fn new_loans_remember_later_days(before: State, after: State) -> Bool {
   after.loans.all_changes(before.loans, (_, old_loan, new_loan) => {
-    loan = new_loan else return true
-    if loan.returned_on is not none or (old_loan is some(was) and was.returned_on is none) {
-      return true
-    }
-
-    loans_of(before, loan.household_id).all(earlier => {
-      is_carried_over = if old_loan is none {
-        earlier.kind == loan.kind
-      } else {
-        earlier.item_id == loan.item_id and loan.swaps.is_empty()
-      }
-
-      not is_carried_over or is_within_stated_day(before, loan, earlier.own_day)
+    (none, some(loan)) = (old_loan, new_loan) else return true
+    loan.returned_on is not none or loans_of(before, loan.household_id).all(other => {
+      other.kind != loan.kind or is_within_stated_day(before, loan, other.own_day)
     })
   })
+}
+
+// Nor is it shed by undoing the return of a shorter loan of the same item.
+pub fn undoing_brings_no_shorter_loan(before: State, after: State) -> Bool {
+  after.loans.all_changes(before.loans, (_, old_loan, new_loan) => {
+    (some(was), some(loan)) = (old_loan, new_loan) else return true
+    is_undone = was.returned_on is not none and loan.returned_on is none
+    if not is_undone { return true }
+    loans_of_same_item(before, loan).all(other => is_within_stated_day(before, loan, other.own_day))
+  })
+}
+
+// The household's loans of the item that this one was recorded with, if it still has that. A loan
+// takes on days only when it's recorded, so none comes with an item that it gets by a swap.
+fn loans_of_same_item(db: State, loan: Loan) -> List<Loan> {
+  if not loan.swaps.is_empty() { return [] }
+  loans_of(db, loan.household_id).filter(other => other.item_id == loan.item_id)
 }
 
 fn loans_of(db: State, household_id: Str) -> List<Loan> {

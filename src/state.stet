@@ -99,11 +99,11 @@ pub State is saved_state.Stored {
       tx.keeps_rule("only the coordinator lends out of turn", rules.may_lend(before, after, author))
     proved require kept_turns
 
-    kept_whole_periods = tx.keeps_rule(
-      "a new loan is guaranteed for the whole period",
-      rules.new_loans_get_whole_period(before, after),
+    kept_new_loans = tx.keeps_rule(
+      "a new loan is of its item's kind, and isn't marked spare",
+      rules.new_loans_start_right(before, after),
     )
-    proved require kept_whole_periods
+    proved require kept_new_loans
 
     kept_restarts = tx.keeps_rule(
       "a period that starts again runs in full from today",
@@ -117,11 +117,17 @@ pub State is saved_state.Stored {
     )
     proved require kept_guarantees
 
-    kept_after_returns = tx.keeps_rule(
-      "a guarantee outlasts a return",
-      rules.guarantees_outlast_returns(before, after),
+    kept_after_lending = tx.keeps_rule(
+      "a guarantee outlasts a return and a new loan",
+      rules.new_loans_remember_later_days(before, after),
     )
-    proved require kept_after_returns
+    proved require kept_after_lending
+
+    kept_after_undoing = tx.keeps_rule(
+      "a guarantee outlasts the undoing of a return",
+      rules.undoing_brings_no_shorter_loan(before, after),
+    )
+    proved require kept_after_undoing
 
     kept_needs = tx.keeps_rule(
       "a continuing need starts the period again",

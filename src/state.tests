@@ -129,8 +129,21 @@ test "an item is with one household at a time" {
 test "a new loan is guaranteed for the whole period" {
   expect not is_allowed("admin", db => db.loans.put("new", loan_of("other", until: 89)))
 
-  as_a_walker = Loan { ..loan_of("other", until: 60), kind: :walker }
-  expect not is_allowed("admin", db => db.loans.put("new", as_a_walker))
+  // With no earlier loan to fall short of, this is the only rule that can object.
+  var before = sample_state()
+  before.loans.remove("loan")
+  expect broken_rule("admin", before, db => db.loans.put("new", loan_of("other", until: 89)))
+    == "a loan is saved with its own day, which only a continuing need moves"
+}
+
+test "a new loan is of its item's kind, and isn't marked spare" {
+  loan = each(
+    Loan { ..loan_of("other", until: 60), kind: :walker },
+    Loan { ..loan_of("other", until: 90), offered_on: day(100) },
+  )
+
+  expect broken_rule("admin", db => db.loans.put("new", loan))
+    == "a new loan is of its item's kind, and isn't marked spare"
 }
 
 test "a period that starts again runs in full from today" {
@@ -241,6 +254,17 @@ test "undoing a return doesn't bring back a shorter guarantee" {
   before.loans.put("first", Loan { ..loan_of("chair", until), returned_on: day(100) })
   expect is_allowed("ann", before, db => db.loans.put("first", loan_of("chair", until)))
     == (until == 150)
+}
+
+test "a shorter loan's return can be undone if it got its item by a swap" {
+  var before = after_a_return()
+  swapped = Loan {
+    ..loan_of("chair", until: 149),
+    swaps: [book.Swap { id: "1", broken_id: "other" }],
+  }
+
+  before.loans.put("first", Loan { ..swapped, returned_on: day(100) })
+  expect is_allowed("ann", before, db => db.loans.put("first", swapped))
 }
 
 const chair = book.Thing { kind: :wheelchair, label: "WC-1" }
