@@ -16,7 +16,7 @@ A broken item can be swapped for another from the shelf, on the household's page
 
 Labels are compared without their capitals, and without the invisible characters U+00AD, U+200B to U+200F, U+2060 and U+FEFF. **Other look-alikes aren't caught,** such as O for 0, or another kind of dash. A book that already has two labels that now count as the same still works.
 
-NOTES.md has the rules, and any questions that the spec leaves open. Start reading the code at src/asking.stet, which decides whom to ask, and src/shelf.stet, which decides whom the shelf meets. src/book.stet has the rows, src/rules.stet says how they may change, and src/access.stet says who may see them. The page is in site/src/, and its Thai is in site/catalogs/.
+NOTES.md has the rules, and any questions that the spec leaves open. Start reading the code at src/asking.stet, which decides whom to ask, and src/shelf.stet, which decides whom the shelf meets. src/book.stet has the rows, src/rules/ says how they may change, and src/access.stet says who may see them. The page is in site/src/, and its Thai is in site/catalogs/.
 
 ## What's proved
 `stet prove` shows these for calls that return, taking Stet's store and sign-in on trust. They stop at what the server saves and sends, and take today's date in Thailand as given. They also take as given who is a coordinator, so who may invite someone, change a role or close an account is only tested.
@@ -29,7 +29,7 @@ NOTES.md has the rules, and any questions that the spec leaves open. Start readi
 - **No two requests are told a day from the same loan, or from one that couldn't then be asked for on their behalf,** if the book stayed as it is. Each request with nothing on the shelf and nobody to ask is told the earliest day among the running guarantees that are left for it, and goes without only if there's none. Which of two that end together it takes is only tested.
 - **Each kind's order of asking** has every loan that's out, and starts with those that may be asked, in that same order. Joining the three into one reply, and the order of the rest, are only tested.
 
-**Of every change that the server can make** (src/rules.stet):
+**Of every change that the server can make** (src/rules/):
 - **A continuing need starts the period again,** in full from that day, and takes back any offer of that item. That leaves out any other item that the household offered, which stays spare. The need is never refused to the household's volunteer or the coordinator, if the loan is out, is as they saw it, and is spare or past its guarantee.
 - **A loan is marked spare only when an offer of that item goes in its household's diary.** An offer always leaves the mark, and taking it back removes it, as a swap does.
 - **A new loan is saved with its own day, which is its date plus its kind's whole period.** That never moves earlier, and only a continuing need moves it later, to the end of a whole period or to a day that the household already had. That the volunteer is told the household's last guaranteed day on lending, and on its page, is only tested.
@@ -41,19 +41,19 @@ NOTES.md has the rules, and any questions that the spec leaves open. Start readi
 - **A request only changes in what it rules out.** Its household's diary then gains an entry, and no other request is touched. What that entry says is only tested. A request leaves the line when it's met, and otherwise only with a withdrawal in the diary, or for an earlier place. A loan that's dated before the day that the household asked never meets it, and the reply to a loan says whether they're still waiting.
 - **Only a household's volunteer or the coordinator can change** its details, loans, requests or diary, and no entry in a diary is ever changed. Only the coordinator can change the name on an account, set a period, give a household to another volunteer, or change the equipment, apart from marking it for repair.
 
-**Of a swap** (src/rules.stet and src/swapping.stet):
+**Of a swap** (src/rules/ and src/swapping.stet):
 - **It never changes a household's guarantee, or the day from which a loan is counted.** It isn't a continuing need, and touches no other loan and no request.
 - **It's saved whole.** The loan has the chosen item, which is of its kind, the broken one is in repair, and the diary gains one entry, dated today, with both labels. That the entry has the note is only tested, and so is what a crash leaves.
 - **It's refused if the loan has come back, or isn't the version that the screen showed.** A swap makes a new version. That every other change does, such as an offer or a continuing need, is only tested.
 - **Otherwise it's never refused** to the household's volunteer or the coordinator, for an item of that kind on the shelf that they may take. The choices that the page offers, and which returns can be undone afterwards, are only tested.
 
-**Of canceling a loan** (src/rules.stet and src/canceling.stet):
+**Of canceling a loan** (src/rules/ and src/canceling.stet):
 - **A guarantee gets shorter only when a coordinator cancels one of that household's loans.** That loan is out or within its own guarantee, no other loan or item changes, and the diary gains the item, the coordinator and a reason that isn't blank.
 - **A canceled loan leaves no guarantee behind.** What's left runs to the latest day that's saved on the household's other loans of that kind. That's each one's own day, unless a continuing need moved it or an earlier release saved it.
 - **A loan with a continuing need is never canceled,** so the day that it gave stays. This leaves out one kind of need: one that an earlier release saved on the very day of lending. Finding those in the diary is only tested.
 - **The household is left with the guarantee that the coordinator confirmed, and is in line or out of it as they confirmed.** If they were told that it gets its old place back, it has that place and date. If they were told that it stays where it is, its exact place is only tested.
 
-**Of a loan that's canceled, or comes back as not suiting** (src/rules.stet and src/restoring.stet):
+**Of a loan that's canceled, or comes back as not suiting** (src/rules/ and src/restoring.stet):
 - **The household is back in the place of the request that the loan met, or an earlier one,** unless it has since withdrawn or been lent another, as NOTES.md defines that. Each loan brings its request back only once, and one that was saved before canceling existed brings none back. No other household's request is touched, so their order stays.
 - **The request rules out all that it did before, and an item that didn't suit.** If the household had asked again, it keeps that list too. That it rules out nothing more, and that its note comes back, are only tested.
 - **An item only comes back as not suiting within 7 days of the loan's date, and when its request comes back too.** That goes in the diary, and the loan is never changed again unless it's canceled.
@@ -65,7 +65,7 @@ NOTES.md has the rules, and any questions that the spec leaves open. Start readi
 - **The rest is only tested:** that another volunteer is refused the loans on a household's page and the choices for lending or swapping, and that nothing leaks in another way, such as by a list's order or the reply to a change.
 
 ## What's checked as it runs
-Every change is checked against the rules in src/rules.stet, and isn't saved if it breaks one. Three of them aren't also proved: that a request joins the end of its line unless it comes back to its old place with its old date, that canceling never takes a guarantee below a day that the diary says a continuing need gave, and that only the coordinator names a new account.
+Every change is checked against the rules in src/rules/, and isn't saved if it breaks one. Three of them aren't also proved: that a request joins the end of its line unless it comes back to its old place with its old date, that canceling never takes a guarantee below a day that the diary says a continuing need gave, and that only the coordinator names a new account.
 
 ## What's only tested
 Everything else, including the whole page, which day it is in Thailand, that a visitor sees nothing, and that what's allowed does succeed, apart from a continuing need and a swap. The tests read back each screen's figures, and break each rule on purpose to see that it objects. They compare the server with a plain model over generated months, in which two volunteers and the coordinator lend all three kinds, change their minds, rule items out, swap broken ones, and correct and cancel mistakes. The model shares out the shelf by trying every arrangement. They also try races, screens that are out of date, dialogs with no signal, lost replies, crashes, and calls that the page wouldn't make. The search for such calls can't get some routes to save, which `stet test` lists, so those have only the scenes and the model. It lists a few more calls that the test of keeping volunteers apart can't try, whose refusals have scenes. Opening a book that an earlier release saved was tried by hand, and has no test of its own.

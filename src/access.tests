@@ -3,7 +3,10 @@ import server/request_search
 import server/scenarios { TestClient, anonymous }
 import server/two_worlds
 import ./equipment
-import ./helpers { add_household, add_item, add_request, cancel_call, day, invited, lend_to, list_call, seen_loan, shown_outcome, signed_in, swap_call }
+import ./helpers {
+  add_household, add_item, add_request, cancel_call, day, invited, lend_to, list_call, seen_loan,
+  shown_outcome, signed_in, swap_call,
+}
 import ./households
 import ./lending
 import ./loans

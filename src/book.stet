@@ -110,7 +110,10 @@ pub data Loan {
 }
 
 // Saved books have the names in quotes.
-pub Loan is store.Row { own_day as "guaranteed_until"; remembered_days as "kept_days" }
+pub Loan is store.Row {
+  own_day as "guaranteed_until"
+  remembered_days as "kept_days"
+}
 
 // A later own day that another of the household's loans had when this one was recorded. It gives no
 // guarantee, and only says what they were told, for as long as that loan isn't canceled.

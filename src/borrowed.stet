@@ -20,5 +20,6 @@ pub fn others_of_kind(db: State, id: Str, loan: Loan) -> List<(Text, Loan)> {
       and (other.household_id, other.kind) == (loan.household_id, loan.kind)
   }
 
-  ever(db, loan.household_id).filter(((other_id, other)) => other_id != id and other.kind == loan.kind)
+  ever(db, loan.household_id)
+    .filter(((other_id, other)) => other_id != id and other.kind == loan.kind)
 }

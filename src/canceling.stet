@@ -14,7 +14,7 @@ import ./line
 import ./loans { Version }
 import ./promises
 import ./restoring { request_to_restore, restore }
-import ./rules
+import ./rules/line_rules
 import ./state { State }
 
 // The household's place in the line for the loan's kind, once that's canceled.
@@ -77,10 +77,10 @@ export mutation cancel(
   claim if succeeds and (old db).loans.row(seen.value.version.id) is some(loan) {
     match seen.value.place {
       :regained(asked_on) => loan.met is some(met)
-        and rules.is_place_for(db.requests.row(met.id), loan)
+        and line_rules.is_place_for(db.requests.row(met.id), loan)
         and db.requests.row(met.id)?.made_on == asked_on
-      :unchanged => any id: Text { rules.is_place_for(db.requests.row(id), loan) }
-      :not_waiting => every id: Text { not rules.is_place_for(db.requests.row(id), loan) }
+      :unchanged => any id: Text { line_rules.is_place_for(db.requests.row(id), loan) }
+      :not_waiting => every id: Text { not line_rules.is_place_for(db.requests.row(id), loan) }
     }
   }
 

@@ -8,7 +8,7 @@ import ./access
 import ./account
 import ./book { Entry, Event, Note }
 import ./promises
-import ./rules
+import ./rules/diary_rules
 import ./state { State }
 
 // Returns the entry's id.
@@ -24,7 +24,7 @@ pub fn write(
   claim db.diary.row((household_id, result)) is some(stored)
     and stored.owner == household_id
     and identical(
-      rules.opened(stored),
+      diary_rules.opened(stored),
       some(Entry { day: village_date(tx.now), author_id: tx.user_id, event, note }),
     )
 

@@ -13,7 +13,7 @@ import time { Date }
 import ./book { RememberedDay, Kind, Loan }
 import ./borrowed
 import ./promises
-import ./rules
+import ./rules/guarantee_rules
 import ./state { State }
 
 // This is none if the household has never had one of this kind.
@@ -74,7 +74,9 @@ pub fn days_to_remember(db: State, loan: Loan) -> List<RememberedDay> {
 
 // The latest of the loan's own day and those that it remembers from loans that aren't canceled.
 pub fn stated_day(db: State, loan: Loan) -> Date {
-  claim every day: Date { (day <= result) == rules.is_within_stated_day(db, loan, day) }
+  claim every day: Date {
+    (day <= result) == guarantee_rules.is_within_stated_day(db, loan, day)
+  }
 
   standing = loan.remembered_days.filter(remembered => db.loans.has(remembered.loan_id))
   own = loan.own_day

@@ -12,7 +12,7 @@ import ./guarantees
 import ./line
 import ./promises
 import ./roles
-import ./rules
+import ./rules/line_rules
 import ./state { State }
 
 // Whether an item may go to a household. One that's `kept` for the line takes the coordinator.
@@ -135,11 +135,11 @@ export mutation lend(user: User, edit db: State, edit tx: Tx, wanted: NewLoan) -
 // the book or catches it up, so they're still waiting.
 fn request_met_by(db: State, loan: Loan) -> MetRequest? {
   claim if result is some(met) {
-    rules.is_met_by(db.requests.row(met.id), loan)
+    line_rules.is_met_by(db.requests.row(met.id), loan)
       and db.requests.row(met.id)?.made_on == met.made_on
       and db.requests.row(met.id)?.ruled_out == met.ruled_out
   } else {
-    every id: Text { not rules.is_met_by(db.requests.row(id), loan) }
+    every id: Text { not line_rules.is_met_by(db.requests.row(id), loan) }
   }
 
   (id, request) = try line.requests(db, loan.kind).first_where(((_, waiting)) => {

@@ -12,7 +12,7 @@ import ./guarantees
 import ./promises
 import ./restoring
 import ./roles
-import ./rules
+import ./rules/guarantee_rules
 import ./state { State }
 import ./undoing
 
@@ -116,7 +116,7 @@ export mutation record_need(
       and was.revision == seen.value.revision
       and was.returned_on is none
       and (was.offered_on is not none
-        or not rules.is_within_stated_day(old db, was, village_date((old tx).now))) {
+        or not guarantee_rules.is_within_stated_day(old db, was, village_date((old tx).now))) {
     succeeds
   }
 

@@ -5,7 +5,8 @@ import ./borrowed
 import ./diary
 import ./line
 import ./promises
-import ./rules
+import ./rules/line_rules
+import ./rules/restoring_rules
 import ./state { State }
 
 // The request that this loan met, unless it has come back once already, or would have left the line
@@ -13,8 +14,8 @@ import ./state { State }
 pub fn request_to_restore(db: State, user: User, id: Str, loan: Loan) -> MetRequest? {
   claim if loan.met is some(was_met)
       and not loan.did_not_suit
-      and not rules.is_lent_since(db, id, loan, was_met)
-      and not rules.has_withdrawn_since(db, id, loan) {
+      and not restoring_rules.is_lent_since(db, id, loan, was_met)
+      and not restoring_rules.has_withdrawn_since(db, id, loan) {
     identical(result, loan.met)
   } else {
     result is none
@@ -29,14 +30,14 @@ pub fn request_to_restore(db: State, user: User, id: Str, loan: Loan) -> MetRequ
 // A loan that's dated before the household asked wouldn't have met the request, so it doesn't
 // count.
 fn is_lent_since(db: State, id: Str, loan: Loan, met: MetRequest) -> Bool {
-  claim result == rules.is_lent_since(db, id, loan, met)
+  claim result == restoring_rules.is_lent_since(db, id, loan, met)
 
   others = borrowed.others_of_kind(db, id, loan)
   others.any(((other_id, other)) => other_id > id and other.lent_on >= met.made_on)
 }
 
 fn has_withdrawn_since(db: State, user: User, id: Str, loan: Loan) -> Bool {
-  claim result == rules.has_withdrawn_since(db, id, loan)
+  claim result == restoring_rules.has_withdrawn_since(db, id, loan)
 
   entries = diary.since(db, user, loan.household_id, id)
   entries.any(entry => entry.event is :request_withdrawn(kind) and kind == loan.kind)
@@ -49,7 +50,7 @@ pub fn restore(edit db: State, loan: Loan, met: MetRequest, did_not_suit: Bool =
   claim every id: Text {
     if (old db).requests.row(id) is some(was) and db.requests.row(id) is some(request) {
       identical(request, was)
-        or (rules.is_place_for(was, loan)
+        or (line_rules.is_place_for(was, loan)
           and identical(request, Request { ..was, ruled_out: request.ruled_out }))
     }
   }

@@ -785,15 +785,22 @@ test "a swap changes no guarantee, no loan's date and no request" {
   before.loans.insert("past", Loan { ..loan_of("other", until: 90), returned_on: day(100) })
   expect broken_rule("admin", before, db => {
     swap(edit db)
-    match each(0..4) {
-      0 => change_loan(edit db, loan => {
-        loan = Loan { ..loan, period_began: day(100), own_day: day(190) }
-      })
-      1 => change_loan(edit db, loan => { loan.was_needed = true })
-      2 => db.loans.remove("past")
+    match each(0..3) {
+      0 => change_loan(edit db, loan => { loan.was_needed = true })
+      1 => db.loans.remove("past")
       else => db.requests.put("1", request_for("som"))
     }
   }) == "a swap changes no guarantee, no loan's date and no request"
+
+  // A rule about guarantees objects to this first, so the swap's own rule is asked directly.
+  var renewed = copy before
+  swap(edit renewed)
+  change_loan(edit renewed, loan => {
+    loan = Loan { ..loan, period_began: day(100), own_day: day(190) }
+  })
+
+  expect not is_allowed("admin", before, db => { db = copy renewed })
+  expect not swap_rules.swaps_carry_loans_on(before, renewed)
 
   expect not is_allowed("admin", db => {
     swap(edit db)

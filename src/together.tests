@@ -5,7 +5,10 @@ import test_tabs { css }
 import server/scenarios { TestClient, becomes_true, kill, start, wait }
 import ./diary
 import ./equipment
-import ./helpers { Book, add_household, add_item, add_request, book_with, cancel_call, invited, lend_to, lent_to_kham, list_call, loan_call, seen_loan, shown_outcome, signed_in, swap_call, unsuited_call }
+import ./helpers {
+  Book, add_household, add_item, add_request, book_with, cancel_call, invited, lend_to,
+  lent_to_kham, list_call, loan_call, seen_loan, shown_outcome, signed_in, swap_call, unsuited_call,
+}
 import ./households
 import ./loans
 import ./main { play }

@@ -1,7 +1,10 @@
 import calls
 import test_tabs { css }
 import server/scenarios
-import ./helpers { add_household, add_item, add_request, book_with, invited, lend_to, list_call, seen_loan, signed_in }
+import ./helpers {
+  add_household, add_item, add_request, book_with, invited, lend_to, list_call, seen_loan,
+  signed_in,
+}
 import ./loans
 import ./main { play }
 import ./requests
