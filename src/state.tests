@@ -27,7 +27,23 @@ fn loan_of(item_id: Str, until: Int) -> Loan {
   }
 }
 
+fn request_for(household_id: Str, kind: book.Kind = :wheelchair) -> Request {
+  Request { household_id, kind, made_on: day(0) }
+}
+
+const chair = book.Thing { kind: :wheelchair, label: "WC-1" }
+const other_chair = book.Thing { kind: :wheelchair, label: "WC-2" }
+
 fn change_loan(edit db: State, change: fn(edit Loan)) { _ = db.loans.update("loan", change) }
+
+fn set_condition(edit db: State, item_id: Str, condition: book.Condition) {
+  _ = db.items.update(item_id, item => { item.condition = condition })
+}
+
+fn write(edit db: State, event: book.Event, household_id: Str = "som") {
+  entry = Entry { day: day(100), author_id: "ann", event, note: "" }
+  db.diary.insert((household_id, "2"), Private(household_id, entry))
+}
 
 fn entry_for(household_id: Str, note: Str) -> Private<Entry> {
   Private(household_id, Entry { day: day(0), author_id: "ann", event: :noted, note })
@@ -51,11 +67,18 @@ fn broken_rule(user_id: Str, before: State = sample_state(), make_edit: fn(edit 
   tx.broken_rule.map(broken => "{broken.text()}")
 }
 
+// ## Who may change what
+
 test "only the coordinator names a new account, or changes a name" {
   var before = sample_state()
   if each(true, false) { before.names.insert("ann", "Anne") }
   expect is_allowed("admin", before, db => db.names.put(each("ann", "admin"), "Ann"))
   expect not is_allowed(each("ann", "bo"), before, db => db.names.put("ann", "Ann"))
+}
+
+test "only the coordinator sets the periods" {
+  expect is_allowed("admin", db => db.periods.set(:bed, 7))
+  expect not is_allowed("ann", db => db.periods.set(:bed, 7))
 }
 
 test "only the coordinator keeps the list of equipment" {
@@ -69,6 +92,114 @@ test "only the coordinator keeps the list of equipment" {
   changed = Item { kind: :wheelchair, label: "WC-2", note: "", condition }
   expect is_allowed("ann", db => db.items.put("other", changed)) == (condition is :in_repair)
 }
+
+test "a volunteer changes only their own households, and can't give one away" {
+  expect is_allowed(each("bo", "admin"), db => db.households.put("new", household_of("bo")))
+  expect not is_allowed("ann", db => db.households.put("new", household_of("bo")))
+  expect is_allowed("admin", db => db.households.put("som", household_of("bo")))
+  expect not is_allowed(each("ann", "bo"), db => db.households.put("som", household_of("bo")))
+  expect not is_allowed("bo", db => db.households.remove("som"))
+}
+
+test "only its volunteer or the coordinator writes in a household's diary" {
+  expect is_allowed(each("ann", "admin"), db => db.diary.put(("som", "2"), entry_for("som", "Hi")))
+  expect not is_allowed("bo", db => db.diary.put(("som", "2"), entry_for("som", "Hi")))
+  expect not is_allowed("ann", db => db.diary.put(("som", "2"), entry_for("another", "Hi")))
+}
+
+test "only its volunteer or the coordinator records a household's loan" {
+  user_id = each("ann", "admin", "bo")
+  expect is_allowed(user_id, db => db.loans.put("new", loan_of("other", until: 90)))
+    == (user_id != "bo")
+  expect is_allowed(user_id, db => change_loan(edit db, loan => { loan.returned_on = day(100) }))
+    == (user_id != "bo")
+}
+
+test "only its volunteer or the coordinator records a household's request" {
+  request = Request { household_id: "som", kind: :bed, made_on: day(100) }
+  expect is_allowed(each("ann", "admin"), db => db.requests.put("1", request))
+  expect not is_allowed("bo", db => db.requests.put("1", request))
+}
+
+test "only the coordinator lends out of turn" {
+  var before = sample_state()
+  before.requests.insert("1", Request { household_id: "dam", kind: :wheelchair, made_on: day(99) })
+  expect is_allowed("admin", before, db => db.loans.put("new", loan_of("other", until: 90)))
+  expect not is_allowed("ann", before, db => db.loans.put("new", loan_of("other", until: 90)))
+}
+
+// One wheelchair is out, and one is on the shelf.
+test "it's a household's turn if there's one for it after those ahead of it in that kind's line" {
+  var before = sample_state()
+  (first, second, third_item, is_their_turn): (Request, Request, book.Condition, Bool) = each(
+    (request_for("som"), request_for("dam"), :retired, true),
+    (request_for("dam"), request_for("som"), :retired, false),
+    (request_for("dam"), request_for("som"), :in_repair, false),
+    (request_for("dam"), request_for("som"), :usable, true),
+    (request_for("dam"), request_for("noi"), :usable, false),
+    (request_for("dam", :bed), request_for("som"), :retired, true),
+    (request_for("som", :bed), request_for("dam"), :retired, false),
+  )
+
+  before.requests.insert("1", first)
+  before.requests.insert("2", second)
+  before.items.insert("third", Item {
+    kind: :wheelchair,
+    label: "WC-3",
+    note: "",
+    condition: third_item,
+  })
+
+  before.items.insert("bed", Item { kind: :bed, label: "BED-1", note: "" })
+  expect is_allowed("ann", before, db => lend_other(edit db)) == is_their_turn
+}
+
+// The second and third wheelchairs are on the shelf, and Som is first in line.
+test "a volunteer's loan never costs a request that's still waiting its item from the shelf" {
+  var before = sample_state()
+  before.items.insert("third", Item { kind: :wheelchair, label: "WC-3", note: "" })
+  (by_dam, made_on, is_in_turn): (List<Text>, Int, Bool) = each(
+    (["other"], 0, true),
+    (["third"], 0, false),
+    (["other", "third"], 0, true),
+    ([], 1, false),  // The loan is dated before Som asked, so they both still need one.
+    (["other", "third"], 1, true),
+  )
+
+  before.requests.insert("1", Request { ..request_for("som"), made_on: day(made_on) })
+  before.requests.insert("2", Request { ..request_for("dam"), ruled_out: by_dam })
+  user_id = each("ann", "admin")
+  broken = broken_rule(user_id, before, db => {
+    if made_on == 0 {
+      lend_other(edit db)
+    } else {
+      db.loans.put("new", loan_of("other", until: 90))
+    }
+  })
+
+  expect if is_in_turn or user_id == "admin" {
+    broken is none
+  } else {
+    broken == "only the coordinator lends out of turn"
+  }
+}
+
+test "only the coordinator swaps out of turn" {
+  var before = sample_state()
+  before.requests.insert("1", request_for(each("som", "dam")))
+  expect is_allowed("admin", before, db => swap(edit db))
+  expect broken_rule("ann", before, db => swap(edit db)) == "only the coordinator lends out of turn"
+}
+
+// ## Diaries
+
+test "a diary's entries are never changed" {
+  user_id = each("ann", "admin")
+  expect not is_allowed(user_id, db => db.diary.put(("som", "1"), entry_for("som", "Away")))
+  expect not is_allowed(user_id, db => db.diary.remove(("som", "1")))
+}
+
+// ## Equipment
 
 test "no item is given a label that reads like another's" {
   twin = Item { kind: :bed, label: "wc-1\u{200B}", note: "" }
@@ -89,42 +220,25 @@ test "an item whose label already reads like another's can be lent, set aside an
   expect is_allowed("admin", before, db => db.items.put("other", Item { ..twin, label: "WC-9" }))
 }
 
-test "only the coordinator sets the periods" {
-  expect is_allowed("admin", db => db.periods.set(:bed, 7))
-  expect not is_allowed("ann", db => db.periods.set(:bed, 7))
-}
-
-test "a volunteer changes only their own households, and can't give one away" {
-  expect is_allowed(each("bo", "admin"), db => db.households.put("new", household_of("bo")))
-  expect not is_allowed("ann", db => db.households.put("new", household_of("bo")))
-  expect is_allowed("admin", db => db.households.put("som", household_of("bo")))
-  expect not is_allowed(each("ann", "bo"), db => db.households.put("som", household_of("bo")))
-  expect not is_allowed("bo", db => db.households.remove("som"))
-}
-
-test "only its volunteer or the coordinator writes in a household's diary" {
-  expect is_allowed(each("ann", "admin"), db => db.diary.put(("som", "2"), entry_for("som", "Hi")))
-  expect not is_allowed("bo", db => db.diary.put(("som", "2"), entry_for("som", "Hi")))
-  expect not is_allowed("ann", db => db.diary.put(("som", "2"), entry_for("another", "Hi")))
-}
-
-test "a diary's entries are never changed" {
-  user_id = each("ann", "admin")
-  expect not is_allowed(user_id, db => db.diary.put(("som", "1"), entry_for("som", "Away")))
-  expect not is_allowed(user_id, db => db.diary.remove(("som", "1")))
-}
-
-test "only its volunteer or the coordinator records a household's loan" {
-  user_id = each("ann", "admin", "bo")
-  expect is_allowed(user_id, db => db.loans.put("new", loan_of("other", until: 90)))
-    == (user_id != "bo")
-  expect is_allowed(user_id, db => change_loan(edit db, loan => { loan.returned_on = day(100) }))
-    == (user_id != "bo")
-}
-
 test "an item is with one household at a time" {
   expect not is_allowed("admin", db => db.loans.put("new", loan_of("chair", until: 90)))
 }
+
+test "an item that's retired or in repair isn't lent, however that would come about" {
+  rule = "an item that's retired or in repair isn't lent"
+  condition: book.Condition = each(:in_repair, :retired)
+  expect broken_rule("admin", db => set_condition(edit db, "chair", condition)) == rule
+  expect broken_rule("admin", db => db.items.remove("chair")) == rule
+
+  var before = after_a_return()
+  set_condition(edit before, "chair", condition)
+  expect broken_rule("admin", before, db => db.loans.put("new", remembering("chair", until: 150)))
+    == rule
+  expect broken_rule("admin", before, db => db.loans.put("loan", loan_of("chair", until: 150)))
+    == rule
+}
+
+// ## Guarantees
 
 test "a new loan is guaranteed for the whole period" {
   expect not is_allowed("admin", db => db.loans.put("new", loan_of("other", until: 89)))
@@ -162,123 +276,6 @@ test "a period that starts again runs in full from today" {
   } else {
     broken == "a period that starts again runs in full from today"
   }
-}
-
-test "a loan's day only moves with a continuing need" {
-  expect broken_rule("admin", db => {
-    if each(false, true) { write(edit db, :noted) }
-    change_loan(edit db, loan => {
-      loan = Loan { ..loan, period_began: day(100), own_day: day(190) }
-    })
-  }) == "a loan is saved with its own day, which only a continuing need moves"
-}
-
-test "a guarantee is only cut short by a coordinator who cancels a loan" {
-  expect not is_allowed("admin", db => change_loan(edit db, loan => { loan.own_day = day(89) }))
-
-  expect not is_allowed("admin", db => change_loan(edit db, loan => {
-    loan.household_id = "another"
-  }))
-
-  expect not is_allowed("admin", db => db.loans.remove("loan"))
-  expect is_allowed("admin", db => cancel(edit db))
-  expect broken_rule("ann", db => cancel(edit db, author_id: "ann"))
-    == "a guarantee is only cut short by a coordinator who cancels a loan"
-}
-
-test "only its volunteer or the coordinator records a household's request" {
-  request = Request { household_id: "som", kind: :bed, made_on: day(100) }
-  expect is_allowed(each("ann", "admin"), db => db.requests.put("1", request))
-  expect not is_allowed("bo", db => db.requests.put("1", request))
-}
-
-test "only the coordinator lends out of turn" {
-  var before = sample_state()
-  before.requests.insert("1", Request { household_id: "dam", kind: :wheelchair, made_on: day(99) })
-  expect is_allowed("admin", before, db => db.loans.put("new", loan_of("other", until: 90)))
-  expect not is_allowed("ann", before, db => db.loans.put("new", loan_of("other", until: 90)))
-}
-
-// The household has given back the wheelchair, which it was promised until day 150.
-fn after_a_return() -> State {
-  var sample = sample_state()
-  sample.loans.put("loan", Loan { ..loan_of("chair", until: 150), returned_on: day(100) })
-  sample
-}
-
-// A new loan whose own day is 90, and which remembers this one.
-fn remembering(item_id: Str, until: Int, loan_id: Str = "loan") -> Loan {
-  Loan {
-    ..loan_of(item_id, until: 90),
-    remembered_days: [book.RememberedDay { loan_id, until: day(until) }],
-  }
-}
-
-test "a new loan keeps the guarantee of one that came back, and gets no more than that" {
-  (item_id, until) = (each("chair", "other"), each(90, 149, 150, 151))
-  expect is_allowed("ann", after_a_return(), db => db.loans.put("new", remembering(item_id, until)))
-    == (until == 150)
-}
-
-test "a second loan keeps the guarantee of one that's still out, and gets no more than that" {
-  var before = sample_state(), until = each(90, 149, 150, 151)
-  change_loan(edit before, loan => { loan.own_day = day(150) })
-  expect is_allowed("ann", before, db => db.loans.put("new", remembering("other", until)))
-    == (until == 150)
-}
-
-test "a loan never takes another's day as its own, or forgets it" {
-  var before = after_a_return()
-  expect broken_rule("ann", before, db => db.loans.put("new", loan_of("other", until: 150)))
-    == "a loan is saved with its own day, which only a continuing need moves"
-
-  before.loans.put("new", remembering("other", until: 150))
-  expect broken_rule("ann", before, db => db.loans.put("new", loan_of("other", until: 90)))
-    == "a loan remembers only the days that the household had"
-}
-
-test "a day that's remembered holds off a continuing need, until the loan that gave it is canceled" {
-  var before = sample_state(), loan_id = each("first", "canceled")
-  before.loans.put("first", Loan { ..loan_of("other", until: 150), returned_on: day(100) })
-  before.loans.put("loan", remembering("chair", 150, loan_id))
-  expect is_allowed("ann", before, db => {
-    write(edit db, :still_needed(chair, day(190)))
-    change_loan(edit db, loan => {
-      loan = Loan { ..loan, period_began: day(100), own_day: day(190), was_needed: true }
-    })
-  }) == (loan_id == "canceled")
-}
-
-test "undoing a return doesn't bring back a shorter guarantee" {
-  var before = after_a_return(), until = each(149, 150)
-  before.loans.put("first", Loan { ..loan_of("chair", until), returned_on: day(100) })
-  expect is_allowed("ann", before, db => db.loans.put("first", loan_of("chair", until)))
-    == (until == 150)
-}
-
-test "a shorter loan's return can be undone if it got its item by a swap" {
-  var before = after_a_return()
-  swapped = Loan {
-    ..loan_of("chair", until: 149),
-    swaps: [book.Swap { id: "1", broken_id: "other" }],
-  }
-
-  before.loans.put("first", Loan { ..swapped, returned_on: day(100) })
-  expect is_allowed("ann", before, db => db.loans.put("first", swapped))
-}
-
-const chair = book.Thing { kind: :wheelchair, label: "WC-1" }
-const other_chair = book.Thing { kind: :wheelchair, label: "WC-2" }
-
-fn write(edit db: State, event: book.Event, household_id: Str = "som") {
-  entry = Entry { day: day(100), author_id: "ann", event, note: "" }
-  db.diary.insert((household_id, "2"), Private(household_id, entry))
-}
-
-fn with_an_offer() -> State {
-  var sample = sample_state()
-  change_loan(edit sample, loan => { loan.offered_on = day(99) })
-  sample
 }
 
 test "a continuing need starts the period again" {
@@ -319,6 +316,262 @@ test "a second continuing need on one day still takes back the offer, and gets a
 
   expect is_saved == (until == 190 and is_taken_back)
 }
+
+test "a guarantee is only cut short by a coordinator who cancels a loan" {
+  expect not is_allowed("admin", db => change_loan(edit db, loan => { loan.own_day = day(89) }))
+
+  expect not is_allowed("admin", db => change_loan(edit db, loan => {
+    loan.household_id = "another"
+  }))
+
+  expect not is_allowed("admin", db => db.loans.remove("loan"))
+  expect is_allowed("admin", db => cancel(edit db))
+  expect broken_rule("ann", db => cancel(edit db, author_id: "ann"))
+    == "a guarantee is only cut short by a coordinator who cancels a loan"
+}
+
+// The household has given back the wheelchair, which it was promised until day 150.
+fn after_a_return() -> State {
+  var sample = sample_state()
+  sample.loans.put("loan", Loan { ..loan_of("chair", until: 150), returned_on: day(100) })
+  sample
+}
+
+// A new loan whose own day is 90, and which remembers this one.
+fn remembering(item_id: Str, until: Int, loan_id: Str = "loan") -> Loan {
+  Loan {
+    ..loan_of(item_id, until: 90),
+    remembered_days: [book.RememberedDay { loan_id, until: day(until) }],
+  }
+}
+
+test "a new loan keeps the guarantee of one that came back, and gets no more than that" {
+  (item_id, until) = (each("chair", "other"), each(90, 149, 150, 151))
+  expect is_allowed("ann", after_a_return(), db => db.loans.put("new", remembering(item_id, until)))
+    == (until == 150)
+}
+
+test "a second loan keeps the guarantee of one that's still out, and gets no more than that" {
+  var before = sample_state(), until = each(90, 149, 150, 151)
+  change_loan(edit before, loan => { loan.own_day = day(150) })
+  expect is_allowed("ann", before, db => db.loans.put("new", remembering("other", until)))
+    == (until == 150)
+}
+
+test "undoing a return doesn't bring back a shorter guarantee" {
+  var before = after_a_return(), until = each(149, 150)
+  before.loans.put("first", Loan { ..loan_of("chair", until), returned_on: day(100) })
+  expect is_allowed("ann", before, db => db.loans.put("first", loan_of("chair", until)))
+    == (until == 150)
+}
+
+test "a shorter loan's return can be undone if it got its item by a swap" {
+  var before = after_a_return()
+  swapped = Loan {
+    ..loan_of("chair", until: 149),
+    swaps: [book.Swap { id: "1", broken_id: "other" }],
+  }
+
+  before.loans.put("first", Loan { ..swapped, returned_on: day(100) })
+  expect is_allowed("ann", before, db => db.loans.put("first", swapped))
+}
+
+test "a loan's day only moves with a continuing need" {
+  expect broken_rule("admin", db => {
+    if each(false, true) { write(edit db, :noted) }
+    change_loan(edit db, loan => {
+      loan = Loan { ..loan, period_began: day(100), own_day: day(190) }
+    })
+  }) == "a loan is saved with its own day, which only a continuing need moves"
+}
+
+test "a loan never takes another's day as its own, or forgets it" {
+  var before = after_a_return()
+  expect broken_rule("ann", before, db => db.loans.put("new", loan_of("other", until: 150)))
+    == "a loan is saved with its own day, which only a continuing need moves"
+
+  before.loans.put("new", remembering("other", until: 150))
+  expect broken_rule("ann", before, db => db.loans.put("new", loan_of("other", until: 90)))
+    == "a loan remembers only the days that the household had"
+}
+
+test "a day that's remembered holds off a continuing need, until the loan that gave it is canceled" {
+  var before = sample_state(), loan_id = each("first", "canceled")
+  before.loans.put("first", Loan { ..loan_of("other", until: 150), returned_on: day(100) })
+  before.loans.put("loan", remembering("chair", 150, loan_id))
+  expect is_allowed("ann", before, db => {
+    write(edit db, :still_needed(chair, day(190)))
+    change_loan(edit db, loan => {
+      loan = Loan { ..loan, period_began: day(100), own_day: day(190), was_needed: true }
+    })
+  }) == (loan_id == "canceled")
+}
+
+// ## Offers
+
+const marks_rule = "a loan is marked spare when its household offers it, and only then"
+
+fn with_an_offer() -> State {
+  var sample = sample_state()
+  change_loan(edit sample, loan => { loan.offered_on = day(99) })
+  sample
+}
+
+fn mark_spare(edit db: State, on: Int = 100) {
+  change_loan(edit db, loan => { loan.offered_on = day(on) })
+}
+
+test "a spare mark needs today's offer of that item, in that household's diary" {
+  expect is_allowed("ann", db => {
+    mark_spare(edit db)
+    write(edit db, :offered(chair))
+  })
+
+  expect broken_rule("admin", db => mark_spare(edit db)) == marks_rule
+
+  (event, household_id, on): (book.Event, Str, Int) = each(
+    (:noted, "som", 100),
+    (:offered(other_chair), "som", 100),
+    (:offered(chair), "dam", 100),
+    (:offered(chair), "som", 99),
+  )
+
+  expect broken_rule("admin", db => {
+    mark_spare(edit db, on)
+    write(edit db, event, household_id)
+  }) == marks_rule
+}
+
+test "an offer leaves a spare mark, and taking it back removes that" {
+  expect broken_rule("ann", db => write(edit db, :offered(chair))) == marks_rule
+  expect broken_rule("ann", with_an_offer(), db => write(edit db, :offer_withdrawn(chair)))
+    == marks_rule
+  expect is_allowed("ann", with_an_offer(), db => {
+    write(edit db, :offer_withdrawn(chair))
+    change_loan(edit db, loan => { loan.offered_on = none })
+  })
+}
+
+test "a spare mark doesn't pass to the new item" {
+  expect is_allowed("ann", with_an_offer(), db => swap(edit db))
+  expect broken_rule("ann", with_an_offer(), db => {
+    swap(edit db)
+    mark_spare(edit db, on: 99)
+  }) == marks_rule
+}
+
+// ## Swaps
+
+// Swaps the first wheelchair for the second.
+fn swap(edit db: State, event: book.Event = :swapped(chair, other_chair)) {
+  change_loan(edit db, loan => {
+    loan = Loan { ..loan, item_id: "other", offered_on: none, revision: 2 }
+    loan.swaps.push(book.Swap { id: "swap", broken_id: "chair" })
+  })
+
+  set_condition(edit db, "chair", :in_repair)
+  write(edit db, event)
+}
+
+test "a swap changes no guarantee, no loan's date and no request" {
+  user_id = each("ann", "admin", "bo")
+  expect is_allowed(user_id, db => swap(edit db)) == (user_id != "bo")
+
+  var before = sample_state()
+  before.loans.insert("past", Loan { ..loan_of("other", until: 90), returned_on: day(100) })
+  expect broken_rule("admin", before, db => {
+    swap(edit db)
+    match each(0..3) {
+      0 => change_loan(edit db, loan => { loan.was_needed = true })
+      1 => db.loans.remove("past")
+      else => db.requests.put("1", request_for("som"))
+    }
+  }) == "a swap changes no guarantee, no loan's date and no request"
+
+  // A rule about guarantees objects to this first, so the swap's own rule is asked directly.
+  var renewed = copy before
+  swap(edit renewed)
+  change_loan(edit renewed, loan => {
+    loan = Loan { ..loan, period_began: day(100), own_day: day(190) }
+  })
+
+  expect not is_allowed("admin", before, db => { db = copy renewed })
+  expect not swap_rules.swaps_carry_loans_on(before, renewed)
+
+  expect not is_allowed("admin", db => {
+    swap(edit db)
+    change_loan(edit db, loan => { loan.lent_on = day(100) })
+  })
+}
+
+test "a swap is saved whole or not at all" {
+  expect broken_rule("admin", db => {
+    swap(edit db)
+    match each(0..6) {
+      0 => change_loan(edit db, loan => { loan.item_id = "chair" })
+      1 => set_condition(edit db, "chair", :usable)
+      2 => db.diary.remove(("som", "2"))
+      3 => db.diary.insert(("som", "3"), db.diary.get(("som", "2")) else never)
+      4 => change_loan(edit db, loan => { loan.swaps = [] })
+      else => db.items.put("other", Item { kind: :bed, label: "WC-2", note: "" })
+    }
+  }) == "a swap is saved whole or not at all"
+
+  event: book.Event = each(:noted, :swapped(chair, chair), :swapped(other_chair, other_chair))
+  expect broken_rule("admin", db => swap(edit db, event)) == "a swap is saved whole or not at all"
+}
+
+// ## Returns
+
+test "a return is dated today, and can only be undone today" {
+  var before = sample_state(), returned_on = day(each(99, 100))
+  expect is_allowed("ann", db => change_loan(edit db, loan => { loan.returned_on = returned_on }))
+    == (returned_on == day(100))
+
+  change_loan(edit before, loan => { loan.returned_on = returned_on })
+  expect is_allowed("ann", before, db => change_loan(edit db, loan => { loan.returned_on = none }))
+    == (returned_on == day(100))
+}
+
+const unsuited_rule =
+  "an item only comes back as not suiting within 7 days, in the diary, and for good"
+
+fn handed_over_on(number: Int) -> State {
+  var sample = after_a_hand_over()
+  change_loan(edit sample, loan => { loan.lent_on = day(number) })
+  sample
+}
+
+fn return_as_unsuited(
+  edit db: State,
+  ruled_out: List<Text> = ["chair"],
+  event: book.Event = :did_not_suit(chair),
+) {
+  change_loan(edit db, loan => {
+    loan = Loan { ..loan, returned_on: day(100), did_not_suit: true }
+  })
+
+  db.requests.put("2", Request { ..request_for("som"), ruled_out })
+  write(edit db, event)
+}
+
+test "an item only comes back as not suiting within 7 days, in the diary, and for good" {
+  expect is_allowed("ann", handed_over_on(93), db => return_as_unsuited(edit db))
+  expect broken_rule("ann", handed_over_on(92), db => return_as_unsuited(edit db)) == unsuited_rule
+  expect broken_rule(
+    "ann",
+    handed_over_on(93),
+    db => return_as_unsuited(edit db, event: :returned(chair)),
+  ) == unsuited_rule
+
+  var before = handed_over_on(93)
+  return_as_unsuited(edit before)
+  expect broken_rule("admin", before, db => change_loan(edit db, loan => {
+    if each(true, false) { loan.returned_on = none } else { loan.did_not_suit = false }
+  })) == unsuited_rule
+}
+
+// ## Canceling
 
 // Cancels the loan of the first wheelchair.
 fn cancel(
@@ -386,41 +639,18 @@ test "canceling a loan changes no other loan, and no item" {
   }) == "canceling a loan changes no other loan, and no item"
 }
 
-const marks_rule = "a loan is marked spare when its household offers it, and only then"
+// ## The line
 
-fn mark_spare(edit db: State, on: Int = 100) {
-  change_loan(edit db, loan => { loan.offered_on = day(on) })
-}
+// Lends Som the second wheelchair, which meets their request for one.
+fn lend_other(edit db: State) {
+  var loan = loan_of("other", until: 90)
+  for (id, request) in db.requests.all().to_list() {
+    if request.household_id != "som" or request.kind != :wheelchair { continue }
+    db.requests.remove(id)
+    loan.met = book.MetRequest { ..met(id), ruled_out: request.ruled_out }
+  }
 
-test "a spare mark needs today's offer of that item, in that household's diary" {
-  expect is_allowed("ann", db => {
-    mark_spare(edit db)
-    write(edit db, :offered(chair))
-  })
-
-  expect broken_rule("admin", db => mark_spare(edit db)) == marks_rule
-
-  (event, household_id, on): (book.Event, Str, Int) = each(
-    (:noted, "som", 100),
-    (:offered(other_chair), "som", 100),
-    (:offered(chair), "dam", 100),
-    (:offered(chair), "som", 99),
-  )
-
-  expect broken_rule("admin", db => {
-    mark_spare(edit db, on)
-    write(edit db, event, household_id)
-  }) == marks_rule
-}
-
-test "an offer leaves a spare mark, and taking it back removes that" {
-  expect broken_rule("ann", db => write(edit db, :offered(chair))) == marks_rule
-  expect broken_rule("ann", with_an_offer(), db => write(edit db, :offer_withdrawn(chair)))
-    == marks_rule
-  expect is_allowed("ann", with_an_offer(), db => {
-    write(edit db, :offer_withdrawn(chair))
-    change_loan(edit db, loan => { loan.offered_on = none })
-  })
+  db.loans.put("new", loan)
 }
 
 test "a request joins the end of the line, and is never handed on" {
@@ -519,105 +749,7 @@ test "a household has one place in each line" {
     == "a household has one place in each line"
 }
 
-test "a return is dated today, and can only be undone today" {
-  var before = sample_state(), returned_on = day(each(99, 100))
-  expect is_allowed("ann", db => change_loan(edit db, loan => { loan.returned_on = returned_on }))
-    == (returned_on == day(100))
-
-  change_loan(edit before, loan => { loan.returned_on = returned_on })
-  expect is_allowed("ann", before, db => change_loan(edit db, loan => { loan.returned_on = none }))
-    == (returned_on == day(100))
-}
-
-fn set_condition(edit db: State, item_id: Str, condition: book.Condition) {
-  _ = db.items.update(item_id, item => { item.condition = condition })
-}
-
-test "an item that's retired or in repair isn't lent, however that would come about" {
-  rule = "an item that's retired or in repair isn't lent"
-  condition: book.Condition = each(:in_repair, :retired)
-  expect broken_rule("admin", db => set_condition(edit db, "chair", condition)) == rule
-  expect broken_rule("admin", db => db.items.remove("chair")) == rule
-
-  var before = after_a_return()
-  set_condition(edit before, "chair", condition)
-  expect broken_rule("admin", before, db => db.loans.put("new", remembering("chair", until: 150)))
-    == rule
-  expect broken_rule("admin", before, db => db.loans.put("loan", loan_of("chair", until: 150)))
-    == rule
-}
-
-fn request_for(household_id: Str, kind: book.Kind = :wheelchair) -> Request {
-  Request { household_id, kind, made_on: day(0) }
-}
-
-// One wheelchair is out, and one is on the shelf.
-test "it's a household's turn if there's one for it after those ahead of it in that kind's line" {
-  var before = sample_state()
-  (first, second, third_item, is_their_turn): (Request, Request, book.Condition, Bool) = each(
-    (request_for("som"), request_for("dam"), :retired, true),
-    (request_for("dam"), request_for("som"), :retired, false),
-    (request_for("dam"), request_for("som"), :in_repair, false),
-    (request_for("dam"), request_for("som"), :usable, true),
-    (request_for("dam"), request_for("noi"), :usable, false),
-    (request_for("dam", :bed), request_for("som"), :retired, true),
-    (request_for("som", :bed), request_for("dam"), :retired, false),
-  )
-
-  before.requests.insert("1", first)
-  before.requests.insert("2", second)
-  before.items.insert("third", Item {
-    kind: :wheelchair,
-    label: "WC-3",
-    note: "",
-    condition: third_item,
-  })
-
-  before.items.insert("bed", Item { kind: :bed, label: "BED-1", note: "" })
-  expect is_allowed("ann", before, db => lend_other(edit db)) == is_their_turn
-}
-
-// The second and third wheelchairs are on the shelf, and Som is first in line.
-test "a volunteer's loan never costs a request that's still waiting its item from the shelf" {
-  var before = sample_state()
-  before.items.insert("third", Item { kind: :wheelchair, label: "WC-3", note: "" })
-  (by_dam, made_on, is_in_turn): (List<Text>, Int, Bool) = each(
-    (["other"], 0, true),
-    (["third"], 0, false),
-    (["other", "third"], 0, true),
-    ([], 1, false),  // The loan is dated before Som asked, so they both still need one.
-    (["other", "third"], 1, true),
-  )
-
-  before.requests.insert("1", Request { ..request_for("som"), made_on: day(made_on) })
-  before.requests.insert("2", Request { ..request_for("dam"), ruled_out: by_dam })
-  user_id = each("ann", "admin")
-  broken = broken_rule(user_id, before, db => {
-    if made_on == 0 {
-      lend_other(edit db)
-    } else {
-      db.loans.put("new", loan_of("other", until: 90))
-    }
-  })
-
-  expect if is_in_turn or user_id == "admin" {
-    broken is none
-  } else {
-    broken == "only the coordinator lends out of turn"
-  }
-}
-
-// Lends Som the second wheelchair, which meets their request for one.
-fn lend_other(edit db: State) {
-  var loan = loan_of("other", until: 90)
-  for (id, request) in db.requests.all().to_list() {
-    if request.household_id != "som" or request.kind != :wheelchair { continue }
-    db.requests.remove(id)
-    loan.met = book.MetRequest { ..met(id), ruled_out: request.ruled_out }
-  }
-
-  db.loans.put("new", loan)
-}
+// ## Requests that come back
 
 fn met(id: Str) -> book.MetRequest { book.MetRequest { id, made_on: day(0) } }
 
@@ -712,44 +844,6 @@ test "the request that comes back rules out whatever it did, and whatever a late
   expect if ruled_out.size == 2 { broken is none } else { broken == restoring_rule }
 }
 
-const unsuited_rule =
-  "an item only comes back as not suiting within 7 days, in the diary, and for good"
-
-fn handed_over_on(number: Int) -> State {
-  var sample = after_a_hand_over()
-  change_loan(edit sample, loan => { loan.lent_on = day(number) })
-  sample
-}
-
-fn return_as_unsuited(
-  edit db: State,
-  ruled_out: List<Text> = ["chair"],
-  event: book.Event = :did_not_suit(chair),
-) {
-  change_loan(edit db, loan => {
-    loan = Loan { ..loan, returned_on: day(100), did_not_suit: true }
-  })
-
-  db.requests.put("2", Request { ..request_for("som"), ruled_out })
-  write(edit db, event)
-}
-
-test "an item only comes back as not suiting within 7 days, in the diary, and for good" {
-  expect is_allowed("ann", handed_over_on(93), db => return_as_unsuited(edit db))
-  expect broken_rule("ann", handed_over_on(92), db => return_as_unsuited(edit db)) == unsuited_rule
-  expect broken_rule(
-    "ann",
-    handed_over_on(93),
-    db => return_as_unsuited(edit db, event: :returned(chair)),
-  ) == unsuited_rule
-
-  var before = handed_over_on(93)
-  return_as_unsuited(edit before)
-  expect broken_rule("admin", before, db => change_loan(edit db, loan => {
-    if each(true, false) { loan.returned_on = none } else { loan.did_not_suit = false }
-  })) == unsuited_rule
-}
-
 test "an item that didn't suit is ruled out by the request that it met, and nobody else moves" {
   var before = handed_over_on(93)
   expect broken_rule("ann", before, db => return_as_unsuited(edit db, ruled_out: []))
@@ -764,78 +858,4 @@ test "an item that didn't suit is ruled out by the request that it met, and nobo
     return_as_unsuited(edit db)
     if each(true, false) { db.requests.remove("2") }
   }) == restoring_rule
-}
-
-// Swaps the first wheelchair for the second.
-fn swap(edit db: State, event: book.Event = :swapped(chair, other_chair)) {
-  change_loan(edit db, loan => {
-    loan = Loan { ..loan, item_id: "other", offered_on: none, revision: 2 }
-    loan.swaps.push(book.Swap { id: "swap", broken_id: "chair" })
-  })
-
-  set_condition(edit db, "chair", :in_repair)
-  write(edit db, event)
-}
-
-test "a swap changes no guarantee, no loan's date and no request" {
-  user_id = each("ann", "admin", "bo")
-  expect is_allowed(user_id, db => swap(edit db)) == (user_id != "bo")
-
-  var before = sample_state()
-  before.loans.insert("past", Loan { ..loan_of("other", until: 90), returned_on: day(100) })
-  expect broken_rule("admin", before, db => {
-    swap(edit db)
-    match each(0..3) {
-      0 => change_loan(edit db, loan => { loan.was_needed = true })
-      1 => db.loans.remove("past")
-      else => db.requests.put("1", request_for("som"))
-    }
-  }) == "a swap changes no guarantee, no loan's date and no request"
-
-  // A rule about guarantees objects to this first, so the swap's own rule is asked directly.
-  var renewed = copy before
-  swap(edit renewed)
-  change_loan(edit renewed, loan => {
-    loan = Loan { ..loan, period_began: day(100), own_day: day(190) }
-  })
-
-  expect not is_allowed("admin", before, db => { db = copy renewed })
-  expect not swap_rules.swaps_carry_loans_on(before, renewed)
-
-  expect not is_allowed("admin", db => {
-    swap(edit db)
-    change_loan(edit db, loan => { loan.lent_on = day(100) })
-  })
-}
-
-test "a swap is saved whole or not at all" {
-  expect broken_rule("admin", db => {
-    swap(edit db)
-    match each(0..6) {
-      0 => change_loan(edit db, loan => { loan.item_id = "chair" })
-      1 => set_condition(edit db, "chair", :usable)
-      2 => db.diary.remove(("som", "2"))
-      3 => db.diary.insert(("som", "3"), db.diary.get(("som", "2")) else never)
-      4 => change_loan(edit db, loan => { loan.swaps = [] })
-      else => db.items.put("other", Item { kind: :bed, label: "WC-2", note: "" })
-    }
-  }) == "a swap is saved whole or not at all"
-
-  event: book.Event = each(:noted, :swapped(chair, chair), :swapped(other_chair, other_chair))
-  expect broken_rule("admin", db => swap(edit db, event)) == "a swap is saved whole or not at all"
-}
-
-test "a spare mark doesn't pass to the new item" {
-  expect is_allowed("ann", with_an_offer(), db => swap(edit db))
-  expect broken_rule("ann", with_an_offer(), db => {
-    swap(edit db)
-    mark_spare(edit db, on: 99)
-  }) == marks_rule
-}
-
-test "only the coordinator swaps out of turn" {
-  var before = sample_state()
-  before.requests.insert("1", request_for(each("som", "dam")))
-  expect is_allowed("admin", before, db => swap(edit db))
-  expect broken_rule("ann", before, db => swap(edit db)) == "only the coordinator lends out of turn"
 }
