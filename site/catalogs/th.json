@@ -76,6 +76,8 @@
   "site/src/equipment_screen.Say.on_shelf: On the shelf": "ว่าง",
   "site/src/equipment_screen.Say.period: Guaranteed for {days, plural, one {# day} other {# days}}": "รับรองให้ใช้ {days, number} วัน",
   "site/src/equipment_screen.Say.title: Equipment": "อุปกรณ์",
+  "site/src/followed_loan.Say.changed: This loan has just been updated. This is how it stands now.": "รายการยืมนี้เพิ่งมีการเปลี่ยนแปลง สถานะตอนนี้เป็นดังนี้",
+  "site/src/followed_loan.Say.not_out: This loan is no longer out. It has come back, or was canceled.": "รายการยืมนี้สิ้นสุดแล้ว เพราะได้รับของคืนหรือถูกยกเลิกไปแล้ว",
   "site/src/guarantee.Say.days_left: {days, plural, =0 {Last day} one {# day left} other {# days left}}": "{days, plural, =0 {วันสุดท้าย} other {เหลือ # วัน}}",
   "site/src/guarantee.Say.ended: Guarantee ended on {day}": "ครบระยะรับรองเมื่อ {day}",
   "site/src/guarantee.Say.lent_on: Lent on {day}": "ยืมเมื่อ {day}",
@@ -142,14 +144,12 @@
   "site/src/lend_dialog.Say.waiting: Waiting to hear what's on the shelf. This will fill in when there's a signal.": "กำลังรอรายการอุปกรณ์ที่ว่าง รายการจะแสดงขึ้นเองเมื่อมีสัญญาณ",
   "site/src/loan_actions.Say.back_in_line: The return is in the book, and they're back in their place in line.": "บันทึกการคืนแล้ว บ้านนี้กลับเข้าคิวลำดับเดิมแล้ว",
   "site/src/loan_actions.Say.came_back: It came back": "ได้คืนแล้ว",
-  "site/src/loan_actions.Say.changed: This loan has just been updated. This is how it stands now.": "รายการยืมนี้เพิ่งมีการเปลี่ยนแปลง สถานะตอนนี้เป็นดังนี้",
   "site/src/loan_actions.Say.could_spare: Could spare it": "ยินดีคืน",
   "site/src/loan_actions.Say.did_not_suit: It didn't suit, and they still need one": "ชิ้นนี้ไม่เหมาะ และบ้านนี้ยังต้องการอยู่",
   "site/src/loan_actions.Say.for_good: They go back to their place in line, with this item ruled out. This return can't be undone.": "บ้านนี้จะกลับเข้าคิวลำดับเดิม โดยระบุว่าชิ้นนี้ไม่เหมาะ การคืนแบบนี้ยกเลิกไม่ได้",
   "site/src/loan_actions.Say.need_recorded: They keep it, and it's guaranteed until {until}.": "ใช้ต่อได้ รับรองให้ใช้ถึง {until}",
   "site/src/loan_actions.Say.needed: {thing} is still needed": "ยังต้องใช้{thing}",
   "site/src/loan_actions.Say.needs_repair: It needs repair before it's lent again": "ต้องซ่อมก่อนให้ยืมต่อ",
-  "site/src/loan_actions.Say.not_out: This loan is no longer out. It has come back, or was canceled.": "รายการยืมนี้สิ้นสุดแล้ว เพราะได้รับของคืนหรือถูกยกเลิกไปแล้ว",
   "site/src/loan_actions.Say.not_spare: Not spare after all": "ยกเลิกการแจ้งยินดีคืน",
   "site/src/loan_actions.Say.offer_hint: They keep it for now. When someone needs one, they'll be asked first, even within their guaranteed period.": "ตอนนี้ยังเก็บไว้ใช้ได้ เมื่อมีคนต้องการจะถามบ้านนี้ก่อน แม้ยังอยู่ในระยะรับรอง",
   "site/src/loan_actions.Say.record_need: Record the need": "บันทึกว่ายังต้องใช้",

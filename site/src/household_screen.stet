@@ -91,7 +91,7 @@ view LoanCard(loan: ShownLoan, is_wanted: Bool) {
       if is_wanted { <span class="badge primary">{say(:wanted)}</span> }
     </header>
     <Guarantee loan={loan}/>
-    <LoanActions loan={loan}/>
+    <LoanActions followed={:out(loan)}/>
   </li>
 }
 

@@ -5,7 +5,8 @@ import widgets/toasts
 import ../../share/days { village_date }
 import ../../src/loans { ShownLoan, Version }
 import ./dates { day_text }
-import ./guarantee { Guarantee, Promise }
+import ./followed_loan { FollowedLoan, News }
+import ./guarantee { Promise }
 import ./kinds { name_of }
 import ./layout { FormButtons, FormDialog, NoteField }
 import ./swap_dialog { SwapDialog }
@@ -14,13 +15,9 @@ type Answer = returned | still_needed | spare | broken
 
 // If someone else changes the loan while this is on the screen, the next answer is stopped once.
 // A visit has just the two answers. `on.answering` says whether a dialog is open.
-pub view LoanActions(
-  loan: ShownLoan,
-  is_visit: Bool = false,
-  is_out: Bool = true,
-  on.answering: Bool,
-) {
-  live decision = calls.deciding_on(loan.version)
+pub view LoanActions(followed: FollowedLoan, is_visit: Bool = false, on.answering: Bool) {
+  live loan = followed.last_seen()
+  live decision = calls.deciding_on(@loan.version)
   var answer: Answer? = none
 
   fn choose(chosen: Answer?) {
@@ -30,10 +27,10 @@ pub view LoanActions(
 
   <div class="actions">
     <button on.click={choose(:returned)}>{say(:came_back)}</button>
-    if loan.offered_on is not none or loan.days_left < 0 {
+    if @loan.offered_on is not none or @loan.days_left < 0 {
       <button on.click={choose(:still_needed)}>{say(:still_needed)}</button>
     }
-    if not is_visit and loan.offered_on is none {
+    if not is_visit and @loan.offered_on is none {
       <button on.click={choose(:spare)}>{say(:could_spare)}</button>
     } else if not is_visit {
       <button on.click={await Server.loans.withdraw_offer(@decision.seen)}>
@@ -43,36 +40,24 @@ pub view LoanActions(
     if not is_visit { <button on.click={choose(:broken)}>{say(:swap)}</button> }
   </div>
   match @answer {
-    some(:returned) => <ReturnDialog
-      loan={loan}
-      is_out={is_out}
-      decision={@decision}
-      on.close={choose(none)}
-    />
-    some(:still_needed) => <NeedDialog
-      loan={loan}
-      is_out={is_out}
-      decision={@decision}
-      on.close={choose(none)}
-    />
-    some(:spare) => <OfferDialog loan={loan} decision={@decision} on.close={choose(none)}/>
-    some(:broken) => <SwapDialog loan={loan} decision={@decision} on.close={choose(none)}/>
+    some(:returned) => <ReturnDialog loan={@loan} decision={@decision} on.close={choose(none)}>
+      <News followed={followed}/>
+    </ReturnDialog>
+    some(:still_needed) => <NeedDialog loan={@loan} decision={@decision} on.close={choose(none)}>
+      <News followed={followed}/>
+    </NeedDialog>
+    some(:spare) => <OfferDialog loan={@loan} decision={@decision} on.close={choose(none)}/>
+    some(:broken) => <SwapDialog loan={@loan} decision={@decision} on.close={choose(none)}/>
     none => {}
   }
 }
 
-// A dialog covers the loan's card, so this shows in it what has become of the loan since it opened.
-view News(loan: ShownLoan, is_out: Bool) {
-  var at_first = loan.version
-
-  if not is_out {
-    <p class="alert warning">{say(:not_out)}</p>
-  } else if loan.version != @at_first {
-    <div class="news alert warning"><p>{say(:changed)}</p><Guarantee loan={loan}/></div>
-  }
-}
-
-view ReturnDialog(loan: ShownLoan, is_out: Bool, decision: calls.deciding_on<Version>, on.close) {
+view ReturnDialog(
+  loan: ShownLoan,
+  decision: calls.deciding_on<Version>,
+  on.close,
+  children: view(),
+) {
   live can_be_unsuited = Server.loans.can_return_as_unsuited(loan.version.id)
   var did_not_suit = false
 
@@ -87,7 +72,7 @@ view ReturnDialog(loan: ShownLoan, is_out: Bool, decision: calls.deciding_on<Ver
         await on.close()
       }
     >
-      <News loan={loan} is_out={is_out}/>
+      children()
       <NoteField/>
       <label><input type="checkbox" name="needs_repair"/>{say(:needs_repair)}</label>
 
@@ -116,7 +101,7 @@ pub view UndoReturn(loan: ShownLoan) {
   </div>
 }
 
-view NeedDialog(loan: ShownLoan, is_out: Bool, decision: calls.deciding_on<Version>, on.close) {
+view NeedDialog(loan: ShownLoan, decision: calls.deciding_on<Version>, on.close, children: view()) {
   var today = village_date(Clock.now())
 
   <FormDialog title={say(:needed(name_of(loan.thing)))} on.close={on.close()}>
@@ -127,7 +112,7 @@ view NeedDialog(loan: ShownLoan, is_out: Bool, decision: calls.deciding_on<Versi
         await on.close()
       }
     >
-      <News loan={loan} is_out={is_out}/>
+      children()
       <NoteField/>
       <Promise kind={loan.thing.kind} began={@today} already={loan.guaranteed_until}/>
       <FormButtons action={say(:record_need)} on.cancel={on.close()}/>
@@ -152,8 +137,6 @@ view OfferDialog(loan: ShownLoan, decision: calls.deciding_on<Version>, on.close
 
 table Say                     | text: Literal? {
   came_back                   | `It came back`
-  changed                     | `This loan has just been updated. This is how it stands now.`
-  not_out                     | `This loan is no longer out. It has come back, or was canceled.`
   returned(thing: Text)       | `{thing} came back`
   needs_repair                | `It needs repair before it's lent again`
   did_not_suit                | `It didn't suit, and they still need one`

@@ -4,7 +4,9 @@ import messages
 import ../../src/account
 import ../../src/book { Kind }
 import ../../src/equipment { ListedItem }
+import ../../src/loans { ShownLoan }
 import ../../src/waiting { ShownRequest }
+import ./followed_loan { FollowedLoan }
 import ./layout { Shell }
 import ./request_card { RequestCard }
 import ./request_dialog { RequestDialog }
@@ -37,7 +39,7 @@ view TodayScreen() at "/" in Shell {
     <h2>{say(:visits)}</h2>
     if @visits.is_empty() { <p class="empty">{say(:no_visits)}</p> }
     <ul class="cards roomy">
-      for visit in including(@answering, @visits, @items) key visit.loan.version.id {
+      for visit in with_open_answer(@visits, @answering, @items) key visit.loan_id() {
         <VisitCard
           visit={visit}
           on.answering={@answering = if value { some(visit) } else { none }}
@@ -75,31 +77,31 @@ fn own_visit(request: ShownRequest) -> Visit? {
   Visit {
     household: try borrowing.household.own,
     volunteer: borrowing.household.volunteer,
-    loan: borrowing.loan,
+    loan: :out(borrowing.loan),
     days_waited: request.days_waited,
   }
 }
 
-// A visit stays on the screen while its answer is being typed, even if the suggestion has moved.
-fn including(answering: Visit?, visits: [Visit], items: [ListedItem]) -> List<Visit> {
-  var shown: List<Visit> = visits
-  if answering is some(kept)
-      and not visits.any(visit => visit.loan.version.id == kept.loan.version.id) {
-    shown.push(up_to_date(kept, items))
+// The suggested visits, and then the one that's being answered if it's no longer among them. Its
+// card holds the dialog, so dropping it would lose what's being typed.
+fn with_open_answer(suggested: [Visit], answering: Visit?, items: [ListedItem]) -> List<Visit> {
+  var shown: List<Visit> = suggested
+  if answering is some(open) and not suggested.any(visit => visit.loan_id() == open.loan_id()) {
+    shown.push(Visit { ..open, loan: follow(open.loan.last_seen(), items) })
   }
 
   shown
 }
 
-// An answer is only taken about the loan as it is now, and not as it was when it was suggested.
-fn up_to_date(visit: Visit, items: [ListedItem]) -> Visit {
+// An answer is only taken about the loan as it is now, which the list of equipment has if it's out.
+fn follow(last_seen: ShownLoan, items: [ListedItem]) -> FollowedLoan {
   for item in items {
-    if item.whereabouts is :lent(_, loan) and loan.version.id == visit.loan.version.id {
-      return Visit { ..visit, loan }
+    if item.whereabouts is :lent(_, loan) and loan.version.id == last_seen.version.id {
+      return :out(loan)
     }
   }
 
-  Visit { ..visit, is_out: false }
+  :gone(last_seen)
 }
 
 view FirstSteps() {

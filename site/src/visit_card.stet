@@ -5,52 +5,49 @@ import ../../src/book { Kind }
 import ../../src/loans { ShownLoan }
 import ./contact { ContactLines }
 import ./dates { day_text }
+import ./followed_loan { FollowedLoan }
 import ./guarantee { Guarantee }
 import ./kinds { Tile, name_of }
 import ./loan_actions { LoanActions }
 
 // This doesn't name whoever is waiting, so that a household can say no without refusing a neighbor.
-// If the loan came back or was canceled during the answer, `is_out` is false, and it's only named.
-pub data Visit {
-  household: OwnHousehold,
-  volunteer: Text,
-  loan: ShownLoan,
-  days_waited: Int,
-  is_out: Bool = true,
-}
+pub data Visit { household: OwnHousehold, volunteer: Text, loan: FollowedLoan, days_waited: Int }
+
+pub fn Visit.loan_id(self) -> Text { @loan.last_seen().version.id }
 
 pub view VisitCard(visit: Visit, on.answering: Bool) {
-  live loan = visit.loan
-  live kind = @loan.thing.kind
+  live thing = visit.loan.last_seen().thing
 
-  <li class="visit card kind-{@kind.name}">
+  <li class="visit card kind-{@thing.kind.name}">
     <header class="titled">
-      <Tile kind={@kind}/>
+      <Tile kind={@thing.kind}/>
       <hgroup>
         <h3><a href="/households/{visit.household.id}">{visit.household.contact.name}</a></h3>
-        <p>{name_of(@loan.thing)}</p>
+        <p>{name_of(@thing)}</p>
       </hgroup>
-      if visit.is_out and @loan.offered_on is not none {
+      if visit.loan is :out(loan) and loan.offered_on is not none {
         <span class="badge success">{say(:spare)}</span>
       }
     </header>
     <ContactLines contact={visit.household.contact} volunteer={visit.volunteer}/>
-    if visit.is_out and @loan.offered_on is none and @loan.days_left >= 0 {
-      <Guarantee loan={@loan}/>
-    } else if visit.is_out {
-      <p class="why">"{reason(@loan)} {say(:waited(visit.days_waited))}"</p>
-      <blockquote>
-        <small>{say(:you_might_say)}</small>
-        {if @loan.offered_on is none { say(:words(@kind)) } else { say(:words_for_offer(@kind)) }}
-      </blockquote>
-    }
-    <LoanActions
-      loan={@loan}
-      is_visit={true}
-      is_out={visit.is_out}
-      on.answering={on.answering(value)}
-    />
+    if visit.loan is :out(loan) { <WhyAsk loan={loan} days_waited={visit.days_waited}/> }
+    <LoanActions followed={visit.loan} is_visit={true} on.answering={on.answering(value)}/>
   </li>
+}
+
+// If the loan has become guaranteed during the answer, this says that instead.
+view WhyAsk(loan: ShownLoan, days_waited: Int) {
+  live kind = loan.thing.kind
+
+  if loan.offered_on is none and loan.days_left >= 0 {
+    <Guarantee loan={loan}/>
+  } else {
+    <p class="why">"{reason(loan)} {say(:waited(days_waited))}"</p>
+    <blockquote>
+      <small>{say(:you_might_say)}</small>
+      {if loan.offered_on is none { say(:words(@kind)) } else { say(:words_for_offer(@kind)) }}
+    </blockquote>
+  }
 }
 
 fn reason(loan: ShownLoan) -> Text {
