@@ -128,20 +128,15 @@
   "site/src/layout.Say.today: Today": "วันนี้",
   "site/src/layout.Say.volunteers: Volunteers": "อสม.",
   "site/src/layout.Say.waiting: Waiting": "คิวรอ",
-  "site/src/lend_dialog.Say.close: Close": "ปิด",
   "site/src/lend_dialog.Say.empty_shelf: There's nothing on the shelf just now. Put them on the waiting list instead.": "ตอนนี้ไม่มีอุปกรณ์ว่าง กรุณาเพิ่มบ้านนี้เข้าคิวรอยืม",
   "site/src/lend_dialog.Say.item: Item": "อุปกรณ์",
-  "site/src/lend_dialog.Say.kept: This is kept for someone who is waiting.": "ชิ้นนี้กันไว้ให้บ้านที่รออยู่",
-  "site/src/lend_dialog.Say.kept_if_earlier: A loan that's dated before they asked doesn't meet their request, and this is kept for those who are waiting.": "การยืมที่ลงวันที่ก่อนวันที่มาขอไม่นับว่าได้ตามคำขอ และชิ้นนี้กันไว้ให้บ้านที่รออยู่",
   "site/src/lend_dialog.Say.lent_on: Lent on": "วันที่ยืม",
-  "site/src/lend_dialog.Say.out_of_turn: Lend it out of turn": "ให้ยืมข้ามคิว",
   "site/src/lend_dialog.Say.record: Record the loan": "บันทึกการยืม",
   "site/src/lend_dialog.Say.recorded: The loan is in the book, and guaranteed until {until}.": "บันทึกการยืมแล้ว รับรองให้ใช้ถึง {until}",
   "site/src/lend_dialog.Say.ruled_out: This doesn't suit them, so it can't meet their request.": "ชิ้นนี้ไม่เหมาะกับบ้านนี้ จึงให้ยืมตามคำขอไม่ได้",
   "site/src/lend_dialog.Say.still_waiting: They're still on the waiting list, since this loan is dated before the day that they asked.": "บ้านนี้ยังอยู่ในคิวรอยืม เพราะวันที่ยืมอยู่ก่อนวันที่มาขอ",
   "site/src/lend_dialog.Say.title: Lend an item": "ให้ยืมอุปกรณ์",
   "site/src/lend_dialog.Say.verdict: {verdict, select, may_go {May go} kept {Kept for the line} other {Ruled out}}": "{verdict, select, may_go {ให้ยืมได้} kept {กันไว้ให้คิว} other {ไม่เหมาะ}}",
-  "site/src/lend_dialog.Say.waiting: Waiting to hear what's on the shelf. This will fill in when there's a signal.": "กำลังรอรายการอุปกรณ์ที่ว่าง รายการจะแสดงขึ้นเองเมื่อมีสัญญาณ",
   "site/src/loan_actions.Say.back_in_line: The return is in the book, and they're back in their place in line.": "บันทึกการคืนแล้ว บ้านนี้กลับเข้าคิวลำดับเดิมแล้ว",
   "site/src/loan_actions.Say.came_back: It came back": "ได้คืนแล้ว",
   "site/src/loan_actions.Say.could_spare: Could spare it": "ยินดีคืน",
@@ -243,6 +238,11 @@
   "site/src/ruling_out.Say.legend: Tick any that won't suit": "ทำเครื่องหมายชิ้นที่ไม่เหมาะ",
   "site/src/ruling_out.Say.no_items: The village has none of these to rule out.": "หมู่บ้านไม่มีอุปกรณ์ชนิดนี้ให้เลือก",
   "site/src/ruling_out.Say.title: What doesn't suit them?": "ชิ้นไหนไม่เหมาะกับบ้านนี้",
+  "site/src/shelf_parts.Say.close: Close": "ปิด",
+  "site/src/shelf_parts.Say.kept: This is kept for someone who is waiting.": "ชิ้นนี้กันไว้ให้บ้านที่รออยู่",
+  "site/src/shelf_parts.Say.kept_if_earlier: A loan that's dated before they asked doesn't meet their request, and this is kept for those who are waiting.": "การยืมที่ลงวันที่ก่อนวันที่มาขอไม่นับว่าได้ตามคำขอ และชิ้นนี้กันไว้ให้บ้านที่รออยู่",
+  "site/src/shelf_parts.Say.out_of_turn: Lend it out of turn": "ให้ยืมข้ามคิว",
+  "site/src/shelf_parts.Say.waiting: Waiting to hear what's on the shelf. This will fill in when there's a signal.": "กำลังรอรายการอุปกรณ์ที่ว่าง รายการจะแสดงขึ้นเองเมื่อมีสัญญาณ",
   "site/src/sign_in.Say.again: Sign in again": "เข้าสู่ระบบอีกครั้ง",
   "site/src/sign_in.Say.email: Email": "อีเมล",
   "site/src/sign_in.Say.introduction: The village health volunteers' lending book. The coordinator can invite you.": "สมุดยืมอุปกรณ์ของ อสม. ขอคำเชิญได้จากผู้ประสานงาน",

@@ -4,7 +4,6 @@ import messages
 import time { Date }
 import widgets/toasts
 import ../../share/days { village_date }
-import ../../src/account
 import ../../src/book { Note }
 import ../../src/lending { Choice, NewLoan, Verdict }
 import ../../src/waiting { ShownRequest }
@@ -12,6 +11,7 @@ import ./dates { day_text }
 import ./guarantee { Promise }
 import ./kinds { name_and_note, name_of }
 import ./layout { Field, FormButtons, FormDialog, NoteField }
+import ./shelf_parts { NoChoices, OutOfTurn }
 
 // With a `request`, this offers only the kind that was asked for.
 pub view LendDialog(household_id: Str, request: ShownRequest? = none, on.close) {
@@ -33,14 +33,6 @@ pub view LendDialog(household_id: Str, request: ShownRequest? = none, on.close) 
       <NoChoices is_waiting={@shelf is none} if_empty={say(:empty_shelf)} on.close={on.close()}/>
     }
   </FormDialog>
-}
-
-// This takes the place of a form while it has nothing from the shelf to offer.
-pub view NoChoices(is_waiting: Bool, if_empty: Str, on.close) {
-  <p role="status">
-    {if is_waiting { say(:waiting) } else { if_empty }}
-  </p>
-  <footer><button on.click={on.close()}>{say(:close)}</button></footer>
 }
 
 // Those that may go today come first.
@@ -130,28 +122,12 @@ view Verdicts(choices: [Choice], lent_on: Date?) {
   </ul>
 }
 
-pub view OutOfTurn(is_earlier: Bool) {
-  live me = Server.account.me()
-
-  <p class="alert warning">
-    {if is_earlier { say(:kept_if_earlier) } else { say(:kept) }}
-  </p>
-  if @me?.is_coordinator == true {
-    <label><input type="checkbox" name="is_out_of_turn"/>{say(:out_of_turn)}</label>
-  }
-}
-
 table Say                   | text: Literal? {
   title                     | `Lend an item`
   empty_shelf               | `There's nothing on the shelf just now. Put them on the waiting list instead.`
-  waiting                   | `Waiting to hear what's on the shelf. This will fill in when there's a signal.`
-  close                     | `Close`
   item                      | `Item`
-  kept                      | `This is kept for someone who is waiting.`
-  kept_if_earlier           | `A loan that's dated before they asked doesn't meet their request, and this is kept for those who are waiting.`
   ruled_out                 | `This doesn't suit them, so it can't meet their request.`
   verdict(verdict: Verdict) | `{verdict, select, may_go {May go} kept {Kept for the line} other {Ruled out}}`
-  out_of_turn               | `Lend it out of turn`
   lent_on                   | `Lent on`
   record                    | `Record the loan`
   recorded(until: Text)     | `The loan is in the book, and guaranteed until {until}.`

@@ -8,7 +8,7 @@ import ../../src/loans { ShownLoan, Version }
 import ../../src/swapping { Choice }
 import ./kinds { name_and_note, name_of }
 import ./layout { FormButtons, FormDialog, NoteField }
-import ./lend_dialog { NoChoices, OutOfTurn }
+import ./shelf_parts { NoChoices, OutOfTurn }
 
 pub view SwapDialog(loan: ShownLoan, decision: calls.deciding_on<Version>, on.close) {
   live shelf = Server.swapping.choices(loan.version.id)
@@ -59,7 +59,7 @@ view Replacement(choices: [Choice], first: Choice) {
   </label>
   if @chosen is some(choice) {
     if choice.is_ruled_out { <p class="alert danger">{say(:ruled_out)}</p> }
-    if choice.is_kept { <OutOfTurn is_earlier={false}/> }
+    if choice.is_kept { <OutOfTurn/> }
   }
 }
 
