@@ -14,7 +14,7 @@ import ./layout { Field, FormButtons, FormDialog, NoteField }
 import ./shelf_parts { NoChoices, OutOfTurn }
 
 // With a `request`, this offers only the kind that was asked for.
-pub view LendDialog(household_id: Str, request: ShownRequest? = none, on.close) {
+pub view LendDialog(household_id: Str, request: read ShownRequest? = none, on.close) {
   live shelf = Server.lending.choices(household_id)
   live choices =
     in_order(@shelf else []).filter(it => it.thing.kind == (request?.kind else it.thing.kind))
@@ -75,6 +75,7 @@ view LendForm(household_id: Str, request_id: Text?, choices: [Choice], first: Ch
     await on.close()
   }
 
+  // allow(unchecked-edit): it adds a new loan, and only suggests an item and today's date.
   <form on.submit={await lend(form)}>
     <label>
       {say(:item)}
