@@ -1,7 +1,9 @@
 // Whole days in the life of a village, through the page. `village` is also for screenshots.
-import test_tabs { css }
+import test_tabs { BrowserTab, css, open_tab }
 import server/scenarios { TestClient, becomes_true }
-import ./helpers { add_household, add_item, add_request, invited, lend_to, seen_loan, signed_in }
+import ./helpers {
+  add_household, add_item, add_request, invited, lend_to, seen_loan, sign_in_by_form, signed_in,
+}
 import ./loans
 import ./main { play }
 
@@ -96,6 +98,48 @@ test "a continuing need moves the question on, and a return goes to whoever wait
     expect his.texts(css(".stock dd"))[..3] == ["3", "0", "1"]
     expect malee.open_tab("/").texts(css(".visit h3")) == ["Pa Noi"]
   })
+}
+
+test "README.md's example runs as it's written, with either answer" {
+  play(() => {
+    tab = open_tab("/")
+    sign_in_by_form(tab, "admin", "a-password")
+    tab.click("Equipment")
+    tab.click("Add a wheelchair")
+    tab.type("Label", "WC-1")
+    tab.click("Save")
+
+    add_by_form(tab, "Kham")
+    tab.click("Lend an item")
+    tab.type("Lent on", "2026-01-25")
+    tab.click("Record the loan")
+    expect tab.is_visible("Guarantee ended on Apr 25, 2026")
+
+    add_by_form(tab, "Pim")
+    tab.click("Add to the waiting list")
+    tab.click("Wheelchair")
+    tab.click("Add to the list")
+
+    tab.click("Today")
+    expect tab.texts(css("#visits h2, #visits h3")) == ["Whom to ask", "Kham"]
+    if each(true, false) {
+      tab.click("It came back")
+      tab.click("Record the return")
+      expect tab.texts(css("#ready h2, #ready h3")) == ["Ready to hand over", "Pim"]
+    } else {
+      tab.click("Still needed")
+      tab.click("Record the need")
+      tab.click("Waiting")
+      expect tab.has_text(css(".step"), "a guarantee that ends on May 30, 2027")
+    }
+  })
+}
+
+fn add_by_form(tab: BrowserTab, name: Str) {
+  tab.click("Households")
+  tab.click("Add a household")
+  tab.type("Name", name)
+  tab.click("Save")
 }
 
 test "a new book tells the coordinator how to start" {
