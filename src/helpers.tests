@@ -1,5 +1,5 @@
 // The helpers that the scenes share. A scene runs inside `play`, from main.tests, and begins on
-// March 1, 2027. Most start from a `Book`, which is at the end of this file. The helpers above it
+// March 1, 2027. Many start from a `Book`, which is at the end of this file. The helpers above it
 // take any client and ids, for a scene that needs other people or other kinds of item.
 import calls { Edit, Seen }
 import test_tabs { BrowserTab }
@@ -165,12 +165,13 @@ pub data Book {
   homes: Map<Text, Text>,  // ids, by name
 }
 
-pub fn book_with(chairs: Size) -> Book {
+const all_households: List<Text> = ["Pim", "Noi", "Dao", "Kham", "Boonmee", "Sawat", "Daeng"]
+
+// A simulation tries more orders if its set-up is short, so it can ask for fewer households.
+pub fn book_with(chairs: Size, names: List<Text> = all_households) -> Book {
   (admin, (malee, _)) = (signed_in("admin"), invited("Malee"))
   var homes = Map<Text, Text>()
-  for name in ["Pim", "Noi", "Dao", "Kham", "Boonmee", "Sawat", "Daeng"] {
-    homes[name] = add_household(malee, name)
-  }
+  for name in names { homes[name] = add_household(malee, name) }
 
   var book = Book { admin, malee, chairs: [], homes }
   for _ in 0..chairs { book.add_chair() }

@@ -19,7 +19,7 @@ with scenarios
 
 // Kham has the only wheelchair, and Pim is waiting for one.
 fn one_wheelchair(lent_on: Str = "2026-01-01") -> Book {
-  book = book_with(1)
+  book = book_with(1, names: ["Kham", "Pim"])
   book.lend("Kham", 1, on: lent_on)
   _ = book.ask("Pim")
   book
@@ -44,11 +44,11 @@ test "requests that are made at once point to different loans" {
       book = one_wheelchair()
       lend_to(
         book.admin,
-        book.home("Boonmee"),
+        add_household(book.malee, "Boonmee"),
         add_item(book.admin, "WK-1", :walker),
         on: "2026-02-01",
       )
-      homes = ["Noi", "Dao", "Sawat"].map(name => book.home(name))
+      homes = ["Noi", "Dao", "Sawat"].map(name => add_household(book.malee, name))
       _ = tasks.map_index(3, i => add_request(book.malee, homes[i], :walker))
 
       // The three may have joined the line in any order.
